@@ -1,0 +1,37 @@
+# Notes
+
+## Open questions
+1. **In what order do expenses draw on the money?** The brief says that each takes the oldest money left, but not which expense goes first. Here they go by the day that they were paid, so the order in which the treasurer accepts them makes no difference. The price is that a late receipt can move later expenses to newer money, and so change dollar costs that members have already seen. The treasurer is told before accepting one.
+2. **May an expense be older than the money that pays for it?** Here it may, since committees buy on credit. Its page says so.
+3. **May the treasurer enter expenses?** Here they may, as when a receipt comes by WhatsApp. Another treasurer or an admin then has to accept it.
+
+## Rules that always hold
+### Who may see and do what
+Each role may also do all that the ones above it may.
+
+| Who | May |
+|-|-|
+| A visitor | Sign in, and nothing else. Nobody joins without an invitation |
+| A member | See the remittances, the accepted expenses with their receipts, what's unexplained, and the history of those |
+| The committee | Hand in expenses, correct or withdraw their own, and see everyone's waiting and returned ones |
+| A treasurer | Record, correct and remove remittances. Accept or return expenses, and take back an acceptance. Name the project. Invite members, and disable members and the committee |
+| An admin | Give out roles, and disable anyone else |
+
+### The money
+- Each accepted expense is paid from the oldest money left, at the rate that this money really got.
+- An expense that spans remittances is split between them, and its parts add up to it exactly.
+- A fully spent remittance accounts for exactly its dollars, to the cent.
+- Accepted spending never exceeds the naira received, even when a remittance is corrected or removed.
+
+### The people
+- Nobody accepts an expense that they entered.
+- Only the person who entered an expense can change what it says, and nobody can while it's accepted.
+- The treasurer accepts the expense that they saw. If it has changed since, nothing is saved.
+- Members never see an expense that hasn't been accepted, or why one was returned.
+- Every change to a remittance or an expense goes in the history, under the name of whoever made it. The history is never rewritten.
+
+## Other rules
+- A remittance's dollars are all that left the union's account, so fees count toward its rate.
+- Remittances sent on the same day go in the order that they were recorded, and expenses paid on the same day in the order that they were first handed in.
+- A date can't be later than today in Nigeria, or earlier than 2000.
+- A remittance is at most $10 million, and any amount of naira at most ₦100 billion. Amounts go to the cent and the kobo, and are above zero.
