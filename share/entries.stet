@@ -1,0 +1,11 @@
+// What people type into the books. A form shows the message that follows each `where`.
+import time
+import ./money { DollarAmount, NairaAmount }
+
+// A slip in the year would put an entry before all the others, and so change what they cost.
+pub type Day = time.Date where it.year >= 2000, "Check the year."
+
+pub type Note = Text where it.char_count() <= 200, "Keep this to 200 characters."
+
+// One remittance. `dollars` is all that left Houston, with the fees, and `naira` is what arrived.
+pub data Transfer { sent_on: Day, dollars: DollarAmount, naira: NairaAmount, note: Note }

@@ -1,0 +1,51 @@
+// Where the treasurer records a remittance.
+import editing { Draft }
+import router
+import widgets/toasts
+import ../../share/entries { Day, Transfer }
+import ../../share/money
+import ../../src/remittances
+import ./layout { Field, Shell }
+
+view NewRemittance() at "/remittances/new" in Shell {
+  var draft = Draft<Transfer>.blank()
+
+  <title>"Record a remittance"</title>
+  <hgroup>
+    <h1>"Record a remittance"</h1>
+    <p>"Wait until the money has arrived, so that you have the naira that it really got."</p>
+  </hgroup>
+  <form
+    class="card entry"
+    edits={edit @draft}
+    key={1}
+    on.submit={
+      _ = await Server.remittances.record(form)
+      form.reset()
+      toasts.show("The remittance is in the books.", kind: :success)
+      router.push("/")
+    }
+  >
+    <TransferFields transfer={edit @draft}/>
+    <footer>
+      <button type="button" on.click={router.push("/")}>"Cancel"</button>
+      <button class="primary">"Record it"</button>
+    </footer>
+  </form>
+}
+
+view TransferFields(edit transfer: Draft<Transfer>) {
+  <Field label="Date sent" type="date" value={edit @transfer.sent_on} required/>
+  <div class="columns">
+    <Field label="Dollars sent" inputmode="decimal" value={edit @transfer.dollars} required/>
+    <Field label="Naira received" inputmode="decimal" value={edit @transfer.naira} required/>
+  </div>
+  <p class="alert" role="status">
+    if @transfer.dollars.value() is some(sent) and @transfer.naira.value() is some(received) {
+      "That's {money.rate_text(money.rate(sent, received))} to the dollar."
+    } else {
+      "Count any fees in the dollars, so that the rate is the true one."
+    }
+  </p>
+  <Field label="Note" placeholder="Zenith Bank wire, for the roof" value={edit @transfer.note}/>
+}

@@ -1,0 +1,20 @@
+// What day it is, for people on two continents.
+import calls
+import time
+
+// Nigeria is an hour ahead of UTC all year, and always ahead of Houston. So a day that has begun
+// for anyone in the union has begun there.
+pub fn today(now: Moment) -> time.Date { time.date(now + 1h) }
+
+pub fn check_not_future(day: time.Date, now: Moment, field: Str) {
+  if day > today(now) {
+    fail calls.invalid("That date hasn't come yet.", field: field)
+  }
+}
+
+test "the day changes at midnight in Lagos" {
+  day_at = ["2027-03-01T22:59:59Z", "2027-03-01T23:00:00Z"].map(
+    moment => "{today(time.parse(moment) else panic("that's a moment"))}"
+  )
+  expect day_at == ["2027-03-01", "2027-03-02"]
+}

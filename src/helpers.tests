@@ -1,0 +1,19 @@
+// What the tests share. A scene starts on 2027-03-01, so its entries are dated before that.
+import time
+import server/scenarios { TestClient }
+import ../share/entries { Day, Transfer }
+import ../share/money { DollarAmount, NairaAmount }
+import ./people { invited }
+
+pub fn day(text: Str) -> Day {
+  Day.of(time.Date.parse(text) else panic("not a date")) else panic("too early")
+}
+
+pub fn transfer(sent_on: Str, dollars: DollarAmount, naira: NairaAmount) -> Transfer {
+  Transfer { sent_on: day(sent_on), dollars, naira, note: "" }
+}
+
+// Ada is the treasurer, Obi is on the committee, and Ngozi is a member.
+pub fn ada_the_treasurer() -> TestClient { invited("Ada", :treasurer).0 }
+pub fn obi_of_the_committee() -> TestClient { invited("Obi", :committee).0 }
+pub fn ngozi_the_member() -> TestClient { invited("Ngozi").0 }
