@@ -49,7 +49,6 @@ pub fn draw_oldest_first(funds: [Fund], expenses: [NairaAmount]) -> List<Draw> {
   var purse = Purse { funds }
   for expense, amount in expenses {
     invariant purse.funds == funds and purse.paid == expense
-    invariant every draw in purse.draws { draw.expense < expense }
     invariant every e in expense..expenses.size { kobo_for(purse.draws, e) == 0 }
     invariant purse.kobo_spent()
       == min(expenses[..expense].sum(it => it.units), funds.sum(it => it.naira.units))

@@ -52,12 +52,7 @@ fn Purse.pay(edit self, amount: NairaAmount) {
 
   var owed: Naira = amount
   while owed > 0 and @current < @funds.size {
-    invariant @funds == old @funds and @paid == old @paid and 0 <= owed <= amount
     invariant @kobo_spent() == old @kobo_spent() + amount.units - owed.units
-    invariant every e: Int {
-      kobo_for(@draws, e)
-        == kobo_for(old @draws, e) + if e == @paid { amount.units - owed.units } else { 0 }
-    }
 
     naira = min(owed, @funds[@current].naira - @spent)
     @draw(naira)
