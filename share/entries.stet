@@ -9,3 +9,24 @@ pub type Note = Text where it.char_count() <= 200, "Keep this to 200 characters.
 
 // One remittance. `dollars` is all that left Houston, with the fees, and `naira` is what arrived.
 pub data Transfer { sent_on: Day, dollars: DollarAmount, naira: NairaAmount, note: Note }
+
+pub type Words = Text
+  where not it.is_blank() and it.char_count() <= 100, "Fill this in, with up to 100 characters."
+
+pub table Category | title: Str {
+  materials        | "Materials"
+  labor            | "Labor"
+  transport        | "Transport"
+  equipment        | "Equipment hire"
+  fees             | "Permits and fees"
+  other            | "Other"
+}
+
+// One expense, as the committee reports it.
+pub data Purchase {
+  paid_on: Day,
+  naira: NairaAmount,
+  description: Words,
+  payee: Words,
+  category: Category,
+}

@@ -14,3 +14,7 @@ fieldset[name=code] { display: contents }
 .me { color: inherit; text-decoration: none; flex-wrap: nowrap }
 .me small { display: block; color: var(--muted-foreground) }
 form.entry { max-width: 40rem; --column-width: 12rem }
+
+.expense-card > header { display: flex; justify-content: space-between; align-items: baseline; gap: 1rem }
+.expense-card h3 { margin: 0; font-size: 1.1rem; overflow-wrap: anywhere }
+.expense-card .amount { font-size: 1.25rem; font-weight: 600; white-space: nowrap }

@@ -32,6 +32,8 @@ const open_to_members = """
   /_calls/session /_calls/sign_out /_calls/account/* /_calls/reset/* /_calls/remittances/list
   """
 
+const open_to_committee = "{open_to_members} /_calls/expenses/* /_calls/review/queue"
+
 const closed_to_treasurers = "/_calls/people/set_role"
 
 // This is called for each of two groups of people, on one server.
@@ -48,7 +50,7 @@ fn set_up_users(name: Str) -> Customer {
       (signed_out, "/_calls/account/me /_calls/remittances/*"),
       (leaver, "/_calls/account/me /_calls/remittances/* /_calls/people/*"),
       (member, "/_calls/* except {open_to_members}"),
-      (committee, "/_calls/* except {open_to_members}"),
+      (committee, "/_calls/* except {open_to_committee}"),
       (treasurer, closed_to_treasurers),
     ],
   }

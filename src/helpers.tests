@@ -1,7 +1,7 @@
 // What the tests share. A scene starts on 2027-03-01, so its entries are dated before that.
 import time
 import server/scenarios { TestClient }
-import ../share/entries { Day, Transfer }
+import ../share/entries { Category, Day, Purchase, Transfer, Words }
 import ../share/money { DollarAmount, NairaAmount }
 import ./people { invited }
 
@@ -11,6 +11,16 @@ pub fn day(text: Str) -> Day {
 
 pub fn transfer(sent_on: Str, dollars: DollarAmount, naira: NairaAmount) -> Transfer {
   Transfer { sent_on: day(sent_on), dollars, naira, note: "" }
+}
+
+pub fn purchase(
+  paid_on: Str,
+  naira: NairaAmount,
+  description: Words,
+  payee: Words = "Okafor & Sons",
+  category: Category = :materials,
+) -> Purchase {
+  Purchase { paid_on: day(paid_on), naira, description, payee, category }
 }
 
 // Ada is the treasurer, Obi is on the committee, and Ngozi is a member.

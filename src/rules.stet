@@ -8,7 +8,8 @@ pub State is saved_state.Stored {
   staff_role = Role.treasurer.rank()  // The lowest rank for an export that takes `Staff`.
 
   fn rules(before: State, after: State, edit tx: saved_state.Tx) {
-    State { names, remittances } = after  // A new table won't compile until it's listed here.
+    // A new table won't compile until it's listed here.
+    State { names, remittances, expenses } = after
     is_treasurer = tx.role >= Role.treasurer.rank()
 
     only_own_name = names.all_changes(before.names, (id, _, _) => id == tx.user_id)
@@ -17,5 +18,16 @@ pub State is saved_state.Stored {
     by_treasurer = remittances.all_changes(before.remittances, (_, _, _) => is_treasurer)
     kept_remittances = tx.keeps_rule("only a treasurer changes the remittances", by_treasurer)
     proved require kept_remittances
+
+    in_own_name = expenses.all_changes(before.expenses, (_, old_row, new_row) => {
+      match (old_row, new_row) {
+        (none, some(added)) => added.owner == tx.user_id and tx.role >= Role.committee.rank()
+        (some(was), some(now)) => was.owner == now.owner
+        else => true
+      }
+    })
+
+    kept_names = tx.keeps_rule("an expense stays in the name of whoever entered it", in_own_name)
+    proved require kept_names
   }
 }

@@ -3,9 +3,10 @@
 part rules
 
 import server/members
+import server/private_rows { Private }
 import server/saved_state
 import server/store
-import ../share/entries { Transfer }
+import ../share/entries { Purchase, Transfer }
 import ../share/roles { Role }
 
 pub type UserName = Text
@@ -13,10 +14,18 @@ pub type UserName = Text
 
 pub data Remittance { transfer: Transfer }
 
+pub type Status = waiting | returned(reason: Text) | accepted(by: Text)
+
+// `revision` goes up with each change, so that nobody decides on a version that they haven't seen.
+pub data Expense { purchase: Purchase, status: Status = :waiting, revision: Int = 1 }
+
 // Each table is keyed by an id, and later ids sort after earlier ones.
 pub type State {
   pub names: store.Table<Text, UserName> = store.Table(),
   pub remittances: store.Table<Text, Remittance> = store.Table(),
+
+  // An expense's owner is whoever entered it. Only access.stet and the rules can look inside one.
+  pub expenses: store.Table<Text, Private<Expense>> = store.Table(),
 }
 
 pub State is store.Tables

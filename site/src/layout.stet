@@ -37,6 +37,11 @@ pub view Shell(children: view()) in Layout {
         <a href="/" aria-current={if @section == "" { "page" }}>
           <Icon name={icons.send}/>"Remittances"
         </a>
+        if @me.duties.has(:follow_review) {
+          <a href="/review" aria-current={if @section == "review" { "page" }}>
+            <Icon name={icons.inbox}/>"Review"
+          </a>
+        }
         if @me.duties.has(:manage_people) {
           <a href="/people" aria-current={if @section == "people" { "page" }}>
             <Icon name={icons.users}/>"People"

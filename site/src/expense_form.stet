@@ -1,0 +1,61 @@
+// Where the committee hands in an expense.
+import editing { Draft }
+import router
+import widgets/toasts
+import ../../share/entries { Category, Purchase }
+import ../../src/expenses
+import ./layout { Field, Shell }
+
+view NewExpense() at "/review/new" in Shell {
+  var draft = Draft<Purchase>.blank()
+
+  <title>"Hand in an expense"</title>
+  <hgroup>
+    <h1>"Hand in an expense"</h1>
+    <p>"Members will see it once the treasurer has accepted it."</p>
+  </hgroup>
+  <form
+    class="card entry"
+    edits={edit @draft}
+    key={1}
+    on.submit={
+      _ = await Server.expenses.hand_in(form)
+      form.reset()
+      toasts.show("Handed in. It's now with the treasurer.", kind: :success)
+      router.push("/review")
+    }
+  >
+    <PurchaseFields purchase={edit @draft}/>
+    <footer>
+      <button type="button" on.click={router.push("/review")}>"Cancel"</button>
+      <button class="primary">"Hand it in"</button>
+    </footer>
+  </form>
+}
+
+view PurchaseFields(edit purchase: Draft<Purchase>) {
+  <Field
+    label="What it was for"
+    placeholder="120 bags of cement"
+    value={edit @purchase.description}
+    required
+  />
+  <div class="columns">
+    <Field label="Amount in naira" inputmode="decimal" value={edit @purchase.naira} required/>
+    <Field label="Date paid" type="date" value={edit @purchase.paid_on} required/>
+  </div>
+  <div class="columns">
+    <Field label="Paid to" value={edit @purchase.payee} required/>
+    <div>
+      <label>
+        "Category"
+        <select value={edit @purchase.category} required>
+          <option value="">"Choose one"</option>
+          for category in Category.all {
+            <option value={category.name}>{category.title}</option>
+          }
+        </select>
+      </label>
+    </div>
+  </div>
+}
