@@ -30,3 +30,6 @@ pub data Purchase {
   payee: Words,
   category: Category,
 }
+
+pub type Reason = Text
+  where not it.is_blank() and it.char_count() <= 500, "Say why, in up to 500 characters."

@@ -4,11 +4,12 @@ import calls
 import server/backend { User }
 import server/private_rows { Private }
 import ../share/roles { Role }
-import ./state { Expense, State }
+import ./state { Expense, State, Status }
 
 pub table Duty     | least_role: Role | refusal: Str {
   hand_in          | :committee       | "Only the project committee can hand in an expense."
   follow_review    | :committee       | "Expenses are shown to members once they've been accepted."
+  decide           | :treasurer       | "Only the treasurer can accept or return an expense."
   keep_remittances | :treasurer       | "Only the treasurer can record or change a remittance."
   manage_people    | :treasurer       | "Only the treasurer or an admin can manage people."
   give_roles       | :admin           | "Only an admin can give someone a role."
@@ -32,7 +33,7 @@ pub fn visible_expense(user: User, stored: Private<Expense>) -> Expense? {
   }
 
   expense = try stored.read(private_rows.read_as(stored.owner))
-  if expense.status is :accepted(_) or may(user, :follow_review) { expense } else { none }
+  if expense.is_accepted() or may(user, :follow_review) { expense } else { none }
 }
 
 // An expense that a user may see.
@@ -48,5 +49,46 @@ pub fn expenses(db: State, user: User) -> List<Found> {
   }
 
   found.sort_by(it => it.expense.purchase.paid_on)
+  found
+}
+
+pub type Action = accept | send_back
+
+table Action.duty(self) -> Duty { :accept or :send_back => :decide }
+
+// Why not, for someone whose role allows the action. The first row that matches wins.
+table objection(action: Action, is_own: Bool, status: Status) -> Str? {
+  :accept    | true | _            => "You entered this expense, so someone else has to accept it."
+  :send_back | true | _            => "You entered this expense, so you can correct it yourself."
+  _          | _    | :accepted(_) => "This expense has already been accepted."
+  _          | _    | :returned(_) => "This expense has already been returned."
+  _          | _    | :waiting     => none
+}
+
+// Returns why this user may not do that to the expense, or none if they may.
+fn refusal(user: User, found: Found, action: Action) -> Str? {
+  if not may(user, action.duty()) { return action.duty().refusal }
+  objection(action, is_own: found.entered_by == user.id, status: found.expense.status)
+}
+
+// The page offers just these.
+pub fn actions(user: User, found: Found) -> List<Action> {
+  Action.all.filter(action => refusal(user, found, action) is none)
+}
+
+// One that's hidden from this user is refused just as if it didn't exist.
+pub fn expense(db: State, user: User, id: Str) -> Found {
+  stored = db.expenses.get(id) else fail no_such_expense()
+  visible = visible_expense(user, stored) else fail no_such_expense()
+  Found { id, entered_by: stored.owner, expense: visible }
+}
+
+fn no_such_expense() -> calls.CallError { calls.not_found("That expense isn't in the books.") }
+
+// Returns the expense, if this user may do that to it.
+pub fn expense_for(db: State, user: User, id: Str, action: Action) -> Found {
+  permit(user, action.duty())
+  found = expense(db, user, id)
+  if refusal(user, found, action) is some(reason) { fail calls.forbidden(reason) }
   found
 }

@@ -17,8 +17,13 @@ import ./people
 import ./routes
 import ./state { database }
 
-// Only this function can look inside a saved expense, and its claim says for whom it does.
-claim never uses private_rows.read_as except [access.visible_expense]
+// Apart from the rules, only one function can look inside a saved expense, and its claim says for
+// whom it does.
+claim never uses private_rows.read_as except [
+  access.visible_expense,
+  state.State.rules,
+  state.State.invariants,
+]
 
 fn main() {
   system.private_file_modes()  // so that this machine's other users can't read what it saves

@@ -19,5 +19,6 @@ export mutation record(user: User, edit db: State, edit tx: Tx, transfer: Transf
   calendar.check_not_future(transfer.sent_on, tx.now, "sent_on")
   id = tx.new_id()
   db.remittances.insert(id, state.Remittance { transfer })
+  db.naira_received += transfer.naira
   id
 }

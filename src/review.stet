@@ -1,18 +1,74 @@
-// The expenses that haven't been accepted yet.
+// The treasurer's decisions, and the expenses that are waiting for one.
+import calls { Seen }
 import server/backend { User }
-import ../share/entries { Purchase }
+import server/private_rows { Private }
+import ../share/entries { Purchase, Reason }
+import ../share/money
+import ../share/money { Naira }
 import ./access
+import ./access { Action, Found }
 import ./account
-import ./state { State }
+import ./state { Expense, State, Status }
 
-pub data Pending { key id: Text, purchase: Purchase, entered_by: Text }
+// Which version of an expense someone was looking at when they decided.
+pub data Version { id: Text, revision: Int }
+
+pub data Pending {
+  version: Version,
+  purchase: Purchase,
+  entered_by: Text,
+  returned_because: Text?,
+  actions: List<Action>,
+}
+
+pub data Queue { pending: List<Pending>, naira_left: Naira }
 
 // In the order that they were paid.
-export query queue(user: User, db: State) -> List<Pending> {
+export query queue(user: User, db: State) -> Queue {
   access.permit(user, :follow_review)
-  access.expenses(db, user).filter(it => it.expense.status is not :accepted(_)).map(it => Pending {
-    id: it.id,
-    purchase: it.expense.purchase,
-    entered_by: account.name_of(db, it.entered_by),
-  })
+  unaccepted = access.expenses(db, user).filter(found => not found.expense.is_accepted())
+  Queue { pending: unaccepted.map(found => pending(db, user, found)), naira_left: db.naira_left() }
+}
+
+fn pending(db: State, user: User, found: Found) -> Pending {
+  Pending {
+    version: version_of(found),
+    purchase: found.expense.purchase,
+    entered_by: account.name_of(db, found.entered_by),
+    returned_because: if found.expense.status is :returned(reason) { reason } else { none },
+    actions: access.actions(user, found),
+  }
+}
+
+fn version_of(found: Found) -> Version {
+  Version { id: found.id, revision: found.expense.revision }
+}
+
+export mutation accept(user: User, edit db: State, seen: Seen<Version>) {
+  found = as_seen(db, user, seen, :accept)
+  naira = found.expense.purchase.naira
+  if naira > db.naira_left() {
+    fail calls.invalid(
+      "Only {money.naira(db.naira_left())} is left of the money received, so this can't be accepted until more has arrived."
+    )
+  }
+
+  set_status(edit db, found, :accepted(user.id))
+  db.naira_accepted += naira
+}
+
+export mutation send_back(user: User, edit db: State, seen: Seen<Version>, reason: Reason) {
+  set_status(edit db, as_seen(db, user, seen, :send_back), :returned(reason))
+}
+
+// Returns the expense, if the user may do that to it, and it's still as they saw it.
+fn as_seen(db: State, user: User, seen: Seen<Version>, action: Action) -> Found {
+  found = access.expense_for(db, user, seen.value.id, action)
+  seen.check_unchanged(version_of(found))
+  found
+}
+
+fn set_status(edit db: State, found: Found, status: Status) {
+  changed = Expense { ..found.expense, status, revision: found.expense.revision + 1 }
+  db.expenses.put(found.id, Private(found.entered_by, changed))
 }

@@ -7,6 +7,7 @@ import server/private_rows { Private }
 import server/saved_state
 import server/store
 import ../share/entries { Purchase, Transfer }
+import ../share/money { Naira }
 import ../share/roles { Role }
 
 pub type UserName = Text
@@ -19,6 +20,8 @@ pub type Status = waiting | returned(reason: Text) | accepted(by: Text)
 // `revision` goes up with each change, so that nobody decides on a version that they haven't seen.
 pub data Expense { purchase: Purchase, status: Status = :waiting, revision: Int = 1 }
 
+pub fn Expense.is_accepted(self) -> Bool { @status is :accepted(_) }
+
 // Each table is keyed by an id, and later ids sort after earlier ones.
 pub type State {
   pub names: store.Table<Text, UserName> = store.Table(),
@@ -26,7 +29,13 @@ pub type State {
 
   // An expense's owner is whoever entered it. Only access.stet and the rules can look inside one.
   pub expenses: store.Table<Text, Private<Expense>> = store.Table(),
+
+  // The sums of the remittances and of the accepted expenses.
+  pub naira_received: Naira = 0,
+  pub naira_accepted: Naira = 0,
 }
+
+pub fn State.naira_left(self) -> Naira { @naira_received - @naira_accepted }
 
 pub State is store.Tables
 

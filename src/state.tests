@@ -1,36 +1,107 @@
 // These tests break each rule in rules.stet on purpose. The mutations never do, so nothing else
 // would notice if a rule were weakened or removed.
+import ../share/money { NairaAmount }
 import ./helpers { purchase, transfer }
 
-fn cement(entered_by: Str, status: Status = :waiting) -> Private<Expense> {
-  Private(entered_by, Expense { purchase: purchase("2027-01-10", 900_000, "Cement"), status })
+fn cement(
+  entered_by: Str,
+  status: Status = :waiting,
+  naira: NairaAmount = 900_000,
+) -> Private<Expense> {
+  Private(entered_by, Expense { purchase: purchase("2027-01-10", naira, "Cement"), status })
 }
 
-// Returns whether the rules let this person make this edit, when Obi has handed in one expense.
-fn is_allowed(user_id: Str, role: Role, make_edit: fn(edit State)) -> Bool {
+fn put_remittance(edit db: State, id: Str, naira: NairaAmount) {
+  db.naira_received += naira - (db.remittances.get(id)?.transfer.naira else 0)
+  db.remittances.put(id, Remittance { transfer: transfer("2027-01-04", 1_000, naira) })
+}
+
+fn put_expense(edit db: State, id: Str, row: Private<Expense>) {
+  change = accepted_kobo(row) - (db.expenses.get(id).map(accepted_kobo) else 0)
+  db.naira_accepted += Naira.units(change)
+  db.expenses.put(id, row)
+}
+
+// Returns the rule that this person would break by this edit. To begin with, ₦1,800,000 has
+// arrived, and Obi has handed in two lots of cement, of which Ada has accepted one.
+fn broken_by(user_id: Str, role: Role, make_edit: fn(edit State)) -> Text? {
   var before = State {}
-  before.expenses.insert("e1", cement("obi"))
+  put_remittance(edit before, "r1", 1_800_000)
+  put_expense(edit before, "waiting", cement("obi"))
+  put_expense(edit before, "accepted", cement("obi", :accepted("ada")))
   var after = copy before, tx = saved_state.fake_tx(user_id, Moment.epoch(), role.rank())
   make_edit(edit after)
   saved_state.run_rules(before, after, edit tx)
-  tx.broken_rule is none
+  tx.broken_rule.map(rule => Text("{rule.text()}"))
 }
 
 test "only an officer sets someone else's name" {
-  expect is_allowed("ada", :member, db => db.names.put("ada", "Ada"))
-  expect not is_allowed("obi", :committee, db => db.names.put("ada", "Ada"))
-  expect is_allowed("obi", :treasurer, db => db.names.put("ada", "Ada"))
+  rule = "only an officer sets someone else's name"
+  expect broken_by("ada", :member, db => db.names.put("ada", "Ada")) is none
+  expect broken_by("obi", :committee, db => db.names.put("ada", "Ada")) == rule
+  expect broken_by("obi", :treasurer, db => db.names.put("ada", "Ada")) is none
 }
 
 test "only a treasurer changes the remittances" {
-  sent = Remittance { transfer: transfer("2027-01-04", 1_000, 1_500_000) }
-  expect is_allowed("ada", :treasurer, db => db.remittances.put("r1", sent))
-  expect not is_allowed("ada", each(Role.member, :committee), db => db.remittances.put("r1", sent))
+  id = each("r1", "r2")
+  expect broken_by("ada", :treasurer, db => put_remittance(edit db, id, 2_000_000)) is none
+  expect broken_by("obi", :committee, db => put_remittance(edit db, id, 2_000_000))
+    == "only a treasurer changes the remittances"
 }
 
 test "an expense stays in the name of whoever entered it" {
-  expect is_allowed("obi", :committee, db => db.expenses.put("e2", cement("obi")))
-  expect not is_allowed("obi", :member, db => db.expenses.put("e2", cement("obi")))
-  expect not is_allowed("ada", :treasurer, db => db.expenses.put("e2", cement("obi")))
-  expect not is_allowed(each("ada", "obi"), :admin, db => db.expenses.put("e1", cement("ada")))
+  rule = "an expense stays in the name of whoever entered it"
+  expect broken_by("obi", :committee, db => put_expense(edit db, "new", cement("obi"))) is none
+  expect broken_by("obi", :member, db => put_expense(edit db, "new", cement("obi"))) == rule
+  expect broken_by("ada", :admin, db => put_expense(edit db, "new", cement("obi"))) == rule
+  expect broken_by("ada", :admin, db => put_expense(edit db, "waiting", cement("ada"))) == rule
+}
+
+fn accept_as(edit db: State, name: Str) {
+  put_expense(edit db, "waiting", cement("obi", :accepted(name)))
+}
+
+test "nobody accepts an expense that they entered, even in another's name" {
+  expect broken_by("ada", :treasurer, db => accept_as(edit db, "ada")) is none
+  expect broken_by("obi", :admin, db => accept_as(edit db, each("obi", "ada")))
+    == "nobody accepts an expense that they entered"
+}
+
+test "only a treasurer accepts or returns" {
+  rule = "only a treasurer accepts or returns"
+  returned = cement("obi", :returned("No receipt"))
+  expect broken_by("ada", :treasurer, db => put_expense(edit db, "waiting", returned)) is none
+  expect broken_by("eze", :committee, db => put_expense(edit db, "waiting", returned)) == rule
+  expect broken_by("eze", :committee, db => accept_as(edit db, "eze")) == rule
+  expect broken_by("obi", :committee, db => put_expense(edit db, "accepted", cement("obi"))) == rule
+}
+
+test "only whoever entered an expense changes or removes it, and not while it's accepted" {
+  rule = "only whoever entered an expense changes or removes it, and not while it's accepted"
+  cheaper = cement("obi", naira: 5)
+  expect broken_by("obi", :committee, db => put_expense(edit db, "waiting", cheaper)) is none
+  expect broken_by("obi", :committee, db => db.expenses.remove("waiting")) is none
+  expect broken_by("ada", :admin, db => put_expense(edit db, "waiting", cheaper)) == rule
+  expect broken_by("ada", :admin, db => db.expenses.remove("waiting")) == rule
+  expect broken_by("obi", :admin, db => put_expense(edit db, "accepted", cheaper)) == rule
+}
+
+test "the totals are the sums of the rows" {
+  expect broken_by("ada", :treasurer, db => { db.naira_received += 0.01 })
+    == "the naira received is the sum of the remittances"
+  expect broken_by("ada", :treasurer, db => { db.naira_accepted -= 0.01 })
+    == "the naira accepted is the sum of the accepted expenses"
+}
+
+test "accepted spending never exceeds the naira received" {
+  rule = "accepted spending never exceeds the naira received"
+  expect broken_by("ada", :treasurer, db => put_remittance(edit db, "r1", 900_000)) is none
+  expect broken_by("ada", :treasurer, db => put_remittance(edit db, "r1", 899_999.99)) == rule
+
+  overspent = broken_by("ada", :treasurer, db => {
+    put_remittance(edit db, "r1", 1_799_999.99)
+    accept_as(edit db, "ada")
+  })
+
+  expect overspent == rule
 }

@@ -1,0 +1,115 @@
+import tasks
+import test_tabs { css, wait }
+import server/scenarios { TestClient }
+import ./account { signed_in }
+import ./helpers {
+  accept, ada_the_treasurer, ngozi_the_member, obi_of_the_committee, purchase, seen_by, transfer,
+}
+import ./main { play }
+import ./remittances
+import ./expenses
+
+// Ada has sent ₦1,500,000, and Obi has handed in ₦900,000 of cement, whose id comes last.
+fn cement_is_waiting() -> (TestClient, TestClient, Text) {
+  (ada, obi) = (ada_the_treasurer(), obi_of_the_committee())
+  _ = ada.send(Server.remittances.record(transfer("2027-01-04", 1_000, 1_500_000)))
+  cement = obi.send(Server.expenses.hand_in(purchase("2027-01-10", 900_000, "Cement")))
+  (ada, obi, cement)
+}
+
+fn naira_left(person: TestClient) -> Naira { person.send(Server.review.queue()).naira_left }
+
+test "the treasurer accepts one expense, and returns another with a reason"
+    with scenarios, test_tabs {
+  play(() => {
+    (ada, obi, _) = cement_is_waiting()
+    _ = obi.send(Server.expenses.hand_in(purchase("2027-01-08", 250_000, "Sand")))
+    (desk, tab) = (ada.open_tab("/review"), obi.open_tab("/review"))
+    expect desk.texts(css("#waiting h3")) == ["Sand", "Cement"]
+    expect desk.texts(css(".stats dd")) == ["₦1,150,000", "₦0", "₦1,500,000"]
+    expect not tab.is_visible("Accept Cement") and not tab.is_visible("Return Cement")
+
+    desk.click("Accept Cement")
+    desk.click("Return Sand")
+    desk.type("Reason", " ")
+    desk.click("Return it")
+    expect desk.is_visible("Say why, in up to 500 characters.")
+    desk.type("Reason", "How many trips?")
+    desk.click("Return it")
+    wait(3s)  // Another person's screen follows a moment later.
+    expect tab.texts(css("#returned .alert")) == ["Returned: How many trips?"]
+    expect tab.texts(css(".stats dd")) == ["₦0", "₦250,000", "₦600,000"]
+  })
+}
+
+test "nobody accepts an expense that they entered, but another officer can"
+    with scenarios, test_tabs {
+  play(() => {
+    (ada, _, _) = cement_is_waiting()
+    (officer, other) = each((ada, signed_in("admin")), (signed_in("admin"), ada))
+    id = officer.send(Server.expenses.hand_in(purchase("2027-01-11", 50_000, "Permit")))
+    expect not officer.open_tab("/review").is_visible("Accept Permit")
+    expect accept(officer, id) fails e
+      and e.message == "You entered this expense, so someone else has to accept it."
+    accept(other, id)
+    expect naira_left(other) == 1_450_000
+  })
+}
+
+test "neither the committee nor a member can accept or return" with scenarios {
+  play(() => {
+    (ada, obi, _) = cement_is_waiting()
+    seen = seen_by(ada, ada.send(Server.expenses.hand_in(purchase("2027-01-11", 5, "Permit"))))
+    refusal = "Only the treasurer can accept or return an expense."
+    for person in [obi, ngozi_the_member()] {
+      expect person.send(Server.review.accept(seen)) fails e and e.message == refusal
+      expect person.send(Server.review.send_back(seen, "No")) fails e and e.message == refusal
+    }
+  })
+}
+
+test "the last kobo can be spent, but not one more" with scenarios {
+  play(() => {
+    (ada, obi, cement) = cement_is_waiting()
+    accept(ada, cement)
+    too_much = obi.send(Server.expenses.hand_in(purchase("2027-01-11", 600_000.01, "Rods")))
+    expect accept(ada, too_much) fails e and e.message.starts_with("Only ₦600,000 is left")
+    accept(ada, obi.send(Server.expenses.hand_in(purchase("2027-01-11", 600_000, "Blocks"))))
+    expect naira_left(ada) == 0
+
+    _ = ada.send(Server.remittances.record(transfer("2027-02-01", 500, 800_000)))
+    accept(ada, too_much)
+    expect naira_left(ada) == 199_999.99
+  })
+}
+
+test "a second decision is told of the first" with scenarios {
+  play(() => {
+    (ada, _, cement) = cement_is_waiting()
+    (admin, seen) = (signed_in("admin"), seen_by(ada, cement))
+    if each(true, false) {
+      ada.send(Server.review.accept(seen))
+      refusal = "This expense has already been accepted."
+      expect admin.send(Server.review.accept(seen)) fails e and e.message == refusal
+      expect admin.send(Server.review.send_back(seen, "No")) fails e and e.message == refusal
+    } else {
+      ada.send(Server.review.send_back(seen, "No"))
+      expect admin.send(Server.review.accept(seen)) fails e
+        and e.message == "This expense has already been returned."
+    }
+  })
+}
+
+test "two officers who accept at once can't spend the same money" with scenarios {
+  play(() => {
+    (ada, obi, cement) = cement_is_waiting()
+    rods = obi.send(Server.expenses.hand_in(purchase("2027-01-11", 900_000, "Rods")))
+    (officers, seen) = ([copy ada, signed_in("admin")], [seen_by(ada, cement), seen_by(ada, rods)])
+    simulate(only: [], () => {
+      statuses =
+        tasks.map_index(2, i => officers[i].post_call(Server.review.accept(seen[i])).status())
+      expect statuses.count(status => status < 300) == 1
+      expect naira_left(ada) == 600_000
+    })
+  })
+}
