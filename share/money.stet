@@ -10,6 +10,26 @@ pub type DollarAmount = Usd
 pub type NairaAmount = Naira
   where 0.01 <= it <= 100_000_000_000, "Enter an amount from ₦0.01 to ₦100,000,000,000."
 
+// Some naira, and what they cost in dollars.
+pub data Amounts { naira: Naira = 0, dollars: Usd = 0 }
+
+pub fn Amounts.plus(self, other: Amounts) -> Amounts {
+  Amounts { naira: @naira + other.naira, dollars: @dollars + other.dollars }
+}
+
+pub fn Amounts.minus(self, other: Amounts) -> Amounts {
+  Amounts { naira: @naira - other.naira, dollars: @dollars - other.dollars }
+}
+
+pub fn total(amounts: [Amounts]) -> Amounts {
+  Amounts { naira: amounts.sum(it => it.naira), dollars: amounts.sum(it => it.dollars) }
+}
+
+// It's rounded down, so that nothing is called 100% explained while a kobo of it isn't.
+pub fn percent(part: Naira, of: Naira) -> Int {
+  if of <= 0 { 0 } else { Int(i128(part.units) * 100 / i128(of.units)) }
+}
+
 pub fn dollars(amount: Usd) -> Text { "${amount.text().with_commas()}" }
 
 // Prices in Nigeria seldom have kobo, so those are only written if there are some.
@@ -30,3 +50,4 @@ expect dollars(1_234.50) == "$1,234.50" and dollars(0) == "$0.00"
 expect naira(1_250_000) == "₦1,250,000" and naira(100.50) == "₦100.50" and naira(0) == "₦0"
 expect rate_text(rate(3_000, 4_600_000)) == "₦1,533.33"
 expect rate(0.01, 100_000_000_000) == 10_000_000_000_000
+expect percent(999.99, of: 1_000) == 99 and percent(5, of: 5) == 100 and percent(0, of: 0) == 0

@@ -18,3 +18,14 @@ form.entry { max-width: 40rem; --column-width: 12rem }
 .expense-card > header { display: flex; justify-content: space-between; align-items: baseline; gap: 1rem }
 .expense-card h3 { margin: 0; font-size: 1.1rem; overflow-wrap: anywhere }
 .expense-card .amount { font-size: 1.25rem; font-weight: 600; white-space: nowrap }
+
+/* Green is money that's been explained, and amber stripes are money that hasn't. */
+:root {
+  --explained: light-dark(#177a47, #3fae74);
+  --unexplained: repeating-linear-gradient(135deg,
+    light-dark(#f3c35b, #a97a1c) 0 5px, light-dark(#fbe3a9, #75560f) 5px 10px);
+}
+
+.bar { min-width: 7rem; height: 0.75rem; border-radius: 0.25rem; overflow: hidden; background: var(--unexplained) }
+.bar > div { height: 100%; background: var(--explained) }
+.pair > small { display: block; color: var(--muted-foreground) }

@@ -29,7 +29,7 @@ test "only an officer can tell what a member's email address is" with scenarios 
 
 // Each role is refused everything but what follows `except`, so a route that's added later is too.
 const open_to_members = """
-  /_calls/session /_calls/sign_out /_calls/account/* /_calls/reset/* /_calls/remittances/list
+  /_calls/session /_calls/sign_out /_calls/account/* /_calls/reset/* /_calls/books/*
   """
 
 const open_to_committee = "{open_to_members} /_calls/expenses/* /_calls/review/queue"
@@ -47,8 +47,8 @@ fn set_up_users(name: Str) -> Customer {
   Customer {
     people: [admin, copy treasurer, copy committee, copy member],
     refused: [
-      (signed_out, "/_calls/account/me /_calls/remittances/*"),
-      (leaver, "/_calls/account/me /_calls/remittances/* /_calls/people/*"),
+      (signed_out, "/_calls/account/me /_calls/books/* /_calls/remittances/*"),
+      (leaver, "/_calls/account/me /_calls/books/* /_calls/remittances/* /_calls/people/*"),
       (member, "/_calls/* except {open_to_members}"),
       (committee, "/_calls/* except {open_to_committee}"),
       (treasurer, closed_to_treasurers),

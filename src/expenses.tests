@@ -1,6 +1,6 @@
 import test_tabs { BrowserTab, css, wait }
 import server/scenarios
-import ./helpers { ada_the_treasurer, ngozi_the_member, obi_of_the_committee, purchase }
+import ./helpers { ada_the_treasurer, hand_in, ngozi_the_member, obi_of_the_committee, purchase }
 import ./main { play }
 
 fn fill_in_cement(tab: BrowserTab) {
@@ -39,8 +39,8 @@ test "an expense is handed in once, though the reply is lost" with scenarios, te
 test "an expense can't be dated tomorrow" with scenarios {
   play(() => {
     obi = obi_of_the_committee()
-    _ = obi.send(Server.expenses.hand_in(purchase("2027-03-01", 100, "Nails")))
-    expect obi.send(Server.expenses.hand_in(purchase("2027-03-02", 100, "Nails"))) fails e
+    _ = hand_in(obi, purchase("2027-03-01", 100, "Nails"))
+    expect hand_in(obi, purchase("2027-03-02", 100, "Nails")) fails e
       and e.message == "That date hasn't come yet."
   })
 }
@@ -48,7 +48,7 @@ test "an expense can't be dated tomorrow" with scenarios {
 test "a member can't hand in an expense, or see those that are waiting" with scenarios, test_tabs {
   play(() => {
     ngozi = ngozi_the_member()
-    expect ngozi.send(Server.expenses.hand_in(purchase("2027-01-10", 100, "Nails"))) fails e
+    expect hand_in(ngozi, purchase("2027-01-10", 100, "Nails")) fails e
       and e.message == "Only the project committee can hand in an expense."
     expect not ngozi.open_tab("/").is_visible("Review")
     expect ngozi.open_tab("/review")

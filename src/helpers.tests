@@ -6,6 +6,8 @@ import ../share/entries { Category, Day, Purchase, Transfer, Words }
 import ../share/money { DollarAmount, NairaAmount }
 import ./people { invited }
 import ./review { Version }
+import ./expenses
+import ./remittances
 
 pub fn day(text: Str) -> Day {
   Day.of(time.Date.parse(text) else panic("not a date")) else panic("too early")
@@ -30,6 +32,10 @@ pub fn ada_the_treasurer() -> TestClient { invited("Ada", :treasurer).0 }
 pub fn obi_of_the_committee() -> TestClient { invited("Obi", :committee).0 }
 pub fn ngozi_the_member() -> TestClient { invited("Ngozi").0 }
 
+pub fn hand_in(person: TestClient, bought: Purchase) -> Text {
+  person.send(Server.expenses.hand_in(bought))
+}
+
 // The expense as this person's Review screen has it now.
 pub fn seen_by(person: TestClient, id: Str) -> Seen<Version> {
   pending = person.send(Server.review.queue()).pending.first_where(it => it.version.id == id)
@@ -38,4 +44,35 @@ pub fn seen_by(person: TestClient, id: Str) -> Seen<Version> {
 
 pub fn accept(treasurer: TestClient, id: Str) {
   treasurer.send(Server.review.accept(seen_by(treasurer, id)))
+}
+
+pub data Story {
+  ada: TestClient,
+  obi: TestClient,
+  january: Text,
+  cement: Text,
+  masons: Text,
+  roof: Text,
+  fuel: Text,
+}
+
+// Books that can be checked by hand. Things are entered and accepted out of their dates' order.
+//   No. 1  $1,000 at 1,500   Cement ₦1,000,000 = $666.67, Masons ₦500,000 = $333.33
+//   No. 2  $2,000 at 1,600   Masons ₦400,000 = $250, Haulage ₦240,000 = $150
+//   No. 3  $500 at 1,400
+// The roof is waiting, and the fuel has been returned.
+pub fn tell_story() -> Story {
+  (ada, obi) = (ada_the_treasurer(), obi_of_the_committee())
+  _ = ada.send(Server.remittances.record(transfer("2027-02-01", 2_000, 3_200_000)))
+  january = ada.send(Server.remittances.record(transfer("2027-01-04", 1_000, 1_500_000)))
+  _ = ada.send(Server.remittances.record(transfer("2027-02-20", 500, 700_000)))
+
+  haulage = hand_in(obi, purchase("2027-02-10", 240_000, "Haulage", "Musa", :transport))
+  masons = hand_in(obi, purchase("2027-02-05", 900_000, "Masons", "Eze's crew", :labor))
+  cement = hand_in(obi, purchase("2027-01-10", 1_000_000, "Cement"))
+  roof = hand_in(obi, purchase("2027-02-25", 3_000_000, "Roof"))
+  fuel = hand_in(obi, purchase("2027-01-02", 80_000, "Fuel", "Total", :other))
+  for id in [copy haulage, copy masons, copy cement] { accept(ada, id) }
+  ada.send(Server.review.send_back(seen_by(ada, fuel), "Whose car was this for?"))
+  Story { ada, obi, january, cement, masons, roof, fuel }
 }

@@ -2,6 +2,7 @@ import test_tabs { css }
 import server/scenarios { anonymous, kill, start }
 import ./helpers { ada_the_treasurer, ngozi_the_member, obi_of_the_committee, transfer }
 import ./main { play }
+import ./books
 
 test "the treasurer records a remittance, and a member sees its rate" with scenarios, test_tabs {
   play(() => {
@@ -16,7 +17,7 @@ test "the treasurer records a remittance, and a member sees its rate" with scena
     expect tab.is_visible("That's ₦1,533.33 to the dollar.")
     tab.click("Record it")
     expect members_tab.texts(css("tbody td"))
-      == ["Jan 4, 2027", "$3,000.00", "₦4,600,000", "₦1,533.33"]
+      == ["No. 1 · Jan 4, 2027", "$3,000.00", "₦4,600,000", "₦1,533.33", "", "$3,000.00 ₦4,600,000"]
   })
 }
 
@@ -45,7 +46,7 @@ test "only a treasurer records a remittance, and a stranger sees none" with scen
         and e.message == "Only the treasurer can record or change a remittance."
     }
 
-    expect anonymous().send(Server.remittances.list()) fails e and e.kind is :signed_out
+    expect anonymous().send(Server.books.remittances()) fails e and e.kind is :signed_out
   })
 }
 
@@ -58,6 +59,6 @@ test "a remittance is recorded once, even if it's sent again after a crash" with
     kill()
     start([])
     expect same_call.send(recording) == id
-    expect ada.send(Server.remittances.list()).size == 1
+    expect ada.send(Server.books.remittances()).size == 1
   })
 }

@@ -3,17 +3,17 @@ import test_tabs { css, wait }
 import server/scenarios { TestClient }
 import ./account { signed_in }
 import ./helpers {
-  accept, ada_the_treasurer, ngozi_the_member, obi_of_the_committee, purchase, seen_by, transfer,
+  accept, ada_the_treasurer, hand_in, ngozi_the_member, obi_of_the_committee, purchase, seen_by,
+  transfer,
 }
 import ./main { play }
 import ./remittances
-import ./expenses
 
 // Ada has sent ₦1,500,000, and Obi has handed in ₦900,000 of cement, whose id comes last.
 fn cement_is_waiting() -> (TestClient, TestClient, Text) {
   (ada, obi) = (ada_the_treasurer(), obi_of_the_committee())
   _ = ada.send(Server.remittances.record(transfer("2027-01-04", 1_000, 1_500_000)))
-  cement = obi.send(Server.expenses.hand_in(purchase("2027-01-10", 900_000, "Cement")))
+  cement = hand_in(obi, purchase("2027-01-10", 900_000, "Cement"))
   (ada, obi, cement)
 }
 
@@ -23,7 +23,7 @@ test "the treasurer accepts one expense, and returns another with a reason"
     with scenarios, test_tabs {
   play(() => {
     (ada, obi, _) = cement_is_waiting()
-    _ = obi.send(Server.expenses.hand_in(purchase("2027-01-08", 250_000, "Sand")))
+    _ = hand_in(obi, purchase("2027-01-08", 250_000, "Sand"))
     (desk, tab) = (ada.open_tab("/review"), obi.open_tab("/review"))
     expect desk.texts(css("#waiting h3")) == ["Sand", "Cement"]
     expect desk.texts(css(".stats dd")) == ["₦1,150,000", "₦0", "₦1,500,000"]
@@ -47,7 +47,7 @@ test "nobody accepts an expense that they entered, but another officer can"
   play(() => {
     (ada, _, _) = cement_is_waiting()
     (officer, other) = each((ada, signed_in("admin")), (signed_in("admin"), ada))
-    id = officer.send(Server.expenses.hand_in(purchase("2027-01-11", 50_000, "Permit")))
+    id = hand_in(officer, purchase("2027-01-11", 50_000, "Permit"))
     expect not officer.open_tab("/review").is_visible("Accept Permit")
     expect accept(officer, id) fails e
       and e.message == "You entered this expense, so someone else has to accept it."
@@ -59,7 +59,7 @@ test "nobody accepts an expense that they entered, but another officer can"
 test "neither the committee nor a member can accept or return" with scenarios {
   play(() => {
     (ada, obi, _) = cement_is_waiting()
-    seen = seen_by(ada, ada.send(Server.expenses.hand_in(purchase("2027-01-11", 5, "Permit"))))
+    seen = seen_by(ada, hand_in(ada, purchase("2027-01-11", 5, "Permit")))
     refusal = "Only the treasurer can accept or return an expense."
     for person in [obi, ngozi_the_member()] {
       expect person.send(Server.review.accept(seen)) fails e and e.message == refusal
@@ -72,9 +72,9 @@ test "the last kobo can be spent, but not one more" with scenarios {
   play(() => {
     (ada, obi, cement) = cement_is_waiting()
     accept(ada, cement)
-    too_much = obi.send(Server.expenses.hand_in(purchase("2027-01-11", 600_000.01, "Rods")))
+    too_much = hand_in(obi, purchase("2027-01-11", 600_000.01, "Rods"))
     expect accept(ada, too_much) fails e and e.message.starts_with("Only ₦600,000 is left")
-    accept(ada, obi.send(Server.expenses.hand_in(purchase("2027-01-11", 600_000, "Blocks"))))
+    accept(ada, hand_in(obi, purchase("2027-01-11", 600_000, "Blocks")))
     expect naira_left(ada) == 0
 
     _ = ada.send(Server.remittances.record(transfer("2027-02-01", 500, 800_000)))
@@ -103,7 +103,7 @@ test "a second decision is told of the first" with scenarios {
 test "two officers who accept at once can't spend the same money" with scenarios {
   play(() => {
     (ada, obi, cement) = cement_is_waiting()
-    rods = obi.send(Server.expenses.hand_in(purchase("2027-01-11", 900_000, "Rods")))
+    rods = hand_in(obi, purchase("2027-01-11", 900_000, "Rods"))
     (officers, seen) = ([copy ada, signed_in("admin")], [seen_by(ada, cement), seen_by(ada, rods)])
     simulate(only: [], () => {
       statuses =

@@ -7,6 +7,7 @@ import ./account_screen
 import ./expense_form
 import ./people_screen
 import ./remittance_form
+import ./remittance_screen
 import ./remittances_screen
 import ./reset_screens
 import ./review_screen

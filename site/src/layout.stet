@@ -36,7 +36,7 @@ pub view Shell(children: view()) in Layout {
     <header>
       <a class="brand" href="/"><Icon name={icons.landmark}/>"Dollars & Naira"</a>
       <nav>
-        <a href="/" aria-current={if @section == "" { "page" }}>
+        <a href="/" aria-current={if @section is "" | "remittances" { "page" }}>
           <Icon name={icons.send}/>"Remittances"
         </a>
         if @me.duties.has(:follow_review) {

@@ -1,56 +1,70 @@
-// Every remittance, with the rate that it got.
+// Every remittance, with the rate that it got and how much of it is unexplained.
 import fields
 import locale
-import time
 import extra/data_table
 import ../../share/money
-import ../../share/money { Naira, Usd }
+import ../../share/money { Naira }
 import ../../src/account
-import ../../src/remittances { Remittance }
+import ../../src/books
+import ../../src/ledger { RemittanceLine }
+import ./figures { ExplainedBar }
 import ./layout { Shell }
 
-data Row { id: Text, sent_on: time.Date, dollars: Usd, naira: Naira, rate: Naira }
+data Row { line: RemittanceLine, rate: Naira }
 
 Row is fields.Fields
 
-fn row_for(remittance: Remittance) -> Row {
-  transfer = remittance.transfer
-  Row {
-    id: remittance.id,
-    sent_on: transfer.sent_on,
-    dollars: transfer.dollars,
-    naira: transfer.naira,
-    rate: money.rate(transfer.dollars, transfer.naira),
-  }
-}
-
 view RemittancesScreen() at "/" in Shell {
   live me = await Server.account.me()
-  live sent = await Server.remittances.list()
+  live lines = await Server.books.remittances()
+  live rows =
+    @lines.map(line => Row { line, rate: money.rate(line.transfer.dollars, line.transfer.naira) })
   live columns = [
-    data_table.column("sent_on", "Sent"),
-    data_table.column("dollars", "Dollars sent"),
-    data_table.column("naira", "Naira received"),
+    data_table.column("line.transfer.sent_on", "Remittance"),
+    data_table.column("line.transfer.dollars", "Dollars sent"),
+    data_table.column("line.transfer.naira", "Naira received"),
     data_table.column("rate", "Rate per $1"),
+    data_table.column("bar", "Explained", has_data: false),
+    data_table.column("line.unexplained.dollars", "Unexplained"),
   ]
-  live table = data_table.table(@sent.map(row_for), row => row.id, @columns)
+  live table = data_table.table(@rows, row => row.line.id, @columns)
 
   <title>"Remittances"</title>
   <header>
-    <hgroup><h1>"Remittances"</h1><p>"The money sent home, oldest first."</p></hgroup>
+    <hgroup>
+      <h1>"Remittances"</h1><p>"The money sent home, in the order that it's spent."</p>
+    </hgroup>
     if @me.duties.has(:keep_remittances) {
       <a class="button primary" href="/remittances/new">"Record a remittance"</a>
     }
   </header>
-  <data_table.Table table={@table} label="Remittances" empty="No money has been sent yet.">
-    view cell(row, field) {
-      match field {
-        "sent_on" => "{locale.date(row.sent_on)}"
-        "dollars" => "{money.dollars(row.dollars)}"
-        "naira" => "{money.naira(row.naira)}"
-        else => "{money.rate_text(row.rate)}"
-      }
+  <data_table.Table
+    table={@table}
+    label="Remittances"
+    empty="No money has been sent yet."
+    cell={Cell}
+  />
+  if @lines.size > 10 { <data_table.Footer table={@table}/> }
+}
+
+view Cell(row: Row, field: Text) {
+  line = row.line
+
+  match field {
+    "line.transfer.sent_on" => <a class="row-link" href="/remittances/{line.id}">
+      "No. {line.number} · {locale.date(line.transfer.sent_on)}"
+    </a>
+    "line.transfer.dollars" => "{money.dollars(line.transfer.dollars)}"
+    "line.transfer.naira" => "{money.naira(line.transfer.naira)}"
+    "rate" => "{money.rate_text(row.rate)}"
+    "bar" => <ExplainedBar line={line}/>
+    else => if line.unexplained.naira == 0 {
+      <span class="badge success">"All explained"</span>
+    } else {
+      <span class="pair">
+        <strong>{money.dollars(line.unexplained.dollars)}</strong> " "
+        <small>{money.naira(line.unexplained.naira)}</small>
+      </span>
     }
-  </data_table.Table>
-  <data_table.Footer table={@table}/>
+  }
 }

@@ -1,0 +1,80 @@
+// One remittance, and all that it has paid for.
+import fields
+import locale
+import extra/data_table
+import ../../share/money
+import ../../share/money { Amounts }
+import ../../src/books { Payment }
+import ./figures { ExplainedBar, Stat }
+import ./layout { Shell }
+
+view RemittanceScreen(id: Text) at "/remittances/{id}" in Shell {
+  live report = await Server.books.remittance(id)
+  live line = @report.line
+  live transfer = @line.transfer
+  live rate = money.rate_text(money.rate(@transfer.dollars, @transfer.naira))
+
+  <title>"Remittance {@line.number}"</title>
+  <header>
+    <hgroup>
+      <h1>"Remittance {@line.number}"</h1>
+      <p>"Sent on {locale.date(@transfer.sent_on)}, at {@rate} to the dollar"</p>
+      if not @transfer.note.is_blank() { <p>{@transfer.note}</p> }
+    </hgroup>
+  </header>
+  <dl class="stats">
+    <Stat label="Sent" amounts={Amounts { naira: @transfer.naira, dollars: @transfer.dollars }}/>
+    <Stat label="Explained" amounts={@line.explained}/>
+    <Stat label="Unexplained" amounts={@line.unexplained}/>
+  </dl>
+  <ExplainedBar line={@line}/>
+  if @line.unexplained.naira == 0 {
+    <p class="alert success">
+      "This remittance is fully spent. The costs below add up to exactly the {money.dollars(@transfer.dollars)} that was sent."
+    </p>
+  }
+  <section class="stack">
+    <h2>"What it paid for"</h2>
+    <Payments payments={@report.payments}/>
+  </section>
+}
+
+data Row { payment: Payment }
+
+Row is fields.Fields
+
+view Payments(payments: [Payment]) {
+  live columns = [
+    data_table.column("payment.purchase.description", "Expense", cell_class: "wrap"),
+    data_table.column("payment.purchase.paid_on", "Paid"),
+    data_table.column("payment.amounts.naira", "Naira drawn"),
+    data_table.column("payment.amounts.dollars", "Dollar cost"),
+  ]
+  live table = data_table.table(
+    payments.map(payment => Row { payment }),
+    row => row.payment.expense_id,
+    @columns,
+  )
+
+  <data_table.Table
+    table={@table}
+    label="Expenses"
+    empty="No accepted expense has reached this money yet."
+    cell={Cell}
+  />
+  if payments.size > 10 { <data_table.Footer table={@table}/> }
+}
+
+view Cell(row: Row, field: Text) {
+  Payment { expense_id: _, purchase, amounts } = row.payment
+
+  match field {
+    "payment.purchase.description" => "{purchase.description}"
+    "payment.purchase.paid_on" => "{locale.date(purchase.paid_on)}"
+    "payment.amounts.naira" => <span class="pair">
+      {money.naira(amounts.naira)}
+      if amounts.naira < purchase.naira { " " <small>"of {money.naira(purchase.naira)}"</small> }
+    </span>
+    else => "{money.dollars(amounts.dollars)}"
+  }
+}

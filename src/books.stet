@@ -1,0 +1,39 @@
+// What every member may read: the money sent, and the spending that explains it.
+import calls
+import server/backend { User }
+import ../share/entries { Purchase }
+import ../share/money { Amounts }
+import ./access
+import ./ledger { Ledger, RemittanceLine, Sent, Spent }
+import ./state { State }
+
+// It's the same for every user, since it only has the expenses that were accepted.
+pub fn ledger_for(db: State, user: User) -> Ledger {
+  accepted = access.expenses(db, user).filter(found => found.expense.is_accepted())
+  Ledger(
+    db.remittances.all().map(row => Sent { id: row.key(), transfer: row.value().transfer }),
+    accepted.map(found => Spent { id: found.id, purchase: found.expense.purchase }),
+  )
+}
+
+export query remittances(user: User, db: State) -> List<RemittanceLine> {
+  ledger_for(db, user).remittances
+}
+
+// What one remittance put toward one expense.
+pub data Payment { expense_id: Text, purchase: Purchase, amounts: Amounts }
+
+pub data RemittanceReport { line: RemittanceLine, payments: List<Payment> }
+
+export query remittance(user: User, db: State, id: Text) -> RemittanceReport {
+  books = ledger_for(db, user)
+  line = books.remittances.first_where(it => it.id == id)
+    else fail calls.not_found("That remittance isn't in the books.")
+
+  payments = books.expenses.filter_map(expense => {
+    part = try expense.parts.first_where(it => it.remittance_id == id)
+    Payment { expense_id: expense.id, purchase: expense.purchase, amounts: part.amounts }
+  })
+
+  RemittanceReport { line, payments }
+}
