@@ -4,7 +4,8 @@ import server/backend { User }
 import ../share/entries { Purchase }
 import ../share/money { Amounts }
 import ./access
-import ./ledger { Ledger, RemittanceLine, Sent, Spent }
+import ./expense_report { ExpenseReport }
+import ./ledger { ExpenseLine, Ledger, RemittanceLine, Sent, Spent }
 import ./state { State }
 
 // It's the same for every user, since it only has the expenses that were accepted.
@@ -36,4 +37,12 @@ export query remittance(user: User, db: State, id: Text) -> RemittanceReport {
   })
 
   RemittanceReport { line, payments }
+}
+
+export query spending(user: User, db: State) -> List<ExpenseLine> { ledger_for(db, user).expenses }
+
+// The committee can also open an expense that hasn't been accepted.
+export query expense(user: User, db: State, id: Text) -> ExpenseReport {
+  found = access.expense(db, user, id)
+  expense_report.report(db, user, ledger_for(db, user), access.expenses(db, user), found)
 }

@@ -1,5 +1,5 @@
 // These read back what members are shown of the story in helpers.tests.
-import test_tabs { css }
+import test_tabs { css, wait }
 import server/scenarios
 import ./helpers { ngozi_the_member, tell_story }
 import ./main { play }
@@ -35,5 +35,45 @@ test "a fully spent remittance lists costs that add up to its dollars" with scen
     expect tab.texts(css(".stats dd"))
       == ["$2,000.00", "₦3,200,000", "$400.00", "₦640,000", "$1,600.00", "₦2,560,000"]
     expect tab.count(css(".alert")) == 0
+  })
+}
+
+test "a member sees the accepted spending, newest first, and a total for what they search"
+    with scenarios, test_tabs {
+  play(() => {
+    _ = tell_story()
+    tab = ngozi_the_member().open_tab("/expenses")
+    expect tab.texts(css("tbody td")) == [
+      "Haulage Musa", "Feb 10, 2027", "Transport", "No. 2", "₦240,000", "$150.00",
+      "Masons Eze's crew", "Feb 5, 2027", "Labor", "No. 1 + No. 2", "₦900,000", "$583.33",
+      "Cement Okafor & Sons", "Jan 10, 2027", "Materials", "No. 1", "₦1,000,000", "$666.67",
+    ]
+    expect tab.is_visible("3 accepted expenses: ₦2,140,000, which cost $1,400.00")
+    tab.type("Search", "eze")
+    wait(1s)
+    expect tab.is_visible("1 accepted expense: ₦900,000, which cost $583.33")
+  })
+}
+
+test "a split expense shows each part at its own rate" with scenarios, test_tabs {
+  play(() => {
+    story = tell_story()
+    tab = ngozi_the_member().open_tab("/expenses/{story.masons}")
+    expect tab.texts(css(".stats dd")) == ["₦900,000", "$583.33", "Accepted", "by Ada"]
+    expect tab.texts(css("tbody td")) == [
+      "No. 1 · Jan 4, 2027", "₦500,000", "₦1,500.00", "$333.33",
+      "No. 2 · Feb 1, 2027", "₦400,000", "₦1,600.00", "$250.00",
+    ]
+    expect tab.count(css(".alert")) == 0
+  })
+}
+
+test "to a member, an expense that isn't accepted doesn't exist" with scenarios {
+  play(() => {
+    (story, ngozi) = (tell_story(), ngozi_the_member())
+    for id in [story.roof, story.fuel, "no-such-id"] {
+      expect ngozi.send(Server.books.expense(id)) fails e
+        and (e.kind, e.message) == (:not_found, "That expense isn't in the books.")
+    }
   })
 }

@@ -5,7 +5,9 @@ import server/scenarios { TestClient }
 import ../share/entries { Category, Day, Purchase, Transfer, Words }
 import ../share/money { DollarAmount, NairaAmount }
 import ./people { invited }
-import ./review { Version }
+import ./books
+import ./expense_report { Version }
+import ./review
 import ./expenses
 import ./remittances
 
@@ -36,10 +38,9 @@ pub fn hand_in(person: TestClient, bought: Purchase) -> Text {
   person.send(Server.expenses.hand_in(bought))
 }
 
-// The expense as this person's Review screen has it now.
+// The expense as this person would be shown it now.
 pub fn seen_by(person: TestClient, id: Str) -> Seen<Version> {
-  pending = person.send(Server.review.queue()).pending.first_where(it => it.version.id == id)
-  Seen.of(pending?.version else panic("that expense isn't in review"))
+  Seen.of(person.send(Server.books.expense(id)).version)
 }
 
 pub fn accept(treasurer: TestClient, id: Str) {

@@ -72,3 +72,19 @@ fn Ledger.post(edit self, draw: Draw) {
 }
 
 pub fn ExpenseLine.cost(self) -> Amounts { money.total(@parts.map(part => part.amounts)) }
+
+pub fn Ledger.parts_of(self, expense_id: Str) -> List<Part> {
+  @expenses.first_where(line => line.id == expense_id)?.parts else panic("it's in the ledger")
+}
+
+// The books as they'd be with one more expense.
+pub fn Ledger.adding(self, extra: Spent) -> Ledger {
+  var spent = @expenses.map(line => Spent { id: line.id, purchase: line.purchase })
+  spent.push(extra)
+  Ledger(@remittances.map(line => Sent { id: line.id, transfer: line.transfer }), spent)
+}
+
+pub fn Ledger.count_costs_changed_in(self, other: Ledger) -> Int {
+  new_costs = Map.of(other.expenses, line => (line.id, line.cost()))
+  @expenses.count(line => new_costs.get(line.id) != line.cost())
+}

@@ -2,46 +2,26 @@
 import calls { Seen }
 import server/backend { User }
 import server/private_rows { Private }
-import ../share/entries { Purchase, Reason }
+import ../share/entries { Reason }
 import ../share/money
 import ../share/money { Naira }
 import ./access
 import ./access { Action, Found }
-import ./account
+import ./books
+import ./expense_report { ExpenseReport, Version, version_of }
 import ./state { Expense, State, Status }
 
-// Which version of an expense someone was looking at when they decided.
-pub data Version { id: Text, revision: Int }
-
-pub data Pending {
-  version: Version,
-  purchase: Purchase,
-  entered_by: Text,
-  returned_because: Text?,
-  actions: List<Action>,
-}
-
-pub data Queue { pending: List<Pending>, naira_left: Naira }
+pub data Queue { pending: List<ExpenseReport>, naira_left: Naira }
 
 // In the order that they were paid.
 export query queue(user: User, db: State) -> Queue {
   access.permit(user, :follow_review)
-  unaccepted = access.expenses(db, user).filter(found => not found.expense.is_accepted())
-  Queue { pending: unaccepted.map(found => pending(db, user, found)), naira_left: db.naira_left() }
-}
-
-fn pending(db: State, user: User, found: Found) -> Pending {
-  Pending {
-    version: version_of(found),
-    purchase: found.expense.purchase,
-    entered_by: account.name_of(db, found.entered_by),
-    returned_because: if found.expense.status is :returned(reason) { reason } else { none },
-    actions: access.actions(user, found),
+  (ledger, all) = (books.ledger_for(db, user), access.expenses(db, user))
+  unaccepted = all.filter(found => not found.expense.is_accepted())
+  Queue {
+    pending: unaccepted.map(found => expense_report.report(db, user, ledger, all, found)),
+    naira_left: db.naira_left(),
   }
-}
-
-fn version_of(found: Found) -> Version {
-  Version { id: found.id, revision: found.expense.revision }
 }
 
 export mutation accept(user: User, edit db: State, seen: Seen<Version>) {

@@ -4,7 +4,7 @@ import server/scenarios { TestClient }
 import ./account { signed_in }
 import ./helpers {
   accept, ada_the_treasurer, hand_in, ngozi_the_member, obi_of_the_committee, purchase, seen_by,
-  transfer,
+  tell_story, transfer,
 }
 import ./main { play }
 import ./remittances
@@ -111,5 +111,40 @@ test "two officers who accept at once can't spend the same money" with scenarios
       expect statuses.count(status => status < 300) == 1
       expect naira_left(ada) == 600_000
     })
+  })
+}
+
+test "the treasurer sees what an expense would cost, and is warned of trouble"
+    with scenarios, test_tabs {
+  play(() => {
+    story = tell_story()
+    _ = hand_in(story.obi, purchase("2027-02-10", 240_000, "Lorry"))
+    _ = hand_in(story.obi, purchase("2027-02-26", 3_260_000.50, "Windows"))
+    desk = story.ada.open_tab("/review")
+    expect desk.texts(css("#waiting .pair small"))
+      == ["$150.00 from No. 2", "$1,914.29 from No. 2 + No. 3"]
+    expect desk.texts(css("#waiting .alert")) == [
+      "Is this a duplicate? Another expense has the same amount and date.",
+      "This is ₦0.50 more than is left. It can't be accepted until more money has arrived.",
+    ]
+    desk.click("Another expense")
+    expect desk.texts(css("h1")) == ["Haulage"]
+  })
+}
+
+test "a late receipt takes its place by date, and moves later costs" with scenarios, test_tabs {
+  play(() => {
+    story = tell_story()
+    survey = hand_in(story.obi, purchase("2027-01-02", 600_000, "Survey"))
+    tab = story.ada.open_tab("/expenses/{survey}")
+    expect tab.texts(css(".stats dd")) == ["₦600,000", "$400.00", "Waiting"]
+    expect tab.texts(css(".alert")) == [
+      "It comes before some accepted spending, so accepting it changes the dollar cost of 2 later expenses.",
+      "This is dated before remittance 1 was sent, so someone may have given credit or paid out of pocket.",
+    ]
+
+    tab.click("Accept Survey")
+    tab.click("Spending")
+    expect tab.texts(css("tbody strong")) == ["$150.00", "$562.50", "$662.50", "$400.00"]
   })
 }

@@ -5,6 +5,7 @@ import site
 import ./layout { Layout }
 import ./account_screen
 import ./expense_form
+import ./expense_screen
 import ./people_screen
 import ./remittance_form
 import ./remittance_screen
@@ -12,6 +13,7 @@ import ./remittances_screen
 import ./reset_screens
 import ./review_screen
 import ./sign_in { SignInForm }
+import ./spending_screen
 
 // The page's settings, which an ordinary app leaves as they are.
 const config = site.Config {}

@@ -39,6 +39,9 @@ pub view Shell(children: view()) in Layout {
         <a href="/" aria-current={if @section is "" | "remittances" { "page" }}>
           <Icon name={icons.send}/>"Remittances"
         </a>
+        <a href="/expenses" aria-current={if @section == "expenses" { "page" }}>
+          <Icon name={icons.receipt_text}/>"Spending"
+        </a>
         if @me.duties.has(:follow_review) {
           <a href="/review" aria-current={if @section == "review" { "page" }}>
             <Icon name={icons.inbox}/>"Review"

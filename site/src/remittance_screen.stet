@@ -66,10 +66,12 @@ view Payments(payments: [Payment]) {
 }
 
 view Cell(row: Row, field: Text) {
-  Payment { expense_id: _, purchase, amounts } = row.payment
+  Payment { expense_id, purchase, amounts } = row.payment
 
   match field {
-    "payment.purchase.description" => "{purchase.description}"
+    "payment.purchase.description" => <a class="row-link" href="/expenses/{expense_id}">
+      {purchase.description}
+    </a>
     "payment.purchase.paid_on" => "{locale.date(purchase.paid_on)}"
     "payment.amounts.naira" => <span class="pair">
       {money.naira(amounts.naira)}

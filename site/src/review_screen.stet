@@ -1,15 +1,16 @@
 // The expenses that haven't been accepted yet, for the committee and the treasurer.
-import locale
 import ../../share/money
 import ../../share/money { Naira }
-import ../../src/review { Pending }
+import ../../src/expense_report { ExpenseReport }
+import ../../src/review
 import ./expense_actions { ExpenseActions }
+import ./expense_parts { Byline, Cautions, cost_of, sources_of }
 import ./layout { Shell }
 
 view ReviewScreen() at "/review" in Shell {
   live queue = await Server.review.queue()
-  live waiting = @queue.pending.filter(it => it.returned_because is none)
-  live returned = @queue.pending.filter(it => it.returned_because is not none)
+  live waiting = @queue.pending.filter(it => it.standing is :waiting(_))
+  live returned = @queue.pending.filter(it => it.standing is :returned(_))
 
   <title>"Review"</title>
   <header>
@@ -24,38 +25,33 @@ view ReviewScreen() at "/review" in Shell {
   <section class="stack" id="waiting">
     <h2>"Waiting for the treasurer"</h2>
     if @waiting.is_empty() { <p class="empty">"Nothing is waiting for the treasurer."</p> }
-    for pending in @waiting key pending.version.id { <PendingCard pending={pending}/> }
+    for report in @waiting key report.version.id { <PendingCard report={report}/> }
   </section>
   if not @returned.is_empty() {
     <section class="stack" id="returned">
       <h2>"Returned to be put right"</h2>
-      for pending in @returned key pending.version.id { <PendingCard pending={pending}/> }
+      for report in @returned key report.version.id { <PendingCard report={report}/> }
     </section>
   }
 }
 
-fn total(expenses: [Pending]) -> Naira { expenses.sum(it => Naira(it.purchase.naira)) }
+fn total(expenses: [ExpenseReport]) -> Naira { expenses.sum(it => Naira(it.purchase.naira)) }
 
-view PendingCard(pending: Pending) {
-  live purchase = pending.purchase
-
+view PendingCard(report: ExpenseReport) {
   <article class="card stack expense-card">
     <header>
       <div>
-        <h3>{@purchase.description}</h3>
-        <p class="muted">
-          "Paid to {@purchase.payee} on {locale.date(@purchase.paid_on)} · {@purchase.category.title} · Entered by {pending.entered_by}"
-        </p>
+        <h3><a href="/expenses/{report.version.id}">{report.purchase.description}</a></h3>
+        <Byline report={report}/>
       </div>
-      <span class="amount number">{money.naira(@purchase.naira)}</span>
+      <div class="pair">
+        <span class="amount number">{money.naira(report.purchase.naira)}</span>
+        if not report.parts.is_empty() {
+          <small>"{money.dollars(cost_of(report.parts))} from {sources_of(report.parts)}"</small>
+        }
+      </div>
     </header>
-    if pending.returned_because is some(reason) {
-      <p class="alert warning">"Returned: {reason}"</p>
-    }
-    <ExpenseActions
-      version={pending.version}
-      name={@purchase.description}
-      actions={pending.actions}
-    />
+    <Cautions report={report}/>
+    <ExpenseActions report={report}/>
   </article>
 }

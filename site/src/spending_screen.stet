@@ -1,0 +1,85 @@
+// Every accepted expense, with its true cost in dollars.
+import fields
+import locale
+import time
+import extra/data_table
+import ../../share/entries { Category }
+import ../../share/money
+import ../../share/money { Amounts }
+import ../../src/books
+import ../../src/ledger { ExpenseLine }
+import ./expense_parts { cost_of, sources_of }
+import ./layout { Shell }
+
+data Row {
+  id: Text,
+  description: Text,
+  payee: Text,
+  paid_on: time.Date,
+  category: Category,
+  sources: Text,
+  cost: Amounts,
+}
+
+Row is fields.Fields
+
+fn row_for(line: ExpenseLine) -> Row {
+  Row {
+    id: line.id,
+    description: line.purchase.description,
+    payee: line.purchase.payee,
+    paid_on: line.purchase.paid_on,
+    category: line.purchase.category,
+    sources: sources_of(line.parts),
+    cost: Amounts { naira: line.purchase.naira, dollars: cost_of(line.parts) },
+  }
+}
+
+fn columns() -> List<data_table.Column> {
+  categories = Category.all.map(it => data_table.FilterOption { value: it.name, label: it.title })
+  [
+    data_table.column("description", "Expense", cell_class: "wrap", also_shows: ["payee"]),
+    data_table.column("paid_on", "Paid"),
+    data_table.column("category", "Category", options: categories),
+    data_table.column("sources", "Drawn from", sortable: false, searchable: false),
+    data_table.column("cost.naira", "Naira"),
+    data_table.column("cost.dollars", "True cost"),
+  ]
+}
+
+view SpendingScreen() at "/expenses" in Shell {
+  live lines = await Server.books.spending()
+  live table = data_table.table(@lines.reversed().map(row_for), row => row.id, columns())
+  live matching = @table.matching_rows()
+  live total = money.total(@matching.map(row => row.cost))
+
+  <title>"Spending"</title>
+  <header>
+    <hgroup>
+      <h1>"Spending"</h1>
+      <p role="status">
+        "{@matching.size.with_noun("accepted expense", "accepted expenses")}: {money.naira(@total.naira)}, which cost {money.dollars(@total.dollars)}"
+      </p>
+    </hgroup>
+  </header>
+  <data_table.DataTable
+    table={@table}
+    label="Accepted expenses"
+    empty="No expense has been accepted yet."
+    cell={Cell}
+  />
+}
+
+view Cell(row: Row, field: Text) {
+  match field {
+    "description" => <span class="pair">
+      <a class="row-link" href="/expenses/{row.id}">{row.description}</a> " "
+      <small>{row.payee}</small>
+    </span>
+    "paid_on" => "{locale.date(row.paid_on)}"
+    "category" => "{row.category.title}"
+    "sources" => "{row.sources}"
+    "cost.naira" => "{money.naira(row.cost.naira)}"
+    else => <strong>{money.dollars(row.cost.dollars)}</strong>
+  }
+}
