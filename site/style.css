@@ -21,6 +21,7 @@ form.entry { max-width: 40rem; --column-width: 12rem }
 
 /* Green is money that's been explained, and amber stripes are money that hasn't. */
 :root {
+  --ink-green: #0d4429;
   --explained: light-dark(#177a47, #3fae74);
   --unexplained: repeating-linear-gradient(135deg,
     light-dark(#f3c35b, #a97a1c) 0 5px, light-dark(#fbe3a9, #75560f) 5px 10px);
@@ -29,3 +30,13 @@ form.entry { max-width: 40rem; --column-width: 12rem }
 .bar { min-width: 7rem; height: 0.75rem; border-radius: 0.25rem; overflow: hidden; background: var(--unexplained) }
 .bar > div { height: 100%; background: var(--explained) }
 .pair > small { display: block; color: var(--muted-foreground) }
+.figure { text-align: end; font-variant-numeric: tabular-nums; white-space: nowrap }
+.tight { --gap: 0.35rem }
+
+.category-materials { --category: #2f8f5b }
+.category-labor { --category: #3b76b8 }
+.category-transport { --category: #b8552f }
+.category-equipment { --category: #8460b5 }
+.category-fees { --category: #2aa3a8 }
+.category-other { --category: #8a8378 }
+.swatch { flex: none; width: 0.85rem; height: 0.85rem; border-radius: 0.2rem; background: var(--category) }

@@ -7,7 +7,7 @@ import ./main { play }
 test "each remittance shows how much of it is unexplained" with scenarios, test_tabs {
   play(() => {
     story = tell_story()
-    tab = (if each(true, false) { ngozi_the_member() } else { story.ada }).open_tab("/")
+    tab = (if each(true, false) { ngozi_the_member() } else { story.ada }).open_tab("/remittances")
     expect tab.texts(css("tbody td")) == [
       "No. 1 · Jan 4, 2027", "$1,000.00", "₦1,500,000", "₦1,500.00", "", "All explained",
       "No. 2 · Feb 1, 2027", "$2,000.00", "₦3,200,000", "₦1,600.00", "", "$1,600.00 ₦2,560,000",
@@ -21,7 +21,7 @@ test "each remittance shows how much of it is unexplained" with scenarios, test_
 test "a fully spent remittance lists costs that add up to its dollars" with scenarios, test_tabs {
   play(() => {
     _ = tell_story()
-    tab = ngozi_the_member().open_tab("/")
+    tab = ngozi_the_member().open_tab("/remittances")
     tab.click("No. 1 · Jan 4, 2027")
     expect tab.texts(css("tbody td")) == [
       "Cement", "Jan 10, 2027", "₦1,000,000", "$666.67",

@@ -6,7 +6,8 @@ import ./books
 
 test "the treasurer records a remittance, and a member sees its rate" with scenarios, test_tabs {
   play(() => {
-    (tab, members_tab) = (ada_the_treasurer().open_tab("/"), ngozi_the_member().open_tab("/"))
+    (tab, members_tab) =
+      (ada_the_treasurer().open_tab("/remittances"), ngozi_the_member().open_tab("/remittances"))
     expect members_tab.is_visible("No money has been sent yet.")
     expect not members_tab.is_visible("Record a remittance")
 

@@ -4,6 +4,7 @@ import icons { Icon }
 import router
 import widgets/dialog
 import widgets/toasts
+import widgets/tooltips
 import ../../src/account
 import ./sign_in { SignInAgain }
 
@@ -16,6 +17,7 @@ pub view Layout(children: view()) {
   <div class.signed-out={Server.session_ended}>children()</div>
   <dialog.ConfirmDialog/>
   <toasts.ToastList/>
+  <tooltips.Tooltips/>
 
   // The last title wins, and the screen's may be private.
   if Server.session_ended { <title>"Sign in again"</title> }
@@ -27,7 +29,6 @@ pub view Doorway(children: view()) in Layout { <main class="flow narrow">childre
 // Goes around the screens that need an account.
 pub view Shell(children: view()) in Layout {
   live me = await Server.account.me()
-  live section = router.segments().first() else ""
 
   // Shows what's done in Houston and at home as it happens.
   task live { await Server.follow_changes() }
@@ -36,21 +37,14 @@ pub view Shell(children: view()) in Layout {
     <header>
       <a class="brand" href="/"><Icon name={icons.landmark}/>"Dollars & Naira"</a>
       <nav>
-        <a href="/" aria-current={if @section is "" | "remittances" { "page" }}>
-          <Icon name={icons.send}/>"Remittances"
-        </a>
-        <a href="/expenses" aria-current={if @section == "expenses" { "page" }}>
-          <Icon name={icons.receipt_text}/>"Spending"
-        </a>
+        <NavLink section="" icon={icons.layout_dashboard}>"Overview"</NavLink>
+        <NavLink section="remittances" icon={icons.send}>"Remittances"</NavLink>
+        <NavLink section="expenses" icon={icons.receipt_text}>"Spending"</NavLink>
         if @me.duties.has(:follow_review) {
-          <a href="/review" aria-current={if @section == "review" { "page" }}>
-            <Icon name={icons.inbox}/>"Review"
-          </a>
+          <NavLink section="review" icon={icons.inbox}>"Review"</NavLink>
         }
         if @me.duties.has(:manage_people) {
-          <a href="/people" aria-current={if @section == "people" { "page" }}>
-            <Icon name={icons.users}/>"People"
-          </a>
+          <NavLink section="people" icon={icons.users}>"People"</NavLink>
         }
       </nav>
       <a class="row me" href="/account" aria-label="Your account">
@@ -60,6 +54,14 @@ pub view Shell(children: view()) in Layout {
     </header>
     <main class="flow">children()</main>
   </div>
+}
+
+view NavLink(section: Str, icon: icons.Drawing, children: view()) {
+  live is_current = (router.segments().first() else "") == section
+
+  <a href="/{section}" aria-current={if @is_current { "page" }}>
+    <Icon name={icon}/>children()
+  </a>
 }
 
 // An input and its label. If what's typed is refused, Stet puts the reason after the label, inside

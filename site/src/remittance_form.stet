@@ -23,12 +23,12 @@ view NewRemittance() at "/remittances/new" in Shell {
       _ = await Server.remittances.record(form)
       form.reset()
       toasts.show("The remittance is in the books.", kind: :success)
-      router.push("/")
+      router.push("/remittances")
     }
   >
     <TransferFields transfer={edit @draft}/>
     <footer>
-      <button type="button" on.click={router.push("/")}>"Cancel"</button>
+      <button type="button" on.click={router.push("/remittances")}>"Cancel"</button>
       <button class="primary">"Record it"</button>
     </footer>
   </form>

@@ -14,7 +14,7 @@ data Row { line: RemittanceLine, rate: Naira }
 
 Row is fields.Fields
 
-view RemittancesScreen() at "/" in Shell {
+view RemittancesScreen() at "/remittances" in Shell {
   live me = await Server.account.me()
   live lines = await Server.books.remittances()
   live rows =

@@ -1,0 +1,22 @@
+.trail { display: grid; grid-template-columns: auto minmax(0, 1fr); gap: 3px 0.75rem; align-items: center }
+.trail > span { color: var(--muted-foreground); font-size: 0.85rem }
+
+/* The parts have no borders, gaps or padding, which would push the two lanes out of line. */
+.lane { display: flex; height: 3.5rem; overflow: hidden; print-color-adjust: exact }
+.lane > * { flex: none; display: grid; place-content: center; text-align: center; white-space: nowrap; container-type: inline-size }
+.lane > a { box-shadow: inset -1px 0 var(--card); text-decoration: none }
+.lane > a:hover { filter: brightness(1.15) }
+
+.sent { border-radius: var(--radius) var(--radius) 0 0 }
+.sent > a { background: var(--ink-green); color: white }
+.sent > a:nth-child(even) { background: color-mix(in srgb, var(--ink-green), white 12%) }
+.sent small { color: inherit; opacity: 0.85 }
+
+.spent { border-radius: 0 0 var(--radius) var(--radius) }
+.spent > a { background: var(--category) }
+.gap { background: var(--unexplained) }
+.gap b { padding: 0.1rem 0.5rem; border-radius: 1rem; background: var(--card); font-size: 0.8rem }
+
+@container (width < 6.5rem) { .gap b { display: none } }
+@container (width < 4.75rem) { .sent small { display: none } }
+@container (width < 2.75rem) { .sent b { display: none } }

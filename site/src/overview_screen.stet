@@ -1,0 +1,113 @@
+// The first screen: what was sent, what's explained, and what isn't yet.
+import locale
+import ../../share/money
+import ../../src/account
+import ../../src/ledger { RemittanceLine }
+import ../../src/overview { Chores, Overview }
+import ./figures { ExplainedBar, Stat }
+import ./layout { Shell }
+import ./money_trail { MoneyTrail }
+
+view OverviewScreen() at "/" in Shell {
+  live me = await Server.account.me()
+  live books = await Server.overview.get()
+  live chores = await Server.overview.chores()
+
+  <title>"Overview"</title>
+  <header>
+    <hgroup><h1>"Our project"</h1><p>"Every naira, at the rate that it really got"</p></hgroup>
+  </header>
+  <Reminders chores={@chores}/>
+  if @books.remittances.is_empty() {
+    <div class="empty">
+      <p>"No money has been sent yet. The books open with the first remittance."</p>
+      if @me.duties.has(:keep_remittances) {
+        <a class="button primary" href="/remittances/new">"Record a remittance"</a>
+      }
+    </div>
+  } else {
+    <dl class="stats">
+      <Stat label="Sent home" amounts={@books.sent}/>
+      <Stat label="Explained" amounts={@books.explained} class="explained"/>
+      <Stat label="Unexplained" amounts={@books.unexplained} class="unexplained"/>
+    </dl>
+    <div class="card stack">
+      <hgroup>
+        <h2>"Follow the money"</h2>
+        <p>"Each expense sits under the remittance that paid for it, oldest on the left."</p>
+      </hgroup>
+      <MoneyTrail books={@books}/>
+    </div>
+    <div class="columns">
+      <Unexplained lines={@books.remittances}/>
+      <Categories books={@books}/>
+    </div>
+  }
+}
+
+view Reminders(chores: Chores) {
+  if chores.to_accept > 0 {
+    <a class="alert primary" href="/review">
+      "{chores.to_accept.with_noun("expense is", "expenses are")} waiting for your decision."
+    </a>
+  }
+  if chores.to_put_right > 0 {
+    <a class="alert warning" href="/review">
+      "{chores.to_put_right.with_noun("expense has", "expenses have")} been returned to you."
+    </a>
+  }
+}
+
+view Unexplained(lines: [RemittanceLine]) {
+  live open = lines.filter(line => line.unexplained.naira > 0)
+  live closed_count = lines.size - @open.size
+
+  <section id="unexplained">
+    <hgroup>
+      <h2>"Still to be explained"</h2>
+      <p>"This money may be unspent, or its receipts may be on their way."</p>
+    </hgroup>
+    <ul class="list">
+      for line in @open {
+        <li>
+          <div class="stack tight">
+            <a href="/remittances/{line.id}">
+              "No. {line.number} · {locale.date(line.transfer.sent_on)}"
+            </a>
+            <ExplainedBar line={line}/>
+          </div>
+          <span class="pair figure">
+            <strong>{money.dollars(line.unexplained.dollars)}</strong> " "
+            <small>"of {money.dollars(line.transfer.dollars)}"</small>
+          </span>
+        </li>
+      }
+      if @closed_count > 0 {
+        <li>
+          <a href="/remittances">
+            "{@closed_count.with_noun("remittance is", "remittances are")} explained to the cent."
+          </a>
+        </li>
+      }
+    </ul>
+  </section>
+}
+
+view Categories(books: Overview) {
+  <section id="categories">
+    <hgroup><h2>"Where it went"</h2><p>"Accepted spending, at its true cost."</p></hgroup>
+    if books.categories.is_empty() { <p class="empty">"No expense has been accepted yet."</p> }
+    <ul class="list">
+      for total in books.categories {
+        <li>
+          <span class="swatch category-{total.category.name}"></span>
+          <div>{total.category.title}</div>
+          <span class="pair figure">
+            <strong>{money.dollars(total.cost.dollars)}</strong> " "
+            <small>{money.naira(total.cost.naira)}</small>
+          </span>
+        </li>
+      }
+    </ul>
+  </section>
+}

@@ -1,0 +1,68 @@
+// The first screen's figures.
+import server/backend { User }
+import ../share/entries { Category }
+import ../share/money
+import ../share/money { Amounts }
+import ./access
+import ./books
+import ./ledger { ExpenseLine, RemittanceLine }
+import ./state { State }
+
+pub data Outlay { key id: Text, description: Text, category: Category, cost: Amounts }
+pub data CategoryTotal { key category: Category, cost: Amounts }
+
+pub data Overview {
+  sent: Amounts,
+  explained: Amounts,
+  unexplained: Amounts,
+  remittances: List<RemittanceLine>,  // Oldest first
+  outlays: List<Outlay>,              // Oldest first
+  categories: List<CategoryTotal>,    // Dearest first
+}
+
+export query get(user: User, db: State) -> Overview {
+  ledger = books.ledger_for(db, user)
+  explained = money.total(ledger.remittances.map(line => line.explained))
+  unexplained = money.total(ledger.remittances.map(line => line.unexplained))
+  outlays = ledger.expenses.map(outlay)
+  Overview {
+    sent: explained.plus(unexplained),
+    explained,
+    unexplained,
+    remittances: ledger.remittances,
+    categories: by_category(outlays),
+    outlays,
+  }
+}
+
+fn outlay(line: ExpenseLine) -> Outlay {
+  purchase = line.purchase
+  Outlay {
+    id: line.id,
+    description: purchase.description,
+    category: purchase.category,
+    cost: line.cost(),
+  }
+}
+
+fn by_category(outlays: [Outlay]) -> List<CategoryTotal> {
+  totals = Category.all.map(category => CategoryTotal {
+    category,
+    cost: money.total(outlays.filter(it => it.category == category).map(it => it.cost)),
+  })
+
+  totals.filter(it => it.cost.naira > 0).sorted_by(it => -it.cost.dollars.units)
+}
+
+// What's waiting on this user: expenses that they could accept, and their own that came back.
+pub data Chores { to_accept: Int, to_put_right: Int }
+
+export query chores(user: User, db: State) -> Chores {
+  visible = access.expenses(db, user)
+  Chores {
+    to_accept: visible.count(it => access.actions(user, it).has(:accept)),
+    to_put_right: visible.count(
+      it => it.entered_by == user.id and it.expense.status is :returned(_)
+    ),
+  }
+}
