@@ -4,7 +4,7 @@ import calls
 import server/backend { User }
 import server/private_rows { Private }
 import ../share/roles { Role }
-import ./state { Expense, State, Status }
+import ./state { Entry, Event, Expense, State, Status }
 
 pub table Duty     | least_role: Role | refusal: Str {
   hand_in          | :committee       | "Only the project committee can hand in an expense."
@@ -76,14 +76,15 @@ pub fn actions(user: User, found: Found) -> List<Action> {
   Action.all.filter(action => refusal(user, found, action) is none)
 }
 
-// One that's hidden from this user is refused just as if it didn't exist.
-pub fn expense(db: State, user: User, id: Str) -> Found {
-  stored = db.expenses.get(id) else fail no_such_expense()
-  visible = visible_expense(user, stored) else fail no_such_expense()
-  Found { id, entered_by: stored.owner, expense: visible }
+pub fn find_expense(db: State, user: User, id: Str) -> Found? {
+  stored = try db.expenses.get(id)
+  Found { id, entered_by: stored.owner, expense: try visible_expense(user, stored) }
 }
 
-fn no_such_expense() -> calls.CallError { calls.not_found("That expense isn't in the books.") }
+// One that's hidden from this user is refused just as if it didn't exist.
+pub fn expense(db: State, user: User, id: Str) -> Found {
+  find_expense(db, user, id) else fail calls.not_found("That expense isn't in the books.")
+}
 
 // Returns the expense, if this user may do that to it.
 pub fn expense_for(db: State, user: User, id: Str, action: Action) -> Found {
@@ -91,4 +92,38 @@ pub fn expense_for(db: State, user: User, id: Str, action: Action) -> Found {
   found = expense(db, user, id)
   if refusal(user, found, action) is some(reason) { fail calls.forbidden(reason) }
   found
+}
+
+// ## The history
+
+// Members hear of whatever changes their figures. The rest is between the committee and the
+// treasurer.
+table is_for_members(event: Event) -> Bool {
+  :recorded(_) or :accepted(_)     => true
+  :handed_in(_) or :returned(_, _) => false
+}
+
+// Returns none if this user may not see the entry.
+pub fn visible_entry(user: User, stored: Private<Entry>) -> Entry? {
+  claim if result is some(entry) and user.role < Role.committee.rank() {
+    entry.event is not :handed_in(_) | :returned(_, _)
+  }
+
+  entry = try stored.read(private_rows.read_as(stored.owner))
+  if is_for_members(entry.event) or may(user, :follow_review) { entry } else { none }
+}
+
+// An entry that a user may see.
+pub data Logged { id: Text, subject: Text, by: Text, entry: Entry }
+
+// All that this user may see. Each subject's entries are together, oldest first.
+pub fn history(db: State, user: User) -> List<Logged> {
+  var logged = List<Logged>()
+  for row in db.history.all() {
+    ((subject, id), stored) = (row.key(), row.value())
+    entry = visible_entry(user, stored) else continue
+    logged.push(Logged { id, subject, by: stored.owner, entry })
+  }
+
+  logged
 }

@@ -30,7 +30,7 @@ test "only an officer can tell what a member's email address is" with scenarios 
 // Each role is refused everything but what follows `except`, so a route that's added later is too.
 const open_to_members = """
   /_calls/session /_calls/sign_out /_calls/account/* /_calls/reset/*
-  /_calls/books/* /_calls/overview/*
+  /_calls/books/* /_calls/history/* /_calls/overview/*
   """
 
 const open_to_committee = "{open_to_members} /_calls/expenses/* /_calls/review/queue"

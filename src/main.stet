@@ -17,10 +17,11 @@ import ./people
 import ./routes
 import ./state { database }
 
-// Apart from the rules, only one function can look inside a saved expense, and its claim says for
-// whom it does.
+// Apart from the rules, only these two functions can look inside a private row, and their claims
+// say for whom they do.
 claim never uses private_rows.read_as except [
   access.visible_expense,
+  access.visible_entry,
   state.State.rules,
   state.State.invariants,
 ]

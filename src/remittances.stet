@@ -3,6 +3,7 @@ import server/backend { Tx, User }
 import ../share/entries { Transfer }
 import ./access
 import ./calendar
+import ./history
 import ./state { Remittance, State }
 
 export mutation record(user: User, edit db: State, edit tx: Tx, transfer: Transfer) -> Text {
@@ -11,5 +12,6 @@ export mutation record(user: User, edit db: State, edit tx: Tx, transfer: Transf
   id = tx.new_id()
   db.remittances.insert(id, Remittance { transfer })
   db.naira_received += transfer.naira
+  history.log(edit db, edit tx, id, :recorded(transfer))
   id
 }

@@ -1,6 +1,6 @@
 // The treasurer's decisions, and the expenses that are waiting for one.
 import calls { Seen }
-import server/backend { User }
+import server/backend { Tx, User }
 import server/private_rows { Private }
 import ../share/entries { Reason }
 import ../share/money
@@ -9,6 +9,7 @@ import ./access
 import ./access { Action, Found }
 import ./books
 import ./expense_report { ExpenseReport, Version, version_of }
+import ./history
 import ./state { Expense, State, Status }
 
 pub data Queue { pending: List<ExpenseReport>, naira_left: Naira }
@@ -24,7 +25,7 @@ export query queue(user: User, db: State) -> Queue {
   }
 }
 
-export mutation accept(user: User, edit db: State, seen: Seen<Version>) {
+export mutation accept(user: User, edit db: State, edit tx: Tx, seen: Seen<Version>) {
   found = as_seen(db, user, seen, :accept)
   naira = found.expense.purchase.naira
   if naira > db.naira_left() {
@@ -35,10 +36,19 @@ export mutation accept(user: User, edit db: State, seen: Seen<Version>) {
 
   set_status(edit db, found, :accepted(user.id))
   db.naira_accepted += naira
+  history.log(edit db, edit tx, found.id, :accepted(found.expense.purchase))
 }
 
-export mutation send_back(user: User, edit db: State, seen: Seen<Version>, reason: Reason) {
-  set_status(edit db, as_seen(db, user, seen, :send_back), :returned(reason))
+export mutation send_back(
+  user: User,
+  edit db: State,
+  edit tx: Tx,
+  seen: Seen<Version>,
+  reason: Reason,
+) {
+  found = as_seen(db, user, seen, :send_back)
+  set_status(edit db, found, :returned(reason))
+  history.log(edit db, edit tx, found.id, :returned(found.expense.purchase, reason))
 }
 
 // Returns the expense, if the user may do that to it, and it's still as they saw it.

@@ -5,6 +5,7 @@ import ./account
 import ./account_mail
 import ./books
 import ./expenses
+import ./history
 import ./overview
 import ./people
 import ./remittances
@@ -24,6 +25,7 @@ pub fn add(edit router: backend.Router) {
   account.add_routes(edit router)
   books.add_routes(edit router)
   expenses.add_routes(edit router)
+  history.add_routes(edit router)
   overview.add_routes(edit router)
   people.add_routes(edit router)
   remittances.add_routes(edit router)

@@ -10,7 +10,7 @@ pub State is saved_state.Stored {
   // Who may change what.
   fn rules(before: State, after: State, edit tx: saved_state.Tx) {
     // A new table won't compile until it's listed here.
-    State { names, remittances, expenses, naira_received: _, naira_accepted: _ } = after
+    State { names, remittances, expenses, history, naira_received: _, naira_accepted: _ } = after
     is_treasurer = tx.role >= Role.treasurer.rank()
 
     only_own_name = names.all_changes(before.names, (id, _, _) => id == tx.user_id)
@@ -56,6 +56,18 @@ pub State is saved_state.Stored {
       only_own_words,
     )
     proved require kept_words
+
+    is_logged = remittances.all_changes(
+      before.remittances,
+      (id, _, _) => has_new_entry(before, after, id),
+    ) and expenses.all_changes(before.expenses, (id, _, _) => has_new_entry(before, after, id))
+    kept_log = tx.keeps_rule("every change to the books goes in the history", is_logged)
+    proved require kept_log
+
+    only_adds =
+      history.all_changes(before.history, (_, was, now) => was is none and now?.owner == tx.user_id)
+    kept_history = tx.keeps_rule("the history is only added to, in one's own name", only_adds)
+    proved require kept_history
   }
 
   // How the amounts agree. A new release also tests these on the rows that it starts with.
@@ -84,6 +96,10 @@ pub State is saved_state.Stored {
 }
 
 fn is_covered(books: State) -> Bool { books.naira_accepted <= books.naira_received }
+
+fn has_new_entry(before: State, after: State, subject: Str) -> Bool {
+  after.history.count_under(subject) > before.history.count_under(subject)
+}
 
 // Whether a change accepts an expense, returns it, or undoes its acceptance.
 fn is_decision(was: Expense?, now: Expense?) -> Bool {

@@ -22,13 +22,25 @@ pub data Expense { purchase: Purchase, status: Status = :waiting, revision: Int 
 
 pub fn Expense.is_accepted(self) -> Bool { @status is :accepted(_) }
 
+pub type Event =
+  | recorded(Transfer)
+  | handed_in(Purchase)
+  | returned(purchase: Purchase, reason: Text)
+  | accepted(Purchase)
+
+pub data Entry { at: Moment, event: Event }
+
 // Each table is keyed by an id, and later ids sort after earlier ones.
 pub type State {
   pub names: store.Table<Text, UserName> = store.Table(),
   pub remittances: store.Table<Text, Remittance> = store.Table(),
 
-  // An expense's owner is whoever entered it. Only access.stet and the rules can look inside one.
+  // An expense's owner is whoever entered it. Only access.stet and the rules can look inside a
+  // private row.
   pub expenses: store.Table<Text, Private<Expense>> = store.Table(),
+
+  // By the id of a remittance or an expense, and then the entry's own. Its owner made the change.
+  pub history: store.Table<(Text, Text), Private<Entry>> = store.Table(),
 
   // The sums of the remittances and of the accepted expenses.
   pub naira_received: Naira = 0,

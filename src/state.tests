@@ -11,6 +11,11 @@ fn cement(
   Private(entered_by, Expense { purchase: purchase("2027-01-10", naira, "Cement"), status })
 }
 
+// The rules don't read what an entry says, so any will do.
+fn entry_by(user_id: Str) -> Private<Entry> {
+  Private(user_id, Entry { at: Moment.epoch(), event: :recorded(transfer("2027-01-04", 1, 1)) })
+}
+
 fn put_remittance(edit db: State, id: Str, naira: NairaAmount) {
   db.naira_received += naira - (db.remittances.get(id)?.transfer.naira else 0)
   db.remittances.put(id, Remittance { transfer: transfer("2027-01-04", 1_000, naira) })
@@ -24,12 +29,19 @@ fn put_expense(edit db: State, id: Str, row: Private<Expense>) {
 
 // Returns the rule that this person would break by this edit. To begin with, ₦1,800,000 has
 // arrived, and Obi has handed in two lots of cement, of which Ada has accepted one.
-fn broken_by(user_id: Str, role: Role, make_edit: fn(edit State)) -> Text? {
+fn broken_by(user_id: Str, role: Role, is_logged: Bool = true, make_edit: fn(edit State)) -> Text? {
   var before = State {}
+  before.history.insert(("r1", "1"), entry_by("ada"))
   put_remittance(edit before, "r1", 1_800_000)
   put_expense(edit before, "waiting", cement("obi"))
   put_expense(edit before, "accepted", cement("obi", :accepted("ada")))
   var after = copy before, tx = saved_state.fake_tx(user_id, Moment.epoch(), role.rank())
+  if is_logged {
+    for id in ["r1", "r2", "waiting", "accepted", "new"] {
+      after.history.insert((id, "2"), entry_by(user_id))
+    }
+  }
+
   make_edit(edit after)
   saved_state.run_rules(before, after, edit tx)
   tx.broken_rule.map(rule => Text("{rule.text()}"))
@@ -84,6 +96,19 @@ test "only whoever entered an expense changes or removes it, and not while it's 
   expect broken_by("ada", :admin, db => put_expense(edit db, "waiting", cheaper)) == rule
   expect broken_by("ada", :admin, db => db.expenses.remove("waiting")) == rule
   expect broken_by("obi", :admin, db => put_expense(edit db, "accepted", cheaper)) == rule
+}
+
+test "every change to the books goes in the history" {
+  rule = "every change to the books goes in the history"
+  expect broken_by("ada", :admin, is_logged: false, db => put_remittance(edit db, "r2", 5)) == rule
+  expect broken_by("ada", :admin, is_logged: false, db => accept_as(edit db, "ada")) == rule
+}
+
+test "the history is only added to, in one's own name" {
+  rule = "the history is only added to, in one's own name"
+  expect broken_by("obi", :admin, db => db.history.put(("r1", "1"), entry_by("obi"))) == rule
+  expect broken_by("obi", :admin, db => db.history.put(("r1", "3"), entry_by("ada"))) == rule
+  expect broken_by("ada", :admin, db => db.history.remove(("r1", "1"))) == rule
 }
 
 test "the totals are the sums of the rows" {

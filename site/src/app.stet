@@ -6,6 +6,7 @@ import ./layout { Layout }
 import ./account_screen
 import ./expense_form
 import ./expense_screen
+import ./history_screen
 import ./overview_screen
 import ./people_screen
 import ./remittance_form

@@ -5,13 +5,16 @@ import extra/data_table
 import ../../share/money
 import ../../src/books
 import ../../src/expense_report { ExpenseReport }
+import ../../src/history
 import ../../src/ledger { Part }
 import ./expense_actions { ExpenseActions }
 import ./expense_parts { Byline, Cautions, cost_of }
+import ./history_list { HistoryList }
 import ./layout { Shell }
 
 view ExpenseScreen(id: Text) at "/expenses/{id}" in Shell {
   live report = await Server.books.expense(id)
+  live story = await Server.history.of_one(id)
   live purchase = @report.purchase
   live cost_label = if @report.standing is :accepted(_) { "True cost" } else { "Would cost" }
 
@@ -39,6 +42,7 @@ view ExpenseScreen(id: Text) at "/expenses/{id}" in Shell {
   </dl>
   <Cautions report={@report}/>
   if not @report.parts.is_empty() { <Working report={@report}/> }
+  <section><h2>"History"</h2><HistoryList lines={@story}/></section>
 }
 
 data Row { part: Part }

@@ -43,6 +43,7 @@ pub view Shell(children: view()) in Layout {
         if @me.duties.has(:follow_review) {
           <NavLink section="review" icon={icons.inbox}>"Review"</NavLink>
         }
+        <NavLink section="history" icon={icons.history}>"History"</NavLink>
         if @me.duties.has(:manage_people) {
           <NavLink section="people" icon={icons.users}>"People"</NavLink>
         }

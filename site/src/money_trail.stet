@@ -35,6 +35,7 @@ pub view MoneyTrail(books: Overview) {
           href="/expenses/{outlay.id}"
           tabindex="-1"
           class="category-{outlay.category.name}"
+          aria-label={outlay.description}
           style.width="{width(outlay.cost.naira, @whole)}%"
           data-tip="{outlay.description}: {money.naira(outlay.cost.naira)} cost {money.dollars(outlay.cost.dollars)}"
         ></a>

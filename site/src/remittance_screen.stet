@@ -5,11 +5,14 @@ import extra/data_table
 import ../../share/money
 import ../../share/money { Amounts }
 import ../../src/books { Payment }
+import ../../src/history
 import ./figures { ExplainedBar, Stat }
+import ./history_list { HistoryList }
 import ./layout { Shell }
 
 view RemittanceScreen(id: Text) at "/remittances/{id}" in Shell {
   live report = await Server.books.remittance(id)
+  live story = await Server.history.of_one(id)
   live line = @report.line
   live transfer = @line.transfer
   live rate = money.rate_text(money.rate(@transfer.dollars, @transfer.naira))
@@ -37,6 +40,7 @@ view RemittanceScreen(id: Text) at "/remittances/{id}" in Shell {
     <h2>"What it paid for"</h2>
     <Payments payments={@report.payments}/>
   </section>
+  <section><h2>"History"</h2><HistoryList lines={@story}/></section>
 }
 
 data Row { payment: Payment }

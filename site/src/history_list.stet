@@ -1,0 +1,58 @@
+// The history, told in sentences.
+import avatar { Avatar }
+import locale
+import ../../share/entries { Purchase, Transfer }
+import ../../share/money
+import ../../src/history { Event, Line }
+
+pub view HistoryList(lines: [Line], has_links: Bool = false) {
+  <ul class="list history">
+    for line in lines { <HistoryLine line={line} has_link={has_links}/> }
+  </ul>
+}
+
+view HistoryLine(line: Line, has_link: Bool) {
+  live told = tell(line.event)
+
+  <li>
+    <Avatar name={line.by}/>
+    <div>
+      <p>
+        <strong>{line.by}</strong> " {@told.verb} "
+        if has_link and line.subject is some(id) {
+          <a href="/{@told.section}/{id}">{@told.what}</a>
+        } else {
+          "{@told.what}"
+        }
+      </p>
+      if @told.reason is some(reason) { <q>{reason}</q> }
+      <small>{locale.date_time(line.at)}</small>
+    </div>
+  </li>
+}
+
+// `section` is the part of the site that has the thing's own page.
+data Told { verb: Text, what: Text, section: Text, reason: Text? }
+
+fn tell(event: Event) -> Told {
+  match event {
+    :recorded(transfer) => of_transfer("recorded", transfer)
+    :handed_in(purchase) => of_purchase("handed in", purchase)
+    :returned(purchase, reason) => of_purchase("returned", purchase, reason: reason)
+    :accepted(purchase) => of_purchase("accepted", purchase)
+  }
+}
+
+fn of_transfer(verb: Str, transfer: Transfer, reason: Text? = none) -> Told {
+  Told { verb, what: transfer_text(transfer), section: "remittances", reason }
+}
+
+fn transfer_text(transfer: Transfer) -> Text {
+  "{money.dollars(transfer.dollars)} sent on {locale.date(transfer.sent_on)} as {money.naira(transfer.naira)}"
+}
+
+fn of_purchase(verb: Str, purchase: Purchase, reason: Text? = none) -> Told {
+  what =
+    "{purchase.description}, {money.naira(purchase.naira)} paid on {locale.date(purchase.paid_on)}"
+  Told { verb, what, section: "expenses", reason }
+}

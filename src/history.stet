@@ -1,0 +1,47 @@
+// Who did what to the books, and when.
+import server/backend { Tx, User }
+import server/private_rows { Private }
+import ./access
+import ./access { Logged }
+import ./account
+import ./state { Entry, State }
+
+pub type Event = state.Event
+
+// `subject` is the id of the remittance or the expense that's being changed.
+pub fn log(edit db: State, edit tx: Tx, subject: Str, event: Event) {
+  db.history.insert((subject, tx.new_id()), Private(tx.user_id, Entry { at: tx.now, event }))
+}
+
+// `subject` is none if that has gone, or if this user can't open it.
+pub data Line { key id: Text, by: Text, at: Moment, event: Event, subject: Text? }
+
+pub data HistoryPage { lines: List<Line>, page_count: Size }
+
+const page_size = 40
+
+// Newest first. Pages are numbered from 1.
+export query recent(user: User, db: State, page: Int) -> HistoryPage {
+  entries = access.history(db, user).sorted_by(it => it.id[..]).reversed()
+  page_count = max(entries.size.ceil_div(page_size), 1)
+  first = (page.clamp(1, page_count) - 1) * page_size
+  shown = entries[first..min(first + page_size, entries.size)]
+  HistoryPage { lines: shown.map(it => line(db, user, it)), page_count }
+}
+
+// Oldest first.
+export query of_one(user: User, db: State, subject: Text) -> List<Line> {
+  access.history(db, user).filter(it => it.subject == subject).map(it => line(db, user, it))
+}
+
+fn line(db: State, user: User, logged: Logged) -> Line {
+  Logged { id, subject, by, entry } = logged
+  can_open = db.remittances.has(subject) or access.find_expense(db, user, subject) is not none
+  Line {
+    id,
+    by: account.name_of(db, by),
+    at: entry.at,
+    event: entry.event,
+    subject: if can_open { subject } else { none },
+  }
+}
