@@ -52,17 +52,24 @@ pub fn expenses(db: State, user: User) -> List<Found> {
   found
 }
 
-pub type Action = accept | send_back
+pub type Action = revise | withdraw | accept | send_back | take_back
 
-table Action.duty(self) -> Duty { :accept or :send_back => :decide }
+table Action.duty(self) -> Duty {
+  :revise or :withdraw                => :hand_in
+  :accept or :send_back or :take_back => :decide
+}
 
 // Why not, for someone whose role allows the action. The first row that matches wins.
 table objection(action: Action, is_own: Bool, status: Status) -> Str? {
-  :accept    | true | _            => "You entered this expense, so someone else has to accept it."
-  :send_back | true | _            => "You entered this expense, so you can correct it yourself."
-  _          | _    | :accepted(_) => "This expense has already been accepted."
-  _          | _    | :returned(_) => "This expense has already been returned."
-  _          | _    | :waiting     => none
+  :take_back           | _     | :accepted(_) => none
+  :take_back           | _     | _            => "This expense is no longer accepted."
+  _                    | _     | :accepted(_) => "This expense has already been accepted."
+  :revise or :withdraw | true  | _            => none
+  :revise or :withdraw | false | _            => "Only the person who entered this can change it."
+  :accept              | true  | _            => "You entered this, so someone else has to accept it."
+  :send_back           | true  | _            => "You entered this, so you can correct it yourself."
+  _                    | _     | :returned(_) => "This expense has already been returned."
+  _                    | _     | :waiting     => none
 }
 
 // Returns why this user may not do that to the expense, or none if they may.
@@ -99,14 +106,14 @@ pub fn expense_for(db: State, user: User, id: Str, action: Action) -> Found {
 // Members hear of whatever changes their figures. The rest is between the committee and the
 // treasurer.
 table is_for_members(event: Event) -> Bool {
-  :recorded(_) or :accepted(_)     => true
-  :handed_in(_) or :returned(_, _) => false
+  :recorded(_) or :accepted(_) or :taken_back(_, _)                => true
+  :handed_in(_) or :revised(_) or :withdrawn(_) or :returned(_, _) => false
 }
 
 // Returns none if this user may not see the entry.
 pub fn visible_entry(user: User, stored: Private<Entry>) -> Entry? {
   claim if result is some(entry) and user.role < Role.committee.rank() {
-    entry.event is not :handed_in(_) | :returned(_, _)
+    entry.event is not :handed_in(_) | :revised(_) | :withdrawn(_) | :returned(_, _)
   }
 
   entry = try stored.read(private_rows.read_as(stored.owner))

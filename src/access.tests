@@ -1,9 +1,13 @@
 import server/access_test { Customer }
-import server/scenarios { anonymous }
+import server/scenarios { TestClient, anonymous }
 import server/two_worlds
+import ../share/entries { Words }
 import ./account { joined, signed_in }
+import ./helpers { accept, hand_in, purchase, seen_by, transfer }
 import ./main { play }
 import ./people { invited }
+import ./remittances
+import ./expenses
 
 // The whole union shares one set of books, so this is about roles. It finds each export by itself,
 // and fails if a visitor or a role can use one that isn't listed for them below.
@@ -45,6 +49,7 @@ fn set_up_users(name: Str) -> Customer {
   (treasurer, _) = invited("treasurer-{name}", :treasurer)
   (leaver, leaver_id) = invited("left-{name}", :treasurer)
   admin.send(Server.people.set_disabled(leaver_id, true))
+  keep_some_books(name, treasurer, committee)
   Customer {
     people: [admin, copy treasurer, copy committee, copy member],
     refused: [
@@ -55,4 +60,15 @@ fn set_up_users(name: Str) -> Customer {
       (treasurer, closed_to_treasurers),
     ],
   }
+}
+
+// Gives each route something to work on, and sends those calls that the test can't make up.
+fn keep_some_books(name: Str, treasurer: TestClient, committee: TestClient) {
+  _ = treasurer.send(Server.remittances.record(transfer("2027-01-04", 1_000, 1_500_000)))
+  ids = List.filled_by(
+    3,
+    _ => hand_in(committee, purchase("2027-01-10", 1_000, Words("{name}'s sand"))),
+  )
+  accept(treasurer, ids[0])
+  committee.send(Server.expenses.withdraw(seen_by(committee, ids[1])))
 }

@@ -1,9 +1,12 @@
 // What the committee does with its expenses.
+import calls { Edit, Seen }
 import server/backend { Tx, User }
 import server/private_rows { Private }
 import ../share/entries { Purchase }
 import ./access
 import ./calendar
+import ./expense_report { Version }
+import ./expense_rows
 import ./history
 import ./state { Expense, State }
 
@@ -14,4 +17,31 @@ export mutation hand_in(user: User, edit db: State, edit tx: Tx, purchase: Purch
   db.expenses.insert(id, Private(user.id, Expense { purchase }))
   history.log(edit db, edit tx, id, :handed_in(purchase))
   id
+}
+
+// This hands a returned expense in again, even if nothing in it has changed.
+export mutation revise(
+  user: User,
+  edit db: State,
+  edit tx: Tx,
+  id: Text,
+  change: Edit<Purchase>,
+) -> Purchase {
+  found = access.expense_for(db, user, id, :revise)
+  purchase = change.over(found.expense.purchase)
+  calendar.check_not_future(purchase.paid_on, tx.now, "paid_on")
+  revised = Expense { ..found.expense, purchase, status: :waiting }
+  if revised != found.expense {
+    expense_rows.replace(edit db, found, revised)
+    history.log(edit db, edit tx, id, :revised(purchase))
+  }
+
+  purchase
+}
+
+// Only its lines in the history are left.
+export mutation withdraw(user: User, edit db: State, edit tx: Tx, seen: Seen<Version>) {
+  found = expense_rows.as_seen(db, user, seen, :withdraw)
+  db.expenses.remove(found.id)
+  history.log(edit db, edit tx, found.id, :withdrawn(found.expense.purchase))
 }

@@ -1,14 +1,14 @@
 // The treasurer's decisions, and the expenses that are waiting for one.
 import calls { Seen }
 import server/backend { Tx, User }
-import server/private_rows { Private }
 import ../share/entries { Reason }
 import ../share/money
 import ../share/money { Naira }
 import ./access
-import ./access { Action, Found }
+import ./access { Found }
 import ./books
-import ./expense_report { ExpenseReport, Version, version_of }
+import ./expense_report { ExpenseReport, Version }
+import ./expense_rows
 import ./history
 import ./state { Expense, State, Status }
 
@@ -26,7 +26,7 @@ export query queue(user: User, db: State) -> Queue {
 }
 
 export mutation accept(user: User, edit db: State, edit tx: Tx, seen: Seen<Version>) {
-  found = as_seen(db, user, seen, :accept)
+  found = expense_rows.as_seen(db, user, seen, :accept)
   naira = found.expense.purchase.naira
   if naira > db.naira_left() {
     fail calls.invalid(
@@ -46,19 +46,25 @@ export mutation send_back(
   seen: Seen<Version>,
   reason: Reason,
 ) {
-  found = as_seen(db, user, seen, :send_back)
+  found = expense_rows.as_seen(db, user, seen, :send_back)
   set_status(edit db, found, :returned(reason))
   history.log(edit db, edit tx, found.id, :returned(found.expense.purchase, reason))
 }
 
-// Returns the expense, if the user may do that to it, and it's still as they saw it.
-fn as_seen(db: State, user: User, seen: Seen<Version>, action: Action) -> Found {
-  found = access.expense_for(db, user, seen.value.id, action)
-  seen.check_unchanged(version_of(found))
-  found
+// Undoes an acceptance that was a mistake. Members have seen that, so they're told the reason.
+export mutation take_back(
+  user: User,
+  edit db: State,
+  edit tx: Tx,
+  seen: Seen<Version>,
+  reason: Reason,
+) {
+  found = expense_rows.as_seen(db, user, seen, :take_back)
+  set_status(edit db, found, :returned(reason))
+  db.naira_accepted -= found.expense.purchase.naira
+  history.log(edit db, edit tx, found.id, :taken_back(found.expense.purchase, reason))
 }
 
 fn set_status(edit db: State, found: Found, status: Status) {
-  changed = Expense { ..found.expense, status, revision: found.expense.revision + 1 }
-  db.expenses.put(found.id, Private(found.entered_by, changed))
+  expense_rows.replace(edit db, found, Expense { ..found.expense, status })
 }

@@ -50,7 +50,7 @@ test "nobody accepts an expense that they entered, but another officer can"
     id = hand_in(officer, purchase("2027-01-11", 50_000, "Permit"))
     expect not officer.open_tab("/review").is_visible("Accept Permit")
     expect accept(officer, id) fails e
-      and e.message == "You entered this expense, so someone else has to accept it."
+      and e.message == "You entered this, so someone else has to accept it."
     accept(other, id)
     expect naira_left(other) == 1_450_000
   })
@@ -146,5 +146,28 @@ test "a late receipt takes its place by date, and moves later costs" with scenar
     tab.click("Accept Survey")
     tab.click("Spending")
     expect tab.texts(css("tbody strong")) == ["$150.00", "$562.50", "$662.50", "$400.00"]
+  })
+}
+
+test "taking back an acceptance frees its money, and members are told why"
+    with scenarios, test_tabs {
+  play(() => {
+    (story, ngozi) = (tell_story(), ngozi_the_member())
+    seen = seen_by(story.ada, story.cement)
+    expect story.obi.send(Server.review.take_back(seen, "Mine")) fails e and e.kind is :forbidden
+
+    desk = story.ada.open_tab("/expenses/{story.cement}")
+    desk.click("Take back Cement")
+    desk.type("Reason", "The chairman donated it.")
+    desk.click("Take it back")
+    expect naira_left(story.ada) == 4_260_000
+    expect story.ada.send(Server.review.take_back(seen, "Again")) fails e
+      and e.message == "This expense is no longer accepted."
+
+    tab = ngozi.open_tab("/expenses")
+    expect tab.is_visible("2 accepted expenses: ₦1,140,000, which cost $760.00")
+    tab.click("History")
+    expect tab.texts(css(".history q")) == ["The chairman donated it."]
+    expect not tab.texts(css(".history a")).any(link => link.contains("Cement"))
   })
 }

@@ -25,8 +25,11 @@ pub fn Expense.is_accepted(self) -> Bool { @status is :accepted(_) }
 pub type Event =
   | recorded(Transfer)
   | handed_in(Purchase)
+  | revised(Purchase)
+  | withdrawn(Purchase)
   | returned(purchase: Purchase, reason: Text)
   | accepted(Purchase)
+  | taken_back(purchase: Purchase, reason: Text)
 
 pub data Entry { at: Moment, event: Event }
 

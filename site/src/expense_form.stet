@@ -1,9 +1,11 @@
-// Where the committee hands in an expense.
+// Where the committee hands in an expense, or corrects one.
 import editing { Draft }
 import router
 import widgets/toasts
 import ../../share/entries { Category, Purchase }
+import ../../src/books
 import ../../src/expenses
+import ./expense_parts { Cautions }
 import ./layout { Field, Shell }
 
 view NewExpense() at "/review/new" in Shell {
@@ -29,6 +31,31 @@ view NewExpense() at "/review/new" in Shell {
     <footer>
       <button type="button" on.click={router.push("/review")}>"Cancel"</button>
       <button class="primary">"Hand it in"</button>
+    </footer>
+  </form>
+}
+
+view CorrectExpense(id: Text) at "/review/{id}" in Shell {
+  live report = await Server.books.expense(id)
+  var draft = Draft.of(@report.purchase)
+
+  <title>"Correct an expense"</title>
+  <hgroup><h1>"Correct an expense"</h1><p>"It then goes back to the treasurer."</p></hgroup>
+  if @report.standing is :returned(_) { <Cautions report={@report}/> }
+  <form
+    class="card entry"
+    edits={edit @draft}
+    key={id}
+    on.submit={
+      await Server.expenses.revise(id, form)
+      toasts.show("Handed in. It's now with the treasurer.", kind: :success)
+      router.push("/expenses/{id}")
+    }
+  >
+    <PurchaseFields purchase={edit @draft}/>
+    <footer>
+      <button type="button" on.click={router.push("/expenses/{id}")}>"Cancel"</button>
+      <button class="primary">"Hand it in again"</button>
     </footer>
   </form>
 }

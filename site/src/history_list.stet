@@ -38,8 +38,12 @@ fn tell(event: Event) -> Told {
   match event {
     :recorded(transfer) => of_transfer("recorded", transfer)
     :handed_in(purchase) => of_purchase("handed in", purchase)
+    :revised(purchase) => of_purchase("corrected and handed in", purchase)
+    :withdrawn(purchase) => of_purchase("withdrew", purchase)
     :returned(purchase, reason) => of_purchase("returned", purchase, reason: reason)
     :accepted(purchase) => of_purchase("accepted", purchase)
+    :taken_back(purchase, reason) =>
+      of_purchase("took back the acceptance of", purchase, reason: reason)
   }
 }
 
