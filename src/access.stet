@@ -3,6 +3,7 @@
 import calls
 import server/backend { User }
 import server/private_rows { Private }
+import ../share/entries { Transfer }
 import ../share/roles { Role }
 import ./state { Entry, Event, Expense, State, Status }
 
@@ -23,6 +24,14 @@ pub fn permit(user: User, duty: Duty) {
 
 // The page offers just these, so it never tests a role itself.
 pub fn duties(user: User) -> List<Duty> { Duty.all.filter(duty => may(user, duty)) }
+
+// ## Remittances
+// Every member may read them all.
+
+pub fn transfer_to_change(db: State, user: User, id: Str) -> Transfer {
+  permit(user, :keep_remittances)
+  db.remittances.get(id)?.transfer else fail calls.not_found("That remittance has been removed.")
+}
 
 // ## Expenses
 
@@ -106,7 +115,8 @@ pub fn expense_for(db: State, user: User, id: Str, action: Action) -> Found {
 // Members hear of whatever changes their figures. The rest is between the committee and the
 // treasurer.
 table is_for_members(event: Event) -> Bool {
-  :recorded(_) or :accepted(_) or :taken_back(_, _)                => true
+  :recorded(_) or :corrected(_, _, _) or :removed(_, _)            => true
+  :accepted(_) or :taken_back(_, _)                                => true
   :handed_in(_) or :revised(_) or :withdrawn(_) or :returned(_, _) => false
 }
 

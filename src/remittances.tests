@@ -1,8 +1,18 @@
+import calls { Edit, Seen }
+import tasks
 import test_tabs { css }
 import server/scenarios { anonymous, kill, start }
-import ./helpers { ada_the_treasurer, ngozi_the_member, obi_of_the_committee, transfer }
+import ./helpers {
+  accept, ada_the_treasurer, ngozi_the_member, obi_of_the_committee, seen_by, tell_story, transfer,
+}
+import ./ledger { Sent }
 import ./main { play }
+import ../share/entries { Transfer }
+import ../share/money { Amounts, NairaAmount }
+import ./account { signed_in }
 import ./books
+import ./overview
+import ./review
 
 test "the treasurer records a remittance, and a member sees its rate" with scenarios, test_tabs {
   play(() => {
@@ -61,5 +71,102 @@ test "a remittance is recorded once, even if it's sent again after a crash" with
     start([])
     expect same_call.send(recording) == id
     expect ada.send(Server.books.remittances()).size == 1
+  })
+}
+
+test "a correction changes the costs, and members see the old figures and the reason"
+    with scenarios, test_tabs {
+  play(() => {
+    story = tell_story()
+    desk = story.ada.open_tab("/remittances/{story.january}")
+    desk.click("Correct")
+    desk.type("Dollars sent", "1,050")
+    desk.type("Reason for the correction", "I left out the bank's fee.")
+    desk.click("Save the correction")
+
+    tab = ngozi_the_member().open_tab("/remittances/{story.january}")
+    expect tab.texts(css("tbody td:last-child")) == ["$700.00", "$350.00"]
+    expect tab.texts(css(".history p")).last()
+      == "Ada changed $1,000.00 sent on Jan 4, 2027 as ₦1,500,000 to $1,050.00 sent on Jan 4, 2027 as ₦1,500,000"
+    expect tab.texts(css(".history q")) == ["I left out the bank's fee."]
+    expect not tab.is_visible("Correct") and not tab.is_visible("Remove")
+  })
+}
+
+test "what a removed remittance paid for moves to the next money" with scenarios, test_tabs {
+  play(() => {
+    story = tell_story()
+    desk = story.ada.open_tab("/remittances/{story.january}")
+    desk.click("Remove")
+    desk.type("Reason", "Recorded twice.")
+    desk.click("Remove it")
+    expect desk.texts(css("tbody strong")) == ["$662.50", "$500.00"]
+    desk.click("History")
+    expect desk.texts(css(".history p"))[0]
+      == "Ada removed $1,000.00 sent on Jan 4, 2027 as ₦1,500,000"
+  })
+}
+
+fn january_as(naira: NairaAmount) -> Transfer { transfer("2027-01-04", 1_000, naira) }
+
+test "a remittance can't shrink or go while accepted spending needs it" with scenarios {
+  play(() => {
+    story = tell_story()
+    accept(story.ada, story.roof)  // This leaves ₦260,000.
+    too_little = Edit.of(january_as(1_500_000), january_as(1_239_999.99))
+    expect story.ada.send(Server.remittances.correct(story.january, too_little, "Typo")) fails e
+      and e.message.starts_with("That would leave ₦0.01 of accepted spending with no money")
+    seen = Seen.of(Sent { id: story.january, transfer: january_as(1_500_000) })
+    expect story.ada.send(Server.remittances.remove(seen, "Twice")) fails e
+      and e.message.starts_with("That would leave ₦1,240,000 of accepted spending")
+
+    just_enough = Edit.of(january_as(1_500_000), january_as(1_240_000))
+    _ = story.ada.send(Server.remittances.correct(story.january, just_enough, "Typo"))
+    expect story.ada.send(Server.overview.get()).unexplained == Amounts { naira: 0, dollars: 0 }
+  })
+}
+
+test "a remittance isn't changed by the committee, from a stale screen, or into the future"
+    with scenarios {
+  play(() => {
+    story = tell_story()
+    correction = Server.remittances.correct(
+      story.january,
+      Edit.of(january_as(1_500_000), january_as(1_450_000)),
+      "Typo",
+    )
+    removal = Server.remittances.remove(
+      Seen.of(Sent { id: story.january, transfer: january_as(1_500_000) }),
+      "Twice",
+    )
+    expect story.obi.send(correction) fails e and e.kind is :forbidden
+    expect story.obi.send(removal) fails e and e.kind is :forbidden
+
+    _ = story.ada.send(correction)
+    expect story.ada.send(removal) fails e and e.message.contains("changed since you saw it")
+    stale = Edit.of(january_as(1_500_000), january_as(1_400_000))
+    expect story.ada.send(Server.remittances.correct(story.january, stale, "Typo")) fails e
+      and e.message.contains("changed")
+    early = Edit.of(january_as(1_450_000), transfer("2027-04-01", 1_000, 1_450_000))
+    expect story.ada.send(Server.remittances.correct(story.january, early, "Typo")) fails e
+      and e.message == "That date hasn't come yet."
+  })
+}
+
+test "an acceptance and a removal at once can't both use the same money" with scenarios {
+  play(() => {
+    (story, admin) = (tell_story(), signed_in("admin"))
+    seen = Seen.of(Sent { id: story.january, transfer: january_as(1_500_000) })
+    racing = [
+      story.ada.new_call(Server.review.accept(seen_by(story.ada, story.roof))),
+      admin.new_call(Server.remittances.remove(seen, "Twice")),
+    ]
+
+    simulate(only: [], () => {
+      statuses = tasks.map_index(2, i => racing[i].send().status())
+      expect statuses.count(status => status < 300) == 1
+      left = admin.send(Server.overview.get()).unexplained.naira
+      expect left == if statuses[0] < 300 { 260_000 } else { 1_760_000 }
+    })
   })
 }

@@ -24,6 +24,8 @@ pub fn Expense.is_accepted(self) -> Bool { @status is :accepted(_) }
 
 pub type Event =
   | recorded(Transfer)
+  | corrected(was: Transfer, now: Transfer, reason: Text)
+  | removed(transfer: Transfer, reason: Text)
   | handed_in(Purchase)
   | revised(Purchase)
   | withdrawn(Purchase)

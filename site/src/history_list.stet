@@ -37,6 +37,8 @@ data Told { verb: Text, what: Text, section: Text, reason: Text? }
 fn tell(event: Event) -> Told {
   match event {
     :recorded(transfer) => of_transfer("recorded", transfer)
+    :corrected(was, now, reason) => of_transfer(correction(was, now), now, reason: reason)
+    :removed(transfer, reason) => of_transfer("removed", transfer, reason: reason)
     :handed_in(purchase) => of_purchase("handed in", purchase)
     :revised(purchase) => of_purchase("corrected and handed in", purchase)
     :withdrawn(purchase) => of_purchase("withdrew", purchase)
@@ -49,6 +51,11 @@ fn tell(event: Event) -> Told {
 
 fn of_transfer(verb: Str, transfer: Transfer, reason: Text? = none) -> Told {
   Told { verb, what: transfer_text(transfer), section: "remittances", reason }
+}
+
+fn correction(was: Transfer, now: Transfer) -> Text {
+  if transfer_text(was) == transfer_text(now) { return "changed the note “{was.note}” on" }
+  "changed {transfer_text(was)} to"
 }
 
 fn transfer_text(transfer: Transfer) -> Text {

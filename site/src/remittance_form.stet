@@ -1,9 +1,10 @@
-// Where the treasurer records a remittance.
+// Where the treasurer records a remittance, or corrects one.
 import editing { Draft }
 import router
 import widgets/toasts
 import ../../share/entries { Day, Transfer }
 import ../../share/money
+import ../../src/books
 import ../../src/remittances
 import ./layout { Field, Shell }
 
@@ -30,6 +31,33 @@ view NewRemittance() at "/remittances/new" in Shell {
     <footer>
       <button type="button" on.click={router.push("/remittances")}>"Cancel"</button>
       <button class="primary">"Record it"</button>
+    </footer>
+  </form>
+}
+
+view CorrectRemittance(id: Text) at "/remittances/{id}/correct" in Shell {
+  live report = await Server.books.remittance(id)
+  var draft = Draft.of(@report.line.transfer)
+
+  <title>"Correct a remittance"</title>
+  <hgroup>
+    <h1>"Correct remittance {@report.line.number}"</h1>
+    <p>"Every cost is worked out again, and members can see the old figures and your reason."</p>
+  </hgroup>
+  <form
+    class="card entry"
+    edits={edit @draft}
+    key={id}
+    on.submit={
+      await Server.remittances.correct(id, form)
+      router.push("/remittances/{id}")
+    }
+  >
+    <TransferFields transfer={edit @draft}/>
+    <Field label="Reason for the correction" name="reason" required/>
+    <footer>
+      <button type="button" on.click={router.push("/remittances/{id}")}>"Cancel"</button>
+      <button class="primary">"Save the correction"</button>
     </footer>
   </form>
 }

@@ -1,16 +1,24 @@
 // One remittance, and all that it has paid for.
+import calls
 import fields
+import icons { Icon }
 import locale
+import router
 import extra/data_table
 import ../../share/money
 import ../../share/money { Amounts }
+import ../../src/account
 import ../../src/books { Payment }
 import ../../src/history
+import ../../src/ledger { Sent }
+import ../../src/remittances
 import ./figures { ExplainedBar, Stat }
 import ./history_list { HistoryList }
 import ./layout { Shell }
+import ./reason_dialog { ReasonDialog }
 
 view RemittanceScreen(id: Text) at "/remittances/{id}" in Shell {
+  live me = await Server.account.me()
   live report = await Server.books.remittance(id)
   live story = await Server.history.of_one(id)
   live line = @report.line
@@ -24,6 +32,7 @@ view RemittanceScreen(id: Text) at "/remittances/{id}" in Shell {
       <p>"Sent on {locale.date(@transfer.sent_on)}, at {@rate} to the dollar"</p>
       if not @transfer.note.is_blank() { <p>{@transfer.note}</p> }
     </hgroup>
+    if @me.duties.has(:keep_remittances) { <Corrections sent={Sent { id, transfer: @transfer }}/> }
   </header>
   <dl class="stats">
     <Stat label="Sent" amounts={Amounts { naira: @transfer.naira, dollars: @transfer.dollars }}/>
@@ -41,6 +50,29 @@ view RemittanceScreen(id: Text) at "/remittances/{id}" in Shell {
     <Payments payments={@report.payments}/>
   </section>
   <section><h2>"History"</h2><HistoryList lines={@story}/></section>
+}
+
+view Corrections(sent: Sent) {
+  live decision = calls.deciding_on(sent)
+  var is_removing = false
+
+  <div class="row">
+    <a class="button" href="/remittances/{sent.id}/correct"><Icon name={icons.pencil}/>"Correct"</a>
+    <button class="ghost" on.click={@is_removing = true}>"Remove"</button>
+  </div>
+  if @is_removing {
+    <ReasonDialog
+      title="Remove this remittance?"
+      verb="Remove it"
+      on.confirm={
+        await Server.remittances.remove(@decision.seen, value)
+        router.replace("/remittances")
+      }
+      on.close={@is_removing = false}
+    >
+      "What it paid for moves to the next money. Its figures stay in the history, where every member can read your reason."
+    </ReasonDialog>
+  }
 }
 
 data Row { payment: Payment }
