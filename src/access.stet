@@ -115,15 +115,20 @@ pub fn expense_for(db: State, user: User, id: Str, action: Action) -> Found {
 // Members hear of whatever changes their figures. The rest is between the committee and the
 // treasurer.
 table is_for_members(event: Event) -> Bool {
-  :recorded(_) or :corrected(_, _, _) or :removed(_, _)            => true
-  :accepted(_) or :taken_back(_, _)                                => true
-  :handed_in(_) or :revised(_) or :withdrawn(_) or :returned(_, _) => false
+  :recorded(_) or :corrected(_, _, _) or :removed(_, _) => true
+  :accepted(_) or :taken_back(_, _)                     => true
+  :handed_in(_) or :revised(_) or :receipt_attached(_)  => false
+  :withdrawn(_) or :returned(_, _)                      => false
 }
 
 // Returns none if this user may not see the entry.
 pub fn visible_entry(user: User, stored: Private<Entry>) -> Entry? {
   claim if result is some(entry) and user.role < Role.committee.rank() {
-    entry.event is not :handed_in(_) | :revised(_) | :withdrawn(_) | :returned(_, _)
+    entry.event is not :handed_in(_)
+      | :revised(_)
+      | :receipt_attached(_)
+      | :withdrawn(_)
+      | :returned(_, _)
   }
 
   entry = try stored.read(private_rows.read_as(stored.owner))

@@ -6,6 +6,7 @@ import ./account { joined, signed_in }
 import ./helpers { accept, hand_in, purchase, seen_by, transfer }
 import ./main { play }
 import ./people { invited }
+import ./receipts { pdf }
 import ./remittances
 import ./expenses
 
@@ -34,10 +35,11 @@ test "only an officer can tell what a member's email address is" with scenarios 
 // Each role is refused everything but what follows `except`, so a route that's added later is too.
 const open_to_members = """
   /_calls/session /_calls/sign_out /_calls/account/* /_calls/reset/*
-  /_calls/books/* /_calls/history/* /_calls/overview/*
+  /_calls/books/* /_calls/history/* /_calls/overview/* /receipts/*
   """
 
-const open_to_committee = "{open_to_members} /_calls/expenses/* /_calls/review/queue"
+const open_to_committee =
+  "{open_to_members} /_calls/expenses/* /_calls/receipts/* /_calls/review/queue"
 
 const closed_to_treasurers = "/_calls/people/set_role"
 
@@ -69,6 +71,7 @@ fn keep_some_books(name: Str, treasurer: TestClient, committee: TestClient) {
     3,
     _ => hand_in(committee, purchase("2027-01-10", 1_000, Words("{name}'s sand"))),
   )
+  committee.send(Server.receipts.attach(ids[0], pdf(name)))
   accept(treasurer, ids[0])
   committee.send(Server.expenses.withdraw(seen_by(committee, ids[1])))
 }

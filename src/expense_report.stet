@@ -24,10 +24,13 @@ pub data Outlook {
 
 pub type Standing = waiting(Outlook) | returned(reason: Text) | accepted(by: Text)
 
+pub type ReceiptKind = picture | pdf
+
 // `parts` is how an accepted expense was paid, or how a waiting one would be if there's enough.
 pub data ExpenseReport {
   version: Version,
   purchase: Purchase,
+  receipt: ReceiptKind?,
   entered_by: Text,
   standing: Standing,
   parts: List<Part>,
@@ -51,6 +54,11 @@ pub fn report(
   ExpenseReport {
     version: version_of(found),
     purchase: found.expense.purchase,
+    receipt: found.expense.receipt.map(file => if file.is_picture() {
+      ReceiptKind.picture
+    } else {
+      :pdf
+    }),
     entered_by: account.name_of(db, found.entered_by),
     standing,
     parts,

@@ -1,6 +1,7 @@
 // What the committee does with its expenses.
 import calls { Edit, Seen }
-import server/backend { Tx, User }
+import server/backend { After, Tx, User }
+import server/backend_uploads { SavedFile }
 import server/private_rows { Private }
 import ../share/entries { Purchase }
 import ./access
@@ -8,15 +9,29 @@ import ./calendar
 import ./expense_report { Version }
 import ./expense_rows
 import ./history
+import ./receipts { ReceiptUpload }
 import ./state { Expense, State }
 
-export mutation hand_in(user: User, edit db: State, edit tx: Tx, purchase: Purchase) -> Text {
-  access.permit(user, :hand_in)
-  calendar.check_not_future(purchase.paid_on, tx.now, "paid_on")
-  id = tx.new_id()
-  db.expenses.insert(id, Private(user.id, Expense { purchase }))
-  history.log(edit db, edit tx, id, :handed_in(purchase))
-  id
+export mutation hand_in(
+  _user: User,
+  purchase: Purchase,
+  receipt: ReceiptUpload?,
+) -> After<NewExpense, Text> {
+  After(NewExpense { purchase, receipt })
+}
+
+data NewExpense { purchase: Purchase, receipt: ReceiptUpload? }
+
+NewExpense is backend_uploads.Change {
+  fn save(self, user: User, edit db: State, edit tx: Tx, receipt: SavedFile?) -> Text {
+    access.permit(user, :hand_in)
+    calendar.check_not_future(@purchase.paid_on, tx.now, "paid_on")
+    if receipt is some(file) { receipts.check_kind(file) }
+    id = tx.new_id()
+    db.expenses.insert(id, Private(user.id, Expense { purchase: @purchase, receipt }))
+    history.log(edit db, edit tx, id, :handed_in(@purchase))
+    id
+  }
 }
 
 // This hands a returned expense in again, even if nothing in it has changed.

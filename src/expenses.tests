@@ -9,7 +9,7 @@ import ./people { invited }
 import ./review
 import ./books
 
-fn fill_in_cement(tab: BrowserTab) {
+pub fn fill_in_cement(tab: BrowserTab) {
   tab.type("What it was for", "Cement")
   tab.type("Amount in naira", "1,250,000.50")
   tab.type("Date paid", "2027-01-10")

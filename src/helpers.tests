@@ -35,7 +35,7 @@ pub fn obi_of_the_committee() -> TestClient { invited("Obi", :committee).0 }
 pub fn ngozi_the_member() -> TestClient { invited("Ngozi").0 }
 
 pub fn hand_in(person: TestClient, bought: Purchase) -> Text {
-  person.send(Server.expenses.hand_in(bought))
+  person.send(Server.expenses.hand_in(bought, none))
 }
 
 // The expense as this person would be shown it now.

@@ -1,6 +1,7 @@
 // The server's routes.
 import server/backend
 import server/http
+import server/verbs { Verbs }
 import ./account
 import ./account_mail
 import ./books
@@ -8,6 +9,7 @@ import ./expenses
 import ./history
 import ./overview
 import ./people
+import ./receipts
 import ./remittances
 import ./reset
 import ./review
@@ -24,13 +26,20 @@ pub fn config() -> http.Config {
 pub fn add(edit router: backend.Router) {
   account.add_routes(edit router)
   books.add_routes(edit router)
-  expenses.add_routes(edit router)
   history.add_routes(edit router)
   overview.add_routes(edit router)
   people.add_routes(edit router)
   remittances.add_routes(edit router)
   reset.add_routes(edit router)
   review.add_routes(edit router)
+
+  // A receipt can take minutes to send from a phone at the site.
+  router.with(http.Options { time_limit: 5m }, group => {
+    expenses.add_routes(edit group)
+    receipts.add_routes(edit group)
+  })
+
+  router.stream("GET /receipts/:id", receipts.send)
   backend.add_sign_out(edit router, database)
   router.background(() => account_mail.send_codes(database))
   router.background(() => account_mail.send_links(database))

@@ -5,6 +5,7 @@ part of state
 pub State is saved_state.Stored {
   keeps_members = true
   keeps_jobs = true
+  keeps_files = true
   staff_role = Role.treasurer.rank()  // The lowest rank for an export that takes `Staff`.
 
   // Who may change what.
@@ -48,7 +49,10 @@ pub State is saved_state.Stored {
     only_own_words = expenses.all_changes(before.expenses, (_, was, now) => {
       row = was else return true
       (earlier, later) = (opened(row), now.map(opened))
-      later?.purchase == earlier.purchase or (row.owner == tx.user_id and not earlier.is_accepted())
+      is_intact = later is some(kept)
+        and kept.purchase == earlier.purchase
+        and kept.receipt == earlier.receipt
+      is_intact or (row.owner == tx.user_id and not earlier.is_accepted())
     })
 
     kept_words = tx.keeps_rule(

@@ -2,6 +2,7 @@
 // the reply is sent. rules.stet has what every change has to obey.
 part rules
 
+import server/backend_uploads { SavedFile }
 import server/members
 import server/private_rows { Private }
 import server/saved_state
@@ -18,7 +19,12 @@ pub data Remittance { transfer: Transfer }
 pub type Status = waiting | returned(reason: Text) | accepted(by: Text)
 
 // `revision` goes up with each change, so that nobody decides on a version that they haven't seen.
-pub data Expense { purchase: Purchase, status: Status = :waiting, revision: Int = 1 }
+pub data Expense {
+  purchase: Purchase,
+  receipt: SavedFile? = none,
+  status: Status = :waiting,
+  revision: Int = 1,
+}
 
 pub fn Expense.is_accepted(self) -> Bool { @status is :accepted(_) }
 
@@ -28,6 +34,7 @@ pub type Event =
   | removed(transfer: Transfer, reason: Text)
   | handed_in(Purchase)
   | revised(Purchase)
+  | receipt_attached(Purchase)
   | withdrawn(Purchase)
   | returned(purchase: Purchase, reason: Text)
   | accepted(Purchase)

@@ -28,6 +28,13 @@ view NewExpense() at "/review/new" in Shell {
     }
   >
     <PurchaseFields purchase={edit @draft}/>
+    <div>
+      <label>
+        "Receipt"
+        <input type="file" name="receipt" accept="image/*,.pdf"/>
+        <small>"A photo or a PDF, of up to 10 MB. You can also attach it later."</small>
+      </label>
+    </div>
     <footer>
       <button type="button" on.click={router.push("/review")}>"Cancel"</button>
       <button class="primary">"Hand it in"</button>

@@ -11,6 +11,7 @@ import ./expense_actions { ExpenseActions }
 import ./expense_parts { Byline, Cautions, cost_of }
 import ./history_list { HistoryList }
 import ./layout { Shell }
+import ./receipt { ReceiptSection }
 
 view ExpenseScreen(id: Text) at "/expenses/{id}" in Shell {
   live report = await Server.books.expense(id)
@@ -42,7 +43,10 @@ view ExpenseScreen(id: Text) at "/expenses/{id}" in Shell {
   </dl>
   <Cautions report={@report}/>
   if not @report.parts.is_empty() { <Working report={@report}/> }
-  <section><h2>"History"</h2><HistoryList lines={@story}/></section>
+  <div class="columns">
+    <ReceiptSection report={@report}/>
+    <section><h2>"History"</h2><HistoryList lines={@story}/></section>
+  </div>
 }
 
 data Row { part: Part }

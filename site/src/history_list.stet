@@ -41,6 +41,7 @@ fn tell(event: Event) -> Told {
     :removed(transfer, reason) => of_transfer("removed", transfer, reason: reason)
     :handed_in(purchase) => of_purchase("handed in", purchase)
     :revised(purchase) => of_purchase("corrected and handed in", purchase)
+    :receipt_attached(purchase) => of_purchase("attached a receipt to", purchase)
     :withdrawn(purchase) => of_purchase("withdrew", purchase)
     :returned(purchase, reason) => of_purchase("returned", purchase, reason: reason)
     :accepted(purchase) => of_purchase("accepted", purchase)

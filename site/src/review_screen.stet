@@ -6,6 +6,7 @@ import ../../src/review
 import ./expense_actions { ExpenseActions }
 import ./expense_parts { Byline, Cautions, cost_of, sources_of }
 import ./layout { Shell }
+import ./receipt { ReceiptBadge }
 
 view ReviewScreen() at "/review" in Shell {
   live queue = await Server.review.queue()
@@ -52,6 +53,6 @@ view PendingCard(report: ExpenseReport) {
       </div>
     </header>
     <Cautions report={report}/>
-    <ExpenseActions report={report}/>
+    <footer><ExpenseActions report={report}/><ReceiptBadge report={report}/></footer>
   </article>
 }

@@ -1,0 +1,52 @@
+// An expense's receipt, and the way to attach one.
+import icons { Icon }
+import uploads
+import extra/zoomable { Zoomable }
+import ../../src/expense_report { ExpenseReport }
+import ../../src/receipts
+
+pub view ReceiptSection(report: ExpenseReport) {
+  live id = report.version.id
+
+  action attach(file: File) {
+    queue if running
+
+    _ = await uploads.send(file, () => await Server.receipts.attach(@id, file), group: @id)
+  }
+
+  <section class="stack" id="receipt">
+    <h2>"Receipt"</h2>
+    // The revision is in the address so that a new receipt replaces the one that's on the screen.
+    match report.receipt {
+      some(:picture) => <Zoomable label="Receipt" class="receipt">
+        <img src="/receipts/{@id}?revision={report.version.revision}" alt="The receipt"/>
+      </Zoomable>
+      some(:pdf) => <a href="/receipts/{@id}" rel="external">
+        <Icon name={icons.file_text}/>"Download the receipt (PDF)"
+      </a>
+      none => <p class="empty">"No receipt was attached."</p>
+    }
+    if report.actions.has(:revise) {
+      <uploads.DropZone class="row" on.files={for file in value { attach(file) }}>
+        <uploads.FileButton
+          accept="image/*,.pdf"
+          multiple={false}
+          on.files={for file in value { attach(file) }}
+        >
+          <Icon name={icons.paperclip}/>
+          if report.receipt is none { "Attach a receipt" } else { "Replace the receipt" }
+        </uploads.FileButton>
+      </uploads.DropZone>
+      <uploads.UploadList group={@id}/>
+    }
+  </section>
+}
+
+// Says at a glance whether there's one to look at.
+pub view ReceiptBadge(report: ExpenseReport) {
+  if report.receipt is none {
+    <span class="badge warning">"No receipt"</span>
+  } else {
+    <a href="/expenses/{report.version.id}#receipt">"See the receipt"</a>
+  }
+}

@@ -1,0 +1,49 @@
+// An expense's receipt, which is a picture or a PDF. Whoever may see the expense may see that too.
+import calls
+import server/backend { After, Request, Tx, User }
+import server/backend_uploads { SavedFile }
+import server/http
+import ./access
+import ./expense_rows
+import ./history
+import ./state { database, Expense, State }
+
+pub type ReceiptUpload = calls.Upload<10_000_000>
+
+// This goes by the file's first bytes, since its name and type are only what the sender says.
+pub fn check_kind(file: SavedFile) {
+  if not file.is_picture() and file.media_type != "application/pdf" {
+    fail calls.invalid(
+      "A receipt has to be a JPEG, PNG, GIF or WebP picture, or a PDF.",
+      field: "receipt",
+    )
+  }
+}
+
+// This replaces any earlier receipt. Like any correction, it hands a returned expense in again.
+export mutation attach(_user: User, id: Text, receipt: ReceiptUpload) -> After<NewReceipt, ()> {
+  After(NewReceipt { id, receipt })
+}
+
+data NewReceipt { id: Text, receipt: ReceiptUpload }
+
+NewReceipt is backend_uploads.Change {
+  fn save(self, user: User, edit db: State, edit tx: Tx, file: SavedFile) {
+    found = access.expense_for(db, user, @id, :revise)
+    check_kind(file)
+    expense_rows.replace(edit db, found, Expense {
+      ..found.expense,
+      receipt: file,
+      status: :waiting,
+    })
+
+    history.log(edit db, edit tx, @id, :receipt_attached(found.expense.purchase))
+  }
+}
+
+pub fn send(caller: http.SignedIn<Text>, edit out: http.Stream, request: Request, id: Str) {
+  folder = database.upload_folder()
+  backend_uploads.send(request, caller, database.state(), folder, edit out, (db, user) => {
+    access.expense(db, user, id).expense.receipt else fail calls.not_found()
+  })
+}

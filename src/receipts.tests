@@ -1,0 +1,80 @@
+import calls
+import test_tabs { css, wait }
+import server/scenarios { anonymous, kill, start }
+import ./expenses { fill_in_cement }
+import ./helpers { accept, ngozi_the_member, obi_of_the_committee, seen_by, tell_story }
+import ./main { play }
+import ./review
+
+pub fn pdf(words: Str) -> ReceiptUpload {
+  bytes = concat(["%PDF-1.4\n{words}"])
+  calls.Upload { client_file_name: "receipt.pdf", client_content_type: "application/pdf", bytes }
+}
+
+const png_start: List<u8> = [
+  0x89, 'P', 'N', 'G', 0x0d, 0x0a, 0x1a, 0x0a, 0, 0, 0, 13, 'I', 'H', 'D', 'R',
+]
+
+test "a photo goes in with its expense, but another kind of file doesn't"
+    with scenarios, test_tabs {
+  play(() => {
+    tab = obi_of_the_committee().open_tab("/review/new")
+    fill_in_cement(tab)
+    tab.add_file("page.png", "image/png", "<html>This isn't a picture.</html>")
+    tab.type(css("input[type=file]"), "page.png")
+    tab.click("Hand it in")
+    expect tab.is_visible("A receipt has to be a JPEG, PNG, GIF or WebP picture, or a PDF.")
+
+    tab.add_file("photo.png", "image/png", png_start)
+    tab.type(css("input[type=file]"), "photo.png")
+    tab.click("Hand it in")
+    expect tab.texts(css("article h3")) == ["Cement"]
+    tab.click("See the receipt")
+    expect tab.count(css("#receipt img")) == 1
+  })
+}
+
+test "attaching a receipt hands a returned expense in again" with scenarios, test_tabs {
+  play(() => {
+    story = tell_story()
+    tab = story.obi.open_tab("/expenses/{story.fuel}")
+    expect tab.is_visible("No receipt was attached.")
+    tab.add_file("fuel.pdf", "application/pdf", pdf("Diesel").bytes)
+    tab.drop_files(css("#receipt .drop-zone"), ["fuel.pdf"])
+    wait(1s)
+    expect tab.is_visible("Download the receipt (PDF)") and tab.is_visible("Waiting")
+  })
+}
+
+test "members get a receipt once its expense is accepted, and strangers never do" with scenarios {
+  play(() => {
+    (story, ngozi) = (tell_story(), ngozi_the_member())
+    story.obi.send(Server.receipts.attach(story.roof, pdf("200 sheets")))
+    address: Text = "/receipts/{story.roof}"
+    expect story.ada.get(address).contains("200 sheets")
+    expect ngozi.get(address).status() == 404
+
+    accept(story.ada, story.roof)
+    kill()
+    start([])
+    expect ngozi.get(address).contains("200 sheets")
+    expect anonymous().get(address).status() == 401
+  })
+}
+
+test "a receipt can't be swapped by someone else, or behind the treasurer's back" with scenarios {
+  play(() => {
+    story = tell_story()
+    swap = Server.receipts.attach(story.roof, pdf("100 sheets"))
+    expect story.ada.send(swap) fails e
+      and e.message == "Only the person who entered this can change it."
+
+    seen = seen_by(story.ada, story.roof)
+    story.obi.send(swap)
+    expect story.ada.send(Server.review.accept(seen)) fails e
+      and e.message.contains("changed since you saw it")
+
+    accept(story.ada, story.roof)
+    expect story.obi.send(swap) fails e and e.message == "This expense has already been accepted."
+  })
+}
