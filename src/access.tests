@@ -1,14 +1,20 @@
+import calls { Seen }
 import server/access_test { Customer }
-import server/scenarios { TestClient, anonymous }
+import server/request_search
+import server/scenarios { Reply, TestClient, anonymous }
 import server/two_worlds
-import ../share/entries { Words }
+import ../share/entries { Purchase, Reason, Words }
 import ./account { joined, signed_in }
-import ./helpers { accept, hand_in, purchase, seen_by, transfer }
+import ./helpers {
+  Story, accept, hand_in, ngozi_the_member, purchase, seen_by, tell_story, transfer,
+}
+import ./ledger { Sent }
 import ./main { play }
 import ./people { invited }
 import ./receipts { pdf }
 import ./remittances
 import ./expenses
+import ./review
 
 // The whole union shares one set of books, so this is about roles. It finds each export by itself,
 // and fails if a visitor or a role can use one that isn't listed for them below.
@@ -29,7 +35,46 @@ test "only an officer can tell what a member's email address is" with scenarios 
       () => admin.post_call(Server.people.invite("Ann", "ann@example.com", :member)),
       () => admin.post_call(Server.people.invite("Ann", "amy@example.com", :member)),
     )
+    try_attaching([bo, anonymous()], "no-such-id")
   })
+}
+
+test "members can't tell what's in an expense that's waiting or returned" with scenarios {
+  set_time_limit(5m)
+  is_returned = each(false, true)
+  two_worlds.run(play, worlds => {
+    (story, ngozi) = (tell_story(), ngozi_the_member())
+    _ = worlds.secretly_either(
+      owner: story.ada,
+      outsiders: [ngozi, anonymous()],
+      () => review_in_secret(story, purchase("2027-01-05", 700_000, "Goat"), is_returned),
+      () => review_in_secret(story, purchase("2027-02-27", 12_000, "Ram"), is_returned),
+    )
+    try_attaching([ngozi, anonymous()], story.fuel)
+  })
+}
+
+fn review_in_secret(story: Story, bought: Purchase, is_returned: Bool) -> Reply {
+  handed_in = story.obi.post_call(Server.expenses.hand_in(bought, pdf(bought.description)))
+  if not is_returned { return handed_in }
+  pending = story.ada.send(Server.review.queue()).pending
+  version = pending.first_where(it => it.purchase == bought)?.version else panic("it's waiting")
+  story.ada.post_call(
+    Server.review.send_back(Seen.of(version), Reason("Why a {bought.description}?"))
+  )
+}
+
+// two_worlds can't make up a file, so it's shown a call to copy.
+fn try_attaching(outsiders: [TestClient], id: Str) {
+  for outsider in outsiders {
+    expect outsider.send(Server.receipts.attach(id, pdf(""))) fails _
+  }
+}
+
+test "no request breaks a rule, or makes the server panic" (seed: request_search.Seed)
+    with scenarios {
+  set_time_limit(5m)
+  request_search.run(play, seed, set_up_users)
 }
 
 // Each role is refused everything but what follows `except`, so a route that's added later is too.
@@ -66,7 +111,10 @@ fn set_up_users(name: Str) -> Customer {
 
 // Gives each route something to work on, and sends those calls that the test can't make up.
 fn keep_some_books(name: Str, treasurer: TestClient, committee: TestClient) {
-  _ = treasurer.send(Server.remittances.record(transfer("2027-01-04", 1_000, 1_500_000)))
+  sent = transfer("2027-01-04", 1, 1_500)  // It covers one lot of sand, but not two.
+  _ = treasurer.send(Server.remittances.record(sent))
+  twice = Sent { id: treasurer.send(Server.remittances.record(sent)), transfer: sent }
+  treasurer.send(Server.remittances.remove(Seen.of(twice), "Recorded twice"))
   ids = List.filled_by(
     3,
     _ => hand_in(committee, purchase("2027-01-10", 1_000, Words("{name}'s sand"))),
