@@ -12,6 +12,7 @@ pub table Duty     | least_role: Role | refusal: Str {
   follow_review    | :committee       | "Expenses are shown to members once they've been accepted."
   decide           | :treasurer       | "Only the treasurer can accept or return an expense."
   keep_remittances | :treasurer       | "Only the treasurer can record or change a remittance."
+  name_project     | :treasurer       | "Only the treasurer can rename the project."
   manage_people    | :treasurer       | "Only the treasurer or an admin can manage people."
   give_roles       | :admin           | "Only an admin can give someone a role."
 }

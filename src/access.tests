@@ -1,4 +1,4 @@
-import calls { Seen }
+import calls { Edit, Seen }
 import server/access_test { Customer }
 import server/request_search
 import server/scenarios { Reply, TestClient, anonymous }
@@ -15,6 +15,7 @@ import ./receipts { pdf }
 import ./remittances
 import ./expenses
 import ./review
+import ./books
 
 // The whole union shares one set of books, so this is about roles. It finds each export by itself,
 // and fails if a visitor or a role can use one that isn't listed for them below.
@@ -80,7 +81,7 @@ test "no request breaks a rule, or makes the server panic" (seed: request_search
 // Each role is refused everything but what follows `except`, so a route that's added later is too.
 const open_to_members = """
   /_calls/session /_calls/sign_out /_calls/account/* /_calls/reset/*
-  /_calls/books/* /_calls/history/* /_calls/overview/* /receipts/*
+  /_calls/books/* /_calls/history/* /_calls/overview/* /_calls/project/get /receipts/*
   """
 
 const open_to_committee =
@@ -111,15 +112,19 @@ fn set_up_users(name: Str) -> Customer {
 
 // Gives each route something to work on, and sends those calls that the test can't make up.
 fn keep_some_books(name: Str, treasurer: TestClient, committee: TestClient) {
-  sent = transfer("2027-01-04", 1, 1_500)  // It covers one lot of sand, but not two.
+  sent = transfer("2027-01-04", 3, 4_500)  // Small, so that a search can use it up.
   _ = treasurer.send(Server.remittances.record(sent))
   twice = Sent { id: treasurer.send(Server.remittances.record(sent)), transfer: sent }
   treasurer.send(Server.remittances.remove(Seen.of(twice), "Recorded twice"))
   ids = List.filled_by(
-    3,
+    4,
     _ => hand_in(committee, purchase("2027-01-10", 1_000, Words("{name}'s sand"))),
   )
   committee.send(Server.receipts.attach(ids[0], pdf(name)))
+  accept(treasurer, ids[0])
+  treasurer.send(Server.review.take_back(seen_by(treasurer, ids[0]), "By mistake"))
+  sand = committee.send(Server.books.expense(ids[0])).purchase
+  _ = committee.send(Server.expenses.revise(ids[0], Edit.of(sand, sand)))
   accept(treasurer, ids[0])
   committee.send(Server.expenses.withdraw(seen_by(committee, ids[1])))
 }

@@ -9,6 +9,7 @@ import ./expenses
 import ./history
 import ./overview
 import ./people
+import ./project
 import ./receipts
 import ./remittances
 import ./reset
@@ -29,6 +30,7 @@ pub fn add(edit router: backend.Router) {
   history.add_routes(edit router)
   overview.add_routes(edit router)
   people.add_routes(edit router)
+  project.add_routes(edit router)
   remittances.add_routes(edit router)
   reset.add_routes(edit router)
   review.add_routes(edit router)

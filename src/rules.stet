@@ -11,8 +11,21 @@ pub State is saved_state.Stored {
   // Who may change what.
   fn rules(before: State, after: State, edit tx: saved_state.Tx) {
     // A new table won't compile until it's listed here.
-    State { names, remittances, expenses, history, naira_received: _, naira_accepted: _ } = after
+    State {
+      project_name,
+      union_name,
+      names,
+      remittances,
+      expenses,
+      history,
+      naira_received: _,
+      naira_accepted: _,
+    } = after
+
     is_treasurer = tx.role >= Role.treasurer.rank()
+
+    is_named_alike = project_name == before.project_name and union_name == before.union_name
+    tx.guard_rule("only a treasurer names the project", is_named_alike or is_treasurer)
 
     only_own_name = names.all_changes(before.names, (id, _, _) => id == tx.user_id)
     tx.guard_rule("only an officer sets someone else's name", only_own_name or is_treasurer)

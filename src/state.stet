@@ -7,7 +7,7 @@ import server/members
 import server/private_rows { Private }
 import server/saved_state
 import server/store
-import ../share/entries { Purchase, Transfer }
+import ../share/entries { Purchase, Transfer, Words }
 import ../share/money { Naira }
 import ../share/roles { Role }
 
@@ -44,6 +44,8 @@ pub data Entry { at: Moment, event: Event }
 
 // Each table is keyed by an id, and later ids sort after earlier ones.
 pub type State {
+  pub project_name: Words = "Our building project",
+  pub union_name: Words = "Our town union",
   pub names: store.Table<Text, UserName> = store.Table(),
   pub remittances: store.Table<Text, Remittance> = store.Table(),
 

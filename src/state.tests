@@ -54,6 +54,12 @@ test "only an officer sets someone else's name" {
   expect broken_by("obi", :treasurer, db => db.names.put("ada", "Ada")) is none
 }
 
+test "only a treasurer names the project" {
+  expect broken_by("ada", :treasurer, db => { db.project_name = "Town hall" }) is none
+  expect broken_by("obi", :committee, db => { db.project_name = "Town hall" })
+    == "only a treasurer names the project"
+}
+
 test "only a treasurer changes the remittances" {
   id = each("r1", "r2")
   expect broken_by("ada", :treasurer, db => put_remittance(edit db, id, 2_000_000)) is none

@@ -1,22 +1,37 @@
 // The first screen: what was sent, what's explained, and what isn't yet.
+import icons { Icon }
 import locale
 import ../../share/money
 import ../../src/account
 import ../../src/ledger { RemittanceLine }
 import ../../src/overview { Chores, Overview }
+import ../../src/project
 import ./figures { ExplainedBar, Stat }
 import ./layout { Shell }
 import ./money_trail { MoneyTrail }
+import ./project_dialog { ProjectDialog }
 
 view OverviewScreen() at "/" in Shell {
   live me = await Server.account.me()
   live books = await Server.overview.get()
   live chores = await Server.overview.chores()
+  live named = await Server.project.get()
+  var is_renaming = false
 
-  <title>"Overview"</title>
+  <title>{@named.name}</title>
   <header>
-    <hgroup><h1>"Our project"</h1><p>"Every naira, at the rate that it really got"</p></hgroup>
+    <hgroup><h1>{@named.name}</h1><p>{@named.union}</p></hgroup>
+    <div class="row">
+      if @me.duties.has(:name_project) {
+        <button class="ghost" on.click={@is_renaming = true}>
+          <Icon name={icons.pencil}/>"Rename"
+        </button>
+      }
+    </div>
   </header>
+  if @is_renaming {
+    <ProjectDialog named={@named} on.close={@is_renaming = false}/>
+  }
   <Reminders chores={@chores}/>
   if @books.remittances.is_empty() {
     <div class="empty">
