@@ -81,7 +81,7 @@ test "no request breaks a rule, or makes the server panic" (seed: request_search
 // Each role is refused everything but what follows `except`, so a route that's added later is too.
 const open_to_members = """
   /_calls/session /_calls/sign_out /_calls/account/* /_calls/reset/*
-  /_calls/books/* /_calls/history/* /_calls/overview/* /_calls/project/get /receipts/*
+  /_calls/books/* /_calls/history/* /_calls/overview/* /_calls/project/get /receipts/* /books.csv
   """
 
 const open_to_committee =

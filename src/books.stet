@@ -1,11 +1,9 @@
 // What every member may read: the money sent, and the spending that explains it.
 import calls
 import server/backend { User }
-import ../share/entries { Purchase }
-import ../share/money { Amounts }
 import ./access
 import ./expense_report { ExpenseReport }
-import ./ledger { ExpenseLine, Ledger, RemittanceLine, Sent, Spent }
+import ./ledger { ExpenseLine, Ledger, Payment, RemittanceLine, Sent, Spent }
 import ./state { State }
 
 // It's the same for every user, since it only has the expenses that were accepted.
@@ -21,9 +19,6 @@ export query remittances(user: User, db: State) -> List<RemittanceLine> {
   ledger_for(db, user).remittances
 }
 
-// What one remittance put toward one expense.
-pub data Payment { expense_id: Text, purchase: Purchase, amounts: Amounts }
-
 pub data RemittanceReport { line: RemittanceLine, payments: List<Payment> }
 
 export query remittance(user: User, db: State, id: Text) -> RemittanceReport {
@@ -31,12 +26,7 @@ export query remittance(user: User, db: State, id: Text) -> RemittanceReport {
   line = books.remittances.first_where(it => it.id == id)
     else fail calls.not_found("That remittance isn't in the books.")
 
-  payments = books.expenses.filter_map(expense => {
-    part = try expense.parts.first_where(it => it.remittance_id == id)
-    Payment { expense_id: expense.id, purchase: expense.purchase, amounts: part.amounts }
-  })
-
-  RemittanceReport { line, payments }
+  RemittanceReport { line, payments: books.payments_from(id) }
 }
 
 export query spending(user: User, db: State) -> List<ExpenseLine> { ledger_for(db, user).expenses }

@@ -77,6 +77,16 @@ pub fn Ledger.parts_of(self, expense_id: Str) -> List<Part> {
   @expenses.first_where(line => line.id == expense_id)?.parts else panic("it's in the ledger")
 }
 
+// What one remittance put toward one expense.
+pub data Payment { expense_id: Text, purchase: Purchase, amounts: Amounts }
+
+pub fn Ledger.payments_from(self, remittance_id: Str) -> List<Payment> {
+  @expenses.filter_map(expense => {
+    part = try expense.parts.first_where(it => it.remittance_id == remittance_id)
+    Payment { expense_id: expense.id, purchase: expense.purchase, amounts: part.amounts }
+  })
+}
+
 // The books as they'd be with one more expense.
 pub fn Ledger.adding(self, extra: Spent) -> Ledger {
   var spent = @expenses.map(line => Spent { id: line.id, purchase: line.purchase })

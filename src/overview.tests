@@ -65,3 +65,19 @@ test "new books say how to begin" with scenarios, test_tabs {
     expect tab.address() == "/remittances/new"
   })
 }
+
+test "a member copies a summary to share" with scenarios, test_tabs {
+  play(() => {
+    _ = tell_story()
+    tab = ngozi_the_member().open_tab("/")
+    tab.click("Copy a summary")
+    expect tab.copied() == """
+      Our building project, as of Mar 1, 2027
+      Sent home: $3,500.00 (₦5,400,000)
+      Explained: $1,400.00 (₦2,140,000)
+      Unexplained: $2,100.00 (₦3,260,000)
+      - No. 2, sent Feb 1, 2027: $1,600.00 (₦2,560,000)
+      - No. 3, sent Feb 20, 2027: $500.00 (₦700,000)
+      """
+  })
+}

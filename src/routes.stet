@@ -14,6 +14,7 @@ import ./receipts
 import ./remittances
 import ./reset
 import ./review
+import ./spreadsheet
 import ./state { database }
 
 // To keep one user from filling the server, add `calls_per_tenant` (`stet doc OVERLOAD`).
@@ -41,6 +42,7 @@ pub fn add(edit router: backend.Router) {
     receipts.add_routes(edit group)
   })
 
+  router.read("GET /books.csv", spreadsheet.download)
   router.stream("GET /receipts/:id", receipts.send)
   backend.add_sign_out(edit router, database)
   router.background(() => account_mail.send_codes(database))

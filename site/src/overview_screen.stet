@@ -10,6 +10,7 @@ import ./figures { ExplainedBar, Stat }
 import ./layout { Shell }
 import ./money_trail { MoneyTrail }
 import ./project_dialog { ProjectDialog }
+import ./summary { CopySummary }
 
 view OverviewScreen() at "/" in Shell {
   live me = await Server.account.me()
@@ -27,6 +28,7 @@ view OverviewScreen() at "/" in Shell {
           <Icon name={icons.pencil}/>"Rename"
         </button>
       }
+      if not @books.remittances.is_empty() { <CopySummary project={@named.name} books={@books}/> }
     </div>
   </header>
   if @is_renaming {

@@ -8,9 +8,9 @@ import extra/data_table
 import ../../share/money
 import ../../share/money { Amounts }
 import ../../src/account
-import ../../src/books { Payment }
+import ../../src/books
 import ../../src/history
-import ../../src/ledger { Sent }
+import ../../src/ledger { Payment, Sent }
 import ../../src/remittances
 import ./figures { ExplainedBar, Stat }
 import ./history_list { HistoryList }

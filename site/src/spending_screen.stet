@@ -1,5 +1,6 @@
 // Every accepted expense, with its true cost in dollars.
 import fields
+import icons { Icon }
 import locale
 import time
 import extra/data_table
@@ -61,6 +62,9 @@ view SpendingScreen() at "/expenses" in Shell {
         "{@matching.size.with_noun("accepted expense", "accepted expenses")}: {money.naira(@total.naira)}, which cost {money.dollars(@total.dollars)}"
       </p>
     </hgroup>
+    <a class="button" href="/books.csv" rel="external">
+      <Icon name={icons.download}/>"Download the books"
+    </a>
   </header>
   <data_table.DataTable
     table={@table}
