@@ -40,3 +40,13 @@ form.entry { max-width: 40rem; --column-width: 12rem }
 .category-fees { --category: #2aa3a8 }
 .category-other { --category: #8a8378 }
 .swatch { flex: none; width: 0.85rem; height: 0.85rem; border-radius: 0.2rem; background: var(--category) }
+
+.front-door { display: grid; grid-template-columns: 1fr 1fr; align-items: center; min-height: 100dvh }
+.pitch { align-self: stretch; display: grid; align-content: center; gap: 1rem; padding: clamp(1.5rem, 6vw, 6rem); background: var(--ink-green); color: white }
+.pitch h1 { font-size: clamp(2rem, 5vw, 3.75rem); line-height: 1.05; color: inherit }
+.pitch p { max-width: 28rem; font-size: 1.15rem; opacity: 0.85 }
+
+@media (width < 50rem) {
+  .front-door { grid-template-columns: 1fr; align-content: start; gap: 1.5rem }
+  .front-door .sign-in { width: calc(100% - 2rem) }
+}

@@ -3,15 +3,16 @@ import ../../src/account
 import ./layout { Field, Shell }
 
 view AccountScreen() at "/account" in Shell {
+  live me = await Server.account.me()
   var is_changed = false
 
   <title>"Your account"</title>
   <header>
-    <h1>"Your account"</h1>
+    <hgroup><h1>{@me.name}</h1><p>{@me.role.title()}</p></hgroup>
     <button on.click={Server.sign_out("/")}>"Sign out"</button>
   </header>
   <form
-    class="card"
+    class="card entry"
     on.submit={
       @is_changed = false
       await Server.account.change_password(form)

@@ -14,7 +14,7 @@ import ./remittance_screen
 import ./remittances_screen
 import ./reset_screens
 import ./review_screen
-import ./sign_in { SignInForm }
+import ./sign_in { FrontDoor }
 import ./spending_screen
 
 // The page's settings, which an ordinary app leaves as they are.
@@ -25,7 +25,7 @@ const config = site.Config {}
 view ErrorPage(error: CallError) at else in Layout {
   // If a session has just ended, the layout is already offering a sign-in.
   if error.kind is :signed_out and not Server.session_ended {
-    <main class="flow narrow"><SignInForm/></main>
+    <FrontDoor/>
   } else {
     <main class="flow narrow">
       <h1>{error.message}</h1>

@@ -1,77 +1,121 @@
-// The staff's list of accounts. For anyone else the query is refused, and they get the error page.
+// The officers' list of accounts. For anyone else the query is refused, and they get the error
+// page.
+import fields
+import icons { Icon }
+import extra/data_table
+import widgets/dialog
+import widgets/menus
+import widgets/toasts
+import ../../share/roles { Role }
 import ../../src/account
 import ../../src/people { Person }
-import ../../share/roles { Role }
 import ./layout { Field, Shell }
+
+data Row { person: Person }
+
+Row is fields.Fields
 
 view PeopleScreen() at "/people" in Shell {
   live everyone = await Server.people.list()
   live me = await Server.account.me()
-  live is_admin = @me.duties.has(:give_roles)
+  live gives_roles = @me.duties.has(:give_roles)
+  live columns = [
+    data_table.column("person.name", "Name", also_shows: ["person.email"]),
+    data_table.column("person.role", "Role"),
+    data_table.actions_column("Actions"),
+  ]
+  live table = data_table.table(
+    @everyone.map(person => Row { person }),
+    row => row.person.id,
+    @columns,
+    default_sort: "person.name",
+  )
+  var is_inviting = false
 
   <title>"People"</title>
-  <h1>"People"</h1>
-  <ul class="list">
-    for person in @everyone { <PersonRow person={person} is_admin={@is_admin}/> }
-  </ul>
-  <h2>"Invite someone"</h2>
-  <form
-    class="card"
-    on.submit={
-      await Server.people.invite(form)
-      form.reset()
-    }
-  >
-    <Field label="Their name" name="name" required autocomplete="off"/>
-    <Field label="Their email" name="email" type="email" required autocomplete="off"/>
-    <label>
-      "Their role"
-      <select name="role">
-        for role in Role.all.filter(it => @is_admin or it is :member) key role {
-          <option value={role}>{role.name}</option>
+  <header>
+    <hgroup><h1>"People"</h1><p>"Only those who are invited can see the books."</p></hgroup>
+    <button class="primary" on.click={@is_inviting = true}>"Invite someone"</button>
+  </header>
+  <data_table.Search table={@table}/>
+  <data_table.Table table={@table} label="People">
+    view cell(row, field) {
+      match field {
+        "person.name" => <span class="pair">
+          {row.person.name} " " <small>{row.person.email}</small>
+        </span>
+        "person.role" => <Standing person={row.person}/>
+        else => if row.person.may_change {
+          <PersonMenu person={row.person} gives_roles={@gives_roles}/>
         }
-      </select>
-    </label>
-    if @is_admin {
-      <p class="muted">"An admin can demote or disable any other admin, including you."</p>
+      }
     }
-    <button class="primary">"Invite"</button>
-  </form>
+  </data_table.Table>
+  if @everyone.size > 10 { <data_table.Footer table={@table}/> }
+  if @is_inviting {
+    <InviteDialog gives_roles={@gives_roles} on.close={@is_inviting = false}/>
+  }
 }
 
-view PersonRow(person: Person, is_admin: Bool) {
-  <li tabindex="-1">
-    <div>
-      "{person.name} ({person.email})"
-      <small>
-        {person.role.name}
-        if person.is_invited { ", invited" }
-      </small>
-    </div>
-    if person.may_change {
-      for role in Role.all.filter(it => is_admin and it != person.role) key role {
-        <button
-          aria-label="Make {person.email} {role.name}"
-          on.click={await Server.people.set_role(person.id, role)}
-        >
-          "Make {role.name}"
-        </button>
-      }
-      verb = if person.is_disabled { "Enable" } else { "Disable" }
-      <button
-        aria-label="{verb} {person.email}"
-        on.click={await Server.people.set_disabled(person.id, not person.is_disabled)}
-      >
-        {verb}
-      </button>
-      if person.is_invited {
-        <button
-          aria-label="Delete {person.email}"
-          on.click={await Server.people.withdraw(person.id)}
-        >
-          "Delete"
-        </button>
-      }
+view Standing(person: Person) {
+  "{person.role.title()} "
+  if person.is_invited { <span class="badge">"Invited"</span> }
+  if person.is_disabled { <span class="badge danger">"Disabled"</span> }
+}
+
+view PersonMenu(person: Person, gives_roles: Bool) {
+  <menus.Menu class="ghost icon" aria-label="Change {person.email}">
+    view label() { <Icon name={icons.ellipsis}/> }
+    for role in Role.all.filter(it => gives_roles and it != person.role) key role {
+      <menus.MenuItem on.click={await Server.people.set_role(person.id, role)}>
+        "Change role to {role.title()}"
+      </menus.MenuItem>
     }
-  </li>
+    <menus.MenuItem on.click={await Server.people.set_disabled(person.id, not person.is_disabled)}>
+      if person.is_disabled { "Enable" } else { "Disable" }
+    </menus.MenuItem>
+    if person.is_invited {
+      <menus.MenuItem on.click={await Server.people.withdraw(person.id)}>
+        "Cancel the invitation"
+      </menus.MenuItem>
+    }
+  </menus.Menu>
+}
+
+table powers(role: Role) -> Str {
+  :member    => "reads the books"
+  :committee => "also hands in expenses"
+  :treasurer => "also records money and accepts expenses"
+  :admin     => "also gives roles, and can demote you"
+}
+
+view InviteDialog(gives_roles: Bool, on.close) {
+  <dialog.Dialog aria-label="Invite someone" on.close={on.close()}>
+    <form
+      on.submit={
+        await Server.people.invite(form)
+        toasts.show("They've been emailed a link to choose a password.", kind: :success)
+        on.close()
+      }
+    >
+      <h2>"Invite someone"</h2>
+      <Field label="Their name" name="name" required autocomplete="off" autofocus/>
+      <Field label="Their email" name="email" type="email" required autocomplete="off"/>
+      <label>
+        "Their role"
+        <select name="role">
+          for role in Role.all.filter(it => gives_roles or it is :member) key role {
+            <option value={role}>"{role.title()}: {powers(role)}"</option>
+          }
+        </select>
+      </label>
+      if not gives_roles {
+        <p class="muted">"An admin can then put them on the committee."</p>
+      }
+      <footer>
+        <button type="button" on.click={on.close()}>"Cancel"</button>
+        <button class="primary">"Invite"</button>
+      </footer>
+    </form>
+  </dialog.Dialog>
 }
