@@ -93,6 +93,11 @@ pub fn actions(user: User, found: Found) -> List<Action> {
   Action.all.filter(action => refusal(user, found, action) is none)
 }
 
+// Whether this user could accept the expense, had they not entered it themselves.
+pub fn needs_another_officer(user: User, found: Found) -> Bool {
+  may(user, :decide) and found.entered_by == user.id and found.expense.status is :waiting
+}
+
 pub fn find_expense(db: State, user: User, id: Str) -> Found? {
   stored = try db.expenses.get(id)
   Found { id, entered_by: stored.owner, expense: try visible_expense(user, stored) }

@@ -19,6 +19,12 @@ export query me(user: User, db: State) -> Me {
   Me { name: name_of(db, user.id), role: roles.with_rank(user.role), duties: access.duties(user) }
 }
 
+// A form's screen awaits this, so that nobody fills in a form that would then be refused.
+export query may(user: User, duty: Duty) -> Bool {
+  access.permit(user, duty)
+  true
+}
+
 // The page calls this twice: the first call mails a code, and the second brings it. Without that, a
 // stranger could take someone's address, and be given their records by staff who go by it. The
 // function that's passed last runs in the transaction that adds the user. It can refuse them or

@@ -35,6 +35,7 @@ pub data ExpenseReport {
   standing: Standing,
   parts: List<Part>,
   actions: List<Action>,
+  needs_another_officer: Bool,
 }
 
 // `others` are the expenses that this user may see.
@@ -63,6 +64,7 @@ pub fn report(
     standing,
     parts,
     actions: access.actions(user, found),
+    needs_another_officer: access.needs_another_officer(user, found),
   }
 }
 

@@ -25,6 +25,7 @@ test "the committee hands in an expense, and it reaches the treasurer" with scen
     tab.click("Hand in an expense")
     fill_in_cement(tab)
     tab.click("Hand it in")
+    wait(3s)  // Another person's screen follows a moment later.
     expect desk.texts(css("article .amount")) == ["₦1,250,000.50"]
     expect desk.is_visible("Paid to Okafor & Sons on Jan 10, 2027 · Materials · Entered by Obi")
   })

@@ -1,6 +1,6 @@
 import calls { Edit, Seen }
 import tasks
-import test_tabs { css }
+import test_tabs { css, wait }
 import server/scenarios { anonymous, kill, start }
 import ./helpers {
   accept, ada_the_treasurer, ngozi_the_member, obi_of_the_committee, seen_by, tell_story, transfer,
@@ -27,6 +27,7 @@ test "the treasurer records a remittance, and a member sees its rate" with scena
     tab.type("Naira received", "4,600,000")
     expect tab.is_visible("That's ₦1,533.33 to the dollar.")
     tab.click("Record it")
+    wait(3s)  // Another person's screen follows a moment later.
     expect members_tab.texts(css("tbody td"))
       == ["No. 1 · Jan 4, 2027", "$3,000.00", "₦4,600,000", "₦1,533.33", "", "$3,000.00 ₦4,600,000"]
   })
@@ -168,5 +169,25 @@ test "an acceptance and a removal at once can't both use the same money" with sc
       left = admin.send(Server.overview.get()).unexplained.naira
       expect left == if statuses[0] < 300 { 260_000 } else { 1_760_000 }
     })
+  })
+}
+
+test "the form warns of a rate that's far from the latest" with scenarios, test_tabs {
+  play(() => {
+    tab = tell_story().ada.open_tab("/remittances/new")
+    tab.type("Dollars sent", "1,000")
+    tab.type("Naira received", "150,000")
+    expect tab.is_visible(
+      "That's ₦150.00 to the dollar, but the latest remittance got ₦1,400.00. Check both amounts."
+    )
+    tab.type("Naira received", "1,500,000")
+    expect tab.is_visible("That's ₦1,500.00 to the dollar.")
+  })
+}
+
+test "the committee is turned away from the form before filling it in" with scenarios, test_tabs {
+  play(() => {
+    tab = obi_of_the_committee().open_tab("/remittances/new")
+    expect tab.texts(css("h1")) == ["Only the treasurer can record or change a remittance."]
   })
 }

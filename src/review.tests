@@ -48,7 +48,10 @@ test "nobody accepts an expense that they entered, but another officer can"
     (ada, _, _) = cement_is_waiting()
     (officer, other) = each((ada, signed_in("admin")), (signed_in("admin"), ada))
     id = hand_in(officer, purchase("2027-01-11", 50_000, "Permit"))
-    expect not officer.open_tab("/review").is_visible("Accept Permit")
+    tab = officer.open_tab("/review")
+    expect not tab.is_visible("Accept Permit")
+    expect tab.texts(css(".alert"))
+      == ["You entered this, so another treasurer or an admin has to accept it."]
     expect accept(officer, id) fails e
       and e.message == "You entered this, so someone else has to accept it."
     accept(other, id)
@@ -127,6 +130,7 @@ test "the treasurer sees what an expense would cost, and is warned of trouble"
       "Is this a duplicate? Another expense has the same amount and date.",
       "This is ₦0.50 more than is left. It can't be accepted until more money has arrived.",
     ]
+    expect desk.is_disabled("Accept Windows") and desk.is_enabled("Accept Roof")
     desk.click("Another expense")
     expect desk.texts(css("h1")) == ["Haulage"]
   })

@@ -14,6 +14,7 @@ import ./reason_dialog { ReasonDialog }
 pub view ExpenseActions(report: ExpenseReport) {
   live decision = calls.deciding_on(report.version)
   live name = report.purchase.description
+  live is_short = report.standing is :waiting(outlook) and outlook.shortfall > 0
   var explaining: Action? = none
 
   fn accept() {
@@ -30,7 +31,12 @@ pub view ExpenseActions(report: ExpenseReport) {
 
   <div class="row actions">
     if report.actions.has(:accept) {
-      <button class="accept" aria-label="Accept {@name}" on.click={await accept()}>
+      <button
+        class="accept"
+        disabled={@is_short}
+        aria-label="Accept {@name}"
+        on.click={await accept()}
+      >
         <Icon name={icons.check}/>"Accept"
       </button>
     }

@@ -3,12 +3,14 @@ import editing { Draft }
 import router
 import widgets/toasts
 import ../../share/entries { Category, Purchase }
+import ../../src/account
 import ../../src/books
 import ../../src/expenses
 import ./expense_parts { Cautions }
 import ./layout { Field, Shell }
 
 view NewExpense() at "/review/new" in Shell {
+  live _may = await Server.account.may(:hand_in)
   var draft = Draft<Purchase>.blank()
 
   <title>"Hand in an expense"</title>
@@ -43,6 +45,7 @@ view NewExpense() at "/review/new" in Shell {
 }
 
 view CorrectExpense(id: Text) at "/review/{id}" in Shell {
+  live _may = await Server.account.may(:hand_in)
   live report = await Server.books.expense(id)
   var draft = Draft.of(@report.purchase)
 

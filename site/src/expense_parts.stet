@@ -14,6 +14,9 @@ pub view Byline(report: ExpenseReport) {
 
 // Why it was returned, or what to know before accepting it.
 pub view Cautions(report: ExpenseReport) {
+  if report.needs_another_officer {
+    <p class="alert">"You entered this, so another treasurer or an admin has to accept it."</p>
+  }
   match report.standing {
     :waiting(outlook) => <OutlookCautions outlook={outlook}/>
     :returned(reason) => <p class="alert warning">"Returned: {reason}"</p>

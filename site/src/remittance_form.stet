@@ -4,11 +4,14 @@ import router
 import widgets/toasts
 import ../../share/entries { Day, Transfer }
 import ../../share/money
+import ../../share/money { Naira }
+import ../../src/account
 import ../../src/books
 import ../../src/remittances
 import ./layout { Field, Shell }
 
 view NewRemittance() at "/remittances/new" in Shell {
+  live _may = await Server.account.may(:keep_remittances)
   var draft = Draft<Transfer>.blank()
 
   <title>"Record a remittance"</title>
@@ -36,6 +39,7 @@ view NewRemittance() at "/remittances/new" in Shell {
 }
 
 view CorrectRemittance(id: Text) at "/remittances/{id}/correct" in Shell {
+  live _may = await Server.account.may(:keep_remittances)
   live report = await Server.books.remittance(id)
   var draft = Draft.of(@report.line.transfer)
 
@@ -68,12 +72,27 @@ view TransferFields(edit transfer: Draft<Transfer>) {
     <Field label="Dollars sent" inputmode="decimal" value={edit @transfer.dollars} required/>
     <Field label="Naira received" inputmode="decimal" value={edit @transfer.naira} required/>
   </div>
-  <p class="alert" role="status">
+  <div role="status">
     if @transfer.dollars.value() is some(sent) and @transfer.naira.value() is some(received) {
-      "That's {money.rate_text(money.rate(sent, received))} to the dollar."
+      <RateCheck rate={money.rate(sent, received)}/>
     } else {
-      "Count any fees in the dollars, so that the rate is the true one."
+      <p class="alert">"Count any fees in the dollars, so that the rate is the true one."</p>
     }
-  </p>
+  </div>
   <Field label="Note" placeholder="Zenith Bank wire, for the roof" value={edit @transfer.note}/>
+}
+
+// A missing zero shows up as a rate that's far from the last one. The naira has really moved that
+// far, so this only warns.
+view RateCheck(rate: Naira) {
+  live earlier = Server.books.remittances()
+  live latest = @earlier?.last().map(line => money.rate(line.transfer.dollars, line.transfer.naira))
+
+  if @latest is some(usual) and (rate - usual).abs() * 4 > usual {
+    <p class="alert warning">
+      "That's {money.rate_text(rate)} to the dollar, but the latest remittance got {money.rate_text(usual)}. Check both amounts."
+    </p>
+  } else {
+    <p class="alert success">"That's {money.rate_text(rate)} to the dollar."</p>
+  }
 }
