@@ -1,8 +1,76 @@
 @import "stet/look";
 
-/* The build works out the page's colors from this one. `stet doc PAGE-PARTS.look` has the other settings, and the classes. */
+/* The build works out the page's colors from this one, which is the green of Nigeria's flag. */
 @palette { color: #0b6b3a; gray: warm }
 
+:root {
+  /* Many members are elders, reading on a phone. */
+  --font-size: 0.9375rem;
+  --font-heading: "Iowan Old Style", "Palatino Linotype", Palatino, Georgia, serif;
+  --ink-green: #0d4429;
+
+  /* Green is money that's been explained, and amber stripes are money that hasn't. */
+  --explained: light-dark(#177a47, #3fae74);
+  --unexplained: repeating-linear-gradient(135deg,
+    light-dark(#f3c35b, #a97a1c) 0 5px, light-dark(#fbe3a9, #75560f) 5px 10px);
+}
+
+/* The frame */
+h1 { font-size: 1.9rem; overflow-wrap: anywhere }
+h2 { font-size: 1.2rem }
+.me { color: inherit; text-decoration: none; flex-wrap: nowrap }
+.me small { display: block; color: var(--muted-foreground) }
+.alert { max-width: none; overflow-wrap: anywhere }
+form.entry { max-width: 40rem; --column-width: 12rem }
+form.entry .columns { gap: 1rem }
+
+/* Figures */
+.stats { padding-block-end: 0.75rem }
+.stats dd { font-family: var(--font-sans) }
+.stats .explained dd:first-of-type { color: var(--explained) }
+.stats .unexplained dd:first-of-type { color: light-dark(#96600a, #f0bd55) }
+.pair > small { display: block; color: var(--muted-foreground) }
+.figure { text-align: end; font-variant-numeric: tabular-nums; white-space: nowrap }
+
+.bar { min-width: 7rem; height: 0.75rem; border-radius: 0.25rem; overflow: hidden; background: var(--unexplained) }
+.bar > div { height: 100%; background: var(--explained) }
+.bar, .swatch { print-color-adjust: exact }
+.list .figure { min-width: 6.5rem }
+.list .bar { width: 100%; margin-block-start: 0.4rem }
+
+.category-materials { --category: #2f8f5b }
+.category-labor { --category: #3b76b8 }
+.category-transport { --category: #b8552f }
+.category-equipment { --category: #8460b5 }
+.category-fees { --category: #2aa3a8 }
+.category-other { --category: #8a8378 }
+.swatch { display: inline-block; width: 0.8em; height: 0.8em; margin-inline-end: 0.6em; border-radius: 0.2em; background: var(--category) }
+
+/* Expenses */
+.expense-card { display: grid; gap: 0.75rem }
+.expense-card > * { margin: 0 }
+.expense-card > header, .expense-card > footer { display: flex; justify-content: space-between; gap: 0.5rem 1rem }
+.expense-card > footer { align-items: center; flex-wrap: wrap }
+.expense-card h3 { margin: 0; font: 600 1.1rem var(--font-sans); overflow-wrap: anywhere }
+.expense-card h3 a { color: inherit; text-decoration: none }
+.expense-card h3 a:hover { text-decoration: underline }
+.expense-card .amount { font-size: 1.25rem; font-weight: 600 }
+.byline { overflow-wrap: anywhere }
+button.accept:enabled { background: var(--primary); color: var(--primary-foreground) }
+.receipt { min-height: 6rem; border: 1px solid var(--border); border-radius: var(--radius); background: var(--muted) }
+.receipt img { max-height: 32rem; object-fit: contain }
+
+.history li { align-items: start }
+.history p { overflow-wrap: anywhere }
+.history a { color: inherit; text-decoration-color: var(--border) }
+.history a:hover { color: var(--primary-text) }
+.history q { display: block; font-style: italic; overflow-wrap: anywhere }
+
+/* Signing in */
+.front-door { display: grid; grid-template-columns: 1fr 1fr; align-items: center; min-height: 100dvh }
+.pitch { align-self: stretch; display: grid; align-content: center; gap: 1rem; padding: clamp(1.5rem, 6vw, 6rem); background: var(--ink-green); color: white }
+.pitch h1 { font-size: clamp(2rem, 5vw, 3.75rem); line-height: 1.05; color: inherit }
+.pitch p { max-width: 28rem; font-size: 1.15rem; opacity: 0.85 }
 .sign-in { width: 100%; max-width: 24rem; margin-inline: auto }
 .signed-out { visibility: hidden }
 .sign-in-again { width: 26rem; border: 0; background: none; box-shadow: none }
@@ -11,42 +79,17 @@
 .sign-in-again::backdrop { background: var(--background) }
 fieldset[name=code] { display: contents }
 
-.me { color: inherit; text-decoration: none; flex-wrap: nowrap }
-.me small { display: block; color: var(--muted-foreground) }
-form.entry { max-width: 40rem; --column-width: 12rem }
-
-.expense-card > header { display: flex; justify-content: space-between; align-items: baseline; gap: 1rem }
-.expense-card h3 { margin: 0; font-size: 1.1rem; overflow-wrap: anywhere }
-.expense-card .amount { font-size: 1.25rem; font-weight: 600; white-space: nowrap }
-
-/* Green is money that's been explained, and amber stripes are money that hasn't. */
-:root {
-  --ink-green: #0d4429;
-  --explained: light-dark(#177a47, #3fae74);
-  --unexplained: repeating-linear-gradient(135deg,
-    light-dark(#f3c35b, #a97a1c) 0 5px, light-dark(#fbe3a9, #75560f) 5px 10px);
-}
-
-.bar { min-width: 7rem; height: 0.75rem; border-radius: 0.25rem; overflow: hidden; background: var(--unexplained) }
-.bar > div { height: 100%; background: var(--explained) }
-.pair > small { display: block; color: var(--muted-foreground) }
-.figure { text-align: end; font-variant-numeric: tabular-nums; white-space: nowrap }
-.tight { --gap: 0.35rem }
-
-.category-materials { --category: #2f8f5b }
-.category-labor { --category: #3b76b8 }
-.category-transport { --category: #b8552f }
-.category-equipment { --category: #8460b5 }
-.category-fees { --category: #2aa3a8 }
-.category-other { --category: #8a8378 }
-.swatch { flex: none; width: 0.85rem; height: 0.85rem; border-radius: 0.2rem; background: var(--category) }
-
-.front-door { display: grid; grid-template-columns: 1fr 1fr; align-items: center; min-height: 100dvh }
-.pitch { align-self: stretch; display: grid; align-content: center; gap: 1rem; padding: clamp(1.5rem, 6vw, 6rem); background: var(--ink-green); color: white }
-.pitch h1 { font-size: clamp(2rem, 5vw, 3.75rem); line-height: 1.05; color: inherit }
-.pitch p { max-width: 28rem; font-size: 1.15rem; opacity: 0.85 }
-
 @media (width < 50rem) {
   .front-door { grid-template-columns: 1fr; align-content: start; gap: 1.5rem }
   .front-door .sign-in { width: calc(100% - 2rem) }
+}
+
+@media (width < 36rem) {
+  /* Naira amounts are too long to sit side by side, so each figure gets a line. */
+  .stats { grid-template-columns: 1fr; gap: 0.5rem }
+  .stats > div { display: grid; grid-template-columns: 1fr auto; align-items: baseline; gap: 0 }
+  .stats dd { grid-column: 2; text-align: end }
+  .stats dd:first-of-type { font-size: 1.4rem }
+  .expense-card > header { flex-direction: column; align-items: start }
+  .expense-card .figure { text-align: start }
 }

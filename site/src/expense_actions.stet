@@ -29,7 +29,7 @@ pub view ExpenseActions(report: ExpenseReport) {
     }
   }
 
-  <div class="row actions">
+  <div class="row">
     if report.actions.has(:accept) {
       <button
         class="accept"

@@ -4,7 +4,8 @@
 /* The parts have no borders, gaps or padding, which would push the two lanes out of line. */
 .lane { display: flex; height: 3.5rem; overflow: hidden; print-color-adjust: exact }
 .lane > * { flex: none; display: grid; place-content: center; text-align: center; white-space: nowrap; container-type: inline-size }
-.lane > a { box-shadow: inset -1px 0 var(--card); text-decoration: none }
+.lane > a { position: relative; text-decoration: none }
+.lane > a::after { content: ""; position: absolute; inset: 0; border-inline-end: 1px solid var(--card) }
 .lane > a:hover { filter: brightness(1.15) }
 
 .sent { border-radius: var(--radius) var(--radius) 0 0 }
@@ -17,6 +18,7 @@
 .gap { background: var(--unexplained) }
 .gap b { padding: 0.1rem 0.5rem; border-radius: 1rem; background: var(--card); font-size: 0.8rem }
 
+@container (width < 4px) { .lane > a::after { display: none } }
 @container (width < 6.5rem) { .gap b { display: none } }
 @container (width < 4.75rem) { .sent small { display: none } }
 @container (width < 2.75rem) { .sent b { display: none } }

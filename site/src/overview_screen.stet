@@ -29,6 +29,9 @@ view OverviewScreen() at "/" in Shell {
         </button>
       }
       if not @books.remittances.is_empty() { <CopySummary project={@named.name} books={@books}/> }
+      if @me.duties.has(:hand_in) and not @me.duties.has(:decide) {
+        <a class="button primary" href="/review/new">"Hand in an expense"</a>
+      }
     </div>
   </header>
   if @is_renaming {
@@ -87,7 +90,7 @@ view Unexplained(lines: [RemittanceLine]) {
     <ul class="list">
       for line in @open {
         <li>
-          <div class="stack tight">
+          <div>
             <a href="/remittances/{line.id}">
               "No. {line.number} · {locale.date(line.transfer.sent_on)}"
             </a>
@@ -117,8 +120,9 @@ view Categories(books: Overview) {
     <ul class="list">
       for total in books.categories {
         <li>
-          <span class="swatch category-{total.category.name}"></span>
-          <div>{total.category.title}</div>
+          <div>
+            <span class="swatch category-{total.category.name}"></span>{total.category.title}
+          </div>
           <span class="pair figure">
             <strong>{money.dollars(total.cost.dollars)}</strong> " "
             <small>{money.naira(total.cost.naira)}</small>

@@ -21,7 +21,7 @@ view ReviewScreen() at "/review" in Shell {
   <dl class="stats">
     <div><dt>"Waiting"</dt><dd>{money.naira(total(@waiting))}</dd></div>
     <div><dt>"Returned"</dt><dd>{money.naira(total(@returned))}</dd></div>
-    <div><dt>"Left to account for"</dt><dd>{money.naira(@queue.naira_left)}</dd></div>
+    <div><dt>"Unexplained"</dt><dd>{money.naira(@queue.naira_left)}</dd></div>
   </dl>
   <section class="stack" id="waiting">
     <h2>"Waiting for the treasurer"</h2>
@@ -39,13 +39,13 @@ view ReviewScreen() at "/review" in Shell {
 fn total(expenses: [ExpenseReport]) -> Naira { expenses.sum(it => Naira(it.purchase.naira)) }
 
 view PendingCard(report: ExpenseReport) {
-  <article class="card stack expense-card">
+  <article class="card expense-card">
     <header>
       <div>
         <h3><a href="/expenses/{report.version.id}">{report.purchase.description}</a></h3>
         <Byline report={report}/>
       </div>
-      <div class="pair">
+      <div class="pair figure">
         <span class="amount number">{money.naira(report.purchase.naira)}</span>
         if not report.parts.is_empty() {
           <small>"{money.dollars(cost_of(report.parts))} from {sources_of(report.parts)}"</small>

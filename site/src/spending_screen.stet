@@ -41,10 +41,10 @@ fn columns() -> List<data_table.Column> {
   [
     data_table.column("description", "Expense", cell_class: "wrap", also_shows: ["payee"]),
     data_table.column("paid_on", "Paid"),
-    data_table.column("category", "Category", options: categories),
+    data_table.column("category", "Category", options: categories, cell_class: "wide-only"),
     data_table.column("sources", "Drawn from", sortable: false, searchable: false),
     data_table.column("cost.naira", "Naira"),
-    data_table.column("cost.dollars", "True cost"),
+    data_table.column("cost.dollars", "True cost", cell_class: "card-top"),
   ]
 }
 
