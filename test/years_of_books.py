@@ -1,0 +1,156 @@
+#!/usr/bin/env python3
+"""Keeps many years of books on the built server, and checks each figure against exact fractions."""
+import json
+import os
+import random
+import re
+import subprocess
+import time
+import urllib.error
+import urllib.request
+import uuid
+from datetime import date, timedelta
+from fractions import Fraction
+
+URL = os.environ["URL"]
+PASSWORD = "a-long-password"
+REMITTANCES, ACCEPTED, WAITING = 120, 1500, 60
+LARGEST_RECEIPT = b"%PDF-1.4\n".ljust(10_000_000, b"x")
+
+
+class Person:
+    def __init__(self):
+        self.browser = urllib.request.build_opener(
+            urllib.request.ProxyHandler({}), urllib.request.HTTPCookieProcessor())
+
+    def get(self, path):
+        return self.browser.open(URL + path, timeout=60).read()
+
+    def post(self, name, body, content_type):
+        headers = {"content-type": content_type, "origin": URL, "idempotency-key": uuid.uuid4().hex}
+        request = urllib.request.Request(f"{URL}/_calls/{name}", body, headers)
+        try:
+            reply = self.browser.open(request, timeout=60).read()
+        except urllib.error.HTTPError as refusal:
+            raise AssertionError(f"{name} got {refusal.code}: {refusal.read()}") from None
+        return json.loads(reply or "null", parse_float=Fraction)
+
+    def call(self, name, /, **arguments):
+        return self.post(name, json.dumps(arguments).encode(), "application/json")
+
+    def attach(self, expense_id, receipt):
+        body = (
+            b'--cut\r\ncontent-disposition: form-data; name="arguments"\r\n\r\n%s\r\n'
+            b'--cut\r\ncontent-disposition: form-data; name="receipt"; filename="receipt.pdf"\r\n'
+            b"content-type: application/pdf\r\n\r\n%s\r\n--cut--\r\n"
+        ) % (json.dumps({"id": expense_id, "receipt": 1}).encode(), receipt)
+        self.post("receipts/attach", body, "multipart/form-data; boundary=cut")
+
+
+def wait_for(find):
+    for _ in range(300):
+        try:
+            if found := find():
+                return found
+        except OSError:
+            pass
+        time.sleep(0.1)
+    raise TimeoutError("the server didn't answer")
+
+
+def sign_in_officers():
+    admin, obi = Person(), Person()
+    wait_for(lambda: admin.get("/healthz") is not None)
+    admin.call("account/sign_in", email="admin@example.com", password=PASSWORD)
+    admin.call("people/invite", name="Obi", email="obi@example.com", role="committee")
+    code = wait_for(lambda: re.search(r"/reset#([\w-]+)", open("server.log").read()))[1]
+    obi.call("reset/set_password", code=code, password=PASSWORD)
+    obi.call("account/sign_in", email="obi@example.com", password=PASSWORD)
+    return admin, obi
+
+
+def some_day():
+    return str(date(2015, 1, 1) + timedelta(random.randrange(3650)))
+
+
+def keep_books(admin, obi):
+    """Returns the remittances and the accepted expenses, each in the order of their dates."""
+    sent, spent = [], []
+    for _ in range(REMITTANCES):
+        cents = random.randrange(100_000, 2_000_000)
+        kobo = cents * random.randrange(200, 1700) + random.randrange(100)
+        transfer = {"sent_on": some_day(), "dollars": cents / 100, "naira": kobo / 100, "note": ""}
+        admin.call("remittances/record", transfer=transfer)
+        sent.append((transfer["sent_on"], Fraction(cents, 100), Fraction(kobo, 100)))
+
+    for number in range(ACCEPTED + WAITING):
+        kobo = random.randrange(1, 120_000_000)
+        purchase = {"paid_on": some_day(), "naira": kobo / 100, "description": f"Load {number}",
+                    "payee": "Okafor & Sons", "category": "materials"}
+        expense_id = obi.call("expenses/hand_in", purchase=purchase, receipt=0)
+        if number < ACCEPTED:
+            admin.call("review/accept", seen={"id": expense_id, "revision": 1})
+            spent.append((purchase["paid_on"], expense_id, Fraction(kobo, 100)))
+
+    return sorted(sent, key=lambda it: it[0]), sorted(spent, key=lambda it: it[0])
+
+
+def exact_parts(sent, start, end):
+    """With all the naira laid end to end, an expense's parts are where it overlaps each remittance."""
+    begins = 0
+    for number, (_, dollars, naira) in enumerate(sent, 1):
+        overlap = min(end, begins + naira) - max(start, begins)
+        if overlap > 0:
+            yield number, overlap, overlap * dollars / naira
+        begins += naira
+
+
+def check_costs(person, sent, spent):
+    lines = person.call("books/spending")
+    assert [line["id"] for line in lines] == [expense_id for _, expense_id, _ in spent]
+    start, charged = 0, [0] * len(sent)
+    for line, (_, _, naira) in zip(lines, spent):
+        for part, (number, drawn, cost) in zip(line["parts"], exact_parts(sent, start, start + naira), strict=True):
+            assert (part["remittance_number"], part["amounts"]["naira"]) == (number, drawn)
+            assert abs(part["amounts"]["dollars"] - cost) < Fraction(1, 100)
+            charged[number - 1] += part["amounts"]["dollars"]
+        start += naira
+
+    fully_spent = lines[-1]["parts"][-1]["remittance_number"] - 1
+    assert fully_spent > REMITTANCES / 2
+    assert charged[:fully_spent] == [dollars for _, dollars, _ in sent[:fully_spent]]
+    unexplained = person.call("overview/get")["unexplained"]
+    assert unexplained["dollars"] == sum(dollars for _, dollars, _ in sent) - sum(charged)
+
+
+def check_speed(person):
+    for name, arguments in [("overview/get", {}), ("review/queue", {}), ("history/recent", {"page": 1})]:
+        began = time.monotonic()
+        person.call(name, **arguments)
+        seconds = time.monotonic() - began
+        print(f"{name}: {seconds * 1000:.0f} ms")
+        assert seconds < 5
+
+
+def check_largest_receipt(obi):
+    expense_id = obi.call("review/queue")["pending"][0]["version"]["id"]
+    obi.attach(expense_id, LARGEST_RECEIPT)
+    assert obi.get(f"/receipts/{expense_id}?revision=2") == LARGEST_RECEIPT
+
+
+def main():
+    random.seed(1)
+    settings = {"ADMIN_EMAIL": "admin@example.com", "ADMIN_PASSWORD": PASSWORD, "SMTP": "log"}
+    with open("server.log", "w") as log:
+        server = subprocess.Popen(os.environ["PROGRAM"], env=os.environ | settings, stdout=log, stderr=log)
+    try:
+        admin, obi = sign_in_officers()
+        check_costs(obi, *keep_books(admin, obi))
+        check_speed(admin)
+        check_largest_receipt(obi)
+    finally:
+        server.terminate()
+        server.wait()
+
+
+main()
