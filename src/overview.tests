@@ -36,10 +36,17 @@ test "the drawing has both lanes on one scale" with scenarios, test_tabs {
   play(() => {
     _ = tell_story()
     tab = ngozi_the_member().open_tab("/")
-    expect attributes(tab, "sent", "style")
-      == ["width: 27.7778%;", "width: 59.2593%;", "width: 12.963%;"]
-    expect attributes(tab, "spent", "style")
-      == ["width: 18.5185%;", "width: 16.6667%;", "width: 4.4444%;", "width: 60.3704%;"]
+    expect attributes(tab, "sent", "style") == [
+      "left: 0%; width: 27.7778%;",
+      "left: 27.7778%; width: 59.2593%;",
+      "left: 87.037%; width: 12.963%;",
+    ]
+    expect attributes(tab, "spent", "style") == [
+      "left: 0%; width: 18.5185%;",
+      "left: 18.5185%; width: 16.6667%;",
+      "left: 35.1852%; width: 4.4444%;",
+      "width: 60.3704%;",
+    ]
     expect attributes(tab, "sent", "data-tip")[1]
       == "No. 2, Feb 1, 2027: $2,000.00 became ₦3,200,000"
     expect attributes(tab, "spent", "data-tip")[1] == "Masons: ₦900,000 cost $583.33"

@@ -1,10 +1,9 @@
 .trail { display: grid; grid-template-columns: auto minmax(0, 1fr); gap: 3px 0.75rem; align-items: center }
 .trail > span { color: var(--muted-foreground); font-size: 0.85rem }
 
-/* The parts have no borders, gaps or padding, which would push the two lanes out of line. */
-.lane { display: flex; height: 3.5rem; overflow: hidden; print-color-adjust: exact }
-.lane > * { flex: none; display: grid; place-content: center; text-align: center; white-space: nowrap; container-type: inline-size }
-.lane > a { position: relative; text-decoration: none }
+.lane { position: relative; height: 3.5rem; overflow: hidden; print-color-adjust: exact }
+.lane > * { position: absolute; inset-block: 0; display: grid; place-content: center; text-align: center; white-space: nowrap; container-type: inline-size }
+.lane > a { text-decoration: none }
 .lane > a::after { content: ""; position: absolute; inset: 0; border-inline-end: 1px solid var(--card) }
 .lane > a:hover { filter: brightness(1.15) }
 
@@ -14,8 +13,8 @@
 .sent small { color: inherit; opacity: 0.85 }
 
 .spent { border-radius: 0 0 var(--radius) var(--radius) }
-.spent > a { background: var(--category) }
-.gap { background: var(--unexplained) }
+.spent > a { min-width: 1px; background: var(--category) }
+.gap { right: 0; background: var(--unexplained) }
 .gap b { padding: 0.1rem 0.5rem; border-radius: 1rem; background: var(--card); font-size: 0.8rem }
 
 @container (width < 4px) { .lane > a::after { display: none } }
