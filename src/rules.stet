@@ -23,67 +23,59 @@ pub State is saved_state.Stored {
     } = after
 
     is_treasurer = tx.role >= Role.treasurer.rank()
-
     is_named_alike = project_name == before.project_name and union_name == before.union_name
     tx.guard_rule("only a treasurer names the project", is_named_alike or is_treasurer)
 
     only_own_name = names.all_changes(before.names, (id, _, _) => id == tx.user_id)
     tx.guard_rule("only an officer sets someone else's name", only_own_name or is_treasurer)
 
-    by_treasurer = remittances.all_changes(before.remittances, (_, _, _) => is_treasurer)
-    kept_remittances = tx.keeps_rule("only a treasurer changes the remittances", by_treasurer)
+    kept_remittances = tx.keeps_rule(
+      "only a treasurer changes the remittances",
+      remittances.all_changes(before.remittances, (_, _, _) => is_treasurer),
+    )
     proved require kept_remittances
 
-    in_own_name = expenses.all_changes(before.expenses, (_, was, now) => match (was, now) {
-      (none, some(added)) => added.owner == tx.user_id and tx.role >= Role.committee.rank()
-      (some(earlier), some(later)) => earlier.owner == later.owner
-      else => true
-    })
-
-    kept_names = tx.keeps_rule("an expense stays in the name of whoever entered it", in_own_name)
+    kept_names = tx.keeps_rule(
+      "an expense stays in the name of whoever entered it",
+      expenses.all_changes(before.expenses, (_, was, now) => keeps_its_name(tx, was, now)),
+    )
     proved require kept_names
 
-    not_own = expenses.all_changes(before.expenses, (_, _, now) => {
-      row = now else return true
-      :accepted(by) = opened(row).status else return true
-      by == tx.user_id and by != row.owner
-    })
-
-    kept_not_own = tx.keeps_rule("nobody accepts an expense that they entered", not_own)
+    kept_not_own = tx.keeps_rule(
+      "nobody accepts an expense that they entered",
+      expenses.all_changes(before.expenses, (_, _, now) => is_not_self_accepted(tx, now)),
+    )
     proved require kept_not_own
 
-    decided_by_treasurer = expenses.all_changes(before.expenses, (_, was, now) => {
-      is_treasurer or not is_decision(was.map(opened), now.map(opened))
-    })
-
-    kept_decisions = tx.keeps_rule("only a treasurer accepts or returns", decided_by_treasurer)
+    kept_decisions = tx.keeps_rule(
+      "only a treasurer accepts or returns",
+      expenses.all_changes(
+        before.expenses,
+        (_, was, now) => is_treasurer or not is_decision(was, now),
+      ),
+    )
     proved require kept_decisions
-
-    only_own_words = expenses.all_changes(before.expenses, (_, was, now) => {
-      row = was else return true
-      (earlier, later) = (opened(row), now.map(opened))
-      is_intact = later is some(kept)
-        and kept.purchase == earlier.purchase
-        and kept.receipt == earlier.receipt
-      is_intact or (row.owner == tx.user_id and not earlier.is_accepted())
-    })
 
     kept_words = tx.keeps_rule(
       "only whoever entered an expense changes or removes it, and not while it's accepted",
-      only_own_words,
+      expenses.all_changes(before.expenses, (_, was, now) => is_fair_edit(tx, was, now)),
     )
     proved require kept_words
 
-    is_logged = remittances.all_changes(
-      before.remittances,
-      (id, _, _) => has_new_entry(before, after, id),
-    ) and expenses.all_changes(before.expenses, (id, _, _) => has_new_entry(before, after, id))
-    kept_log = tx.keeps_rule("every change to the books goes in the history", is_logged)
+    kept_log = tx.keeps_rule(
+      "every change to the books goes in the history",
+      remittances.all_changes(before.remittances, (id, _, _) => has_new_entry(before, after, id))
+        and expenses.all_changes(before.expenses, (id, _, _) => has_new_entry(before, after, id)),
+    )
     proved require kept_log
 
-    only_adds =
-      history.all_changes(before.history, (_, was, now) => was is none and now?.owner == tx.user_id)
-    kept_history = tx.keeps_rule("the history is only added to, in one's own name", only_adds)
+    kept_history = tx.keeps_rule(
+      "the history is only added to, in one's own name",
+      history.all_changes(
+        before.history,
+        (_, was, now) => was is none and now?.owner == tx.user_id,
+      ),
+    )
     proved require kept_history
   }
 
@@ -118,9 +110,33 @@ fn has_new_entry(before: State, after: State, subject: Str) -> Bool {
   after.history.count_under(subject) > before.history.count_under(subject)
 }
 
+// An expense's row is none before it's added, and after it's removed.
+fn keeps_its_name(tx: saved_state.Tx, was: Private<Expense>?, now: Private<Expense>?) -> Bool {
+  match (was, now) {
+    (none, some(added)) => added.owner == tx.user_id and tx.role >= Role.committee.rank()
+    (some(earlier), some(later)) => earlier.owner == later.owner
+    else => true
+  }
+}
+
+fn is_not_self_accepted(tx: saved_state.Tx, now: Private<Expense>?) -> Bool {
+  row = now else return true
+  :accepted(by) = opened(row).status else return true
+  by == tx.user_id and by != row.owner
+}
+
 // Whether a change accepts an expense, returns it, or undoes its acceptance.
-fn is_decision(was: Expense?, now: Expense?) -> Bool {
-  was?.is_accepted() == true or (now is some(later) and later.status is not :waiting)
+fn is_decision(was: Private<Expense>?, now: Private<Expense>?) -> Bool {
+  (was is some(earlier) and opened(earlier).is_accepted())
+    or (now is some(later) and opened(later).status is not :waiting)
+}
+
+fn is_fair_edit(tx: saved_state.Tx, was: Private<Expense>?, now: Private<Expense>?) -> Bool {
+  row = was else return true
+  earlier = opened(row)
+  if row.owner == tx.user_id and not earlier.is_accepted() { return true }
+  later = now.map(opened) else return false
+  later.purchase == earlier.purchase and later.receipt == earlier.receipt
 }
 
 fn accepted_kobo(row: Private<Expense>) -> Int {
