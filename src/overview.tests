@@ -1,7 +1,7 @@
 // These read back the first screen, for the story in helpers.tests.
 import test_tabs { BrowserTab, css }
 import server/scenarios { kill, start }
-import ./helpers { ada_the_treasurer, hand_in, ngozi_the_member, purchase, tell_story }
+import ./helpers { accept, ada_the_treasurer, hand_in, ngozi_the_member, purchase, tell_story }
 import ./main { play }
 
 test "the overview totals only accepted spending, before and after a restart"
@@ -86,5 +86,18 @@ test "a member copies a summary to share" with scenarios, test_tabs {
       - No. 2, sent Feb 1, 2027: $1,600.00 (₦2,560,000)
       - No. 3, sent Feb 20, 2027: $500.00 (₦700,000)
       """
+  })
+}
+
+test "the dearest category comes first" with scenarios, test_tabs {
+  play(() => {
+    story = tell_story()
+    accept(
+      story.ada,
+      hand_in(story.obi, purchase("2027-02-11", 160_000, "Plasterers", "Eze", :labor)),
+    )
+    tab = story.obi.open_tab("/")
+    expect tab.texts(css("#categories li > div")) == ["Labor", "Materials", "Transport"]
+    expect tab.texts(css("#categories strong")) == ["$683.33", "$666.67", "$150.00"]
   })
 }

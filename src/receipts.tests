@@ -78,3 +78,13 @@ test "a receipt can't be swapped by someone else, or behind the treasurer's back
     expect story.obi.send(swap) fails e and e.message == "This expense has already been accepted."
   })
 }
+
+test "a web page can't be attached as a receipt, whatever it's called" with scenarios {
+  play(() => {
+    story = tell_story()
+    page = calls.Upload { ..pdf(""), bytes: concat(["<script>alert(1)</script>"]) }
+    expect story.obi.send(Server.receipts.attach(story.roof, page)) fails e
+      and e.message.starts_with("A receipt has to be")
+    expect story.obi.get("/receipts/{story.roof}").status() == 404
+  })
+}

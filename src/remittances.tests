@@ -180,6 +180,8 @@ test "the form warns of a rate that's far from the latest" with scenarios, test_
     expect tab.is_visible(
       "That's ₦150.00 to the dollar, but the latest remittance got ₦1,400.00. Check both amounts."
     )
+    tab.type("Naira received", "15,000,000")
+    expect tab.has_text(css(".alert"), "Check both amounts.")
     tab.type("Naira received", "1,500,000")
     expect tab.is_visible("That's ₦1,500.00 to the dollar.")
   })

@@ -175,3 +175,18 @@ test "taking back an acceptance frees its money, and members are told why"
     expect not tab.texts(css(".history a")).any(link => link.contains("Cement"))
   })
 }
+
+test "there's no warning for a returned twin, or for paying on the day the money was sent"
+    with scenarios, test_tabs {
+  play(() => {
+    (ada, obi, _) = cement_is_waiting()
+    nails = purchase("2027-01-04", 3_000, "Nails")
+    ada.send(Server.review.send_back(seen_by(ada, hand_in(obi, nails)), "No receipt"))
+    tab = ada.open_tab("/expenses/{hand_in(obi, nails)}")
+    expect tab.texts(css(".stats > div > *"))
+      == ["Paid", "₦3,000", "Would cost", "$2.00", "Status", "Waiting"]
+    expect tab.count(css(".alert")) == 0
+    tab.click("Accept Nails")
+    expect tab.texts(css(".stats dt")) == ["Paid", "True cost", "Status"]
+  })
+}
