@@ -27,7 +27,7 @@ Each role may also do all that the ones above it may.
 - Nobody accepts an expense that they entered.
 - Only the person who entered an expense can change what it says, and nobody can while it's accepted.
 - The treasurer accepts the expense that they saw. If it has changed since, nothing is saved.
-- Members never see an expense that hasn't been accepted, or why one was returned.
+- Members never see an expense that's waiting or returned, or why it was returned. If they had seen it accepted, the history keeps that, and why it was taken back.
 - Every change to a remittance or an expense goes in the history, under the name of whoever made it. The history is never rewritten.
 
 ## Other rules
@@ -35,3 +35,11 @@ Each role may also do all that the ones above it may.
 - Remittances sent on the same day go in the order that they were recorded, and expenses paid on the same day in the order that they were first handed in.
 - A date can't be later than today in Nigeria, or earlier than 2000.
 - A remittance is at most $10 million, and any amount of naira at most ₦100 billion. Amounts go to the cent and the kobo, and are above zero.
+- Remittances are numbered by date, so recording an older one renumbers those after it.
+- A part's dollar cost can be a cent away from its own nearest cent, since it's each remittance's running total that's rounded.
+- An expense that's more than the money left can be handed in, but waits until more has arrived.
+- Any correction, or a new receipt, hands a returned expense in again. If whoever entered it has left, it stays returned, and someone else can enter it afresh.
+- Members can read the reason for correcting or removing a remittance, and for taking back an acceptance.
+- An expense has at most one receipt, a picture or a PDF of up to 10 MB. It can be accepted without one.
+- The treasurer is warned, but not stopped, if an expense has the same date and amount as another that's waiting or accepted, or if a rate is more than a quarter away from the latest remittance's.
+- People can't change their own names, since those are on the history.
