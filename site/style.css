@@ -20,6 +20,7 @@ h1 { font-size: 1.9rem; overflow-wrap: anywhere }
 h2 { font-size: 1.2rem }
 .me { color: inherit; text-decoration: none; flex-wrap: nowrap }
 .me small { display: block; color: var(--muted-foreground) }
+.refusal { max-width: 36rem; margin-inline: auto; padding: 2rem 1rem }
 .alert { max-width: none; overflow-wrap: anywhere }
 form.entry { max-width: 40rem; --column-width: 12rem }
 form.entry .columns { gap: 1rem }

@@ -79,7 +79,7 @@ view TransferFields(edit transfer: Draft<Transfer>) {
       <p class="alert">"Count any fees in the dollars, so that the rate is the true one."</p>
     }
   </div>
-  <Field label="Note" placeholder="Zenith Bank wire, for the roof" value={edit @transfer.note}/>
+  <Field label="Note" placeholder="Zenith Bank wire, picnic levy" value={edit @transfer.note}/>
 }
 
 // A missing zero shows up as a rate that's far from the last one. The naira has really moved that
