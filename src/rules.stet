@@ -62,6 +62,15 @@ pub State is saved_state.Stored {
     )
     proved require kept_words
 
+    kept_order = tx.keeps_rule(
+      "only a waiting expense is accepted, and only a return undoes that",
+      expenses.all_changes(
+        before.expenses,
+        (_, was, now) => is_next_step(status_of(was), status_of(now)),
+      ),
+    )
+    proved require kept_order
+
     kept_log = tx.keeps_rule(
       "every change to the books goes in the history",
       remittances.all_changes(before.remittances, (id, _, _) => has_new_entry(before, after, id))
@@ -131,13 +140,29 @@ fn is_decision(was: Private<Expense>?, now: Private<Expense>?) -> Bool {
     or (now is some(later) and opened(later).status is not :waiting)
 }
 
+// Anyone else can only decide on an expense, so they can't put it back to waiting either.
 fn is_fair_edit(tx: saved_state.Tx, was: Private<Expense>?, now: Private<Expense>?) -> Bool {
   row = was else return true
   earlier = opened(row)
-  if row.owner == tx.user_id and not earlier.is_accepted() { return true }
+  is_theirs = row.owner == tx.user_id and tx.role >= Role.committee.rank()
+  if is_theirs and not earlier.is_accepted() { return true }
   later = now.map(opened) else return false
-  later.purchase == earlier.purchase and later.receipt == earlier.receipt
+  later.purchase == earlier.purchase
+    and later.receipt == earlier.receipt
+    and later.status is not :waiting
 }
+
+// Where an expense may go from where it stands. The first row that matches wins.
+table is_next_step(was: Status?, now: Status?) -> Bool {
+  some(:waiting)     | _                  => true
+  some(:accepted(_)) | some(:returned(_)) => true
+  some(:accepted(_)) | _                  => false
+  _                  | some(:waiting)     => true
+  _                  | none               => true
+  _                  | _                  => false
+}
+
+fn status_of(row: Private<Expense>?) -> Status? { opened(try row).status }
 
 fn accepted_kobo(row: Private<Expense>) -> Int {
   expense = opened(row)

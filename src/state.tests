@@ -28,16 +28,17 @@ fn put_expense(edit db: State, id: Str, row: Private<Expense>) {
 }
 
 // Returns the rule that this person would break by this edit. To begin with, ₦1,800,000 has
-// arrived, and Obi has handed in two lots of cement, of which Ada has accepted one.
+// arrived, and Obi has handed in three lots of cement. Ada has accepted one, and returned another.
 fn broken_by(user_id: Str, role: Role, is_logged: Bool = true, make_edit: fn(edit State)) -> Text? {
   var before = State {}
   before.history.insert(("r1", "1"), entry_by("ada"))
   put_remittance(edit before, "r1", 1_800_000)
   put_expense(edit before, "waiting", cement("obi"))
   put_expense(edit before, "accepted", cement("obi", :accepted("ada")))
+  put_expense(edit before, "returned", cement("obi", :returned("No receipt")))
   var after = copy before, tx = saved_state.fake_tx(user_id, Moment.epoch(), role.rank())
   if is_logged {
-    for id in ["r1", "r2", "waiting", "accepted", "new"] {
+    for id in ["r1", "r2", "waiting", "accepted", "returned", "new"] {
       after.history.insert((id, "2"), entry_by(user_id))
     }
   }
@@ -102,6 +103,27 @@ test "only whoever entered an expense changes or removes it, and not while it's 
   expect broken_by("ada", :admin, db => put_expense(edit db, "waiting", cheaper)) == rule
   expect broken_by("ada", :admin, db => db.expenses.remove("waiting")) == rule
   expect broken_by("obi", :admin, db => put_expense(edit db, "accepted", cheaper)) == rule
+}
+
+test "only whoever entered a returned expense hands it in again, while they're on the committee" {
+  rule = "only whoever entered an expense changes or removes it, and not while it's accepted"
+  again = cement("obi")
+  expect broken_by("obi", :committee, db => put_expense(edit db, "returned", again)) is none
+  expect broken_by("obi", :member, db => put_expense(edit db, "returned", again)) == rule
+  expect broken_by("obi", :member, db => db.expenses.remove("returned")) == rule
+  role = each(Role.member, :committee, :treasurer, :admin)
+  expect broken_by("eze", role, db => put_expense(edit db, "returned", again)) == rule
+}
+
+test "only a waiting expense is accepted, and only a return undoes that" {
+  rule = "only a waiting expense is accepted, and only a return undoes that"
+  (accepted, returned) = (cement("obi", :accepted("eze")), cement("obi", :returned("Too dear")))
+  expect broken_by("eze", :admin, db => put_expense(edit db, "waiting", accepted)) is none
+  expect broken_by("eze", :admin, db => put_expense(edit db, "accepted", returned)) is none
+  expect broken_by("eze", :admin, db => put_expense(edit db, "returned", accepted)) == rule
+  expect broken_by("eze", :admin, db => put_expense(edit db, "accepted", accepted)) == rule
+  expect broken_by("eze", :admin, db => put_expense(edit db, "returned", returned)) == rule
+  expect broken_by("obi", :admin, db => put_expense(edit db, "new", returned)) == rule
 }
 
 test "every change to the books goes in the history" {
