@@ -46,6 +46,10 @@ pub fn report(
   others: [Found],
   found: Found,
 ) -> ExpenseReport {
+  // The version that a decision sends back is the one whose figures were shown.
+  claim result.version == Version { id: found.id, revision: found.expense.revision }
+  claim result.purchase == found.expense.purchase
+
   (standing, parts): (Standing, List<Part>) = match found.expense.status {
     :waiting => look_ahead(db, books, others, found)
     :returned(reason) => (:returned(reason), [])

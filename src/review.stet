@@ -4,13 +4,14 @@ import server/backend { Tx, User }
 import ../share/entries { Reason }
 import ../share/money
 import ../share/money { Naira }
+import ../share/roles { Role }
 import ./access
 import ./access { Found }
 import ./books
 import ./expense_report { ExpenseReport, Version }
 import ./expense_rows
 import ./history
-import ./state { Expense, State, Status }
+import ./state { Expense, inside, State, Status }
 
 pub data Queue { pending: List<ExpenseReport>, naira_left: Naira }
 
@@ -26,6 +27,19 @@ export query queue(user: User, db: State) -> Queue {
 }
 
 export mutation accept(user: User, edit db: State, edit tx: Tx, seen: Seen<Version>) {
+  // It's accepted if that's allowed, and refused otherwise.
+  claim succeeds == can_accept(old db, user, seen.value)
+
+  // What's accepted is that revision, and no other expense is touched.
+  claim if succeeds {
+    db.expenses.differs_only_at((old db).expenses, seen.value.id)
+      and (old db).expenses.row(seen.value.id) is some(was)
+      and db.expenses.row(seen.value.id) is some(now)
+      and inside(now).status == :accepted(user.id)
+      and inside(now).purchase == inside(was).purchase
+      and inside(now).receipt == inside(was).receipt
+  }
+
   found = expense_rows.as_seen(db, user, seen, :accept)
   naira = found.expense.purchase.naira
   if naira > db.naira_left() {
@@ -37,6 +51,16 @@ export mutation accept(user: User, edit db: State, edit tx: Tx, seen: Seen<Versi
   set_status(edit db, found, :accepted(user.id))
   db.naira_accepted += naira
   history.log(edit db, edit tx, found.id, :accepted(found.expense.purchase))
+}
+
+// It's someone else's expense, it's waiting, it's as the treasurer saw it, and the money is there.
+spec fn can_accept(db: State, user: User, seen: Version) -> Bool {
+  row = db.expenses.row(seen.id) else return false
+  user.role >= Role.treasurer.rank()
+    and row.owner != user.id
+    and inside(row).status is :waiting
+    and inside(row).revision == seen.revision
+    and db.naira_accepted.units + inside(row).purchase.naira.units <= db.naira_received.units
 }
 
 export mutation send_back(

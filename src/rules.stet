@@ -71,6 +71,20 @@ pub State is saved_state.Stored {
     )
     proved require kept_order
 
+    kept_revisions = tx.keeps_rule(
+      "each change to an expense gives it a higher revision",
+      expenses.all_changes(before.expenses, (_, was, now) => is_later_revision(was, now)),
+    )
+    proved require kept_revisions
+
+    // Or a withdrawn expense could come back with other figures, and a revision that was seen. A
+    // proof doesn't know that `new_id` never repeats.
+    has_new_ids = expenses.all_changes(
+      before.expenses,
+      (id, was, _) => was is not none or before.history.count_under(id) == 0,
+    )
+    tx.guard_rule("a new expense has an id that was never used", has_new_ids)
+
     kept_log = tx.keeps_rule(
       "every change to the books goes in the history",
       remittances.all_changes(before.remittances, (id, _, _) => has_new_entry(before, after, id))
@@ -162,6 +176,11 @@ table is_next_step(was: Status?, now: Status?) -> Bool {
   _                  | _                  => false
 }
 
+fn is_later_revision(was: Private<Expense>?, now: Private<Expense>?) -> Bool {
+  (some(earlier), some(later)) = (was, now) else return true
+  opened(later).revision > opened(earlier).revision
+}
+
 fn status_of(row: Private<Expense>?) -> Status? { opened(try row).status }
 
 fn accepted_kobo(row: Private<Expense>) -> Int {
@@ -173,3 +192,6 @@ fn accepted_kobo(row: Private<Expense>) -> Int {
 fn opened<T: Copy + Owned>(row: Private<T>) -> T {
   row.read(private_rows.read_as(row.owner)) else never
 }
+
+// What's in a row, for a claim. No code can call this.
+pub spec fn inside<T: Copy + Owned>(row: Private<T>) -> T { opened(row) }

@@ -21,7 +21,10 @@ fn put_remittance(edit db: State, id: Str, naira: NairaAmount) {
   db.remittances.put(id, Remittance { transfer: transfer("2027-01-04", 1_000, naira) })
 }
 
-fn put_expense(edit db: State, id: Str, row: Private<Expense>) {
+// Keeps the total and the revision as a mutation would.
+fn put_expense(edit db: State, id: Str, changed: Private<Expense>) {
+  revision = (db.expenses.get(id).map(opened)?.revision else 0) + 1
+  row = Private(changed.owner, Expense { ..opened(changed), revision })
   change = accepted_kobo(row) - (db.expenses.get(id).map(accepted_kobo) else 0)
   db.naira_accepted += Naira.units(change)
   db.expenses.put(id, row)
@@ -32,6 +35,7 @@ fn put_expense(edit db: State, id: Str, row: Private<Expense>) {
 fn broken_by(user_id: Str, role: Role, is_logged: Bool = true, make_edit: fn(edit State)) -> Text? {
   var before = State {}
   before.history.insert(("r1", "1"), entry_by("ada"))
+  before.history.insert(("withdrawn", "1"), entry_by("obi"))
   put_remittance(edit before, "r1", 1_800_000)
   put_expense(edit before, "waiting", cement("obi"))
   put_expense(edit before, "accepted", cement("obi", :accepted("ada")))
@@ -124,6 +128,22 @@ test "only a waiting expense is accepted, and only a return undoes that" {
   expect broken_by("eze", :admin, db => put_expense(edit db, "accepted", accepted)) == rule
   expect broken_by("eze", :admin, db => put_expense(edit db, "returned", returned)) == rule
   expect broken_by("obi", :admin, db => put_expense(edit db, "new", returned)) == rule
+}
+
+fn raise_price(edit db: State, revision: Int) {
+  dearer = opened(cement("obi", naira: 9_000_000))
+  db.expenses.put("waiting", Private("obi", Expense { ..dearer, revision }))
+}
+
+test "each change to an expense gives it a higher revision" {
+  expect broken_by("obi", :committee, db => raise_price(edit db, revision: 2)) is none
+  expect broken_by("obi", :committee, db => raise_price(edit db, revision: each(0, 1)))
+    == "each change to an expense gives it a higher revision"
+}
+
+test "a withdrawn expense can't come back under its old id" {
+  expect broken_by("obi", :committee, db => put_expense(edit db, "withdrawn", cement("obi")))
+    == "a new expense has an id that was never used"
 }
 
 test "every change to the books goes in the history" {
