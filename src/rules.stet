@@ -86,9 +86,15 @@ pub State is saved_state.Stored {
     tx.guard_rule("a new expense has an id that was never used", has_new_ids)
 
     kept_log = tx.keeps_rule(
-      "every change to the books goes in the history",
-      remittances.all_changes(before.remittances, (id, _, _) => has_new_entry(before, after, id))
-        and expenses.all_changes(before.expenses, (id, _, _) => has_new_entry(before, after, id)),
+      "every change to the books goes in the history, once",
+      remittances.all_changes(
+        before.remittances,
+        (id, _, _) => has_one_new_entry(before, after, id),
+      )
+        and expenses.all_changes(
+          before.expenses,
+          (id, _, _) => has_one_new_entry(before, after, id),
+        ),
     )
     proved require kept_log
 
@@ -100,6 +106,15 @@ pub State is saved_state.Stored {
       ),
     )
     proved require kept_history
+
+    kept_truth = tx.keeps_rule(
+      "a new line of the history says what happened, and when",
+      history.all_changes(before.history, ((subject, _), _, now) => {
+        entry = now.map(opened) else return true
+        entry.at == tx.now and is_what_happened(entry.event, before, after, subject)
+      }),
+    )
+    proved require kept_truth
   }
 
   // How the amounts agree. A new release also tests these on the rows that it starts with.
@@ -128,10 +143,6 @@ pub State is saved_state.Stored {
 }
 
 fn is_covered(books: State) -> Bool { books.naira_accepted <= books.naira_received }
-
-fn has_new_entry(before: State, after: State, subject: Str) -> Bool {
-  after.history.count_under(subject) > before.history.count_under(subject)
-}
 
 // An expense's row is none before it's added, and after it's removed.
 fn keeps_its_name(tx: saved_state.Tx, was: Private<Expense>?, now: Private<Expense>?) -> Bool {

@@ -1,6 +1,7 @@
 // What the server saves. Rows are held in memory, and each change is synced to a log on disk before
 // the reply is sent. rules.stet has what every change has to obey.
 part rules
+part history_rules
 
 import server/backend_uploads { SavedFile }
 import server/members

@@ -8,17 +8,48 @@ fn cement(
   status: Status = :waiting,
   naira: NairaAmount = 900_000,
 ) -> Private<Expense> {
-  Private(entered_by, Expense { purchase: purchase("2027-01-10", naira, "Cement"), status })
+  Private(entered_by, Expense { purchase: bought(naira), status })
 }
 
-// The rules don't read what an entry says, so any will do.
-fn entry_by(user_id: Str) -> Private<Entry> {
-  Private(user_id, Entry { at: Moment.epoch(), event: :recorded(transfer("2027-01-04", 1, 1)) })
+fn bought(naira: NairaAmount) -> Purchase { purchase("2027-01-10", naira, "Cement") }
+
+fn sent(naira: NairaAmount) -> Transfer { transfer("2027-01-04", 1_000, naira) }
+
+const now_in_tests = Moment.epoch() + 500_000h  // In January 2027, on the 15th.
+
+fn entry_by(
+  user_id: Str,
+  event: Event = :recorded(transfer("2027-01-04", 1, 1)),
+  at: Moment = now_in_tests,
+) -> Private<Entry> {
+  Private(user_id, Entry { at, event })
+}
+
+// The line that an honest mutation would write, if the subject has changed.
+fn true_event(before: State, after: State, id: Str) -> Event? {
+  match (before.remittances.get(id)?.transfer, after.remittances.get(id)?.transfer) {
+    (none, some(added)) => return :recorded(added)
+    (some(gone), none) => return :removed(gone, "Recorded twice")
+    (some(was), some(now)) => return if was == now { none } else { :corrected(was, now, "A slip") }
+    (none, none) => {}
+  }
+
+  (was, now) = (before.expenses.get(id).map(opened), after.expenses.get(id).map(opened))
+  if was == now { return none }
+  item = (now else try was).purchase
+  match (was?.status, now?.status) {
+    (none, _) => :handed_in(item)
+    (_, none) => :withdrawn(item)
+    (_, some(:waiting)) => :revised(item)
+    (_, some(:accepted(_))) => :accepted(item)
+    (some(:accepted(_)), some(:returned(reason))) => :taken_back(item, reason)
+    (_, some(:returned(reason))) => :returned(item, reason)
+  }
 }
 
 fn put_remittance(edit db: State, id: Str, naira: NairaAmount) {
   db.naira_received += naira - (db.remittances.get(id)?.transfer.naira else 0)
-  db.remittances.put(id, Remittance { transfer: transfer("2027-01-04", 1_000, naira) })
+  db.remittances.put(id, Remittance { transfer: sent(naira) })
 }
 
 // Keeps the total and the revision as a mutation would.
@@ -31,23 +62,26 @@ fn put_expense(edit db: State, id: Str, changed: Private<Expense>) {
 }
 
 // Returns the rule that this person would break by this edit. To begin with, ₦1,800,000 has
-// arrived, and Obi has handed in three lots of cement. Ada has accepted one, and returned another.
+// arrived, ₦100 of it in a second remittance, and Obi has handed in three lots of cement. Ada has
+// accepted one, and returned another.
 fn broken_by(user_id: Str, role: Role, is_logged: Bool = true, make_edit: fn(edit State)) -> Text? {
   var before = State {}
   before.history.insert(("r1", "1"), entry_by("ada"))
   before.history.insert(("withdrawn", "1"), entry_by("obi"))
-  put_remittance(edit before, "r1", 1_800_000)
+  put_remittance(edit before, "r1", 1_799_900)
+  put_remittance(edit before, "spare", 100)
   put_expense(edit before, "waiting", cement("obi"))
   put_expense(edit before, "accepted", cement("obi", :accepted("ada")))
   put_expense(edit before, "returned", cement("obi", :returned("No receipt")))
-  var after = copy before, tx = saved_state.fake_tx(user_id, Moment.epoch(), role.rank())
+  var after = copy before, tx = saved_state.fake_tx(user_id, now_in_tests, role.rank())
+  make_edit(edit after)
   if is_logged {
     for id in ["r1", "r2", "waiting", "accepted", "returned", "new"] {
-      after.history.insert((id, "2"), entry_by(user_id))
+      event = true_event(before, after, id) else continue
+      after.history.insert((id, "2"), entry_by(user_id, event: event))
     }
   }
 
-  make_edit(edit after)
   saved_state.run_rules(before, after, edit tx)
   tx.broken_rule.map(rule => Text("{rule.text()}"))
 }
@@ -146,10 +180,17 @@ test "a withdrawn expense can't come back under its old id" {
     == "a new expense has an id that was never used"
 }
 
-test "every change to the books goes in the history" {
-  rule = "every change to the books goes in the history"
+test "every change to the books goes in the history, once" {
+  rule = "every change to the books goes in the history, once"
   expect broken_by("ada", :admin, is_logged: false, db => put_remittance(edit db, "r2", 5)) == rule
   expect broken_by("ada", :admin, is_logged: false, db => accept_as(edit db, "ada")) == rule
+
+  twice = broken_by("ada", :admin, db => {
+    accept_as(edit db, "ada")
+    db.history.insert(("waiting", "3"), entry_by("ada", event: :accepted(bought(900_000))))
+  })
+
+  expect twice == rule
 }
 
 test "the history is only added to, in one's own name" {
@@ -157,6 +198,81 @@ test "the history is only added to, in one's own name" {
   expect broken_by("obi", :admin, db => db.history.put(("r1", "1"), entry_by("obi"))) == rule
   expect broken_by("obi", :admin, db => db.history.put(("r1", "3"), entry_by("ada"))) == rule
   expect broken_by("ada", :admin, db => db.history.remove(("r1", "1"))) == rule
+}
+
+const truth_rule = "a new line of the history says what happened, and when"
+
+// Logs one edit as every kind of event, with right and wrong figures. Only the truth may pass.
+fn check_only_line(user_id: Str, subject: Str, truth: Event, make_edit: fn(edit State)) {
+  (right, wrong) = (bought(900_000), bought(900_000.01))
+  events: List<Event> = [
+    :recorded(sent(5)), :recorded(sent(6)), :removed(sent(5), "Why"), :removed(sent(100), "Why"),
+    :corrected(sent(100), sent(5), "Why"), :corrected(sent(99), sent(5), "Why"),
+    :corrected(sent(100), sent(6), "Why"), :corrected(sent(5), sent(100), "Why"),
+    :handed_in(right), :handed_in(wrong), :revised(right), :revised(wrong),
+    :receipt_attached(right), :receipt_attached(wrong), :withdrawn(right), :withdrawn(wrong),
+    :accepted(right), :accepted(wrong),
+    :returned(right, "Why"), :returned(wrong, "Why"), :returned(right, "Another reason"),
+    :taken_back(right, "Why"), :taken_back(wrong, "Why"), :taken_back(right, "Another reason"),
+  ]
+
+  expect events.has(truth)
+  for event in events {
+    broken = broken_by(user_id, :admin, is_logged: false, db => {
+      make_edit(edit db)
+      db.history.insert((subject, "2"), entry_by(user_id, event: event))
+    })
+
+    if event == truth { expect broken is none } else { expect broken == truth_rule }
+  }
+}
+
+test "a change to a remittance can only be logged as what it was" {
+  check_only_line("ada", "r2", :recorded(sent(5)), db => put_remittance(edit db, "r2", 5))
+  check_only_line("ada", "spare", :corrected(sent(100), sent(5), "Why"), db => {
+    put_remittance(edit db, "spare", 5)
+  })
+
+  check_only_line("ada", "spare", :removed(sent(100), "Why"), db => {
+    db.remittances.remove("spare")
+    db.naira_received -= 100
+  })
+}
+
+test "a change to an expense can only be logged as what it was" {
+  (item, returned) = (bought(900_000), cement("obi", :returned("Why")))
+  check_only_line("obi", "new", :handed_in(item), db => put_expense(edit db, "new", cement("obi")))
+  check_only_line("obi", "waiting", :withdrawn(item), db => db.expenses.remove("waiting"))
+  check_only_line("obi", "waiting", :revised(bought(900_000.01)), db => {
+    put_expense(edit db, "waiting", cement("obi", naira: 900_000.01))
+  })
+
+  check_only_line("ada", "waiting", :accepted(item), db => accept_as(edit db, "ada"))
+  check_only_line("ada", "waiting", :returned(item, "Why"), db => {
+    put_expense(edit db, "waiting", returned)
+  })
+
+  check_only_line("ada", "accepted", :taken_back(item, "Why"), db => {
+    put_expense(edit db, "accepted", returned)
+  })
+}
+
+test "a line can't be backdated, or tell of something that didn't happen" {
+  backdated = broken_by("ada", :admin, is_logged: false, db => {
+    put_remittance(edit db, "r2", 5)
+    db.history.insert(
+      ("r2", "2"),
+      entry_by("ada", event: :recorded(sent(5)), at: now_in_tests - 1s),
+    )
+  })
+
+  expect backdated == truth_rule
+
+  unchanged = sent(1_799_900)
+  (subject, event): (Text, Event) =
+    each(("waiting", :accepted(bought(900_000))), ("r1", :corrected(unchanged, unchanged, "Why")))
+  made_up = entry_by("ada", event: event)
+  expect broken_by("ada", :admin, db => db.history.insert((subject, "3"), made_up)) == truth_rule
 }
 
 test "the totals are the sums of the rows" {
@@ -168,11 +284,11 @@ test "the totals are the sums of the rows" {
 
 test "accepted spending never exceeds the naira received" {
   rule = "accepted spending never exceeds the naira received"
-  expect broken_by("ada", :treasurer, db => put_remittance(edit db, "r1", 900_000)) is none
-  expect broken_by("ada", :treasurer, db => put_remittance(edit db, "r1", 899_999.99)) == rule
+  expect broken_by("ada", :treasurer, db => put_remittance(edit db, "r1", 899_900)) is none
+  expect broken_by("ada", :treasurer, db => put_remittance(edit db, "r1", 899_899.99)) == rule
 
   overspent = broken_by("ada", :treasurer, db => {
-    put_remittance(edit db, "r1", 1_799_999.99)
+    put_remittance(edit db, "r1", 1_799_899.99)
     accept_as(edit db, "ada")
   })
 

@@ -1,0 +1,56 @@
+// What a line of the history has to say. This works from the rows before and after a change, and
+// shares nothing with the mutations that write the lines.
+part of state
+
+fn has_one_new_entry(before: State, after: State, subject: Str) -> Bool {
+  after.history.count_under(subject) == before.history.count_under(subject) + 1
+}
+
+// Whether the event is all that happened to its subject, with the right figures and reason.
+fn is_what_happened(event: Event, before: State, after: State, subject: Str) -> Bool {
+  (sent_before, sent_after) = (before.remittances.get(subject), after.remittances.get(subject))
+  (spent_before, spent_after) = (before.expenses.get(subject), after.expenses.get(subject))
+  if spent_before == spent_after {
+    tells_of_remittance(event, sent_before?.transfer, sent_after?.transfer)
+  } else {
+    sent_before == sent_after
+      and tells_of_expense(event, spent_before.map(opened), spent_after.map(opened))
+  }
+}
+
+fn tells_of_remittance(event: Event, was: Transfer?, now: Transfer?) -> Bool {
+  match event {
+    :recorded(transfer) => was is none and now == transfer
+    :corrected(earlier, later, _) => was == earlier and now == later and was != now
+    :removed(transfer, _) => was == transfer and now is none
+    else => false
+  }
+}
+
+fn tells_of_expense(event: Event, was: Expense?, now: Expense?) -> Bool {
+  match (was, now) {
+    (none, some(added)) => event == :handed_in(added.purchase) and added.status is :waiting
+    (some(gone), none) => event == :withdrawn(gone.purchase) and not gone.is_accepted()
+    (some(earlier), some(later)) => tells_of_edit(event, earlier, later)
+    (none, none) => false
+  }
+}
+
+fn tells_of_edit(event: Event, was: Expense, now: Expense) -> Bool {
+  (same_purchase, same_receipt) = (now.purchase == was.purchase, now.receipt == was.receipt)
+  is_decided_as_it_stood = same_purchase and same_receipt
+  match (was.status, now.status) {
+    (:waiting | :returned(_), :waiting) => match event {
+      :revised(purchase) => purchase == now.purchase and same_receipt
+      :receipt_attached(purchase) =>
+        purchase == now.purchase and same_purchase and now.receipt is not none
+      else => false
+    }
+    (:waiting, :accepted(_)) => is_decided_as_it_stood and event == :accepted(now.purchase)
+    (:waiting, :returned(reason)) =>
+      is_decided_as_it_stood and event == :returned(now.purchase, reason)
+    (:accepted(_), :returned(reason)) =>
+      is_decided_as_it_stood and event == :taken_back(now.purchase, reason)
+    else => false
+  }
+}
