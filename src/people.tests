@@ -1,6 +1,7 @@
 import test_tabs { open_tab }
-import server/scenarios { TestClient, anonymous, checkpoint }
+import server/scenarios { TestClient, anonymous, checkpoint, wait }
 import ../share/roles { Role }
+import ./account
 import ./account { mailed_code, signed_in }
 import ./main { play }
 import ./people
@@ -60,5 +61,31 @@ test "an admin can disable another, even the first, but not themselves" with sce
     ann.send(Server.people.set_disabled(id_of(ann, "admin"), true))
     expect first.send(Server.people.list()) fails e and e.kind is :signed_out
     expect ann.send(Server.people.set_disabled(ann_id, true)) fails e and e.kind is :forbidden
+  })
+}
+
+test "inviting someone again corrects their name, but only until they've joined" with scenarios {
+  play(() => {
+    (ada, _) = invited("Ada", :treasurer)
+    ada.send(Server.people.invite("Ujo", "uju@example.com", :member))
+    wait(1m)
+    (uju, uju_id) = invited("Uju")
+    expect uju.send(Server.account.me()).name == "Uju"
+
+    officer = each(ada, signed_in("admin"))
+    expect officer.send(Server.people.invite("Thief", "uju@example.com", :member)) fails _
+    expect officer.send(Server.people.withdraw(uju_id)) fails _
+    expect uju.send(Server.account.me()).name == "Uju"
+  })
+}
+
+test "a canceled invitation frees its address" with scenarios {
+  play(() => {
+    (ada, _) = invited("Ada", :treasurer)
+    ada.send(Server.people.invite("Ujo", "uju@example.com", :member))
+    ada.send(Server.people.withdraw(id_of(ada, "uju")))
+    expect ada.send(Server.people.list()).map(it => it.name) == ["Admin", "Ada"]
+    wait(1m)
+    expect invited("Uju").0.send(Server.account.me()).name == "Uju"
   })
 }

@@ -24,10 +24,29 @@ pub State is saved_state.Stored {
 
     is_treasurer = tx.role >= Role.treasurer.rank()
     is_named_alike = project_name == before.project_name and union_name == before.union_name
-    tx.guard_rule("only a treasurer names the project", is_named_alike or is_treasurer)
+    kept_project =
+      tx.keeps_rule("only a treasurer names the project", is_named_alike or is_treasurer)
+    proved require kept_project
 
     only_own_name = names.all_changes(before.names, (id, _, _) => id == tx.user_id)
-    tx.guard_rule("only an officer sets someone else's name", only_own_name or is_treasurer)
+    kept_others =
+      tx.keeps_rule("only an officer sets someone else's name", only_own_name or is_treasurer)
+    proved require kept_others
+
+    // The next two rest on what the library does with accounts, which a proof can't see.
+    only_invitees =
+      names.all_changes(before.names, (id, was, _) => was is none or is_invitee_of_officer(tx, id))
+    tx.guard_rule(
+      "a name is only changed by an officer, before its owner has joined",
+      only_invitees,
+    )
+
+    // The history looks names up as it's read.
+    keeps_authors = names.all_changes(
+      before.names,
+      (id, _, _) => before.history.count_by(it => it.author, id) == 0,
+    )
+    tx.guard_rule("a name that's on the history never changes", keeps_authors)
 
     kept_remittances = tx.keeps_rule(
       "only a treasurer changes the remittances",
@@ -143,6 +162,11 @@ pub State is saved_state.Stored {
 }
 
 fn is_covered(books: State) -> Bool { books.naira_accepted <= books.naira_received }
+
+// There's no account if the change has canceled the invitation.
+fn is_invitee_of_officer(tx: saved_state.Tx, id: Str) -> Bool {
+  tx.role >= Role.treasurer.rank() and id != tx.user_id and tx.members.get(id)?.invited != false
+}
 
 // An expense's row is none before it's added, and after it's removed.
 fn keeps_its_name(tx: saved_state.Tx, was: Private<Expense>?, now: Private<Expense>?) -> Bool {

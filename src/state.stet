@@ -43,6 +43,12 @@ pub type Event =
 
 pub data Entry { at: Moment, event: Event }
 
+pub data EntryIndexes { author: store.Index<Text> }
+
+pub EntryIndexes is store.Indexes<(Text, Text), Private<Entry>> {
+  fn add_keys(edit self, _key: (Text, Text), row: Private<Entry>) { @author.add(row.owner) }
+}
+
 // Each table is keyed by an id, and later ids sort after earlier ones.
 pub type State {
   pub project_name: Words = "Our building project",
@@ -55,7 +61,8 @@ pub type State {
   pub expenses: store.Table<Text, Private<Expense>> = store.Table(),
 
   // By the id of a remittance or an expense, and then the entry's own. Its owner made the change.
-  pub history: store.Table<(Text, Text), Private<Entry>> = store.Table(),
+  pub history: store.Table<(Text, Text), Private<Entry>, store.InMemory, EntryIndexes> =
+    store.Table(),
 
   // The sums of the remittances and of the accepted expenses.
   pub naira_received: Naira = 0,

@@ -1,5 +1,6 @@
 // These tests break each rule in rules.stet on purpose. The mutations never do, so nothing else
 // would notice if a rule were weakened or removed.
+import system
 import ../share/money { NairaAmount }
 import ./helpers { purchase, transfer }
 
@@ -66,6 +67,7 @@ fn put_expense(edit db: State, id: Str, changed: Private<Expense>) {
 // accepted one, and returned another.
 fn broken_by(user_id: Str, role: Role, is_logged: Bool = true, make_edit: fn(edit State)) -> Text? {
   var before = State {}
+  for name in ["ada", "obi", "eze"] { before.names.insert(name, UserName(name)) }
   before.history.insert(("r1", "1"), entry_by("ada"))
   before.history.insert(("withdrawn", "1"), entry_by("obi"))
   put_remittance(edit before, "r1", 1_799_900)
@@ -82,15 +84,61 @@ fn broken_by(user_id: Str, role: Role, is_logged: Bool = true, make_edit: fn(edi
     }
   }
 
+  rule_broken(before, after, edit tx)
+}
+
+fn rule_broken(before: State, after: State, edit tx: saved_state.Tx) -> Text? {
   saved_state.run_rules(before, after, edit tx)
   tx.broken_rule.map(rule => Text("{rule.text()}"))
 }
 
 test "only an officer sets someone else's name" {
   rule = "only an officer sets someone else's name"
-  expect broken_by("ada", :member, db => db.names.put("ada", "Ada")) is none
-  expect broken_by("obi", :committee, db => db.names.put("ada", "Ada")) == rule
-  expect broken_by("obi", :treasurer, db => db.names.put("ada", "Ada")) is none
+  expect broken_by("uju", :member, db => db.names.put("uju", "Uju")) is none
+  expect broken_by("obi", :committee, db => db.names.put("uju", "Uju")) == rule
+  expect broken_by("obi", :treasurer, db => db.names.put("uju", "Uju")) is none
+}
+
+const joined_rule = "a name is only changed by an officer, before its owner has joined"
+
+test "nobody changes or removes their own name" {
+  role = each(Role.member, :committee, :treasurer, :admin)
+  expect broken_by("eze", role, db => db.names.put("eze", "The Chairman")) == joined_rule
+  expect broken_by("eze", role, db => db.names.remove("eze")) == joined_rule
+}
+
+test "an officer can put an invitee's name right, but not a member's" {
+  var tx = saved_state.fake_tx("ada", now_in_tests, Role.admin.rank())
+  has_joined = each(false, true)
+  var before = State {}
+  id = add_account(edit tx, has_joined)
+  before.names.insert(id, "Ujo")
+  var after = copy before
+  after.names.put(id, "Uju")
+  broken = rule_broken(before, after, edit tx)
+  if has_joined { expect broken == joined_rule } else { expect broken is none }
+}
+
+// Returns its id. Hashing a password takes an open store.
+fn add_account(edit tx: saved_state.Tx, has_joined: Bool) -> Text {
+  with Fs, Disk, FileInfo, FileControl = system.FakeDisk() {
+    with saved_state.Store = database.open_in("data") {
+      password = if has_joined {
+        members.hash_password("a-password", database)
+      } else {
+        members.no_password()
+      }
+
+      copy members.add_account(edit tx, "uju", password, database).id
+    }
+  }
+}
+
+test "a name that's on the history never changes, even if its account has gone" {
+  rule = "a name that's on the history never changes"
+  expect broken_by("ada", :admin, db => db.names.put("eze", "Ezenwa")) is none
+  expect broken_by("ada", :admin, db => db.names.put("obi", "Ezenwa")) == rule
+  expect broken_by("ada", :admin, db => db.names.remove("obi")) == rule
 }
 
 test "only a treasurer names the project" {
