@@ -62,9 +62,15 @@ data Invitation { name: UserName, email: Text, role: Role }
 
 Invitation is backend.Change {
   fn save(self, staff: Staff, edit db: State, edit tx: Tx) {
-    if @role is not :member { access.permit(User.of_staff(staff), :give_roles) }
+    officer = User.of_staff(staff)
+    if @role is not :member { access.permit(officer, :give_roles) }
     member = password_reset.invite(edit tx, @email, members.as_staff(staff), database)
-    members.set_role(edit tx, member.id, @role.rank(), members.as_staff(staff), database)
+
+    // A new invitee is a member already, and an earlier one keeps the role that an admin gave.
+    if access.may(officer, :give_roles) {
+      members.set_role(edit tx, member.id, @role.rank(), members.as_staff(staff), database)
+    }
+
     db.names.put(member.id, @name)
   }
 }

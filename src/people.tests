@@ -89,3 +89,13 @@ test "a canceled invitation frees its address" with scenarios {
     expect invited("Uju").0.send(Server.account.me()).name == "Uju"
   })
 }
+
+test "a treasurer who sends an invitation again doesn't take away its role" with scenarios {
+  play(() => {
+    ((ada, _), admin) = (invited("Ada", :treasurer), signed_in("admin"))
+    admin.send(Server.people.invite("Obi", "obi@example.com", :committee))
+    (officer, role) = each((ada, Role.committee), (copy admin, Role.member))
+    officer.send(Server.people.invite("Obi", "obi@example.com", :member))
+    expect admin.send(Server.people.list()).first_where(it => it.name == "Obi")?.role == role
+  })
+}

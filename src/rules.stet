@@ -33,7 +33,7 @@ pub State is saved_state.Stored {
       tx.keeps_rule("only an officer sets someone else's name", only_own_name or is_treasurer)
     proved require kept_others
 
-    // The next two rest on what the library does with accounts, which a proof can't see.
+    // The next three rest on what the library does with accounts, which a proof can't see.
     only_invitees =
       names.all_changes(before.names, (id, was, _) => was is none or is_invitee_of_officer(tx, id))
     tx.guard_rule(
@@ -47,6 +47,9 @@ pub State is saved_state.Stored {
       (id, _, _) => before.history.count_by(it => it.author, id) == 0,
     )
     tx.guard_rule("a name that's on the history never changes", keeps_authors)
+
+    sets_no_role = tx.members.new_roles().is_empty()
+    tx.guard_rule("only an admin sets a role", sets_no_role or tx.role >= Role.admin.rank())
 
     kept_remittances = tx.keeps_rule(
       "only a treasurer changes the remittances",

@@ -141,6 +141,15 @@ test "a name that's on the history never changes, even if its account has gone" 
   expect broken_by("ada", :admin, db => db.names.remove("obi")) == rule
 }
 
+test "only an admin sets a role" {
+  role = each(Role.treasurer, :admin)
+  var tx = saved_state.fake_tx("ada", now_in_tests, role.rank())
+  id = add_account(edit tx, has_joined: true)
+  members.set_role(edit tx, id, Role.committee.rank(), members.allowed_by_app(), database)
+  broken = rule_broken(State {}, State {}, edit tx)
+  if role is :admin { expect broken is none } else { expect broken == "only an admin sets a role" }
+}
+
 test "only a treasurer names the project" {
   expect broken_by("ada", :treasurer, db => { db.project_name = "Town hall" }) is none
   expect broken_by("obi", :committee, db => { db.project_name = "Town hall" })
