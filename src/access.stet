@@ -5,7 +5,9 @@ import server/backend { User }
 import server/private_rows { Private }
 import ../share/entries { Transfer }
 import ../share/roles { Role }
-import ./state { Entry, Event, Expense, State, Status }
+import ./ledger { Spent }
+import ./state
+import ./state { Entry, Event, Expense, inside, State, Status }
 
 pub table Duty     | least_role: Role | refusal: Str {
   hand_in          | :committee       | "Only the project committee can hand in an expense."
@@ -38,9 +40,7 @@ pub fn transfer_to_change(db: State, user: User, id: Str) -> Transfer {
 
 // Returns none if this user may not see the expense.
 pub fn visible_expense(user: User, stored: Private<Expense>) -> Expense? {
-  claim if result is some(expense) {
-    expense.status is :accepted(_) or user.role >= Role.committee.rank()
-  }
+  claim identical(result, if may_see_expense(user, stored) { some(inside(stored)) } else { none })
 
   expense = try stored.read(private_rows.read_as(stored.owner))
   if expense.is_accepted() or may(user, :follow_review) { expense } else { none }
@@ -51,15 +51,35 @@ pub data Found { id: Text, entered_by: Text, expense: Expense }
 
 // All that this user may see, by the day that they were paid, and then in the order handed in.
 pub fn expenses(db: State, user: User) -> List<Found> {
+  claim is_permutation(result, shown_of(db.expenses.entries(), user))
+
+  rows = db.expenses.all().to_list()
   var found = List<Found>()
-  for row in db.expenses.all() {
-    stored = row.value()
+  for at, (id, stored) in rows {
+    invariant identical(found, shown_of(rows[..at], user))
+
     expense = visible_expense(user, stored) else continue
-    found.push(Found { id: row.key(), entered_by: stored.owner, expense })
+    found.push(Found { id, entered_by: stored.owner, expense })
   }
 
   found.sort_by(it => it.expense.purchase.paid_on)
   found
+}
+
+// Every user gets them all, in the order that they were handed in.
+pub fn accepted_expenses(db: State, user: User) -> List<Spent> {
+  claim identical(result, accepted_of(db.expenses.entries()))
+
+  rows = db.expenses.all().to_list()
+  var spent = List<Spent>()
+  for at, (id, stored) in rows {
+    invariant identical(spent, accepted_of(rows[..at]))
+
+    expense = visible_expense(user, stored) else continue
+    if expense.is_accepted() { spent.push(Spent { id, purchase: expense.purchase }) }
+  }
+
+  spent
 }
 
 pub type Action = revise | withdraw | accept | send_back | take_back
@@ -99,6 +119,11 @@ pub fn needs_another_officer(user: User, found: Found) -> Bool {
 }
 
 pub fn find_expense(db: State, user: User, id: Str) -> Found? {
+  claim match db.expenses.row(id) {
+    some(row) if may_see_expense(user, row) => identical(result, some(found_in((Text(id), row))))
+    else => result is none
+  }
+
   stored = try db.expenses.get(id)
   Found { id, entered_by: stored.owner, expense: try visible_expense(user, stored) }
 }
@@ -129,13 +154,7 @@ table is_for_members(event: Event) -> Bool {
 
 // Returns none if this user may not see the entry.
 pub fn visible_entry(user: User, stored: Private<Entry>) -> Entry? {
-  claim if result is some(entry) and user.role < Role.committee.rank() {
-    entry.event is not :handed_in(_)
-      | :revised(_)
-      | :receipt_attached(_)
-      | :withdrawn(_)
-      | :returned(_, _)
-  }
+  claim result == if may_see_entry(user, stored) { some(inside(stored)) } else { none }
 
   entry = try stored.read(private_rows.read_as(stored.owner))
   if is_for_members(entry.event) or may(user, :follow_review) { entry } else { none }
@@ -146,12 +165,69 @@ pub data Logged { id: Text, subject: Text, by: Text, entry: Entry }
 
 // All that this user may see. Each subject's entries are together, oldest first.
 pub fn history(db: State, user: User) -> List<Logged> {
+  claim result == db.history.entries().filter(row => may_see_entry(user, row.1)).map(logged_in)
+
+  rows = db.history.all().to_list()
   var logged = List<Logged>()
-  for row in db.history.all() {
-    ((subject, id), stored) = (row.key(), row.value())
+  for at, ((subject, id), stored) in rows {
+    invariant logged == rows[..at].filter(row => may_see_entry(user, row.1)).map(logged_in)
+
     entry = visible_entry(user, stored) else continue
     logged.push(Logged { id, subject, by: stored.owner, entry })
   }
 
   logged
+}
+
+// ## What the claims mean
+
+spec fn may_see_expense(user: User, stored: Private<Expense>) -> Bool {
+  inside(stored).status is :accepted(_) or user.role >= Role.committee.rank()
+}
+
+spec fn may_see_entry(user: User, stored: Private<Entry>) -> Bool {
+  is_about_review = inside(stored).event is :handed_in(_)
+    | :revised(_)
+    | :receipt_attached(_)
+    | :withdrawn(_)
+    | :returned(_, _)
+  not is_about_review or user.role >= Role.committee.rank()
+}
+
+spec fn shown_of(rows: [(Text, Private<Expense>)], user: User) -> [Found] {
+  rows.filter(row => may_see_expense(user, row.1)).map(found_in)
+}
+
+pub spec fn accepted_of(rows: [(Text, Private<Expense>)]) -> [Spent] {
+  accepted = rows.filter(row => inside(row.1).status is :accepted(_))
+  accepted.map(row => Spent { id: row.0, purchase: inside(row.1).purchase })
+}
+
+spec fn found_in(row: (Text, Private<Expense>)) -> Found {
+  Found { id: row.0, entered_by: row.1.owner, expense: inside(row.1) }
+}
+
+spec fn logged_in(row: ((Text, Text), Private<Entry>)) -> Logged {
+  ((subject, id), stored) = row
+  Logged { id, subject, by: stored.owner, entry: inside(stored) }
+}
+
+// Whatever moves the members' figures has a line that they're shown. They're shown no other.
+pub proof fn members_hear_of_what_counts(
+  member: User,
+  line: Private<Entry>,
+  before: State,
+  after: State,
+  subject: Text,
+) {
+  require member.role == Role.member.rank()
+  require state.is_what_happened(inside(line).event, before, after, subject)
+  claim (visible_entry(member, line) is not none)
+    == (before.remittances.row(subject) != after.remittances.row(subject)
+      or is_accepted_in(before, subject)
+      or is_accepted_in(after, subject))
+}
+
+spec fn is_accepted_in(db: State, id: Str) -> Bool {
+  db.expenses.row(id) is some(row) and inside(row).status is :accepted(_)
 }

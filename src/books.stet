@@ -8,10 +8,9 @@ import ./state { State }
 
 // It's the same for every user, since it only has the expenses that were accepted.
 pub fn ledger_for(db: State, user: User) -> Ledger {
-  accepted = access.expenses(db, user).filter(found => found.expense.is_accepted())
   Ledger(
     db.remittances.all().map(row => Sent { id: row.key(), transfer: row.value().transfer }),
-    accepted.map(found => Spent { id: found.id, purchase: found.expense.purchase }),
+    access.accepted_expenses(db, user),
   )
 }
 

@@ -7,7 +7,7 @@ fn has_one_new_entry(before: State, after: State, subject: Str) -> Bool {
 }
 
 // Whether the event is all that happened to its subject, with the right figures and reason.
-fn is_what_happened(event: Event, before: State, after: State, subject: Str) -> Bool {
+pub fn is_what_happened(event: Event, before: State, after: State, subject: Str) -> Bool {
   (sent_before, sent_after) = (before.remittances.get(subject), after.remittances.get(subject))
   (spent_before, spent_after) = (before.expenses.get(subject), after.expenses.get(subject))
   if spent_before == spent_after {
