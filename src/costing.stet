@@ -64,20 +64,20 @@ pub fn draw_oldest_first(funds: [Fund], expenses: [NairaAmount]) -> List<Draw> {
 
 // ## What the claims mean
 
-spec fn kobo_for(draws: [Draw], expense: Int) -> Int {
+pub spec fn kobo_for(draws: [Draw], expense: Int) -> Int {
   draws.sum(draw => if draw.expense == expense { draw.naira.units } else { 0 })
 }
 
-spec fn kobo_from(draws: [Draw], fund: Int) -> Int {
+pub spec fn kobo_from(draws: [Draw], fund: Int) -> Int {
   draws.sum(draw => if draw.fund == fund { draw.naira.units } else { 0 })
 }
 
-spec fn cents_from(draws: [Draw], fund: Int) -> Int {
+pub spec fn cents_from(draws: [Draw], fund: Int) -> Int {
   draws.sum(draw => if draw.fund == fund { draw.dollars.units } else { 0 })
 }
 
 // The exact cost is naira × fund.dollars ÷ fund.naira. This multiplies through by the divisor.
-spec fn is_fair(fund: Fund, naira: Naira, dollars: Usd) -> Bool {
+pub spec fn is_fair(fund: Fund, naira: Naira, dollars: Usd) -> Bool {
   error = dollars.units * fund.naira.units - naira.units * fund.dollars.units
   naira > 0 and dollars >= 0 and -fund.naira.units < error < fund.naira.units
 }

@@ -1,5 +1,7 @@
 // The books, worked out from the remittances and the accepted expenses. No cost is ever saved, so a
 // correction or a late receipt can't leave a stale one behind.
+part ledger_claims
+
 import time
 import ../share/entries { Purchase, Transfer }
 import ../share/money
@@ -30,24 +32,83 @@ pub data Part {
 
 pub data ExpenseLine { key id: Text, purchase: Purchase, parts: List<Part> }
 
-// Both lists are oldest first.
-pub data Ledger { remittances: List<RemittanceLine>, expenses: List<ExpenseLine> }
+// No code can make a Ledger that breaks these claims. ledger_claims.stet has the words that they
+// use.
+pub type Ledger {
+  pub readonly remittances: List<RemittanceLine>,
+  pub readonly expenses: List<ExpenseLine>,
+}
+  // Both lists go by date, and those of the same day by their ids, which is the order entered.
+  claim every j, later in @remittances {
+    later.number == j + 1
+      and every i in 0..j { place_of_sent(@remittances[i]) <= place_of_sent(later) }
+  }
+  claim every j, later in @expenses {
+    every i in 0..j { place_of_spent(@expenses[i]) <= place_of_spent(later) }
+  }
+  // What a remittance has explained is the sum of the parts that it paid for.
+  claim every line in @remittances { is_explained_by(line, @expenses) }
+  // The rest is unexplained. That's never negative, and has no dollars once it has no naira.
+  claim every line in @remittances { is_balanced(line) }
+  // Each part names a remittance, and is within a cent of its cost at that one's rate.
+  claim every line in @expenses {
+    every part in line.parts { is_fair_part(part, @remittances) }
+  }
+  // While there's enough money, the parts of each expense add up to exactly that expense.
+  claim if kobo_spent(@expenses) <= kobo_sent(@remittances) {
+    every line in @expenses { kobo_in(line.parts) == line.purchase.naira.units }
+  }
+  // No remittance is touched until the older ones are spent, and an earlier expense never gets
+  // newer money than a later one.
+  claim every line in @expenses {
+    every part in line.parts {
+      every older in @remittances {
+        if older.number < part.remittance_number { older.unexplained.naira == 0 }
+      }
+    }
+  }
+  claim every j, later in @expenses {
+    every i in 0..j {
+      every a in @expenses[i].parts {
+        every b in later.parts { a.remittance_number <= b.remittance_number }
+      }
+    }
+  }
 
-// The rows may come in any order. Those of the same day go by their ids, in the order entered.
+// The rows may come in any order.
 pub fn Ledger.new(take sent: List<Sent>, take spent: List<Spent>) -> Ledger {
+  // Each row has one line, and no line is made up.
+  claim is_permutation(result.remittances.map(sent_in), old sent)
+  claim is_permutation(result.expenses.map(spent_in), old spent)
+
   sent.sort_by(it => (it.transfer.sent_on, it.id[..]))
   spent.sort_by(it => (it.purchase.paid_on, it.id[..]))
-  var ledger = Ledger {
-    remittances: List.filled_by(sent.size, i => unspent(sent[i], number: i + 1)),
-    expenses: spent.map(it => ExpenseLine { id: it.id, purchase: it.purchase, parts: [] }),
-  }
-
   funds = sent.map(it => Fund { dollars: it.transfer.dollars, naira: it.transfer.naira })
-  for draw in costing.draw_oldest_first(funds, spent.map(it => it.purchase.naira)) {
-    ledger.post(draw)
+  draws = costing.draw_oldest_first(funds, spent.map(it => it.purchase.naira))
+  (remittances, expenses) = post_all(sent, spent, draws)
+  prove identical(remittances.map(sent_in), sent) and identical(expenses.map(spent_in), spent)
+  prove kobo_sent(remittances) == funds.sum(it => it.naira.units)
+  prove kobo_spent(expenses) == spent.map(it => it.purchase.naira).sum(it => it.units)
+  Ledger { remittances, expenses }
+}
+
+fn post_all(
+  sent: [Sent],
+  spent: [Spent],
+  draws: [Draw],
+) -> (List<RemittanceLine>, List<ExpenseLine>) {
+  proved require every draw in draws { draw.fund < sent.size and draw.expense < spent.size }
+  claim has_posted(result.0, result.1, sent, spent, draws)
+
+  var remittances = List.filled_by(sent.size, i => unspent(sent[i], number: i + 1))
+  var expenses = spent.map(it => ExpenseLine { id: it.id, purchase: it.purchase, parts: [] })
+  for at, draw in draws {
+    invariant has_posted(remittances, expenses, sent, spent, draws[..at])
+
+    post(edit remittances[draw.fund], edit expenses[draw.expense], draw)
   }
 
-  ledger
+  (remittances, expenses)
 }
 
 fn unspent(sent: Sent, number: Int) -> RemittanceLine {
@@ -57,12 +118,11 @@ fn unspent(sent: Sent, number: Int) -> RemittanceLine {
 }
 
 // Enters a draw on both sides, so that the remittances and the expenses always agree.
-fn Ledger.post(edit self, draw: Draw) {
+fn post(edit source: RemittanceLine, edit expense: ExpenseLine, draw: Draw) {
   amounts = Amounts { naira: draw.naira, dollars: draw.dollars }
-  edit source = @remittances[draw.fund]
   source.explained = source.explained.plus(amounts)
   source.unexplained = source.unexplained.minus(amounts)
-  @expenses[draw.expense].parts.push(Part {
+  expense.parts.push(Part {
     remittance_id: source.id,
     remittance_number: source.number,
     sent_on: source.transfer.sent_on,
