@@ -3,15 +3,39 @@ import calls
 import server/backend { User }
 import ./access
 import ./expense_report { ExpenseReport }
+import ./ledger
 import ./ledger { ExpenseLine, Ledger, Payment, RemittanceLine, Sent, Spent }
+import ./state
 import ./state { State }
 
 // It's the same for every user, since it only has the expenses that were accepted.
 pub fn ledger_for(db: State, user: User) -> Ledger {
-  Ledger(
-    db.remittances.all().map(row => Sent { id: row.key(), transfer: row.value().transfer }),
-    access.accepted_expenses(db, user),
+  // It has each remittance and each accepted expense once, as it's saved, and nothing else.
+  claim is_permutation(result.remittances.map(ledger.sent_in), sent_of(db))
+  claim is_permutation(
+    result.expenses.map(ledger.spent_in),
+    access.accepted_of(db.expenses.entries()),
   )
+
+  // Its totals are the saved ones. So there's enough money, and every expense is paid in full.
+  claim if db.is_valid() {
+    ledger.kobo_sent(result.remittances) == db.naira_received.units
+      and ledger.kobo_spent(result.expenses) == db.naira_accepted.units
+      and every line in result.expenses { ledger.kobo_in(line.parts) == line.purchase.naira.units }
+  }
+
+  sent = db.remittances.all().to_list().map(((id, row)) => Sent { id, transfer: row.transfer })
+  spent = access.accepted_expenses(db, user)
+  prove identical(sent, sent_of(db))
+  prove sent.sum(it => it.transfer.naira.units)
+    == db.remittances.entries().sum(row => state.received_kobo(row.1))
+  prove spent.sum(it => it.purchase.naira.units)
+    == db.expenses.entries().sum(row => state.accepted_kobo(row.1))
+  Ledger(sent, spent)
+}
+
+spec fn sent_of(db: State) -> [Sent] {
+  db.remittances.entries().map(((id, row)) => Sent { id, transfer: row.transfer })
 }
 
 export query remittances(user: User, db: State) -> List<RemittanceLine> {

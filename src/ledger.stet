@@ -80,6 +80,8 @@ pub fn Ledger.new(take sent: List<Sent>, take spent: List<Spent>) -> Ledger {
   // Each row has one line, and no line is made up.
   claim is_permutation(result.remittances.map(sent_in), old sent)
   claim is_permutation(result.expenses.map(spent_in), old spent)
+  claim kobo_sent(result.remittances) == (old sent).sum(it => it.transfer.naira.units)
+  claim kobo_spent(result.expenses) == (old spent).sum(it => it.purchase.naira.units)
 
   sent.sort_by(it => (it.transfer.sent_on, it.id[..]))
   spent.sort_by(it => (it.purchase.paid_on, it.id[..]))

@@ -141,7 +141,7 @@ pub State is saved_state.Stored {
 
   // How the amounts agree. A new release also tests these on the rows that it starts with.
   fn invariants(before: State, after: State, edit checks: saved_state.Checks) {
-    received = after.remittances.total_change(before.remittances, it => it.transfer.naira.units)
+    received = after.remittances.total_change(before.remittances, received_kobo)
     kept_received = checks.keeps_rule(
       "the naira received is the sum of the remittances",
       received == i128(after.naira_received.units) - i128(before.naira_received.units),
@@ -161,8 +161,36 @@ pub State is saved_state.Stored {
       is_covered(after) or not is_covered(before),
     )
     proved require kept_covered
+
+    // A start has an empty `before`. A proof needs to see the rows added up there.
+    starts_right = before.remittances.size() > 0 or has_right_totals(after)
+    checks.guard_rule("the books begin with the right totals", starts_right)
+
+    // So any books that the server has are valid, which the claims in books.stet rely on.
+    proved require if before.is_valid() and starts_right and checks.have_passed() {
+      after.is_valid()
+    }
   }
 }
+
+// The totals are the sums of the rows, and there's money behind all the accepted spending.
+pub spec fn State.is_valid(self) -> Bool {
+  @naira_received.units == @remittances.entries().sum(row => received_kobo(row.1))
+    and @naira_accepted.units == @expenses.entries().sum(row => accepted_kobo(row.1))
+    and @naira_accepted <= @naira_received
+}
+
+fn has_right_totals(books: State) -> Bool {
+  claim result == books.is_valid()
+
+  received = books.remittances.all().to_list().sum(row => received_kobo(row.1))
+  accepted = books.expenses.all().to_list().sum(row => accepted_kobo(row.1))
+  received == books.naira_received.units
+    and accepted == books.naira_accepted.units
+    and is_covered(books)
+}
+
+pub proof fn new_books_are_valid() { claim State {}.is_valid() }
 
 fn is_covered(books: State) -> Bool { books.naira_accepted <= books.naira_received }
 
@@ -221,7 +249,9 @@ fn is_later_revision(was: Private<Expense>?, now: Private<Expense>?) -> Bool {
 
 fn status_of(row: Private<Expense>?) -> Status? { opened(try row).status }
 
-fn accepted_kobo(row: Private<Expense>) -> Int {
+pub fn received_kobo(row: Remittance) -> Int { row.transfer.naira.units }
+
+pub fn accepted_kobo(row: Private<Expense>) -> Int {
   expense = opened(row)
   if expense.is_accepted() { expense.purchase.naira.units } else { 0 }
 }

@@ -339,6 +339,12 @@ test "the totals are the sums of the rows" {
     == "the naira accepted is the sum of the accepted expenses"
 }
 
+test "the books can't begin with money that no remittance brought" {
+  var tx = saved_state.fake_tx("ada", now_in_tests)
+  books = State { naira_received: 5 }
+  expect rule_broken(books, books, edit tx) == "the books begin with the right totals"
+}
+
 test "accepted spending never exceeds the naira received" {
   rule = "accepted spending never exceeds the naira received"
   expect broken_by("ada", :treasurer, db => put_remittance(edit db, "r1", 899_900)) is none
