@@ -22,6 +22,9 @@ pub fn Amounts.minus(self, other: Amounts) -> Amounts {
 }
 
 pub fn total(amounts: [Amounts]) -> Amounts {
+  claim result.naira.units == amounts.sum(it => it.naira.units)
+  claim result.dollars.units == amounts.sum(it => it.dollars.units)
+
   Amounts { naira: amounts.sum(it => it.naira), dollars: amounts.sum(it => it.dollars) }
 }
 

@@ -2,11 +2,11 @@
 import calls
 import server/backend { User }
 import ./access
-import ./expense_report { ExpenseReport }
+import ./expense_report { ExpenseReport, Version }
 import ./ledger
 import ./ledger { ExpenseLine, Ledger, Payment, RemittanceLine, Sent, Spent }
 import ./state
-import ./state { State }
+import ./state { inside, State }
 
 // It's the same for every user, since it only has the expenses that were accepted.
 pub fn ledger_for(db: State, user: User) -> Ledger {
@@ -16,6 +16,13 @@ pub fn ledger_for(db: State, user: User) -> Ledger {
     result.expenses.map(ledger.spent_in),
     access.accepted_of(db.expenses.entries()),
   )
+
+  claim every line in result.expenses {
+    db.expenses.row(line.id) is some(row) and inside(row).purchase == line.purchase
+  }
+
+  claim ledger.cents_sent(result.remittances)
+    == db.remittances.entries().sum(row => row.1.transfer.dollars.units)
 
   // Its totals are the saved ones. So there's enough money, and every expense is paid in full.
   claim if db.is_valid() {
@@ -39,23 +46,55 @@ spec fn sent_of(db: State) -> [Sent] {
 }
 
 export query remittances(user: User, db: State) -> List<RemittanceLine> {
+  claim succeeds and is_permutation(result.map(ledger.sent_in), sent_of(db))
+  claim succeeds and every line in result { ledger.is_balanced(line) }
+
   ledger_for(db, user).remittances
 }
 
 pub data RemittanceReport { line: RemittanceLine, payments: List<Payment> }
 
 export query remittance(user: User, db: State, id: Text) -> RemittanceReport {
+  claim succeeds == (db.remittances.row(id) is not none)
+
+  // The payments that are listed add up to what's explained, so to the cent once it's all spent.
+  claim if succeeds {
+    result.line.id == id
+      and db.remittances.row(id)?.transfer == result.line.transfer
+      and ledger.is_balanced(result.line)
+      and result.payments.sum(it => it.amounts.naira.units) == result.line.explained.naira.units
+      and result.payments.sum(it => it.amounts.dollars.units) == result.line.explained.dollars.units
+  }
+
   books = ledger_for(db, user)
   line = books.remittances.first_where(it => it.id == id)
     else fail calls.not_found("That remittance isn't in the books.")
 
-  RemittanceReport { line, payments: books.payments_from(id) }
+  RemittanceReport { line, payments: books.payments_from(line.number) }
 }
 
-export query spending(user: User, db: State) -> List<ExpenseLine> { ledger_for(db, user).expenses }
+export query spending(user: User, db: State) -> List<ExpenseLine> {
+  claim succeeds
+    and is_permutation(result.map(ledger.spent_in), access.accepted_of(db.expenses.entries()))
+  claim if succeeds and db.is_valid() {
+    every line in result { ledger.kobo_in(line.parts) == line.purchase.naira.units }
+  }
+
+  ledger_for(db, user).expenses
+}
 
 // The committee can also open an expense that hasn't been accepted.
 export query expense(user: User, db: State, id: Text) -> ExpenseReport {
+  // It shows the saved figures with their revision, and an accepted expense's parts add up to it.
+  claim if succeeds {
+    db.expenses.row(id) is some(row)
+      and result.version == Version { id, revision: inside(row).revision }
+      and result.purchase == inside(row).purchase
+      and if db.is_valid() and inside(row).status is :accepted(_) {
+        ledger.kobo_in(result.parts) == result.purchase.naira.units
+      }
+  }
+
   found = access.expense(db, user, id)
   expense_report.report(db, user, ledger_for(db, user), access.expenses(db, user), found)
 }

@@ -49,6 +49,9 @@ pub fn report(
   // The version that a decision sends back is the one whose figures were shown.
   claim result.version == Version { id: found.id, revision: found.expense.revision }
   claim result.purchase == found.expense.purchase
+  claim if found.expense.status is :accepted(_) {
+    any line in books.expenses { line.id == found.id and identical(line.parts, result.parts) }
+  }
 
   (standing, parts): (Standing, List<Part>) = match found.expense.status {
     :waiting => look_ahead(db, books, others, found)

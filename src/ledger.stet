@@ -48,6 +48,7 @@ pub type Ledger {
   }
   // What a remittance has explained is the sum of the parts that it paid for.
   claim every line in @remittances { is_explained_by(line, @expenses) }
+  claim totals_agree(@remittances, @expenses)
   // The rest is unexplained. That's never negative, and has no dollars once it has no naira.
   claim every line in @remittances { is_balanced(line) }
   // Each part names a remittance, and is within a cent of its cost at that one's rate.
@@ -81,6 +82,7 @@ pub fn Ledger.new(take sent: List<Sent>, take spent: List<Spent>) -> Ledger {
   claim is_permutation(result.remittances.map(sent_in), old sent)
   claim is_permutation(result.expenses.map(spent_in), old spent)
   claim kobo_sent(result.remittances) == (old sent).sum(it => it.transfer.naira.units)
+  claim cents_sent(result.remittances) == (old sent).sum(it => it.transfer.dollars.units)
   claim kobo_spent(result.expenses) == (old spent).sum(it => it.purchase.naira.units)
 
   sent.sort_by(it => (it.transfer.sent_on, it.id[..]))
@@ -90,6 +92,7 @@ pub fn Ledger.new(take sent: List<Sent>, take spent: List<Spent>) -> Ledger {
   (remittances, expenses) = post_all(sent, spent, draws)
   prove identical(remittances.map(sent_in), sent) and identical(expenses.map(spent_in), spent)
   prove kobo_sent(remittances) == funds.sum(it => it.naira.units)
+  prove cents_sent(remittances) == sent.sum(it => it.transfer.dollars.units)
   prove kobo_spent(expenses) == spent.map(it => it.purchase.naira).sum(it => it.units)
   Ledger { remittances, expenses }
 }
@@ -133,20 +136,56 @@ fn post(edit source: RemittanceLine, edit expense: ExpenseLine, draw: Draw) {
   })
 }
 
-pub fn ExpenseLine.cost(self) -> Amounts { money.total(@parts.map(part => part.amounts)) }
+pub fn ExpenseLine.cost(self) -> Amounts {
+  claim result.naira.units == kobo_in(@parts) and result.dollars.units == cents_in(@parts)
+
+  money.total(@parts.map(part => part.amounts))
+}
+
+pub data Totals { sent: Amounts, explained: Amounts, unexplained: Amounts }
+
+pub fn Ledger.totals(self) -> Totals {
+  claim result.sent.naira.units == kobo_sent(@remittances)
+  claim result.sent.dollars.units == cents_sent(@remittances)
+  claim result.explained.naira.units == @expenses.sum(it => kobo_in(it.parts))
+  claim result.explained.dollars.units == @expenses.sum(it => cents_in(it.parts))
+  claim result.explained.plus(result.unexplained) == result.sent
+
+  explained = money.total(@remittances.map(line => line.explained))
+  unexplained = money.total(@remittances.map(line => line.unexplained))
+  prove explained.naira.units == @remittances.sum(it => it.explained.naira.units)
+  prove explained.dollars.units == @remittances.sum(it => it.explained.dollars.units)
+  prove unexplained.naira.units == @remittances.sum(it => it.unexplained.naira.units)
+  prove unexplained.dollars.units == @remittances.sum(it => it.unexplained.dollars.units)
+  Totals { sent: explained.plus(unexplained), explained, unexplained }
+}
 
 pub fn Ledger.parts_of(self, expense_id: Str) -> List<Part> {
+  claim any line in @expenses { line.id == expense_id and identical(line.parts, result) }
+
   @expenses.first_where(line => line.id == expense_id)?.parts else panic("it's in the ledger")
 }
 
 // What one remittance put toward one expense.
 pub data Payment { expense_id: Text, purchase: Purchase, amounts: Amounts }
 
-pub fn Ledger.payments_from(self, remittance_id: Str) -> List<Payment> {
-  @expenses.filter_map(expense => {
-    part = try expense.parts.first_where(it => it.remittance_id == remittance_id)
-    Payment { expense_id: expense.id, purchase: expense.purchase, amounts: part.amounts }
-  })
+pub fn Ledger.payments_from(self, number: Int) -> List<Payment> {
+  claim result.sum(it => it.amounts.naira.units) == @expenses.sum(it => kobo_paid_by(number, it))
+  claim result.sum(it => it.amounts.dollars.units) == @expenses.sum(it => cents_paid_by(number, it))
+
+  var payments = List<Payment>()
+  for expense in @expenses {
+    for part in expense.parts {
+      if part.remittance_number != number { continue }
+      payments.push(Payment {
+        expense_id: expense.id,
+        purchase: expense.purchase,
+        amounts: part.amounts,
+      })
+    }
+  }
+
+  payments
 }
 
 // The books as they'd be with one more expense.

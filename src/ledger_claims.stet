@@ -11,8 +11,14 @@ spec fn place_of_sent(line: RemittanceLine) -> (time.Date, Text) {
 spec fn place_of_spent(line: ExpenseLine) -> (time.Date, Text) { (line.purchase.paid_on, line.id) }
 
 pub spec fn kobo_sent(lines: [RemittanceLine]) -> Int { lines.sum(it => it.transfer.naira.units) }
+
+pub spec fn cents_sent(lines: [RemittanceLine]) -> Int {
+  lines.sum(it => it.transfer.dollars.units)
+}
+
 pub spec fn kobo_spent(lines: [ExpenseLine]) -> Int { lines.sum(it => it.purchase.naira.units) }
 pub spec fn kobo_in(parts: [Part]) -> Int { parts.sum(it => it.amounts.naira.units) }
+pub spec fn cents_in(parts: [Part]) -> Int { parts.sum(it => it.amounts.dollars.units) }
 
 spec fn kobo_paid_by(number: Int, line: ExpenseLine) -> Int {
   line.parts.sum(it => if it.remittance_number == number { it.amounts.naira.units } else { 0 })
@@ -25,6 +31,11 @@ spec fn cents_paid_by(number: Int, line: ExpenseLine) -> Int {
 spec fn is_explained_by(line: RemittanceLine, expenses: [ExpenseLine]) -> Bool {
   line.explained.naira.units == expenses.sum(it => kobo_paid_by(line.number, it))
     and line.explained.dollars.units == expenses.sum(it => cents_paid_by(line.number, it))
+}
+
+spec fn totals_agree(remittances: [RemittanceLine], expenses: [ExpenseLine]) -> Bool {
+  remittances.sum(it => it.explained.naira.units) == expenses.sum(it => kobo_in(it.parts))
+    and remittances.sum(it => it.explained.dollars.units) == expenses.sum(it => cents_in(it.parts))
 }
 
 spec fn adds_up(line: RemittanceLine) -> Bool {
@@ -64,6 +75,7 @@ spec fn has_posted(
 ) -> Bool {
   remittances.size == sent.size
     and expenses.size == spent.size
+    and totals_agree(remittances, expenses)
     and every f, line in remittances {
       identical(sent_in(line), sent[f])
         and line.number == f + 1

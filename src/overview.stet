@@ -5,7 +5,7 @@ import ../share/money
 import ../share/money { Amounts }
 import ./access
 import ./books
-import ./ledger { ExpenseLine, RemittanceLine }
+import ./ledger { cents_in, ExpenseLine, RemittanceLine, Totals }
 import ./state { State }
 
 pub data Outlay { key id: Text, description: Text, category: Category, cost: Amounts }
@@ -21,12 +21,23 @@ pub data Overview {
 }
 
 export query get(user: User, db: State) -> Overview {
+  claim if succeeds and db.is_valid() {
+    result.sent.naira == db.naira_received and result.explained.naira == db.naira_accepted
+  }
+
+  claim succeeds
+    and result.sent.dollars.units
+      == db.remittances.entries().sum(row => row.1.transfer.dollars.units)
+  claim succeeds
+    and result.explained.dollars.units == result.outlays.sum(it => it.cost.dollars.units)
+  claim succeeds and result.explained.plus(result.unexplained) == result.sent
+
   ledger = books.ledger_for(db, user)
-  explained = money.total(ledger.remittances.map(line => line.explained))
-  unexplained = money.total(ledger.remittances.map(line => line.unexplained))
+  Totals { sent, explained, unexplained } = ledger.totals()
   outlays = ledger.expenses.map(outlay)
+  prove every line in ledger.expenses { outlay(line).cost.dollars.units == cents_in(line.parts) }
   Overview {
-    sent: explained.plus(unexplained),
+    sent,
     explained,
     unexplained,
     remittances: ledger.remittances,

@@ -21,7 +21,7 @@ fn sheet_of(ledger: Ledger) -> csv.Writer {
     "Remittance", "Sent", "Paid", "Expense", "Paid to", "Category", "Naira", "Dollars",
   ])
   for line in ledger.remittances {
-    for payment in ledger.payments_from(line.id) {
+    for payment in ledger.payments_from(line.number) {
       bought = payment.purchase
       about: List<Text> = [
         "{bought.paid_on}",
