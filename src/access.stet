@@ -51,7 +51,7 @@ pub data Found { id: Text, entered_by: Text, expense: Expense }
 
 // All that this user may see, by the day that they were paid, and then in the order handed in.
 pub fn expenses(db: State, user: User) -> List<Found> {
-  claim is_permutation(result, shown_of(db.expenses.entries(), user))
+  claim identical(result, by_date(shown_of(db.expenses.entries(), user)))
 
   rows = db.expenses.all().to_list()
   var found = List<Found>()
@@ -62,8 +62,13 @@ pub fn expenses(db: State, user: User) -> List<Found> {
     found.push(Found { id, entered_by: stored.owner, expense })
   }
 
-  found.sort_by(it => it.expense.purchase.paid_on)
-  found
+  by_date(found)
+}
+
+fn by_date(found: [Found]) -> List<Found> {
+  claim is_permutation(result, found)
+
+  found.sorted_by(it => it.expense.purchase.paid_on)
 }
 
 // Every user gets them all, in the order that they were handed in.
@@ -154,7 +159,7 @@ table is_for_members(event: Event) -> Bool {
 
 // Returns none if this user may not see the entry.
 pub fn visible_entry(user: User, stored: Private<Entry>) -> Entry? {
-  claim result == if may_see_entry(user, stored) { some(inside(stored)) } else { none }
+  claim identical(result, if may_see_entry(user, stored) { some(inside(stored)) } else { none })
 
   entry = try stored.read(private_rows.read_as(stored.owner))
   if is_for_members(entry.event) or may(user, :follow_review) { entry } else { none }
@@ -165,12 +170,12 @@ pub data Logged { id: Text, subject: Text, by: Text, entry: Entry }
 
 // All that this user may see. Each subject's entries are together, oldest first.
 pub fn history(db: State, user: User) -> List<Logged> {
-  claim result == db.history.entries().filter(row => may_see_entry(user, row.1)).map(logged_in)
+  claim identical(result, told_of(db.history.entries(), user))
 
   rows = db.history.all().to_list()
   var logged = List<Logged>()
   for at, ((subject, id), stored) in rows {
-    invariant logged == rows[..at].filter(row => may_see_entry(user, row.1)).map(logged_in)
+    invariant identical(logged, told_of(rows[..at], user))
 
     entry = visible_entry(user, stored) else continue
     logged.push(Logged { id, subject, by: stored.owner, entry })
@@ -194,13 +199,17 @@ spec fn may_see_entry(user: User, stored: Private<Entry>) -> Bool {
   not is_about_review or user.role >= Role.committee.rank()
 }
 
-spec fn shown_of(rows: [(Text, Private<Expense>)], user: User) -> [Found] {
+pub spec fn shown_of(rows: [(Text, Private<Expense>)], user: User) -> [Found] {
   rows.filter(row => may_see_expense(user, row.1)).map(found_in)
 }
 
 pub spec fn accepted_of(rows: [(Text, Private<Expense>)]) -> [Spent] {
   accepted = rows.filter(row => inside(row.1).status is :accepted(_))
   accepted.map(row => Spent { id: row.0, purchase: inside(row.1).purchase })
+}
+
+pub spec fn told_of(rows: [((Text, Text), Private<Entry>)], user: User) -> [Logged] {
+  rows.filter(row => may_see_entry(user, row.1)).map(logged_in)
 }
 
 spec fn found_in(row: (Text, Private<Expense>)) -> Found {

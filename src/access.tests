@@ -55,6 +55,22 @@ test "members can't tell what's in an expense that's waiting or returned" with s
   })
 }
 
+// In the test above, both worlds have as many expenses, so a count or a refusal would pass.
+test "members can't tell whether an expense has been handed in at all" with scenarios {
+  set_time_limit(5m)
+  is_returned = each(false, true)
+  two_worlds.run(play, worlds => {
+    (story, ngozi) = (tell_story(), ngozi_the_member())
+    twin_of_cement = purchase("2027-01-10", 1_000_000, "Goat")
+    _ = worlds.secretly(
+      owner: story.ada,
+      outsiders: [ngozi, anonymous()],
+      () => review_in_secret(story, twin_of_cement, is_returned),
+    )
+    try_attaching([ngozi, anonymous()], story.fuel)
+  })
+}
+
 fn review_in_secret(story: Story, bought: Purchase, is_returned: Bool) -> Reply {
   handed_in = story.obi.post_call(Server.expenses.hand_in(bought, pdf(bought.description)))
   if not is_returned { return handed_in }

@@ -10,6 +10,8 @@ import ./state { inside, State }
 
 // It's the same for every user, since it only has the expenses that were accepted.
 pub fn ledger_for(db: State, user: User) -> Ledger {
+  claim identical(result, Ledger(sent_of(db), access.accepted_of(db.expenses.entries())))
+
   // It has each remittance and each accepted expense once, as it's saved, and nothing else.
   claim is_permutation(result.remittances.map(ledger.sent_in), sent_of(db))
   claim is_permutation(
