@@ -1,7 +1,9 @@
+import calls { Edit }
 import tasks
 import test_tabs { css, wait }
 import server/scenarios { TestClient }
 import ./account { signed_in }
+import ./expenses
 import ./helpers {
   accept, ada_the_treasurer, hand_in, ngozi_the_member, obi_of_the_committee, purchase, seen_by,
   tell_story, transfer,
@@ -113,6 +115,28 @@ test "two officers who accept at once can't spend the same money" with scenarios
         tasks.map_index(2, i => officers[i].post_call(Server.review.accept(seen[i])).status())
       expect statuses.count(status => status < 300) == 1
       expect naira_left(ada) == 600_000
+    })
+  })
+}
+
+test "of an acceptance and a correction at once, only one is saved" with scenarios {
+  play(() => {
+    (ada, obi, cement) = cement_is_waiting()
+    dearer = Edit.of(
+      purchase("2027-01-10", 900_000, "Cement"),
+      purchase("2027-01-10", 1_400_000, "Cement"),
+    )
+    racing = [
+      ada.new_call(Server.review.accept(seen_by(ada, cement))),
+      obi.new_call(Server.expenses.revise(cement, dearer)),
+    ]
+
+    simulate(only: [], () => {
+      statuses = tasks.map_index(2, i => racing[i].send().status())
+      expect statuses.count(status => status < 300) == 1
+      saved = ada.send(Server.books.expense(cement))
+      expect (saved.standing is :accepted(_), saved.purchase.naira, naira_left(ada))
+        == if statuses[0] < 300 { (true, 900_000, 600_000) } else { (false, 1_400_000, 1_500_000) }
     })
   })
 }
