@@ -74,11 +74,13 @@ fn by_date(found: [Found]) -> List<Found> {
 // Every user gets them all, in the order that they were handed in.
 pub fn accepted_expenses(db: State, user: User) -> List<Spent> {
   claim identical(result, accepted_of(db.expenses.entries()))
+  claim every item in result { is_as_saved(item, db) }
 
   rows = db.expenses.all().to_list()
   var spent = List<Spent>()
   for at, (id, stored) in rows {
     invariant identical(spent, accepted_of(rows[..at]))
+    invariant every item in spent { is_as_saved(item, db) }
 
     expense = visible_expense(user, stored) else continue
     if expense.is_accepted() { spent.push(Spent { id, purchase: expense.purchase }) }
@@ -124,11 +126,6 @@ pub fn needs_another_officer(user: User, found: Found) -> Bool {
 }
 
 pub fn find_expense(db: State, user: User, id: Str) -> Found? {
-  claim match db.expenses.row(id) {
-    some(row) if may_see_expense(user, row) => identical(result, some(found_in((Text(id), row))))
-    else => result is none
-  }
-
   stored = try db.expenses.get(id)
   Found { id, entered_by: stored.owner, expense: try visible_expense(user, stored) }
 }
@@ -186,7 +183,7 @@ pub fn history(db: State, user: User) -> List<Logged> {
 
 // ## What the claims mean
 
-spec fn may_see_expense(user: User, stored: Private<Expense>) -> Bool {
+pub spec fn may_see_expense(user: User, stored: Private<Expense>) -> Bool {
   inside(stored).status is :accepted(_) or user.role >= Role.committee.rank()
 }
 
@@ -210,6 +207,10 @@ pub spec fn accepted_of(rows: [(Text, Private<Expense>)]) -> [Spent] {
 
 pub spec fn told_of(rows: [((Text, Text), Private<Entry>)], user: User) -> [Logged] {
   rows.filter(row => may_see_entry(user, row.1)).map(logged_in)
+}
+
+pub spec fn is_as_saved(item: Spent, db: State) -> Bool {
+  db.expenses.row(item.id) is some(row) and inside(row).purchase == item.purchase
 }
 
 spec fn found_in(row: (Text, Private<Expense>)) -> Found {

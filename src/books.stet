@@ -19,9 +19,7 @@ pub fn ledger_for(db: State, user: User) -> Ledger {
     access.accepted_of(db.expenses.entries()),
   )
 
-  claim every line in result.expenses {
-    db.expenses.row(line.id) is some(row) and inside(row).purchase == line.purchase
-  }
+  claim every line in result.expenses { access.is_as_saved(ledger.spent_in(line), db) }
 
   claim ledger.cents_sent(result.remittances)
     == db.remittances.entries().sum(row => row.1.transfer.dollars.units)
@@ -87,6 +85,8 @@ export query spending(user: User, db: State) -> List<ExpenseLine> {
 
 // The committee can also open an expense that hasn't been accepted.
 export query expense(user: User, db: State, id: Text) -> ExpenseReport {
+  claim succeeds == (db.expenses.row(id) is some(row) and access.may_see_expense(user, row))
+
   // It shows the saved figures with their revision, and an accepted expense's parts add up to it.
   claim if succeeds {
     db.expenses.row(id) is some(row)
