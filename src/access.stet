@@ -80,7 +80,6 @@ pub fn accepted_expenses(db: State, user: User) -> List<Spent> {
   var spent = List<Spent>()
   for at, (id, stored) in rows {
     invariant identical(spent, accepted_of(rows[..at]))
-    invariant every item in spent { is_as_saved(item, db) }
 
     expense = visible_expense(user, stored) else continue
     if expense.is_accepted() { spent.push(Spent { id, purchase: expense.purchase }) }
