@@ -19,10 +19,8 @@ pub fn ledger_for(db: State, user: User) -> Ledger {
     access.accepted_of(db.expenses.entries()),
   )
 
+  claim every line in result.remittances { db.remittances.row(line.id)?.transfer == line.transfer }
   claim every line in result.expenses { access.is_as_saved(ledger.spent_in(line), db) }
-
-  claim ledger.cents_sent(result.remittances)
-    == db.remittances.entries().sum(row => row.1.transfer.dollars.units)
 
   // Its totals are the saved ones. So there's enough money, and every expense is paid in full.
   claim if db.is_valid() {
@@ -31,9 +29,13 @@ pub fn ledger_for(db: State, user: User) -> Ledger {
       and every line in result.expenses { ledger.kobo_in(line.parts) == line.purchase.naira.units }
   }
 
+  claim ledger.cents_sent(result.remittances)
+    == db.remittances.entries().sum(row => row.1.transfer.dollars.units)
+
   sent = db.remittances.all().to_list().map(((id, row)) => Sent { id, transfer: row.transfer })
   spent = access.accepted_expenses(db, user)
   prove identical(sent, sent_of(db))
+  prove every item in sent { db.remittances.row(item.id)?.transfer == item.transfer }
   prove sent.sum(it => it.transfer.naira.units)
     == db.remittances.entries().sum(row => state.received_kobo(row.1))
   prove spent.sum(it => it.purchase.naira.units)
@@ -46,6 +48,7 @@ spec fn sent_of(db: State) -> [Sent] {
 }
 
 export query remittances(user: User, db: State) -> List<RemittanceLine> {
+  claim succeeds and identical(result, ledger_for(db, user).remittances)
   claim succeeds and is_permutation(result.map(ledger.sent_in), sent_of(db))
   claim succeeds and every line in result { ledger.is_balanced(line) }
 
@@ -60,6 +63,7 @@ export query remittance(user: User, db: State, id: Text) -> RemittanceReport {
   // The payments that are listed add up to what's explained, so to the cent once it's all spent.
   claim if succeeds {
     result.line.id == id
+      and ledger_for(db, user).remittances.has(result.line)
       and db.remittances.row(id)?.transfer == result.line.transfer
       and ledger.is_balanced(result.line)
       and result.payments.sum(it => it.amounts.naira.units) == result.line.explained.naira.units
@@ -74,6 +78,7 @@ export query remittance(user: User, db: State, id: Text) -> RemittanceReport {
 }
 
 export query spending(user: User, db: State) -> List<ExpenseLine> {
+  claim succeeds and identical(result, ledger_for(db, user).expenses)
   claim succeeds
     and is_permutation(result.map(ledger.spent_in), access.accepted_of(db.expenses.entries()))
   claim if succeeds and db.is_valid() {

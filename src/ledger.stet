@@ -81,6 +81,7 @@ pub fn Ledger.new(take sent: List<Sent>, take spent: List<Spent>) -> Ledger {
   // Each row has one line, and no line is made up.
   claim is_permutation(result.remittances.map(sent_in), old sent)
   claim is_permutation(result.expenses.map(spent_in), old spent)
+  claim every line in result.remittances { (old sent).has(sent_in(line)) }
   claim every line in result.expenses { (old spent).has(spent_in(line)) }
   claim kobo_sent(result.remittances) == (old sent).sum(it => it.transfer.naira.units)
   claim cents_sent(result.remittances) == (old sent).sum(it => it.transfer.dollars.units)

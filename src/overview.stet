@@ -21,6 +21,9 @@ pub data Overview {
 }
 
 export query get(user: User, db: State) -> Overview {
+  claim succeeds and identical(result.remittances, books.ledger_for(db, user).remittances)
+
+  // The totals are those of the saved rows, and the outlays account for all that's explained.
   claim if succeeds and db.is_valid() {
     result.sent.naira == db.naira_received and result.explained.naira == db.naira_accepted
   }
