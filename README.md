@@ -9,24 +9,42 @@ Open http://127.0.0.1:8081, sign in, and invite a treasurer, the committee and t
 ## What's proved, and what's tested
 To check it all, run `stet prove` and `stet test --scripts`, which also needs Python 3.10 and Chromium.
 
-**Proved of every change that the server can save** (src/rules.stet):
-- Accepted spending never exceeds the naira received.
-- No account accepts an expense that it entered, and only a treasurer or an admin accepts, returns, or changes a remittance.
-- Only whoever entered an expense changes or removes it, and not while it's accepted.
-- Each change to a remittance or an expense adds a line to the history in its maker's name, and no line is ever altered. What the line says is only tested.
+The proofs are about the server. They take Stet's word for its store and for who is signed in, and say nothing of a call that panics. They stop at what a query returns, so how the page draws that is only tested.
 
-**Proved of the costing,** for any remittances and expenses that it's given (src/costing.stet):
+**Proved of every change that the server can save** (src/rules.stet, src/history_rules.stet):
+- Accepted spending never exceeds the naira received, and both totals are the sums of the saved rows.
+- No account accepts an expense that it entered. Only a treasurer or an admin accepts, returns, changes a remittance, names the project or sets someone else's name.
+- Only whoever entered an expense changes it, removes it or hands it in again. They have to be on the committee or above, and it can't be accepted at the time.
+- Only a waiting expense can be accepted, and only returning it undoes that.
+- Each change to an expense raises its revision.
+- Each change to a remittance or an expense adds exactly one line to the history. That line has its maker, its time, the right kind of event and the right figures, and for a return, the saved reason. No line is added without such a change, and none is altered or removed.
+
+**Proved of accepting** (src/review.stet): it succeeds just when an officer names the current revision of someone else's waiting expense, and there's the money for it. It then accepts that expense as it stands, and no other. An expense's own page gets its figures and their revision together. That the review list does, and that the page sends back the revision that it showed, is only tested.
+
+**Proved of the figures that members are sent** (src/ledger.stet and books.stet, which rest on costing.stet):
+- The ledger has each remittance and each accepted expense once, as it's saved, and nothing else. They go by date, and then by id. It's the same for every user.
 - No remittance is touched until those before it are spent, and an earlier expense never gets newer money than a later one.
-- While there's enough money, an expense's parts add up to it exactly. Each part is within a cent of its cost at its own remittance's rate.
-- A fully spent remittance accounts for exactly its dollars, and none is ever charged more than it had.
+- Each accepted expense's parts add up to it exactly, since the saved rule means that there's always enough money. Each part is within a cent of its cost at its own remittance's rate.
+- What a remittance has explained is the sum of the parts that it paid for, and of the payments on its page. The rest is unexplained, and is never negative. So a fully spent one accounts for exactly its dollars.
+- The overview's total sent is the sum of the remittances. Its total explained is the sum of the accepted expenses, in naira and in dollars, and the rest is its total unexplained.
 
-Picking out the accepted expenses, putting them in order of date, and adding up the parts for the screens are only tested.
+These figures are only tested: the rate that's shown, the totals by category, which expense each payment or outlay is labeled with, the spreadsheet, and what a waiting expense would cost.
 
-**Proved of who sees what** (src/access.stet): a query can only open a saved expense or a line of the history through two functions. They never give a member an expense that isn't accepted, or a line about handing in, correcting, withdrawing or returning one. That no reply gives those away in another way is only tested.
+**Proved of who sees what** (src/access.stet, src/privacy.stet):
+- A query can only open a saved expense or a line of the history through two functions. They give a member every accepted expense and no other, and give the committee all of them, unaltered.
+- They give a member the lines about remittances, acceptances and taking those back, and no others. The committee gets every line. Dividing the history into pages, and putting names to it, are only tested.
+- Adding, changing or removing an expense that isn't accepted, or a line about its review, makes no difference to what a member gets from any query about the books, even a refusal. That covers the nine queries in `privacy.Query`. It's only tested of the spreadsheet, the receipts and the mutations, and nothing checks how long a reply takes.
 
-**Only tested:** that a fair request succeeds, all that the screens show, receipts, dates, accounts, stale screens, lost replies, restarts, and people acting at once. test/years_of_books.py checks 1,500 expenses on the built server against exact fractions.
+**Checked each time that a change is saved,** but not proved (the `guard_rule` lines in src/rules.stet):
+- Nobody changes their own name, and an officer changes only an invitee's. A name that's on the history never changes.
+- Only an admin sets a role.
+- A withdrawn expense's id isn't used again, so an old revision can't come to mean other figures.
 
-**Not guarded against:** an admin could invite a second address of their own, and accept its expenses. Admins can also demote or disable each other. Receipts are kept as they came, so members get any location that's in a photo.
+A new release also checks the totals against the rows that it starts with, and won't start if they differ.
+
+**Only tested:** that a fair request succeeds (apart from accepting) and saves what was sent, that later ids sort after earlier ones, all that the screens show, receipts, dates, accounts, stale screens, lost replies, restarts, and people acting at once. src/state.tests breaks each rule on purpose. src/model.tests sends random requests, fair and unfair, and compares each answer and the books with a plain model. test/years_of_books.py checks 1,500 expenses on the built server against exact fractions.
+
+**Not guarded against:** an admin could invite a second address of their own, and accept its expenses. Admins can also demote or disable each other. Receipts are kept as they came, so members get any location that's in a photo. An accepted expense's revision is sent to members' browsers, so one who looks can tell how often it was changed or returned, but not how or why.
 
 ## The code
 - src/ is the server. Start with state.stet and rules.stet, then access.stet, costing.stet and ledger.stet. The .tests files are beside what they test.
