@@ -101,3 +101,11 @@ test "the dearest category comes first" with scenarios, test_tabs {
     expect tab.texts(css("#categories strong")) == ["$683.33", "$666.67", "$150.00"]
   })
 }
+
+test "the menu leads back to the overview" with scenarios, test_tabs {
+  play(() => {
+    tab = ngozi_the_member().open_tab("/expenses")
+    tab.click("Overview")
+    expect tab.address() == "/" and tab.texts(css("h1")) == ["Our building project"]
+  })
+}
