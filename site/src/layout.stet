@@ -37,15 +37,15 @@ pub view Shell(children: view()) in Layout {
     <header>
       <a class="brand" href="/"><Icon name={icons.landmark}/>"Dollars & Naira"</a>
       <nav>
-        <NavLink section="" icon={icons.layout_dashboard}>"Overview"</NavLink>
-        <NavLink section="remittances" icon={icons.send}>"Remittances"</NavLink>
-        <NavLink section="expenses" icon={icons.receipt_text}>"Spending"</NavLink>
+        <NavLink to="/" icon={icons.layout_dashboard}>"Overview"</NavLink>
+        <NavLink to="/remittances" icon={icons.send}>"Remittances"</NavLink>
+        <NavLink to="/expenses" icon={icons.receipt_text}>"Spending"</NavLink>
         if @me.duties.has(:follow_review) {
-          <NavLink section="review" icon={icons.inbox}>"Review"</NavLink>
+          <NavLink to="/review" icon={icons.inbox}>"Review"</NavLink>
         }
-        <NavLink section="history" icon={icons.history}>"History"</NavLink>
+        <NavLink to="/history" icon={icons.history}>"History"</NavLink>
         if @me.duties.has(:manage_people) {
-          <NavLink section="people" icon={icons.users}>"People"</NavLink>
+          <NavLink to="/people" icon={icons.users}>"People"</NavLink>
         }
       </nav>
       <a class="row me" href="/account" aria-label="Your account">
@@ -57,10 +57,10 @@ pub view Shell(children: view()) in Layout {
   </div>
 }
 
-view NavLink(section: Str, icon: icons.Drawing, children: view()) {
-  live is_current = (router.segments().first() else "") == section
+view NavLink(to: Href, icon: icons.Drawing, children: view()) {
+  live is_current = to.text() == "/{router.segments().first() else ""}"
 
-  <a href="/{section}" aria-current={if @is_current { "page" }}>
+  <a href={to} aria-current={if @is_current { "page" }}>
     <Icon name={icon}/>children()
   </a>
 }
