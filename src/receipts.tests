@@ -4,6 +4,7 @@ import server/scenarios { anonymous, kill, start }
 import ./expenses { fill_in_cement }
 import ./helpers { accept, ngozi_the_member, obi_of_the_committee, seen_by, tell_story }
 import ./main { play }
+import ./books
 import ./review
 
 pub fn pdf(words: Str) -> ReceiptUpload {
@@ -86,5 +87,21 @@ test "a web page can't be attached as a receipt, whatever it's called" with scen
     expect story.obi.send(Server.receipts.attach(story.roof, page)) fails e
       and e.message.starts_with("A receipt has to be")
     expect story.obi.get("/receipts/{story.roof}").status() == 404
+  })
+}
+
+test "a slow receipt doesn't undo a return that was made while it was on its way"
+    with scenarios, test_tabs {
+  play(() => {
+    story = tell_story()
+    tab = story.obi.open_tab("/expenses/{story.roof}")
+    tab.add_file("roof.pdf", "application/pdf", pdf("200 sheets").bytes)
+    tab.set_network(:late_request(5s))
+    tab.drop_files(css("#receipt .drop-zone"), ["roof.pdf"])
+    story.ada.send(Server.review.send_back(seen_by(story.ada, story.roof), "We paid for this."))
+    wait(10s)
+    expect story.ada.send(Server.books.expense(story.roof)).standing
+      == :returned("We paid for this.")
+    expect tab.has_text(css("#receipt"), "changed since you saw it")
   })
 }
