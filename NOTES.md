@@ -27,7 +27,7 @@ Each role may also do all that the ones above it may.
 - Nobody accepts an expense that they entered.
 - Only the person who entered an expense can change what it says, and nobody can while it's accepted.
 - A returned expense can't be accepted until whoever entered it has handed it in again.
-- The treasurer accepts the expense that they saw. If it has changed since, nothing is saved.
+- Whoever accepts, returns, corrects or withdraws an expense, or attaches its receipt, does so to the version that they saw. If it has changed since, nothing is saved.
 - Members never see an expense that's waiting or returned, or why it was returned. If they had seen it accepted, the history keeps that, and why it was taken back.
 - Every change to a remittance or an expense goes in the history as what it was, under the name of whoever made it. The history is never rewritten, and nor is a name that's on it.
 

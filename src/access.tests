@@ -5,8 +5,9 @@ import server/scenarios { Reply, TestClient, anonymous }
 import server/two_worlds
 import ../share/entries { Purchase, Reason, Words }
 import ./account { joined, signed_in }
+import ./expense_report { Version }
 import ./helpers {
-  Story, accept, hand_in, ngozi_the_member, purchase, seen_by, tell_story, transfer,
+  Story, accept, attach, hand_in, ngozi_the_member, purchase, seen_by, tell_story, transfer,
 }
 import ./ledger { Sent }
 import ./main { play }
@@ -83,8 +84,9 @@ fn review_in_secret(story: Story, bought: Purchase, is_returned: Bool) -> Reply 
 
 // two_worlds can't make up a file, so it's shown a call to copy.
 fn try_attaching(outsiders: [TestClient], id: Str) {
+  seen = Seen.of(Version { id, revision: 2 })
   for outsider in outsiders {
-    expect outsider.send(Server.receipts.attach(id, pdf(""))) fails _
+    expect outsider.send(Server.receipts.attach(seen, pdf(""))) fails _
   }
 }
 
@@ -136,11 +138,11 @@ fn keep_some_books(name: Str, treasurer: TestClient, committee: TestClient) {
     4,
     _ => hand_in(committee, purchase("2027-01-10", 1_000, Words("{name}'s sand"))),
   )
-  committee.send(Server.receipts.attach(ids[0], pdf(name)))
+  attach(committee, ids[0], pdf(name))
   accept(treasurer, ids[0])
   treasurer.send(Server.review.take_back(seen_by(treasurer, ids[0]), "By mistake"))
   sand = committee.send(Server.books.expense(ids[0])).purchase
-  _ = committee.send(Server.expenses.revise(ids[0], Edit.of(sand, sand)))
+  _ = committee.send(Server.expenses.revise(seen_by(committee, ids[0]), Edit.of(sand, sand)))
   accept(treasurer, ids[0])
   committee.send(Server.expenses.withdraw(seen_by(committee, ids[1])))
 }

@@ -3,7 +3,7 @@ import test_tabs { css, wait }
 import server/scenarios
 import ./account { signed_in }
 import ./books
-import ./helpers { Story, accept, seen_by, tell_story }
+import ./helpers { Story, accept, attach, seen_by, tell_story }
 import ./history
 import ./main { play }
 import ./receipts { pdf }
@@ -50,7 +50,7 @@ fn overtake(story: Story, meanwhile: Meanwhile) {
       accept(admin, roof)
       admin.send(Server.review.take_back(seen_by(admin, roof), "We paid for this."))
     }
-    :given_a_receipt => story.obi.send(Server.receipts.attach(roof, pdf("100 sheets")))
+    :given_a_receipt => attach(story.obi, roof, pdf("100 sheets"))
   }
 }
 

@@ -39,16 +39,16 @@ export mutation revise(
   user: User,
   edit db: State,
   edit tx: Tx,
-  id: Text,
+  seen: Seen<Version>,
   change: Edit<Purchase>,
 ) -> Purchase {
-  found = access.expense_for(db, user, id, :revise)
+  found = expense_rows.as_seen(db, user, seen, :revise)
   purchase = change.over(found.expense.purchase)
   calendar.check_not_future(purchase.paid_on, tx.now, "paid_on")
   revised = Expense { ..found.expense, purchase, status: :waiting }
   if revised != found.expense {
     expense_rows.replace(edit db, found, revised)
-    history.log(edit db, edit tx, id, :revised(purchase))
+    history.log(edit db, edit tx, found.id, :revised(purchase))
   }
 
   purchase

@@ -84,7 +84,7 @@ test "the treasurer can't accept an amount that she hasn't seen" with scenarios,
     (seen, desk) = (seen_by(story.ada, story.roof), story.ada.open_tab("/review"))
     change =
       Edit.of(purchase("2027-02-25", 3_000_000, "Roof"), purchase("2027-02-25", 3_200_000, "Roof"))
-    _ = story.obi.send(Server.expenses.revise(story.roof, change))
+    _ = story.obi.send(Server.expenses.revise(seen, change))
     expect story.ada.send(Server.review.accept(seen)) fails e
       and e.message.contains("changed since you saw it")
 
@@ -110,7 +110,8 @@ test "only whoever entered an expense can change it, and not once it's accepted"
     report = person.send(Server.books.expense(id))
     expect not report.actions.has(:revise) and not report.actions.has(:withdraw)
     change = Edit.of(report.purchase, purchase("2027-01-10", 1, "Nothing"))
-    expect person.send(Server.expenses.revise(id, change)) fails e and e.message == refusal
+    expect person.send(Server.expenses.revise(Seen.of(report.version), change)) fails e
+      and e.message == refusal
     expect person.send(Server.expenses.withdraw(Seen.of(report.version))) fails e
       and e.message == refusal
   })
@@ -121,7 +122,7 @@ test "a correction can't move an expense into the future" with scenarios {
     story = tell_story()
     change =
       Edit.of(purchase("2027-02-25", 3_000_000, "Roof"), purchase("2028-02-25", 3_000_000, "Roof"))
-    expect story.obi.send(Server.expenses.revise(story.roof, change)) fails e
+    expect story.obi.send(Server.expenses.revise(seen_by(story.obi, story.roof), change)) fails e
       and e.message == "That date hasn't come yet."
   })
 }
@@ -137,5 +138,20 @@ test "a withdrawn expense is gone, but the history has it" with scenarios, test_
       and e.message == "That expense isn't in the books."
     tab.click("History")
     expect tab.texts(css(".history p"))[0] == "Obi withdrew Roof, ₦3,000,000 paid on Feb 25, 2027"
+  })
+}
+
+test "a correction is stopped once if the expense was returned while it was being typed"
+    with scenarios, test_tabs {
+  play(() => {
+    story = tell_story()
+    tab = story.obi.open_tab("/review/{story.roof}")
+    tab.type("Paid to", "Musa")
+    story.ada.send(Server.review.send_back(seen_by(story.ada, story.roof), "Too dear"))
+    wait(3s)
+    tab.click("Hand it in again")
+    expect tab.has_text(css("body"), "has changed since") and tab.is_visible("Returned: Too dear")
+    tab.click("Hand it in again")
+    expect tab.is_visible("Paid to Musa on Feb 25, 2027 · Materials · Entered by Obi")
   })
 }

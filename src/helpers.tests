@@ -9,6 +9,7 @@ import ./books
 import ./expense_report { Version }
 import ./review
 import ./expenses
+import ./receipts { ReceiptUpload }
 import ./remittances
 
 pub fn day(text: Str) -> Day {
@@ -45,6 +46,10 @@ pub fn seen_by(person: TestClient, id: Str) -> Seen<Version> {
 
 pub fn accept(treasurer: TestClient, id: Str) {
   treasurer.send(Server.review.accept(seen_by(treasurer, id)))
+}
+
+pub fn attach(person: TestClient, id: Str, receipt: ReceiptUpload) {
+  _ = person.send(Server.receipts.attach(seen_by(person, id), receipt))
 }
 
 pub data Story {

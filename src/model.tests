@@ -168,25 +168,21 @@ fn Model.put_right(
   client: TestClient,
 ) {
   bill = copy @bills[at]
-  may_change = who == bill.owner and bill.stage is not :accepted
+  (seen, is_current) = glance_at(edit rng, bill)
+  may_change = who == bill.owner and bill.stage is not :accepted and is_current
   var bought = copy bill.purchase
   if move is :withdraw {
-    (seen, is_current) = glance_at(edit rng, bill)
-    if not attempt(may_change and is_current, () => client.send(Server.expenses.withdraw(seen))) {
-      return
-    }
-
+    if not attempt(may_change, () => client.send(Server.expenses.withdraw(seen))) { return }
     @bills.remove(at)
     return @log(who, :withdrawn(bought), is_public: false)
   } else if move is :attach {
-    if not attempt(may_change, () => client.send(Server.receipts.attach(bill.id, pdf("")))) {
-      return
-    }
+    call = Server.receipts.attach(seen, pdf(""))
+    if not attempt(may_change, () => { _ = client.send(call) }) { return }
 
     @log(who, :receipt_attached(bought), is_public: false)
   } else {
     if rng.chance(0.7) { bought = any_purchase(edit rng) }
-    call = Server.expenses.revise(bill.id, Edit.of(bill.purchase, bought))
+    call = Server.expenses.revise(seen, Edit.of(bill.purchase, bought))
     if not attempt(may_change, () => { _ = client.send(call) }) { return }
     if bought == bill.purchase and bill.stage is :waiting { return }
     @log(who, :revised(bought), is_public: false)

@@ -1,9 +1,11 @@
 // An expense's receipt, which is a picture or a PDF. Whoever may see the expense may see that too.
 import calls
+import calls { Seen }
 import server/backend { After, Request, Tx, User }
 import server/backend_uploads { SavedFile }
 import server/http
 import ./access
+import ./expense_report { Version, version_of }
 import ./expense_rows
 import ./history
 import ./state { database, Expense, State }
@@ -21,15 +23,20 @@ pub fn check_kind(file: SavedFile) {
 }
 
 // This replaces any earlier receipt. Like any correction, it hands a returned expense in again.
-export mutation attach(_user: User, id: Text, receipt: ReceiptUpload) -> After<NewReceipt, ()> {
-  After(NewReceipt { id, receipt })
+// Returns the version that it made.
+export mutation attach(
+  _user: User,
+  seen: Seen<Version>,
+  receipt: ReceiptUpload,
+) -> After<NewReceipt, Version> {
+  After(NewReceipt { seen: seen.value, receipt })
 }
 
-data NewReceipt { id: Text, receipt: ReceiptUpload }
+data NewReceipt { seen: Version, receipt: ReceiptUpload }
 
 NewReceipt is backend_uploads.Change {
-  fn save(self, user: User, edit db: State, edit tx: Tx, file: SavedFile) {
-    found = access.expense_for(db, user, @id, :revise)
+  fn save(self, user: User, edit db: State, edit tx: Tx, file: SavedFile) -> Version {
+    found = expense_rows.as_seen(db, user, Seen.of(@seen), :revise)
     check_kind(file)
     expense_rows.replace(edit db, found, Expense {
       ..found.expense,
@@ -37,7 +44,8 @@ NewReceipt is backend_uploads.Change {
       status: :waiting,
     })
 
-    history.log(edit db, edit tx, @id, :receipt_attached(found.expense.purchase))
+    history.log(edit db, edit tx, found.id, :receipt_attached(found.expense.purchase))
+    version_of(access.expense(db, user, found.id))
   }
 }
 

@@ -2,7 +2,7 @@ import calls
 import test_tabs { css, wait }
 import server/scenarios { anonymous, kill, start }
 import ./expenses { fill_in_cement }
-import ./helpers { accept, ngozi_the_member, obi_of_the_committee, seen_by, tell_story }
+import ./helpers { accept, attach, ngozi_the_member, obi_of_the_committee, seen_by, tell_story }
 import ./main { play }
 import ./books
 import ./review
@@ -50,7 +50,7 @@ test "attaching a receipt hands a returned expense in again" with scenarios, tes
 test "members get a receipt once its expense is accepted, and strangers never do" with scenarios {
   play(() => {
     (story, ngozi) = (tell_story(), ngozi_the_member())
-    story.obi.send(Server.receipts.attach(story.roof, pdf("200 sheets")))
+    attach(story.obi, story.roof, pdf("200 sheets"))
     address: Text = "/receipts/{story.roof}"
     expect story.ada.get(address).contains("200 sheets")
     expect ngozi.get(address).status() == 404
@@ -66,12 +66,12 @@ test "members get a receipt once its expense is accepted, and strangers never do
 test "a receipt can't be swapped by someone else, or behind the treasurer's back" with scenarios {
   play(() => {
     story = tell_story()
-    swap = Server.receipts.attach(story.roof, pdf("100 sheets"))
+    seen = seen_by(story.ada, story.roof)
+    swap = Server.receipts.attach(seen, pdf("100 sheets"))
     expect story.ada.send(swap) fails e
       and e.message == "Only the person who entered this can change it."
 
-    seen = seen_by(story.ada, story.roof)
-    story.obi.send(swap)
+    _ = story.obi.send(swap)
     expect story.ada.send(Server.review.accept(seen)) fails e
       and e.message.contains("changed since you saw it")
 
@@ -84,7 +84,7 @@ test "a web page can't be attached as a receipt, whatever it's called" with scen
   play(() => {
     story = tell_story()
     page = calls.Upload { ..pdf(""), bytes: concat(["<script>alert(1)</script>"]) }
-    expect story.obi.send(Server.receipts.attach(story.roof, page)) fails e
+    expect attach(story.obi, story.roof, page) fails e
       and e.message.starts_with("A receipt has to be")
     expect story.obi.get("/receipts/{story.roof}").status() == 404
   })
@@ -103,5 +103,20 @@ test "a slow receipt doesn't undo a return that was made while it was on its way
     expect story.ada.send(Server.books.expense(story.roof)).standing
       == :returned("We paid for this.")
     expect tab.has_text(css("#receipt"), "changed since you saw it")
+  })
+}
+
+test "a receipt that's chosen while another is on its way replaces it" with scenarios, test_tabs {
+  play(() => {
+    story = tell_story()
+    tab = story.obi.open_tab("/expenses/{story.roof}")
+    tab.set_network(:late_request(5s))
+    for name in ["wrong", "right"] {
+      tab.add_file("{name}.pdf", "application/pdf", pdf(name).bytes)
+      tab.drop_files(css("#receipt .drop-zone"), ["{name}.pdf"])
+    }
+
+    wait(10s)
+    expect story.obi.get("/receipts/{story.roof}").contains("right")
   })
 }

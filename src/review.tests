@@ -128,7 +128,7 @@ test "of an acceptance and a correction at once, only one is saved" with scenari
     )
     racing = [
       ada.new_call(Server.review.accept(seen_by(ada, cement))),
-      obi.new_call(Server.expenses.revise(cement, dearer)),
+      obi.new_call(Server.expenses.revise(seen_by(obi, cement), dearer)),
     ]
 
     simulate(only: [], () => {

@@ -38,12 +38,12 @@ class Person:
     def call(self, name, /, **arguments):
         return self.post(name, json.dumps(arguments).encode(), "application/json")
 
-    def attach(self, expense_id, receipt):
+    def attach(self, version, receipt):
         body = (
             b'--cut\r\ncontent-disposition: form-data; name="arguments"\r\n\r\n%s\r\n'
             b'--cut\r\ncontent-disposition: form-data; name="receipt"; filename="receipt.pdf"\r\n'
             b"content-type: application/pdf\r\n\r\n%s\r\n--cut--\r\n"
-        ) % (json.dumps({"id": expense_id, "receipt": 1}).encode(), receipt)
+        ) % (json.dumps({"seen": version, "receipt": 1}).encode(), receipt)
         self.post("receipts/attach", body, "multipart/form-data; boundary=cut")
 
 
@@ -133,9 +133,9 @@ def check_speed(person):
 
 
 def check_largest_receipt(obi):
-    expense_id = obi.call("review/queue")["pending"][0]["version"]["id"]
-    obi.attach(expense_id, LARGEST_RECEIPT)
-    assert obi.get(f"/receipts/{expense_id}?revision=2") == LARGEST_RECEIPT
+    version = obi.call("review/queue")["pending"][0]["version"]
+    obi.attach(version, LARGEST_RECEIPT)
+    assert obi.get(f"/receipts/{version['id']}?revision=2") == LARGEST_RECEIPT
 
 
 def main():

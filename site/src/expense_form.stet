@@ -1,4 +1,5 @@
 // Where the committee hands in an expense, or corrects one.
+import calls
 import editing { Draft }
 import router
 import widgets/toasts
@@ -47,6 +48,7 @@ view NewExpense() at "/review/new" in Shell {
 view CorrectExpense(id: Text) at "/review/{id}" in Shell {
   live _may = await Server.account.may(:hand_in)
   live report = await Server.books.expense(id)
+  live decision = calls.deciding_on(@report.version)
   var draft = Draft.of(@report.purchase)
 
   <title>"Correct an expense"</title>
@@ -57,7 +59,7 @@ view CorrectExpense(id: Text) at "/review/{id}" in Shell {
     edits={edit @draft}
     key={id}
     on.submit={
-      await Server.expenses.revise(id, form)
+      await Server.expenses.revise(@decision.seen, form)
       toasts.show("Handed in. It's now with the treasurer.", kind: :success)
       router.push("/expenses/{id}")
     }

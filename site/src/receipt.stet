@@ -1,17 +1,22 @@
 // An expense's receipt, and the way to attach one.
+import calls { Seen }
 import icons { Icon }
 import uploads
 import extra/zoomable { Zoomable }
-import ../../src/expense_report { ExpenseReport }
+import ../../src/expense_report { ExpenseReport, Version }
 import ../../src/receipts
 
 pub view ReceiptSection(report: ExpenseReport) {
   live id = report.version.id
+  var made_revision = 0
 
   action attach(file: File) {
     queue if running
 
-    _ = await uploads.send(file, () => await Server.receipts.attach(@id, file), group: @id)
+    // A file that has waited its turn sets out before the screen shows what the last one did.
+    seen = Seen.of(Version { id: @id, revision: max(report.version.revision, @made_revision) })
+    made = await uploads.send(file, () => await Server.receipts.attach(seen, file), group: @id)
+    if made is some(version) { @made_revision = version.revision }
   }
 
   <section class="stack" id="receipt">
