@@ -120,3 +120,18 @@ test "a receipt that's chosen while another is on its way replaces it" with scen
     expect story.obi.get("/receipts/{story.roof}").contains("right")
   })
 }
+
+test "two pages that are dropped together aren't cut down to the second" with scenarios, test_tabs {
+  play(() => {
+    story = tell_story()
+    tab = story.obi.open_tab("/expenses/{story.roof}")
+    for name in ["front", "back"] {
+      tab.add_file("{name}.pdf", "application/pdf", pdf(name).bytes)
+    }
+
+    tab.drop_files(css("#receipt .drop-zone"), ["front.pdf", "back.pdf"])
+    wait(3s)
+    expect tab.is_visible("No receipt was attached.")
+    expect tab.has_text(css("body"), "An expense has one receipt")
+  })
+}
