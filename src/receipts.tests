@@ -135,3 +135,20 @@ test "two pages that are dropped together aren't cut down to the second" with sc
     expect tab.has_text(css("body"), "An expense has one receipt")
   })
 }
+
+test "whatever is dropped, each file that's said to be attached can be read back"
+    with scenarios, test_tabs {
+  set_time_limit(2m)
+  play(() => {
+    story = tell_story()
+    tab = story.obi.open_tab("/expenses/{story.roof}")
+    names = List.filled_by(each(1, 2, 3), i => Text("page-{i}.pdf"))
+    for name in names { tab.add_file(name, "application/pdf", pdf(name).bytes) }
+    tab.drop_files(css("#receipt .drop-zone"), names.map(it => it[..]))
+    wait(3s)
+    said = tab.count(css(".history p"), showing: "attached a receipt")
+    kept = names.count(name => story.obi.get("/receipts/{story.roof}").contains(name))
+    expect kept == said
+    expect kept == names.size or tab.has_text(css("body"), "An expense has one receipt")
+  })
+}
