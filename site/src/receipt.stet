@@ -3,6 +3,7 @@ import calls { Seen }
 import icons { Icon }
 import uploads
 import extra/zoomable { Zoomable }
+import widgets/toasts
 import ../../src/expense_report { ExpenseReport, Version }
 import ../../src/receipts
 
@@ -19,6 +20,15 @@ pub view ReceiptSection(report: ExpenseReport) {
     if made is some(version) { @made_revision = version.revision }
   }
 
+  // Each would replace the one before it.
+  fn offer(files: [File]) {
+    if files.size > 1 {
+      toasts.show("An expense has one receipt. Put its pages in one photo or PDF.", kind: :error)
+    } else {
+      for file in files { attach(file) }
+    }
+  }
+
   <section class="stack" id="receipt">
     <h2>"Receipt"</h2>
     // The revision is in the address so that a new receipt replaces the one that's on the screen.
@@ -32,11 +42,11 @@ pub view ReceiptSection(report: ExpenseReport) {
       none => <p class="empty">"No receipt was attached."</p>
     }
     if report.actions.has(:revise) {
-      <uploads.DropZone class="row" on.files={for file in value { attach(file) }}>
+      <uploads.DropZone class="row" on.files={offer(value)}>
         <uploads.FileButton
           accept="image/*,.pdf"
           multiple={false}
-          on.files={for file in value { attach(file) }}
+          on.files={offer(value)}
         >
           <Icon name={icons.paperclip}/>
           if report.receipt is none { "Attach a receipt" } else { "Replace the receipt" }
