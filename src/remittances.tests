@@ -193,3 +193,14 @@ test "the committee is turned away from the form before filling it in" with scen
     expect tab.texts(css("h1")) == ["Only the treasurer can record or change a remittance."]
   })
 }
+
+test "putting right a missing zero isn't warned against" with scenarios, test_tabs {
+  play(() => {
+    ada = tell_story().ada
+    id = ada.send(Server.remittances.record(transfer("2027-02-25", 1_000, 150_000)))
+    tab = ada.open_tab("/remittances/{id}/correct")
+    expect tab.has_text(css(".alert"), "Check both amounts.")
+    tab.type("Naira received", "1,500,000")
+    expect tab.texts(css(".alert")) == ["That's ₦1,500.00 to the dollar."]
+  })
+}
