@@ -1,6 +1,6 @@
 import calls { Edit, Seen }
 import tasks
-import test_tabs { css, wait }
+import test_tabs { BrowserTab, css, wait }
 import server/scenarios { anonymous, kill, start }
 import ./helpers {
   accept, ada_the_treasurer, ngozi_the_member, obi_of_the_committee, seen_by, tell_story, transfer,
@@ -202,5 +202,34 @@ test "putting right a missing zero isn't warned against" with scenarios, test_ta
     expect tab.has_text(css(".alert"), "Check both amounts.")
     tab.type("Naira received", "1,500,000")
     expect tab.texts(css(".alert")) == ["That's ₦1,500.00 to the dollar."]
+  })
+}
+
+test "a correction's rate is judged as a new remittance's would be, in books without it"
+    with scenarios, test_tabs {
+  set_time_limit(2m)
+  play(() => {
+    ada = ada_the_treasurer()
+    transfers = [
+      transfer("2027-01-04", 1_000, 900_000),
+      transfer("2027-02-01", 1_000, 1_500_000),
+      transfer("2027-02-01", 1_000, 150_000),
+    ]
+
+    (count, at) = each((1, 0), (2, 0), (2, 1), (3, 0), (3, 1), (3, 2))
+    ids = transfers[..count].map(it => ada.send(Server.remittances.record(it)))
+    correcting = verdicts(ada.open_tab("/remittances/{ids[at]}/correct"))
+    seen = Seen.of(Sent { id: ids[at], transfer: transfers[at] })
+    ada.send(Server.remittances.remove(seen, "To compare"))
+    expect correcting == verdicts(ada.open_tab("/remittances/new"))
+  })
+}
+
+// What the form says of a low, a middling and a high rate.
+fn verdicts(form: BrowserTab) -> List<Text> {
+  form.type("Dollars sent", "1,000")
+  ["150,000", "900,000", "1,500,000"].flat_map(naira => {
+    form.type("Naira received", naira)
+    form.texts(css(".alert"))
   })
 }
