@@ -42,6 +42,6 @@ Each role may also do all that the ones above it may.
 - Any correction, or a new receipt, hands a returned expense in again. If whoever entered it has left, it stays returned, and someone else can enter it afresh.
 - Members can read the reason for correcting or removing a remittance, and for taking back an acceptance.
 - An expense has at most one receipt, a picture or a PDF of up to 10 MB. It can be accepted without one. Files that are dropped together are all refused.
-- The treasurer is warned, but not stopped, if an expense has the same date and amount as another that's waiting or accepted, or if a rate is more than a quarter away from the latest remittance's.
+- The treasurer is warned, but not stopped, if an expense has the same date and amount as another that's waiting or accepted, or if a rate is more than a quarter away from the latest other remittance's.
 - People can't change their own names, since those are on the history. Nor can an officer, once that person has joined.
 - Inviting someone again, before they've joined, sends a new link and corrects their name. It only changes their role if an admin does it.

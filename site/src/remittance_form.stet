@@ -57,7 +57,7 @@ view CorrectRemittance(id: Text) at "/remittances/{id}/correct" in Shell {
       router.push("/remittances/{id}")
     }
   >
-    <TransferFields transfer={edit @draft}/>
+    <TransferFields transfer={edit @draft} correcting={id}/>
     <Field label="Reason for the correction" name="reason" required/>
     <footer>
       <button type="button" on.click={router.push("/remittances/{id}")}>"Cancel"</button>
@@ -66,7 +66,7 @@ view CorrectRemittance(id: Text) at "/remittances/{id}/correct" in Shell {
   </form>
 }
 
-view TransferFields(edit transfer: Draft<Transfer>) {
+view TransferFields(edit transfer: Draft<Transfer>, correcting: Text? = none) {
   <Field label="Date sent" type="date" value={edit @transfer.sent_on} required/>
   <div class="columns">
     <Field label="Dollars sent" inputmode="decimal" value={edit @transfer.dollars} required/>
@@ -74,7 +74,7 @@ view TransferFields(edit transfer: Draft<Transfer>) {
   </div>
   <div role="status">
     if @transfer.dollars.value() is some(sent) and @transfer.naira.value() is some(received) {
-      <RateCheck rate={money.rate(sent, received)}/>
+      <RateCheck rate={money.rate(sent, received)} correcting={correcting}/>
     } else {
       <p class="alert">"Count any fees in the dollars, so that the rate is the true one."</p>
     }
@@ -84,9 +84,10 @@ view TransferFields(edit transfer: Draft<Transfer>) {
 
 // A missing zero shows up as a rate that's far from the last one. The naira has really moved that
 // far, so this only warns.
-view RateCheck(rate: Naira) {
-  live earlier = Server.books.remittances()
-  live latest = @earlier?.last().map(line => money.rate(line.transfer.dollars, line.transfer.naira))
+view RateCheck(rate: Naira, correcting: Text?) {
+  live recorded = Server.books.remittances()
+  live others = @recorded?.filter(line => line.id != correcting)
+  live latest = @others?.last().map(line => money.rate(line.transfer.dollars, line.transfer.naira))
 
   if @latest is some(usual) and (rate - usual).abs() * 4 > usual {
     <p class="alert warning">
