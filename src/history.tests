@@ -1,11 +1,14 @@
-import calls { Edit }
+import calls { Edit, Seen }
 import test_tabs { css }
-import server/scenarios
+import server/scenarios { TestClient }
 import ./helpers {
-  accept, ada_the_treasurer, ngozi_the_member, purchase, seen_by, tell_story, transfer,
+  accept, ada_the_treasurer, attach, hand_in, ngozi_the_member, obi_of_the_committee, purchase,
+  seen_by, tell_story, transfer,
 }
 import ./expenses
+import ./ledger { Sent }
 import ./main { play }
+import ./receipts { pdf }
 import ./remittances
 import ./review
 import ../share/entries { Purchase, Transfer }
@@ -81,5 +84,59 @@ test "members can see whom an expense was first accepted as paying" with scenari
     tab = ngozi_the_member().open_tab("/expenses/{story.cement}")
     expect tab.has_text(css(".history"), "Okafor & Sons")
     expect tab.has_text(css(".history"), "Obi's brother")
+  })
+}
+
+// These take their records apart, so a new field won't compile until it's listed.
+fn words_in_transfer(sent: Transfer) -> List<Text> {
+  Transfer { sent_on, dollars, naira, note } = sent
+  ["Jan {sent_on.day}, 2027", money.dollars(dollars), money.naira(naira), note]
+}
+
+fn words_in_purchase(bought: Purchase) -> List<Text> {
+  Purchase { paid_on, naira, description, payee, category } = bought
+  ["Jan {paid_on.day}, 2027", money.naira(naira), description, payee, category.title]
+}
+
+// Expects each line on the history's screen, oldest first, to have all of its words.
+fn expect_told(reader: TestClient, lines: [List<Text>]) {
+  shown = reader.open_tab("/history").texts(css(".history li")).reversed()
+  expect shown.size == lines.size
+  for i, words in lines {
+    expect words.filter(word => not shown[i].contains(word)) == []
+  }
+}
+
+test "each line about a remittance shows all of it, before and after" with scenarios, test_tabs {
+  set_time_limit(2m)
+  play(() => {
+    ada = ada_the_treasurer()
+    was = Transfer { ..transfer("2027-01-04", 1_000, 1_500_000), note: "Picnic levy" }
+    figures = each(was, Transfer { ..was, dollars: 990 }, transfer("2027-01-05", 7, 9_000))
+    now = Transfer { ..figures, note: each("Harvest", "") }
+    id = ada.send(Server.remittances.record(was))
+    _ = ada.send(Server.remittances.correct(id, Edit.of(was, now), "Typo"))
+    ada.send(Server.remittances.remove(Seen.of(Sent { id, transfer: now }), "Twice"))
+    (before, after) = (words_in_transfer(was), words_in_transfer(now))
+    expect_told(ada, [before, before + after, after])
+  })
+}
+
+test "each line about an expense shows all of it, as it then stood" with scenarios, test_tabs {
+  play(() => {
+    (ada, obi) = (ada_the_treasurer(), obi_of_the_committee())
+    sent = transfer("2027-01-04", 1_000, 1_500_000)
+    _ = ada.send(Server.remittances.record(sent))
+    was = purchase("2027-01-10", 5_000, "Sand", "Musa", :transport)
+    now = purchase("2027-01-11", 6_000, "Gravel", "Eze", :materials)
+    id = hand_in(obi, was)
+    ada.send(Server.review.send_back(seen_by(ada, id), "Why?"))
+    _ = obi.send(Server.expenses.revise(seen_by(obi, id), Edit.of(was, now)))
+    attach(obi, id, pdf(""))
+    accept(ada, id)
+    ada.send(Server.review.take_back(seen_by(ada, id), "Why?"))
+    obi.send(Server.expenses.withdraw(seen_by(obi, id)))
+    stood = [was, was, now, now, now, now, now].map(words_in_purchase)
+    expect_told(ada, [words_in_transfer(sent)] + stood)
   })
 }
