@@ -63,6 +63,7 @@ button.accept:enabled { background: var(--primary); color: var(--primary-foregro
 
 .history li { align-items: start }
 .history p { overflow-wrap: anywhere }
+.history .detail { display: block; overflow-wrap: anywhere }
 .history a { color: inherit; text-decoration-color: var(--border) }
 .history a:hover { color: var(--primary-text) }
 .history q { display: block; font-style: italic; overflow-wrap: anywhere }

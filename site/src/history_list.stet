@@ -25,6 +25,7 @@ view HistoryLine(line: Line, has_link: Bool) {
           "{@told.what}"
         }
       </p>
+      if not @told.detail.is_empty() { <small class="detail">{@told.detail}</small> }
       if @told.reason is some(reason) { <q>{reason}</q> }
       <small>{locale.date_time(line.at)}</small>
     </div>
@@ -32,12 +33,12 @@ view HistoryLine(line: Line, has_link: Bool) {
 }
 
 // `section` is the part of the site that has the thing's own page.
-data Told { verb: Text, what: Text, section: Text, reason: Text? }
+data Told { verb: Text, what: Text, detail: Text, section: Text, reason: Text? }
 
 fn tell(event: Event) -> Told {
   match event {
     :recorded(transfer) => of_transfer("recorded", transfer)
-    :corrected(was, now, reason) => of_transfer(correction(was, now), now, reason: reason)
+    :corrected(was, now, reason) => of_correction(was, now, reason)
     :removed(transfer, reason) => of_transfer("removed", transfer, reason: reason)
     :handed_in(purchase) => of_purchase("handed in", purchase)
     :revised(purchase) => of_purchase("corrected and handed in", purchase)
@@ -51,12 +52,20 @@ fn tell(event: Event) -> Told {
 }
 
 fn of_transfer(verb: Str, transfer: Transfer, reason: Text? = none) -> Told {
-  Told { verb, what: transfer_text(transfer), section: "remittances", reason }
+  detail: Text = if transfer.note.is_blank() { "" } else { "Note: {note_text(transfer)}" }
+  Told { verb, what: transfer_text(transfer), detail, section: "remittances", reason }
 }
 
-fn correction(was: Transfer, now: Transfer) -> Text {
-  if transfer_text(was) == transfer_text(now) { return "changed the note “{was.note}” on" }
-  "changed {transfer_text(was)} to"
+fn of_correction(was: Transfer, now: Transfer, reason: Text) -> Told {
+  is_note_only = transfer_text(was) == transfer_text(now)
+  verb: Text = if is_note_only { "changed the note on" } else { "changed {transfer_text(was)} to" }
+  told = of_transfer(verb, now, reason: reason)
+  if was.note == now.note { return told }
+  Told { ..told, detail: "Note: was {note_text(was)}, now {note_text(now)}" }
+}
+
+fn note_text(transfer: Transfer) -> Text {
+  if transfer.note.is_blank() { "empty" } else { "“{transfer.note}”" }
 }
 
 fn transfer_text(transfer: Transfer) -> Text {
@@ -66,5 +75,6 @@ fn transfer_text(transfer: Transfer) -> Text {
 fn of_purchase(verb: Str, purchase: Purchase, reason: Text? = none) -> Told {
   what =
     "{purchase.description}, {money.naira(purchase.naira)} paid on {locale.date(purchase.paid_on)}"
-  Told { verb, what, section: "expenses", reason }
+  detail = "Paid to {purchase.payee} · {purchase.category.title}"
+  Told { verb, what, detail, section: "expenses", reason }
 }
