@@ -15,6 +15,7 @@ from fractions import Fraction
 URL = os.environ["URL"]
 PASSWORD = "a-long-password"
 REMITTANCES, ACCEPTED, WAITING = 120, 1500, 60
+BACKLOG = 8000
 LARGEST_RECEIPT = b"%PDF-1.4\n".ljust(10_000_000, b"x")
 
 
@@ -132,6 +133,19 @@ def check_speed(person):
         assert seconds < 5
 
 
+def check_backlog(admin, obi):
+    """One account can hand in any number of expenses, and that mustn't hold up the treasurer."""
+    for number in range(BACKLOG):
+        purchase = {"paid_on": some_day(), "naira": 1 + number, "description": "Nails",
+                    "payee": "Musa", "category": "materials"}
+        obi.call("expenses/hand_in", purchase=purchase, receipt=0)
+
+    began = time.monotonic()
+    admin.call("review/queue")
+    seconds = time.monotonic() - began
+    assert seconds < 1.5, f"review/queue took {seconds:.1f} s"
+
+
 def check_largest_receipt(obi):
     version = obi.call("review/queue")["pending"][0]["version"]
     obi.attach(version, LARGEST_RECEIPT)
@@ -148,6 +162,7 @@ def main():
         check_costs(obi, *keep_books(admin, obi))
         check_speed(admin)
         check_largest_receipt(obi)
+        check_backlog(admin, obi)
     finally:
         server.terminate()
         server.wait()
