@@ -124,26 +124,35 @@ def check_costs(person, sent, spent):
     assert unexplained["dollars"] == sum(dollars for _, dollars, _ in sent) - sum(charged)
 
 
-def check_speed(person):
-    for name, arguments in [("overview/get", {}), ("review/queue", {}), ("history/recent", {"page": 1})]:
-        began = time.monotonic()
-        person.call(name, **arguments)
-        seconds = time.monotonic() - began
-        print(f"{name}: {seconds * 1000:.0f} ms")
-        assert seconds < 5
-
-
-def check_backlog(admin, obi):
-    """One account can hand in any number of expenses, and that mustn't hold up the treasurer."""
+def pile_up_expenses(obi):
+    """One account can hand in any number, and that mustn't hold up anyone else."""
     for number in range(BACKLOG):
         purchase = {"paid_on": some_day(), "naira": 1 + number, "description": "Nails",
                     "payee": "Musa", "category": "materials"}
         obi.call("expenses/hand_in", purchase=purchase, receipt=0)
 
+
+def check_speed(person):
+    """Times every read of the books."""
+    sent_id = person.call("books/remittances")[0]["id"]
+    waiting_id = person.call("review/queue")["pending"][0]["version"]["id"]
+    queries = {
+        "overview/get": {}, "overview/chores": {}, "review/queue": {},
+        "books/remittances": {}, "books/remittance": {"id": sent_id},
+        "books/spending": {}, "books/expense": {"id": waiting_id},
+        "history/recent": {"page": 1}, "history/of_one": {"subject": waiting_id},
+    }
+    for name, arguments in queries.items():
+        check_quick(name, lambda: person.call(name, **arguments))
+    check_quick("books.csv", lambda: person.get("/books.csv"))
+
+
+def check_quick(name, read):
     began = time.monotonic()
-    admin.call("review/queue")
+    read()
     seconds = time.monotonic() - began
-    assert seconds < 1.5, f"review/queue took {seconds:.1f} s"
+    print(f"{name}: {seconds * 1000:.0f} ms")
+    assert seconds < 1.5, f"{name} took {seconds:.1f} s"
 
 
 def check_largest_receipt(obi):
@@ -160,9 +169,9 @@ def main():
     try:
         admin, obi = sign_in_officers()
         check_costs(obi, *keep_books(admin, obi))
-        check_speed(admin)
         check_largest_receipt(obi)
-        check_backlog(admin, obi)
+        pile_up_expenses(obi)
+        check_speed(admin)
     finally:
         server.terminate()
         server.wait()
