@@ -39,6 +39,7 @@ Each role may also do all that the ones above it may.
 - Remittances are numbered by date, so recording an older one renumbers those after it.
 - A part's dollar cost can be a cent away from its own nearest cent, since it's each remittance's running total that's rounded.
 - An expense that's more than the money left can be handed in, but waits until more has arrived.
+- The Review screen shows 40 waiting expenses to a page, oldest first. Its total is for all of them.
 - Any correction, or a new receipt, hands a returned expense in again. If whoever entered it has left, it stays returned, and someone else can enter it afresh.
 - Members can read the reason for correcting or removing a remittance, and for taking back an acceptance.
 - An expense has at most one receipt, a picture or a PDF of up to 10 MB. It can be accepted without one. Files that are dropped together are all refused.

@@ -75,8 +75,8 @@ test "members can't tell whether an expense has been handed in at all" with scen
 fn review_in_secret(story: Story, bought: Purchase, is_returned: Bool) -> Reply {
   handed_in = story.obi.post_call(Server.expenses.hand_in(bought, pdf(bought.description)))
   if not is_returned { return handed_in }
-  pending = story.ada.send(Server.review.queue()).pending
-  version = pending.first_where(it => it.purchase == bought)?.version else panic("it's waiting")
+  waiting = story.ada.send(Server.review.queue(1)).waiting
+  version = waiting.first_where(it => it.purchase == bought)?.version else panic("it's waiting")
   story.ada.post_call(
     Server.review.send_back(Seen.of(version), Reason("Why a {bought.description}?"))
   )

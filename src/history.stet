@@ -4,6 +4,7 @@ import server/private_rows { Private }
 import ./access
 import ./access { Logged }
 import ./account
+import ./paging
 import ./state { Entry, State }
 
 pub type Event = state.Event
@@ -23,10 +24,10 @@ const page_size = 40
 // Newest first. Pages are numbered from 1.
 export query recent(user: User, db: State, page: Int) -> HistoryPage {
   entries = access.history(db, user).sorted_by(it => it.id[..]).reversed()
-  page_count = max(entries.size.ceil_div(page_size), 1)
-  first = (page.clamp(1, page_count) - 1) * page_size
-  shown = entries[first..min(first + page_size, entries.size)]
-  HistoryPage { lines: shown.map(it => line(db, user, it)), page_count }
+  HistoryPage {
+    lines: paging.page(entries, page, page_size).map(it => line(db, user, it)),
+    page_count: paging.count(entries.size, page_size),
+  }
 }
 
 // Oldest first.

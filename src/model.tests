@@ -262,8 +262,13 @@ fn Model.check_figures(self, member: TestClient) {
 
 // What a waiting expense would cost has to be what it does cost, once it's accepted.
 fn Model.check_queue(self, committee: TestClient) {
-  pending = committee.send(Server.review.queue()).pending
-  bills = @bills.filter(it => it.stage is not :accepted).sorted_by(it => it.purchase.paid_on)
+  queue = committee.send(Server.review.queue(1))
+  by_date = @bills.sorted_by(it => it.purchase.paid_on)
+  waiting = by_date.filter(it => it.stage is :waiting)
+  expect queue.naira_waiting.units == waiting.sum(it => it.purchase.naira.units)
+  expect queue.waiting.size == min(waiting.size, 40)
+  pending = queue.waiting + queue.returned
+  bills = waiting[..queue.waiting.size].list() + by_date.filter(it => it.stage is :returned)
   expect pending.map(it => (it.version, it.purchase, it.entered_by)) == bills.map(
     it => (Version { id: it.id, revision: it.revision }, it.purchase, Text(it.owner.title))
   )

@@ -28,7 +28,7 @@ pub type Query =
   | chores
   | recent_history(page: Int)
   | history_of(subject: Text)
-  | queue
+  | queue(page: Int)
 
 type Reply =
   | remittances(List<RemittanceLine>)
@@ -54,7 +54,7 @@ fn reply_to(query: Query, user: User, db: State) -> Reply fails nothing {
       :chores => :chores(overview.chores(user, db))
       :recent_history(page) => :recent_history(history.recent(user, db, page))
       :history_of(subject) => :history_of(history.of_one(user, db, subject))
-      :queue => :queue(review.queue(user, db))
+      :queue(page) => :queue(review.queue(user, db, page))
     }
   } catch failure {
     match failure {

@@ -11,17 +11,32 @@ import ./books
 import ./expense_report { ExpenseReport, Version }
 import ./expense_rows
 import ./history
+import ./paging
 import ./state { Expense, inside, State, Status }
 
-pub data Queue { pending: List<ExpenseReport>, naira_left: Naira }
+// Both lists are in the order that they were paid.
+pub data Queue {
+  waiting: List<ExpenseReport>,  // One page of them
+  page_count: Size,
+  returned: List<ExpenseReport>,
+  naira_waiting: Naira,  // On all the pages
+  naira_left: Naira,
+}
 
-// In the order that they were paid.
-export query queue(user: User, db: State) -> Queue {
+// The report on a waiting expense works the whole ledger out again, and any number can be waiting.
+const page_size = 40
+
+export query queue(user: User, db: State, page: Int) -> Queue {
   access.permit(user, :follow_review)
   (ledger, all) = (books.ledger_for(db, user), access.expenses(db, user))
-  unaccepted = all.filter(found => not found.expense.is_accepted())
+  waiting = all.filter(found => found.expense.status is :waiting)
+  returned = all.filter(found => found.expense.status is :returned(_))
+  shown = paging.page(waiting, page, page_size)
   Queue {
-    pending: unaccepted.map(found => expense_report.report(db, user, ledger, all, found)),
+    waiting: shown.map(found => expense_report.report(db, user, ledger, all, found)),
+    page_count: paging.count(waiting.size, page_size),
+    returned: returned.map(found => expense_report.report(db, user, ledger, all, found)),
+    naira_waiting: waiting.sum(found => Naira(found.expense.purchase.naira)),
     naira_left: db.naira_left(),
   }
 }

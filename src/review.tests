@@ -19,7 +19,7 @@ fn cement_is_waiting() -> (TestClient, TestClient, Text) {
   (ada, obi, cement)
 }
 
-fn naira_left(person: TestClient) -> Naira { person.send(Server.review.queue()).naira_left }
+fn naira_left(person: TestClient) -> Naira { person.send(Server.review.queue(1)).naira_left }
 
 test "the treasurer accepts one expense, and returns another with a reason"
     with scenarios, test_tabs {
@@ -212,5 +212,19 @@ test "there's no warning for a returned twin, or for paying on the day the money
     expect tab.count(css(".alert")) == 0
     tab.click("Accept Nails")
     expect tab.texts(css(".stats dt")) == ["Paid", "True cost", "Status"]
+  })
+}
+
+test "a long queue is shown a page at a time, with the total of all of it"
+    with scenarios, test_tabs {
+  play(() => {
+    (ada, obi, _) = cement_is_waiting()
+    for _ in 0..40 { _ = hand_in(obi, purchase("2027-01-05", 100, "Nails")) }
+    desk = ada.open_tab("/review")
+    expect desk.count(css("#waiting h3")) == 40 and desk.texts(css(".stats dd"))[0] == "₦904,000"
+    desk.click("Page 2")
+    expect desk.texts(css("#waiting h3")) == ["Cement"]
+    desk.click("Accept Cement")
+    expect desk.count(css("#waiting h3")) == 40 and not desk.is_visible("Page 2")
   })
 }

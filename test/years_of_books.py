@@ -135,9 +135,9 @@ def pile_up_expenses(obi):
 def check_speed(person):
     """Times every read of the books."""
     sent_id = person.call("books/remittances")[0]["id"]
-    waiting_id = person.call("review/queue")["pending"][0]["version"]["id"]
+    waiting_id = person.call("review/queue", page=1)["waiting"][0]["version"]["id"]
     queries = {
-        "overview/get": {}, "overview/chores": {}, "review/queue": {},
+        "overview/get": {}, "overview/chores": {}, "review/queue": {"page": 1},
         "books/remittances": {}, "books/remittance": {"id": sent_id},
         "books/spending": {}, "books/expense": {"id": waiting_id},
         "history/recent": {"page": 1}, "history/of_one": {"subject": waiting_id},
@@ -156,7 +156,7 @@ def check_quick(name, read):
 
 
 def check_largest_receipt(obi):
-    version = obi.call("review/queue")["pending"][0]["version"]
+    version = obi.call("review/queue", page=1)["waiting"][0]["version"]
     obi.attach(version, LARGEST_RECEIPT)
     assert obi.get(f"/receipts/{version['id']}?revision=2") == LARGEST_RECEIPT
 

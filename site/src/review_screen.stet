@@ -1,4 +1,5 @@
 // The expenses that haven't been accepted yet, for the committee and the treasurer.
+import extra/data_table/pagination { Pagination }
 import ../../share/money
 import ../../share/money { Naira }
 import ../../src/expense_report { ExpenseReport }
@@ -8,10 +9,8 @@ import ./expense_parts { Byline, Cautions, cost_of, sources_of }
 import ./layout { Shell }
 import ./receipt { ReceiptBadge }
 
-view ReviewScreen() at "/review" in Shell {
-  live queue = await Server.review.queue()
-  live waiting = @queue.pending.filter(it => it.standing is :waiting(_))
-  live returned = @queue.pending.filter(it => it.standing is :returned(_))
+view ReviewScreen(edit page: Size = 1) at "/review" in Shell {
+  live queue = await Server.review.queue(@page)
 
   <title>"Review"</title>
   <header>
@@ -19,19 +18,22 @@ view ReviewScreen() at "/review" in Shell {
     <a class="button primary" href="/review/new">"Hand in an expense"</a>
   </header>
   <dl class="stats">
-    <div><dt>"Waiting"</dt><dd>{money.naira(total(@waiting))}</dd></div>
-    <div><dt>"Returned"</dt><dd>{money.naira(total(@returned))}</dd></div>
+    <div><dt>"Waiting"</dt><dd>{money.naira(@queue.naira_waiting)}</dd></div>
+    <div><dt>"Returned"</dt><dd>{money.naira(total(@queue.returned))}</dd></div>
     <div><dt>"Unexplained"</dt><dd>{money.naira(@queue.naira_left)}</dd></div>
   </dl>
   <section class="stack" id="waiting">
     <h2>"Waiting for the treasurer"</h2>
-    if @waiting.is_empty() { <p class="empty">"Nothing is waiting for the treasurer."</p> }
-    for report in @waiting key report.version.id { <PendingCard report={report}/> }
+    if @queue.waiting.is_empty() { <p class="empty">"Nothing is waiting for the treasurer."</p> }
+    for report in @queue.waiting key report.version.id { <PendingCard report={report}/> }
+    if @queue.page_count > 1 {
+      <Pagination page={@page} page_count={@queue.page_count} on.change={@page = value}/>
+    }
   </section>
-  if not @returned.is_empty() {
+  if not @queue.returned.is_empty() {
     <section class="stack" id="returned">
       <h2>"Returned to be put right"</h2>
-      for report in @returned key report.version.id { <PendingCard report={report}/> }
+      for report in @queue.returned key report.version.id { <PendingCard report={report}/> }
     </section>
   }
 }
