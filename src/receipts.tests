@@ -152,3 +152,21 @@ test "whatever is dropped, each file that's said to be attached can be read back
     expect kept == names.size or tab.has_text(css("body"), "An expense has one receipt")
   })
 }
+
+test "a receipt is stopped once if the expense was returned while it was being chosen"
+    with scenarios, test_tabs {
+  play(() => {
+    story = tell_story()
+    tab = story.obi.open_tab("/expenses/{story.roof}")
+    tab.add_file("roof.pdf", "application/pdf", pdf("200 sheets").bytes)
+    story.ada.send(Server.review.send_back(seen_by(story.ada, story.roof), "We paid for this."))
+    wait(3s)  // The screen follows, behind the phone's camera.
+    tab.drop_files(css("#receipt .drop-zone"), ["roof.pdf"])
+    wait(3s)
+    expect tab.is_visible("Returned: We paid for this.")
+    expect tab.has_text(css("body"), "has changed since")
+    tab.drop_files(css("#receipt .drop-zone"), ["roof.pdf"])
+    wait(3s)
+    expect tab.is_visible("Download the receipt (PDF)") and tab.is_visible("Waiting")
+  })
+}
