@@ -1,4 +1,5 @@
 // An expense's receipt, and the way to attach one.
+import calls
 import calls { Seen }
 import icons { Icon }
 import uploads
@@ -9,13 +10,16 @@ import ../../src/receipts
 
 pub view ReceiptSection(report: ExpenseReport) {
   live id = report.version.id
+  live decision = calls.deciding_on(report.version)
   var made_revision = 0
 
   action attach(file: File) {
     queue if running
 
     // A file that has waited its turn sets out before the screen shows what the last one did.
-    seen = Seen.of(Version { id: @id, revision: max(report.version.revision, @made_revision) })
+    // allow(unchecked-edit): this version is the person's own change, and not one from a refresh
+    own = Seen.of(Version { id: @id, revision: @made_revision })
+    seen = if @made_revision > report.version.revision { own } else { @decision.seen }
     made = await uploads.send(file, () => await Server.receipts.attach(seen, file), group: @id)
     if made is some(version) { @made_revision = version.revision }
   }
