@@ -102,6 +102,13 @@ export query expense(user: User, db: State, id: Text) -> ExpenseReport {
       }
   }
 
+  // Those parts are the ledger's, so their dollars are too.
+  claim if succeeds and db.expenses.row(id) is some(row) and inside(row).status is :accepted(_) {
+    any line in ledger_for(db, user).expenses {
+      line.id == id and identical(line.parts, result.parts)
+    }
+  }
+
   found = access.expense(db, user, id)
   expense_report.report(db, user, ledger_for(db, user), access.expenses(db, user), found)
 }

@@ -33,6 +33,9 @@ export query get(user: User, db: State) -> Overview {
       == db.remittances.entries().sum(row => row.1.transfer.dollars.units)
   claim succeeds
     and result.explained.dollars.units == result.outlays.sum(it => it.cost.dollars.units)
+  claim succeeds
+    and result.explained.dollars.units
+      == books.ledger_for(db, user).expenses.sum(it => cents_in(it.parts))
   claim succeeds and result.explained.plus(result.unexplained) == result.sent
 
   ledger = books.ledger_for(db, user)

@@ -47,11 +47,7 @@ pub view ReceiptSection(report: ExpenseReport) {
     }
     if report.actions.has(:revise) {
       <uploads.DropZone class="row" on.files={offer(value)}>
-        <uploads.FileButton
-          accept="image/*,.pdf"
-          multiple={false}
-          on.files={offer(value)}
-        >
+        <uploads.FileButton accept="image/*,.pdf" multiple={false} on.files={offer(value)}>
           <Icon name={icons.paperclip}/>
           if report.receipt is none { "Attach a receipt" } else { "Replace the receipt" }
         </uploads.FileButton>
