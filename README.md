@@ -25,7 +25,7 @@ The proofs are about the server. They take Stet's word for its store and for who
 - The ledger has each remittance and each accepted expense once, as it's saved, and nothing else. They go by date, and then by id. It's the same for every user.
 - No remittance is touched until those before it are spent, and an earlier expense never gets newer money than a later one.
 - Each accepted expense's parts add up to it exactly, since the saved rule means that there's always enough money. Each part is within a cent of its cost at its own remittance's rate.
-- What a remittance has explained is the sum of the parts that it paid for, and of the payments on its page. The rest is unexplained, and is never negative. So a fully spent one accounts for exactly its dollars.
+- What a remittance has explained is the sum of the parts that it paid for, and of the payments on its page. Its dollars are within half a cent of their exact cost, however many parts there are. The rest is unexplained, and is never negative. So a fully spent one accounts for exactly its dollars.
 - The overview's total sent is the sum of the remittances. Its total explained is the sum of the accepted expenses, in naira and in dollars, and the rest is its total unexplained.
 
 These figures are only tested: the rate that's shown, the totals by category, which expense each payment or outlay is labeled with, the spreadsheet, and what a waiting expense would cost.

@@ -46,6 +46,11 @@ pub fn draw_oldest_first(funds: [Fund], expenses: [NairaAmount]) -> List<Draw> {
       and is_fair(funds[draw.fund], draw.naira, draw.dollars)
   }
 
+  // Those errors don't pile up: all that a fund has paid is within half a cent of its exact cost.
+  claim every f, fund in funds {
+    is_nearest(fund, kobo_from(result, f), cents_from(result, f))
+  }
+
   var purse = Purse { funds }
   for expense, amount in expenses {
     invariant purse.funds == funds and purse.paid == expense
@@ -80,4 +85,9 @@ pub spec fn cents_from(draws: [Draw], fund: Int) -> Int {
 pub spec fn is_fair(fund: Fund, naira: Naira, dollars: Usd) -> Bool {
   error = dollars.units * fund.naira.units - naira.units * fund.dollars.units
   naira > 0 and dollars >= 0 and -fund.naira.units < error < fund.naira.units
+}
+
+pub spec fn is_nearest(fund: Fund, kobo: Int, cents: Int) -> Bool {
+  error = cents * fund.naira.units - kobo * fund.dollars.units
+  -fund.naira.units <= 2 * error <= fund.naira.units
 }

@@ -51,6 +51,8 @@ pub type Ledger {
   claim totals_agree(@remittances, @expenses)
   // The rest is unexplained. That's never negative, and has no dollars once it has no naira.
   claim every line in @remittances { is_balanced(line) }
+  // The dollars of both are to the nearest cent, however many parts there are.
+  claim every line in @remittances { is_explained_at_its_rate(line) }
   // Each part names a remittance, and is within a cent of its cost at that one's rate.
   claim every line in @expenses {
     every part in line.parts { is_fair_part(part, @remittances) }

@@ -50,6 +50,11 @@ pub spec fn is_balanced(line: RemittanceLine) -> Bool {
     and if line.unexplained.naira == 0 { line.unexplained.dollars == 0 }
 }
 
+spec fn is_explained_at_its_rate(line: RemittanceLine) -> Bool {
+  fund = Fund { dollars: line.transfer.dollars, naira: line.transfer.naira }
+  costing.is_nearest(fund, line.explained.naira.units, line.explained.dollars.units)
+}
+
 spec fn is_fair_part(part: Part, remittances: [RemittanceLine]) -> Bool {
   source = remittances.get(part.remittance_number - 1) else return false
   fund = Fund { dollars: source.transfer.dollars, naira: source.transfer.naira }

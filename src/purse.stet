@@ -90,6 +90,7 @@ fn cost(fund: Fund, spent: Naira, naira: Naira) -> Usd {
 fn worth(fund: Fund, naira: Naira) -> Usd {
   require 0 <= naira <= fund.naira
   claim 0 <= result <= fund.dollars
+  claim is_nearest(fund, naira.units, result.units)
   claim if naira == 0 { result == 0 }
   claim if naira == fund.naira { result == fund.dollars }
 
