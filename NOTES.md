@@ -1,9 +1,15 @@
 # Notes
 
 ## Open questions
-1. **In what order do expenses draw on the money?** The brief says that each takes the oldest money left, but not which expense goes first. Here they go by the day that they were paid, so the order in which the treasurer accepts them makes no difference. The price is that a late receipt can move later expenses to newer money, and so change dollar costs that members have already seen. The treasurer is told before accepting one.
+1. **In what order do expenses draw on the money?** The brief says that each takes the oldest money left, but not which expense goes first. Here they go by the day that they were paid, so the order in which the treasurer accepts them makes no difference. The price is that a late receipt can move later expenses to newer money, and so change dollar costs that members have already seen. The treasurer's screen says so before they accept one, but the acceptance isn't stopped if another officer has only just changed that.
 2. **May an expense be older than the money that pays for it?** Here it may, since committees buy on credit. Its page says so.
 3. **May the treasurer enter expenses?** Here they may, as when a receipt comes by WhatsApp. Another treasurer or an admin then has to accept it.
+4. **Is "nobody accepts their own" about people or accounts?** Here it's accounts, so an admin can invite a second address of their own, under any name, and accept its expenses. Two accounts may even have the same name, and members can't see who has which role. Giving a role could need a second officer, or go in the history. Settle this before a release.
+5. **May one admin shut out another?** Here they may, with no record in the history, and a treasurer can enable a member whom an admin disabled. Otherwise, removing an admin who has left would take a second admin, or whoever runs the server.
+6. **Should a receipt that members have seen be kept?** Here, once its acceptance is taken back, whoever entered it can replace the receipt or withdraw the expense, and the old file is deleted. The history could keep it.
+7. **Should members get a receipt just as it came?** Here they do, with its file's name and any location that's in a photo. Stripping those would alter the evidence.
+8. **May members tell that an accepted expense was once changed or returned?** No screen shows it, but their browsers are sent its revision, which counts its changes. It could be left out for them.
+9. **How much may one person upload?** There's no limit but the disk, so one committee account can fill it, and then nobody can add a receipt. A quota needs a figure for the largest honest use.
 
 ## Rules that always hold
 ### Who may see and do what
@@ -14,7 +20,7 @@ Each role may also do all that the ones above it may.
 | A visitor | Sign in, and nothing else. Nobody joins without an invitation |
 | A member | See the remittances, the accepted expenses with their receipts, what's unexplained, and the history of those |
 | The committee | Hand in expenses, correct or withdraw their own, and see everyone's waiting and returned ones |
-| A treasurer | Record, correct and remove remittances. Accept or return expenses, and take back an acceptance. Name the project. Invite members, and disable members and the committee |
+| A treasurer | Record, correct and remove remittances. Accept or return expenses, and take back an acceptance. Name the project. Invite members, and disable or enable members and the committee |
 | An admin | Give out roles, and disable anyone else |
 
 ### The money

@@ -16,7 +16,7 @@ The proofs are about the server. They take Stet's word for its store and for who
 - No account accepts an expense that it entered. Only a treasurer or an admin accepts, returns, changes a remittance, names the project or sets someone else's name.
 - Only whoever entered an expense changes it, removes it or hands it in again. They have to be on the committee or above, and it can't be accepted at the time.
 - Only a waiting expense can be accepted, and only returning it undoes that.
-- Each change to an expense raises its revision.
+- Each change to an expense raises its revision. That a stale revision is refused is proved of accepting, and only tested of the other changes.
 - Each change to a remittance or an expense adds exactly one line to the history. That line has its maker, its time, the right kind of event and the right figures, and for a return, the saved reason. No line is added without such a change, and none is altered or removed.
 
 **Proved of accepting** (src/review.stet): it succeeds just when an officer names the current revision of someone else's waiting expense, and there's the money for it. It then accepts that expense as it stands, and no other. An expense's own page gets its figures and their revision together. That the review list does, and that the page sends back the revision that it showed, is only tested.
@@ -24,7 +24,7 @@ The proofs are about the server. They take Stet's word for its store and for who
 **Proved of the figures that members are sent** (src/ledger.stet and books.stet, which rest on costing.stet):
 - The ledger has each remittance and each accepted expense once, as it's saved, and nothing else. They go by date, and then by id. It's the same for every user.
 - No remittance is touched until those before it are spent, and an earlier expense never gets newer money than a later one.
-- Each accepted expense's parts add up to it exactly, since the saved rule means that there's always enough money. Each part is within a cent of its cost at its own remittance's rate.
+- Each accepted expense's parts add up to it exactly, since the saved rule means that there's always enough money. Each part is within a cent of its cost at its own remittance's rate. The expense's own page gets those same parts.
 - What a remittance has explained is the sum of the parts that it paid for, and of the payments on its page. Its dollars are within half a cent of their exact cost, however many parts there are. The rest is unexplained, and is never negative. So a fully spent one accounts for exactly its dollars.
 - The overview's total sent is the sum of the remittances. Its total explained is the sum of the accepted expenses, in naira and in dollars, and the rest is its total unexplained.
 
@@ -42,9 +42,9 @@ These figures are only tested: the rate that's shown, the totals by category, wh
 
 A new release also checks the totals against the rows that it starts with, and won't start if they differ.
 
-**Only tested:** that a fair request succeeds (apart from accepting) and saves what was sent, that later ids sort after earlier ones, all that the screens show, receipts, dates, accounts, stale screens, lost replies, restarts, and people acting at once. src/state.tests breaks each rule on purpose. src/model.tests sends random requests, fair and unfair, and compares each answer and the books with a plain model. test/years_of_books.py checks 1,500 expenses on the built server against exact fractions.
+**Only tested:** that a fair request succeeds (apart from accepting) and saves what was sent, that later ids sort after earlier ones, all that the screens show, receipts, dates, accounts, stale screens, lost replies, restarts, and people acting at once. src/state.tests breaks each rule on purpose. src/model.tests sends random requests, fair and unfair, and compares each answer and the books with a plain model. test/years_of_books.py checks 1,500 expenses on the built server against exact fractions, and times each read with 8,000 more waiting.
 
-**Not guarded against:** an admin could invite a second address of their own, and accept its expenses. Admins can also demote or disable each other. Receipts are kept as they came, so members get any location that's in a photo. An accepted expense's revision is sent to members' browsers, so one who looks can tell how often it was changed or returned, but not how or why.
+**Not guarded against:** the rules are about accounts, so an admin could invite a second address of their own, and accept its expenses. That and the other known gaps are questions 4 to 9 in NOTES.md.
 
 ## The code
 - src/ is the server. Start with state.stet and rules.stet, then access.stet, costing.stet and ledger.stet. The .tests files are beside what they test.
