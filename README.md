@@ -4,7 +4,7 @@ The books of a Nigerian town union in Houston that's paying for a building back 
 
     ADMIN_EMAIL=you@example.com ADMIN_PASSWORD=a-long-password stet run --watch
 
-Open http://127.0.0.1:8081, sign in, and invite a treasurer, the committee and the members under People. `stet run` prints each invitation's link. It needs Node 22.15 or later. NOTES.md has who may do what, and the questions that the brief left open.
+Open http://127.0.0.1:8081, sign in, and invite a treasurer, the committee and the members under People. `stet run` prints each invitation's link. It needs Node 22.15 or later. NOTES.md has who may do what, and the rules that the brief left open.
 
 ## What's proved, and what's tested
 To check it all, run `stet prove` and `stet test --scripts`, which also needs Python 3.10 and Chromium.
@@ -44,7 +44,9 @@ A new release also checks the totals against the rows that it starts with, and w
 
 **Only tested:** that a fair request succeeds (apart from accepting) and saves what was sent, that later ids sort after earlier ones, all that the screens show, receipts, dates, accounts, stale screens, lost replies, restarts, and people acting at once. src/state.tests breaks each rule on purpose. src/model.tests sends random requests, fair and unfair, and compares each answer and the books with a plain model. test/years_of_books.py checks 1,500 expenses on the built server against exact fractions, and times each read with 8,000 more waiting.
 
-**Not guarded against:** the rules are about accounts, so an admin could invite a second address of their own, and accept its expenses. That and the other known gaps are questions 4 to 9 in NOTES.md.
+**Not guarded against:**
+- The rules are about accounts, so an admin could invite a second address of their own, and accept its expenses.
+- Uploads have no quota, so one committee account can fill the disk. An officer can disable it.
 
 ## The code
 - src/ is the server. Start with state.stet and rules.stet, then access.stet, costing.stet and ledger.stet. The .tests files are beside what they test.
