@@ -35,6 +35,19 @@ test "a photo goes in with its expense, but another kind of file doesn't"
   })
 }
 
+test "whoever chooses a receipt is told that members get it as it is" with scenarios, test_tabs {
+  play(() => {
+    story = tell_story()
+    attach(story.obi, story.roof, pdf("200 sheets"))
+    tab = story.obi.open_tab("/")
+    screens: [Text] = ["/review/new", "/expenses/{story.fuel}", "/expenses/{story.roof}"]
+    for screen in screens {
+      tab.visit(screen)
+      expect tab.has_text(css("main"), "will get the file as it is, with any location in it")
+    }
+  })
+}
+
 test "attaching a receipt hands a returned expense in again" with scenarios, test_tabs {
   play(() => {
     story = tell_story()

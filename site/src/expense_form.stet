@@ -9,6 +9,7 @@ import ../../src/books
 import ../../src/expenses
 import ./expense_parts { Cautions }
 import ./layout { Field, Shell }
+import ./receipt { sent_as_it_is }
 
 view NewExpense() at "/review/new" in Shell {
   live _may = await Server.account.may(:hand_in)
@@ -35,7 +36,7 @@ view NewExpense() at "/review/new" in Shell {
       <label>
         "Receipt"
         <input type="file" name="receipt" accept="image/*,.pdf"/>
-        <small>"A photo or a PDF, of up to 10 MB. You can also attach it later."</small>
+        <small>"A photo or a PDF, of up to 10 MB. You can also attach it later. {sent_as_it_is}"</small>
       </label>
     </div>
     <footer>

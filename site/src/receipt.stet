@@ -8,6 +8,9 @@ import widgets/toasts
 import ../../src/expense_report { ExpenseReport, Version }
 import ../../src/receipts
 
+// This goes wherever a receipt is chosen.
+pub const sent_as_it_is = "Members will get the file as it is, with any location in it."
+
 pub view ReceiptSection(report: ExpenseReport) {
   live id = report.version.id
   live decision = calls.deciding_on(report.version)
@@ -52,6 +55,7 @@ pub view ReceiptSection(report: ExpenseReport) {
           if report.receipt is none { "Attach a receipt" } else { "Replace the receipt" }
         </uploads.FileButton>
       </uploads.DropZone>
+      <small class="muted">{sent_as_it_is}</small>
       <uploads.UploadList group={@id}/>
     }
   </section>
