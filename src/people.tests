@@ -99,3 +99,26 @@ test "a treasurer who sends an invitation again doesn't take away its role" with
     expect admin.send(Server.people.list()).first_where(it => it.name == "Obi")?.role == role
   })
 }
+
+const name_is_taken =
+  "Another account has that name. Add a surname, so that members can tell them apart."
+
+test "a second Obi can't be invited, even once the first is disabled" with scenarios, test_tabs {
+  play(() => {
+    ((_, obi_id), admin) = (invited("Obi", :committee), signed_in("admin"))
+    if each(false, true) { admin.send(Server.people.set_disabled(obi_id, true)) }
+    (office, since) = (admin.open_tab("/people"), checkpoint())
+    office.click("Invite someone")
+    office.type("Their name", " OBI ")
+    office.type("Their email", "second@example.com")
+    office.type("Their role", "committee")
+    office.click("Invite")
+    expect office.is_visible(name_is_taken)
+    wait(1m)
+    expect since.outgoing_calls("MAIL").is_empty() and admin.send(Server.people.list()).size == 2
+
+    office.type("Their name", "Obi Eze")
+    office.click("Invite")
+    _ = mailed_code("second", since)
+  })
+}
