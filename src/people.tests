@@ -1,5 +1,6 @@
+import tasks
 import test_tabs { open_tab }
-import server/scenarios { TestClient, anonymous, checkpoint, wait }
+import server/scenarios { TestClient, anonymous, checkpoint, start, wait }
 import ../share/roles { Role }
 import ./account
 import ./account { mailed_code, signed_in }
@@ -120,5 +121,50 @@ test "a second Obi can't be invited, even once the first is disabled" with scena
     office.type("Their name", "Obi Eze")
     office.click("Invite")
     _ = mailed_code("second", since)
+  })
+}
+
+test "no invitation takes the name of any other account" with scenarios {
+  play(() => {
+    ((ada, _), admin) = (invited("Ada", :treasurer), signed_in("admin"))
+    admin.send(Server.people.set_disabled(invited("Ngozi").1, true))
+    admin.send(Server.people.invite("Chi Eze", "chi@example.com", :committee))
+    admin.send(Server.people.invite("Uju", "uju@example.com", :member))
+    everyone = admin.send(Server.people.list())
+    officer = each(ada, copy admin)
+    for name in ["admin", "ADA", " Ngozi", "chi   eze "] {
+      for email in ["new@example.com", "uju@example.com"] {
+        expect officer.send(Server.people.invite(name, email, :member)) fails e
+          and e.message == name_is_taken
+      }
+    }
+
+    expect admin.send(Server.people.list()) == everyone
+    officer.send(Server.people.invite("UJU", "uju@example.com", :member))
+    officer.send(Server.people.withdraw(id_of(admin, "chi")))
+    officer.send(Server.people.invite("Chi Eze", "new@example.com", :member))
+  })
+}
+
+test "of two officers who give out one name at once, only one does" with scenarios {
+  play(() => {
+    officers = [invited("Ada", :treasurer).0, signed_in("admin")]
+    simulate(only: [], () => {
+      statuses = tasks.map_index(2, i => {
+        officers[i].post_call(Server.people.invite("Chi", "chi-{i}@example.com", :member)).status()
+      })
+
+      expect statuses.count(status => status < 300) == 1 and statuses.all(status => status < 500)
+    })
+  })
+}
+
+test "an admin whom the settings add takes the first free number" with scenarios {
+  play(() => {
+    signed_in("admin").send(Server.people.invite("admin  3", "three@example.com", :member))
+    for (account, name) in [("second", "Admin 2"), ("third", "Admin 4")] {
+      start(["ADMIN_EMAIL={account}@example.com"])
+      expect signed_in(account).send(Server.account.me()).name == name
+    }
   })
 }

@@ -33,6 +33,12 @@ pub State is saved_state.Stored {
       tx.keeps_rule("only an officer sets someone else's name", only_own_name or is_treasurer)
     proved require kept_others
 
+    has_own_names = names.all_changes(before.names, (_, _, now) => {
+      if now is some(name) { names.count_by(it => it.name_key, name_key(name)) == 1 } else { true }
+    })
+
+    tx.guard_rule("no account is given a name that another has", has_own_names)
+
     // The next three rest on what the library does with accounts, which a proof can't see.
     only_invitees =
       names.all_changes(before.names, (id, was, _) => was is none or is_invitee_of_officer(tx, id))

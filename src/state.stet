@@ -11,9 +11,17 @@ import server/store
 import ../share/entries { Purchase, Transfer, Words }
 import ../share/money { Naira }
 import ../share/roles { Role }
+import ./names { name_key }
 
 pub type UserName = Text
   where not it.is_blank() and it.char_count() <= 100, "Enter a name of up to 100 characters."
+
+// Some names were repeated before that was refused, so this isn't unique.
+pub data NameIndexes { name_key: store.Index<Text> }
+
+pub NameIndexes is store.Indexes<Text, UserName> {
+  fn add_keys(edit self, _id: Text, name: UserName) { @name_key.add(name_key(name)) }
+}
 
 pub data Remittance { transfer: Transfer }
 
@@ -53,7 +61,7 @@ pub EntryIndexes is store.Indexes<(Text, Text), Private<Entry>> {
 pub type State {
   pub project_name: Words = "Our building project",
   pub union_name: Words = "Our town union",
-  pub names: store.Table<Text, UserName> = store.Table(),
+  pub names: store.Table<Text, UserName, store.InMemory, NameIndexes> = store.Table(),
   pub remittances: store.Table<Text, Remittance> = store.Table(),
 
   // An expense's owner is whoever entered it. Only access.stet and the rules can look inside a

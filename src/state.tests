@@ -99,6 +99,21 @@ test "only an officer sets someone else's name" {
   expect broken_by("obi", :treasurer, db => db.names.put("uju", "Uju")) is none
 }
 
+test "no account is given a name that another has" {
+  rule = "no account is given a name that another has"
+  expect broken_by("ada", :admin, db => db.names.put("new", "Obi Eze")) is none
+  expect broken_by("ada", :admin, db => db.names.put("eze", "EZE")) is none
+  expect broken_by("ada", :admin, db => db.names.put(each("new", "eze"), " OBI ")) == rule
+}
+
+test "names that already repeat can stay" {
+  var tx = saved_state.fake_tx("ada", now_in_tests, Role.admin.rank()), before = State {}
+  for id in ["first", "second"] { before.names.insert(id, "Obi") }
+  var after = copy before
+  after.names.insert("third", "Uju")
+  expect rule_broken(before, after, edit tx) is none
+}
+
 const joined_rule = "a name is only changed by an officer, before its owner has joined"
 
 test "nobody changes or removes their own name" {
