@@ -23,6 +23,7 @@ Each role may also do all that the ones above it may.
 
 ### The people
 - No account accepts an expense that it entered. The app can't know that two accounts are one person.
+- No account is given a name that another has, ignoring capitals, extra spaces and invisible characters. Invited and disabled accounts count. Names that already repeat stay.
 - Only the person who entered an expense can change what it says, and nobody can while it's accepted.
 - A returned expense can't be accepted until whoever entered it has handed it in again.
 - Whoever accepts, returns, corrects or withdraws an expense, or attaches its receipt, does so to the version that they saw. If it has changed since, nothing is saved.
@@ -50,3 +51,5 @@ Each role may also do all that the ones above it may.
 - The treasurer is warned, but not stopped, if an expense has the same date and amount as another that's waiting or accepted, or if a rate is more than a quarter away from the latest other remittance's.
 - People can't change their own names, since those are on the history. Nor can an officer, once that person has joined.
 - Inviting someone again, before they've joined, sends a new link and corrects their name. It only changes their role if an admin does it.
+- An invitee whose name already repeats can only be invited again under a name that's free.
+- An admin whom the server's settings add is named "Admin". If that's taken, the first free number from 2 goes after it.

@@ -4,6 +4,7 @@
 //
 // Nothing here sets a password or an address, since whoever can do that can sign in as anyone, and
 // read what's private to them. People choose their own passwords, by a link that's mailed to them.
+import calls
 import server/backend { After, Staff, Tx, User }
 import server/members
 import server/password_reset
@@ -13,6 +14,7 @@ import ./access
 import ./account
 import ./account { UserName }
 import ./account_mail
+import ./names { name_key }
 import ./state { database, State }
 
 // If the role went to whoever joined first, a stranger could take over a new server. If no admin
@@ -23,8 +25,25 @@ pub fn add_first_admin() {
     "ADMIN_PASSWORD",
     database,
     Role.admin.rank(),
-    (draft, admin) => { draft.state.names.insert(admin.id, "Admin") },
+    (draft, admin) => {
+      draft.state.names.insert(admin.id, free_name(draft.state, "Admin"))
+    },
   )
+}
+
+// The name itself, or else the name and the first free number from 2.
+fn free_name(db: State, wanted: UserName) -> UserName {
+  var name = copy wanted, number = 2
+  while not accounts_named(db, name).is_empty() {
+    name = UserName("{wanted} {number}")
+    number += 1
+  }
+
+  name
+}
+
+fn accounts_named(db: State, name: Str) -> List<Text> {
+  db.names.all_with_key(it => it.name_key, name_key(name)).keys()
 }
 
 pub data Person {
@@ -65,6 +84,12 @@ Invitation is backend.Change {
     officer = User.of_staff(staff)
     if @role is not :member { access.permit(officer, :give_roles) }
     member = password_reset.invite(edit tx, @email, members.as_staff(staff), database)
+    if accounts_named(db, @name).any(id => id != member.id) {
+      fail calls.invalid(
+        "Another account has that name. Add a surname, so that members can tell them apart.",
+        field: "name",
+      )
+    }
 
     // A new invitee is a member already, and an earlier one keeps the role that an admin gave.
     if access.may(officer, :give_roles) {
