@@ -52,4 +52,4 @@ Each role may also do all that the ones above it may.
 - People can't change their own names, since those are on the history. Nor can an officer, once that person has joined.
 - Inviting someone again, before they've joined, sends a new link and corrects their name. It only changes their role if an admin does it.
 - An invitee whose name already repeats can only be invited again under a name that's free.
-- An admin whom the server's settings add is named "Admin". If that's taken, the first free number from 2 goes after it.
+- An admin whom the server's settings add is named by ADMIN_NAME, or else "Admin". If that's taken, the first free number from 2 goes after it, and the name is cut to keep within 100 characters. The server doesn't start with a longer ADMIN_NAME.

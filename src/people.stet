@@ -5,6 +5,7 @@
 // Nothing here sets a password or an address, since whoever can do that can sign in as anyone, and
 // read what's private to them. People choose their own passwords, by a link that's mailed to them.
 import calls
+import settings
 import server/backend { After, Staff, Tx, User }
 import server/members
 import server/password_reset
@@ -19,23 +20,30 @@ import ./state { database, State }
 
 // If the role went to whoever joined first, a stranger could take over a new server. If no admin
 // can sign in, a new ADMIN_EMAIL adds another, who can then disable the old ones.
-pub fn add_first_admin() {
+pub fn add_first_admin(name: UserName) {
   members.add_admin_from_env_with(
     "ADMIN_EMAIL",
     "ADMIN_PASSWORD",
     database,
     Role.admin.rank(),
     (draft, admin) => {
-      draft.state.names.insert(admin.id, free_name(draft.state, "Admin"))
+      draft.state.names.insert(admin.id, free_name(draft.state, name))
     },
   )
 }
 
-// The name itself, or else the name and the first free number from 2.
+pub fn admin_name_from_settings() -> UserName {
+  name = settings.text("ADMIN_NAME") else ""
+  if name.is_blank() { return "Admin" }
+  UserName.of(name.trim()) else fail settings.invalid("ADMIN_NAME", "can have up to 100 characters")
+}
+
+// The name itself, or else the name and the first free number from 2. A long name is cut to fit.
 fn free_name(db: State, wanted: UserName) -> UserName {
   var name = copy wanted, number = 2
   while not accounts_named(db, name).is_empty() {
-    name = UserName("{wanted} {number}")
+    ending: Text = " {number}"
+    name = UserName("{wanted.first_chars(100 - ending.size)}{ending}")
     number += 1
   }
 

@@ -4,8 +4,11 @@ import server/scenarios { TestClient, anonymous, checkpoint, start, wait }
 import ../share/roles { Role }
 import ./account
 import ./account { mailed_code, signed_in }
-import ./main { play }
+import ./helpers { transfer }
+import ./history
+import ./main { play, play_with }
 import ./people
+import ./remittances
 import ./reset
 
 // Returns someone whom the admin has invited, and their account's id.
@@ -166,5 +169,26 @@ test "an admin whom the settings add takes the first free number" with scenarios
       start(["ADMIN_EMAIL={account}@example.com"])
       expect signed_in(account).send(Server.account.me()).name == name
     }
+  })
+}
+
+test "ADMIN_NAME names the first admin, and doesn't rename them later" with scenarios {
+  play_with(["ADMIN_NAME=Uche Okoro"], () => {
+    admin = signed_in("admin")
+    _ = admin.send(Server.remittances.record(transfer("2027-01-04", 1_000, 1_500_000)))
+    start(["ADMIN_NAME=Someone Else"])
+    expect admin.send(Server.history.recent(1)).lines.map(it => it.by) == ["Uche Okoro"]
+  })
+}
+
+test "ADMIN_NAME may be blank, or too long to take a number" with scenarios {
+  (setting, first, second): (Text, Text, Text) = each(
+    ("", "Admin", "Admin 2"),
+    ("  ", "Admin", "Admin 2"),
+    ("ọ".repeat(100), "ọ".repeat(100), "ọ".repeat(98) + " 2"),
+  )
+  play_with(["ADMIN_NAME={setting}"], () => {
+    start(["ADMIN_EMAIL=second@example.com"])
+    expect signed_in("second").send(Server.people.list()).map(it => it.name) == [first, second]
   })
 }
