@@ -144,11 +144,12 @@ pub fn expense_for(db: State, user: User, id: Str, action: Action) -> Found {
 
 // ## The history
 
-// Members hear of whatever changes their figures. The rest is between the committee and the
-// treasurer.
+// Members hear of whatever changes their figures, or someone's account. The rest is between the
+// committee and the treasurer.
 table is_for_members(event: Event) -> Bool {
   :recorded(_) or :corrected(_, _, _) or :removed(_, _) => true
   :accepted(_) or :taken_back(_, _)                     => true
+  :account(_, _) => true
   :handed_in(_) or :revised(_) or :receipt_attached(_)  => false
   :withdrawn(_) or :returned(_, _)                      => false
 }
@@ -221,7 +222,8 @@ spec fn logged_in(row: ((Text, Text), Private<Entry>)) -> Logged {
   Logged { id, subject, by: stored.owner, entry: inside(stored) }
 }
 
-// Whatever moves the members' figures has a line that they're shown. They're shown no other.
+// Whatever moves the members' figures has a line that they're shown. So are the lines about
+// accounts, and no others.
 pub proof fn members_hear_of_what_counts(
   member: User,
   line: Private<Entry>,
@@ -234,7 +236,8 @@ pub proof fn members_hear_of_what_counts(
   claim (visible_entry(member, line) is not none)
     == (before.remittances.row(subject) != after.remittances.row(subject)
       or is_accepted_in(before, subject)
-      or is_accepted_in(after, subject))
+      or is_accepted_in(after, subject)
+      or inside(line).event is :account(_, _))
 }
 
 spec fn is_accepted_in(db: State, id: Str) -> Bool {

@@ -1,4 +1,4 @@
-// Who did what to the books, and when.
+// Who did what to the books and to people's accounts, and when.
 import server/backend { Tx, User }
 import server/private_rows { Private }
 import ./access
@@ -8,13 +8,14 @@ import ./paging
 import ./state { Entry, State }
 
 pub type Event = state.Event
+pub type AccountChange = state.AccountChange
 
-// `subject` is the id of the remittance or the expense that's being changed.
+// `subject` is the id of the remittance, the expense or the account that's being changed.
 pub fn log(edit db: State, edit tx: Tx, subject: Str, event: Event) {
   db.history.insert((subject, tx.new_id()), Private(tx.user_id, Entry { at: tx.now, event }))
 }
 
-// `subject` is none if that has gone, or if this user can't open it.
+// `subject` is none if that has gone, is an account, or can't be opened by this user.
 pub data Line { key id: Text, by: Text, at: Moment, event: Event, subject: Text? }
 
 pub data HistoryPage { lines: List<Line>, page_count: Size }

@@ -10,11 +10,37 @@ fn has_one_new_entry(before: State, after: State, subject: Str) -> Bool {
 pub fn is_what_happened(event: Event, before: State, after: State, subject: Str) -> Bool {
   (sent_before, sent_after) = (before.remittances.get(subject), after.remittances.get(subject))
   (spent_before, spent_after) = (before.expenses.get(subject), after.expenses.get(subject))
-  if spent_before == spent_after {
+  if event is :account(name, change) {
+    sent_before == sent_after
+      and spent_before == spent_after
+      and has_right_names(name, change, before.names.get(subject), after.names.get(subject))
+  } else if spent_before == spent_after {
     tells_of_remittance(event, sent_before?.transfer, sent_after?.transfer)
   } else {
     sent_before == sent_after
       and tells_of_expense(event, spent_before.map(opened), spent_after.map(opened))
+  }
+}
+
+fn has_right_names(name: Str, change: AccountChange, was: UserName?, now: UserName?) -> Bool {
+  match change {
+    :invited(_) => was is none and now == name
+    :renamed(earlier, _) => was == earlier and now == name and was != now
+    :invitation_canceled => was == name and now is none
+    :role_changed(_, _) | :disabled | :enabled => was is not none and now == name
+  }
+}
+
+// The rules only see an account as a change has left it. A rename gives the role from before any
+// change of role that comes with it.
+fn is_how_it_stands(change: AccountChange, account: members.Member?) -> Bool {
+  match change {
+    :invited(role) => account?.role == role.rank()
+    :role_changed(was, now) => account?.role == now.rank() and was != now
+    :renamed(_, _) => account?.invited == true
+    :invitation_canceled => account is none
+    :disabled => account?.disabled == true
+    :enabled => account?.disabled == false
   }
 }
 

@@ -47,12 +47,12 @@ pub State is saved_state.Stored {
       only_invitees,
     )
 
-    // The history looks names up as it's read.
+    // The history looks its authors' names up as it's read.
     keeps_authors = names.all_changes(
       before.names,
       (id, _, _) => before.history.count_by(it => it.author, id) == 0,
     )
-    tx.guard_rule("a name that's on the history never changes", keeps_authors)
+    tx.guard_rule("the name of a line's author never changes", keeps_authors)
 
     sets_no_role = tx.members.new_roles().is_empty()
     tx.guard_rule("only an admin sets a role", sets_no_role or tx.role >= Role.admin.rank())
@@ -143,6 +143,14 @@ pub State is saved_state.Stored {
       }),
     )
     proved require kept_truth
+
+    // This too rests on the library's accounts.
+    fits_accounts = history.all_changes(before.history, ((subject, _), _, now) => {
+      some(:account(_, change)) = now.map(opened)?.event else return true
+      is_how_it_stands(change, tx.members.get(subject))
+    })
+
+    tx.guard_rule("a new line about an account says how it now stands", fits_accounts)
   }
 
   // How the amounts agree. A new release also tests these on the rows that it starts with.

@@ -48,6 +48,15 @@ pub type Event =
   | returned(purchase: Purchase, reason: Text)
   | accepted(Purchase)
   | taken_back(purchase: Purchase, reason: Text)
+  | account(name: Text, change: AccountChange)  // The name is the one that it had then.
+
+pub type AccountChange =
+  | invited(Role)
+  | role_changed(was: Role, now: Role)
+  | renamed(was: Text, role: Role)
+  | invitation_canceled
+  | disabled
+  | enabled
 
 pub data Entry { at: Moment, event: Event }
 
@@ -68,7 +77,8 @@ pub type State {
   // private row.
   pub expenses: store.Table<Text, Private<Expense>> = store.Table(),
 
-  // By the id of a remittance or an expense, and then the entry's own. Its owner made the change.
+  // By the id of a remittance, an expense or an account, and then the entry's own. Its owner made
+  // the change.
   pub history: store.Table<(Text, Text), Private<Entry>, store.InMemory, EntryIndexes> =
     store.Table(),
 

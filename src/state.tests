@@ -149,8 +149,8 @@ fn add_account(edit tx: saved_state.Tx, has_joined: Bool) -> Text {
   }
 }
 
-test "a name that's on the history never changes, even if its account has gone" {
-  rule = "a name that's on the history never changes"
+test "the name of a line's author never changes, even if its account has gone" {
+  rule = "the name of a line's author never changes"
   expect broken_by("ada", :admin, db => db.names.put("eze", "Ezenwa")) is none
   expect broken_by("ada", :admin, db => db.names.put("obi", "Ezenwa")) == rule
   expect broken_by("ada", :admin, db => db.names.remove("obi")) == rule
@@ -286,6 +286,7 @@ fn check_only_line(user_id: Str, subject: Str, truth: Event, make_edit: fn(edit 
     :accepted(right), :accepted(wrong),
     :returned(right, "Why"), :returned(wrong, "Why"), :returned(right, "Another reason"),
     :taken_back(right, "Why"), :taken_back(wrong, "Why"), :taken_back(right, "Another reason"),
+    :account("Obi", :enabled),
   ]
 
   expect events.has(truth)
@@ -327,6 +328,43 @@ test "a change to an expense can only be logged as what it was" {
   check_only_line("ada", "accepted", :taken_back(item, "Why"), db => {
     put_expense(edit db, "accepted", returned)
   })
+}
+
+// Returns the rule that an admin would break by logging this of Uju, who is an invited member,
+// while taking her name from `was` to `now`.
+fn broken_by_line(was: UserName?, now: UserName?, event: Event?) -> Text? {
+  var tx = saved_state.fake_tx("ada", now_in_tests, Role.admin.rank()), before = State {}
+  id = add_account(edit tx, has_joined: false)
+  if was is some(name) { before.names.insert(id, name) }
+  var after = copy before
+  if now is some(name) { after.names.put(id, name) } else { after.names.remove(id) }
+  if event is some(told) {
+    after.history.insert((id, "2"), entry_by("ada", event: told))
+  }
+
+  rule_broken(before, after, edit tx)
+}
+
+test "a line about an account has the names that it had" {
+  renamed: Event = :account("Uju", :renamed("Ujo", :member))
+  expect broken_by_line("Ujo", "Uju", renamed) is none
+  expect broken_by_line("Uje", "Uju", renamed) == truth_rule
+  expect broken_by_line("Ujo", "Uje", renamed) == truth_rule
+  expect broken_by_line("Uju", "Uju", :account("Uju", :renamed("Uju", :member))) == truth_rule
+  expect broken_by_line("Uju", "Uju", :account("Obi", :enabled)) == truth_rule
+  expect broken_by_line("Uju", "Uju", :account("Uju", :invited(:member))) == truth_rule
+  expect broken_by_line("Uju", "Uju", :account("Uju", :invitation_canceled)) == truth_rule
+}
+
+test "a new line about an account says how it now stands" {
+  rule = "a new line about an account says how it now stands"
+  expect broken_by_line("Uju", "Uju", :account("Uju", :enabled)) is none
+  expect broken_by_line("Uju", "Uju", :account("Uju", :role_changed(:admin, :member))) is none
+  expect broken_by_line("Uju", "Uju", :account("Uju", :role_changed(:member, :admin))) == rule
+  expect broken_by_line("Uju", "Uju", :account("Uju", :role_changed(:member, :member))) == rule
+  expect broken_by_line("Uju", "Uju", :account("Uju", :disabled)) == rule
+  expect broken_by_line(none, "Uju", :account("Uju", :invited(:committee))) == rule
+  expect broken_by_line("Uju", none, :account("Uju", :invitation_canceled)) == rule
 }
 
 test "a line can't be backdated, or tell of something that didn't happen" {

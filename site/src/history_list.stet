@@ -3,7 +3,8 @@ import avatar { Avatar }
 import locale
 import ../../share/entries { Purchase, Transfer }
 import ../../share/money
-import ../../src/history { Event, Line }
+import ../../share/roles { Role }
+import ../../src/history { AccountChange, Event, Line }
 
 pub view HistoryList(lines: [Line], has_links: Bool = false) {
   <ul class="list history">
@@ -48,7 +49,35 @@ fn tell(event: Event) -> Told {
     :accepted(purchase) => of_purchase("accepted", purchase)
     :taken_back(purchase, reason) =>
       of_purchase("took back the acceptance of", purchase, reason: reason)
+    :account(name, change) => of_account(name, change)
   }
+}
+
+fn of_account(name: Str, change: AccountChange) -> Told {
+  (verb, what): (Text, Text) = match change {
+    :invited(role) => ("invited", "{name} {invited_as(role)}")
+    :role_changed(was, now) => ("changed the role of", "{name} from {was.title()} to {now.title()}")
+    :renamed(was, role) => ("renamed", "{was} to {name}, who is still {standing(role)}")
+    :invitation_canceled => ("canceled the invitation of", name)
+    :disabled => ("disabled", name)
+    :enabled => ("enabled", name)
+  }
+
+  Told { verb, what, detail: "", section: "people", reason: none }
+}
+
+table invited_as(role: Role) -> Str {
+  :member => "as a member"
+  :committee => "to the committee"
+  :treasurer => "as treasurer"
+  :admin => "as admin"
+}
+
+table standing(role: Role) -> Str {
+  :member => "a member"
+  :committee => "on the committee"
+  :treasurer => "a treasurer"
+  :admin => "an admin"
 }
 
 fn of_transfer(verb: Str, transfer: Transfer, reason: Text? = none) -> Told {
