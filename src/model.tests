@@ -108,7 +108,7 @@ fn any_purchase(edit rng: Rng) -> Purchase {
 }
 
 // Expects the call to succeed if it's fair, and otherwise to be refused for a reason.
-fn attempt(is_fair: Bool, call: fn() fails calls.CallError) -> Bool {
+pub fn attempt(is_fair: Bool, call: fn() fails calls.CallError) -> Bool {
   if is_fair {
     call() catch refusal { panic("a fair request was refused: {refusal.message}") }
   } else {

@@ -16,7 +16,7 @@ import ./account
 import ./account { UserName }
 import ./account_mail
 import ./names { name_key }
-import ./state { database, State }
+import ./state { AccountChange, database, inside, State }
 
 // If the role went to whoever joined first, a stranger could take over a new server. If no admin
 // can sign in, a new ADMIN_EMAIL adds another, who can then disable the old ones.
@@ -101,7 +101,7 @@ Invitation is backend.Change {
 
     // A new invitee is a member already, and an earlier one keeps the role that an admin gave.
     if access.may(officer, :give_roles) {
-      members.set_role(edit tx, member.id, @role.rank(), members.as_staff(staff), database)
+      give_role(edit db, edit tx, staff, member.id, @role)
     }
 
     db.names.put(member.id, @name)
@@ -114,22 +114,54 @@ export mutation withdraw(staff: Staff, edit db: State, edit tx: Tx, id: Text) {
   db.names.remove(id)
 }
 
-export mutation set_role(staff: Staff, edit _db: State, edit tx: Tx, id: Text, role: Role) {
+export mutation set_role(staff: Staff, edit db: State, edit tx: Tx, id: Text, role: Role) {
   access.permit(User.of_staff(staff), :give_roles)
+  give_role(edit db, edit tx, staff, id, role)
+}
+
+pub fn give_role(edit db: State, edit tx: Tx, staff: Staff, id: Str, role: Role) {
+  claim if succeeds and (old tx).members.get(id) is some(was) {
+    was_role = roles.with_rank(was.role)
+    if was_role == role {
+      identical(db, old db)
+    } else {
+      is_told(old db, db, id, :role_changed(was_role, role)) or is_told(old db, db, id, :invited(role))
+    }
+  }
+
   members.set_role(edit tx, id, role.rank(), members.as_staff(staff), database)
 }
 
 // For someone who has left. They're signed out and can't sign in, and their rows stay.
 export mutation set_disabled(
   staff: Staff,
-  edit _db: State,
+  edit db: State,
   edit tx: Tx,
   id: Text,
   is_disabled: Bool,
 ) {
+  claim if succeeds and (old tx).members.get(id) is some(was) {
+    if was.disabled == is_disabled {
+      identical(db.history, (old db).history)
+    } else {
+      is_told(old db, db, id, if is_disabled { :disabled } else { :enabled })
+    }
+  }
+
   if is_disabled {
     members.disable(edit tx, id, members.as_staff(staff), database)
   } else {
     members.enable(edit tx, id, members.as_staff(staff), database)
   }
+}
+
+// The history has gained one line about this account, which says that.
+spec fn is_told(before: State, after: State, id: Str, change: AccountChange) -> Bool {
+  after.history.count_under(id) == before.history.count_under(id) + 1
+    and any line_id: Text {
+      before.history.row((id, line_id)) is none
+        and after.history.row((id, line_id)) is some(line)
+        and inside(line).event is :account(_, told)
+        and told == change
+    }
 }

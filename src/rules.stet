@@ -54,6 +54,15 @@ pub State is saved_state.Stored {
     )
     tx.guard_rule("the name of a line's author never changes", keeps_authors)
 
+    kept_subjects = tx.keeps_rule(
+      "someone whom a line names is only renamed or removed with another line",
+      names.all_changes(before.names, (id, was, _) => {
+        earlier = before.history.count_under(id)
+        was is none or earlier == 0 or history.count_under(id) > earlier
+      }),
+    )
+    proved require kept_subjects
+
     sets_no_role = tx.members.new_roles().is_empty()
     tx.guard_rule("only an admin sets a role", sets_no_role or tx.role >= Role.admin.rank())
 

@@ -64,10 +64,11 @@ fn put_expense(edit db: State, id: Str, changed: Private<Expense>) {
 
 // Returns the rule that this person would break by this edit. To begin with, ₦1,800,000 has
 // arrived, ₦100 of it in a second remittance, and Obi has handed in three lots of cement. Ada has
-// accepted one, and returned another.
+// accepted one, and returned another. She has also invited Chi.
 fn broken_by(user_id: Str, role: Role, is_logged: Bool = true, make_edit: fn(edit State)) -> Text? {
   var before = State {}
-  for name in ["ada", "obi", "eze"] { before.names.insert(name, UserName(name)) }
+  for name in ["ada", "obi", "eze", "chi"] { before.names.insert(name, UserName(name)) }
+  before.history.insert(("chi", "1"), entry_by("ada", event: :account("chi", :invited(:committee))))
   before.history.insert(("r1", "1"), entry_by("ada"))
   before.history.insert(("withdrawn", "1"), entry_by("obi"))
   put_remittance(edit before, "r1", 1_799_900)
@@ -154,6 +155,20 @@ test "the name of a line's author never changes, even if its account has gone" {
   expect broken_by("ada", :admin, db => db.names.put("eze", "Ezenwa")) is none
   expect broken_by("ada", :admin, db => db.names.put("obi", "Ezenwa")) == rule
   expect broken_by("ada", :admin, db => db.names.remove("obi")) == rule
+}
+
+test "someone whom a line names is only renamed or removed with another line" {
+  rule = "someone whom a line names is only renamed or removed with another line"
+  expect broken_by("ada", :admin, db => db.names.put("eze", "Chike")) is none
+  expect broken_by("ada", :admin, db => db.names.put("chi", "Chike")) == rule
+  expect broken_by("ada", :admin, db => db.names.remove("chi")) == rule
+
+  with_a_line = broken_by("ada", :admin, db => {
+    db.names.remove("chi")
+    db.history.insert(("chi", "2"), entry_by("ada", event: :account("chi", :invitation_canceled)))
+  })
+
+  expect with_a_line is none
 }
 
 test "only an admin sets a role" {

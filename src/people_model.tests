@@ -1,0 +1,170 @@
+// Sends the server random requests about people, fair and unfair, beside a plain model that's
+// written from NOTES.md. Each has to succeed just when the model says so, and a member has to read
+// just the model's lines.
+import random
+import random { Rng }
+import server/scenarios { TestClient, kill, start }
+import ../share/roles { Role }
+import ./account { signed_in }
+import ./history
+import ./history { AccountChange, Event }
+import ./main { play }
+import ./model { attempt }
+import ./people
+import ./people { invited }
+
+// `login` is their address, without its domain. An invitee has no client.
+data Account {
+  id: Text,
+  login: Text,
+  name: Text,
+  role: Role,
+  client: TestClient? = none,
+  is_disabled: Bool = false,
+  is_on_history: Bool = false,
+}
+
+fn Account.is_officer(self) -> Bool { @role is :treasurer | :admin and not @is_disabled }
+
+fn Account.may_change(self, other: Account) -> Bool {
+  is_above = @role is :admin or other.role is :member | :committee
+  @is_officer() and is_above and @id != other.id
+}
+
+data Model { accounts: List<Account> = [], lines: List<(Text, Event)> = [] }
+
+fn Model.log(edit self, by: Account, at: Size, change: AccountChange) {
+  @accounts[at].is_on_history = true
+  @lines.push((by.name, :account(@accounts[at].name, change)))
+}
+
+fn Model.invite(edit self, by: Account, client: TestClient, name: Str, login: Str, role: Role) {
+  earlier = @accounts.find_where(it => it.login == login)
+  is_taken = @accounts.any(it => it.login != login and it.name.lower_ascii() == name.lower_ascii())
+  may_invite = match earlier {
+    some(at) => by.may_change(@accounts[at])
+      and @accounts[at].client is none
+      and not @accounts[at].is_disabled
+    none => by.is_officer()
+  }
+
+  is_fair = may_invite and not is_taken and (role is :member or by.role is :admin)
+  email: Text = "{login}@example.com"
+  if not attempt(is_fair, () => client.send(Server.people.invite(name, email, role))) { return }
+  at = earlier else {
+    id = client.send(Server.people.list()).first_where(it => it.email == email)?.id
+    @accounts.push(Account { id: id else panic("it's listed"), login, name, role })
+    if role is not :member { @log(by, @accounts.size - 1, :invited(role)) }
+    return
+  }
+
+  was = copy @accounts[at]
+  @accounts[at].name = name
+  if was.is_on_history and was.name != name { @log(by, at, :renamed(was.name, was.role)) }
+  if by.role is :admin { @give_role(by, at, role) }
+}
+
+fn Model.give_role(edit self, by: Account, at: Size, role: Role) {
+  was = replace(edit @accounts[at].role, role)
+  if was != role { @log(by, at, :role_changed(was, role)) }
+}
+
+fn Model.set_role(edit self, by: Account, client: TestClient, at: Size, role: Role) {
+  is_fair = by.role is :admin and by.may_change(@accounts[at])
+  call = Server.people.set_role(@accounts[at].id, role)
+  if attempt(is_fair, () => client.send(call)) { @give_role(by, at, role) }
+}
+
+fn Model.set_disabled(edit self, by: Account, client: TestClient, at: Size, is_disabled: Bool) {
+  was = copy @accounts[at]
+  call = Server.people.set_disabled(was.id, is_disabled)
+  if not attempt(by.may_change(was), () => client.send(call)) { return }
+  if is_disabled == was.is_disabled { return }
+  @accounts[at].is_disabled = is_disabled
+  @log(by, at, if is_disabled { :disabled } else { :enabled })
+  if not is_disabled and was.client is not none { @accounts[at].client = signed_in(was.login) }
+}
+
+fn Model.cancel(edit self, by: Account, client: TestClient, at: Size) {
+  was = copy @accounts[at]
+  is_fair = by.may_change(was) and was.client is none
+  if not attempt(is_fair, () => client.send(Server.people.withdraw(was.id))) { return }
+  if was.is_on_history { @log(by, at, :invitation_canceled) }
+  @accounts.remove(at)
+}
+
+fn one_of<T: Copy + Owned>(edit rng: Rng, choices: [T]) -> T { choices[rng.below(choices.size)] }
+
+// Most moves are made by an officer. With few names and addresses, those often repeat.
+fn Model.make_a_move(edit self, edit rng: Rng) {
+  callers = @accounts.filter(it => it.client is not none and not it.is_disabled)
+  by = one_of(
+    edit rng,
+    if rng.chance(0.9) { callers.filter(it => it.is_officer()) } else { callers },
+  )
+  client = by.client else panic("they've joined")
+  at = rng.below(@accounts.size)
+  role = if rng.chance(0.5) { Role.member } else { one_of(edit rng, Role.all) }
+  match rng.below(8) {
+    0..=2 => {
+      (names, logins): ([Text], [Text]) =
+        (["Chi", "CHI", "Chike", "Uju", "obi"], ["chi", "chi", "uju", "obi"])
+      @invite(by, client, one_of(edit rng, names), one_of(edit rng, logins), role)
+    }
+    3 => @set_role(by, client, at, one_of(edit rng, Role.all))
+    4 => @cancel(by, client, at)
+    else => @set_disabled(by, client, at, is_disabled: rng.chance(0.5))
+  }
+}
+
+// Whoever has the lowest role reads the history, and an admin reads the list of people.
+fn Model.check(self) {
+  callers = @accounts
+    .filter(it => it.client is not none and not it.is_disabled)
+    .sorted_by(it => it.role.rank())
+  (some(reader), some(admin)) =
+    (callers.first()?.client, callers.last()?.client) else panic("an admin is left")
+  newest_first = @lines.reversed()
+  expect reader.send(Server.history.recent(1)).lines.map(it => (it.by, it.event))
+    == newest_first[..min(newest_first.size, 40)]
+  expect admin.send(Server.people.list()).map(it => (it.id, it.name, it.role, it.is_disabled))
+    == @accounts.map(it => (it.id, it.name, it.role, it.is_disabled))
+}
+
+fn first_model() -> Model {
+  client = signed_in("admin")
+  id = copy client.send(Server.people.list())[0].id
+  admin = Account { id, login: "admin", name: "Admin", role: :admin, client }
+  var model = Model { accounts: [copy admin] }
+  founders: [(Text, Role)] = [("Ada", :treasurer), ("Obi", :committee), ("Ngozi", :member)]
+  for (name, role) in founders {
+    (theirs, their_id) = invited(name, role)
+    model.accounts.push(Account {
+      id: their_id,
+      login: name.lower_ascii(),
+      name,
+      role,
+      client: theirs,
+    })
+
+    if role is not :member { model.log(admin, model.accounts.size - 1, :invited(role)) }
+  }
+
+  model
+}
+
+test "the server agrees with a plain model of the accounts" (seed: u32) with scenarios {
+  set_time_limit(5m)
+  play(() => {
+    var rng = random.new(seed), model = first_model()
+    for step in 0..80 {
+      model.make_a_move(edit rng)
+      if step == 50 {
+        kill()
+        start([])
+      }
+
+      model.check()
+    }
+  })
+}
