@@ -10,7 +10,7 @@ Each role may also do all that the ones above it may.
 | Who | May |
 |-|-|
 | A visitor | Sign in, and nothing else. Nobody joins without an invitation |
-| A member | See the remittances, the accepted expenses with their receipts, what's unexplained, and the history of those |
+| A member | See the remittances, the accepted expenses with their receipts, what's unexplained, and the history of those and of people's accounts |
 | The committee | Hand in expenses, correct or withdraw their own, and see everyone's waiting and returned ones |
 | A treasurer | Record, correct and remove remittances. Accept or return expenses, and take back an acceptance. Name the project. Invite members, and disable or enable members and the committee |
 | An admin | Give out roles, and disable anyone else |
@@ -29,6 +29,8 @@ Each role may also do all that the ones above it may.
 - Whoever accepts, returns, corrects or withdraws an expense, or attaches its receipt, does so to the version that they saw. If it has changed since, nothing is saved.
 - Members never see an expense that's waiting or returned, or why it was returned. If they had seen it accepted, the history keeps that, and why it was taken back.
 - Every change to a remittance or an expense goes in the history as what it was, under the name of whoever made it. The history is never rewritten, and nor is a name that's on it.
+- No account changes another's role, shuts it out or lets it back in without a line in the history, which members read. An invitation to a role above member has one too. The line says who did it, when, to whom, and any old and new role, and has no email address.
+- A line keeps the name that its subject had then. So renaming an invitee whom a line names, or canceling their invitation, has a line too.
 
 ## Other rules
 - Expenses draw on the money by the day that they were paid, whatever order they're accepted in. So a late receipt can move later expenses to newer money, and change dollar costs that members have seen. The treasurer's screen says so first, but the acceptance isn't stopped if another officer has only just changed that.
@@ -50,6 +52,7 @@ Each role may also do all that the ones above it may.
 - Members' browsers may get an accepted expense's revision, which counts its changes. No screen shows it.
 - The treasurer is warned, but not stopped, if an expense has the same date and amount as another that's waiting or accepted, or if a rate is more than a quarter away from the latest other remittance's.
 - People can't change their own names, since those are on the history. Nor can an officer, once that person has joined.
-- Inviting someone again, before they've joined, sends a new link and corrects their name. It only changes their role if an admin does it.
+- Inviting someone again, before they've joined, sends a new link and corrects their name. It only changes their role if an admin does it. If it changes both, the rename's line comes first.
+- Inviting a plain member makes no line, nor does a request that's refused or changes nothing, nor an admin whom the settings add. Roles that were given before these lines were kept have none.
 - An invitee whose name already repeats can only be invited again under a name that's free.
 - An admin whom the server's settings add is named by ADMIN_NAME, or else "Admin". If that's taken, the first free number from 2 goes after it, and the name is cut to keep within 100 characters. The server doesn't start with a longer ADMIN_NAME.

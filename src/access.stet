@@ -149,7 +149,7 @@ pub fn expense_for(db: State, user: User, id: Str, action: Action) -> Found {
 table is_for_members(event: Event) -> Bool {
   :recorded(_) or :corrected(_, _, _) or :removed(_, _) => true
   :accepted(_) or :taken_back(_, _)                     => true
-  :account(_, _) => true
+  :account(_, _)                                        => true
   :handed_in(_) or :revised(_) or :receipt_attached(_)  => false
   :withdrawn(_) or :returned(_, _)                      => false
 }

@@ -4,6 +4,7 @@ import server/request_search
 import server/scenarios { Reply, TestClient, anonymous }
 import server/two_worlds
 import ../share/entries { Purchase, Reason, Words }
+import ../share/roles { Role }
 import ./account { joined, signed_in }
 import ./expense_report { Version }
 import ./helpers {
@@ -29,13 +30,14 @@ test "each route refuses the roles that it isn't for" with scenarios {
 // a secret, and fails if any route then sends an outsider something different.
 test "only an officer can tell what a member's email address is" with scenarios {
   set_time_limit(5m)
+  role = each(Role.member, :committee)  // The second has a line in the history.
   two_worlds.run(play, worlds => {
     (admin, (bo, _)) = (signed_in("admin"), invited("bo"))
     _ = worlds.secretly_either(
       owner: admin,
       outsiders: [bo, anonymous()],
-      () => admin.post_call(Server.people.invite("Ann", "ann@example.com", :member)),
-      () => admin.post_call(Server.people.invite("Ann", "amy@example.com", :member)),
+      () => admin.post_call(Server.people.invite("Ann", "ann@example.com", role)),
+      () => admin.post_call(Server.people.invite("Ann", "amy@example.com", role)),
     )
     try_attaching([bo, anonymous()], "no-such-id")
   })

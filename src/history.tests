@@ -25,6 +25,8 @@ test "members see what changed their figures, and none of the review" with scena
       "Ada recorded $500.00 sent on Feb 20, 2027 as ₦700,000",
       "Ada recorded $1,000.00 sent on Jan 4, 2027 as ₦1,500,000",
       "Ada recorded $2,000.00 sent on Feb 1, 2027 as ₦3,200,000",
+      "Admin invited Obi to the committee",
+      "Admin invited Ada as treasurer",
     ]
     tab.click("$1,000.00 sent on Jan 4, 2027 as ₦1,500,000")
     expect tab.texts(css("h1")) == ["Remittance 1"] and tab.count(css(".history li")) == 1
@@ -55,7 +57,9 @@ test "the second page starts where the first one ends" with scenarios, test_tabs
     expect tab.texts(css(".history a")).last() == "$2.00 sent on Jan 4, 2027 as ₦1,500"
     tab.click("Page 2")
     expect tab.texts(css(".history a")) == ["$1.00 sent on Jan 4, 2027 as ₦1,500"]
-    expect ada.send(Server.history.recent(Int.max_value())).lines.size == 1
+
+    // With Ada's invitation
+    expect ada.send(Server.history.recent(Int.max_value())).lines.size == 2
     expect ada.send(Server.history.recent(Int.min_value())).lines.size == 40
   })
 }
@@ -118,7 +122,7 @@ test "each line about a remittance shows all of it, before and after" with scena
     _ = ada.send(Server.remittances.correct(id, Edit.of(was, now), "Typo"))
     ada.send(Server.remittances.remove(Seen.of(Sent { id, transfer: now }), "Twice"))
     (before, after) = (words_in_transfer(was), words_in_transfer(now))
-    expect_told(ada, [before, before + after, after])
+    expect_told(ada, [["Ada", "treasurer"], before, before + after, after])
   })
 }
 
@@ -137,6 +141,7 @@ test "each line about an expense shows all of it, as it then stood" with scenari
     ada.send(Server.review.take_back(seen_by(ada, id), "Why?"))
     obi.send(Server.expenses.withdraw(seen_by(obi, id)))
     stood = [was, was, now, now, now, now, now].map(words_in_purchase)
-    expect_told(ada, [words_in_transfer(sent)] + stood)
+    invitations: List<List<Text>> = [["Ada", "treasurer"], ["Obi", "committee"]]
+    expect_told(ada, invitations + [words_in_transfer(sent)] + stood)
   })
 }

@@ -295,6 +295,8 @@ test "the server agrees with a plain model of the books" (seed: u32) with scenar
   play(() => {
     clients = [ngozi_the_member(), obi_of_the_committee(), ada_the_treasurer(), signed_in("admin")]
     var rng = random.new(seed), model = Model {}
+    model.log(:admin, :account("Obi", :invited(:committee)))
+    model.log(:admin, :account("Ada", :invited(:treasurer)))
     for step in 0..60 {
       model.make_a_move(edit rng, clients)
       if step == 40 {

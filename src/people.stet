@@ -1,6 +1,6 @@
 // What treasurers and admins do to other people's accounts. Each can change those of a lower rank,
 // and admins can also demote or disable each other. Nobody can change their own, so an admin is
-// always left.
+// always left. Members read of these changes in the history.
 //
 // Nothing here sets a password or an address, since whoever can do that can sign in as anyone, and
 // read what's private to them. People choose their own passwords, by a link that's mailed to them.
@@ -15,8 +15,9 @@ import ./access
 import ./account
 import ./account { UserName }
 import ./account_mail
+import ./history
 import ./names { name_key }
-import ./state { AccountChange, database, inside, State }
+import ./state { AccountChange, database, State }
 
 // If the role went to whoever joined first, a stranger could take over a new server. If no admin
 // can sign in, a new ADMIN_EMAIL adds another, who can then disable the old ones.
@@ -99,18 +100,23 @@ Invitation is backend.Change {
       )
     }
 
-    // A new invitee is a member already, and an earlier one keeps the role that an admin gave.
-    if access.may(officer, :give_roles) {
-      give_role(edit db, edit tx, staff, member.id, @role)
+    earlier_name = db.names.get(member.id)
+    db.names.put(member.id, @name)
+    if earlier_name is some(was) and was != @name and is_on_history(db, member.id) {
+      log(edit db, edit tx, member.id, :renamed(was, roles.with_rank(member.role)))
     }
 
-    db.names.put(member.id, @name)
+    // A new invitee is a member already, and an earlier one keeps the role that an admin gave.
+    if access.may(officer, :give_roles) {
+      give_role(edit db, edit tx, staff, member.id, @role, is_new: earlier_name is none)
+    }
   }
 }
 
 // Removes someone who hasn't accepted, which ends their link and frees their address.
 export mutation withdraw(staff: Staff, edit db: State, edit tx: Tx, id: Text) {
   members.withdraw_invitation(edit tx, id, members.as_staff(staff), database)
+  if is_on_history(db, id) { log(edit db, edit tx, id, :invitation_canceled) }
   db.names.remove(id)
 }
 
@@ -119,17 +125,27 @@ export mutation set_role(staff: Staff, edit db: State, edit tx: Tx, id: Text, ro
   give_role(edit db, edit tx, staff, id, role)
 }
 
-pub fn give_role(edit db: State, edit tx: Tx, staff: Staff, id: Str, role: Role) {
-  claim if succeeds and (old tx).members.get(id) is some(was) {
-    was_role = roles.with_rank(was.role)
+pub fn give_role(
+  edit db: State,
+  edit tx: Tx,
+  staff: Staff,
+  id: Str,
+  role: Role,
+  is_new: Bool = false,
+) {
+  claim if succeeds and (old tx).members.get(id) is some(account) {
+    was_role = roles.with_rank(account.role)
     if was_role == role {
-      identical(db, old db)
+      history.log never called
     } else {
-      is_told(old db, db, id, :role_changed(was_role, role)) or is_told(old db, db, id, :invited(role))
+      is_told(id, if is_new { :invited(role) } else { :role_changed(was_role, role) })
     }
   }
 
+  was = roles.with_rank(account_of(tx, id).role)
   members.set_role(edit tx, id, role.rank(), members.as_staff(staff), database)
+  if role == was { return }
+  log(edit db, edit tx, id, if is_new { :invited(role) } else { :role_changed(was, role) })
 }
 
 // For someone who has left. They're signed out and can't sign in, and their rows stay.
@@ -142,26 +158,35 @@ export mutation set_disabled(
 ) {
   claim if succeeds and (old tx).members.get(id) is some(was) {
     if was.disabled == is_disabled {
-      identical(db.history, (old db).history)
+      history.log never called
     } else {
-      is_told(old db, db, id, if is_disabled { :disabled } else { :enabled })
+      is_told(id, if is_disabled { :disabled } else { :enabled })
     }
   }
 
+  was_disabled = account_of(tx, id).disabled
   if is_disabled {
     members.disable(edit tx, id, members.as_staff(staff), database)
   } else {
     members.enable(edit tx, id, members.as_staff(staff), database)
   }
+
+  if is_disabled == was_disabled { return }
+  log(edit db, edit tx, id, if is_disabled { :disabled } else { :enabled })
 }
 
-// The history has gained one line about this account, which says that.
-spec fn is_told(before: State, after: State, id: Str, change: AccountChange) -> Bool {
-  after.history.count_under(id) == before.history.count_under(id) + 1
-    and any line_id: Text {
-      before.history.row((id, line_id)) is none
-        and after.history.row((id, line_id)) is some(line)
-        and inside(line).event is :account(_, told)
-        and told == change
-    }
+fn account_of(tx: Tx, id: Str) -> members.Member { tx.members.get(id) else fail calls.not_found() }
+
+fn is_on_history(db: State, id: Str) -> Bool { db.history.count_under(id) > 0 }
+
+fn log(edit db: State, edit tx: Tx, id: Str, change: AccountChange) {
+  name = db.names.get(id) else panic("every account has a name")
+  history.log(edit db, edit tx, id, :account(name, change))
+}
+
+// One line has been added to the history, and it says that of this account.
+spec fn is_told(id: Str, change: AccountChange) -> Bool {
+  history.log.calls.size == 1 and any history.log(_, _, subject, event) returned _ {
+    subject == id and event is :account(_, told) and told == change
+  }
 }

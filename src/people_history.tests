@@ -1,11 +1,14 @@
 // What members read of the changes to people's accounts.
+import tasks
 import test_tabs { css }
 import server/scenarios { TestClient }
+import ../share/roles { Role }
 import ./account { signed_in }
 import ./helpers { transfer }
+import ./history
 import ./main { play }
 import ./people
-import ./people { invited }
+import ./people { id_of, invited }
 import ./remittances
 
 data Union { admin: TestClient, ada: TestClient, ngozi: TestClient, obi_id: Text, ngozi_id: Text }
@@ -41,5 +44,73 @@ test "members read who was invited to a role, but not their address" with scenar
     tab = union.ngozi.open_tab("/history")
     expect tab.has_text(css(".history"), "Mar 1, 2027")
     expect tab.received_text().contains("Obi Eze") and not tab.received_text().contains("second@")
+  })
+}
+
+test "a line keeps the name that an invitee had then" with scenarios, test_tabs {
+  play(() => {
+    union = found_union()
+    for _ in 0..2 {
+      union.admin.send(Server.people.invite("Chi", "chi@example.com", :committee))
+    }
+
+    expect union.news() == ["Admin invited Chi to the committee"]
+
+    union.ada.send(Server.people.invite("Chike", "chi@example.com", :member))
+    union.admin.send(Server.people.withdraw(id_of(union.admin, "chi")))
+    expect union.news() == [
+      "Admin invited Chi to the committee",
+      "Ada renamed Chi to Chike, who is still on the committee",
+      "Admin canceled the invitation of Chike",
+    ]
+  })
+}
+
+test "a plain member's invitation has no line, until it's given a role" with scenarios, test_tabs {
+  play(() => {
+    union = found_union()
+    for name in ["Ujo", "Uju"] {
+      union.ada.send(Server.people.invite(name, "uju@example.com", :member))
+    }
+
+    union.ada.send(Server.people.withdraw(id_of(union.ada, "uju")))
+    union.ada.send(Server.people.invite("Eze", "eze@example.com", :member))
+    expect union.news() == []
+
+    union.admin.send(Server.people.invite("Ezenwa", "eze@example.com", :treasurer))
+    union.admin.send(Server.people.invite("Eze", "eze@example.com", :admin))
+    expect union.news() == [
+      "Admin changed the role of Ezenwa from Member to Treasurer",
+      "Admin renamed Ezenwa to Eze, who is still a treasurer",
+      "Admin changed the role of Eze from Treasurer to Admin",
+    ]
+  })
+}
+
+test "each change of role has a line, with the old role and the new" with scenarios, test_tabs {
+  play(() => {
+    union = found_union()
+    for role in [Role.treasurer, :member, :member] {
+      union.admin.send(Server.people.set_role(union.ngozi_id, role))
+    }
+
+    expect union.ada.send(Server.people.set_role(union.ngozi_id, :treasurer)) fails e
+      and e.kind is :forbidden
+    expect union.news() == [
+      "Admin changed the role of Ngozi from Member to Treasurer",
+      "Admin changed the role of Ngozi from Treasurer to Member",
+    ]
+  })
+}
+
+test "two officers who disable someone at once make one line" with scenarios {
+  play(() => {
+    union = found_union()
+    officers = [copy union.ada, copy union.admin]
+    simulate(only: [], () => {
+      _ = tasks.map_index(2, i => officers[i].send(Server.people.set_disabled(union.obi_id, true)))
+      expect union.ngozi.send(Server.history.of_one(union.obi_id)).map(it => it.event)
+        == [:account("Obi", :invited(:committee)), :account("Obi", :disabled)]
+    })
   })
 }

@@ -36,7 +36,9 @@ view NewExpense() at "/review/new" in Shell {
       <label>
         "Receipt"
         <input type="file" name="receipt" accept="image/*,.pdf"/>
-        <small>"A photo or a PDF, of up to 10 MB. You can also attach it later. {sent_as_it_is}"</small>
+        <small>
+          "A photo or a PDF, of up to 10 MB. You can also attach it later. {sent_as_it_is}"
+        </small>
       </label>
     </div>
     <footer>

@@ -67,17 +67,17 @@ fn of_account(name: Str, change: AccountChange) -> Told {
 }
 
 table invited_as(role: Role) -> Str {
-  :member => "as a member"
+  :member    => "as a member"
   :committee => "to the committee"
   :treasurer => "as treasurer"
-  :admin => "as admin"
+  :admin     => "as admin"
 }
 
 table standing(role: Role) -> Str {
-  :member => "a member"
+  :member    => "a member"
   :committee => "on the committee"
   :treasurer => "a treasurer"
-  :admin => "an admin"
+  :admin     => "an admin"
 }
 
 fn of_transfer(verb: Str, transfer: Transfer, reason: Text? = none) -> Told {

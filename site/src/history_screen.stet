@@ -10,7 +10,8 @@ view HistoryScreen(edit page: Size = 1) at "/history" in Shell {
   <title>"History"</title>
   <header>
     <hgroup>
-      <h1>"History"</h1><p>"Who changed the books or someone's account, newest first. Nobody can edit this."</p>
+      <h1>"History"</h1>
+      <p>"Who changed the books or someone's account, newest first. Nobody can edit this."</p>
     </hgroup>
   </header>
   if @recent.lines.is_empty() { <p class="empty">"Nothing has happened yet."</p> }
