@@ -1,8 +1,9 @@
 // What members read of the changes to people's accounts.
 import tasks
 import test_tabs { css }
-import server/scenarios { TestClient }
+import server/scenarios { TestClient, kill, start }
 import ../share/roles { Role }
+import ./account
 import ./account { signed_in }
 import ./helpers { transfer }
 import ./history
@@ -112,5 +113,33 @@ test "two officers who disable someone at once make one line" with scenarios {
       expect union.ngozi.send(Server.history.of_one(union.obi_id)).map(it => it.event)
         == [:account("Obi", :invited(:committee)), :account("Obi", :disabled)]
     })
+  })
+}
+
+test "a treasurer can't enable someone whom an admin disabled" with scenarios, test_tabs {
+  play(() => {
+    union = found_union()
+    for is_disabled in [true, false] {
+      union.ada.send(Server.people.set_disabled(union.obi_id, is_disabled))
+    }
+
+    union.admin.send(Server.people.set_disabled(union.obi_id, true))
+    reason = "Only an admin can do that, since an admin disabled this account, or there's no record of who did."
+    desk = union.ada.open_tab("/people")
+    desk.click("Change obi@example.com")
+    desk.click("Enable")
+    expect desk.has_text(css("body"), reason)
+
+    enabling = Server.people.set_disabled(union.obi_id, false)
+    union.ada.send(Server.people.set_disabled(union.obi_id, true))
+    expect union.ada.send(enabling) fails e and e.message == reason
+    kill()
+    start([])
+    expect union.ada.send(enabling) fails e and e.message == reason
+
+    union.admin.send(enabling)
+    expect signed_in("obi").send(Server.account.me()).name == "Obi"
+    expect union.news()
+      == ["Ada disabled Obi", "Ada enabled Obi", "Admin disabled Obi", "Admin enabled Obi"]
   })
 }
