@@ -192,3 +192,32 @@ test "ADMIN_NAME may be blank, or too long to take a number" with scenarios {
     expect signed_in("second").send(Server.people.list()).map(it => it.name) == [first, second]
   })
 }
+
+test "a treasurer can't overrule an admin by canceling an invitation and sending another"
+    with scenarios {
+  play(() => {
+    ((ada, _), admin) = (invited("Ada", :treasurer), signed_in("admin"))
+    inviting = Server.people.invite("Chi", "chi@example.com", :member)
+    ada.send(inviting)
+    chi_id = id_of(ada, "chi")
+    admin.send(Server.people.set_disabled(chi_id, true))
+    expect ada.send(Server.people.withdraw(chi_id)) fails e
+      and e.message.starts_with("Only an admin")
+    expect ada.send(inviting) fails e and e.kind is :invalid
+
+    admin.send(Server.people.withdraw(chi_id))
+    ada.send(inviting)
+  })
+}
+
+test "if an admin and a treasurer disable someone at once, it takes an admin to enable them"
+    with scenarios {
+  play(() => {
+    (officers, (_, obi_id)) = ([invited("Ada", :treasurer).0, signed_in("admin")], invited("Obi"))
+    simulate(only: [], () => {
+      _ = tasks.map_index(2, i => officers[i].send(Server.people.set_disabled(obi_id, true)))
+      expect officers[0].send(Server.people.set_disabled(obi_id, false)) fails e
+        and e.kind is :forbidden
+    })
+  })
+}

@@ -21,6 +21,7 @@ data Account {
   role: Role,
   client: TestClient? = none,
   is_disabled: Bool = false,
+  needs_admin: Bool = false,  // An admin has asked to disable them since they were last enabled.
   is_on_history: Bool = false,
 }
 
@@ -29,6 +30,10 @@ fn Account.is_officer(self) -> Bool { @role is :treasurer | :admin and not @is_d
 fn Account.may_change(self, other: Account) -> Bool {
   is_above = @role is :admin or other.role is :member | :committee
   @is_officer() and is_above and @id != other.id
+}
+
+fn Account.may_let_in(self, other: Account) -> Bool {
+  @may_change(other) and (@role is :admin or not other.needs_admin)
 }
 
 data Model { accounts: List<Account> = [], lines: List<(Text, Event)> = [] }
@@ -78,7 +83,9 @@ fn Model.set_role(edit self, by: Account, client: TestClient, at: Size, role: Ro
 fn Model.set_disabled(edit self, by: Account, client: TestClient, at: Size, is_disabled: Bool) {
   was = copy @accounts[at]
   call = Server.people.set_disabled(was.id, is_disabled)
-  if not attempt(by.may_change(was), () => client.send(call)) { return }
+  is_fair = if is_disabled { by.may_change(was) } else { by.may_let_in(was) }
+  if not attempt(is_fair, () => client.send(call)) { return }
+  @accounts[at].needs_admin = is_disabled and (was.needs_admin or by.role is :admin)
   if is_disabled == was.is_disabled { return }
   @accounts[at].is_disabled = is_disabled
   @log(by, at, if is_disabled { :disabled } else { :enabled })
@@ -87,7 +94,7 @@ fn Model.set_disabled(edit self, by: Account, client: TestClient, at: Size, is_d
 
 fn Model.cancel(edit self, by: Account, client: TestClient, at: Size) {
   was = copy @accounts[at]
-  is_fair = by.may_change(was) and was.client is none
+  is_fair = by.may_let_in(was) and was.client is none
   if not attempt(is_fair, () => client.send(Server.people.withdraw(was.id))) { return }
   if was.is_on_history { @log(by, at, :invitation_canceled) }
   @accounts.remove(at)

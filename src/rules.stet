@@ -15,6 +15,7 @@ pub State is saved_state.Stored {
       project_name,
       union_name,
       names,
+      disabled_by_treasurer,
       remittances,
       expenses,
       history,
@@ -63,8 +64,22 @@ pub State is saved_state.Stored {
     )
     proved require kept_subjects
 
-    sets_no_role = tx.members.new_roles().is_empty()
-    tx.guard_rule("only an admin sets a role", sets_no_role or tx.role >= Role.admin.rank())
+    is_admin = tx.role >= Role.admin.rank()
+    tx.guard_rule("only an admin sets a role", is_admin or tx.members.new_roles().is_empty())
+
+    kept_shut_out = tx.keeps_rule(
+      "a treasurer only enables someone whom a treasurer disabled",
+      history.all_changes(before.history, ((id, _), _, now) => match now.map(opened)?.event {
+        some(:account(_, :disabled)) => disabled_by_treasurer.has(id) != is_admin
+        some(:account(_, :enabled)) =>
+          not disabled_by_treasurer.has(id) and (is_admin or before.disabled_by_treasurer.has(id))
+        else => true
+      })
+        and disabled_by_treasurer.all_changes(before.disabled_by_treasurer, (id, _, now) => {
+          now is none or (not is_admin and has_one_new_entry(before, after, id))
+        }),
+    )
+    proved require kept_shut_out
 
     kept_remittances = tx.keeps_rule(
       "only a treasurer changes the remittances",

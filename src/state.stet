@@ -71,6 +71,10 @@ pub type State {
   pub project_name: Words = "Our building project",
   pub union_name: Words = "Our town union",
   pub names: store.Table<Text, UserName, store.InMemory, NameIndexes> = store.Table(),
+
+  // The accounts that a treasurer has disabled, and so may enable. Any other takes an admin.
+  pub disabled_by_treasurer: store.Table<Text, ()> = store.Table(),
+
   pub remittances: store.Table<Text, Remittance> = store.Table(),
 
   // An expense's owner is whoever entered it. Only access.stet and the rules can look inside a
