@@ -13,7 +13,7 @@ Each role may also do all that the ones above it may.
 | A member | See the remittances, the accepted expenses with their receipts, what's unexplained, and the history of those and of people's accounts |
 | The committee | Hand in expenses, correct or withdraw their own, and see everyone's waiting and returned ones |
 | A treasurer | Record, correct and remove remittances. Accept or return expenses, and take back an acceptance. Name the project. Invite members, and disable or enable members and the committee |
-| An admin | Give out roles, and disable anyone else |
+| An admin | Give out roles, and disable or enable anyone else. Admins may demote or disable each other |
 
 ### The money
 - Each accepted expense is paid from the oldest money left, at the rate that this money really got.
@@ -30,6 +30,7 @@ Each role may also do all that the ones above it may.
 - Members never see an expense that's waiting or returned, or why it was returned. If they had seen it accepted, the history keeps that, and why it was taken back.
 - Every change to a remittance or an expense goes in the history as what it was, under the name of whoever made it. The history is never rewritten, and nor is a name that's on it.
 - No account changes another's role, shuts it out or lets it back in without a line in the history, which members read. An invitation to a role above member has one too. The line says who did it, when, to whom, and any old and new role, and has no email address.
+- Only an admin enables someone whom an admin disabled, or who was disabled before the app kept who did it. If that's an invitee, only an admin cancels the invitation, since the address could then be invited afresh.
 - A line keeps the name that its subject had then. So renaming an invitee whom a line names, or canceling their invitation, has a line too.
 
 ## Other rules
@@ -54,5 +55,6 @@ Each role may also do all that the ones above it may.
 - People can't change their own names, since those are on the history. Nor can an officer, once that person has joined.
 - Inviting someone again, before they've joined, sends a new link and corrects their name. It only changes their role if an admin does it. If it changes both, the rename's line comes first.
 - Inviting a plain member makes no line, nor does a request that's refused or changes nothing, nor an admin whom the settings add. Roles that were given before these lines were kept have none.
+- If an admin asks to disable someone whom a treasurer already has, that makes no line, but it then takes an admin to enable them.
 - An invitee whose name already repeats can only be invited again under a name that's free.
 - An admin whom the server's settings add is named by ADMIN_NAME, or else "Admin". If that's taken, the first free number from 2 goes after it, and the name is cut to keep within 100 characters. The server doesn't start with a longer ADMIN_NAME.

@@ -17,6 +17,7 @@ pub table Duty     | least_role: Role | refusal: Str {
   name_project     | :treasurer       | "Only the treasurer can rename the project."
   manage_people    | :treasurer       | "Only the treasurer or an admin can manage people."
   give_roles       | :admin           | "Only an admin can give someone a role."
+  overrule_admin | :admin | "Only an admin can do that, since an admin disabled this account, or there's no record of who did."
 }
 
 pub fn may(user: User, duty: Duty) -> Bool { user.role >= duty.least_role.rank() }
@@ -27,6 +28,14 @@ pub fn permit(user: User, duty: Duty) {
 
 // The page offers just these, so it never tests a role itself.
 pub fn duties(user: User) -> List<Duty> { Duty.all.filter(duty => may(user, duty)) }
+
+// ## People
+
+// For enabling a disabled account, or canceling its invitation, which lets its address be invited
+// afresh.
+pub fn permit_letting_in(db: State, user: User, id: Str) {
+  if not db.disabled_by_treasurer.has(id) { permit(user, :overrule_admin) }
+}
 
 // ## Remittances
 // Every member may read them all.

@@ -115,7 +115,10 @@ Invitation is backend.Change {
 
 // Removes someone who hasn't accepted, which ends their link and frees their address.
 export mutation withdraw(staff: Staff, edit db: State, edit tx: Tx, id: Text) {
+  was_disabled = account_of(tx, id).disabled
   members.withdraw_invitation(edit tx, id, members.as_staff(staff), database)
+  if was_disabled { access.permit_letting_in(db, User.of_staff(staff), id) }
+  db.disabled_by_treasurer.remove(id)
   if is_on_history(db, id) { log(edit db, edit tx, id, :invitation_canceled) }
   db.names.remove(id)
 }
@@ -164,11 +167,19 @@ export mutation set_disabled(
     }
   }
 
-  was_disabled = account_of(tx, id).disabled
+  (officer, was_disabled) = (User.of_staff(staff), account_of(tx, id).disabled)
   if is_disabled {
     members.disable(edit tx, id, members.as_staff(staff), database)
   } else {
     members.enable(edit tx, id, members.as_staff(staff), database)
+    if was_disabled { access.permit_letting_in(db, officer, id) }
+  }
+
+  // An admin's word counts even if a treasurer got there first.
+  if not is_disabled or access.may(officer, :overrule_admin) {
+    db.disabled_by_treasurer.remove(id)
+  } else if not was_disabled {
+    db.disabled_by_treasurer.put(id, ())
   }
 
   if is_disabled == was_disabled { return }
