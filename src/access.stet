@@ -17,7 +17,7 @@ pub table Duty     | least_role: Role | refusal: Str {
   name_project     | :treasurer       | "Only the treasurer can rename the project."
   manage_people    | :treasurer       | "Only the treasurer or an admin can manage people."
   give_roles       | :admin           | "Only an admin can give someone a role."
-  overrule_admin | :admin | "Only an admin can do that, since an admin disabled this account, or there's no record of who did."
+  overrule_admin   | :admin           | "Only an admin can do that, since an admin disabled this account, or there's no record of who did."
 }
 
 pub fn may(user: User, duty: Duty) -> Bool { user.role >= duty.least_role.rank() }

@@ -80,3 +80,9 @@ fn tells_of_edit(event: Event, was: Expense, now: Expense) -> Bool {
     else => false
   }
 }
+
+// Members could open an accepted expense's receipt, so any change to that expense has to keep it.
+fn receipt_to_keep(was: Private<Expense>?, now: Private<Expense>?) -> SavedFile? {
+  earlier = opened(try was)
+  if earlier.is_accepted() and was != now { earlier.receipt } else { none }
+}

@@ -168,6 +168,15 @@ pub State is saved_state.Stored {
     )
     proved require kept_truth
 
+    kept_receipts = tx.keeps_rule(
+      "the history keeps each receipt that stops being accepted, and no other",
+      history.all_changes(before.history, ((subject, _), _, now) => {
+        entry = now.map(opened) else return true
+        entry.receipt == receipt_to_keep(before.expenses.get(subject), expenses.get(subject))
+      }),
+    )
+    proved require kept_receipts
+
     // This too rests on the library's accounts.
     fits_accounts = history.all_changes(before.history, ((subject, _), _, now) => {
       some(:account(_, change)) = now.map(opened)?.event else return true

@@ -58,7 +58,8 @@ pub type AccountChange =
   | disabled
   | enabled
 
-pub data Entry { at: Moment, event: Event }
+// A take-back holds the receipt that had been accepted, which keeps that file on the disk.
+pub data Entry { at: Moment, event: Event, receipt: SavedFile? = none }
 
 pub data EntryIndexes { author: store.Index<Text> }
 

@@ -1,6 +1,7 @@
 // These tests break each rule in rules.stet on purpose. The mutations never do, so nothing else
 // would notice if a rule were weakened or removed.
 import system
+import server/attachments { fake_file }
 import ../share/money { NairaAmount }
 import ./helpers { purchase, transfer }
 
@@ -441,6 +442,38 @@ test "a line can't be backdated, or tell of something that didn't happen" {
     each(("waiting", :accepted(bought(900_000))), ("r1", :corrected(unchanged, unchanged, "Why")))
   made_up = entry_by("ada", event: event)
   expect broken_by("ada", :admin, db => db.history.insert((subject, "3"), made_up)) == truth_rule
+}
+
+fn scan(words: Str) -> SavedFile {
+  SavedFile { file: fake_file(words), name: "receipt.pdf", media_type: "application/pdf" }
+}
+
+// Returns the rule that Ada would break by returning cement that has receipt A, with a line that
+// holds `kept`.
+fn broken_by_keeping(status: Status, kept: SavedFile?) -> Text? {
+  var tx = saved_state.fake_tx("ada", now_in_tests, Role.treasurer.rank()), before = State {}
+  expense = Expense { purchase: bought(900_000), receipt: scan("A"), status }
+  put_remittance(edit before, "r1", 900_000)
+  put_expense(edit before, "cement", Private("obi", expense))
+  var after = copy before
+  put_expense(edit after, "cement", Private("obi", Expense { ..expense, status: :returned("Why") }))
+  event = true_event(before, after, "cement") else panic("it has changed")
+  after.history.insert(("cement", "1"), Private("ada", Entry {
+    at: now_in_tests,
+    event,
+    receipt: kept,
+  }))
+
+  rule_broken(before, after, edit tx)
+}
+
+test "the history keeps each receipt that stops being accepted, and no other" {
+  rule = "the history keeps each receipt that stops being accepted, and no other"
+  expect broken_by_keeping(:accepted("eze"), scan("A")) is none
+  expect broken_by_keeping(:accepted("eze"), scan("B")) == rule
+  expect broken_by_keeping(:accepted("eze"), none) == rule
+  expect broken_by_keeping(:waiting, none) is none
+  expect broken_by_keeping(:waiting, scan("A")) == rule
 }
 
 test "the totals are the sums of the rows" {
