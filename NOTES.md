@@ -28,6 +28,7 @@ Each role may also do all that the ones above it may.
 - A returned expense can't be accepted until whoever entered it has handed it in again.
 - Whoever accepts, returns, corrects or withdraws an expense, or attaches its receipt, does so to the version that they saw. If it has changed since, nothing is saved.
 - Members never see an expense that's waiting or returned, or why it was returned. If they had seen it accepted, the history keeps that, and why it was taken back.
+- Members can always open a receipt that was accepted, and never one that wasn't. Once an acceptance is taken back, that line of the history opens the receipt, whatever then happens to the expense. A line offers none if there was none, or if the take-back is from before receipts were kept.
 - Every change to a remittance or an expense goes in the history as what it was, under the name of whoever made it. The history is never rewritten, and nor is a name that's on it.
 - No account changes another's role, shuts it out or lets it back in without a line in the history, which members read. An invitation to a role above member has one too. The line says who did it, when, to whom, and any old and new role, and has no email address.
 - Only an admin enables someone whom an admin disabled, or who was disabled before the app kept who did it. If that's an invitee, only an admin cancels the invitation, since the address could then be invited afresh.
@@ -47,7 +48,7 @@ Each role may also do all that the ones above it may.
 - The Review screen shows 40 waiting expenses to a page, oldest first. Its total is for all of them.
 - Any correction, or a new receipt, hands a returned expense in again. If whoever entered it has left, it stays returned, and someone else can enter it afresh.
 - Members can read the reason for correcting or removing a remittance, and for taking back an acceptance.
-- An expense has at most one receipt, a picture or a PDF of up to 10 MB. It can be accepted without one. Files that are dropped together are all refused.
+- An expense has at most one receipt, a picture or a PDF of up to 10 MB. It can be accepted without one. Files that are dropped together are all refused. One that was never accepted is deleted when it's replaced or withdrawn.
 - Members get a receipt unaltered, with its file's name and any location that's in it. Wherever one is chosen, the screen says so.
 - There's no quota on uploads, since an officer can disable whoever abuses them.
 - Members' browsers may get an accepted expense's revision, which counts its changes. No screen shows it.

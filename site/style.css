@@ -66,6 +66,7 @@ button.accept:enabled { background: var(--primary); color: var(--primary-foregro
 .history .detail { display: block; overflow-wrap: anywhere }
 .history a { color: inherit; text-decoration-color: var(--border) }
 .history a:hover { color: var(--primary-text) }
+.history .kept-receipt { display: flex; align-items: center; gap: 0.4em; width: fit-content; margin-block: 0.25rem; color: var(--primary-text); text-decoration-color: currentColor }
 .history q { display: block; font-style: italic; overflow-wrap: anywhere }
 
 /* Signing in */

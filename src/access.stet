@@ -2,6 +2,7 @@
 // themselves.
 import calls
 import server/backend { User }
+import server/backend_uploads { SavedFile }
 import server/private_rows { Private }
 import ../share/entries { Transfer }
 import ../share/roles { Role }
@@ -188,6 +189,16 @@ pub fn history(db: State, user: User) -> List<Logged> {
   }
 
   logged
+}
+
+// The receipt that a line of the history keeps.
+pub fn kept_receipt(db: State, user: User, subject: Str, line_id: Str) -> SavedFile? {
+  claim identical(result, match db.history.row((subject, line_id)) {
+    some(line) if may_see_entry(user, line) => inside(line).receipt
+    else => none
+  })
+
+  visible_entry(user, try db.history.get((subject, line_id)))?.receipt
 }
 
 // ## What the claims mean

@@ -1,5 +1,6 @@
 // Who did what to the books and to people's accounts, and when.
 import server/backend { Tx, User }
+import server/backend_uploads { SavedFile }
 import server/private_rows { Private }
 import ./access
 import ./access { Logged }
@@ -11,12 +12,21 @@ pub type Event = state.Event
 pub type AccountChange = state.AccountChange
 
 // `subject` is the id of the remittance, the expense or the account that's being changed.
-pub fn log(edit db: State, edit tx: Tx, subject: Str, event: Event) {
-  db.history.insert((subject, tx.new_id()), Private(tx.user_id, Entry { at: tx.now, event }))
+pub fn log(edit db: State, edit tx: Tx, subject: Str, event: Event, receipt: SavedFile? = none) {
+  entry = Entry { at: tx.now, event, receipt }
+  db.history.insert((subject, tx.new_id()), Private(tx.user_id, entry))
 }
 
 // `subject` is none if that has gone, is an account, or can't be opened by this user.
-pub data Line { key id: Text, by: Text, at: Moment, event: Event, subject: Text? }
+// If the line keeps a receipt, `receipt_of` is its expense's id.
+pub data Line {
+  key id: Text,
+  by: Text,
+  at: Moment,
+  event: Event,
+  subject: Text?,
+  receipt_of: Text?,
+}
 
 pub data HistoryPage { lines: List<Line>, page_count: Size }
 
@@ -45,5 +55,6 @@ fn line(db: State, user: User, logged: Logged) -> Line {
     at: entry.at,
     event: entry.event,
     subject: if can_open { subject } else { none },
+    receipt_of: if entry.receipt is none { none } else { subject },
   }
 }

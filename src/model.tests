@@ -45,11 +45,12 @@ data Bill {
   id: Text,
   owner: Person,
   purchase: Purchase,
+  receipt: Text? = none,  // The words in it
   stage: Stage = :waiting,
   revision: Int = 1,
 }
 
-data Line { by: Text, event: Event, is_public: Bool }
+data Line { by: Text, event: Event, is_public: Bool, receipt: Text? }
 
 // Each list is in the order entered.
 data Model { sent: List<Sent> = [], bills: List<Bill> = [], lines: List<Line> = [] }
@@ -59,8 +60,8 @@ fn Model.kobo_left(self) -> Int {
   @sent.sum(it => it.transfer.naira.units) - spent
 }
 
-fn Model.log(edit self, who: Person, event: Event, is_public: Bool = true) {
-  @lines.push(Line { by: who.title, event, is_public })
+fn Model.log(edit self, who: Person, event: Event, is_public: Bool = true, receipt: Text? = none) {
+  @lines.push(Line { by: who.title, event, is_public, receipt })
 }
 
 // A remittance's id, and the kobo and the cents that it paid.
@@ -147,15 +148,17 @@ fn Model.keep_remittances(edit self, edit rng: Rng, move: Move, who: Person, cli
   }
 }
 
-fn Model.hand_in(edit self, bought: Purchase, who: Person, client: TestClient) {
+fn Model.hand_in(edit self, edit rng: Rng, who: Person, client: TestClient) {
+  bought = any_purchase(edit rng)
+  receipt: Text? = if rng.chance(0.5) { "Receipt {@lines.size}" } else { none }
   var id = ""
   if not attempt(who.may_hand_in, () => {
-    id = client.send(Server.expenses.hand_in(bought, none))
+    id = client.send(Server.expenses.hand_in(bought, receipt.map(words => pdf(words))))
   }) {
     return
   }
 
-  @bills.push(Bill { id, owner: who, purchase: bought })
+  @bills.push(Bill { id, owner: who, purchase: bought, receipt })
   @log(who, :handed_in(bought), is_public: false)
 }
 
@@ -170,13 +173,15 @@ fn Model.put_right(
   bill = copy @bills[at]
   (seen, is_current) = glance_at(edit rng, bill)
   may_change = who == bill.owner and bill.stage is not :accepted and is_current
-  var bought = copy bill.purchase
+  var bought = copy bill.purchase, receipt = copy bill.receipt
   if move is :withdraw {
     if not attempt(may_change, () => client.send(Server.expenses.withdraw(seen))) { return }
     @bills.remove(at)
     return @log(who, :withdrawn(bought), is_public: false)
   } else if move is :attach {
-    call = Server.receipts.attach(seen, pdf(""))
+    words: Text = "Receipt {@lines.size}"
+    receipt = words
+    call = Server.receipts.attach(seen, pdf(words))
     if not attempt(may_change, () => { _ = client.send(call) }) { return }
 
     @log(who, :receipt_attached(bought), is_public: false)
@@ -188,7 +193,13 @@ fn Model.put_right(
     @log(who, :revised(bought), is_public: false)
   }
 
-  @bills[at] = Bill { ..bill, purchase: bought, stage: :waiting, revision: bill.revision + 1 }
+  @bills[at] = Bill {
+    ..bill,
+    purchase: bought,
+    receipt,
+    stage: :waiting,
+    revision: bill.revision + 1,
+  }
 }
 
 fn Model.decide(edit self, edit rng: Rng, move: Move, at: Size, who: Person, client: TestClient) {
@@ -206,7 +217,7 @@ fn Model.decide(edit self, edit rng: Rng, move: Move, at: Size, who: Person, cli
   } else {
     is_fair = may_decide and bill.stage is :accepted
     if not attempt(is_fair, () => client.send(Server.review.take_back(seen, "Why"))) { return }
-    @log(who, :taken_back(bill.purchase, "Why"))
+    @log(who, :taken_back(bill.purchase, "Why"), receipt: bill.receipt)
   }
 
   stage: Stage = if move is :accept { :accepted } else { :returned }
@@ -235,7 +246,7 @@ fn Model.make_a_move(edit self, edit rng: Rng, clients: [TestClient]) {
   client = clients[Int(who)]
   match move {
     :record | :correct | :remove => @keep_remittances(edit rng, move, who, client)
-    _ if move is :hand_in or @bills.is_empty() => @hand_in(any_purchase(edit rng), who, client)
+    _ if move is :hand_in or @bills.is_empty() => @hand_in(edit rng, who, client)
     :revise | :attach | :withdraw => @put_right(edit rng, move, at, who, client)
     else => @decide(edit rng, move, at, who, client)
   }
@@ -290,6 +301,33 @@ fn Model.check_history(self, who: Person, client: TestClient) {
     == newest_first[..min(newest_first.size, 40)].map(it => (it.by, it.event))
 }
 
+// Tries each expense's address, and each line's, even those that only the committee was shown.
+fn Model.check_receipts(self, member: TestClient, committee: TestClient) {
+  for bill in @bills {
+    expect_receipt(
+      member,
+      "/receipts/{bill.id}",
+      if bill.stage is :accepted { bill.receipt } else { none },
+    )
+  }
+
+  for i, line in committee.send(Server.history.recent(1)).lines {
+    kept = @lines[@lines.size - 1 - i].receipt
+    expect (line.receipt_of is none) == (kept is none)
+    id = line.receipt_of else line.subject else continue
+    expect_receipt(member, "/receipts/{id}/{line.id}", kept)
+  }
+}
+
+fn expect_receipt(member: TestClient, address: Str, words: Text?) {
+  reply = member.get(address)
+  if words is some(it) {
+    expect reply.bytes() == pdf(it).bytes
+  } else {
+    expect reply.status() == 404
+  }
+}
+
 test "the server agrees with a plain model of the books" (seed: u32) with scenarios {
   set_time_limit(5m)
   play(() => {
@@ -308,6 +346,9 @@ test "the server agrees with a plain model of the books" (seed: u32) with scenar
       model.check_queue(clients[Int(Person.obi)])
       reader = Person.all[step % Person.all.size]
       model.check_history(reader, clients[Int(reader)])
+      if step % 20 == 19 {
+        model.check_receipts(clients[Int(Person.ngozi)], clients[Int(Person.obi)])
+      }
     }
   })
 }

@@ -55,3 +55,17 @@ pub fn send(caller: http.SignedIn<Text>, edit out: http.Stream, request: Request
     access.expense(db, user, id).expense.receipt else fail calls.not_found()
   })
 }
+
+// Sends the one that was accepted, from the line that took the acceptance back.
+pub fn send_kept(
+  caller: http.SignedIn<Text>,
+  edit out: http.Stream,
+  request: Request,
+  id: Str,
+  line_id: Str,
+) {
+  folder = database.upload_folder()
+  backend_uploads.send(request, caller, database.state(), folder, edit out, (db, user) => {
+    access.kept_receipt(db, user, id, line_id) else fail calls.not_found()
+  })
+}

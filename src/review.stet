@@ -90,7 +90,8 @@ export mutation send_back(
   history.log(edit db, edit tx, found.id, :returned(found.expense.purchase, reason))
 }
 
-// Undoes an acceptance that was a mistake. Members have seen that, so they're told the reason.
+// Undoes an acceptance that was a mistake. Members have seen that, so they're told the reason,
+// and can still open the receipt.
 export mutation take_back(
   user: User,
   edit db: State,
@@ -101,7 +102,8 @@ export mutation take_back(
   found = expense_rows.as_seen(db, user, seen, :take_back)
   set_status(edit db, found, :returned(reason))
   db.naira_accepted -= found.expense.purchase.naira
-  history.log(edit db, edit tx, found.id, :taken_back(found.expense.purchase, reason))
+  Expense { purchase, receipt, .. } = found.expense
+  history.log(edit db, edit tx, found.id, :taken_back(purchase, reason), receipt: receipt)
 }
 
 fn set_status(edit db: State, found: Found, status: Status) {

@@ -77,7 +77,7 @@ pub view ExpenseActions(report: ExpenseReport) {
       on.confirm={await Server.review.take_back(@decision.seen, value)}
       on.close={@explaining = none}
     >
-      "It leaves the books and goes back to the committee, and later expenses move up to its money. Every member can read your reason."
+      "It leaves the books and goes back to the committee, and later expenses move up to its money. Every member can read your reason, and still open any receipt that was accepted."
     </ReasonDialog>
   }
 }

@@ -1,5 +1,6 @@
 // The history, told in sentences.
 import avatar { Avatar }
+import icons { Icon }
 import locale
 import ../../share/entries { Purchase, Transfer }
 import ../../share/money
@@ -28,6 +29,11 @@ view HistoryLine(line: Line, has_link: Bool) {
       </p>
       if not @told.detail.is_empty() { <small class="detail">{@told.detail}</small> }
       if @told.reason is some(reason) { <q>{reason}</q> }
+      if line.receipt_of is some(id) {
+        <a class="kept-receipt" href="/receipts/{id}/{line.id}" rel="external">
+          <Icon name={icons.paperclip}/>"Open the receipt that had been accepted"
+        </a>
+      }
       <small>{locale.date_time(line.at)}</small>
     </div>
   </li>
