@@ -155,3 +155,19 @@ test "a correction is stopped once if the expense was returned while it was bein
     expect tab.is_visible("Paid to Musa on Feb 25, 2027 · Materials · Entered by Obi")
   })
 }
+
+test "the correction form gives way to the reason, if it couldn't be saved"
+    with scenarios, test_tabs {
+  play(() => {
+    story = tell_story()
+    tab = story.obi.open_tab("/review/{story.cement}")
+    expect tab.is_visible("This expense has already been accepted.") and tab.count(css("form")) == 0
+
+    desk = story.ada.open_tab("/review/{story.roof}")
+    expect desk.is_visible("Only the person who entered this can change it.")
+    expect desk.count(css("form")) == 0
+
+    tab.visit("/review/{story.roof}")
+    expect tab.value("What it was for") == "Roof"
+  })
+}
