@@ -47,6 +47,7 @@ Each role may also do all that the ones above it may.
 - An expense that's more than the money left can be handed in, but waits until more has arrived.
 - The Review screen shows 40 waiting expenses to a page, oldest first. Its total is for all of them.
 - Any correction, or a new receipt, hands a returned expense in again. If whoever entered it has left, it stays returned, and someone else can enter it afresh.
+- The correction form only opens for someone who could save it. Anyone else gets the reason in its place.
 - Members can read the reason for correcting or removing a remittance, and for taking back an acceptance.
 - An expense has at most one receipt, a picture or a PDF of up to 10 MB. It can be accepted without one. Files that are dropped together are all refused. One that was never accepted is deleted when it's replaced or withdrawn.
 - Members get a receipt unaltered, with its file's name and any location that's in it. Wherever one is chosen, the screen says so.

@@ -33,7 +33,7 @@ These figures are only tested: the rate that's shown, the totals by category, wh
 **Proved of who sees what** (src/access.stet, src/privacy.stet):
 - A query can only open a saved expense or a line of the history through two functions. They give a member every accepted expense and no other, and give the committee all of them, unaltered.
 - They give a member the lines about remittances, acceptances and taking those back, and no others. The committee gets every line. Dividing the history into pages, and putting names to it, are only tested.
-- Adding, changing or removing an expense that isn't accepted, or a line about its review, makes no difference to what a member gets from any query about the books, even a refusal. That covers the nine queries in `privacy.Query`. It's only tested of the spreadsheet, the receipts and the mutations, and nothing checks how long a reply takes.
+- Adding, changing or removing an expense that isn't accepted, or a line about its review, makes no difference to what a member gets from any query about the books, even a refusal. That covers the ten queries in `privacy.Query`. It's only tested of the spreadsheet, the receipts and the mutations, and nothing checks how long a reply takes.
 
 **Checked each time that a change is saved,** but not proved (the `guard_rule` lines in src/rules.stet):
 - Nobody changes their own name, and an officer changes only an invitee's. A name that's on the history never changes.

@@ -5,8 +5,9 @@ import server/backend_uploads { SavedFile }
 import server/private_rows { Private }
 import ../share/entries { Purchase }
 import ./access
+import ./books
 import ./calendar
-import ./expense_report { Version }
+import ./expense_report { ExpenseReport, Version }
 import ./expense_rows
 import ./history
 import ./receipts { ReceiptUpload }
@@ -32,6 +33,12 @@ NewExpense is backend_uploads.Change {
     history.log(edit db, edit tx, id, :handed_in(@purchase))
     id
   }
+}
+
+// The correction form awaits this, so it's refused for the same reasons that saving would be.
+export query to_revise(user: User, db: State, id: Text) -> ExpenseReport {
+  _ = access.expense_for(db, user, id, :revise)
+  books.expense(user, db, id)
 }
 
 // This hands a returned expense in again, even if nothing in it has changed.

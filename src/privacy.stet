@@ -9,6 +9,7 @@ import ./access
 import ./books
 import ./books { RemittanceReport }
 import ./expense_report { ExpenseReport }
+import ./expenses
 import ./history
 import ./history { HistoryPage, Line }
 import ./ledger { ExpenseLine, RemittanceLine }
@@ -24,6 +25,7 @@ pub type Query =
   | remittance(id: Text)
   | spending
   | expense(id: Text)
+  | to_revise(id: Text)
   | overview
   | chores
   | recent_history(page: Int)
@@ -50,6 +52,7 @@ fn reply_to(query: Query, user: User, db: State) -> Reply fails nothing {
       :remittance(id) => :remittance(books.remittance(user, db, id))
       :spending => :spending(books.spending(user, db))
       :expense(id) => :expense(books.expense(user, db, id))
+      :to_revise(id) => :expense(expenses.to_revise(user, db, id))
       :overview => :overview(overview.get(user, db))
       :chores => :chores(overview.chores(user, db))
       :recent_history(page) => :recent_history(history.recent(user, db, page))

@@ -5,7 +5,6 @@ import router
 import widgets/toasts
 import ../../share/entries { Category, Purchase }
 import ../../src/account
-import ../../src/books
 import ../../src/expenses
 import ./expense_parts { Cautions }
 import ./layout { Field, Shell }
@@ -49,8 +48,7 @@ view NewExpense() at "/review/new" in Shell {
 }
 
 view CorrectExpense(id: Text) at "/review/{id}" in Shell {
-  live _may = await Server.account.may(:hand_in)
-  live report = await Server.books.expense(id)
+  live report = await Server.expenses.to_revise(id)
   live decision = calls.deciding_on(@report.version)
   var draft = Draft.of(@report.purchase)
 
