@@ -11,6 +11,7 @@ import ./expense_report { ExpenseReport, Version }
 import ./expense_rows
 import ./history
 import ./receipts { ReceiptUpload }
+import ./state
 import ./state { Expense, State }
 
 export mutation hand_in(
@@ -50,6 +51,9 @@ export mutation revise(
   change: Edit<Purchase>,
 ) -> Purchase {
   found = expense_rows.as_seen(db, user, seen, :revise)
+
+  // For the totals' rule
+  prove db.expenses.row(found.id) is some(row) and state.accepted_kobo(row) == 0
   purchase = change.over(found.expense.purchase)
   calendar.check_not_future(purchase.paid_on, tx.now, "paid_on")
   revised = Expense { ..found.expense, purchase, status: :waiting }

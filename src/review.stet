@@ -53,6 +53,7 @@ export mutation accept(user: User, edit db: State, edit tx: Tx, seen: Seen<Versi
       and inside(now).status == :accepted(user.id)
       and inside(now).purchase == inside(was).purchase
       and inside(now).receipt == inside(was).receipt
+      and inside(now).revision > inside(was).revision
   }
 
   found = expense_rows.as_seen(db, user, seen, :accept)
