@@ -147,6 +147,11 @@ def check_speed(person):
     check_quick("books.csv", lambda: person.get("/books.csv"))
 
 
+def check_correction_speed(obi):
+    own_id = obi.call("review/queue", page=1)["waiting"][0]["version"]["id"]
+    check_quick("expenses/to_revise", lambda: obi.call("expenses/to_revise", id=own_id))
+
+
 def check_quick(name, read):
     began = time.monotonic()
     read()
@@ -155,10 +160,16 @@ def check_quick(name, read):
     assert seconds < 1.5, f"{name} took {seconds:.1f} s"
 
 
-def check_largest_receipt(obi):
-    version = obi.call("review/queue", page=1)["waiting"][0]["version"]
+def check_largest_receipt(admin, obi):
+    version = min(obi.call("review/queue", page=1)["waiting"], key=lambda it: it["purchase"]["naira"])["version"]
     obi.attach(version, LARGEST_RECEIPT)
     assert obi.get(f"/receipts/{version['id']}?revision=2") == LARGEST_RECEIPT
+
+    admin.call("review/accept", seen=version | {"revision": 2})
+    admin.call("review/take_back", seen=version | {"revision": 3}, reason="It looks altered.")
+    line = obi.call("history/recent", page=1)["lines"][0]
+    obi.call("expenses/withdraw", seen=version | {"revision": 4})
+    assert obi.get(f"/receipts/{line['receipt_of']}/{line['id']}") == LARGEST_RECEIPT
 
 
 def main():
@@ -169,9 +180,10 @@ def main():
     try:
         admin, obi = sign_in_officers()
         check_costs(obi, *keep_books(admin, obi))
-        check_largest_receipt(obi)
+        check_largest_receipt(admin, obi)
         pile_up_expenses(obi)
         check_speed(admin)
+        check_correction_speed(obi)
     finally:
         server.terminate()
         server.wait()
