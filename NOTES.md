@@ -31,8 +31,8 @@ Each role may also do all that the ones above it may.
 - Members can always open a receipt that was accepted, and never one that wasn't. Once an acceptance is taken back, that line of the history opens the receipt, whatever then happens to the expense. A line offers none if there was none, or if the take-back is from before receipts were kept.
 - Every change to a remittance or an expense goes in the history as what it was, under the name of whoever made it. The history is never rewritten, and nor is a name that's on it.
 - No account changes another's role, shuts it out or lets it back in without a line in the history, which members read. An invitation to a role above member has one too. The line says who did it, when, to whom, and any old and new role, and has no email address.
-- Only an admin enables someone whom an admin disabled, or who was disabled before the app kept who did it. If that's an invitee, only an admin cancels the invitation, since the address could then be invited afresh.
 - A line keeps the name that its subject had then. So renaming an invitee whom a line names, or canceling their invitation, has a line too.
+- Only an admin enables someone whom an admin disabled, or who was disabled before the app kept who did it. If that's an invitee, only an admin cancels the invitation, since the address could then be invited afresh.
 
 ## Other rules
 - Expenses draw on the money by the day that they were paid, whatever order they're accepted in. So a late receipt can move later expenses to newer money, and change dollar costs that members have seen. The treasurer's screen says so first, but the acceptance isn't stopped if another officer has only just changed that.

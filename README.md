@@ -1,6 +1,6 @@
 # Dollars Sent, Naira Spent
 
-The books of a Nigerian town union in Houston that's paying for a building back home. The treasurer records each remittance as dollars sent and naira received. The committee in Nigeria hands in expenses with their receipts, and the treasurer accepts or returns them. Each accepted expense is drawn from the oldest money left, at the rate that this money really got. Members see what everything cost in dollars, how much of each remittance is still unexplained, and who changed what. They can download the books, or copy a summary for WhatsApp.
+The books of a Nigerian town union in Houston that's paying for a building back home. The treasurer records each remittance as dollars sent and naira received. The committee in Nigeria hands in expenses with their receipts, and the treasurer accepts or returns them. Each accepted expense is drawn from the oldest money left, at the rate that this money really got. Members see what everything cost in dollars, how much of each remittance is still unexplained, who changed what, and who was given a role. They can download the books, or copy a summary for WhatsApp.
 
     ADMIN_EMAIL=you@example.com ADMIN_PASSWORD=a-long-password stet run --watch
 
@@ -9,7 +9,7 @@ Open http://127.0.0.1:8081, sign in, and invite a treasurer, the committee and t
 ## What's proved, and what's tested
 To check it all, run `stet prove` and `stet test --scripts`, which also needs Python 3.10 and Chromium.
 
-The proofs are about the server. They take Stet's word for its store and for who is signed in, and say nothing of a call that panics. They stop at what a query returns, so how the page draws that is only tested.
+The proofs are about the server. They take Stet's word for its store, for its accounts and for who is signed in, and say nothing of a call that panics. They stop at what a query returns, so how the page draws that is only tested.
 
 **Proved of every change that the server can save** (src/rules.stet, src/history_rules.stet):
 - Accepted spending never exceeds the naira received, and both totals are the sums of the saved rows.
@@ -17,7 +17,12 @@ The proofs are about the server. They take Stet's word for its store and for who
 - Only whoever entered an expense changes it, removes it or hands it in again. They have to be on the committee or above, and it can't be accepted at the time.
 - Only a waiting expense can be accepted, and only returning it undoes that.
 - Each change to an expense raises its revision. That a stale revision is refused is proved of accepting, and only tested of the other changes.
-- Each change to a remittance or an expense adds exactly one line to the history. That line has its maker, its time, the right kind of event and the right figures, and for a return, the saved reason. No line is added without such a change, and none is altered or removed.
+- Each change to a remittance or an expense adds exactly one line to the history. That line has its maker, its time, the right kind of event and the right figures, and for a return, the saved reason. No line about them is added without such a change, and no line of any kind is altered or removed.
+- The line that takes an acceptance back holds the receipt that had been accepted, and no other line holds one.
+- A line about an account has its maker, its time and the name that the account then had. Once a line names someone, renaming or removing them adds another.
+- A treasurer's line only enables an account that's listed as disabled by a treasurer. An admin's disabling leaves it off that list, and it only goes on with a line from someone below an admin. That a treasurer can't cancel such an invitation instead is only tested.
+
+**Proved of accounts** (src/people.stet, src/main.stet): only one function sets a role, and only one disables or enables. If a call succeeds and asks for a change, it adds exactly one line about that account, with any old and new role, and otherwise it adds none. An invitation's line has only the new role. That an invitation is told apart from a change of role, and that lines have no email address, are only tested.
 
 **Proved of accepting** (src/review.stet): it succeeds just when an officer names the current revision of someone else's waiting expense, and there's the money for it. It then accepts that expense as it stands, and no other. An expense's own page gets its figures and their revision together. That the review list does, and that the page sends back the revision that it showed, is only tested.
 
@@ -32,20 +37,21 @@ These figures are only tested: the rate that's shown, the totals by category, wh
 
 **Proved of who sees what** (src/access.stet, src/privacy.stet):
 - A query can only open a saved expense or a line of the history through two functions. They give a member every accepted expense and no other, and give the committee all of them, unaltered.
-- They give a member the lines about remittances, acceptances and taking those back, and no others. The committee gets every line. Dividing the history into pages, and putting names to it, are only tested.
+- They give a member the lines about remittances, acceptances, taking those back and accounts, and no others. The committee gets every line. Whoever may read a line gets the receipt that it holds, and no other. Dividing the history into pages, and putting names to it, are only tested.
 - Adding, changing or removing an expense that isn't accepted, or a line about its review, makes no difference to what a member gets from any query about the books, even a refusal. That covers the ten queries in `privacy.Query`. It's only tested of the spreadsheet, the receipts and the mutations, and nothing checks how long a reply takes.
 
 **Checked each time that a change is saved,** but not proved (the `guard_rule` lines in src/rules.stet):
-- Nobody changes their own name, and an officer changes only an invitee's. A name that's on the history never changes.
-- Only an admin sets a role.
+- Nobody changes their own name, and an officer changes only an invitee's. The name of a line's author never changes.
+- No account is given a name that another has.
+- Only an admin sets a role. A new line about an account agrees with the role that it's left with, or with whether it's disabled.
 - A withdrawn expense's id isn't used again, so an old revision can't come to mean other figures.
 
 A new release also checks the totals against the rows that it starts with, and won't start if they differ.
 
-**Only tested:** that a fair request succeeds (apart from accepting) and saves what was sent, that later ids sort after earlier ones, all that the screens show, receipts, dates, accounts, stale screens, lost replies, restarts, and people acting at once. src/state.tests breaks each rule on purpose. src/model.tests sends random requests, fair and unfair, and compares each answer and the books with a plain model. test/years_of_books.py checks 1,500 expenses on the built server against exact fractions, and times each read with 8,000 more waiting.
+**Only tested:** that a fair request succeeds (apart from accepting) and saves what was sent, that later ids sort after earlier ones, all that the screens show, keeping and sending a receipt's file, dates, signing in, which names count as the same, stale screens, lost replies, restarts, and people acting at once. src/state.tests breaks each rule on purpose. src/model.tests sends random requests, fair and unfair, and compares each answer and the books with a plain model. src/people_model.tests does the same for the accounts. test/years_of_books.py checks 1,500 expenses on the built server against exact fractions, and times each read with 8,000 more waiting.
 
 **Not guarded against:**
-- The rules are about accounts, so an admin could invite a second address of their own, and accept its expenses.
+- The rules are about accounts, so an admin could invite a second address of their own, and accept its expenses. Members would read that it was given a role, and it needs a name of its own, though that could be a near one, such as "0bi".
 - Uploads have no quota, so one committee account can fill the disk. An officer can disable it.
 
 ## The code

@@ -52,7 +52,7 @@ export mutation revise(
 ) -> Purchase {
   found = expense_rows.as_seen(db, user, seen, :revise)
 
-  // For the totals' rule
+  // It isn't accepted, so the total that's been accepted stays as it is.
   prove db.expenses.row(found.id) is some(row) and state.accepted_kobo(row) == 0
   purchase = change.over(found.expense.purchase)
   calendar.check_not_future(purchase.paid_on, tx.now, "paid_on")

@@ -28,8 +28,8 @@ claim never uses private_rows.read_as except [
   state.State.invariants,
 ]
 
-// Only these functions change a role, shut an account out or let it back in, and the claims on the
-// first two say that the history tells of it. The last can only remove an invitee.
+// Only these functions change a role, shut an account out or let it back in. `give_role` and
+// `set_disabled` claim that the history tells of it, and `withdraw` can only remove an invitee.
 claim never uses members.set_role except [people.give_role]
 claim never uses members.disable except [people.set_disabled]
 claim never uses members.enable except [people.set_disabled]

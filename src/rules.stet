@@ -34,13 +34,14 @@ pub State is saved_state.Stored {
       tx.keeps_rule("only an officer sets someone else's name", only_own_name or is_treasurer)
     proved require kept_others
 
+    // The names that were repeated before this rule are left alone.
     has_own_names = names.all_changes(before.names, (_, _, now) => {
       if now is some(name) { names.count_by(it => it.name_key, name_key(name)) == 1 } else { true }
     })
 
     tx.guard_rule("no account is given a name that another has", has_own_names)
 
-    // The next three rest on what the library does with accounts, which a proof can't see.
+    // The other guards about people rest on the library's accounts, which a proof can't see.
     only_invitees =
       names.all_changes(before.names, (id, was, _) => was is none or is_invitee_of_officer(tx, id))
     tx.guard_rule(
@@ -67,6 +68,7 @@ pub State is saved_state.Stored {
     is_admin = tx.role >= Role.admin.rank()
     tx.guard_rule("only an admin sets a role", is_admin or tx.members.new_roles().is_empty())
 
+    // The rules can't see whether an account was disabled, but each such change has a line.
     kept_shut_out = tx.keeps_rule(
       "a treasurer only enables someone whom a treasurer disabled",
       history.all_changes(before.history, ((id, _), _, now) => match now.map(opened)?.event {
@@ -177,7 +179,6 @@ pub State is saved_state.Stored {
     )
     proved require kept_receipts
 
-    // This too rests on the library's accounts.
     fits_accounts = history.all_changes(before.history, ((subject, _), _, now) => {
       some(:account(_, change)) = now.map(opened)?.event else return true
       is_how_it_stands(change, tx.members.get(subject))
