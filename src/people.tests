@@ -1,5 +1,5 @@
 import tasks
-import test_tabs { open_tab }
+import test_tabs { css, open_tab }
 import server/scenarios { TestClient, anonymous, checkpoint, start, wait }
 import ../share/roles { Role }
 import ./account
@@ -219,5 +219,20 @@ test "if an admin and a treasurer disable someone at once, it takes an admin to 
       expect officers[0].send(Server.people.set_disabled(obi_id, false)) fails e
         and e.kind is :forbidden
     })
+  })
+}
+
+test "a person's badges don't cover their role" with scenarios, test_tabs {
+  play(() => {
+    admin = signed_in("admin")
+    admin.send(Server.people.invite("Chi", "chi@example.com", :committee))
+    admin.send(Server.people.set_disabled(id_of(admin, "Chi"), each(false, true)))
+    tab = admin.open_tab("/people")
+    for width in [1280, 390] {
+      tab.resize(width, 800)
+      role = tab.bounding_box(css(".role", text: "Committee"))
+      badges = tab.bounding_boxes(css(".badge"))
+      expect not badges.is_empty() and not badges.any(badge => badge.overlaps(role))
+    }
   })
 }

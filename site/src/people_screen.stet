@@ -57,10 +57,11 @@ view PeopleScreen() at "/people" in Shell {
   }
 }
 
+// A badge that's a cell's first element is pulled to the left, so the role has to be one too.
 view Standing(person: Person) {
-  "{person.role.title()} "
-  if person.is_invited { <span class="badge">"Invited"</span> }
-  if person.is_disabled { <span class="badge danger">"Disabled"</span> }
+  <span class="role">{person.role.title()}</span>
+  if person.is_invited { " " <span class="badge">"Invited"</span> }
+  if person.is_disabled { " " <span class="badge danger">"Disabled"</span> }
 }
 
 view PersonMenu(person: Person, gives_roles: Bool) {
