@@ -9,8 +9,12 @@ import ../share/money { Amounts, Naira }
 import ./costing
 import ./costing { Draw, Fund }
 
+// `statement` is the number of the standing statement that has an expense, or none while it's open.
+// It's late if it's dated on a closed day, and isn't in that day's statement.
+pub data Filing { statement: Int? = none, is_late: Bool = false }
+
 pub data Sent { id: Text, transfer: Transfer }
-pub data Spent { id: Text, purchase: Purchase }
+pub data Spent { id: Text, purchase: Purchase, filing: Filing = Filing {} }
 
 // `number` is its place in the order that the money is spent, from 1.
 pub data RemittanceLine {
@@ -30,7 +34,7 @@ pub data Part {
   amounts: Amounts,
 }
 
-pub data ExpenseLine { key id: Text, purchase: Purchase, parts: List<Part> }
+pub data ExpenseLine { key id: Text, purchase: Purchase, filing: Filing, parts: List<Part> }
 
 // No code can make a Ledger that breaks these claims. ledger_claims.stet has the words that they
 // use.
@@ -39,6 +43,7 @@ pub type Ledger {
   pub readonly expenses: List<ExpenseLine>,
 }
   // Both lists go by date, and those of the same day by their ids, which is the order entered.
+  // But the expenses first go statement by statement, with the open ones last.
   claim every j, later in @remittances {
     later.number == j + 1
       and every i in 0..j { place_of_sent(@remittances[i]) <= place_of_sent(later) }
@@ -90,7 +95,7 @@ pub fn Ledger.new(take sent: List<Sent>, take spent: List<Spent>) -> Ledger {
   claim kobo_spent(result.expenses) == (old spent).sum(it => it.purchase.naira.units)
 
   sent.sort_by(it => (it.transfer.sent_on, it.id[..]))
-  spent.sort_by(it => (it.purchase.paid_on, it.id[..]))
+  spent.sort_by(it => (it.filing.statement else Int.max_value(), it.purchase.paid_on, it.id[..]))
   funds = sent.map(it => Fund { dollars: it.transfer.dollars, naira: it.transfer.naira })
   draws = costing.draw_oldest_first(funds, spent.map(it => it.purchase.naira))
   (remittances, expenses) = post_all(sent, spent, draws)
@@ -110,7 +115,8 @@ fn post_all(
   claim has_posted(result.0, result.1, sent, spent, draws)
 
   var remittances = List.filled_by(sent.size, i => unspent(sent[i], number: i + 1))
-  var expenses = spent.map(it => ExpenseLine { id: it.id, purchase: it.purchase, parts: [] })
+  var expenses =
+    spent.map(it => ExpenseLine { id: it.id, purchase: it.purchase, filing: it.filing, parts: [] })
   for at, draw in draws {
     invariant has_posted(remittances, expenses, sent, spent, draws[..at])
 
@@ -194,7 +200,8 @@ pub fn Ledger.payments_from(self, number: Int) -> List<Payment> {
 
 // The books as they'd be with one more expense.
 pub fn Ledger.adding(self, extra: Spent) -> Ledger {
-  var spent = @expenses.map(line => Spent { id: line.id, purchase: line.purchase })
+  var spent =
+    @expenses.map(line => Spent { id: line.id, purchase: line.purchase, filing: line.filing })
   spent.push(extra)
   Ledger(@remittances.map(line => Sent { id: line.id, transfer: line.transfer }), spent)
 }

@@ -35,6 +35,24 @@ test "those of the same day go in the order that they were entered" {
   expect costs(ledger) == ["c 100.00", "d 50.00"]
 }
 
+test "expenses draw statement by statement, then the open ones, and by date within each" {
+  (first, later) = (Filing { statement: 2 }, Filing { statement: 10 })
+  ledger = Ledger(
+    [Sent { id: "r", transfer: transfer("2027-01-04", 100, 100_000) }],
+    [
+      Spent { id: "a", purchase: purchase("2027-01-02", 1_000, "Fuel") },
+      Spent { id: "b", purchase: purchase("2027-01-01", 1_000, "Nails") },
+      Spent { id: "c", purchase: purchase("2027-02-05", 1_000, "Masons"), filing: later },
+      Spent { id: "d", purchase: purchase("2027-01-08", 1_000, "Sand"), filing: later },
+      Spent { id: "e", purchase: purchase("2027-01-10", 1_000, "Cement"), filing: first },
+    ],
+  )
+
+  expect ledger.expenses.map(line => line.id) == ["e", "d", "c", "b", "a"]
+  with_rods = ledger.adding(Spent { id: "f", purchase: purchase("2027-01-01", 1_000, "Rods") })
+  expect with_rods.expenses.map(line => line.id) == ["e", "d", "c", "b", "f", "a"]
+}
+
 type DayOfMonth = Int where 1 <= it <= 5
 type Units = Int where 1 <= it <= 5_000
 

@@ -2,13 +2,18 @@
 part of ledger
 
 pub spec fn sent_in(line: RemittanceLine) -> Sent { Sent { id: line.id, transfer: line.transfer } }
-pub spec fn spent_in(line: ExpenseLine) -> Spent { Spent { id: line.id, purchase: line.purchase } }
+
+pub spec fn spent_in(line: ExpenseLine) -> Spent {
+  Spent { id: line.id, purchase: line.purchase, filing: line.filing }
+}
 
 spec fn place_of_sent(line: RemittanceLine) -> (time.Date, Text) {
   (line.transfer.sent_on, line.id)
 }
 
-spec fn place_of_spent(line: ExpenseLine) -> (time.Date, Text) { (line.purchase.paid_on, line.id) }
+spec fn place_of_spent(line: ExpenseLine) -> (Int, time.Date, Text) {
+  (line.filing.statement else Int.max_value(), line.purchase.paid_on, line.id)
+}
 
 pub spec fn kobo_sent(lines: [RemittanceLine]) -> Int { lines.sum(it => it.transfer.naira.units) }
 
