@@ -10,6 +10,10 @@ pub type DollarAmount = Usd
 pub type NairaAmount = Naira
   where 0.01 <= it <= 100_000_000_000, "Enter an amount from ₦0.01 to ₦100,000,000,000."
 
+// What the committee says that it has in hand, which may be nothing.
+pub type NairaHeld = Naira
+  where 0 <= it <= 100_000_000_000, "Enter an amount from ₦0 to ₦100,000,000,000."
+
 // Some naira, and what they cost in dollars.
 pub data Amounts { naira: Naira = 0, dollars: Usd = 0 }
 

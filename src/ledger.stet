@@ -3,7 +3,7 @@
 part ledger_claims
 
 import time
-import ../share/entries { Purchase, Transfer }
+import ../share/entries { Category, Purchase, Transfer }
 import ../share/money
 import ../share/money { Amounts, Naira }
 import ./costing
@@ -152,6 +152,19 @@ pub fn ExpenseLine.cost(self) -> Amounts {
   money.total(@parts.map(part => part.amounts))
 }
 
+pub data CategoryTotal { key category: Category, cost: Amounts }
+
+// Dearest first.
+pub fn by_category(lines: [ExpenseLine]) -> List<CategoryTotal> {
+  var totals = Category.all.map(category => CategoryTotal { category, cost: Amounts {} })
+  for line in lines {
+    edit total = totals[Int(line.purchase.category)]
+    total.cost = total.cost.plus(line.cost())
+  }
+
+  totals.filter(it => it.cost.naira > 0).sorted_by(it => -it.cost.dollars.units)
+}
+
 pub data Totals { sent: Amounts, explained: Amounts, unexplained: Amounts }
 
 pub fn Ledger.totals(self) -> Totals {
@@ -200,10 +213,37 @@ pub fn Ledger.payments_from(self, number: Int) -> List<Payment> {
 
 // The books as they'd be with one more expense.
 pub fn Ledger.adding(self, extra: Spent) -> Ledger {
-  var spent =
-    @expenses.map(line => Spent { id: line.id, purchase: line.purchase, filing: line.filing })
+  var spent = @expenses.map(as_spent)
   spent.push(extra)
-  Ledger(@remittances.map(line => Sent { id: line.id, transfer: line.transfer }), spent)
+  Ledger(@remittances.map(as_sent), spent)
+}
+
+// The books without anything that's dated after the day.
+pub fn Ledger.through(self, day: time.Date) -> Ledger {
+  Ledger(
+    @remittances.map(as_sent).filter(it => it.transfer.sent_on <= day),
+    @expenses.map(as_spent).filter(it => it.purchase.paid_on <= day),
+  )
+}
+
+fn as_sent(line: RemittanceLine) -> Sent { Sent { id: line.id, transfer: line.transfer } }
+
+fn as_spent(line: ExpenseLine) -> Spent {
+  Spent { id: line.id, purchase: line.purchase, filing: line.filing }
+}
+
+// What one more expense would cost, after all the others. It may be more than a real one could be.
+pub fn Ledger.cost_of_next(self, naira: Naira) -> Amounts {
+  var paid = Amounts {}
+  for line in @remittances {
+    drawn = min(naira - paid.naira, line.unexplained.naira)
+    if drawn <= 0 { continue }
+    fund = Fund { dollars: line.transfer.dollars, naira: line.transfer.naira }
+    dollars = costing.cost(fund, line.explained.naira, drawn)
+    paid = paid.plus(Amounts { naira: drawn, dollars })
+  }
+
+  paid
 }
 
 pub fn Ledger.count_costs_changed_in(self, other: Ledger) -> Int {

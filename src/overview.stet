@@ -1,22 +1,20 @@
 // The first screen's figures.
 import server/backend { User }
 import ../share/entries { Category }
-import ../share/money
 import ../share/money { Amounts }
 import ./access
 import ./books
-import ./ledger { cents_in, ExpenseLine, RemittanceLine, Totals }
+import ./ledger { by_category, CategoryTotal, cents_in, ExpenseLine, RemittanceLine, Totals }
 import ./state { State }
 
 pub data Outlay { key id: Text, description: Text, category: Category, cost: Amounts }
-pub data CategoryTotal { key category: Category, cost: Amounts }
 
 pub data Overview {
   sent: Amounts,
   explained: Amounts,
   unexplained: Amounts,
   remittances: List<RemittanceLine>,  // Oldest first
-  outlays: List<Outlay>,              // Oldest first
+  outlays: List<Outlay>,              // In drawing order
   categories: List<CategoryTotal>,    // Dearest first
 }
 
@@ -47,7 +45,7 @@ export query get(user: User, db: State) -> Overview {
     explained,
     unexplained,
     remittances: ledger.remittances,
-    categories: by_category(outlays),
+    categories: by_category(ledger.expenses),
     outlays,
   }
 }
@@ -60,15 +58,6 @@ fn outlay(line: ExpenseLine) -> Outlay {
     category: purchase.category,
     cost: line.cost(),
   }
-}
-
-fn by_category(outlays: [Outlay]) -> List<CategoryTotal> {
-  totals = Category.all.map(category => CategoryTotal {
-    category,
-    cost: money.total(outlays.filter(it => it.category == category).map(it => it.cost)),
-  })
-
-  totals.filter(it => it.cost.naira > 0).sorted_by(it => -it.cost.dollars.units)
 }
 
 // What's waiting on this user: expenses that they could accept, and their own that came back.

@@ -80,7 +80,7 @@ fn Purse.draw(edit self, naira: Naira) {
 // What `naira` more costs, when `spent` has gone already. Rounding each part by itself would gain
 // or lose cents. So this rounds the fund's running total, and the last part ends on its exact
 // dollars.
-fn cost(fund: Fund, spent: Naira, naira: Naira) -> Usd {
+pub fn cost(fund: Fund, spent: Naira, naira: Naira) -> Usd {
   require spent >= 0 and 0 < naira <= fund.naira - spent
   claim is_fair(fund, naira, result)
 
