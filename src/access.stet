@@ -9,12 +9,14 @@ import ../share/roles { Role }
 import ./ledger { Spent }
 import ./state
 import ./state { Entry, Event, Expense, inside, State, Status }
+import ./statement_rows { Statements }
 
 pub table Duty     | least_role: Role | refusal: Str {
   hand_in          | :committee       | "Only the project committee can hand in an expense."
   follow_review    | :committee       | "Expenses are shown to members once they've been accepted."
   decide           | :treasurer       | "Only the treasurer can accept or return an expense."
   keep_remittances | :treasurer       | "Only the treasurer can record or change a remittance."
+  close_books      | :treasurer       | "Only the treasurer or an admin can close the books."
   name_project     | :treasurer       | "Only the treasurer can rename the project."
   manage_people    | :treasurer       | "Only the treasurer or an admin can manage people."
   give_roles       | :admin           | "Only an admin can give someone a role."
@@ -83,16 +85,18 @@ fn by_date(found: [Found]) -> List<Found> {
 
 // Every user gets them all, in the order that they were handed in.
 pub fn accepted_expenses(db: State, user: User) -> List<Spent> {
-  claim identical(result, accepted_of(db.expenses.entries()))
+  claim identical(result, accepted_of(db.expenses.entries(), db.statements))
   claim every item in result { is_as_saved(item, db) }
 
   rows = db.expenses.all().to_list()
   var spent = List<Spent>()
   for at, (id, stored) in rows {
-    invariant identical(spent, accepted_of(rows[..at]))
+    invariant identical(spent, accepted_of(rows[..at], db.statements))
 
     expense = visible_expense(user, stored) else continue
-    if expense.is_accepted() { spent.push(Spent { id, purchase: expense.purchase }) }
+    if not expense.is_accepted() { continue }
+    filing = statement_rows.filing(db.statements, id, expense.purchase.paid_on)
+    spent.push(Spent { id, purchase: expense.purchase, filing })
   }
 
   spent
@@ -159,7 +163,7 @@ pub fn expense_for(db: State, user: User, id: Str, action: Action) -> Found {
 table is_for_members(event: Event) -> Bool {
   :recorded(_) or :corrected(_, _, _) or :removed(_, _) => true
   :accepted(_) or :taken_back(_, _)                     => true
-  :account(_, _)                                        => true
+  :account(_, _) or :closed(_, _)                       => true
   :handed_in(_) or :revised(_) or :receipt_attached(_)  => false
   :withdrawn(_) or :returned(_, _)                      => false
 }
@@ -220,9 +224,16 @@ pub spec fn shown_of(rows: [(Text, Private<Expense>)], user: User) -> [Found] {
   rows.filter(row => may_see_expense(user, row.1)).map(found_in)
 }
 
-pub spec fn accepted_of(rows: [(Text, Private<Expense>)]) -> [Spent] {
+pub spec fn accepted_of(rows: [(Text, Private<Expense>)], statements: Statements) -> [Spent] {
   accepted = rows.filter(row => inside(row.1).status is :accepted(_))
-  accepted.map(row => Spent { id: row.0, purchase: inside(row.1).purchase })
+  accepted.map(row => {
+    purchase = inside(row.1).purchase
+    Spent {
+      id: row.0,
+      purchase,
+      filing: statement_rows.filing(statements, row.0, purchase.paid_on),
+    }
+  })
 }
 
 pub spec fn told_of(rows: [((Text, Text), Private<Entry>)], user: User) -> [Logged] {
@@ -243,7 +254,7 @@ spec fn logged_in(row: ((Text, Text), Private<Entry>)) -> Logged {
 }
 
 // Whatever moves the members' figures has a line that they're shown. So are the lines about
-// accounts, and no others.
+// accounts and statements, and no others.
 pub proof fn members_hear_of_what_counts(
   member: User,
   line: Private<Entry>,
@@ -257,7 +268,7 @@ pub proof fn members_hear_of_what_counts(
     == (before.remittances.row(subject) != after.remittances.row(subject)
       or is_accepted_in(before, subject)
       or is_accepted_in(after, subject)
-      or inside(line).event is :account(_, _))
+      or inside(line).event is :account(_, _) | :closed(_, _))
 }
 
 spec fn is_accepted_in(db: State, id: Str) -> Bool {

@@ -102,6 +102,7 @@ test "no request breaks a rule, or makes the server panic" (seed: request_search
 const open_to_members = """
   /_calls/session /_calls/sign_out /_calls/account/* /_calls/reset/*
   /_calls/books/* /_calls/history/* /_calls/overview/* /_calls/project/get /receipts/* /books.csv
+  /_calls/statements/*
   """
 
 const open_to_committee =

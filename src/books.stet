@@ -10,14 +10,11 @@ import ./state { inside, State }
 
 // It's the same for every user, since it only has the expenses that were accepted.
 pub fn ledger_for(db: State, user: User) -> Ledger {
-  claim identical(result, Ledger(sent_of(db), access.accepted_of(db.expenses.entries())))
+  claim identical(result, Ledger(sent_of(db), spent_of(db)))
 
   // It has each remittance and each accepted expense once, as it's saved, and nothing else.
   claim is_permutation(result.remittances.map(ledger.sent_in), sent_of(db))
-  claim is_permutation(
-    result.expenses.map(ledger.spent_in),
-    access.accepted_of(db.expenses.entries()),
-  )
+  claim is_permutation(result.expenses.map(ledger.spent_in), spent_of(db))
 
   claim every line in result.remittances { db.remittances.row(line.id)?.transfer == line.transfer }
   claim every line in result.expenses { access.is_as_saved(ledger.spent_in(line), db) }
@@ -46,6 +43,8 @@ pub fn ledger_for(db: State, user: User) -> Ledger {
 spec fn sent_of(db: State) -> [Sent] {
   db.remittances.entries().map(((id, row)) => Sent { id, transfer: row.transfer })
 }
+
+spec fn spent_of(db: State) -> [Spent] { access.accepted_of(db.expenses.entries(), db.statements) }
 
 export query remittances(user: User, db: State) -> List<RemittanceLine> {
   claim succeeds and identical(result, ledger_for(db, user).remittances)
@@ -79,8 +78,7 @@ export query remittance(user: User, db: State, id: Text) -> RemittanceReport {
 
 export query spending(user: User, db: State) -> List<ExpenseLine> {
   claim succeeds and identical(result, ledger_for(db, user).expenses)
-  claim succeeds
-    and is_permutation(result.map(ledger.spent_in), access.accepted_of(db.expenses.entries()))
+  claim succeeds and is_permutation(result.map(ledger.spent_in), spent_of(db))
   claim if succeeds and db.is_valid() {
     every line in result { ledger.kobo_in(line.parts) == line.purchase.naira.units }
   }

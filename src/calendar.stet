@@ -1,6 +1,8 @@
-// What day it is, for people on two continents.
+// What day it is, for people on two continents, and which days are closed.
 import calls
 import time
+import ./state { State }
+import ./statement_rows
 
 // Nigeria is an hour ahead of UTC all year, and always ahead of Houston. So a day that has begun
 // for anyone in the union has begun there.
@@ -9,6 +11,12 @@ pub fn today(now: Moment) -> time.Date { time.date(now + 1h) }
 pub fn check_not_future(day: time.Date, now: Moment, field: Str) {
   if day > today(now) {
     fail calls.invalid("That date hasn't come yet.", field: field)
+  }
+}
+
+pub fn check_open(db: State, day: time.Date, field: Str) {
+  if statement_rows.covering(db.statements, day) is some(number) {
+    fail calls.invalid("That day is closed, in statement {number}.", field: field)
   }
 }
 

@@ -7,6 +7,7 @@ import ./access { Action, Found }
 import ./account
 import ./ledger { Ledger, Part, Spent }
 import ./state { State }
+import ./statement_rows
 
 // Which version of an expense someone was looking at when they decided.
 pub data Version { id: Text, revision: Int }
@@ -83,7 +84,8 @@ fn look_ahead(db: State, books: Ledger, others: [Found], found: Found) -> (Stand
     return (:waiting(Outlook { shortfall, costs_changed: 0, lookalike }), [])
   }
 
-  afterward = books.adding(Spent { id: found.id, purchase })
+  filing = statement_rows.filing(db.statements, found.id, purchase.paid_on)
+  afterward = books.adding(Spent { id: found.id, purchase, filing })
   costs_changed = books.count_costs_changed_in(afterward)
   (:waiting(Outlook { shortfall, costs_changed, lookalike }), afterward.parts_of(found.id))
 }

@@ -11,7 +11,7 @@ import ./state { Entry, State }
 pub type Event = state.Event
 pub type AccountChange = state.AccountChange
 
-// `subject` is the id of the remittance, the expense or the account that's being changed.
+// `subject` names the remittance, the expense, the account or the statement that's being changed.
 pub fn log(edit db: State, edit tx: Tx, subject: Str, event: Event, receipt: SavedFile? = none) {
   entry = Entry { at: tx.now, event, receipt }
   db.history.insert((subject, tx.new_id()), Private(tx.user_id, entry))

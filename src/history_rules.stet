@@ -14,6 +14,12 @@ pub fn is_what_happened(event: Event, before: State, after: State, subject: Str)
     sent_before == sent_after
       and spent_before == spent_after
       and has_right_names(name, change, before.names.get(subject), after.names.get(subject))
+  } else if event is :closed(number, through) {
+    sent_before == sent_after
+      and spent_before == spent_after
+      and subject == statement_rows.subject(number)
+      and not before.statements.has(number)
+      and after.statements.get(number)?.figures.period.through == through
   } else if spent_before == spent_after {
     tells_of_remittance(event, sent_before?.transfer, sent_after?.transfer)
   } else {

@@ -2,12 +2,15 @@
 // returned, even that it exists. Nothing calls this code.
 import calls { CallError }
 import error
-import server/backend { User }
+import server/backend { Now, User }
 import server/private_rows { Private }
+import ../share/entries { Day }
+import ../share/money { NairaHeld }
 import ../share/roles { Role }
 import ./access
 import ./books
 import ./books { RemittanceReport }
+import ./closing { Preview }
 import ./expense_report { ExpenseReport }
 import ./expenses
 import ./history
@@ -18,6 +21,8 @@ import ./overview { Chores, Overview }
 import ./review
 import ./review { Queue }
 import ./state { Entry, Expense, inside, State }
+import ./statement_rows { Statement }
+import ./statements { StatementLine }
 
 // Each query that reads expenses or the history, with its arguments. Add a case for a new one.
 pub type Query =
@@ -31,6 +36,9 @@ pub type Query =
   | recent_history(page: Int)
   | history_of(subject: Text)
   | queue(page: Int)
+  | statements
+  | statement(number: Int)
+  | preview(now: Now, through: Day, held: NairaHeld?)
 
 type Reply =
   | remittances(List<RemittanceLine>)
@@ -42,6 +50,9 @@ type Reply =
   | recent_history(HistoryPage)
   | history_of(List<Line>)
   | queue(Queue)
+  | statements(List<StatementLine>)
+  | statement(Statement)
+  | preview(Preview)
   | refused(CallError)
   | failed(error.Error)
 
@@ -58,6 +69,9 @@ fn reply_to(query: Query, user: User, db: State) -> Reply fails nothing {
       :recent_history(page) => :recent_history(history.recent(user, db, page))
       :history_of(subject) => :history_of(history.of_one(user, db, subject))
       :queue(page) => :queue(review.queue(user, db, page))
+      :statements => :statements(statements.list(user, db))
+      :statement(number) => :statement(statements.get(user, db, number))
+      :preview(now, through, held) => :preview(closing.preview(user, db, now, through, held))
     }
   } catch failure {
     match failure {
@@ -113,7 +127,11 @@ spec fn look_alike(a: State, b: State, member: User) -> Bool {
   is_member(member)
     and identical(a.names, b.names)
     and identical(a.remittances, b.remittances)
-    and identical(access.accepted_of(a_expenses), access.accepted_of(b_expenses))
+    and identical(a.statements, b.statements)
+    and identical(
+      access.accepted_of(a_expenses, a.statements),
+      access.accepted_of(b_expenses, b.statements),
+    )
     and identical(access.shown_of(a_expenses, member), access.shown_of(b_expenses, member))
     and identical(
       access.told_of(a.history.entries(), member),

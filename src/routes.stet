@@ -5,6 +5,7 @@ import server/verbs { Verbs }
 import ./account
 import ./account_mail
 import ./books
+import ./closing
 import ./expenses
 import ./history
 import ./overview
@@ -16,6 +17,7 @@ import ./reset
 import ./review
 import ./spreadsheet
 import ./state { database }
+import ./statements
 
 // To keep one user from filling the server, add `calls_per_tenant` (`stet doc OVERLOAD`).
 pub fn config() -> http.Config {
@@ -28,6 +30,7 @@ pub fn config() -> http.Config {
 pub fn add(edit router: backend.Router) {
   account.add_routes(edit router)
   books.add_routes(edit router)
+  closing.add_routes(edit router)
   history.add_routes(edit router)
   overview.add_routes(edit router)
   people.add_routes(edit router)
@@ -35,6 +38,7 @@ pub fn add(edit router: backend.Router) {
   remittances.add_routes(edit router)
   reset.add_routes(edit router)
   review.add_routes(edit router)
+  statements.add_routes(edit router)
 
   // A receipt can take minutes to send from a phone at the site.
   router.with(http.Options { time_limit: 5m }, group => {

@@ -18,6 +18,7 @@ pub State is saved_state.Stored {
       disabled_by_treasurer,
       remittances,
       expenses,
+      statements,
       history,
       naira_received: _,
       naira_accepted: _,
@@ -139,6 +140,24 @@ pub State is saved_state.Stored {
     )
     tx.guard_rule("a new expense has an id that was never used", has_new_ids)
 
+    kept_closing = tx.keeps_rule(
+      "only a treasurer closes the books, in their own name and under the next number",
+      statements.all_changes(before.statements, (number, was, now) => {
+        (none, some(made)) = (was, now) else return true
+        is_treasurer
+          and is_signed_now(tx, before, made.closed)
+          and number == before.statements.size() + 1
+          and made.heading == Heading { number, project_name, union_name }
+      }),
+    )
+    proved require kept_closing
+
+    kept_statements = tx.keeps_rule(
+      "a statement never changes",
+      statements.all_old_rows(before.statements, _ => false),
+    )
+    proved require kept_statements
+
     kept_log = tx.keeps_rule(
       "every change to the books goes in the history, once",
       remittances.all_changes(
@@ -148,6 +167,10 @@ pub State is saved_state.Stored {
         and expenses.all_changes(
           before.expenses,
           (id, _, _) => has_one_new_entry(before, after, id),
+        )
+        and statements.all_changes(
+          before.statements,
+          (number, _, _) => has_one_new_entry(before, after, statement_rows.subject(number)),
         ),
     )
     proved require kept_log
@@ -245,6 +268,11 @@ fn is_covered(books: State) -> Bool { books.naira_accepted <= books.naira_receiv
 // There's no account if the change has canceled the invitation.
 fn is_invitee_of_officer(tx: saved_state.Tx, id: Str) -> Bool {
   tx.role >= Role.treasurer.rank() and id != tx.user_id and tx.members.get(id)?.invited != false
+}
+
+fn is_signed_now(tx: saved_state.Tx, books: State, signature: Signature) -> Bool {
+  signature.at == tx.now
+    and signature.name == (books.names.get(tx.user_id).map(name => Text(name)) else "")
 }
 
 // An expense's row is none before it's added, and after it's removed.

@@ -3,6 +3,7 @@
 part rules
 part history_rules
 
+import time
 import server/backend_uploads { SavedFile }
 import server/members
 import server/private_rows { Private }
@@ -12,6 +13,7 @@ import ../share/entries { Purchase, Transfer, Words }
 import ../share/money { Naira }
 import ../share/roles { Role }
 import ./names { name_key }
+import ./statement_rows { Heading, Signature, Statements }
 
 pub type UserName = Text
   where not it.is_blank() and it.char_count() <= 100, "Enter a name of up to 100 characters."
@@ -49,6 +51,7 @@ pub type Event =
   | accepted(Purchase)
   | taken_back(purchase: Purchase, reason: Text)
   | account(name: Text, change: AccountChange)  // The name is the one that it had then.
+  | closed(statement: Int, through: time.Date)
 
 pub type AccountChange =
   | invited(Role)
@@ -67,7 +70,7 @@ pub EntryIndexes is store.Indexes<(Text, Text), Private<Entry>> {
   fn add_keys(edit self, _key: (Text, Text), row: Private<Entry>) { @author.add(row.owner) }
 }
 
-// Each table is keyed by an id, and later ids sort after earlier ones.
+// Most tables are keyed by an id, and later ids sort after earlier ones.
 pub type State {
   pub project_name: Words = "Our building project",
   pub union_name: Words = "Our town union",
@@ -82,8 +85,10 @@ pub type State {
   // private row.
   pub expenses: store.Table<Text, Private<Expense>> = store.Table(),
 
-  // By the id of a remittance, an expense or an account, and then the entry's own. Its owner made
-  // the change.
+  pub statements: Statements = store.Table(),
+
+  // By the id of a remittance, an expense or an account, or a statement's number, and then the
+  // entry's own id. Its owner made the change.
   pub history: store.Table<(Text, Text), Private<Entry>, store.InMemory, EntryIndexes> =
     store.Table(),
 

@@ -3,7 +3,10 @@
 import system
 import server/attachments { fake_file }
 import ../share/money { NairaAmount }
-import ./helpers { purchase, transfer }
+import ./helpers { day, purchase, transfer }
+import ./ledger { Ledger, Sent, Spent }
+import ./statement_figures { draw_up }
+import ./statement_rows { Statement }
 
 fn cement(
   entered_by: Str,
@@ -500,4 +503,102 @@ test "accepted spending never exceeds the naira received" {
   })
 
   expect overspent == rule
+}
+
+// ## Statements
+
+// The statement that Ada would honestly make next.
+fn next_statement(db: State, through: Str) -> Statement {
+  sent_home = db.remittances.all().to_list().map(((id, row)) => Sent { id, transfer: row.transfer })
+  accepted = db.expenses.all().to_list().filter(row => opened(row.1).is_accepted())
+  spent = accepted.map(((id, row)) => {
+    item = opened(row).purchase
+    Spent { id, purchase: item, filing: statement_rows.filing(db.statements, id, item.paid_on) }
+  })
+
+  previous = db.statements.get(statement_rows.latest(db.statements) else 0)?.figures
+  Statement {
+    heading: Heading {
+      number: db.statements.size() + 1,
+      project_name: db.project_name,
+      union_name: db.union_name,
+    },
+    figures: draw_up(Ledger(sent_home, spent), previous, day(through), none),
+    closed: Signature { name: "Ada", at: now_in_tests },
+  }
+}
+
+// Statement 1 has a remittance of January 4, and statement 2 has cement of the 10th. Some late sand
+// and a remittance of the 12th are open, and more cement is waiting.
+fn closed_books() -> State {
+  var db = State {}
+  db.names.insert("ada", "Ada")
+  put_remittance(edit db, "r1", 1_000_000)
+  put_expense(edit db, "accepted", cement("obi", :accepted("ada")))
+  put_expense(edit db, "waiting", cement("obi"))
+  db.statements.insert(1, next_statement(db, "2027-01-04"))
+  db.statements.insert(2, next_statement(db, "2027-01-10"))
+  sand = Expense { purchase: purchase("2027-01-08", 600_000, "Sand"), status: :accepted("ada") }
+  put_expense(edit db, "late", Private("obi", sand))
+  db.remittances.insert("r2", Remittance { transfer: transfer("2027-01-12", 2_000, 3_000_000) })
+  db.naira_received += 3_000_000
+  db
+}
+
+// Returns the rule that Ada would break by this edit of those books, if she had this role.
+fn broken_once_closed(role: Role, subject: Str, event: Event?, make_edit: fn(edit State)) -> Text? {
+  before = closed_books()
+  var after = copy before, tx = saved_state.fake_tx("ada", now_in_tests, role.rank())
+  make_edit(edit after)
+  if event is some(told) {
+    after.history.insert((subject, "2"), entry_by("ada", event: told))
+  }
+
+  rule_broken(before, after, edit tx)
+}
+
+fn broken_by_closing(
+  role: Role = :treasurer,
+  through: Str = "2027-01-14",
+  tamper: fn(edit Statement),
+) -> Text? {
+  broken_once_closed(role, "3", :closed(3, day(through)), db => {
+    var third = next_statement(db, through)
+    tamper(edit third)
+    db.statements.insert(3, third)
+  })
+}
+
+test "only a treasurer closes the books, in their own name and under the next number" {
+  rule = "only a treasurer closes the books, in their own name and under the next number"
+  expect broken_by_closing(_ => {}) is none
+  expect broken_by_closing(role: :committee, _ => {}) == rule
+  expect broken_by_closing(it => { it.closed.name = "Obi" }) == rule
+  expect broken_by_closing(it => { it.closed.at -= 1s }) == rule
+  expect broken_by_closing(it => { it.heading.number = 2 }) == rule
+  expect broken_by_closing(it => { it.heading.project_name = "Town hall" }) == rule
+}
+
+test "a statement never changes" {
+  rule = "a statement never changes"
+  expect broken_once_closed(:admin, "2", none, db => db.statements.remove(2)) == rule
+  recosted = broken_once_closed(:admin, "2", none, db => {
+    _ = db.statements.update(2, it => { it.figures.expenses[0].cost.dollars += 0.01 })
+  })
+
+  expect recosted == rule
+}
+
+test "a closing has one line, which says what was closed" {
+  (subject, event, rule): (Text, Event?, Text) = each(
+    ("3", none, "every change to the books goes in the history, once"),
+    ("2", :closed(3, day("2027-01-14")), "every change to the books goes in the history, once"),
+    ("3", :closed(3, day("2027-01-13")), truth_rule),
+    ("3", :closed(2, day("2027-01-10")), truth_rule),
+  )
+  expect broken_once_closed(:admin, subject, event, db => {
+    db.statements.insert(3, next_statement(db, "2027-01-14"))
+  }) == rule
+
+  expect broken_once_closed(:admin, "2", :closed(2, day("2027-01-10")), _ => {}) == truth_rule
 }

@@ -56,7 +56,13 @@ fn tell(event: Event) -> Told {
     :taken_back(purchase, reason) =>
       of_purchase("took back the acceptance of", purchase, reason: reason)
     :account(name, change) => of_account(name, change)
+    :closed(number, through) =>
+      of_statement("closed the books through {locale.date(through)}, in", number)
   }
+}
+
+fn of_statement(verb: Str, number: Int) -> Told {
+  Told { verb, what: "statement {number}", detail: "", section: "statements", reason: none }
 }
 
 fn of_account(name: Str, change: AccountChange) -> Told {
