@@ -45,7 +45,13 @@ pub fn permit_letting_in(db: State, user: User, id: Str) {
 
 pub fn transfer_to_change(db: State, user: User, id: Str) -> Transfer {
   permit(user, :keep_remittances)
-  db.remittances.get(id)?.transfer else fail calls.not_found("That remittance has been removed.")
+  transfer =
+    db.remittances.get(id)?.transfer else fail calls.not_found("That remittance has been removed.")
+  if statement_rows.covering(db.statements, transfer.sent_on) is not none {
+    fail calls.forbidden("This remittance is in a statement, so it can't be corrected or removed.")
+  }
+
+  transfer
 }
 
 // ## Expenses
@@ -123,14 +129,20 @@ table objection(action: Action, is_own: Bool, status: Status) -> Str? {
 }
 
 // Returns why this user may not do that to the expense, or none if they may.
-fn refusal(user: User, found: Found, action: Action) -> Str? {
+fn refusal(db: State, user: User, found: Found, action: Action) -> Str? {
   if not may(user, action.duty()) { return action.duty().refusal }
+  if action is :take_back
+      and found.expense.is_accepted()
+      and statement_rows.with_expense(db.statements, found.id) is not none {
+    return "This expense is in a statement, so it can't be taken back."
+  }
+
   objection(action, is_own: found.entered_by == user.id, status: found.expense.status)
 }
 
 // The page offers just these.
-pub fn actions(user: User, found: Found) -> List<Action> {
-  Action.all.filter(action => refusal(user, found, action) is none)
+pub fn actions(db: State, user: User, found: Found) -> List<Action> {
+  Action.all.filter(action => refusal(db, user, found, action) is none)
 }
 
 // Whether this user could accept the expense, had they not entered it themselves.
@@ -152,7 +164,7 @@ pub fn expense(db: State, user: User, id: Str) -> Found {
 pub fn expense_for(db: State, user: User, id: Str, action: Action) -> Found {
   permit(user, action.duty())
   found = expense(db, user, id)
-  if refusal(user, found, action) is some(reason) { fail calls.forbidden(reason) }
+  if refusal(db, user, found, action) is some(reason) { fail calls.forbidden(reason) }
   found
 }
 

@@ -79,7 +79,7 @@ fn next_statement(db: State, user: User, now: Moment, through: Day, held: NairaH
   calendar.check_open(db, through, "through")
   ledger = books.ledger_for(db, user)
   check_covered(ledger, through)
-  previous = statement_rows.latest(db.statements).map(number => saved(db, number).figures)
+  previous = statement_rows.latest_figures(db.statements)
   Unsigned {
     heading: Heading {
       number: db.statements.size() + 1,
@@ -88,10 +88,6 @@ fn next_statement(db: State, user: User, now: Moment, through: Day, held: NairaH
     },
     figures: draw_up(ledger, previous, through, held),
   }
-}
-
-fn saved(db: State, number: Int) -> Statement {
-  db.statements.get(number) else panic("the index has it")
 }
 
 // Or a closed expense would draw on a remittance that could still be corrected.

@@ -1,14 +1,16 @@
 import calls { Edit, Seen }
 import tasks
 import server/scenarios { TestClient, anonymous, kill, start, wait }
-import ../share/entries { Words }
+import ../share/entries { Transfer, Words }
 import ./account { signed_in }
 import ./closing
+import ./expenses
 import ./helpers {
   accept, ada_the_treasurer, day, hand_in, ngozi_the_member, obi_of_the_committee, purchase,
   seen_by, transfer,
 }
 import ./history { Event }
+import ./ledger { Sent }
 import ./main { play }
 import ./overview
 import ./project
@@ -252,6 +254,86 @@ test "of two officers who close at once, one succeeds, whatever has been handed 
       expect statuses.count(status => status < 300) == 1 and statuses.all(status => status < 500)
       expect ada.send(Server.statements.list()).size == 1
       expect news(ada).count(it => it.1 is :closed(_, _)) == 1
+    })
+  })
+}
+
+test "what's closed can't be changed, and each refusal gives its reason and adds no line"
+    with scenarios {
+  play(() => {
+    Meeting { ada, no_1, no_2, cement, .. } = before_the_meeting()
+    _ = close_through(ada, "2026-01-31", 350_000)
+    old_news = news(ada)
+
+    first = transfer("2026-01-04", 1_000, 1_500_000)
+    is_closed = "This remittance is in a statement, so it can't be corrected or removed."
+    for changed in [
+      Transfer { ..first, note: "Zenith" },
+      Transfer { ..first, sent_on: day("2026-02-02") },
+    ] {
+      expect ada.send(Server.remittances.correct(no_1, Edit.of(first, changed), "Why")) fails e
+        and e.message == is_closed
+    }
+
+    removing = Server.remittances.remove(Seen.of(Sent { id: no_1, transfer: first }), "Why")
+    expect ada.send(removing) fails e and e.message == is_closed
+    expect ada.send(Server.review.take_back(seen_by(ada, cement), "Why")) fails e
+      and e.message == "This expense is in a statement, so it can't be taken back."
+
+    (second, moved) =
+      (transfer("2026-02-01", 2_000, 3_200_000), transfer("2026-01-31", 2_000, 3_200_000))
+    day_is_closed = "That day is closed, in statement 1."
+    expect ada.send(Server.remittances.record(moved)) fails e and e.message == day_is_closed
+    expect ada.send(Server.remittances.correct(no_2, Edit.of(second, moved), "Why")) fails e
+      and e.message == day_is_closed
+    expect news(ada) == old_news
+  })
+}
+
+test "what's open can still be changed, even an expense that's dated on a closed day"
+    with scenarios {
+  play(() => {
+    Meeting { ada, obi, no_2, masons, sand, .. } = before_the_meeting()
+    _ = close_through(ada, "2026-01-31", 350_000)
+    ada.send(Server.review.take_back(seen_by(ada, masons), "Why"))
+    second = transfer("2026-02-01", 2_000, 3_200_000)
+    _ = ada.send(
+      Server.remittances.correct(
+        no_2,
+        Edit.of(second, Transfer { ..second, dollars: 1_600 }),
+        "Why",
+      )
+    )
+    accept(ada, sand)
+    expect costs(ada) == ["Cement $666.67", "Sand $383.33 late", "Haulage $120.00"]
+
+    ada.send(Server.review.take_back(seen_by(ada, sand), "Why"))
+    cheaper =
+      Edit.of(purchase("2026-01-08", 600_000, "Sand"), purchase("2026-01-31", 150_000, "Sand"))
+    _ = obi.send(Server.expenses.revise(seen_by(obi, sand), cheaper))
+    accept(ada, sand)
+    accept(ada, hand_in(obi, purchase("2025-12-01", 15_000, "Pegs")))
+    expect costs(ada)
+      == ["Cement $666.67", "Pegs $10.00 late", "Sand $100.00 late", "Haulage $160.00"]
+  })
+}
+
+test "of a closing and a change to what it would close, only one is saved" with scenarios {
+  play(() => {
+    Meeting { ada, admin, cement, .. } = before_the_meeting()
+    racing = [
+      ada.new_call(Server.closing.close(previewed(ada, "2026-01-31"))),
+      if each(false, true) {
+        admin.new_call(Server.review.take_back(seen_by(admin, cement), "Why"))
+      } else {
+        admin.new_call(Server.remittances.record(transfer("2026-01-02", 100, 200_000)))
+      },
+    ]
+
+    simulate(only: [], () => {
+      statuses = tasks.map_index(2, i => racing[i].send().status())
+      expect statuses.count(status => status < 300) == 1 and statuses.all(status => status < 500)
+      expect costs(ada).has("Cement $666.67") == (statuses[0] < 300)
     })
   })
 }

@@ -71,7 +71,7 @@ pub fn report(
     entered_by: account.name_of(db, found.entered_by),
     standing,
     parts,
-    actions: access.actions(user, found),
+    actions: access.actions(db, user, found),
     needs_another_officer: access.needs_another_officer(user, found),
   }
 }

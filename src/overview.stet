@@ -66,7 +66,7 @@ pub data Chores { to_accept: Int, to_put_right: Int }
 export query chores(user: User, db: State) -> Chores {
   visible = access.expenses(db, user)
   Chores {
-    to_accept: visible.count(it => access.actions(user, it).has(:accept)),
+    to_accept: visible.count(it => access.actions(db, user, it).has(:accept)),
     to_put_right: visible.count(
       it => it.entered_by == user.id and it.expense.status is :returned(_)
     ),

@@ -18,6 +18,7 @@ import ./history { HistoryPage, Line }
 import ./ledger { ExpenseLine, RemittanceLine }
 import ./overview
 import ./overview { Chores, Overview }
+import ./remittances
 import ./review
 import ./review { Queue }
 import ./state { Entry, Expense, inside, State }
@@ -28,6 +29,7 @@ import ./statements { StatementLine }
 pub type Query =
   | remittances
   | remittance(id: Text)
+  | to_correct(id: Text)
   | spending
   | expense(id: Text)
   | to_revise(id: Text)
@@ -61,6 +63,7 @@ fn reply_to(query: Query, user: User, db: State) -> Reply fails nothing {
     match query {
       :remittances => Reply.remittances(books.remittances(user, db))
       :remittance(id) => :remittance(books.remittance(user, db, id))
+      :to_correct(id) => :remittance(remittances.to_correct(user, db, id))
       :spending => :spending(books.spending(user, db))
       :expense(id) => :expense(books.expense(user, db, id))
       :to_revise(id) => :expense(expenses.to_revise(user, db, id))

@@ -5,6 +5,7 @@ import ../share/entries { Reason, Transfer }
 import ../share/money
 import ../share/money { Naira }
 import ./access
+import ./books { RemittanceReport }
 import ./calendar
 import ./history
 import ./ledger { Sent }
@@ -13,11 +14,18 @@ import ./state { Remittance, State }
 export mutation record(user: User, edit db: State, edit tx: Tx, transfer: Transfer) -> Text {
   access.permit(user, :keep_remittances)
   calendar.check_not_future(transfer.sent_on, tx.now, "sent_on")
+  calendar.check_open(db, transfer.sent_on, "sent_on")
   id = tx.new_id()
   db.remittances.insert(id, Remittance { transfer })
   db.naira_received += transfer.naira
   history.log(edit db, edit tx, id, :recorded(transfer))
   id
+}
+
+// The correction form awaits this, so it's refused for the same reasons that saving would be.
+export query to_correct(user: User, db: State, id: Text) -> RemittanceReport {
+  _ = access.transfer_to_change(db, user, id)
+  books.remittance(user, db, id)
 }
 
 // This can change what accepted expenses cost, so every member can read the reason.
@@ -34,6 +42,7 @@ export mutation correct(
   if now == was { return now }
 
   calendar.check_not_future(now.sent_on, tx.now, "sent_on")
+  calendar.check_open(db, now.sent_on, "sent_on")
   check_can_spare(db, was.naira - now.naira)
   db.remittances.put(id, Remittance { transfer: now })
   db.naira_received += now.naira - was.naira

@@ -4,6 +4,7 @@ import test_tabs { css }
 import server/scenarios { TestClient }
 import ./account { signed_in }
 import ./books
+import ./closing { close_through }
 import ./expense_report { Version }
 import ./expenses
 import ./helpers { hand_in, ngozi_the_member, purchase, tell_story, transfer }
@@ -76,6 +77,11 @@ test "a form opens just when it could be saved" with scenarios, test_tabs {
     recording = Server.remittances.record(sent)
     expect_form_if_saved(person, "/remittances/new", () => { _ = person.send(recording) })
     correcting = Server.remittances.correct(story.january, Edit.of(sent, sent), "Why")
+    expect_form_if_saved(person, "/remittances/{story.january}/correct", () => {
+      _ = person.send(correcting)
+    })
+
+    _ = close_through(story.ada, "2027-01-31")
     expect_form_if_saved(person, "/remittances/{story.january}/correct", () => {
       _ = person.send(correcting)
     })

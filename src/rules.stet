@@ -158,6 +158,46 @@ pub State is saved_state.Stored {
     )
     proved require kept_statements
 
+    kept_days = tx.keeps_rule(
+      "the books are only closed through an open day that's over",
+      all_new_statements(before, after, figures => {
+        is_open_day(before, figures.period.through)
+          and figures.period.through < calendar.today(tx.now)
+      }),
+    )
+    proved require kept_days
+
+    kept_chain = tx.keeps_rule(
+      "a statement carries on from the one before it",
+      all_new_statements(before, after, figures => is_chained(before, figures)),
+    )
+    proved require kept_chain
+
+    is_complete =
+      all_new_statements(before, after, figures => has_just_what_was_open(before, after, figures))
+    tx.guard_rule("a statement has just what was open through its day", is_complete)
+    tx.guard_rule(
+      "a statement's lists add up to its totals",
+      all_new_statements(before, after, adds_up),
+    )
+
+    kept_closed_days = tx.keeps_rule(
+      "a closed day's remittances never change",
+      remittances.all_changes(before.remittances, (_, was, now) => {
+        not is_on_closed_day(before, was) and not is_on_closed_day(before, now)
+      }),
+    )
+    proved require kept_closed_days
+
+    kept_closed_expenses = tx.keeps_rule(
+      "a closed expense never changes",
+      expenses.all_changes(before.expenses, (id, was, _) => {
+        status_of(was) is not some(:accepted(_))
+          or statement_rows.with_expense(before.statements, id) is none
+      }),
+    )
+    proved require kept_closed_expenses
+
     kept_log = tx.keeps_rule(
       "every change to the books goes in the history, once",
       remittances.all_changes(
@@ -268,11 +308,6 @@ fn is_covered(books: State) -> Bool { books.naira_accepted <= books.naira_receiv
 // There's no account if the change has canceled the invitation.
 fn is_invitee_of_officer(tx: saved_state.Tx, id: Str) -> Bool {
   tx.role >= Role.treasurer.rank() and id != tx.user_id and tx.members.get(id)?.invited != false
-}
-
-fn is_signed_now(tx: saved_state.Tx, books: State, signature: Signature) -> Bool {
-  signature.at == tx.now
-    and signature.name == (books.names.get(tx.user_id).map(name => Text(name)) else "")
 }
 
 // An expense's row is none before it's added, and after it's removed.

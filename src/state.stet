@@ -2,6 +2,7 @@
 // the reply is sent. rules.stet has what every change has to obey.
 part rules
 part history_rules
+part statement_rules
 
 import time
 import server/backend_uploads { SavedFile }
@@ -10,9 +11,11 @@ import server/private_rows { Private }
 import server/saved_state
 import server/store
 import ../share/entries { Purchase, Transfer, Words }
-import ../share/money { Naira }
+import ../share/money { Amounts, Naira }
 import ../share/roles { Role }
+import ./calendar
 import ./names { name_key }
+import ./statement_figures { Figures }
 import ./statement_rows { Heading, Signature, Statements }
 
 pub type UserName = Text

@@ -516,7 +516,7 @@ fn next_statement(db: State, through: Str) -> Statement {
     Spent { id, purchase: item, filing: statement_rows.filing(db.statements, id, item.paid_on) }
   })
 
-  previous = db.statements.get(statement_rows.latest(db.statements) else 0)?.figures
+  previous = statement_rows.latest_figures(db.statements)
   Statement {
     heading: Heading {
       number: db.statements.size() + 1,
@@ -601,4 +601,71 @@ test "a closing has one line, which says what was closed" {
   }) == rule
 
   expect broken_once_closed(:admin, "2", :closed(2, day("2027-01-10")), _ => {}) == truth_rule
+}
+
+test "the books are only closed through an open day that's over" {
+  expect broken_by_closing(through: each("2027-01-09", "2027-01-10", "2027-01-15"), _ => {})
+    == "the books are only closed through an open day that's over"
+}
+
+test "a statement carries on from the one before it" {
+  rule = "a statement carries on from the one before it"
+  expect broken_by_closing(it => { it.figures.carried_forward.naira += 0.01 }) == rule
+  expect broken_by_closing(it => {
+    it.figures.brought_forward.dollars += 0.01
+    it.figures.carried_forward.dollars += 0.01
+  }) == rule
+}
+
+test "a statement has just what was open through its day" {
+  rule = "a statement has just what was open through its day"
+  expect broken_by_closing(it => it.figures.expenses.clear()) == rule
+  expect broken_by_closing(it => it.figures.remittances.clear()) == rule
+  expect broken_by_closing(it => { it.figures.expenses[0].purchase.payee = "Musa" }) == rule
+  earlier = closed_books().statements.all().values().map(it => it.figures)
+  expect broken_by_closing(it => it.figures.remittances.extend(earlier[0].remittances)) == rule
+  expect broken_by_closing(it => it.figures.expenses.extend(earlier[1].expenses)) == rule
+}
+
+test "a statement's lists add up to its totals" {
+  rule = "a statement's lists add up to its totals"
+  expect broken_by_closing(it => { it.figures.expenses[0].cost.dollars += 0.01 }) == rule
+  expect broken_by_closing(it => { it.figures.categories[0].cost.dollars += 0.01 }) == rule
+  expect broken_by_closing(it => { it.figures.remainders[0].left.dollars += 0.01 }) == rule
+
+  // The sand draws on money that was sent the next day.
+  expect broken_by_closing(through: "2027-01-11", _ => {}) == rule
+}
+
+fn broken_by_dating(id: Str, sent_on: Str) -> Text? {
+  was = closed_books().remittances.get(id)?.transfer
+  now = transfer(sent_on, 5, was?.naira else 5)
+  event: Event = if was is some(earlier) { :corrected(earlier, now, "Why") } else { :recorded(now) }
+  broken_once_closed(:admin, id, event, db => {
+    db.remittances.put(id, Remittance { transfer: now })
+    if was is none { db.naira_received += 5 }
+  })
+}
+
+test "a closed day's remittances never change" {
+  rule = "a closed day's remittances never change"
+  for id in ["r2", "new"] {
+    expect broken_by_dating(id, "2027-01-11") is none
+    expect broken_by_dating(id, "2027-01-10") == rule
+  }
+
+  expect broken_by_dating("r1", each("2027-01-04", "2027-01-11")) == rule
+  expect broken_once_closed(:admin, "r1", none, db => db.remittances.remove("r1")) == rule
+}
+
+fn broken_by_taking_back(id: Str) -> Text? {
+  expense = closed_books().expenses.get(id).map(opened) else panic("it's in the books")
+  broken_once_closed(:admin, id, :taken_back(expense.purchase, "Why"), db => {
+    put_expense(edit db, id, Private("obi", Expense { ..expense, status: :returned("Why") }))
+  })
+}
+
+test "a closed expense never changes" {
+  expect broken_by_taking_back("late") is none
+  expect broken_by_taking_back("accepted") == "a closed expense never changes"
 }

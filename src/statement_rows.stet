@@ -33,6 +33,10 @@ pub fn latest(statements: Statements) -> Int? {
   statements.all_by(it => it.through).reversed().limit(1).keys().first()
 }
 
+pub fn latest_figures(statements: Statements) -> Figures? {
+  statements.get(try latest(statements))?.figures
+}
+
 // The statement whose period has this day, or none if the day is open.
 pub fn covering(statements: Statements, day: time.Date) -> Int? {
   statements.all_by(it => it.through).from(day).limit(1).keys().first()

@@ -39,8 +39,7 @@ view NewRemittance() at "/remittances/new" in Shell {
 }
 
 view CorrectRemittance(id: Text) at "/remittances/{id}/correct" in Shell {
-  live _may = await Server.account.may(:keep_remittances)
-  live report = await Server.books.remittance(id)
+  live report = await Server.remittances.to_correct(id)
   var draft = Draft.of(@report.line.transfer)
 
   <title>"Correct a remittance"</title>
