@@ -9,7 +9,7 @@ import ../share/roles { Role }
 import ./ledger { Spent }
 import ./state
 import ./state { Entry, Event, Expense, inside, State, Status }
-import ./statement_rows { Statements }
+import ./statement_rows { Statement, Statements }
 
 pub table Duty     | least_role: Role | refusal: Str {
   hand_in          | :committee       | "Only the project committee can hand in an expense."
@@ -20,6 +20,7 @@ pub table Duty     | least_role: Role | refusal: Str {
   name_project     | :treasurer       | "Only the treasurer can rename the project."
   manage_people    | :treasurer       | "Only the treasurer or an admin can manage people."
   give_roles       | :admin           | "Only an admin can give someone a role."
+  reopen_books     | :admin           | "Only an admin can reopen a statement."
   overrule_admin   | :admin           | "Only an admin can do that, since an admin disabled this account, or there's no record of who did."
 }
 
@@ -168,6 +169,32 @@ pub fn expense_for(db: State, user: User, id: Str, action: Action) -> Found {
   found
 }
 
+// ## Statements
+// Every member may read them all.
+
+// The page offers to reopen just this one.
+pub fn may_reopen(db: State, user: User, number: Int) -> Bool {
+  may(user, :reopen_books) and statement_rows.latest(db.statements) == number
+}
+
+pub fn statement(db: State, number: Int) -> Statement {
+  db.statements.get(number) else fail calls.not_found("There's no such statement.")
+}
+
+pub fn statement_to_reopen(db: State, user: User, number: Int) -> Statement {
+  permit(user, :reopen_books)
+  found = statement(db, number)
+  if found.reopened is not none {
+    fail calls.forbidden("This statement has already been reopened.")
+  }
+
+  if not may_reopen(db, user, number) {
+    fail calls.forbidden("A later statement still stands, so that has to be reopened first.")
+  }
+
+  found
+}
+
 // ## The history
 
 // Members hear of whatever changes their figures, or someone's account. The rest is between the
@@ -175,7 +202,7 @@ pub fn expense_for(db: State, user: User, id: Str, action: Action) -> Found {
 table is_for_members(event: Event) -> Bool {
   :recorded(_) or :corrected(_, _, _) or :removed(_, _) => true
   :accepted(_) or :taken_back(_, _)                     => true
-  :account(_, _) or :closed(_, _)                       => true
+  :account(_, _) or :closed(_, _) or :reopened(_, _)    => true
   :handed_in(_) or :revised(_) or :receipt_attached(_)  => false
   :withdrawn(_) or :returned(_, _)                      => false
 }
@@ -280,7 +307,7 @@ pub proof fn members_hear_of_what_counts(
     == (before.remittances.row(subject) != after.remittances.row(subject)
       or is_accepted_in(before, subject)
       or is_accepted_in(after, subject)
-      or inside(line).event is :account(_, _) | :closed(_, _))
+      or inside(line).event is :account(_, _) | :closed(_, _) | :reopened(_, _))
 }
 
 spec fn is_accepted_in(db: State, id: Str) -> Bool {

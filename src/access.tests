@@ -6,6 +6,7 @@ import server/two_worlds
 import ../share/entries { Purchase, Reason, Words }
 import ../share/roles { Role }
 import ./account { joined, signed_in }
+import ./closing { close_through }
 import ./expense_report { Version }
 import ./helpers {
   Story, accept, attach, hand_in, ngozi_the_member, purchase, seen_by, tell_story, transfer,
@@ -108,7 +109,7 @@ const open_to_members = """
 const open_to_committee =
   "{open_to_members} /_calls/expenses/* /_calls/receipts/* /_calls/review/queue"
 
-const closed_to_treasurers = "/_calls/people/set_role"
+const closed_to_treasurers = "/_calls/people/set_role /_calls/closing/reopen"
 
 // This is called for each of two groups of people, on one server.
 fn set_up_users(name: Str) -> Customer {
@@ -119,6 +120,8 @@ fn set_up_users(name: Str) -> Customer {
   (leaver, leaver_id) = invited("left-{name}", :treasurer)
   admin.send(Server.people.set_disabled(leaver_id, true))
   keep_some_books(name, treasurer, committee)
+  number = close_through(treasurer, "2026-12-31").heading.number  // Empty, so it can be replayed.
+  admin.send(Server.closing.reopen(number, "For the next group"))
   Customer {
     people: [admin, copy treasurer, copy committee, copy member],
     refused: [

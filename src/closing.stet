@@ -1,10 +1,10 @@
-// How an officer closes the books through a day.
+// How an officer closes the books through a day, and how an admin reopens them.
 import calls { Seen }
 import codec
 import json { Json }
 import sha256
 import server/backend { Now, Tx, User }
-import ../share/entries { Day }
+import ../share/entries { Day, Reason }
 import ../share/money
 import ../share/money { Naira, NairaHeld }
 import ./access
@@ -16,7 +16,7 @@ import ./ledger { Ledger }
 import ./state { State }
 import ./statement_figures { draw_up, Figures }
 import ./statement_rows
-import ./statement_rows { Heading, Signature, Statement }
+import ./statement_rows { Heading, Reopening, Signature, Statement }
 
 // What an officer asked for, and a hash of the statement that they were shown. The statement itself
 // could be too long to send back.
@@ -57,6 +57,15 @@ export mutation close(user: User, edit db: State, edit tx: Tx, seen: Seen<Propos
   db.statements.insert(number, Statement { heading, figures, closed: signature(db, tx) })
   history.log(edit db, edit tx, statement_rows.subject(number), :closed(number, through))
   number
+}
+
+// A statement never changes and its number isn't reused, so the number is all that they need to
+// have seen.
+export mutation reopen(user: User, edit db: State, edit tx: Tx, number: Int, reason: Reason) {
+  var statement = access.statement_to_reopen(db, user, number)
+  statement.reopened = Reopening { signed: signature(db, tx), reason }
+  db.statements.put(number, statement)
+  history.log(edit db, edit tx, statement_rows.subject(number), :reopened(number, reason))
 }
 
 fn signature(db: State, tx: Tx) -> Signature {

@@ -337,3 +337,75 @@ test "of a closing and a change to what it would close, only one is saved" with 
     })
   })
 }
+
+test "reopened books behave as if never closed, and their statements stay as they were"
+    with scenarios {
+  play(() => {
+    Meeting { ada, ngozi, admin, no_1, sand, .. } = before_the_meeting()
+    first = close_through(ada, "2026-01-31", 350_000)
+    accept(ada, sand)
+    _ = close_through(ada, "2026-02-28")
+    expect admin.send(Server.closing.reopen(1, "Why")) fails e
+      and e.message == "A later statement still stands, so that has to be reopened first."
+
+    admin.send(Server.closing.reopen(2, "To get at January"))
+    expect costs(ngozi)[..2] == ["Cement $666.67", "Sand $395.83 late"]
+    admin.send(Server.closing.reopen(1, "No. 1 was mistyped"))
+    expect costs(ngozi)[..2] == ["Sand $400.00", "Cement $662.50"]
+    expect news(ngozi)[..3] == [
+      ("Admin", :reopened(1, "No. 1 was mistyped")),
+      ("Admin", :reopened(2, "To get at January")),
+      ("Ada", :closed(2, day("2026-02-28"))),
+    ]
+
+    was = transfer("2026-01-04", 1_000, 1_500_000)
+    _ = ada.send(
+      Server.remittances.correct(no_1, Edit.of(was, Transfer { ..was, naira: 1_600_000 }), "Why")
+    )
+    third = close_through(ada, "2026-01-31")
+    expect (third.heading.number, costs_in(third)) == (3, ["Sand $375.00", "Cement $625.00"])
+    expect totals_of(third.figures)
+      == ["$0.00 ₦0", "$1,000.00 ₦1,600,000", "$1,000.00 ₦1,600,000", "$0.00 ₦0"]
+    expect third.figures.period.from is none and third.figures.remainders.is_empty()
+
+    kept = ngozi.send(Server.statements.get(1))
+    expect kept.reopened is some(it)
+      and (it.signed.name, it.reason) == ("Admin", "No. 1 was mistyped")
+    expect Statement { ..kept, reopened: none } == first
+    expect kept.figures.remittances[0].transfer == was and costs_in(kept) == ["Cement $666.67"]
+  })
+}
+
+test "a reopening that isn't allowed is refused with its reason, and adds no line" with scenarios {
+  play(() => {
+    Meeting { ada, admin, .. } = before_the_meeting()
+    _ = close_through(ada, "2026-01-31")
+    admin.send(Server.closing.reopen(1, "Why"))
+    _ = close_through(ada, "2026-01-31")
+    old_news = news(ada)
+    expect ada.send(Server.closing.reopen(2, "Why")) fails e
+      and e.message == "Only an admin can reopen a statement."
+    expect admin.send(Server.closing.reopen(1, "Why")) fails e
+      and e.message == "This statement has already been reopened."
+    expect admin.send(Server.closing.reopen(3, "Why")) fails e and e.kind is :not_found
+    expect news(ada) == old_news
+  })
+}
+
+test "of a closing and the reopening of the statement before it, only one is saved" with scenarios {
+  play(() => {
+    Meeting { ada, admin, .. } = before_the_meeting()
+    _ = close_through(ada, "2026-01-31")
+    racing = [
+      ada.new_call(Server.closing.close(previewed(ada, "2026-02-28"))),
+      admin.new_call(Server.closing.reopen(1, "Why")),
+    ]
+
+    simulate(only: [], () => {
+      statuses = tasks.map_index(2, i => racing[i].send().status())
+      expect statuses.count(status => status < 300) == 1 and statuses.all(status => status < 500)
+      standing = ada.send(Server.statements.list()).count(it => not it.is_reopened)
+      expect standing == if statuses[0] < 300 { 2 } else { 0 }
+    })
+  })
+}

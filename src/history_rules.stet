@@ -14,12 +14,11 @@ pub fn is_what_happened(event: Event, before: State, after: State, subject: Str)
     sent_before == sent_after
       and spent_before == spent_after
       and has_right_names(name, change, before.names.get(subject), after.names.get(subject))
-  } else if event is :closed(number, through) {
+  } else if event is :closed(number, _) | :reopened(number, _) {
     sent_before == sent_after
       and spent_before == spent_after
       and subject == statement_rows.subject(number)
-      and not before.statements.has(number)
-      and after.statements.get(number)?.figures.period.through == through
+      and tells_of_statement(event, before.statements.get(number), after.statements.get(number))
   } else if spent_before == spent_after {
     tells_of_remittance(event, sent_before?.transfer, sent_after?.transfer)
   } else {
@@ -47,6 +46,15 @@ fn is_how_it_stands(change: AccountChange, account: members.Member?) -> Bool {
     :invitation_canceled => account is none
     :disabled => account?.disabled == true
     :enabled => account?.disabled == false
+  }
+}
+
+fn tells_of_statement(event: Event, was: Statement?, now: Statement?) -> Bool {
+  match event {
+    :closed(_, through) => was is none and now?.figures.period.through == through
+    :reopened(_, reason) =>
+      was is some(earlier) and earlier.reopened is none and now?.reopened?.reason == reason
+    else => false
   }
 }
 

@@ -153,10 +153,21 @@ pub State is saved_state.Stored {
     proved require kept_closing
 
     kept_statements = tx.keeps_rule(
-      "a statement never changes",
-      statements.all_old_rows(before.statements, _ => false),
+      "a statement never changes, apart from being marked reopened",
+      statements.all_changes(before.statements, (_, was, now) => is_at_most_marked(was, now)),
     )
     proved require kept_statements
+
+    kept_reopening = tx.keeps_rule(
+      "only an admin reopens, in their own name, and only the latest statement that stands",
+      statements.all_changes(before.statements, (number, _, now) => {
+        reopening = now?.reopened else return true
+        is_admin
+          and is_signed_now(tx, before, reopening.signed)
+          and statement_rows.latest(before.statements) == number
+      }),
+    )
+    proved require kept_reopening
 
     kept_days = tx.keeps_rule(
       "the books are only closed through an open day that's over",

@@ -16,7 +16,7 @@ import ../share/roles { Role }
 import ./calendar
 import ./names { name_key }
 import ./statement_figures { Figures }
-import ./statement_rows { Heading, Signature, Statements }
+import ./statement_rows { Heading, Signature, Statement, Statements }
 
 pub type UserName = Text
   where not it.is_blank() and it.char_count() <= 100, "Enter a name of up to 100 characters."
@@ -55,6 +55,7 @@ pub type Event =
   | taken_back(purchase: Purchase, reason: Text)
   | account(name: Text, change: AccountChange)  // The name is the one that it had then.
   | closed(statement: Int, through: time.Date)
+  | reopened(statement: Int, reason: Text)
 
 pub type AccountChange =
   | invited(Role)

@@ -6,7 +6,6 @@ import ../share/money { NairaAmount }
 import ./helpers { day, purchase, transfer }
 import ./ledger { Ledger, Sent, Spent }
 import ./statement_figures { draw_up }
-import ./statement_rows { Statement }
 
 fn cement(
   entered_by: Str,
@@ -579,8 +578,42 @@ test "only a treasurer closes the books, in their own name and under the next nu
   expect broken_by_closing(it => { it.heading.project_name = "Town hall" }) == rule
 }
 
-test "a statement never changes" {
-  rule = "a statement never changes"
+fn broken_by_reopening(role: Role = :admin, number: Int = 2, tamper: fn(edit Statement)) -> Text? {
+  broken_once_closed(role, "{number}", :reopened(number, "Why"), db => {
+    _ = db.statements.update(number, it => {
+      it.reopened = reopening("Ada", "Why")
+      tamper(edit it)
+    })
+  })
+}
+
+fn reopening(name: Str, reason: Str) -> statement_rows.Reopening {
+  statement_rows.Reopening { signed: Signature { name, at: now_in_tests }, reason }
+}
+
+test "only an admin reopens, in their own name, and only the latest statement that stands" {
+  rule = "only an admin reopens, in their own name, and only the latest statement that stands"
+  expect broken_by_reopening(_ => {}) is none
+  expect broken_by_reopening(role: :treasurer, _ => {}) == rule
+  expect broken_by_reopening(number: 1, _ => {}) == rule
+  expect broken_by_reopening(it => { it.reopened = reopening("Obi", "Why") }) == rule
+  expect broken_by_reopening(it => { it.reopened = reopening("Ada", "Another reason") })
+    == truth_rule
+}
+
+test "a reopening is never undone or reworded" {
+  var before = closed_books(), tx = saved_state.fake_tx("ada", now_in_tests, Role.admin.rank())
+  _ = before.statements.update(2, it => { it.reopened = reopening("Ada", "Why") })
+  var after = copy before
+  mark: statement_rows.Reopening? = each(none, reopening("Ada", "Another reason"))
+  _ = after.statements.update(2, it => { it.reopened = mark })
+  expect rule_broken(before, after, edit tx)
+    == "a statement never changes, apart from being marked reopened"
+}
+
+test "a statement never changes, apart from being marked reopened" {
+  rule = "a statement never changes, apart from being marked reopened"
+  expect broken_by_reopening(it => { it.heading.project_name = "Town hall" }) == rule
   expect broken_once_closed(:admin, "2", none, db => db.statements.remove(2)) == rule
   recosted = broken_once_closed(:admin, "2", none, db => {
     _ = db.statements.update(2, it => { it.figures.expenses[0].cost.dollars += 0.01 })

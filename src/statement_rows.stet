@@ -10,16 +10,24 @@ import ./statement_figures { Figures }
 pub data Heading { number: Int, project_name: Text, union_name: Text }
 
 pub data Signature { name: Text, at: Moment }
+pub data Reopening { signed: Signature, reason: Text }
 
-pub data Statement { heading: Heading, figures: Figures, closed: Signature }
+pub data Statement {
+  heading: Heading,
+  figures: Figures,
+  closed: Signature,
+  reopened: Reopening? = none,
+}
 
 // Members are sent the whole row, so nothing that's private may go in it.
 pub Statement is Json
 
+// These only have the statements that stand.
 pub data StatementIndexes { through: store.Index<time.Date>, expense: store.Index<Text> }
 
 pub StatementIndexes is store.Indexes<Int, Statement> {
   fn add_keys(edit self, _number: Int, statement: Statement) {
+    if statement.reopened is not none { return }
     @through.add(statement.figures.period.through)
     for expense in statement.figures.expenses { @expense.add(expense.id) }
   }

@@ -10,6 +10,12 @@ fn all_new_statements(before: State, after: State, rule: fn(Figures) -> Bool) ->
   })
 }
 
+fn is_at_most_marked(was: Statement?, now: Statement?) -> Bool {
+  earlier = was else return true
+  later = now else return false
+  earlier.reopened is none and later == Statement { ..earlier, reopened: later.reopened }
+}
+
 fn is_signed_now(tx: saved_state.Tx, books: State, signature: Signature) -> Bool {
   name: Text = books.names.get(tx.user_id) else ""
   signature == Signature { name, at: tx.now }

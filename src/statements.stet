@@ -1,7 +1,7 @@
 // The statements, which every member may read.
-import calls
 import server/backend { User }
 import ../share/money { Amounts }
+import ./access
 import ./state { State }
 import ./statement_figures { Period }
 import ./statement_rows { Statement }
@@ -11,6 +11,7 @@ pub data StatementLine {
   period: Period,
   closed_by: Text,
   carried_forward: Amounts,
+  is_reopened: Bool,
 }
 
 // Newest first.
@@ -24,9 +25,12 @@ fn line(statement: Statement) -> StatementLine {
     period: statement.figures.period,
     closed_by: statement.closed.name,
     carried_forward: statement.figures.carried_forward,
+    is_reopened: statement.reopened is not none,
   }
 }
 
-export query get(_user: User, db: State, number: Int) -> Statement {
-  db.statements.get(number) else fail calls.not_found("There's no such statement.")
+export query get(_user: User, db: State, number: Int) -> Statement { access.statement(db, number) }
+
+export query may_reopen(user: User, db: State, number: Int) -> Bool {
+  access.may_reopen(db, user, number)
 }

@@ -58,11 +58,12 @@ fn tell(event: Event) -> Told {
     :account(name, change) => of_account(name, change)
     :closed(number, through) =>
       of_statement("closed the books through {locale.date(through)}, in", number)
+    :reopened(number, reason) => of_statement("reopened", number, reason: reason)
   }
 }
 
-fn of_statement(verb: Str, number: Int) -> Told {
-  Told { verb, what: "statement {number}", detail: "", section: "statements", reason: none }
+fn of_statement(verb: Str, number: Int, reason: Text? = none) -> Told {
+  Told { verb, what: "statement {number}", detail: "", section: "statements", reason }
 }
 
 fn of_account(name: Str, change: AccountChange) -> Told {
