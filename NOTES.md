@@ -53,7 +53,6 @@ A statement *stands* until it's reopened. A day is *closed* if a standing statem
 - A statement's period begins the day after the standing one before it ends. The first has no beginning.
 - What a statement says is left of a remittance is as of its last day. Later expenses go on drawing on that, as the remittance's own page shows.
 - The count of naira held is optional, and may be zero. What's carried forward beyond it is "not accounted for", and is costed as the next expense would be. A surplus is in naira only. A count changes no other figure, in that statement or the next.
-- A reopened statement doesn't link to its remittances and expenses, since they may have changed or gone.
 - An expense may be older than the money that pays for it, since committees buy on credit. Its page says so.
 - A treasurer may enter expenses, for another treasurer or an admin to accept.
 - A remittance's dollars are all that left the union's account, so fees count toward its rate.

@@ -32,6 +32,7 @@ form.entry .columns { gap: 1rem }
 .stats .unexplained dd:first-of-type { color: light-dark(#96600a, #f0bd55) }
 .pair > small { display: block; color: var(--muted-foreground) }
 .figure { text-align: end; font-variant-numeric: tabular-nums; white-space: nowrap }
+td .figure { text-align: inherit }
 
 .bar { min-width: 7rem; height: 0.75rem; border-radius: 0.25rem; overflow: hidden; background: var(--unexplained) }
 .bar > div { height: 100%; background: var(--explained) }
@@ -69,6 +70,20 @@ button.accept:enabled { background: var(--primary); color: var(--primary-foregro
 .history .kept-receipt { display: flex; align-items: center; gap: 0.4em; width: fit-content; margin-block: 0.25rem; color: var(--primary-text); text-decoration-color: currentColor }
 .history q { display: block; font-style: italic; overflow-wrap: anywhere }
 
+/* Statements */
+.statement p, .reopened q { overflow-wrap: anywhere }
+.reopened q { display: block; font-style: italic }
+
+/* A table with no pages comes with fixed columns, which are too wide for a phone. */
+.whole-table table { table-layout: auto; min-width: 0 !important }
+.whole-table td.wrap { min-width: 0; overflow-wrap: anywhere }
+.whole-table .late { display: flex; width: fit-content }
+
+@media print {
+  .shell:has(.statement) > header, .statement button { display: none }
+  #totals { grid-template-columns: 1fr 1fr }
+}
+
 /* Signing in */
 .front-door { display: grid; grid-template-columns: 1fr 1fr; align-items: center; min-height: 100dvh }
 .pitch { align-self: stretch; display: grid; align-content: center; gap: 1rem; padding: clamp(1.5rem, 6vw, 6rem); background: var(--ink-green); color: white }
@@ -93,6 +108,8 @@ fieldset[name=code] { display: contents }
   .stats > div { display: grid; grid-template-columns: 1fr auto; align-items: baseline; gap: 0 }
   .stats dd { grid-column: 2; text-align: end }
   .stats dd:first-of-type { font-size: 1.4rem }
+  .whole-table :is(th, td):not(:first-child) { padding-inline-start: 0 }
+  .shell nav:has(> :nth-child(7)) > a { font-size: 0.625rem }
   .expense-card > header { flex-direction: column; align-items: start }
   .expense-card .figure { text-align: start }
 }

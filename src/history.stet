@@ -48,7 +48,9 @@ export query of_one(user: User, db: State, subject: Text) -> List<Line> {
 
 fn line(db: State, user: User, logged: Logged) -> Line {
   Logged { id, subject, by, entry } = logged
-  can_open = db.remittances.has(subject) or access.find_expense(db, user, subject) is not none
+  can_open = entry.event is :closed(_, _) | :reopened(_, _)
+    or db.remittances.has(subject)
+    or access.find_expense(db, user, subject) is not none
   Line {
     id,
     by: account.name_of(db, by),

@@ -16,12 +16,14 @@ test "every link on every screen has an address" with scenarios, test_tabs {
   set_time_limit(2m)
   play(() => {
     story = tell_story()
+    if each(false, true) { _ = close_through(story.ada, "2027-02-05") }
     tab = each(ngozi_the_member(), story.obi, story.ada, signed_in("admin")).open_tab("/")
     screens: [Text] = [
       "/", "/account", "/forgot-password", "/reset", "/history", "/people", "/nowhere",
       "/remittances", "/remittances/new", "/remittances/{story.january}",
       "/remittances/{story.january}/correct", "/expenses", "/expenses/{story.masons}",
       "/expenses/{story.roof}", "/review", "/review/new", "/review/{story.fuel}",
+      "/statements", "/statements/1",
     ]
 
     for screen in screens {

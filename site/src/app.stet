@@ -16,6 +16,8 @@ import ./reset_screens
 import ./review_screen
 import ./sign_in { FrontDoor }
 import ./spending_screen
+import ./statement_screen
+import ./statements_screen
 
 // The page's settings, which an ordinary app leaves as they are.
 const config = site.Config {}

@@ -1,5 +1,6 @@
 // What the Review screen and an expense's own page both say about it.
 import locale
+import time
 import ../../share/money
 import ../../src/expense_report { ExpenseReport, Outlook }
 import ../../src/ledger { Part }
@@ -11,6 +12,14 @@ pub view Byline(report: ExpenseReport) {
     "Paid to {purchase.payee} on {locale.date(purchase.paid_on)} · {purchase.category.title} · Entered by {report.entered_by}"
   </p>
 }
+
+// An expense's date, in a table.
+pub view PaidOn(day: time.Date, is_late: Bool) {
+  <span>{locale.date(day)}</span>
+  if is_late { " " <LateBadge/> }
+}
+
+view LateBadge() { <span class="badge warning late">"Late"</span> }
 
 // Why it was returned, or what to know before accepting it.
 pub view Cautions(report: ExpenseReport) {

@@ -1,7 +1,7 @@
 // The ways that money is drawn on several screens.
 import ../../share/money
 import ../../share/money { Amounts }
-import ../../src/ledger { RemittanceLine }
+import ../../src/ledger { CategoryTotal, RemittanceLine }
 
 // One of a `stats` list's figures, in both currencies.
 pub view Stat(label: Str, amounts: Amounts, ...div) {
@@ -10,6 +10,25 @@ pub view Stat(label: Str, amounts: Amounts, ...div) {
     <dd>{money.dollars(amounts.dollars)}</dd>
     <dd class="muted">{money.naira(amounts.naira)}</dd>
   </div>
+}
+
+// The dollars, with the naira under them.
+pub view Both(amounts: Amounts) {
+  <span class="pair figure">
+    <strong>{money.dollars(amounts.dollars)}</strong> " "
+    <small>{money.naira(amounts.naira)}</small>
+  </span>
+}
+
+pub view CategoryList(totals: [CategoryTotal]) {
+  <ul class="list">
+    for total in totals {
+      <li>
+        <div><span class="swatch category-{total.category.name}"></span>{total.category.title}</div>
+        <Both amounts={total.cost}/>
+      </li>
+    }
+  </ul>
 }
 
 // How much of a remittance has been explained.

@@ -43,6 +43,7 @@ pub view Shell(children: view()) in Layout {
         if @me.duties.has(:follow_review) {
           <NavLink to="/review" icon={icons.inbox}>"Review"</NavLink>
         }
+        <NavLink to="/statements" icon={icons.file_text}>"Statements"</NavLink>
         <NavLink to="/history" icon={icons.history}>"History"</NavLink>
         if @me.duties.has(:manage_people) {
           <NavLink to="/people" icon={icons.users}>"People"</NavLink>

@@ -6,7 +6,7 @@ import ../../src/account
 import ../../src/ledger { RemittanceLine }
 import ../../src/overview { Chores, Overview }
 import ../../src/project
-import ./figures { ExplainedBar, Stat }
+import ./figures { CategoryList, ExplainedBar, Stat }
 import ./layout { Shell }
 import ./money_trail { MoneyTrail }
 import ./project_dialog { ProjectDialog }
@@ -117,18 +117,6 @@ view Categories(books: Overview) {
   <section id="categories">
     <hgroup><h2>"Where it went"</h2><p>"Accepted spending, at its true cost."</p></hgroup>
     if books.categories.is_empty() { <p class="empty">"No expense has been accepted yet."</p> }
-    <ul class="list">
-      for total in books.categories {
-        <li>
-          <div>
-            <span class="swatch category-{total.category.name}"></span>{total.category.title}
-          </div>
-          <span class="pair figure">
-            <strong>{money.dollars(total.cost.dollars)}</strong> " "
-            <small>{money.naira(total.cost.naira)}</small>
-          </span>
-        </li>
-      }
-    </ul>
+    <CategoryList totals={books.categories}/>
   </section>
 }
