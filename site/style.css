@@ -71,7 +71,7 @@ button.accept:enabled { background: var(--primary); color: var(--primary-foregro
 .history q { display: block; font-style: italic; overflow-wrap: anywhere }
 
 /* Statements */
-.statement p, .reopened q { overflow-wrap: anywhere }
+.statement p, #preview p, .reopened q { overflow-wrap: anywhere }
 .reopened q { display: block; font-style: italic }
 
 /* A table with no pages comes with fixed columns, which are too wide for a phone. */

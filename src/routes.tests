@@ -23,7 +23,7 @@ test "every link on every screen has an address" with scenarios, test_tabs {
       "/remittances", "/remittances/new", "/remittances/{story.january}",
       "/remittances/{story.january}/correct", "/expenses", "/expenses/{story.masons}",
       "/expenses/{story.roof}", "/review", "/review/new", "/review/{story.fuel}",
-      "/statements", "/statements/1",
+      "/statements", "/statements/1", "/statements/new",
     ]
 
     for screen in screens {
@@ -81,6 +81,10 @@ test "a form opens just when it could be saved" with scenarios, test_tabs {
     correcting = Server.remittances.correct(story.january, Edit.of(sent, sent), "Why")
     expect_form_if_saved(person, "/remittances/{story.january}/correct", () => {
       _ = person.send(correcting)
+    })
+
+    expect_form_if_saved(person, "/statements/new", () => {
+      _ = close_through(person, "2027-01-03")
     })
 
     _ = close_through(story.ada, "2027-01-31")

@@ -1,11 +1,12 @@
 // These read back what the screens show of the books in closing.tests.
-import test_tabs { css }
+import test_tabs { becomes_true, css }
 import server/scenarios { anonymous }
 import ../share/entries { Words }
 import ../share/money { NairaHeld }
 import ./closing { before_the_meeting, close_through, Meeting }
 import ./helpers { accept, hand_in, purchase }
 import ./main { play }
+import ./statements
 
 test "a member finds a statement and reads it, and gets nothing of what's waiting"
     with scenarios, test_tabs {
@@ -129,5 +130,76 @@ test "an admin reopens the latest statement, and members read it as it was"
     expect tab.texts(css(".reopened q")) == ["No. 1 was mistyped"]
     expect tab.texts(css("#spent td"))
       == ["Jan 10, 2026", "Cement Okafor & Sons", "$666.67 ₦1,000,000"]
+  })
+}
+
+const held_label = "Naira that the committee reported holding that day"
+
+test "the treasurer previews a statement, is told what's waiting, and closes the books"
+    with scenarios, test_tabs {
+  play(() => {
+    desk = before_the_meeting().ada.open_tab("/statements")
+    desk.click("Close the books")
+    desk.type("Close through", "2026-01-31")
+    (typed, count): (Text, List<Text>) = each(
+      ("350000", ["₦350,000", "$100.00", "₦150,000"]),
+      ("0", ["₦0", "$333.33", "₦500,000"]),
+      ("", []),
+    )
+    desk.type(held_label, typed)
+    desk.click("Preview")
+    expect desk.has_text(
+      css("#preview"),
+      "1 expense dated through that day, for ₦600,000, is still waiting.",
+    )
+    shown = desk.texts(css("dd, td"))
+
+    desk.set_network(each(:ok, :lost_reply(1)))
+    desk.click("Close the books through Jan 31, 2026")
+    expect becomes_true(1m, () => desk.address() == "/statements/1")
+    expect desk.texts(css("dd, td")) == shown and desk.texts(css("#count dd")) == count
+
+    // Or this count could find its way into the next statement.
+    desk.click("Statements")
+    desk.click("Close the books")
+    expect desk.value(held_label) == ""
+  })
+}
+
+test "a preview goes once its day or its count is changed" with scenarios, test_tabs {
+  play(() => {
+    Meeting { ada, sand, .. } = before_the_meeting()
+    accept(ada, sand)
+    desk = ada.open_tab("/statements/new")
+    desk.type("Close through", "2026-02-01")
+    for (label, typed) in [(held_label, "5"), ("Close through", "2026-01-31")] {
+      desk.click("Preview")
+      expect desk.is_visible("No expense dated through that day is waiting.")
+      desk.type(label, typed)
+      expect desk.count(css("#preview")) == 0
+    }
+
+    desk.click("Preview")
+    expect desk.has_text(css("form"), "₦100,000 short") and desk.count(css("#preview")) == 0
+  })
+}
+
+test "a preview that's out of date is refused, until the officer has seen a new one"
+    with scenarios, test_tabs {
+  play(() => {
+    Meeting { ada, admin, sand, .. } = before_the_meeting()
+    desk = ada.open_tab("/statements/new")
+    desk.type("Close through", "2026-02-28")
+    desk.click("Preview")
+    accept(admin, sand)
+    for _ in 0..2 {
+      desk.click("Close the books through Feb 28, 2026")
+      expect desk.screen().contains("The statement has changed since you previewed it")
+      expect ada.send(Server.statements.list()).is_empty()
+    }
+
+    desk.click("Preview")
+    desk.click("Close the books through Feb 28, 2026")
+    expect desk.address() == "/statements/1" and desk.has_text(css("#spent"), "Sand")
   })
 }

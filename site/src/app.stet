@@ -4,6 +4,7 @@ import calls { CallError }
 import site
 import ./layout { Layout }
 import ./account_screen
+import ./closing_form
 import ./expense_form
 import ./expense_screen
 import ./history_screen

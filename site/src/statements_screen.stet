@@ -1,6 +1,7 @@
 // Every statement that's been made, even if it was reopened.
 import fields
 import extra/data_table
+import ../../src/account
 import ../../src/statements { StatementLine }
 import ./figures { Both }
 import ./layout { Shell }
@@ -11,6 +12,7 @@ data Row { line: StatementLine }
 Row is fields.Fields
 
 view StatementsScreen() at "/statements" in Shell {
+  live me = await Server.account.me()
   live lines = await Server.statements.list()
   live columns = [
     data_table.column("statement", "Statement", has_data: false),
@@ -26,6 +28,9 @@ view StatementsScreen() at "/statements" in Shell {
     <hgroup>
       <h1>"Statements"</h1><p>"The books as they were closed for each meeting, newest first."</p>
     </hgroup>
+    if @me.duties.has(:close_books) {
+      <a class="button primary" href="/statements/new">"Close the books"</a>
+    }
   </header>
   <data_table.Table
     table={@table}
