@@ -7,6 +7,7 @@ import ./ledger
 import ./ledger { ExpenseLine, Ledger, Payment, RemittanceLine, Sent, Spent }
 import ./state
 import ./state { inside, State }
+import ./statement_rows
 
 // It's the same for every user, since it only has the expenses that were accepted.
 pub fn ledger_for(db: State, user: User) -> Ledger {
@@ -54,7 +55,8 @@ export query remittances(user: User, db: State) -> List<RemittanceLine> {
   ledger_for(db, user).remittances
 }
 
-pub data RemittanceReport { line: RemittanceLine, payments: List<Payment> }
+// `statement` is the one that has closed it.
+pub data RemittanceReport { line: RemittanceLine, payments: List<Payment>, statement: Int? }
 
 export query remittance(user: User, db: State, id: Text) -> RemittanceReport {
   claim succeeds == (db.remittances.row(id) is not none)
@@ -73,7 +75,8 @@ export query remittance(user: User, db: State, id: Text) -> RemittanceReport {
   line = books.remittances.first_where(it => it.id == id)
     else fail calls.not_found("That remittance isn't in the books.")
 
-  RemittanceReport { line, payments: books.payments_from(line.number) }
+  statement = statement_rows.covering(db.statements, line.transfer.sent_on)
+  RemittanceReport { line, payments: books.payments_from(line.number), statement }
 }
 
 export query spending(user: User, db: State) -> List<ExpenseLine> {

@@ -5,7 +5,7 @@ import ../share/money { Naira }
 import ./access
 import ./access { Action, Found }
 import ./account
-import ./ledger { Ledger, Part, Spent }
+import ./ledger { Filing, Ledger, Part, Spent }
 import ./state { State }
 import ./statement_rows
 
@@ -34,6 +34,7 @@ pub data ExpenseReport {
   receipt: ReceiptKind?,
   entered_by: Text,
   standing: Standing,
+  filing: Filing,
   parts: List<Part>,
   actions: List<Action>,
   needs_another_officer: Bool,
@@ -54,8 +55,9 @@ pub fn report(
     any line in books.expenses { line.id == found.id and identical(line.parts, result.parts) }
   }
 
+  filing = statement_rows.filing(db.statements, found.id, found.expense.purchase.paid_on)
   (standing, parts): (Standing, List<Part>) = match found.expense.status {
-    :waiting => look_ahead(db, books, others, found)
+    :waiting => look_ahead(db, books, others, found, filing)
     :returned(reason) => (:returned(reason), [])
     :accepted(by) => (:accepted(account.name_of(db, by)), books.parts_of(found.id))
   }
@@ -70,13 +72,20 @@ pub fn report(
     }),
     entered_by: account.name_of(db, found.entered_by),
     standing,
+    filing,
     parts,
     actions: access.actions(db, user, found),
     needs_another_officer: access.needs_another_officer(user, found),
   }
 }
 
-fn look_ahead(db: State, books: Ledger, others: [Found], found: Found) -> (Standing, List<Part>) {
+fn look_ahead(
+  db: State,
+  books: Ledger,
+  others: [Found],
+  found: Found,
+  filing: Filing,
+) -> (Standing, List<Part>) {
   purchase = found.expense.purchase
   lookalike = others.first_where(other => looks_like(found, other))?.id
   shortfall = max(purchase.naira - db.naira_left(), 0)
@@ -84,7 +93,6 @@ fn look_ahead(db: State, books: Ledger, others: [Found], found: Found) -> (Stand
     return (:waiting(Outlook { shortfall, costs_changed: 0, lookalike }), [])
   }
 
-  filing = statement_rows.filing(db.statements, found.id, purchase.paid_on)
   afterward = books.adding(Spent { id: found.id, purchase, filing })
   costs_changed = books.count_costs_changed_in(afterward)
   (:waiting(Outlook { shortfall, costs_changed, lookalike }), afterward.parts_of(found.id))

@@ -190,7 +190,7 @@ pub fn Ledger.parts_of(self, expense_id: Str) -> List<Part> {
 }
 
 // What one remittance put toward one expense.
-pub data Payment { expense_id: Text, purchase: Purchase, amounts: Amounts }
+pub data Payment { expense_id: Text, purchase: Purchase, is_late: Bool, amounts: Amounts }
 
 pub fn Ledger.payments_from(self, number: Int) -> List<Payment> {
   claim result.sum(it => it.amounts.naira.units) == @expenses.sum(it => kobo_paid_by(number, it))
@@ -203,6 +203,7 @@ pub fn Ledger.payments_from(self, number: Int) -> List<Payment> {
       payments.push(Payment {
         expense_id: expense.id,
         purchase: expense.purchase,
+        is_late: expense.filing.is_late,
         amounts: part.amounts,
       })
     }

@@ -1,4 +1,5 @@
 // The first screen's figures.
+import time
 import server/backend { User }
 import ../share/entries { Category }
 import ../share/money { Amounts }
@@ -6,8 +7,12 @@ import ./access
 import ./books
 import ./ledger { by_category, CategoryTotal, cents_in, ExpenseLine, RemittanceLine, Totals }
 import ./state { State }
+import ./statement_rows
 
 pub data Outlay { key id: Text, description: Text, category: Category, cost: Amounts }
+
+// The latest statement that stands.
+pub data Closed { statement: Int, through: time.Date }
 
 pub data Overview {
   sent: Amounts,
@@ -16,6 +21,7 @@ pub data Overview {
   remittances: List<RemittanceLine>,  // Oldest first
   outlays: List<Outlay>,              // In drawing order
   categories: List<CategoryTotal>,    // Dearest first
+  closed: Closed?,
 }
 
 export query get(user: User, db: State) -> Overview {
@@ -47,7 +53,13 @@ export query get(user: User, db: State) -> Overview {
     remittances: ledger.remittances,
     categories: by_category(ledger.expenses),
     outlays,
+    closed: closed(db),
   }
+}
+
+fn closed(db: State) -> Closed? {
+  statement = try statement_rows.latest(db.statements)
+  Closed { statement, through: try db.statements.read(statement, it => it.figures.period.through) }
 }
 
 fn outlay(line: ExpenseLine) -> Outlay {

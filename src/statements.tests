@@ -203,3 +203,57 @@ test "a preview that's out of date is refused, until the officer has seen a new 
     expect desk.address() == "/statements/1" and desk.has_text(css("#spent"), "Sand")
   })
 }
+
+test "what's closed links to its statement in place of its buttons, until that's reopened"
+    with scenarios, test_tabs {
+  play(() => {
+    Meeting { ada, admin, no_1, no_2, cement, masons, .. } = before_the_meeting()
+    _ = close_through(ada, "2026-01-31")
+    _ = close_through(ada, "2026-02-28")
+    desk = ada.open_tab("/")
+    expect desk.texts(css("#closed"))
+      == ["The books are closed through Feb 28, 2026, in statement 2."]
+
+    admin.send(Server.closing.reopen(2, "Why"))
+    desk.reload()
+    expect desk.texts(css("#closed"))
+      == ["The books are closed through Jan 31, 2026, in statement 1."]
+    buttons = css("main header :is(button, .button)")
+    for address in ["/remittances/{no_1}", "/expenses/{cement}"] {
+      desk.visit(address)
+      expect desk.texts(css("#closed")) == ["Closed in statement 1"] and desk.count(buttons) == 0
+      desk.click("statement 1")
+      expect desk.address() == "/statements/1"
+    }
+
+    desk.visit("/remittances/{no_2}")
+    expect desk.texts(buttons) == ["Correct", "Remove"] and desk.count(css("#closed")) == 0
+    desk.visit("/expenses/{masons}")
+    expect desk.texts(buttons) == ["Take back"] and desk.count(css("#closed")) == 0
+
+    admin.send(Server.closing.reopen(1, "Why"))
+    desk.visit("/")
+    expect desk.count(css("#closed")) == 0
+  })
+}
+
+test "a late expense keeps its date, and is marked wherever it's shown" with scenarios, test_tabs {
+  play(() => {
+    Meeting { ada, ngozi, no_1, sand, .. } = before_the_meeting()
+    _ = close_through(ada, "2026-01-31")
+    desk = ada.open_tab("/review")
+    expect desk.texts(css(".late")) == ["Late"] and desk.is_visible("$395.83 from No. 1 + No. 2")
+    expect desk.has_text(css("#waiting"), "changes the dollar cost of 1 later expense")
+    desk.click("Accept Sand")
+    if each(false, true) { _ = close_through(ada, "2026-02-28") }
+
+    tab = ngozi.open_tab("/expenses")
+    expect tab.texts(css("td:nth-child(2)"))
+      == ["Feb 10, 2026", "Feb 5, 2026", "Jan 8, 2026 Late", "Jan 10, 2026"]
+    expect tab.texts(css("td:last-child")) == ["$150.00", "$562.50", "$395.83", "$666.67"]
+    tab.visit("/remittances/{no_1}")
+    expect tab.texts(css("td:nth-child(2)")) == ["Jan 10, 2026", "Jan 8, 2026 Late"]
+    tab.visit("/expenses/{sand}")
+    expect tab.texts(css(".late")) == ["Late"] and tab.has_text(css(".byline"), "Jan 8, 2026")
+  })
+}

@@ -21,8 +21,16 @@ pub view PaidOn(day: time.Date, is_late: Bool) {
 
 view LateBadge() { <span class="badge warning late">"Late"</span> }
 
-// Why it was returned, or what to know before accepting it.
+// Whether it's late, and why it was returned or what to know before accepting it.
 pub view Cautions(report: ExpenseReport) {
+  if report.filing.is_late {
+    <p class="alert">
+      <LateBadge/> " "
+      <span>
+        "The books were closed through its date without it, so it goes in a later statement, and draws after the spending that was closed."
+      </span>
+    </p>
+  }
   if report.needs_another_officer {
     <p class="alert">"You entered this, so another treasurer or an admin has to accept it."</p>
   }

@@ -12,6 +12,7 @@ import ./expense_parts { Byline, Cautions, cost_of }
 import ./history_list { HistoryList }
 import ./layout { Shell }
 import ./receipt { ReceiptSection }
+import ./statement_link { ClosedIn }
 
 view ExpenseScreen(id: Text) at "/expenses/{id}" in Shell {
   live report = await Server.books.expense(id)
@@ -22,7 +23,11 @@ view ExpenseScreen(id: Text) at "/expenses/{id}" in Shell {
   <title>{@purchase.description}</title>
   <header>
     <hgroup><h1>{@purchase.description}</h1><Byline report={@report}/></hgroup>
-    <ExpenseActions report={@report}/>
+    if @report.filing.statement is some(number) {
+      <ClosedIn number={number}/>
+    } else {
+      <ExpenseActions report={@report}/>
+    }
   </header>
   <dl class="stats">
     <div><dt>"Paid"</dt><dd>{money.naira(@purchase.naira)}</dd></div>

@@ -10,6 +10,7 @@ import ./figures { CategoryList, ExplainedBar, Stat }
 import ./layout { Shell }
 import ./money_trail { MoneyTrail }
 import ./project_dialog { ProjectDialog }
+import ./statement_link { StatementLink }
 import ./summary { CopySummary }
 
 view OverviewScreen() at "/" in Shell {
@@ -21,7 +22,16 @@ view OverviewScreen() at "/" in Shell {
 
   <title>{@named.name}</title>
   <header>
-    <hgroup><h1>{@named.name}</h1><p>{@named.union}</p></hgroup>
+    <hgroup>
+      <h1>{@named.name}</h1>
+      <p>{@named.union}</p>
+      if @books.closed is some(closed) {
+        <p id="closed">
+          "The books are closed through {locale.date(closed.through)}, in "
+          <StatementLink number={closed.statement}/> "."
+        </p>
+      }
+    </hgroup>
     <div class="row">
       if @me.duties.has(:name_project) {
         <button class="ghost" on.click={@is_renaming = true}>

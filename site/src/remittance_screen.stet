@@ -12,10 +12,12 @@ import ../../src/books
 import ../../src/history
 import ../../src/ledger { Payment, Sent }
 import ../../src/remittances
+import ./expense_parts { PaidOn }
 import ./figures { ExplainedBar, Stat }
 import ./history_list { HistoryList }
 import ./layout { Shell }
 import ./reason_dialog { ReasonDialog }
+import ./statement_link { ClosedIn }
 
 view RemittanceScreen(id: Text) at "/remittances/{id}" in Shell {
   live me = await Server.account.me()
@@ -32,7 +34,11 @@ view RemittanceScreen(id: Text) at "/remittances/{id}" in Shell {
       <p>"Sent on {locale.date(@transfer.sent_on)}, at {@rate} to the dollar"</p>
       if not @transfer.note.is_blank() { <p>{@transfer.note}</p> }
     </hgroup>
-    if @me.duties.has(:keep_remittances) { <Corrections sent={Sent { id, transfer: @transfer }}/> }
+    if @report.statement is some(number) {
+      <ClosedIn number={number}/>
+    } else if @me.duties.has(:keep_remittances) {
+      <Corrections sent={Sent { id, transfer: @transfer }}/>
+    }
   </header>
   <dl class="stats">
     <Stat label="Sent" amounts={Amounts { naira: @transfer.naira, dollars: @transfer.dollars }}/>
@@ -102,13 +108,13 @@ view Payments(payments: [Payment]) {
 }
 
 view Cell(row: Row, field: Text) {
-  Payment { expense_id, purchase, amounts } = row.payment
+  Payment { expense_id, purchase, is_late, amounts } = row.payment
 
   match field {
     "payment.purchase.description" => <a class="row-link" href="/expenses/{expense_id}">
       {purchase.description}
     </a>
-    "payment.purchase.paid_on" => "{locale.date(purchase.paid_on)}"
+    "payment.purchase.paid_on" => <PaidOn day={purchase.paid_on} is_late={is_late}/>
     "payment.amounts.naira" => <span class="pair">
       {money.naira(amounts.naira)}
       if amounts.naira < purchase.naira { " " <small>"of {money.naira(purchase.naira)}"</small> }

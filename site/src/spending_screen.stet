@@ -1,7 +1,6 @@
 // Every accepted expense, with its true cost in dollars.
 import fields
 import icons { Icon }
-import locale
 import time
 import extra/data_table
 import ../../share/entries { Category }
@@ -9,7 +8,7 @@ import ../../share/money
 import ../../share/money { Amounts }
 import ../../src/books
 import ../../src/ledger { ExpenseLine }
-import ./expense_parts { cost_of, sources_of }
+import ./expense_parts { cost_of, PaidOn, sources_of }
 import ./layout { Shell }
 
 data Row {
@@ -17,6 +16,7 @@ data Row {
   description: Text,
   payee: Text,
   paid_on: time.Date,
+  is_late: Bool,
   category: Category,
   sources: Text,
   cost: Amounts,
@@ -30,6 +30,7 @@ fn row_for(line: ExpenseLine) -> Row {
     description: line.purchase.description,
     payee: line.purchase.payee,
     paid_on: line.purchase.paid_on,
+    is_late: line.filing.is_late,
     category: line.purchase.category,
     sources: sources_of(line.parts),
     cost: Amounts { naira: line.purchase.naira, dollars: cost_of(line.parts) },
@@ -80,7 +81,7 @@ view Cell(row: Row, field: Text) {
       <a class="row-link" href="/expenses/{row.id}">{row.description}</a> " "
       <small>{row.payee}</small>
     </span>
-    "paid_on" => "{locale.date(row.paid_on)}"
+    "paid_on" => <PaidOn day={row.paid_on} is_late={row.is_late}/>
     "category" => "{row.category.title}"
     "sources" => "{row.sources}"
     "cost.naira" => "{money.naira(row.cost.naira)}"
