@@ -3,22 +3,29 @@
 import calls { Edit, Seen }
 import random
 import random { Rng }
+import time
 import server/scenarios { TestClient, kill, start }
 import ../share/entries { Purchase, Transfer }
-import ../share/money { Naira, Usd }
+import ../share/money { Amounts, Naira, NairaHeld, Usd }
 import ./account { signed_in }
 import ./books
+import ./closing { previewed, unpreviewed }
 import ./expense_report { Version }
 import ./expenses
-import ./helpers { ada_the_treasurer, ngozi_the_member, obi_of_the_committee, purchase, transfer }
+import ./helpers {
+  ada_the_treasurer, day, ngozi_the_member, obi_of_the_committee, purchase, transfer,
+}
 import ./history
 import ./history { Event }
-import ./ledger { Part, Sent }
+import ./ledger { Filing, Part, Sent }
 import ./main { play }
 import ./overview
 import ./receipts { pdf }
 import ./remittances
 import ./review
+import ./statement_figures { Figures, Finding }
+import ./statement_rows { Statement }
+import ./statements
 
 table Person | title: Str | may_hand_in: Bool | may_decide: Bool {
   ngozi      | "Ngozi"    | false             | false
@@ -40,6 +47,8 @@ type Move =
   | accept
   | send_back
   | take_back
+  | close
+  | reopen
 
 data Bill {
   id: Text,
@@ -52,8 +61,35 @@ data Bill {
 
 data Line { by: Text, event: Event, is_public: Bool, receipt: Text? }
 
-// Each list is in the order entered.
-data Model { sent: List<Sent> = [], bills: List<Bill> = [], lines: List<Line> = [] }
+// A statement that stands, with its expenses' ids.
+data Closing { number: Int, through: time.Date, bills: List<Text> }
+
+// Each list is in the order entered. `made` has each statement as it was first read.
+data Model {
+  sent: List<Sent> = [],
+  bills: List<Bill> = [],
+  lines: List<Line> = [],
+  standing: List<Closing> = [],
+  made: List<Statement> = [],
+}
+
+fn Model.is_closed(self, date: time.Date) -> Bool { @standing.any(it => date <= it.through) }
+
+fn Model.filing(self, bill: Bill) -> Filing {
+  var is_late = false
+  for closing in @standing {
+    if closing.bills.has(bill.id) { return Filing { statement: closing.number, is_late } }
+    if bill.purchase.paid_on <= closing.through { is_late = true }
+  }
+
+  Filing { statement: none, is_late }
+}
+
+fn Model.in_drawing_order(self) -> List<Bill> {
+  by_date = @bills.sorted_by(it => it.purchase.paid_on)
+  @standing.flat_map(closing => by_date.filter(it => closing.bills.has(it.id)))
+    + by_date.filter(it => @filing(it).statement is none)
+}
 
 fn Model.kobo_left(self) -> Int {
   spent = @bills.filter(it => it.stage is :accepted).sum(it => it.purchase.naira.units)
@@ -67,17 +103,24 @@ fn Model.log(edit self, who: Person, event: Event, is_public: Bool = true, recei
 // A remittance's id, and the kobo and the cents that it paid.
 type Share = (Text, Int, Int)
 
-// Lays all the kobo out in a row, and hands them to the accepted expenses, and to `extra`, one at a
-// time. Each costs what it adds to its remittance's rounded running total.
-fn Model.costs(self, extra: Str = "") -> List<(Text, List<Share>)> {
-  var row = List<(Text, Int)>(), costs = List<(Text, List<Share>)>(), next = 0
+// Lays all the kobo out in a row, each with its remittance's id and its cents. It costs what it
+// adds to that remittance's rounded running total.
+fn Model.kobo_in_a_row(self) -> List<(Text, Int)> {
+  var row = List<(Text, Int)>()
   for sent in @sent.sorted_by(it => it.transfer.sent_on) {
     (cents, kobo) = (sent.transfer.dollars.units, sent.transfer.naira.units)
     running = List.filled_by(kobo + 1, gone => (2 * cents * gone + kobo) / (2 * kobo))
     for gone in 0..kobo { row.push((sent.id, running[gone + 1] - running[gone])) }
   }
 
-  for bill in @bills.sorted_by(it => it.purchase.paid_on) {
+  row
+}
+
+// Hands the kobo to the accepted expenses, and to `extra`, one at a time.
+fn Model.costs(self, extra: Str = "") -> List<(Text, List<Share>)> {
+  row = @kobo_in_a_row()
+  var costs = List<(Text, List<Share>)>(), next = 0
+  for bill in @in_drawing_order() {
     if bill.stage is not :accepted and bill.id != extra { continue }
     var shares = List<Share>()
     for _ in 0..bill.purchase.naira.units {
@@ -95,17 +138,18 @@ fn Model.costs(self, extra: Str = "") -> List<(Text, List<Share>)> {
   costs
 }
 
-// With few days and small amounts, dates often tie and the money often runs out.
+// With few days and small amounts, dates often tie and the money often runs out. The 4th is never
+// closed.
 fn any_transfer(edit rng: Rng) -> Transfer {
   transfer(
-    "2027-01-0{1 + rng.below(3)}",
+    "2027-01-0{1 + rng.below(4)}",
     Usd.units(1 + rng.below(40)),
     Naira.units(1 + rng.below(7)),
   )
 }
 
 fn any_purchase(edit rng: Rng) -> Purchase {
-  purchase("2027-01-0{1 + rng.below(3)}", Naira.units(1 + rng.below(6)), "Sand")
+  purchase("2027-01-0{1 + rng.below(4)}", Naira.units(1 + rng.below(6)), "Sand")
 }
 
 // Expects the call to succeed if it's fair, and otherwise to be refused for a reason.
@@ -123,9 +167,8 @@ fn Model.keep_remittances(edit self, edit rng: Rng, move: Move, who: Person, cli
   now = any_transfer(edit rng)
   if move is :record or @sent.is_empty() {
     var id = ""
-    if not attempt(who.may_decide, () => { id = client.send(Server.remittances.record(now)) }) {
-      return
-    }
+    is_fair = who.may_decide and not @is_closed(now.sent_on)
+    if not attempt(is_fair, () => { id = client.send(Server.remittances.record(now)) }) { return }
 
     @sent.push(Sent { id, transfer: now })
     return @log(who, :recorded(now))
@@ -134,14 +177,15 @@ fn Model.keep_remittances(edit self, edit rng: Rng, move: Move, who: Person, cli
   at = rng.below(@sent.size)
   Sent { id, transfer: was } = copy @sent[at]
   left_without_it = @kobo_left() - was.naira.units
+  may_change = who.may_decide and not @is_closed(was.sent_on)
   if move is :remove {
     call = Server.remittances.remove(Seen.of(Sent { id, transfer: was }), "Why")
-    if not attempt(who.may_decide and left_without_it >= 0, () => client.send(call)) { return }
+    if not attempt(may_change and left_without_it >= 0, () => client.send(call)) { return }
     @sent.remove(at)
     @log(who, :removed(was, "Why"))
   } else {
     call = Server.remittances.correct(id, Edit.of(was, now), "Why")
-    is_fair = who.may_decide and left_without_it + now.naira.units >= 0
+    is_fair = may_change and not @is_closed(now.sent_on) and left_without_it + now.naira.units >= 0
     if not attempt(is_fair, () => { _ = client.send(call) }) or now == was { return }
     @sent[at].transfer = now
     @log(who, :corrected(was, now, "Why"))
@@ -215,13 +259,72 @@ fn Model.decide(edit self, edit rng: Rng, move: Move, at: Size, who: Person, cli
     if not attempt(may_review, () => client.send(Server.review.send_back(seen, "Why"))) { return }
     @log(who, :returned(bill.purchase, "Why"), is_public: false)
   } else {
-    is_fair = may_decide and bill.stage is :accepted
+    is_fair = may_decide and bill.stage is :accepted and @filing(bill).statement is none
     if not attempt(is_fair, () => client.send(Server.review.take_back(seen, "Why"))) { return }
     @log(who, :taken_back(bill.purchase, "Why"), receipt: bill.receipt)
   }
 
   stage: Stage = if move is :accept { :accepted } else { :returned }
   @bills[at] = Bill { ..bill, stage, revision: bill.revision + 1 }
+}
+
+fn Model.close(edit self, edit rng: Rng, who: Person, client: TestClient) {
+  date: Text = "2027-01-0{1 + rng.below(3)}"
+  held: NairaHeld? = if rng.chance(0.8) { NairaHeld(Naira.units(rng.below(5))) } else { none }
+  through = day(date)
+  bills = @in_drawing_order().filter(it => it.stage is :accepted and it.purchase.paid_on <= through)
+  received = @sent.filter(it => it.transfer.sent_on <= through).sum(it => it.transfer.naira.units)
+  spent = bills.sum(it => it.purchase.naira.units)
+  is_fair = who.may_decide and not @is_closed(through) and spent <= received
+  var seen = unpreviewed(date)
+  _ = attempt(is_fair, () => { seen = previewed(client, date, held) })
+  if not attempt(is_fair, () => { _ = client.send(Server.closing.close(seen)) }) { return }
+
+  (number, old_costs) = (@made.size + 1, @costs())
+  statement = client.send(Server.statements.get(number))
+  fresh = @sent.filter(it => it.transfer.sent_on <= through and not @is_closed(it.transfer.sent_on))
+  expect statement.figures.remittances.map(it => it.id)
+    == fresh.sorted_by(it => it.transfer.sent_on).map(it => it.id)
+  check_what_is_left(statement.figures, @kobo_in_a_row()[spent..received], held)
+
+  open = bills.filter(it => @filing(it).statement is none)
+  @standing.push(Closing { number, through, bills: open.map(it => it.id) })
+  @made.push(statement)
+  @log(who, :closed(number, through))
+  expect @costs() == old_costs
+}
+
+fn worth(kobo: [(Text, Int)]) -> Amounts {
+  Amounts { naira: Naira.units(kobo.size), dollars: Usd.units(kobo.sum(it => it.1)) }
+}
+
+fn check_what_is_left(figures: Figures, kobo: [(Text, Int)], held: NairaHeld?) {
+  expect figures.carried_forward == worth(kobo)
+  expect figures.remainders.sum(it => it.left.naira.units) == kobo.size
+  for remainder in figures.remainders {
+    expect remainder.left.naira > 0
+      and remainder.left == worth(kobo.filter(it => it.0 == remainder.id))
+  }
+
+  expect figures.count?.held == held
+  missing = kobo.size - (held?.units else return)
+  expect figures.count?.finding
+    == if missing > 0 {
+      Finding.not_accounted_for(worth(kobo[..missing]))
+    } else if missing < 0 {
+      :surplus(Naira.units(-missing))
+    } else {
+      :all_accounted_for
+    }
+}
+
+fn Model.reopen(edit self, edit rng: Rng, who: Person, client: TestClient) {
+  latest = @standing.last()?.number
+  number = if latest is some(it) and rng.chance(0.6) { it } else { rng.below(@made.size + 2) }
+  call = Server.closing.reopen(number, "Why")
+  if not attempt(who is :admin and number == latest, () => client.send(call)) { return }
+  _ = @standing.pop()
+  @log(who, :reopened(number, "Why"))
 }
 
 // Now and then, it's from a screen that's out of date.
@@ -233,12 +336,13 @@ fn glance_at(edit rng: Rng, bill: Bill) -> (Seen<Version>, Bool) {
 
 // Most moves are made by someone likely, so that the books get somewhere.
 fn Model.make_a_move(edit self, edit rng: Rng, clients: [TestClient]) {
-  extra: [Move] = [:hand_in, :hand_in, :accept, :accept, :accept, :accept, :record]
+  extra: [Move] = [:hand_in, :hand_in, :accept, :accept, :accept, :accept, :record, :close]
   move = rng.choice(Move.all + extra) else panic("there are moves")
   at = rng.below(max(@bills.size, 1))
   likely = match move {
     :hand_in => Person.obi
     :revise | :attach | :withdraw => @bills.get(at)?.owner else :obi
+    :reopen => :admin
     else => :ada
   }
 
@@ -246,6 +350,8 @@ fn Model.make_a_move(edit self, edit rng: Rng, clients: [TestClient]) {
   client = clients[Int(who)]
   match move {
     :record | :correct | :remove => @keep_remittances(edit rng, move, who, client)
+    :close => @close(edit rng, who, client)
+    :reopen => @reopen(edit rng, who, client)
     _ if move is :hand_in or @bills.is_empty() => @hand_in(edit rng, who, client)
     :revise | :attach | :withdraw => @put_right(edit rng, move, at, who, client)
     else => @decide(edit rng, move, at, who, client)
@@ -271,6 +377,34 @@ fn Model.check_figures(self, member: TestClient) {
   }
 }
 
+// Each statement is as it was made. Those that stand chain, and have the figures that the books do.
+fn Model.check_statements(self, member: TestClient) {
+  for first_read in @made {
+    now = member.send(Server.statements.get(first_read.heading.number))
+    expect Statement { ..now, reopened: none } == first_read
+    expect (now.reopened is none) == @standing.any(it => it.number == now.heading.number)
+  }
+
+  (summary, spending) = (member.send(Server.overview.get()), member.send(Server.books.spending()))
+  expect summary.closed?.through == @standing.last()?.through
+  expect spending.map(it => it.filing)
+    == @in_drawing_order().filter(it => it.stage is :accepted).map(it => @filing(it))
+
+  standing = @standing.map(it => @made[it.number - 1].figures)
+  var carried = Amounts {}
+  for i, figures in standing {
+    expect figures.brought_forward == carried
+      and figures.expenses.map(it => it.id) == @standing[i].bills
+    carried = figures.carried_forward
+  }
+
+  (sent, spent) = (standing.flat_map(it => it.remittances), standing.flat_map(it => it.expenses))
+  expect sent.map(it => (it.number, it.transfer))
+    == summary.remittances[..sent.size].map(it => (it.number, it.transfer))
+  expect spent.map(it => (it.purchase, it.cost, it.is_late))
+    == spending[..spent.size].map(it => (it.purchase, it.cost(), it.filing.is_late))
+}
+
 // What a waiting expense would cost has to be what it does cost, once it's accepted.
 fn Model.check_queue(self, committee: TestClient) {
   queue = committee.send(Server.review.queue(1))
@@ -285,6 +419,7 @@ fn Model.check_queue(self, committee: TestClient) {
   )
   for i, bill in bills {
     expect (pending[i].standing is :waiting(_)) == (bill.stage is :waiting)
+    expect pending[i].filing == @filing(bill)
     :waiting(outlook) = pending[i].standing else continue
     expect outlook.shortfall.units == max(bill.purchase.naira.units - @kobo_left(), 0)
     if outlook.shortfall > 0 { continue }
@@ -335,7 +470,7 @@ test "the server agrees with a plain model of the books" (seed: u32) with scenar
     var rng = random.new(seed), model = Model {}
     model.log(:admin, :account("Obi", :invited(:committee)))
     model.log(:admin, :account("Ada", :invited(:treasurer)))
-    for step in 0..60 {
+    for step in 0..80 {
       model.make_a_move(edit rng, clients)
       if step == 40 {
         kill()
@@ -343,6 +478,7 @@ test "the server agrees with a plain model of the books" (seed: u32) with scenar
       }
 
       model.check_figures(clients[Int(Person.ngozi)])
+      model.check_statements(clients[Int(Person.ngozi)])
       model.check_queue(clients[Int(Person.obi)])
       reader = Person.all[step % Person.all.size]
       model.check_history(reader, clients[Int(reader)])
