@@ -124,6 +124,36 @@ def check_costs(person, sent, spent):
     assert unexplained["dollars"] == sum(dollars for _, dollars, _ in sent) - sum(charged)
 
 
+def close_through(admin, day):
+    shown = check_quick("closing/preview", lambda: admin.call("closing/preview", through=day, held=0))
+    number = check_quick("closing/close", lambda: admin.call("closing/close", seen=shown["proposal"] | {"held": 0}))
+    statement = check_quick("statements/get", lambda: admin.call("statements/get", number=number))
+    assert statement["figures"] == shown["figures"]
+    return statement["figures"]
+
+
+def check_statements(admin, obi, sent, spent):
+    """Closes most of the books, accepts an expense that's older than all of them, and closes the rest."""
+    first = close_through(admin, "2022-12-31")
+    check_costs(obi, sent, spent)
+
+    purchase = {"paid_on": "2014-06-01", "naira": 777_777, "description": "Survey", "payee": "Eze", "category": "fees"}
+    late = (purchase["paid_on"], obi.call("expenses/hand_in", purchase=purchase, receipt=0), purchase["naira"])
+    admin.call("review/accept", seen={"id": late[1], "revision": 1})
+    closed = sum(day <= "2022-12-31" for day, _, _ in spent)
+    check_costs(obi, sent, spent[:closed] + [late] + spent[closed:])
+
+    second = close_through(admin, "2025-01-01")
+    assert second["brought_forward"] == first["carried_forward"]
+    assert second["carried_forward"] == obi.call("overview/get")["unexplained"]
+    assert [(it["id"], it["cost"]["dollars"]) for it in first["expenses"] + second["expenses"]] == [
+        (line["id"], sum(part["amounts"]["dollars"] for part in line["parts"])) for line in obi.call("books/spending")]
+
+    for number in 2, 1:
+        check_quick("closing/reopen", lambda: admin.call("closing/reopen", number=number, reason="For the survey"))
+    check_costs(obi, sent, [late] + spent)
+
+
 def pile_up_expenses(obi):
     """One account can hand in any number, and that mustn't hold up anyone else."""
     for number in range(BACKLOG):
@@ -141,6 +171,7 @@ def check_speed(person):
         "books/remittances": {}, "books/remittance": {"id": sent_id},
         "books/spending": {}, "books/expense": {"id": waiting_id},
         "history/recent": {"page": 1}, "history/of_one": {"subject": waiting_id},
+        "statements/list": {},
     }
     for name, arguments in queries.items():
         check_quick(name, lambda: person.call(name, **arguments))
@@ -154,10 +185,11 @@ def check_correction_speed(obi):
 
 def check_quick(name, read):
     began = time.monotonic()
-    read()
+    reply = read()
     seconds = time.monotonic() - began
     print(f"{name}: {seconds * 1000:.0f} ms")
     assert seconds < 1.5, f"{name} took {seconds:.1f} s"
+    return reply
 
 
 def check_largest_receipt(admin, obi):
@@ -179,9 +211,13 @@ def main():
         server = subprocess.Popen(os.environ["PROGRAM"], env=os.environ | settings, stdout=log, stderr=log)
     try:
         admin, obi = sign_in_officers()
-        check_costs(obi, *keep_books(admin, obi))
+        sent, spent = keep_books(admin, obi)
+        check_costs(obi, sent, spent)
+        check_statements(admin, obi, sent, spent)
         check_largest_receipt(admin, obi)
         pile_up_expenses(obi)
+        check_speed(admin)
+        close_through(admin, "2025-01-01")
         check_speed(admin)
         check_correction_speed(obi)
     finally:
