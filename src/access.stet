@@ -96,13 +96,14 @@ pub fn accepted_expenses(db: State, user: User) -> List<Spent> {
   claim every item in result { is_as_saved(item, db) }
 
   rows = db.expenses.all().to_list()
+  closed = statement_rows.standing(db.statements)
   var spent = List<Spent>()
   for at, (id, stored) in rows {
     invariant identical(spent, accepted_of(rows[..at], db.statements))
 
     expense = visible_expense(user, stored) else continue
     if not expense.is_accepted() { continue }
-    filing = statement_rows.filing(db.statements, id, expense.purchase.paid_on)
+    filing = statement_rows.filing(db.statements, closed, id, expense.purchase.paid_on)
     spent.push(Spent { id, purchase: expense.purchase, filing })
   }
 
@@ -182,6 +183,10 @@ pub fn statement(db: State, number: Int) -> Statement {
 }
 
 pub fn statement_to_reopen(db: State, user: User, number: Int) -> Statement {
+  claim if succeeds {
+    may(user, :reopen_books) and statement_rows.latest(db.statements) == number
+  }
+
   permit(user, :reopen_books)
   found = statement(db, number)
   if found.reopened is not none {
@@ -264,13 +269,14 @@ pub spec fn shown_of(rows: [(Text, Private<Expense>)], user: User) -> [Found] {
 }
 
 pub spec fn accepted_of(rows: [(Text, Private<Expense>)], statements: Statements) -> [Spent] {
+  closed = statement_rows.standing(statements)
   accepted = rows.filter(row => inside(row.1).status is :accepted(_))
   accepted.map(row => {
     purchase = inside(row.1).purchase
     Spent {
       id: row.0,
       purchase,
-      filing: statement_rows.filing(statements, row.0, purchase.paid_on),
+      filing: statement_rows.filing(statements, closed, row.0, purchase.paid_on),
     }
   })
 }

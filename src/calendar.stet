@@ -15,6 +15,8 @@ pub fn check_not_future(day: time.Date, now: Moment, field: Str) {
 }
 
 pub fn check_open(db: State, day: time.Date, field: Str) {
+  claim succeeds == (statement_rows.covering(db.statements, day) is none)
+
   if statement_rows.covering(db.statements, day) is some(number) {
     fail calls.invalid("That day is closed, in statement {number}.", field: field)
   }

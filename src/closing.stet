@@ -28,6 +28,7 @@ pub data Waiting { count: Int, naira: Naira }
 pub data Preview { heading: Heading, figures: Figures, waiting: Waiting, proposal: Proposal }
 
 export query preview(user: User, db: State, now: Now, through: Day, held: NairaHeld?) -> Preview {
+  access.permit(user, :close_books)
   next = next_statement(db, user, now, through, held)
   waiting = access.expenses(db, user)
     .filter(it => it.expense.status is :waiting and it.expense.purchase.paid_on <= through)
@@ -45,6 +46,7 @@ export query preview(user: User, db: State, now: Now, through: Day, held: NairaH
 
 // Returns the new statement's number.
 export mutation close(user: User, edit db: State, edit tx: Tx, seen: Seen<Proposal>) -> Int {
+  access.permit(user, :close_books)
   Proposal { through, held, .. } = seen.value
   next = next_statement(db, user, tx.now, through, held)
   seen.check_unchanged(
@@ -78,9 +80,23 @@ Unsigned is Json
 
 fn Unsigned.fingerprint(self) -> Text { codec.hex(sha256.sha256(json.encode(self))) }
 
-// What closing through the day would make, if this user may do that now.
+// What closing through the day would make, if that can be done now.
 fn next_statement(db: State, user: User, now: Moment, through: Day, held: NairaHeld?) -> Unsigned {
-  access.permit(user, :close_books)
+  claim if succeeds {
+    Figures { period, brought_forward, sent, spent, carried_forward, .. } = result.figures
+    period.through == through
+      and through < calendar.today(now)
+      and statement_rows.covering(db.statements, through) is none
+      and brought_forward
+        == (statement_rows.latest_figures(db.statements)?.carried_forward else money.Amounts {})
+      and carried_forward == brought_forward.plus(sent).minus(spent)
+      and result.heading == Heading {
+        number: db.statements.size() + 1,
+        project_name: db.project_name,
+        union_name: db.union_name,
+      }
+  }
+
   if through >= calendar.today(now) {
     fail calls.invalid("Choose a day that's over in Nigeria.", field: "through")
   }

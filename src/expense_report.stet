@@ -55,7 +55,8 @@ pub fn report(
     any line in books.expenses { line.id == found.id and identical(line.parts, result.parts) }
   }
 
-  filing = statement_rows.filing(db.statements, found.id, found.expense.purchase.paid_on)
+  closed = statement_rows.standing(db.statements)
+  filing = statement_rows.filing(db.statements, closed, found.id, found.expense.purchase.paid_on)
   (standing, parts): (Standing, List<Part>) = match found.expense.status {
     :waiting => look_ahead(db, books, others, found, filing)
     :returned(reason) => (:returned(reason), [])

@@ -1,5 +1,4 @@
 // The first screen's figures.
-import time
 import server/backend { User }
 import ../share/entries { Category }
 import ../share/money { Amounts }
@@ -7,12 +6,9 @@ import ./access
 import ./books
 import ./ledger { by_category, CategoryTotal, cents_in, ExpenseLine, RemittanceLine, Totals }
 import ./state { State }
-import ./statement_rows
+import ./statement_rows { Closed }
 
 pub data Outlay { key id: Text, description: Text, category: Category, cost: Amounts }
-
-// The latest statement that stands.
-pub data Closed { statement: Int, through: time.Date }
 
 pub data Overview {
   sent: Amounts,
@@ -53,13 +49,8 @@ export query get(user: User, db: State) -> Overview {
     remittances: ledger.remittances,
     categories: by_category(ledger.expenses),
     outlays,
-    closed: closed(db),
+    closed: statement_rows.standing(db.statements).last(),
   }
-}
-
-fn closed(db: State) -> Closed? {
-  statement = try statement_rows.latest(db.statements)
-  Closed { statement, through: try db.statements.read(statement, it => it.figures.period.through) }
 }
 
 fn outlay(line: ExpenseLine) -> Outlay {

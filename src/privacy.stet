@@ -90,6 +90,7 @@ pub fn alike_books_give_one_reply(a: State, b: State, member: User, query: Query
   claim result
 
   (from_a, from_b) = (reply_to(query, member, a), reply_to(query, member, b))
+  prove (if look_alike(a, b, member) { identical(from_a, from_b) }) by { cases query }
   proof_only(if look_alike(a, b, member) { identical(from_a, from_b) })
 }
 

@@ -510,9 +510,14 @@ test "accepted spending never exceeds the naira received" {
 fn next_statement(db: State, through: Str) -> Statement {
   sent_home = db.remittances.all().to_list().map(((id, row)) => Sent { id, transfer: row.transfer })
   accepted = db.expenses.all().to_list().filter(row => opened(row.1).is_accepted())
+  closed = statement_rows.standing(db.statements)
   spent = accepted.map(((id, row)) => {
     item = opened(row).purchase
-    Spent { id, purchase: item, filing: statement_rows.filing(db.statements, id, item.paid_on) }
+    Spent {
+      id,
+      purchase: item,
+      filing: statement_rows.filing(db.statements, closed, id, item.paid_on),
+    }
   })
 
   previous = statement_rows.latest_figures(db.statements)

@@ -36,6 +36,19 @@ pub data Figures {
 // `previous` is the latest statement that stands. The remittances through the day have to cover the
 // spending through it.
 pub fn draw_up(books: Ledger, previous: Figures?, through: time.Date, held: NairaHeld?) -> Figures {
+  claim result.period.through == through
+  claim result.brought_forward == (previous?.carried_forward else Amounts {})
+  claim result.carried_forward == result.brought_forward.plus(result.sent).minus(result.spent)
+
+  // Each of its expenses was open, and is given the cost that it already had.
+  claim every closed in result.expenses {
+    any line in books.expenses {
+      line.filing.statement is none
+        and (closed.id, closed.purchase) == (line.id, line.purchase)
+        and closed.cost.dollars.units == ledger.cents_in(line.parts)
+    }
+  }
+
   from = previous.map(it => it.period.through.plus_days(1) else panic("a closed day has passed"))
   remittances = books.remittances
     .filter(

@@ -22,13 +22,16 @@ pub data Statement {
 // Members are sent the whole row, so nothing that's private may go in it.
 pub Statement is Json
 
-// These only have the statements that stand.
-pub data StatementIndexes { through: store.Index<time.Date>, expense: store.Index<Text> }
+// The expenses of the statements that stand.
+pub data StatementIndexes { expense: store.Index<Text> }
 
 pub StatementIndexes is store.Indexes<Int, Statement> {
   fn add_keys(edit self, _number: Int, statement: Statement) {
+    claim every id: Text {
+      @expense.has(id) == ((old @expense).has(id) or closes(statement, id))
+    }
+
     if statement.reopened is not none { return }
-    @through.add(statement.figures.period.through)
     for expense in statement.figures.expenses { @expense.add(expense.id) }
   }
 }
@@ -36,9 +39,50 @@ pub StatementIndexes is store.Indexes<Int, Statement> {
 // By number, from 1.
 pub type Statements = store.Table<Int, Statement, store.InMemory, StatementIndexes>
 
+// A statement that stands.
+pub data Closed { statement: Int, through: time.Date }
+
+// Oldest first.
+pub fn standing(statements: Statements) -> List<Closed> {
+  claim identical(result, standing_of(statements.entries()))
+  claim every closed in result { last_day(statements, closed.statement) == closed.through }
+  claim every number: Int {
+    if last_day(statements, number) is some(through) {
+      result.has(Closed { statement: number, through })
+    }
+  }
+
+  claim every closed in result { closed.statement <= result[result.size - 1].statement }
+
+  // This doesn't copy the rows, which can be long.
+  numbers = statements.all().keys()
+  var found = List<Closed>()
+  for at, number in numbers {
+    invariant identical(found, standing_of(statements.entries()[..at]))
+    invariant every closed in found {
+      closed.statement <= found[found.size - 1].statement
+        and at > 0
+        and closed.statement <= numbers[at - 1]
+    }
+
+    (through, stands) = statements.read(
+      number,
+      it => (it.figures.period.through, it.reopened is none),
+    ) else panic("that's one of its keys")
+    if stands { found.push(Closed { statement: number, through }) }
+  }
+
+  found
+}
+
 // The latest statement that stands.
 pub fn latest(statements: Statements) -> Int? {
-  statements.all_by(it => it.through).reversed().limit(1).keys().first()
+  claim if result is some(number) { last_day(statements, number) is not none }
+  claim every number: Int {
+    if last_day(statements, number) is not none { result is some(found) and number <= found }
+  }
+
+  standing(statements).last()?.statement
 }
 
 pub fn latest_figures(statements: Statements) -> Figures? {
@@ -47,19 +91,46 @@ pub fn latest_figures(statements: Statements) -> Figures? {
 
 // The statement whose period has this day, or none if the day is open.
 pub fn covering(statements: Statements, day: time.Date) -> Int? {
-  statements.all_by(it => it.through).from(day).limit(1).keys().first()
+  claim (result is none) == every number: Int {
+    if last_day(statements, number) is some(last) { last < day }
+  }
+
+  standing(statements).first_where(it => day <= it.through)?.statement
 }
 
 // The statement that has this expense, or none if the expense is open.
 pub fn with_expense(statements: Statements, id: Str) -> Int? {
+  claim (result is none) == every number: Int {
+    if statements.row(number) is some(statement) { not closes(statement, id) }
+  }
+
   statements.all_with_key(it => it.expense, id).keys().first()
 }
 
-pub fn filing(statements: Statements, id: Str, paid_on: time.Date) -> Filing {
-  of_its_day = covering(statements, paid_on) else return Filing {}
+// `closed` is what `standing` returns, so that a caller with many expenses only asks once.
+pub fn filing(statements: Statements, closed: [Closed], id: Str, paid_on: time.Date) -> Filing {
+  of_its_day = closed.first_where(it => paid_on <= it.through) else return Filing {}
   statement = with_expense(statements, id)
-  Filing { statement, is_late: statement != of_its_day }
+  Filing { statement, is_late: statement != of_its_day.statement }
 }
 
 // What the history files a statement's lines under.
 pub fn subject(number: Int) -> Text { "{number}" }
+
+// ## What the claims mean
+
+spec fn standing_of(rows: [(Int, Statement)]) -> [Closed] {
+  rows
+    .filter(row => row.1.reopened is none)
+    .map(row => Closed { statement: row.0, through: row.1.figures.period.through })
+}
+
+// None unless that statement stands.
+spec fn last_day(statements: Statements, number: Int) -> time.Date? {
+  statement = try statements.row(number)
+  if statement.reopened is none { statement.figures.period.through } else { none }
+}
+
+spec fn closes(statement: Statement, id: Str) -> Bool {
+  statement.reopened is none and any expense in statement.figures.expenses { expense.id == id }
+}
