@@ -1,6 +1,6 @@
 # Dollars Sent, Naira Spent
 
-The books of a Nigerian town union in Houston that's paying for a building back home. The treasurer records each remittance as dollars sent and naira received. The committee in Nigeria hands in expenses with their receipts, and the treasurer accepts or returns them. Each accepted expense is drawn from the oldest money left, at the rate that this money really got. Members see what everything cost in dollars, how much of each remittance is still unexplained, who changed what, and who was given a role. They can download the books, or copy a summary for WhatsApp.
+The books of a Nigerian town union in Houston that's paying for a building back home. The treasurer records each remittance as dollars sent and naira received. The committee in Nigeria hands in expenses with their receipts, and the treasurer accepts or returns them. Each accepted expense is drawn from the oldest money left, at the rate that this money really got. Members see what everything cost in dollars, how much of each remittance is still unexplained, who changed what, and who was given a role. They can download the books, or copy a summary for WhatsApp. For a meeting, an officer closes the books through a day, which makes a numbered statement that stays put. Members can read it or print it, and only an admin can reopen it.
 
     ADMIN_EMAIL=you@example.com ADMIN_PASSWORD=a-long-password stet run --watch
 
@@ -13,11 +13,15 @@ The proofs are about the server. They take Stet's word for its store, for its ac
 
 **Proved of every change that the server can save** (src/rules.stet, src/history_rules.stet):
 - Accepted spending never exceeds the naira received, and both totals are the sums of the saved rows.
-- No account accepts an expense that it entered. Only a treasurer or an admin accepts, returns, changes a remittance, names the project or sets someone else's name.
+- No account accepts an expense that it entered. Only a treasurer or an admin accepts, returns, changes a remittance, closes the books, names the project or sets someone else's name.
 - Only whoever entered an expense changes it, removes it or hands it in again. They have to be on the committee or above, and it can't be accepted at the time.
 - Only a waiting expense can be accepted, and only returning it undoes that.
 - Each change to an expense raises its revision. That a stale revision is refused is proved of accepting, and only tested of the other changes.
 - Each change to a remittance or an expense adds exactly one line to the history. That line has its maker, its time, the right kind of event and the right figures, and for a return, the saved reason. No line about them is added without such a change, and no line of any kind is altered or removed.
+- A statement is never altered or removed, apart from being marked reopened, once. Only an admin does that, to the latest one that stands. Each closing and reopening has its maker's name and its time, and adds exactly one line to the history.
+- A new statement has the next number and the project's name. Its day is before today in Nigeria, and after that of every standing statement.
+- It brings forward what the latest standing statement carried forward, or else nothing. That, plus its total sent, less its total spent, is what it carries forward, to the cent and the kobo.
+- While a statement stands, no remittance dated through its day is added, changed or removed, none is moved there, and no accepted expense that it lists is changed. That their dollar costs then stay put is only tested.
 - The line that takes an acceptance back holds the receipt that had been accepted, and no other line holds one.
 - A line about an account has its maker, its time and the name that the account then had. Once a line names someone, renaming or removing them adds another.
 - A treasurer's line only enables an account that's listed as disabled by a treasurer. An admin's disabling leaves it off that list, and it only goes on with a line from someone below an admin. That a treasurer can't cancel such an invitation instead is only tested.
@@ -27,35 +31,38 @@ The proofs are about the server. They take Stet's word for its store, for its ac
 **Proved of accepting** (src/review.stet): it succeeds just when an officer names the current revision of someone else's waiting expense, and there's the money for it. It then accepts that expense as it stands, and no other. An expense's own page gets its figures and their revision together. That the review list does, and that the page sends back the revision that it showed, is only tested.
 
 **Proved of the figures that members are sent** (src/ledger.stet and books.stet, which rest on costing.stet):
-- The ledger has each remittance and each accepted expense once, as it's saved, and nothing else. They go by date, and then by id. It's the same for every user.
-- No remittance is touched until those before it are spent, and an earlier expense never gets newer money than a later one.
+- The ledger has each remittance and each accepted expense once, as it's saved, and nothing else. They go by date, and then by id, except that expenses first go by their statement, with the open ones last. It's the same for every user.
+- No remittance is touched until those before it are spent, and an expense never gets newer money than one that comes after it.
 - Each accepted expense's parts add up to it exactly, since the saved rule means that there's always enough money. Each part is within a cent of its cost at its own remittance's rate. The expense's own page gets those same parts.
 - What a remittance has explained is the sum of the parts that it paid for, and of the payments on its page. Its dollars are within half a cent of their exact cost, however many parts there are. The rest is unexplained, and is never negative. So a fully spent one accounts for exactly its dollars.
 - The overview's total sent is the sum of the remittances. Its total explained is the sum of the accepted expenses, in naira and in dollars, and the rest is its total unexplained.
+- Each expense in a new statement is given the dollar cost that it had in the ledger just before (src/statement_figures.stet).
 
-These figures are only tested: the rate that's shown, the totals by category, which expense each payment or outlay is labeled with, the spreadsheet, and what a waiting expense would cost.
+These figures are only tested: the rate that's shown, which statement an expense is filed under and whether it's late, what a statement says is left of each remittance or isn't accounted for, the totals by category, which expense each payment or outlay is labeled with, the spreadsheet, and what a waiting expense would cost.
 
 **Proved of who sees what** (src/access.stet, src/privacy.stet):
 - A query can only open a saved expense or a line of the history through two functions. They give a member every accepted expense and no other, and give the committee all of them, unaltered.
-- They give a member the lines about remittances, acceptances, taking those back and accounts, and no others. The committee gets every line. Whoever may read a line gets the receipt that it holds, and no other. Dividing the history into pages, and putting names to it, are only tested.
-- Adding, changing or removing an expense that isn't accepted, or a line about its review, makes no difference to what a member gets from any query about the books, even a refusal. That covers the ten queries in `privacy.Query`. It's only tested of the spreadsheet, the receipts and the mutations, and nothing checks how long a reply takes.
+- They give a member the lines about remittances, acceptances, taking those back, statements and accounts, and no others. The committee gets every line. Whoever may read a line gets the receipt that it holds, and no other. Dividing the history into pages, and putting names to it, are only tested.
+- Adding, changing or removing an expense that isn't accepted, or a line about its review, makes no difference to what a member gets from any query about the books, even a refusal. That covers the fourteen queries in `privacy.Query`. It's only tested of the spreadsheet, the receipts and the mutations, and nothing checks how long a reply takes.
 
 **Checked each time that a change is saved,** but not proved (the `guard_rule` lines in src/rules.stet):
 - Nobody changes their own name, and an officer changes only an invitee's. The name of a line's author never changes.
 - No account is given a name that another has.
 - Only an admin sets a role. A new line about an account agrees with the role that it's left with, or with whether it's disabled.
+- A new statement lists just the remittances and accepted expenses that were open through its day, each once and as it's saved. So each closed one is counted in exactly one standing statement, and members never get a waiting expense that way.
+- Its remittances, expenses, categories and remainders add up to its totals, and each expense is paid in full.
 - A withdrawn expense's id isn't used again, so an old revision can't come to mean other figures.
 
 A new release also checks the totals against the rows that it starts with, and won't start if they differ.
 
-**Only tested:** that a fair request succeeds (apart from accepting) and saves what was sent, that later ids sort after earlier ones, all that the screens show, keeping and sending a receipt's file, dates, signing in, which names count as the same, stale screens, lost replies, restarts, and people acting at once. src/state.tests breaks each rule on purpose. src/model.tests sends random requests, fair and unfair, and compares each answer and the books with a plain model. src/people_model.tests does the same for the accounts. test/years_of_books.py checks 1,500 expenses on the built server against exact fractions, and times each read with 8,000 more waiting.
+**Only tested:** that a fair request succeeds (apart from accepting) and saves what was sent, that later ids sort after earlier ones, all that the screens show, keeping and sending a receipt's file, dates, signing in, which names count as the same, that closing changes no cost, that it's refused for a shortfall or a stale preview, that reopening undoes it, stale screens, lost replies, restarts, and people acting at once. src/state.tests breaks each rule on purpose. src/model.tests sends random requests, fair and unfair, and compares each answer and the books with a plain model. src/people_model.tests does the same for the accounts. test/years_of_books.py checks 1,500 expenses on the built server against exact fractions, as they're closed and reopened, and times each read with 8,000 more waiting.
 
 **Not guarded against:**
 - The rules are about accounts, so an admin could invite a second address of their own, and accept its expenses. Members would read that it was given a role, and it needs a name of its own, though that could be a near one, such as "0bi".
 - Uploads have no quota, so one committee account can fill the disk. An officer can disable it.
 
 ## The code
-- src/ is the server. Start with state.stet and rules.stet, then access.stet, costing.stet and ledger.stet. The .tests files are beside what they test.
+- src/ is the server. Start with state.stet and rules.stet, then access.stet, costing.stet and ledger.stet. For statements, read statement_rows.stet, statement_figures.stet and closing.stet. The .tests files are beside what they test.
 - site/ is the page, with a file for each screen, and share/ has what both sides use.
 - The page uses Stet's look, data tables, dialogs, menus, toasts, tooltips, uploads and zoomable. It leaves out tabs, since waiting and returned expenses are best seen together, and the combobox, since the longest list to choose from has six entries. The drawing on the overview is its own, as there's no part for charts.
 
