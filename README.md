@@ -36,7 +36,7 @@ The proofs are about the server. They take Stet's word for its store, for its ac
 - Each accepted expense's parts add up to it exactly, since the saved rule means that there's always enough money. Each part is within a cent of its cost at its own remittance's rate. The expense's own page gets those same parts.
 - What a remittance has explained is the sum of the parts that it paid for, and of the payments on its page. Its dollars are within half a cent of their exact cost, however many parts there are. The rest is unexplained, and is never negative. So a fully spent one accounts for exactly its dollars.
 - The overview's total sent is the sum of the remittances. Its total explained is the sum of the accepted expenses, in naira and in dollars, and the rest is its total unexplained.
-- Each expense in a new statement is given the dollar cost that it had in the ledger just before (src/statement_figures.stet).
+- Drawing up a statement gives each of its expenses the dollar cost that it has in the ledger (src/statement_figures.stet). That closing saves those same costs is only tested.
 
 These figures are only tested: the rate that's shown, which statement an expense is filed under and whether it's late, what a statement says is left of each remittance or isn't accounted for, the totals by category, which expense each payment or outlay is labeled with, the spreadsheet, and what a waiting expense would cost.
 
