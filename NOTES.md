@@ -1,7 +1,7 @@
 # Notes
 
 ## Open questions
-None.
+- Should the history's older lines show a corrected name? The app is to go by the new name wherever it says who entered or accepted an expense, but no name on the history is ever rewritten. That rule is kept. So an expense's page says "Entered by Obi Eze", while the history at its foot still says "Obi handed in".
 
 ## Rules that always hold
 ### Who may see and do what
@@ -13,7 +13,7 @@ Each role may also do all that the ones above it may.
 | A member | See the remittances, the accepted expenses with their receipts, what's unexplained, the statements, and the history of those and of people's accounts |
 | The committee | Hand in expenses, correct or withdraw their own, and see everyone's waiting and returned ones |
 | A treasurer | Record, correct and remove remittances. Accept or return expenses, and take back an acceptance. Close the books. Name the project. Invite members, and disable or enable members and the committee |
-| An admin | Reopen the latest statement that stands. Give out roles, and disable or enable anyone else. Admins may demote or disable each other |
+| An admin | Reopen the latest statement that stands. Give out roles, and disable or enable anyone else. Correct the name of anyone who has joined, even their own or a disabled person's. Admins may demote or disable each other |
 
 ### The money
 - Each accepted expense is paid from the oldest money left, at the rate that this money really got.
@@ -36,6 +36,9 @@ A statement *stands* until it's reopened. A day is *closed* if a standing statem
 ### The people
 - No account accepts an expense that it entered. The app can't know that two accounts are one person.
 - No account is given a name that another has, ignoring capitals, extra spaces and invisible characters. Invited and disabled accounts count. Names that already repeat stay.
+- Correcting a name changes nothing else. It's the same account, with the same address, password, role, sessions and expenses, and a disabled one stays disabled.
+- Each correction of a name has one line in the history, which members read. It says who did it, when, and the old and new names, and has no email address. A refused correction saves nothing, and has no line.
+- If a name isn't the one that the admin's form opened with, their correction isn't saved.
 - Only the person who entered an expense can change what it says, and nobody can while it's accepted.
 - A returned expense can't be accepted until whoever entered it has handed it in again.
 - Whoever accepts, returns, corrects or withdraws an expense, or attaches its receipt, does so to the version that they saw. If it has changed since, nothing is saved.
@@ -43,7 +46,7 @@ A statement *stands* until it's reopened. A day is *closed* if a standing statem
 - Members can always open a receipt that was accepted, and never one that wasn't. Once an acceptance is taken back, that line of the history opens the receipt, whatever then happens to the expense. A line offers none if there was none, or if the take-back is from before receipts were kept.
 - Every change to a remittance or an expense goes in the history as what it was, under the name of whoever made it. The history is never rewritten, and nor is a name that's on it.
 - No account changes another's role, shuts it out or lets it back in without a line in the history, which members read. An invitation to a role above member has one too. The line says who did it, when, to whom, and any old and new role, and has no email address.
-- A line keeps the name that its subject had then. So renaming an invitee whom a line names, or canceling their invitation, has a line too.
+- A line keeps the names that its author and its subject had then, and a statement those of whoever closed or reopened it. So renaming an invitee whom a line names, or canceling their invitation, has a line too.
 - Only an admin enables someone whom an admin disabled, or who was disabled before the app kept who did it. If that's an invitee, only an admin cancels the invitation, since the address could then be invited afresh.
 
 ## Other rules
@@ -71,9 +74,11 @@ A statement *stands* until it's reopened. A day is *closed* if a standing statem
 - There's no quota on uploads, since an officer can disable whoever abuses them.
 - Members' browsers may get an accepted expense's revision, which counts its changes. No screen shows it.
 - The treasurer is warned, but not stopped, if an expense has the same date and amount as another that's waiting or accepted, or if a rate is more than a quarter away from the latest other remittance's.
-- People can't change their own names, since those are on the history. Nor can an officer, once that person has joined.
+- A corrected name has the same limits as in an invitation, and may differ from the old one only in its capitals. The old name is then free. People, the account screen and an expense's "Entered by" and "Accepted by" go by the new one.
+- When admins correct their own names, that line is under the old name.
+- A form for a name that has been changed, and then changed back, can still be saved.
 - Inviting someone again, before they've joined, sends a new link and corrects their name. It only changes their role if an admin does it. If it changes both, the rename's line comes first.
 - Inviting a plain member makes no line, nor does a request that's refused or changes nothing, nor an admin whom the settings add. Roles that were given before these lines were kept have none.
 - If an admin asks to disable someone whom a treasurer already has, that makes no line, but it then takes an admin to enable them.
-- An invitee whose name already repeats can only be invited again under a name that's free.
-- An admin whom the server's settings add is named by ADMIN_NAME, or else "Admin". If that's taken, the first free number from 2 goes after it, and the name is cut to keep within 100 characters. The server doesn't start with a longer ADMIN_NAME.
+- An invitee whose name already repeats can only be invited again under a name that's free. Anyone else's can be saved as it is, or corrected to one that's free, but not just to other capitals.
+- An admin whom the server's settings add is named by ADMIN_NAME, or else "Admin". If that's taken, the first free number from 2 goes after it, and the name is cut to keep within 100 characters. The server doesn't start with a longer ADMIN_NAME. It never renames an admin who is already there.
