@@ -110,7 +110,8 @@ fieldset[name=code] { display: contents }
   .stats dd { grid-column: 2; text-align: end }
   .stats dd:first-of-type { font-size: 1.4rem }
   .whole-table :is(th, td):not(:first-child) { padding-inline-start: 0 }
-  .shell nav:has(> :nth-child(7)) > a { font-size: 0.625rem }
+  /* Seven equal shares are too narrow for "Remittances", so each item gets room by its length. */
+  .shell nav:has(> :nth-child(7)) > a { font-size: 0.625rem; flex: auto }
   .expense-card > header { flex-direction: column; align-items: start }
   .expense-card .figure { text-align: start }
 }

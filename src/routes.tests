@@ -47,6 +47,20 @@ test "each item in the menu opens its screen" with scenarios, test_tabs {
   })
 }
 
+test "the words of an officer's menu are clearly apart on a small phone" with scenarios, test_tabs {
+  play(() => {
+    tab = signed_in("admin").open_tab(each("/", "/remittances"))  // The current item is bold.
+    tab.resize(360, 740)
+    words = tab.bounding_boxes(css("header nav span"))
+    expect words.size == 7 and words[0].x >= 0.0 and words[6].x + words[6].width <= 360.0
+    for at in 1..7 {
+      expect words[at].x - (words[at - 1].x + words[at - 1].width) >= 8.0
+    }
+
+    expect words.all(it => it.height >= 14.25)  // That's a line of 10-pixel lettering.
+  })
+}
+
 // Expects the screen to have a form if saving succeeds, and otherwise just the reason that it
 // fails.
 fn expect_form_if_saved(person: TestClient, screen: Str, save: fn() fails calls.CallError) {

@@ -62,7 +62,7 @@ view NavLink(to: Href, icon: icons.Drawing, children: view()) {
   live is_current = to.text() == "/{router.segments().first() else ""}"
 
   <a href={to} aria-current={if @is_current { "page" }}>
-    <Icon name={icon}/>children()
+    <Icon name={icon}/><span>children()</span>
   </a>
 }
 
