@@ -17,6 +17,7 @@ pub fn log(edit db: State, edit tx: Tx, subject: Str, event: Event, receipt: Sav
   db.history.insert((subject, tx.new_id()), Private(tx.user_id, entry))
 }
 
+// `by` is the name that its author had then.
 // `subject` is none if that has gone, is an account, or can't be opened by this user.
 // If the line keeps a receipt, `receipt_of` is its expense's id.
 pub data Line {
@@ -34,26 +35,46 @@ const page_size = 40
 
 // Newest first. Pages are numbered from 1.
 export query recent(user: User, db: State, page: Int) -> HistoryPage {
-  entries = access.history(db, user).sorted_by(it => it.id[..]).reversed()
+  logged = access.history(db, user)
+  former = former_names(logged)
+  entries = logged.sorted_by(it => it.id[..]).reversed()
   HistoryPage {
-    lines: paging.page(entries, page, page_size).map(it => line(db, user, it)),
+    lines: paging.page(entries, page, page_size).map(it => line(db, user, former, it)),
     page_count: paging.count(entries.size, page_size),
   }
 }
 
 // Oldest first.
 export query of_one(user: User, db: State, subject: Text) -> List<Line> {
-  access.history(db, user).filter(it => it.subject == subject).map(it => line(db, user, it))
+  logged = access.history(db, user)
+  former = former_names(logged)
+  logged.filter(it => it.subject == subject).map(it => line(db, user, former, it))
 }
 
-fn line(db: State, user: User, logged: Logged) -> Line {
+// An account had this name up to and including the line that corrected it.
+data FormerName { account: Text, name: Text, last_line: Text }
+
+// Each account's are oldest first. Every user is shown every correction, so none is missed.
+fn former_names(logged: [Logged]) -> List<FormerName> {
+  logged.filter_map(it => match it.entry.event {
+    :account(_, :name_corrected(was)) =>
+      some(FormerName { account: it.subject, name: was, last_line: it.id })
+    else => none
+  })
+}
+
+fn name_on_line(former: [FormerName], present: Str, author: Str, line_id: Str) -> Text {
+  former.first_where(it => it.account == author and line_id <= it.last_line[..])?.name else present
+}
+
+fn line(db: State, user: User, former: [FormerName], logged: Logged) -> Line {
   Logged { id, subject, by, entry } = logged
   can_open = entry.event is :closed(_, _) | :reopened(_, _)
     or db.remittances.has(subject)
     or access.find_expense(db, user, subject) is not none
   Line {
     id,
-    by: account.name_of(db, by),
+    by: name_on_line(former, account.name_of(db, by), by, id),
     at: entry.at,
     event: entry.event,
     subject: if can_open { subject } else { none },

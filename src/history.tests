@@ -46,6 +46,18 @@ test "the committee sees all that happened to an expense" with scenarios, test_t
   })
 }
 
+test "a line has the name that its author had then" {
+  former = [
+    FormerName { account: "ada", name: "Ada", last_line: "4" },
+    FormerName { account: "obi", name: "Obie", last_line: "3" },
+    FormerName { account: "obi", name: "Obi", last_line: "6" },
+  ]
+
+  expect ["1", "3", "4", "6", "7"].map(id => name_on_line(former, "Obi Eze", "obi", id))
+    == ["Obie", "Obie", "Obi", "Obi", "Obi Eze"]
+  expect name_on_line(former, "Ngozi", "ngozi", "1") == "Ngozi"
+}
+
 test "the second page starts where the first one ends" with scenarios, test_tabs {
   play(() => {
     ada = ada_the_treasurer()

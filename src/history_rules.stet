@@ -6,6 +6,18 @@ fn has_one_new_entry(before: State, after: State, subject: Str) -> Bool {
   after.history.count_under(subject) == before.history.count_under(subject) + 1
 }
 
+// Whether the change adds one line about the account, which is its last, and corrects its name.
+fn has_new_correction(before: State, after: State, id: Str) -> Bool {
+  key = after.history.all().under(id).reversed().limit(1).keys().first() else return false
+  has_one_new_entry(before, after, id)
+    and not before.history.has(key)
+    and is_correction(after.history.get(key))
+}
+
+fn is_correction(line: Private<Entry>?) -> Bool {
+  line.map(opened)?.event is some(:account(_, :name_corrected(_)))
+}
+
 // Whether the event is all that happened to its subject, with the right figures and reason.
 pub fn is_what_happened(event: Event, before: State, after: State, subject: Str) -> Bool {
   (sent_before, sent_after) = (before.remittances.get(subject), after.remittances.get(subject))
@@ -30,7 +42,7 @@ pub fn is_what_happened(event: Event, before: State, after: State, subject: Str)
 fn has_right_names(name: Str, change: AccountChange, was: UserName?, now: UserName?) -> Bool {
   match change {
     :invited(_) => was is none and now == name
-    :renamed(earlier, _) => was == earlier and now == name and was != now
+    :renamed(earlier, _) | :name_corrected(earlier) => was == earlier and now == name and was != now
     :invitation_canceled => was == name and now is none
     :role_changed(_, _) | :disabled | :enabled => was is not none and now == name
   }
@@ -43,6 +55,7 @@ fn is_how_it_stands(change: AccountChange, account: members.Member?) -> Bool {
     :invited(role) => account?.role == role.rank()
     :role_changed(was, now) => account?.role == now.rank() and was != now
     :renamed(_, _) => account?.invited == true
+    :name_corrected(_) => account?.invited == false
     :invitation_canceled => account is none
     :disabled => account?.disabled == true
     :enabled => account?.disabled == false

@@ -43,19 +43,22 @@ pub State is saved_state.Stored {
     tx.guard_rule("no account is given a name that another has", has_own_names)
 
     // The other guards about people rest on the library's accounts, which a proof can't see.
-    only_invitees =
-      names.all_changes(before.names, (id, was, _) => was is none or is_invitee_of_officer(tx, id))
+    is_fairly_renamed = names.all_changes(before.names, (id, was, _) => {
+      was is none or is_invitee_of_officer(tx, id) or has_new_correction(before, after, id)
+    })
+
     tx.guard_rule(
-      "a name is only changed by an officer, before its owner has joined",
-      only_invitees,
+      "a name is only changed by a correction, or by an officer before its owner has joined",
+      is_fairly_renamed,
     )
 
-    // The history looks its authors' names up as it's read.
-    keeps_authors = names.all_changes(
-      before.names,
-      (id, _, _) => before.history.count_by(it => it.author, id) == 0,
-    )
-    tx.guard_rule("the name of a line's author never changes", keeps_authors)
+    // The history looks its authors' names up as it's read, and gets an old one from the line that
+    // corrected it.
+    keeps_authors = names.all_changes(before.names, (id, _, _) => {
+      before.history.count_by(it => it.author, id) == 0 or has_new_correction(before, after, id)
+    })
+
+    tx.guard_rule("the name of a line's author only changes by a correction", keeps_authors)
 
     kept_subjects = tx.keeps_rule(
       "someone whom a line names is only renamed or removed with another line",
@@ -68,6 +71,12 @@ pub State is saved_state.Stored {
 
     is_admin = tx.role >= Role.admin.rank()
     tx.guard_rule("only an admin sets a role", is_admin or tx.members.new_roles().is_empty())
+
+    kept_corrections = tx.keeps_rule(
+      "only an admin corrects a name",
+      history.all_changes(before.history, (_, _, now) => is_admin or not is_correction(now)),
+    )
+    proved require kept_corrections
 
     // The rules can't see whether an account was disabled, but each such change has a line.
     kept_shut_out = tx.keeps_rule(

@@ -60,10 +60,11 @@ pub type Event =
 pub type AccountChange =
   | invited(Role)
   | role_changed(was: Role, now: Role)
-  | renamed(was: Text, role: Role)
+  | renamed(was: Text, role: Role)  // Of an invitee.
   | invitation_canceled
   | disabled
   | enabled
+  | name_corrected(was: Text)  // Of someone who has joined.
 
 // A take-back holds the receipt that had been accepted, which keeps that file on the disk.
 pub data Entry { at: Moment, event: Event, receipt: SavedFile? = none }

@@ -118,9 +118,10 @@ test "names that already repeat can stay" {
   expect rule_broken(before, after, edit tx) is none
 }
 
-const joined_rule = "a name is only changed by an officer, before its owner has joined"
+const joined_rule =
+  "a name is only changed by a correction, or by an officer before its owner has joined"
 
-test "nobody changes or removes their own name" {
+test "nobody changes or removes their own name with no correction" {
   role = each(Role.member, :committee, :treasurer, :admin)
   expect broken_by("eze", role, db => db.names.put("eze", "The Chairman")) == joined_rule
   expect broken_by("eze", role, db => db.names.remove("eze")) == joined_rule
@@ -153,8 +154,48 @@ fn add_account(edit tx: saved_state.Tx, has_joined: Bool) -> Text {
   }
 }
 
-test "the name of a line's author never changes, even if its account has gone" {
-  rule = "the name of a line's author never changes"
+// Returns the rule that would be broken by taking an account's name from Ujo to Uju, with these
+// lines under these ids. Its line 5 corrected an earlier name.
+fn broken_by_correcting(
+  lines: [(Text, AccountChange)],
+  role: Role = :admin,
+  has_joined: Bool = true,
+  is_author: Bool = true,
+) -> Text? {
+  var tx = saved_state.fake_tx("ada", now_in_tests, role.rank()), before = State {}
+  id = add_account(edit tx, has_joined)
+  before.names.insert(id, "Ujo")
+  before.history.insert((id, "5"), entry_by("ada", event: :account("Ujo", :name_corrected("Uje"))))
+  if is_author { before.history.insert(("r1", "1"), entry_by(id)) }
+  var after = copy before
+  after.names.put(id, "Uju")
+  for (line_id, change) in lines {
+    after.history.insert((id, line_id), entry_by("ada", event: :account("Uju", change)))
+  }
+
+  rule_broken(before, after, edit tx)
+}
+
+test "the name of someone who has joined only changes with one new line, which corrects it" {
+  correction: AccountChange = :name_corrected("Ujo")
+  expect broken_by_correcting([("6", correction)], is_author: each(false, true)) is none
+  expect broken_by_correcting([]) == joined_rule
+  expect broken_by_correcting([("6", :enabled)]) == joined_rule
+  expect broken_by_correcting([("6", :renamed("Ujo", :member))]) == joined_rule
+  expect broken_by_correcting([("4", correction)]) == joined_rule
+  expect broken_by_correcting([("6", correction), ("7", correction)]) == joined_rule
+  expect broken_by_correcting([("6", :name_corrected("Uje"))]) == truth_rule
+}
+
+test "only an admin corrects a name, and not an invitee's" {
+  lines: [(Text, AccountChange)] = [("6", :name_corrected("Ujo"))]
+  expect broken_by_correcting(lines, role: :treasurer) == "only an admin corrects a name"
+  expect broken_by_correcting(lines, has_joined: false)
+    == "a new line about an account says how it now stands"
+}
+
+test "the name of a line's author only changes by a correction, even if its account has gone" {
+  rule = "the name of a line's author only changes by a correction"
   expect broken_by("ada", :admin, db => db.names.put("eze", "Ezenwa")) is none
   expect broken_by("ada", :admin, db => db.names.put("obi", "Ezenwa")) == rule
   expect broken_by("ada", :admin, db => db.names.remove("obi")) == rule
@@ -412,6 +453,7 @@ test "a line about an account has the names that it had" {
   expect broken_by_line("Uje", "Uju", renamed) == truth_rule
   expect broken_by_line("Ujo", "Uje", renamed) == truth_rule
   expect broken_by_line("Uju", "Uju", :account("Uju", :renamed("Uju", :member))) == truth_rule
+  expect broken_by_line("Uju", "Uju", :account("Uju", :name_corrected("Uju"))) == truth_rule
   expect broken_by_line("Uju", "Uju", :account("Obi", :enabled)) == truth_rule
   expect broken_by_line("Uju", "Uju", :account("Uju", :invited(:member))) == truth_rule
   expect broken_by_line("Uju", "Uju", :account("Uju", :invitation_canceled)) == truth_rule

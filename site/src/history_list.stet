@@ -71,6 +71,7 @@ fn of_account(name: Str, change: AccountChange) -> Told {
     :invited(role) => ("invited", "{name} {invited_as(role)}")
     :role_changed(was, now) => ("changed the role of", "{name} from {was.title()} to {now.title()}")
     :renamed(was, role) => ("renamed", "{was} to {name}, who is still {standing(role)}")
+    :name_corrected(was) => ("changed a name", "from {was} to {name}")
     :invitation_canceled => ("canceled the invitation of", name)
     :disabled => ("disabled", name)
     :enabled => ("enabled", name)
