@@ -20,6 +20,7 @@ pub table Duty     | least_role: Role | refusal: Str {
   name_project     | :treasurer       | "Only the treasurer can rename the project."
   manage_people    | :treasurer       | "Only the treasurer or an admin can manage people."
   give_roles       | :admin           | "Only an admin can give someone a role."
+  correct_names    | :admin           | "Only an admin can correct a name."
   reopen_books     | :admin           | "Only an admin can reopen a statement."
   overrule_admin   | :admin           | "Only an admin can do that, since an admin disabled this account, or there's no record of who did."
 }

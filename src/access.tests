@@ -13,7 +13,7 @@ import ./helpers {
 }
 import ./ledger { Sent }
 import ./main { play }
-import ./people { invited }
+import ./people { Named, invited }
 import ./receipts { pdf }
 import ./remittances
 import ./expenses
@@ -109,7 +109,8 @@ const open_to_members = """
 const open_to_committee =
   "{open_to_members} /_calls/expenses/* /_calls/receipts/* /_calls/review/queue"
 
-const closed_to_treasurers = "/_calls/people/set_role /_calls/closing/reopen"
+const closed_to_treasurers =
+  "/_calls/people/set_role /_calls/people/correct_name /_calls/closing/reopen"
 
 // This is called for each of two groups of people, on one server.
 fn set_up_users(name: Str) -> Customer {
@@ -119,6 +120,8 @@ fn set_up_users(name: Str) -> Customer {
   (treasurer, _) = invited("treasurer-{name}", :treasurer)
   (leaver, leaver_id) = invited("left-{name}", :treasurer)
   admin.send(Server.people.set_disabled(leaver_id, true))
+  leaver_as_seen = Seen.of(Named { id: leaver_id, name: "left-{name}" })
+  admin.send(Server.people.correct_name(leaver_as_seen, "left-{name}"))  // So it can be replayed.
   keep_some_books(name, treasurer, committee)
   number = close_through(treasurer, "2026-12-31").heading.number  // Empty, so it can be replayed.
   admin.send(Server.closing.reopen(number, "For the next group"))

@@ -1,10 +1,10 @@
 // What treasurers and admins do to other people's accounts. Each can change those of a lower rank,
-// and admins can also demote or disable each other. Nobody can change their own, so an admin is
-// always left. Members read of these changes in the history.
+// and admins can also demote or disable each other. Nobody can do that to their own, so an admin is
+// always left. An admin can correct anyone's name. Members read of these changes in the history.
 //
 // Nothing here sets a password or an address, since whoever can do that can sign in as anyone, and
 // read what's private to them. People choose their own passwords, by a link that's mailed to them.
-import calls
+import calls { Seen }
 import settings
 import server/backend { After, Staff, Tx, User }
 import server/members
@@ -55,6 +55,16 @@ fn accounts_named(db: State, name: Str) -> List<Text> {
   db.names.all_with_key(it => it.name_key, name_key(name)).keys()
 }
 
+// An account's own name is free for it, so its capitals can be changed.
+fn check_name_is_free(db: State, name: Str, for_account: Str) {
+  if accounts_named(db, name).any(id => id != for_account) {
+    fail calls.invalid(
+      "Another account has that name. Add a surname, so that members can tell them apart.",
+      field: "name",
+    )
+  }
+}
+
 pub data Person {
   key id: Text,
   name: Text,
@@ -63,6 +73,7 @@ pub data Person {
   is_invited: Bool,
   is_disabled: Bool,
   may_change: Bool,
+  may_correct_name: Bool,
 }
 
 export query list(staff: Staff) -> List<Person> {
@@ -75,6 +86,7 @@ export query list(staff: Staff) -> List<Person> {
     is_disabled: member.disabled,
     may_change: member.role < staff.role
       or (member.role == staff.role and staff.role >= Role.admin.rank() and member.id != staff.id),
+    may_correct_name: access.may(User.of_staff(staff), :correct_names) and not member.invited,
   })
 }
 
@@ -93,13 +105,7 @@ Invitation is backend.Change {
     officer = User.of_staff(staff)
     if @role is not :member { access.permit(officer, :give_roles) }
     member = password_reset.invite(edit tx, @email, members.as_staff(staff), database)
-    if accounts_named(db, @name).any(id => id != member.id) {
-      fail calls.invalid(
-        "Another account has that name. Add a surname, so that members can tell them apart.",
-        field: "name",
-      )
-    }
-
+    check_name_is_free(db, @name, member.id)
     earlier_name = db.names.get(member.id)
     db.names.put(member.id, @name)
     if earlier_name is some(was) and was != @name and is_on_history(db, member.id) {
@@ -121,6 +127,34 @@ export mutation withdraw(staff: Staff, edit db: State, edit tx: Tx, id: Text) {
   db.disabled_by_treasurer.remove(id)
   if is_on_history(db, id) { log(edit db, edit tx, id, :invitation_canceled) }
   db.names.remove(id)
+}
+
+// An account, and the name that it had when an admin opened the form.
+pub data Named { id: Text, name: Text }
+
+export mutation correct_name(
+  staff: Staff,
+  edit db: State,
+  edit tx: Tx,
+  seen: Seen<Named>,
+  name: UserName,
+) {
+  access.permit(User.of_staff(staff), :correct_names)
+  id = seen.value.id
+  if account_of(tx, id).invited {
+    fail calls.forbidden("They haven't joined yet. To correct their name, invite them again.")
+  }
+
+  was = account.name_of(db, id)
+  seen.check_unchanged(
+    Named { id, name: was },
+    message: "This name has changed since you opened the form, so nothing was saved. It's now {was}.",
+  )
+
+  if name == was { return }
+  check_name_is_free(db, name, id)
+  db.names.put(id, name)
+  log(edit db, edit tx, id, :name_corrected(was))
 }
 
 export mutation set_role(staff: Staff, edit db: State, edit tx: Tx, id: Text, role: Role) {

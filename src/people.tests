@@ -104,7 +104,7 @@ test "a treasurer who sends an invitation again doesn't take away its role" with
   })
 }
 
-const name_is_taken =
+pub const name_is_taken =
   "Another account has that name. Add a surname, so that members can tell them apart."
 
 test "a second Obi can't be invited, even once the first is disabled" with scenarios, test_tabs {

@@ -1,0 +1,165 @@
+// An admin corrects the name of someone who has joined.
+import calls { Seen }
+import tasks
+import test_tabs { css }
+import server/scenarios { TestClient, anonymous, kill, start }
+import ./account
+import ./account { signed_in }
+import ./closing
+import ./closing { close_through }
+import ./helpers { hand_in, purchase, tell_story }
+import ./history
+import ./main { play }
+import ./people
+import ./people { Named, id_of, invited, name_is_taken }
+import ./state { UserName }
+import ./statements
+
+data Union { admin: TestClient, ngozi: TestClient, uche: TestClient }
+
+fn found_union() -> Union {
+  Union { ngozi: invited("Ngozi").0, uche: invited("Uche").0, admin: signed_in("admin") }
+}
+
+// Whoever has this login, as a form that was opened now would have them.
+fn Union.seen(self, login: Str) -> Seen<Named> {
+  id = id_of(@admin, login)
+  person = @admin.send(Server.people.list()).first_where(it => it.id == id) else panic("not listed")
+  Seen.of(Named { id, name: person.name })
+}
+
+fn Union.correct(self, login: Str, name: UserName) {
+  @admin.send(Server.people.correct_name(@seen(login), name))
+}
+
+fn Union.names(self) -> List<Text> { @admin.send(Server.people.list()).map(it => it.name) }
+
+// Oldest first.
+fn news(reader: TestClient) -> List<Text> {
+  reader.open_tab("/history").texts(css(".history p")).reversed()
+}
+
+test "only an admin corrects a name, and only once its owner has joined" with scenarios, test_tabs {
+  play(() => {
+    union = found_union()
+    ((ada, _), (obi, _)) = (invited("Ada", :treasurer), invited("Obi", :committee))
+    correcting = Server.people.correct_name(union.seen("ngozi"), "Ngozi Okafor")
+    for person in [ada, obi, copy union.ngozi] {
+      expect person.send(correcting) fails e and e.kind is :forbidden
+    }
+
+    expect anonymous().send(correcting) fails e and e.kind is :signed_out
+
+    union.admin.send(Server.people.invite("Chi", "chi@example.com", :member))
+    expect union.correct("chi", "Chika") fails e and e.message.contains("invite them again")
+    nobody = Seen.of(Named { id: "no-such-id", name: "" })
+    expect union.admin.send(Server.people.correct_name(nobody, "Chika")) fails e
+      and e.kind is :not_found
+
+    union.admin.send(Server.people.invite("Chika", "chi@example.com", :member))
+    expect union.names() == ["Admin", "Ngozi", "Uche", "Ada", "Obi", "Chika"]
+    expect news(union.uche)
+      == ["Admin invited Ada as treasurer", "Admin invited Obi to the committee"]
+  })
+}
+
+test "of two people who are given one name at once, only one gets it" with scenarios {
+  play(() => {
+    union = found_union()
+    racing = [
+      union.admin.new_call(Server.people.correct_name(union.seen("ngozi"), "Amaka")),
+      union.admin.new_call(Server.people.correct_name(union.seen("uche"), "amaka")),
+    ]
+
+    simulate(only: [], () => {
+      statuses = tasks.map_index(2, i => racing[i].send().status())
+      expect statuses.count(status => status < 300) == 1 and statuses.all(status => status < 500)
+      expect union.names()[1..]
+        == if statuses[0] < 300 { ["Amaka", "Uche"] } else { ["Ngozi", "amaka"] }
+      expect union.uche.send(Server.history.recent(1)).lines.size == 1
+    })
+  })
+}
+
+test "of two corrections of one name at once, only one is saved" with scenarios {
+  play(() => {
+    union = found_union()
+    names: [UserName] = ["Ngozi Okafor", "Ngozi Eze"]
+    racing =
+      names.map(it => union.admin.new_call(Server.people.correct_name(union.seen("ngozi"), it)))
+    simulate(only: [], () => {
+      statuses = tasks.map_index(2, i => racing[i].send().status())
+      expect statuses.count(status => status < 300) == 1 and statuses.all(status => status < 500)
+      expect union.names()[1] == names[if statuses[0] < 300 { 0 } else { 1 }]
+      expect union.uche.send(Server.history.recent(1)).lines.size == 1
+    })
+  })
+}
+
+test "an admin's own corrected name lasts, whatever ADMIN_NAME says" with scenarios, test_tabs {
+  play(() => {
+    union = found_union()
+    union.correct("admin", "Emeka Nwosu")
+    kill()
+    start(["ADMIN_NAME=Chairman"])
+    expect union.admin.send(Server.people.list()).map(it => (it.name, it.role))
+      == [("Emeka Nwosu", :admin), ("Ngozi", :member), ("Uche", :member)]
+
+    id = hand_in(union.admin, purchase("2027-01-10", 5_000, "Sand"))
+    expect union.admin.open_tab("/expenses/{id}").has_text(css(".byline"), "Entered by Emeka Nwosu")
+    expect news(union.admin) == [
+      "Admin changed a name from Admin to Emeka Nwosu",
+      "Emeka Nwosu handed in Sand, ₦5,000 paid on Jan 10, 2027",
+    ]
+  })
+}
+
+test "expenses go by the new names, while the history and statements keep the old ones"
+    with scenarios, test_tabs {
+  play(() => {
+    (story, union) = (tell_story(), found_union())
+    _ = close_through(story.ada, "2027-01-31")
+    union.admin.send(Server.closing.reopen(1, "To check it"))
+    (old_news, statement) = (news(story.obi), union.uche.send(Server.statements.get(1)))
+
+    union.correct("obi", "Obi Eze")
+    union.correct("ada", "Ada Nwosu")
+    _ = hand_in(story.obi, purchase("2027-02-11", 5_000, "Sand"))
+    union.correct("obi", "Ada")  // Even her old name doesn't make him the author of her lines.
+    union.correct("admin", "Emeka")
+    _ = close_through(story.ada, "2027-01-31")
+
+    expect news(story.obi)
+      == old_news + [
+        "Admin changed a name from Obi to Obi Eze",
+        "Admin changed a name from Ada to Ada Nwosu",
+        "Obi Eze handed in Sand, ₦5,000 paid on Feb 11, 2027",
+        "Admin changed a name from Obi Eze to Ada",
+        "Admin changed a name from Admin to Emeka",
+        "Ada Nwosu closed the books through Jan 31, 2027, in statement 2",
+      ]
+    expect union.uche.send(Server.statements.get(1)) == statement
+    expect union.uche.send(Server.statements.list()).map(it => it.closed_by) == ["Ada Nwosu", "Ada"]
+
+    tab = story.obi.open_tab("/expenses/{story.masons}")
+    expect tab.texts(css(".byline")).all(it => it.ends_with("Entered by Ada"))
+    expect tab.is_visible("by Ada Nwosu") and tab.texts(css(".history strong")) == ["Obi", "Ada"]
+  })
+}
+
+test "someone who is disabled stays so, and whoever could enable them still can" with scenarios {
+  play(() => {
+    (union, (ada, _)) = (found_union(), invited("Ada", :treasurer))
+    (uche_id, is_by_admin) = (id_of(ada, "uche"), each(false, true))
+    officer = if is_by_admin { union.admin } else { ada }
+    officer.send(Server.people.set_disabled(uche_id, true))
+    var everyone = ada.send(Server.people.list())
+
+    union.correct("uche", "Uche Okoro")
+    everyone[2].name = "Uche Okoro"
+    expect ada.send(Server.people.list()) == everyone
+    expect anonymous().send(Server.account.sign_in("uche@example.com", "a-password")) fails _
+    expect (ada.post_call(Server.people.set_disabled(uche_id, false)).status() == 403)
+      == is_by_admin
+  })
+}
