@@ -1,8 +1,8 @@
 // An admin corrects the name of someone who has joined.
 import calls { Seen }
 import tasks
-import test_tabs { css }
-import server/scenarios { TestClient, anonymous, kill, start }
+import test_tabs { BrowserTab, css }
+import server/scenarios { TestClient, anonymous, kill, start, wait }
 import ./account
 import ./account { signed_in }
 import ./closing
@@ -37,6 +37,143 @@ fn Union.names(self) -> List<Text> { @admin.send(Server.people.list()).map(it =>
 // Oldest first.
 fn news(reader: TestClient) -> List<Text> {
   reader.open_tab("/history").texts(css(".history p")).reversed()
+}
+
+fn Union.open_form(self, login: Str) -> BrowserTab {
+  tab = @admin.open_tab("/people")
+  tab.click("Change {login}@example.com")
+  tab.click("Correct the name")
+  tab
+}
+
+fn save(tab: BrowserTab, name: Str) {
+  tab.type("Name", name)
+  tab.click("Save")
+}
+
+test "a corrected name is the same account's, and frees the old one" with scenarios, test_tabs {
+  play(() => {
+    union = found_union()
+    (hers, office) = (union.ngozi.open_tab("/account"), union.open_form("ngozi"))
+    save(office, "Ngozi Okafor")
+    expect office.count(css("dialog[open]")) == 0
+    expect office.texts(css(".pair"))[1] == "Ngozi Okafor ngozi@example.com"
+    expect office.texts(css(".role")) == ["Admin", "Member", "Member"]
+
+    hers.reload()
+    expect hers.texts(css("h1")) == ["Ngozi Okafor"]
+    expect signed_in("ngozi").send(Server.account.me()).name == "Ngozi Okafor"
+
+    his = union.uche.open_tab("/history")
+    expect his.texts(css(".history p")) == ["Admin changed a name from Ngozi to Ngozi Okafor"]
+    expect his.has_text(css(".history"), "Mar 1, 2027")
+    expect not his.received_text().contains("@example.com")
+
+    union.admin.send(Server.people.invite("Ngozi", "second@example.com", :member))
+    expect union.names() == ["Admin", "Ngozi Okafor", "Uche", "Ngozi"]
+  })
+}
+
+test "a name that's blank, too long or another's is refused with its reason"
+    with scenarios, test_tabs {
+  play(() => {
+    union = found_union()
+    union.admin.send(Server.people.invite("Chi", "chi@example.com", :member))
+    union.admin.send(Server.people.set_disabled(id_of(union.admin, "uche"), true))
+    limits = "Enter a name of up to 100 characters."
+    refusals: [(Text, Text)] = [
+      ("", limits), ("   ", limits), ("n".repeat(101), limits),
+      (" ADMIN ", name_is_taken), ("chi", name_is_taken), ("Uche", name_is_taken),
+    ]
+
+    for (name, reason) in refusals {
+      office = union.open_form("ngozi")
+      save(office, name)
+      expect office.is_visible(reason)
+      office.close()
+    }
+
+    expect union.names() == ["Admin", "Ngozi", "Uche", "Chi"]
+    expect news(union.ngozi) == ["Admin disabled Uche"]
+
+    longest = each("n", "ọ").repeat(100)
+    save(union.open_form("ngozi"), longest)
+    expect union.names() == ["Admin", longest, "Uche", "Chi"]
+  })
+}
+
+test "saving the same name makes no line, but changing its capitals does"
+    with scenarios, test_tabs {
+  play(() => {
+    union = found_union()
+    office = union.open_form("ngozi")
+    expect office.value("Name") == "Ngozi"
+    office.click("Save")
+    expect office.count(css("dialog[open]")) == 0 and news(union.uche) == []
+
+    save(union.open_form("ngozi"), "NGOZI")
+    expect news(union.uche) == ["Admin changed a name from Ngozi to NGOZI"]
+  })
+}
+
+test "a form whose name has changed since it opened saves nothing" with scenarios, test_tabs {
+  play(() => {
+    union = found_union()
+    (first, second) = (union.open_form("ngozi"), union.open_form("ngozi"))
+    save(first, "Ngozi Okafor")
+    wait(5s)  // The list behind the second form follows the change.
+    expect second.texts(css(".pair"))[1] == "Ngozi Okafor ngozi@example.com"
+
+    save(second, each("Ngozi Eze", "Ngozi", "Ngozi Okafor"))
+    expect second.is_visible(
+      "This name has changed since you opened the form, so nothing was saved. Cancel, and open it again."
+    )
+    expect union.names()[1] == "Ngozi Okafor" and news(union.uche).size == 1
+
+    second.click("Cancel")
+    second.click("Change ngozi@example.com")
+    second.click("Correct the name")
+    expect second.value("Name") == "Ngozi Okafor"
+    save(second, "Ngozi Eze")
+    expect union.names()[1] == "Ngozi Eze"
+  })
+}
+
+test "a correction whose reply is lost is saved once" with scenarios, test_tabs {
+  play(() => {
+    union = found_union()
+    office = union.open_form("ngozi")
+    office.set_network(:lost_reply(1), only: "/_calls/people/correct_name")
+    save(office, "Ngozi Okafor")
+    wait(1m)
+    expect office.count(css("dialog[open]")) == 0 and news(union.uche).size == 1
+  })
+}
+
+test "a correction is only offered to an admin, for those who have joined"
+    with scenarios, test_tabs {
+  play(() => {
+    (union, (ada, _)) = (found_union(), invited("Ada", :treasurer))
+    union.admin.send(Server.people.invite("Chi", "chi@example.com", :member))
+    union.admin.send(Server.people.set_disabled(id_of(ada, "uche"), true))
+    for (officer, is_admin) in [(copy union.admin, true), (ada, false)] {
+      tab = officer.open_tab("/people")
+      for login in ["admin", "ngozi", "uche", "ada", "chi"] {
+        menu: Text = "Change {login}@example.com"
+        if tab.is_visible(menu) { tab.click(menu) }
+        expect (login, tab.is_visible("Correct the name")) == (login, is_admin and login != "chi")
+        tab.press("escape")
+      }
+    }
+
+    for person in [invited("Obi", :committee).0, copy union.ngozi, anonymous()] {
+      expect person.open_tab("/people").count(css("table")) == 0
+    }
+
+    own = union.admin.open_tab("/people")
+    own.click("Change admin@example.com")
+    expect own.texts(css("[role=menuitem]")) == ["Correct the name"]
+  })
 }
 
 test "only an admin corrects a name, and only once its owner has joined" with scenarios, test_tabs {
@@ -99,7 +236,7 @@ test "of two corrections of one name at once, only one is saved" with scenarios 
 test "an admin's own corrected name lasts, whatever ADMIN_NAME says" with scenarios, test_tabs {
   play(() => {
     union = found_union()
-    union.correct("admin", "Emeka Nwosu")
+    save(union.open_form("admin"), "Emeka Nwosu")
     kill()
     start(["ADMIN_NAME=Chairman"])
     expect union.admin.send(Server.people.list()).map(it => (it.name, it.role))

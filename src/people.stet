@@ -148,7 +148,7 @@ export mutation correct_name(
   was = account.name_of(db, id)
   seen.check_unchanged(
     Named { id, name: was },
-    message: "This name has changed since you opened the form, so nothing was saved. It's now {was}.",
+    message: "This name has changed since you opened the form, so nothing was saved. Cancel, and open it again.",
   )
 
   if name == was { return }

@@ -1,5 +1,6 @@
 // The officers' list of accounts. For anyone else the query is refused, and they get the error
 // page.
+import calls { Seen }
 import fields
 import icons { Icon }
 import extra/data_table
@@ -8,7 +9,7 @@ import widgets/menus
 import widgets/toasts
 import ../../share/roles { Role }
 import ../../src/account
-import ../../src/people { Person }
+import ../../src/people { Named, Person }
 import ./layout { Field, Shell }
 
 data Row { person: Person }
@@ -32,6 +33,9 @@ view PeopleScreen() at "/people" in Shell {
   )
   var is_inviting = false
 
+  // A copy, so that a change that arrives while the form is open isn't taken as seen.
+  var correcting: Named? = none
+
   <title>"People"</title>
   <header>
     <hgroup><h1>"People"</h1><p>"Only those who are invited can see the books."</p></hgroup>
@@ -45,8 +49,12 @@ view PeopleScreen() at "/people" in Shell {
           {row.person.name} " " <small>{row.person.email}</small>
         </span>
         "person.role" => <Standing person={row.person}/>
-        else => if row.person.may_change {
-          <PersonMenu person={row.person} gives_roles={@gives_roles}/>
+        else => if row.person.may_change or row.person.may_correct_name {
+          <PersonMenu
+            person={row.person}
+            gives_roles={@gives_roles}
+            on.correct_name={@correcting = Named { id: row.person.id, name: row.person.name }}
+          />
         }
       }
     }
@@ -54,6 +62,9 @@ view PeopleScreen() at "/people" in Shell {
   if @everyone.size > 10 { <data_table.Footer table={@table}/> }
   if @is_inviting {
     <InviteDialog gives_roles={@gives_roles} on.close={@is_inviting = false}/>
+  }
+  if @correcting is some(named) {
+    <NameDialog named={named} on.close={@correcting = none}/>
   }
 }
 
@@ -64,23 +75,52 @@ view Standing(person: Person) {
   if person.is_disabled { " " <span class="badge danger">"Disabled"</span> }
 }
 
-view PersonMenu(person: Person, gives_roles: Bool) {
+view PersonMenu(person: Person, gives_roles: Bool, on.correct_name) {
   <menus.Menu class="ghost icon" aria-label="Change {person.email}">
     view label() { <Icon name={icons.ellipsis}/> }
-    for role in Role.all.filter(it => gives_roles and it != person.role) key role {
-      <menus.MenuItem on.click={await Server.people.set_role(person.id, role)}>
-        "Change role to {role.title()}"
-      </menus.MenuItem>
+    if person.may_correct_name {
+      <menus.MenuItem on.click={on.correct_name()}>"Correct the name"</menus.MenuItem>
     }
-    <menus.MenuItem on.click={await Server.people.set_disabled(person.id, not person.is_disabled)}>
-      if person.is_disabled { "Enable" } else { "Disable" }
-    </menus.MenuItem>
-    if person.is_invited {
-      <menus.MenuItem on.click={await Server.people.withdraw(person.id)}>
-        "Cancel the invitation"
+    if person.may_change {
+      for role in Role.all.filter(it => gives_roles and it != person.role) key role {
+        <menus.MenuItem on.click={await Server.people.set_role(person.id, role)}>
+          "Change role to {role.title()}"
+        </menus.MenuItem>
+      }
+      <menus.MenuItem
+        on.click={await Server.people.set_disabled(person.id, not person.is_disabled)}
+      >
+        if person.is_disabled { "Enable" } else { "Disable" }
       </menus.MenuItem>
+      if person.is_invited {
+        <menus.MenuItem on.click={await Server.people.withdraw(person.id)}>
+          "Cancel the invitation"
+        </menus.MenuItem>
+      }
     }
   </menus.Menu>
+}
+
+view NameDialog(named: Named, on.close) {
+  <dialog.Dialog aria-label="Correct a name" on.close={on.close()}>
+    <form
+      on.submit={
+        // allow(unchecked-edit): `named` is from when the form opened, and no refresh changes it.
+        await Server.people.correct_name(Seen.of(named), form)
+        on.close()
+      }
+    >
+      <h2>"Correct a name"</h2>
+      <p class="muted">
+        "Members will read of this in the history. Its older lines, and statements, keep the old name."
+      </p>
+      <Field label="Name" name="name" value={named.name} required autocomplete="off" autofocus/>
+      <footer>
+        <button type="button" on.click={on.close()}>"Cancel"</button>
+        <button class="primary">"Save"</button>
+      </footer>
+    </form>
+  </dialog.Dialog>
 }
 
 table powers(role: Role) -> Str {
