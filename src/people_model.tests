@@ -1,6 +1,7 @@
 // Sends the server random requests about people, fair and unfair, beside a plain model that's
 // written from NOTES.md. Each has to succeed just when the model says so, and a member has to read
 // just the model's lines.
+import calls { Seen }
 import random
 import random { Rng }
 import server/scenarios { TestClient, kill, start }
@@ -11,7 +12,7 @@ import ./history { AccountChange, Event }
 import ./main { play }
 import ./model { attempt }
 import ./people
-import ./people { invited }
+import ./people { Named, invited }
 
 // `login` is their address, without its domain. An invitee has no client.
 data Account {
@@ -100,6 +101,17 @@ fn Model.cancel(edit self, by: Account, client: TestClient, at: Size) {
   @accounts.remove(at)
 }
 
+// `seen` is the name that their form opened with.
+fn Model.correct_name(edit self, by: Account, client: TestClient, at: Size, seen: Str, name: Str) {
+  was = copy @accounts[at]
+  is_taken = @accounts.any(it => it.id != was.id and it.name.lower_ascii() == name.lower_ascii())
+  is_fair = by.role is :admin and was.client is not none and seen == was.name and not is_taken
+  call = Server.people.correct_name(Seen.of(Named { id: was.id, name: seen }), name)
+  if not attempt(is_fair, () => client.send(call)) or name == was.name { return }
+  @accounts[at].name = name
+  @log(by, at, :name_corrected(was.name))
+}
+
 fn one_of<T: Copy + Owned>(edit rng: Rng, choices: [T]) -> T { choices[rng.below(choices.size)] }
 
 // Most moves are made by an officer. With few names and addresses, those often repeat.
@@ -112,7 +124,7 @@ fn Model.make_a_move(edit self, edit rng: Rng) {
   client = by.client else panic("they've joined")
   at = rng.below(@accounts.size)
   role = if rng.chance(0.5) { Role.member } else { one_of(edit rng, Role.all) }
-  match rng.below(8) {
+  match rng.below(11) {
     0..=2 => {
       (names, logins): ([Text], [Text]) =
         (["Chi", "CHI", "Chike", "Uju", "obi"], ["chi", "chi", "uju", "obi"])
@@ -120,6 +132,11 @@ fn Model.make_a_move(edit self, edit rng: Rng) {
     }
     3 => @set_role(by, client, at, one_of(edit rng, Role.all))
     4 => @cancel(by, client, at)
+    5..=7 => {
+      names: [Text] = ["Admin", "Ada", "ADA", "Obi", "Chi", "Emeka", "Amaka", "amaka"]
+      seen = if rng.chance(0.8) { copy @accounts[at].name } else { one_of(edit rng, names) }
+      @correct_name(by, client, at, seen, one_of(edit rng, names))
+    }
     else => @set_disabled(by, client, at, is_disabled: rng.chance(0.5))
   }
 }
@@ -164,9 +181,9 @@ test "the server agrees with a plain model of the accounts" (seed: u32) with sce
   set_time_limit(5m)
   play(() => {
     var rng = random.new(seed), model = first_model()
-    for step in 0..80 {
+    for step in 0..110 {
       model.make_a_move(edit rng)
-      if step == 50 {
+      if step == 70 {
         kill()
         start([])
       }
