@@ -16,6 +16,7 @@ URL = os.environ["URL"]
 PASSWORD = "a-long-password"
 REMITTANCES, ACCEPTED, WAITING = 120, 1500, 60
 BACKLOG = 8000
+NAME_CORRECTIONS = 1000
 LARGEST_RECEIPT = b"%PDF-1.4\n".ljust(10_000_000, b"x")
 
 
@@ -204,6 +205,21 @@ def check_largest_receipt(admin, obi):
     assert obi.get(f"/receipts/{line['receipt_of']}/{line['id']}") == LARGEST_RECEIPT
 
 
+def check_corrected_names(admin, expense_id):
+    """Gives both officers the longest names, over and over, which mustn't change or slow the history."""
+    told = admin.call("history/of_one", subject=expense_id)
+    everyone = [{"id": it["id"], "name": it["name"]} for it in admin.call("people/list")]
+    for number in range(NAME_CORRECTIONS):
+        seen, name = everyone[number % 2], f"{number} ".ljust(100, "𐐀")
+        admin.call("people/correct_name", seen=seen, name=name)
+        seen["name"] = name
+
+    assert [line["by"] for line in told] == ["Obi", "Admin"]
+    assert admin.call("history/of_one", subject=expense_id) == told
+    assert admin.call("books/expense", id=expense_id)["entered_by"] == everyone[1]["name"]
+    check_quick("history/of_one, of an account", lambda: admin.call("history/of_one", subject=everyone[0]["id"]))
+
+
 def main():
     random.seed(1)
     settings = {"ADMIN_EMAIL": "admin@example.com", "ADMIN_PASSWORD": PASSWORD, "SMTP": "log"}
@@ -218,6 +234,7 @@ def main():
         pile_up_expenses(obi)
         check_speed(admin)
         close_through(admin, "2025-01-01")
+        check_corrected_names(admin, spent[0][1])
         check_speed(admin)
         check_correction_speed(obi)
     finally:
