@@ -52,13 +52,16 @@ export mutation revise(
 ) -> Purchase {
   found = expense_rows.as_seen(db, user, seen, :revise)
 
-  // It isn't accepted, so the total that's been accepted stays as it is.
+  // It isn't accepted, before or after, so the total that's been accepted stays as it is.
   prove db.expenses.row(found.id) is some(row) and state.accepted_kobo(row) == 0
+  prove db.expenses.row(found.id) is some(row) and identical(state.inside(row), found.expense)
+  prove found.expense.status is :waiting | :returned(_)
   purchase = change.over(found.expense.purchase)
   calendar.check_not_future(purchase.paid_on, tx.now, "paid_on")
   revised = Expense { ..found.expense, purchase, status: :waiting }
   if revised != found.expense {
     expense_rows.replace(edit db, found, revised)
+    prove db.expenses.row(found.id) is some(row) and state.accepted_kobo(row) == 0
     history.log(edit db, edit tx, found.id, :revised(purchase))
   }
 

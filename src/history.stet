@@ -52,7 +52,7 @@ export query of_one(user: User, db: State, subject: Text) -> List<Line> {
 }
 
 // An account had this name up to and including the line that corrected it.
-data FormerName { account: Text, name: Text, last_line: Text }
+pub data FormerName { account: Text, name: Text, last_line: Text }
 
 // Each account's are oldest first. Every user is shown every correction, so none is missed.
 fn former_names(logged: [Logged]) -> List<FormerName> {
@@ -65,6 +65,18 @@ fn former_names(logged: [Logged]) -> List<FormerName> {
 
 fn name_on_line(former: [FormerName], present: Str, author: Str, line_id: Str) -> Text {
   former.first_where(it => it.account == author and line_id <= it.last_line[..])?.name else present
+}
+
+// A correction, which comes after the lines that are there, changes the name on none of them.
+pub proof fn correction_keeps_names(
+  former: List<FormerName>,
+  correction: FormerName,
+  new_name: Text,
+  line_id: Text,
+) {
+  require line_id <= correction.last_line and former.size < Size.max_items()
+  claim name_on_line(former + [correction], new_name, correction.account, line_id)
+    == name_on_line(former, correction.name, correction.account, line_id)
 }
 
 fn line(db: State, user: User, former: [FormerName], logged: Logged) -> Line {

@@ -139,13 +139,33 @@ export mutation correct_name(
   seen: Seen<Named>,
   name: UserName,
 ) {
+  claim if succeeds {
+    staff.role >= Role.admin.rank()
+      and (old tx).members.get(seen.value.id)?.invited == false
+      and (old db).names.row(seen.value.id) == seen.value.name
+      and db.names.row(seen.value.id) == name
+  }
+
+  claim if succeeds {
+    if name == seen.value.name {
+      history.log never called and identical(db, old db)
+    } else {
+      is_told(seen.value.id, :name_corrected(seen.value.name))
+    }
+  }
+
+  // Only that name changes, and the history. `tx.members` has the accounts themselves.
+  claim db.names.differs_only_at(old db.names, seen.value.id)
+  claim identical(db, State { ..old db, names: db.names, history: db.history })
+  claim identical(tx.members, (old tx).members)
+
   access.permit(User.of_staff(staff), :correct_names)
   id = seen.value.id
   if account_of(tx, id).invited {
     fail calls.forbidden("They haven't joined yet. To correct their name, invite them again.")
   }
 
-  was = account.name_of(db, id)
+  was = saved_name(db, id)
   seen.check_unchanged(
     Named { id, name: was },
     message: "This name has changed since you opened the form, so nothing was saved. Cancel, and open it again.",
@@ -222,10 +242,14 @@ export mutation set_disabled(
 
 fn account_of(tx: Tx, id: Str) -> members.Member { tx.members.get(id) else fail calls.not_found() }
 
+fn saved_name(db: State, id: Str) -> UserName {
+  db.names.get(id) else panic("every account has a name")
+}
+
 fn is_on_history(db: State, id: Str) -> Bool { db.history.count_under(id) > 0 }
 
 fn log(edit db: State, edit tx: Tx, id: Str, change: AccountChange) {
-  name = db.names.get(id) else panic("every account has a name")
+  name = saved_name(db, id)
   history.log(edit db, edit tx, id, :account(name, change))
 }
 
