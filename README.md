@@ -1,6 +1,6 @@
 # Dollars Sent, Naira Spent
 
-The books of a Nigerian town union in Houston that's paying for a building back home. The treasurer records each remittance as dollars sent and naira received. The committee in Nigeria hands in expenses with their receipts, and the treasurer accepts or returns them. Each accepted expense is drawn from the oldest money left, at the rate that this money really got. Members see what everything cost in dollars, how much of each remittance is still unexplained, who changed what, and who was given a role. They can download the books, or copy a summary for WhatsApp. For a meeting, an officer closes the books through a day, which makes a numbered statement that stays put. Members can read it or print it, and only an admin can reopen it.
+The books of a Nigerian town union in Houston that's paying for a building back home. The treasurer records each remittance as dollars sent and naira received. The committee in Nigeria hands in expenses with their receipts, and the treasurer accepts or returns them. Each accepted expense is drawn from the oldest money left, at the rate that this money really got. Members see what everything cost in dollars, how much of each remittance is still unexplained, who changed what, and who was given a role or a new name. They can download the books, or copy a summary for WhatsApp. For a meeting, an officer closes the books through a day, which makes a numbered statement that stays put. Members can read it or print it, and only an admin can reopen it. An admin can also correct anyone's name, while the history and the statements keep the one that they had then.
 
     ADMIN_EMAIL=you@example.com ADMIN_PASSWORD=a-long-password stet run --watch
 
@@ -23,10 +23,12 @@ The proofs are about the server. They take Stet's word for its store, for its ac
 - It brings forward what the latest standing statement carried forward, or else nothing. That, plus its total sent, less its total spent, is what it carries forward, to the cent and the kobo.
 - While a statement stands, no remittance dated through its day is added, changed or removed, none is moved there, and no accepted expense that it lists is changed. That their dollar costs then stay put is only tested.
 - The line that takes an acceptance back holds the receipt that had been accepted, and no other line holds one.
-- A line about an account has its maker, its time and the name that the account then had. Once a line names someone, renaming or removing them adds another.
+- A line about an account has its maker, its time and the name that the account then had. Once a line names someone, renaming or removing them adds another. Only an admin adds a line that corrects a name, and it has the old name and the new.
 - A treasurer's line only enables an account that's listed as disabled by a treasurer. An admin's disabling leaves it off that list, and it only goes on with a line from someone below an admin. That a treasurer can't cancel such an invitation instead is only tested.
 
 **Proved of accounts** (src/people.stet, src/main.stet): only one function sets a role, and only one disables or enables. If a call succeeds and asks for a change, it adds exactly one line about that account, with any old and new role, and otherwise it adds none. An invitation's line has only the new role. That an invitation is told apart from a change of role, and that lines have no email address, are only tested.
+
+**Proved of correcting a name** (src/people.stet, src/history.stet): it only succeeds for an admin, for someone who has joined, and if the old name that's sent is the saved one. It then saves the new name and adds exactly one line, unless the two are the same, when the books stay as they were. It changes no other name, no table but the history, and no account's address, password or role, or whether it's disabled. Working out an older line's author gives the same name after a correction as before. Finding the corrections to work from is only tested, as is that the form sends back the name that it opened with.
 
 **Proved of accepting** (src/review.stet): it succeeds just when an officer names the current revision of someone else's waiting expense, and there's the money for it. It then accepts that expense as it stands, and no other. An expense's own page gets its figures and their revision together. That the review list does, and that the page sends back the revision that it showed, is only tested.
 
@@ -46,19 +48,19 @@ These figures are only tested: the rate that's shown, which statement an expense
 - Adding, changing or removing an expense that isn't accepted, or a line about its review, makes no difference to what a member gets from any query about the books, even a refusal. That covers the fourteen queries in `privacy.Query`. It's only tested of the spreadsheet, the receipts and the mutations, and nothing checks how long a reply takes.
 
 **Checked each time that a change is saved,** but not proved (the `guard_rule` lines in src/rules.stet):
-- Nobody changes their own name, and an officer changes only an invitee's. The name of a line's author never changes.
+- An officer may change an invitee's name. Any other, and that of any line's author, only changes with one new line that corrects it.
 - No account is given a name that another has.
-- Only an admin sets a role. A new line about an account agrees with the role that it's left with, or with whether it's disabled.
+- Only an admin sets a role. A new line about an account agrees with the role that it's left with, or with whether it's disabled or has joined.
 - A new statement lists just the remittances and accepted expenses that were open through its day, each once and as it's saved. So each closed one is counted in exactly one standing statement, and members never get a waiting expense that way.
 - Its remittances, expenses, categories and remainders add up to its totals, and each expense is paid in full.
 - A withdrawn expense's id isn't used again, so an old revision can't come to mean other figures.
 
 A new release also checks the totals against the rows that it starts with, and won't start if they differ.
 
-**Only tested:** that a fair request succeeds (apart from accepting) and saves what was sent, that later ids sort after earlier ones, all that the screens show, keeping and sending a receipt's file, dates, signing in, which names count as the same, that closing changes no cost, that it's refused for a shortfall or a stale preview, that reopening undoes it, stale screens, lost replies, restarts, and people acting at once. src/state.tests breaks each rule on purpose. src/model.tests sends random requests, fair and unfair, and compares each answer and the books with a plain model. src/people_model.tests does the same for the accounts. test/years_of_books.py checks 1,500 expenses on the built server against exact fractions, as they're closed and reopened, and times each read with 8,000 more waiting.
+**Only tested:** that a fair request succeeds (apart from accepting) and saves what was sent, that later ids sort after earlier ones, all that the screens show, keeping and sending a receipt's file, dates, signing in, which names count as the same, that closing changes no cost, that it's refused for a shortfall or a stale preview, that reopening undoes it, stale screens, lost replies, restarts, and people acting at once. src/state.tests breaks each rule on purpose. src/model.tests sends random requests, fair and unfair, and compares each answer and the books with a plain model. src/people_model.tests does the same for the accounts. test/years_of_books.py checks 1,500 expenses on the built server against exact fractions, as they're closed and reopened, and times each read with 8,000 more waiting and 1,000 corrected names.
 
 **Not guarded against:**
-- The rules are about accounts, so an admin could invite a second address of their own, and accept its expenses. Members would read that it was given a role, and it needs a name of its own, though that could be a near one, such as "0bi".
+- The rules are about accounts, so an admin could invite a second address of their own, and accept its expenses. Members would read that it was given a role, and it needs a name of its own, though that could be a near one, such as "0bi". Or it could take a name that a correction has freed, which members would read of too.
 - Uploads have no quota, so one committee account can fill the disk. An officer can disable it.
 
 ## The code
@@ -73,5 +75,5 @@ For a hosting service, run `stet release --verify --target x86_64-linux-gnu` and
 - HOST=0.0.0.0 serves other machines, and PORT is 8080 by default. HOSTS lists the names that people call it by, separated by commas, such as books.example.com or a router's nas.lan or nas.fritz.box. The server refuses any other, apart from an address or a local name such as localhost.
 - STET_BEHIND_PROXY=https says that a proxy in front of it handles TLS. With no proxy, as on a local network, set it to `none`. Passwords and cookies then travel unencrypted.
 - DATA is the folder for the books and the receipts, which has to be on a disk that lasts. After the first start, set DATA_THERE=1, so that it won't start empty if that disk is missing. Back it up with `out/backup --from FOLDER --to NEW_FOLDER`, and never with cp.
-- ADMIN_EMAIL and ADMIN_PASSWORD add an admin, whom members know by ADMIN_NAME, or else as "Admin". The name can't be changed afterward. Use an address that's yours, since its mail can reset the password. If no admin can sign in, a new address adds another.
+- ADMIN_EMAIL and ADMIN_PASSWORD add an admin, whom members know by ADMIN_NAME, or else as "Admin". After that, the name can only be corrected under People. Use an address that's yours, since its mail can reset the password. If no admin can sign in, a new address adds another.
 - SMTP is the mail relay's HOST:PORT, and SMTP_LOGIN is user:password@HOST if it needs a login. MAIL_FROM is the sender's address, and SITE_URL is where a mail's links lead. Nobody can be invited without them. To print the mail instead, set only SMTP=log.
