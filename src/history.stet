@@ -71,12 +71,15 @@ fn name_on_line(former: [FormerName], present: Str, author: Str, line_id: Str) -
 pub proof fn correction_keeps_names(
   former: List<FormerName>,
   correction: FormerName,
-  new_name: Text,
+  author: Text,
+  was: Text,
+  now: Text,
   line_id: Text,
 ) {
   require line_id <= correction.last_line and former.size < Size.max_items()
-  claim name_on_line(former + [correction], new_name, correction.account, line_id)
-    == name_on_line(former, correction.name, correction.account, line_id)
+  require was == if author == correction.account { correction.name } else { now }
+  claim name_on_line(former + [correction], now, author, line_id)
+    == name_on_line(former, was, author, line_id)
 }
 
 fn line(db: State, user: User, former: [FormerName], logged: Logged) -> Line {
