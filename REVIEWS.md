@@ -1,5 +1,41 @@
 # Reviews
 
+## 2027-01-09, a second look, of e8d5d36
+This looked where the review below didn't. Again no fault was found in the money, in who may see or do what, or in keeping the data. There's one bug that could hurt members, and two small ones. The program hasn't changed since that review, so its findings are still open.
+
+### Bugs
+**1. A receipt that's offered as a PDF can be a web page or a batch file.** Obi hands in an expense with a file named `receipt.html`, which has these two lines. Ada accepts it, and Ngozi, a member, presses "Download the receipt (PDF)".
+
+    %PDF-1.4
+    <h1>Sign in again</h1><script>document.title="script ran"</script>
+
+- Right answer: the file is refused, or else it's saved under a name that ends in .pdf. NOTES.md says that a receipt is "a picture or a PDF", and the link says PDF. A picture that's named `r.html` is already sent as `r.html.png`.
+- What happened: Chromium saved `receipt.html`, and opening that file ran its script. It runs as a local file, outside the app's site, but could show a false sign-in form.
+- `receipt.pdf.bat`, with `%PDF-1.4` and then `echo hello`, was also saved under its own name. It wasn't run, as there's no Windows here. The server keeps the endings .hta and .exe too.
+- It takes a committee account and ill will. The same link is there before the expense is accepted, for the treasurer to check. After a take-back and a withdrawal, Ngozi still got `receipt.html` from the history, where nobody can remove it.
+
+**2. Searching Spending for an amount as it's shown finds nothing.** The books have "Cement", shown as ₦250,000 and $166.67.
+- Right answer: a search for `$166.67` or `₦250,000` finds it, as `166.67` and `250,000` do. That's how every screen writes an amount, so it's how a member would type or paste one.
+- What happened: the table was empty, under "0 accepted expenses: ₦0, which cost $0.00". So a member who is checking a payment is told that it isn't in the books.
+
+**3. README.md's way to do without a mail relay doesn't work online.** Start the server with SMTP=log, HOSTS=nas.lan and STET_BEHIND_PROXY=none, and invite someone.
+- Right answer: the link is printed, since "Putting it online" says "To print the mail instead, set only SMTP=log". Or else README.md says that this is only for one's own machine.
+- What happened: the invitation is refused with "This site can't send email yet", so nobody can join. The log says that SMTP=log is only for development, as it does with STET_BEHIND_PROXY=https. That refusal is sensible, so it's the instruction that misleads.
+
+### For the owner to decide
+- **Money that's on its way when the books are closed can't be given its true date.** The form says to wait until it has arrived, but asks for the day that it was sent. With the books closed through June 30, a remittance sent on June 29 was refused. The treasurer has to give a false date, or have an admin reopen the statement. The preview doesn't ask whether any is on its way.
+- **An acceptance can change other costs with no warning,** as NOTES.md allows. Ada was told that hers would change none. An admin then accepted a later expense, "Roof", and Ada's acceptance still went through, which took Roof from $666.67 to $1,000.00. Both figures were right at the time.
+- **An upright tablet hides the main figures.** At 800 and 820 pixels wide, "True cost" on Spending and "Unexplained" on Remittances are out of sight until the table is scrolled sideways.
+
+### What was tried, and held
+- **The data:** upgrading books that 4d6e02c saved, with the first saved types, receipts and a repeated name. The server wouldn't start on a journal that was cut, altered, missing or in use, and nor would the old release on the upgraded books. A lost or cut receipt gave an error, and a linked folder worked.
+- **Closing:** 150 closings, each racing an acceptance, a take-back, a new or removed remittance, or another closing. Each statement that was saved was the one previewed. One printed on six pages, in dark mode.
+- **Invitations and mail:** 1,100 invitations, 13 odd addresses, and links that were used, replaced, canceled, expired or disabled. Mail got past a relay that was down during a kill -9, and past addresses that it refused or hung on. A restart didn't bring back a demoted or disabled first admin.
+- **Receipts:** empty, oversized, SVG and HEIC files, odd names, the same file on two expenses, refused uploads, which left nothing on the disk, and 4 MB over a 50 KB/s link.
+- **In Chromium:** five languages and time zones, markup and control characters in names and descriptions, typing before the script had loaded, 36 seconds offline, and plain HTTP on a local name. Also a session that ended in a form, a demotion with Review open, Back after signing out, and an expense that changed under an open dialog.
+
+Backups by out/backup weren't tried.
+
 ## 2027-01-09, of 39fae12
 No fault was found in the money, in who may see or do what, or in keeping the data. There are two small bugs, and each takes an unusual character that someone pastes on purpose.
 
