@@ -35,6 +35,13 @@ pub fn ada_the_treasurer() -> TestClient { invited("Ada", :treasurer).0 }
 pub fn obi_of_the_committee() -> TestClient { invited("Obi", :committee).0 }
 pub fn ngozi_the_member() -> TestClient { invited("Ngozi").0 }
 
+// Ada, Obi and Ngozi, once $1,000 has been recorded.
+pub fn open_books() -> (TestClient, TestClient, TestClient) {
+  ada = ada_the_treasurer()
+  _ = ada.send(Server.remittances.record(transfer("2026-01-04", 1_000, 1_500_000)))
+  (ada, obi_of_the_committee(), ngozi_the_member())
+}
+
 pub fn hand_in(person: TestClient, bought: Purchase) -> Text {
   person.send(Server.expenses.hand_in(bought, none))
 }

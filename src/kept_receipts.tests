@@ -3,28 +3,17 @@ import test_tabs { BrowserTab, css }
 import server/scenarios { TestClient, anonymous, count_files_containing, kill, start, wait }
 import ./books
 import ./expenses
-import ./helpers {
-  accept, ada_the_treasurer, attach, hand_in, ngozi_the_member, obi_of_the_committee, purchase,
-  seen_by, transfer,
-}
+import ./helpers { accept, attach, hand_in, open_books, purchase, seen_by }
 import ./main { play }
 import ./receipts { pdf }
-import ./remittances
 import ./review
 
-// Ada, Obi and Ngozi, once $1,000 has been recorded.
-fn open_books() -> (TestClient, TestClient, TestClient) {
-  ada = ada_the_treasurer()
-  _ = ada.send(Server.remittances.record(transfer("2027-01-04", 1_000, 1_500_000)))
-  (ada, obi_of_the_committee(), ngozi_the_member())
-}
-
-fn take_back(treasurer: TestClient, id: Str) {
+pub fn take_back(treasurer: TestClient, id: Str) {
   treasurer.send(Server.review.take_back(seen_by(treasurer, id), "It looks altered."))
 }
 
 // The address of each receipt that the screen's history offers, from the top.
-fn offered(reader: TestClient, screen: Str = "/history") -> List<Text> {
+pub fn offered(reader: TestClient, screen: Str = "/history") -> List<Text> {
   tab = reader.open_tab(screen)
   var addresses = List<Text>()
   for number in 1..=tab.count(css(".history li")) {

@@ -12,7 +12,7 @@ pub fn pdf(words: Str) -> ReceiptUpload {
   calls.Upload { client_file_name: "receipt.pdf", client_content_type: "application/pdf", bytes }
 }
 
-const png_start: List<u8> = [
+pub const png_start: List<u8> = [
   0x89, 'P', 'N', 'G', 0x0d, 0x0a, 0x1a, 0x0a, 0, 0, 0, 13, 'I', 'H', 'D', 'R',
 ]
 

@@ -1,0 +1,63 @@
+// A computer opens a file by the ending of its name, which whoever hands in a receipt chooses.
+import calls
+import test_tabs
+import server/scenarios { Reply, TestClient }
+import ./expenses
+import ./helpers { accept, open_books, purchase, seen_by }
+import ./kept_receipts { offered, take_back }
+import ./main { play }
+import ./receipts { ReceiptUpload, pdf, png_start }
+
+fn hand_in_file(person: TestClient, name: Str, bytes: [u8]) -> Text {
+  receipt: ReceiptUpload = calls.Upload {
+    client_file_name: name,
+    client_content_type: "text/html",
+    bytes,
+  }
+
+  person.send(Server.expenses.hand_in(purchase("2026-02-01", 1_000, "Nails"), receipt))
+}
+
+// The name that a browser saves it under.
+pub fn name_of(download: Reply) -> Text {
+  header = download.header("content-disposition")
+  header.cut_text("filename*=UTF-8''").1?.percent_decode() else panic("it has no name")
+}
+
+test "a PDF comes with its own bytes, under a name that ends in .pdf" with scenarios {
+  play(() => {
+    (ada, obi, ngozi) = open_books()
+    names: [(Text, Text)] = [
+      ("receipt.html", "receipt.html.pdf"),
+      ("receipt.pdf.bat", "receipt.pdf.bat.pdf"),
+      ("scan", "scan.pdf"),
+      ("Cement.pdf", "Cement.pdf"),
+      ("Cement March.PDF", "Cement March.PDF"),
+      ("a".repeat(251) + ".bat", "a".repeat(251) + ".pdf"),
+    ]
+
+    for (given, expected) in names {
+      id = hand_in_file(obi, given, pdf(given).bytes)
+      accept(ada, id)
+      download = ngozi.get("/receipts/{id}")
+      expect (name_of(download), download.bytes()) == (expected, pdf(given).bytes)
+    }
+
+    picture = hand_in_file(obi, "r.html", png_start)
+    accept(ada, picture)
+    expect name_of(ngozi.get("/receipts/{picture}")) == "r.html.png"
+  })
+}
+
+test "a PDF has that ending while it waits, and in the history" with scenarios, test_tabs {
+  play(() => {
+    (ada, obi, ngozi) = open_books()
+    id = hand_in_file(obi, "receipt.html", pdf("<script>alert(1)</script>").bytes)
+    expect name_of(ada.get("/receipts/{id}")) == "receipt.html.pdf"
+
+    accept(ada, id)
+    take_back(ada, id)
+    obi.send(Server.expenses.withdraw(seen_by(obi, id)))
+    expect offered(ngozi).map(it => name_of(ngozi.get(it))) == ["receipt.html.pdf"]
+  })
+}
