@@ -4,6 +4,7 @@ import test_tabs
 import server/scenarios { Reply, TestClient }
 import ./expenses
 import ./helpers { accept, open_books, purchase, seen_by }
+import ./history
 import ./kept_receipts { offered, take_back }
 import ./main { play }
 import ./receipts { ReceiptUpload, pdf, png_start }
@@ -59,5 +60,55 @@ test "a PDF has that ending while it waits, and in the history" with scenarios, 
     take_back(ada, id)
     obi.send(Server.expenses.withdraw(seen_by(obi, id)))
     expect offered(ngozi).map(it => name_of(ngozi.get(it))) == ["receipt.html.pdf"]
+  })
+}
+
+// The endings that suit each kind of file, and how such a file begins.
+fn kinds() -> List<(List<Text>, List<u8>)> {
+  [
+    (["pdf"], pdf("<script>alert(1)</script>").bytes),
+    (["png"], png_start),
+    (["jpg", "jpeg"], [0xff, 0xd8, 0xff, 0xe0, 0, 16, 'J', 'F', 'I', 'F', 0]),
+    (["gif"], concat(["GIF89a<script>alert(1)</script>"])),
+    (["webp"], concat(["RIFF0000WEBPVP8 <script>alert(1)</script>"])),
+  ]
+}
+
+// Each long piece brings a name close to 255 characters or bytes, where something may cut it.
+table NamePiece | text: Str  | times: Size {
+  word          | "scan"     | 1
+  pdf           | ".pdf"     | 1
+  capitals      | ".PdF"     | 1
+  no_dot        | "pdf"      | 1
+  png           | ".png"     | 1
+  html          | ".html"    | 1
+  bat           | ".bat"     | 1
+  dot           | "."        | 1
+  space         | " "        | 1
+  punctuation   | "\";/:"    | 1
+  override      | "\u{202e}" | 1
+  long          | "a"        | 247
+  long_in_bytes | "ọ"        | 82
+}
+
+test "whatever a receipt is called, it comes as it was, under the ending of its own kind" (
+  first: NamePiece,
+  rest: List<NamePiece>,
+) with scenarios {
+  set_time_limit(2m)
+  play(() => {
+    (ada, obi, ngozi) = open_books()
+    name = ([first] + rest[..min(rest.size, 5)]).map(it => it.text.repeat(it.times)).join("")
+    for (endings, bytes) in kinds() {
+      id = hand_in_file(obi, name, bytes)
+      accept(ada, id)
+      accepted = ngozi.get("/receipts/{id}")
+      take_back(ada, id)
+      line = copy ngozi.send(Server.history.recent(1)).lines[0]
+      for download in [accepted, ngozi.get("/receipts/{id}/{line.id}")] {
+        ending = name_of(download).cut_last('.').1?.lower_ascii() else ""
+        expect endings.has(ending) and download.bytes() == bytes
+      }
+    }
   })
 }
