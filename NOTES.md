@@ -44,6 +44,7 @@ A statement *stands* until it's reopened. A day is *closed* if a standing statem
 - Whoever accepts, returns, corrects or withdraws an expense, or attaches its receipt, does so to the version that they saw. If it has changed since, nothing is saved.
 - Members never see an expense that's waiting or returned, or why it was returned. If they had seen it accepted, the history keeps that, and why it was taken back, and a reopened statement still lists it as it was.
 - Members can always open a receipt that was accepted, and never one that wasn't. Once an acceptance is taken back, that line of the history opens the receipt, whatever then happens to the expense. A line offers none if there was none, or if the take-back is from before receipts were kept.
+- A receipt only ever downloads under the ending of a picture or a PDF, whichever it is, with the bytes that were handed in. That goes for those in the history too.
 - Every change to a remittance or an expense goes in the history as what it was, under the name of whoever made it. The history is never rewritten, and nor is a name that's on it.
 - No account changes another's role, shuts it out or lets it back in without a line in the history, which members read. An invitation to a role above member has one too. The line says who did it, when, to whom, and any old and new role, and has no email address.
 - A line keeps the names that its author and its subject had then, and a statement those of whoever closed or reopened it. So renaming an invitee whom a line names, or canceling their invitation, has a line too.
@@ -71,6 +72,7 @@ A statement *stands* until it's reopened. A day is *closed* if a standing statem
 - Members can read the reason for correcting or removing a remittance, for taking back an acceptance, and for reopening a statement.
 - An expense has at most one receipt, a picture or a PDF of up to 10 MB. It can be accepted without one. Files that are dropped together are all refused. One that was never accepted is deleted when it's replaced or withdrawn.
 - Members get a receipt unaltered, with its file's name and any location that's in it. Wherever one is chosen, the screen says so.
+- A PDF's name gets ".pdf" after it as it's downloaded, unless it already ends so, in any capitals. What's before that ending is cut to keep the name within 255 bytes.
 - There's no quota on uploads, since an officer can disable whoever abuses them.
 - Members' browsers may get an accepted expense's revision, which counts its changes. No screen shows it.
 - The treasurer is warned, but not stopped, if an expense has the same date and amount as another that's waiting or accepted, or if a rate is more than a quarter away from the latest other remittance's.

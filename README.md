@@ -59,6 +59,8 @@ These figures are only tested: the rate that's shown, which statement an expense
 
 An expense that was accepted and then taken back doesn't become secret. Members still have it as it was, in the history and in any reopened statement.
 
+**Proved of naming a download** (src/receipts.stet): a receipt that isn't a picture gets a name that ends in .pdf, in some capitals, and stays the same file. That each route sends it under that name, and that a picture gets its own ending, are only tested.
+
 **Checked each time that a change is saved,** but not proved (the `guard_rule` lines in src/rules.stet):
 - Once someone has joined, their name only changes along with one new line that corrects it. Before that, only an officer changes it.
 - No account is given a name that another has. Which names count as the same is only tested.

@@ -5,6 +5,7 @@ import cores
 import settings
 import system
 import server/backend
+import server/backend_uploads
 import server/built_page
 import server/compression
 import server/config
@@ -16,6 +17,7 @@ import server/saved_state
 import ./access
 import ./people
 import ./privacy  // so that it's proved
+import ./receipts
 import ./routes
 import ./state { database }
 
@@ -35,6 +37,9 @@ claim never uses members.disable except [people.set_disabled]
 claim never uses members.enable except [people.set_disabled]
 claim never uses members.withdraw_invitation except [people.withdraw]
 claim never uses members.remove_account except [people.withdraw]
+
+// Any other route that sent a receipt could leave out `receipts.as_download`, which names it.
+claim never uses backend_uploads.send except [receipts.send, receipts.send_kept]
 
 fn main() {
   system.private_file_modes()  // so that this machine's other users can't read what it saves

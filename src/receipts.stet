@@ -52,7 +52,7 @@ NewReceipt is backend_uploads.Change {
 pub fn send(caller: http.SignedIn<Text>, edit out: http.Stream, request: Request, id: Str) {
   folder = database.upload_folder()
   backend_uploads.send(request, caller, database.state(), folder, edit out, (db, user) => {
-    access.expense(db, user, id).expense.receipt else fail calls.not_found()
+    as_download(access.expense(db, user, id).expense.receipt else fail calls.not_found())
   })
 }
 
@@ -66,6 +66,38 @@ pub fn send_kept(
 ) {
   folder = database.upload_folder()
   backend_uploads.send(request, caller, database.state(), folder, edit out, (db, user) => {
-    access.kept_receipt(db, user, id, line_id) else fail calls.not_found()
+    as_download(access.kept_receipt(db, user, id, line_id) else fail calls.not_found())
   })
 }
+
+// A computer opens a file by its name's ending, and one that begins as a PDF can go on as a script.
+// The library gives a picture its ending.
+fn as_download(receipt: SavedFile) -> SavedFile {
+  claim identical(result, SavedFile { ..receipt, name: result.name })
+  claim receipt.is_picture() or has_pdf_ending(result.name)
+
+  if receipt.is_picture() { receipt } else { SavedFile { ..receipt, name: pdf_name(receipt.name) } }
+}
+
+// A longer name may be cut on its way, or as it's saved, and so lose its ending.
+const max_name_bytes = 255
+
+fn pdf_name(given: Str) -> Text {
+  claim has_pdf_ending(result) and result.size <= max_name_bytes
+
+  (stem, ending) = match given.cut_last('.') {
+    (before, some(after)) if after.equals_no_case_ascii("pdf") => (before, after)
+    else => (given, "pdf")
+  }
+
+  "{stem.first_bytes(max_name_bytes - ".pdf".size)}.{ending}"
+}
+
+spec fn has_pdf_ending(name: [u8]) -> Bool {
+  name.size >= 4
+    and name[name.size - 4] == '.'
+    and name[name.size - 3..].equals_no_case_ascii("pdf")
+}
+
+expect pdf_name("ọ".repeat(251) + each(".PDF", "a.PDF")) == "ọ".repeat(83) + ".PDF"
+expect pdf_name(each("a.pdf ", "a.pdf.", "pdf", "a.pdfx")).ends_with(".pdf")
