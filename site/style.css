@@ -18,6 +18,7 @@
 /* The frame */
 h1 { font-size: 1.9rem; overflow-wrap: anywhere }
 h2 { font-size: 1.2rem }
+hgroup p { overflow-wrap: anywhere }
 .me { color: inherit; text-decoration: none; flex-wrap: nowrap }
 .me small { display: block; color: var(--muted-foreground) }
 .refusal { max-width: 36rem; margin-inline: auto; padding: 2rem 1rem }
@@ -39,6 +40,27 @@ td .figure { text-align: inherit }
 .bar, .swatch { print-color-adjust: exact }
 .list .figure { min-width: 6.5rem }
 .list .bar { width: 100%; margin-block-start: 0.4rem }
+
+/* Tables. Words give way, so that no figure is pushed out of view. */
+.data-table td.wrap { min-width: 0; overflow-wrap: anywhere }
+.data-table td.category { white-space: normal }
+.data-table .bar { min-width: 4rem }
+
+/* Beside the side bar, an `in-pane` table becomes cards, which come with a phone's lettering. */
+@media (width > 48rem) {
+  .in-pane td { font-size: inherit }
+  .in-pane td::before { font-size: 0.93em }
+}
+
+/* Or a long description would make the short columns wrap, even where there's room. */
+@media (width > 70rem) {
+  .in-pane td.wrap { max-width: 18rem }
+}
+
+/* The table's own `wide-only` would leave it off a tablet's cards too. */
+@media screen and (width <= 48rem) {
+  .data-table td.category { display: none }
+}
 
 .category-materials { --category: #2f8f5b }
 .category-labor { --category: #3b76b8 }
@@ -72,12 +94,10 @@ button.accept:enabled { background: var(--primary); color: var(--primary-foregro
 .history q { display: block; font-style: italic; overflow-wrap: anywhere }
 
 /* Statements */
-.statement p, #preview p, .reopened q { overflow-wrap: anywhere }
-.reopened q { display: block; font-style: italic }
+.reopened q { display: block; font-style: italic; overflow-wrap: anywhere }
 
 /* A table with no pages comes with fixed columns, which are too wide for a phone. */
 .whole-table table { table-layout: auto; min-width: 0 !important }
-.whole-table td.wrap { min-width: 0; overflow-wrap: anywhere }
 .whole-table .late { display: flex; width: fit-content }
 
 @media print {
@@ -101,6 +121,12 @@ fieldset[name=code] { display: contents }
 @media (width < 50rem) {
   .front-door { grid-template-columns: 1fr; align-content: start; gap: 1.5rem }
   .front-door .sign-in { width: calc(100% - 2rem) }
+}
+
+@media screen and (width >= 36rem) {
+  /* Equal columns can be narrower than a large amount, which then runs into the next. */
+  .stats { display: flex; flex-wrap: wrap }
+  .stats > div { flex: 1 1 10rem; min-width: min-content }
 }
 
 @media (width < 36rem) {

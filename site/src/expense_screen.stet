@@ -41,7 +41,7 @@ view ExpenseScreen(id: Text) at "/expenses/{id}" in Shell {
         :returned(_) => <dd class="warning">"Returned"</dd>
         :accepted(by) => {
           <dd class="success">"Accepted"</dd>
-          <dd class="muted">"by {by}"</dd>
+          <dd class="muted byline">"by {by}"</dd>
         }
       }
     </div>
@@ -82,7 +82,7 @@ view Working(report: ExpenseReport) {
         }
       </p>
     </hgroup>
-    <data_table.Table table={@table} label="Parts" cell={Cell}/>
+    <data_table.Table table={@table} label="Parts" cell={Cell} class="in-pane"/>
     for part in report.parts if part.sent_on > report.purchase.paid_on {
       <p class="alert">
         "This is dated before remittance {part.remittance_number} was sent, so someone may have given credit or paid out of pocket."

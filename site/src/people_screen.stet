@@ -21,7 +21,7 @@ view PeopleScreen() at "/people" in Shell {
   live me = await Server.account.me()
   live gives_roles = @me.duties.has(:give_roles)
   live columns = [
-    data_table.column("person.name", "Name", also_shows: ["person.email"]),
+    data_table.column("person.name", "Name", cell_class: "wrap", also_shows: ["person.email"]),
     data_table.column("person.role", "Role"),
     data_table.actions_column("Actions"),
   ]

@@ -103,6 +103,7 @@ view Payments(payments: [Payment]) {
     label="Expenses"
     empty="No accepted expense has reached this money yet."
     cell={Cell}
+    class="in-pane"
   />
   if payments.size > 10 { <data_table.Footer table={@table}/> }
 }

@@ -20,7 +20,7 @@ view RemittancesScreen() at "/remittances" in Shell {
   live rows =
     @lines.map(line => Row { line, rate: money.rate(line.transfer.dollars, line.transfer.naira) })
   live columns = [
-    data_table.column("line.transfer.sent_on", "Remittance"),
+    data_table.column("line.transfer.sent_on", "Remittance", cell_class: "wrap"),
     data_table.column("line.transfer.dollars", "Dollars sent"),
     data_table.column("line.transfer.naira", "Naira received"),
     data_table.column("rate", "Rate per $1"),
@@ -43,6 +43,7 @@ view RemittancesScreen() at "/remittances" in Shell {
     label="Remittances"
     empty="No money has been sent yet."
     cell={Cell}
+    class="in-pane"
   />
   if @lines.size > 10 { <data_table.Footer table={@table}/> }
 }

@@ -42,8 +42,14 @@ fn columns() -> List<data_table.Column> {
   [
     data_table.column("description", "Expense", cell_class: "wrap", also_shows: ["payee"]),
     data_table.column("paid_on", "Paid"),
-    data_table.column("category", "Category", options: categories, cell_class: "wide-only"),
-    data_table.column("sources", "Drawn from", sortable: false, searchable: false),
+    data_table.column("category", "Category", options: categories, cell_class: "category"),
+    data_table.column(
+      "sources",
+      "Drawn from",
+      sortable: false,
+      cell_class: "wrap",
+      searchable: false,
+    ),
     data_table.column("cost.naira", "Naira"),
     data_table.column("cost.dollars", "True cost", cell_class: "card-top"),
   ]
@@ -72,6 +78,7 @@ view SpendingScreen() at "/expenses" in Shell {
     label="Accepted expenses"
     empty="No expense has been accepted yet."
     cell={Cell}
+    class="in-pane"
   />
 }
 

@@ -16,8 +16,8 @@ view StatementsScreen() at "/statements" in Shell {
   live lines = await Server.statements.list()
   live columns = [
     data_table.column("statement", "Statement", has_data: false),
-    data_table.column("line.period.through", "Period"),
-    data_table.column("line.closed_by", "Closed by"),
+    data_table.column("line.period.through", "Period", cell_class: "wrap"),
+    data_table.column("line.closed_by", "Closed by", cell_class: "wrap"),
     data_table.column("line.carried_forward.dollars", "Carried forward"),
   ]
   live table =
@@ -37,6 +37,7 @@ view StatementsScreen() at "/statements" in Shell {
     label="Statements"
     empty="The books haven't been closed yet."
     cell={Cell}
+    class="in-pane"
   />
   if @lines.size > 10 { <data_table.Footer table={@table}/> }
 }
