@@ -1,8 +1,10 @@
 // A member who finds nothing on Spending concludes that the expense isn't in the books.
 import test_tabs { BrowserTab, css, wait }
 import server/scenarios
-import ./helpers { accept, hand_in, open_books, purchase }
+import ../share/money { NairaAmount }
+import ./helpers { accept, hand_in, open_books, purchase, transfer }
 import ./main { play }
+import ./remittances
 
 // Returns the descriptions of the expenses that are found.
 fn search(tab: BrowserTab, words: Str) -> List<Text> {
@@ -28,5 +30,23 @@ test "an amount finds its expense, with its sign or without" with scenarios, tes
     expect search(tab, "₦90,000.50") == ["Sand"] and search(tab, "$60.00") == ["Sand"]
     expect search(tab, "$7") == ["Wire fee of $7"]
     expect search(tab, "$999.99") == [] and search(tab, "sand ₦250,000") == []
+  })
+}
+
+test "an expense is found by what its row shows, alone or all together" (naira: NairaAmount)
+    with scenarios, test_tabs {
+  set_time_limit(2m)
+  play(() => {
+    (ada, obi, ngozi) = open_books()
+    _ = ada.send(Server.remittances.record(transfer("2026-01-05", 10_000_000, 100_000_000_000)))
+    accept(ada, hand_in(obi, purchase("2026-02-01", naira, "Cement")))
+    tab = ngozi.open_tab("/expenses")
+    shown = tab.texts(css(`td:not([data-label="Drawn from"])`))
+    expect shown.size == 5
+
+    unsigned = shown.map(it => it.replace("$", "").replace("₦", ""))
+    for words in shown + unsigned + [shown.join(" "), naira.text()] {
+      expect (words, search(tab, words)) == (words, ["Cement"])
+    }
   })
 }
