@@ -67,6 +67,7 @@ A statement *stands* until it's reopened. A day is *closed* if a standing statem
 - A part's dollar cost can be a cent away from its own nearest cent, since it's each remittance's running total that's rounded.
 - An expense that's more than the money left can be handed in, but waits until more has arrived.
 - At any width from 360 pixels, Spending's naira and "True cost", Remittances' "Unexplained" and Statements' "Carried forward" are whole and in view without scrolling sideways, for amounts up to $100,000 and ₦150,000,000. Where a table of money has too little room, each row is a card. On a tablet, a card has all the columns, in lettering of the same size.
+- Spending's search finds an amount as the screen shows it, or without its sign and commas. It goes by parts of words, so "$7" also finds an expense that cost $70.00.
 - The Review screen shows 40 waiting expenses to a page, oldest first. Its total is for all of them.
 - Any correction, or a new receipt, hands a returned expense in again. If whoever entered it has left, it stays returned, and someone else can enter it afresh.
 - A correction form only opens for someone who could save it. Anyone else gets the reason in its place.

@@ -20,11 +20,16 @@ data Row {
   category: Category,
   sources: Text,
   cost: Amounts,
+
+  // The cost as it's written, since the search wouldn't find a number by its sign.
+  naira_text: Text,
+  dollars_text: Text,
 }
 
 Row is fields.Fields
 
 fn row_for(line: ExpenseLine) -> Row {
+  cost = Amounts { naira: line.purchase.naira, dollars: cost_of(line.parts) }
   Row {
     id: line.id,
     description: line.purchase.description,
@@ -33,7 +38,9 @@ fn row_for(line: ExpenseLine) -> Row {
     is_late: line.filing.is_late,
     category: line.purchase.category,
     sources: sources_of(line.parts),
-    cost: Amounts { naira: line.purchase.naira, dollars: cost_of(line.parts) },
+    cost,
+    naira_text: money.naira(cost.naira),
+    dollars_text: money.dollars(cost.dollars),
   }
 }
 
@@ -50,8 +57,8 @@ fn columns() -> List<data_table.Column> {
       cell_class: "wrap",
       searchable: false,
     ),
-    data_table.column("cost.naira", "Naira"),
-    data_table.column("cost.dollars", "True cost", cell_class: "card-top"),
+    data_table.column("cost.naira", "Naira", also_shows: ["naira_text"]),
+    data_table.column("cost.dollars", "True cost", cell_class: "card-top", also_shows: ["dollars_text"]),
   ]
 }
 
@@ -91,7 +98,7 @@ view Cell(row: Row, field: Text) {
     "paid_on" => <PaidOn day={row.paid_on} is_late={row.is_late}/>
     "category" => "{row.category.title}"
     "sources" => "{row.sources}"
-    "cost.naira" => "{money.naira(row.cost.naira)}"
-    else => <strong>{money.dollars(row.cost.dollars)}</strong>
+    "cost.naira" => "{row.naira_text}"
+    else => <strong>{row.dollars_text}</strong>
   }
 }
