@@ -68,6 +68,7 @@ A statement *stands* until it's reopened. A day is *closed* if a standing statem
 - An expense that's more than the money left can be handed in, but waits until more has arrived.
 - At any width from 360 pixels, Spending's naira and "True cost", Remittances' "Unexplained" and Statements' "Carried forward" are whole and in view without scrolling sideways, for amounts up to $100,000 and ₦150,000,000. Where a table of money has too little room, each row is a card. On a tablet, a card has all the columns, in lettering of the same size.
 - Spending's search finds an amount as the screen shows it, or without its sign and commas. It goes by parts of words, so "$7" also finds an expense that cost $70.00.
+- The app's own words and figures read as usual beside anything that's typed, on the screen and in the copied summary. Characters that steer the direction of text aren't refused, but are left out wherever the words are shown. Words in a right-to-left script keep their own direction. A form's fields and the spreadsheet's cells have the words as they were saved.
 - The Review screen shows 40 waiting expenses to a page, oldest first. Its total is for all of them.
 - Any correction, or a new receipt, hands a returned expense in again. If whoever entered it has left, it stays returned, and someone else can enter it afresh.
 - A correction form only opens for someone who could save it. Anyone else gets the reason in its place.

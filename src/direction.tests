@@ -34,7 +34,8 @@ test "a right-to-left override is saved, but turns nothing backward" with scenar
     tab = ngozi.open_tab("/history")
     expect tab.texts(css(".history p"))[0] == "Ada accepted Cement, ₦900,001 paid on Feb 1, 2026"
     tab.visit("/expenses/{id}")
-    expect tab.texts(css("hgroup p")) == ["Paid to Eze on Feb 1, 2026 · Materials · Entered by Obi"]
+    expect tab.texts(css("header .byline"))
+      == ["Paid to Eze on Feb 1, 2026 · Materials · Entered by Obi"]
 
     name_project(ada, "Town hall\u{202e}", "Our town union")
     tab.visit("/")

@@ -2,13 +2,14 @@
 import ../../src/account
 import ./layout { Field, Shell }
 
+import ./typed { shown }
 view AccountScreen() at "/account" in Shell {
   live me = await Server.account.me()
   var is_changed = false
 
   <title>"Your account"</title>
   <header>
-    <hgroup><h1>{@me.name}</h1><p>{@me.role.title()}</p></hgroup>
+    <hgroup><h1>{shown(@me.name)}</h1><p>{@me.role.title()}</p></hgroup>
     <button on.click={Server.sign_out("/")}>"Sign out"</button>
   </header>
   <form

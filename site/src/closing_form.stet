@@ -10,6 +10,7 @@ import ../../src/closing { Preview, Waiting }
 import ./layout { Field, Shell }
 import ./statement_sheet { period_text, StatementSheet }
 
+import ./typed { shown }
 view CloseBooks() at "/statements/new" in Shell {
   live _may = await Server.account.may(:close_books)
 
@@ -58,7 +59,7 @@ view Proposed(preview: Preview) {
   <section class="stack" id="preview">
     <hgroup>
       <h2>"Preview of statement {heading.number}"</h2>
-      <p>"{heading.project_name} · {heading.union_name}"</p>
+      <p>"{shown(heading.project_name)} · {shown(heading.union_name)}"</p>
       <p>{period_text(figures.period)}</p>
     </hgroup>
     <StillWaiting waiting={waiting}/>

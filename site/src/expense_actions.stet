@@ -10,10 +10,11 @@ import ../../src/expenses
 import ../../src/review
 import ./reason_dialog { ReasonDialog }
 
+import ./typed { shown }
 // If the expense has changed since it was drawn, a press only says so, and they can press again.
 pub view ExpenseActions(report: ExpenseReport) {
   live decision = calls.deciding_on(report.version)
-  live name = report.purchase.description
+  live name = shown(report.purchase.description)
   live is_short = report.standing is :waiting(outlook) and outlook.shortfall > 0
   var explaining: Action? = none
 

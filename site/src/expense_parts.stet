@@ -5,11 +5,12 @@ import ../../share/money
 import ../../src/expense_report { ExpenseReport, Outlook }
 import ../../src/ledger { Part }
 
+import ./typed { shown }
 pub view Byline(report: ExpenseReport) {
   purchase = report.purchase
 
   <p class="muted byline">
-    "Paid to {purchase.payee} on {locale.date(purchase.paid_on)} · {purchase.category.title} · Entered by {report.entered_by}"
+    "Paid to {shown(purchase.payee)} on {locale.date(purchase.paid_on)} · {purchase.category.title} · Entered by {shown(report.entered_by)}"
   </p>
 }
 
@@ -36,7 +37,7 @@ pub view Cautions(report: ExpenseReport) {
   }
   match report.standing {
     :waiting(outlook) => <OutlookCautions outlook={outlook}/>
-    :returned(reason) => <p class="alert warning">"Returned: {reason}"</p>
+    :returned(reason) => <p class="alert warning">"Returned: {shown(reason)}"</p>
     :accepted(_) => {}
   }
 }

@@ -14,15 +14,16 @@ import ./layout { Shell }
 import ./receipt { ReceiptSection }
 import ./statement_link { ClosedIn }
 
+import ./typed { shown }
 view ExpenseScreen(id: Text) at "/expenses/{id}" in Shell {
   live report = await Server.books.expense(id)
   live story = await Server.history.of_one(id)
   live purchase = @report.purchase
   live cost_label = if @report.standing is :accepted(_) { "True cost" } else { "Would cost" }
 
-  <title>{@purchase.description}</title>
+  <title>{shown(@purchase.description)}</title>
   <header>
-    <hgroup><h1>{@purchase.description}</h1><Byline report={@report}/></hgroup>
+    <hgroup><h1>{shown(@purchase.description)}</h1><Byline report={@report}/></hgroup>
     if @report.filing.statement is some(number) {
       <ClosedIn number={number}/>
     } else {
@@ -41,7 +42,7 @@ view ExpenseScreen(id: Text) at "/expenses/{id}" in Shell {
         :returned(_) => <dd class="warning">"Returned"</dd>
         :accepted(by) => {
           <dd class="success">"Accepted"</dd>
-          <dd class="muted byline">"by {by}"</dd>
+          <dd class="muted byline">"by {shown(by)}"</dd>
         }
       }
     </div>

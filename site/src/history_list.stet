@@ -7,6 +7,7 @@ import ../../share/money
 import ../../share/roles { Role }
 import ../../src/history { AccountChange, Event, Line }
 
+import ./typed { shown }
 pub view HistoryList(lines: [Line], has_links: Bool = false) {
   <ul class="list history">
     for line in lines { <HistoryLine line={line} has_link={has_links}/> }
@@ -20,7 +21,7 @@ view HistoryLine(line: Line, has_link: Bool) {
     <Avatar name={line.by}/>
     <div>
       <p>
-        <strong>{line.by}</strong> " {@told.verb} "
+        <strong>{shown(line.by)}</strong> " {@told.verb} "
         if has_link and line.subject is some(id) {
           <a href="/{@told.section}/{id}">{@told.what}</a>
         } else {
@@ -28,7 +29,7 @@ view HistoryLine(line: Line, has_link: Bool) {
         }
       </p>
       if not @told.detail.is_empty() { <small class="detail">{@told.detail}</small> }
-      if @told.reason is some(reason) { <q>{reason}</q> }
+      if @told.reason is some(reason) { <q>{shown(reason)}</q> }
       if line.receipt_of is some(id) {
         <a class="kept-receipt" href="/receipts/{id}/{line.id}" rel="external">
           <Icon name={icons.paperclip}/>"Open the receipt that had been accepted"
@@ -55,7 +56,7 @@ fn tell(event: Event) -> Told {
     :accepted(purchase) => of_purchase("accepted", purchase)
     :taken_back(purchase, reason) =>
       of_purchase("took back the acceptance of", purchase, reason: reason)
-    :account(name, change) => of_account(name, change)
+    :account(name, change) => of_account(shown(name), change)
     :closed(number, through) =>
       of_statement("closed the books through {locale.date(through)}, in", number)
     :reopened(number, reason) => of_statement("reopened", number, reason: reason)
@@ -70,8 +71,8 @@ fn of_account(name: Str, change: AccountChange) -> Told {
   (verb, what): (Text, Text) = match change {
     :invited(role) => ("invited", "{name} {invited_as(role)}")
     :role_changed(was, now) => ("changed the role of", "{name} from {was.title()} to {now.title()}")
-    :renamed(was, role) => ("renamed", "{was} to {name}, who is still {standing(role)}")
-    :name_corrected(was) => ("changed a name", "from {was} to {name}")
+    :renamed(was, role) => ("renamed", "{shown(was)} to {name}, who is still {standing(role)}")
+    :name_corrected(was) => ("changed a name", "from {shown(was)} to {name}")
     :invitation_canceled => ("canceled the invitation of", name)
     :disabled => ("disabled", name)
     :enabled => ("enabled", name)
@@ -108,7 +109,7 @@ fn of_correction(was: Transfer, now: Transfer, reason: Text) -> Told {
 }
 
 fn note_text(transfer: Transfer) -> Text {
-  if transfer.note.is_blank() { "empty" } else { "“{transfer.note}”" }
+  if transfer.note.is_blank() { "empty" } else { "“{shown(transfer.note)}”" }
 }
 
 fn transfer_text(transfer: Transfer) -> Text {
@@ -117,7 +118,7 @@ fn transfer_text(transfer: Transfer) -> Text {
 
 fn of_purchase(verb: Str, purchase: Purchase, reason: Text? = none) -> Told {
   what =
-    "{purchase.description}, {money.naira(purchase.naira)} paid on {locale.date(purchase.paid_on)}"
-  detail = "Paid to {purchase.payee} · {purchase.category.title}"
+    "{shown(purchase.description)}, {money.naira(purchase.naira)} paid on {locale.date(purchase.paid_on)}"
+  detail = "Paid to {shown(purchase.payee)} · {purchase.category.title}"
   Told { verb, what, detail, section: "expenses", reason }
 }

@@ -8,6 +8,7 @@ import widgets/tooltips
 import ../../src/account
 import ./sign_in { SignInAgain }
 
+import ./typed { shown }
 // Goes around every screen.
 pub view Layout(children: view()) {
   <title>"Dollars Sent, Naira Spent"</title>
@@ -51,7 +52,7 @@ pub view Shell(children: view()) in Layout {
       </nav>
       <a class="row me" href="/account" aria-label="Your account">
         <Avatar name={@me.name}/>
-        <span class="wide-only">{@me.name} <small>{@me.role.title()}</small></span>
+        <span class="wide-only">{shown(@me.name)} <small>{@me.role.title()}</small></span>
       </a>
     </header>
     <main class="flow">children()</main>

@@ -5,6 +5,7 @@ import ../../share/money
 import ../../share/money { Naira }
 import ../../src/overview { Overview }
 
+import ./typed { shown }
 // The lists on these screens say the same in words, so a keyboard or a screen reader skips its
 // parts.
 pub view MoneyTrail(books: Overview) {
@@ -49,10 +50,10 @@ view SpentLane(books: Overview) {
         href="/expenses/{outlay.id}"
         tabindex="-1"
         class="category-{outlay.category.name}"
-        aria-label={outlay.description}
+        aria-label={shown(outlay.description)}
         style.left="{@spans[i].left}%"
         style.width="{@spans[i].width}%"
-        data-tip="{outlay.description}: {money.naira(outlay.cost.naira)} cost {money.dollars(outlay.cost.dollars)}"
+        data-tip="{shown(outlay.description)}: {money.naira(outlay.cost.naira)} cost {money.dollars(outlay.cost.dollars)}"
       ></a>
     }
     if books.unexplained.naira > 0 {

@@ -13,6 +13,7 @@ import ./project_dialog { ProjectDialog }
 import ./statement_link { StatementLink }
 import ./summary { CopySummary }
 
+import ./typed { shown }
 view OverviewScreen() at "/" in Shell {
   live me = await Server.account.me()
   live books = await Server.overview.get()
@@ -20,11 +21,11 @@ view OverviewScreen() at "/" in Shell {
   live named = await Server.project.get()
   var is_renaming = false
 
-  <title>{@named.name}</title>
+  <title>{shown(@named.name)}</title>
   <header>
     <hgroup>
-      <h1>{@named.name}</h1>
-      <p>{@named.union}</p>
+      <h1>{shown(@named.name)}</h1>
+      <p>{shown(@named.union)}</p>
       if @books.closed is some(closed) {
         <p id="closed">
           "The books are closed through {locale.date(closed.through)}, in "

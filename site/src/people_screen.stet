@@ -12,6 +12,7 @@ import ../../src/account
 import ../../src/people { Named, Person }
 import ./layout { Field, Shell }
 
+import ./typed { shown }
 data Row { person: Person }
 
 Row is fields.Fields
@@ -46,7 +47,7 @@ view PeopleScreen() at "/people" in Shell {
     view cell(row, field) {
       match field {
         "person.name" => <span class="pair">
-          {row.person.name} " " <small>{row.person.email}</small>
+          {shown(row.person.name)} " " <small>{row.person.email}</small>
         </span>
         "person.role" => <Standing person={row.person}/>
         else => if row.person.may_change or row.person.may_correct_name {

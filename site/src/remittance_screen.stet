@@ -19,6 +19,7 @@ import ./layout { Shell }
 import ./reason_dialog { ReasonDialog }
 import ./statement_link { ClosedIn }
 
+import ./typed { shown }
 view RemittanceScreen(id: Text) at "/remittances/{id}" in Shell {
   live me = await Server.account.me()
   live report = await Server.books.remittance(id)
@@ -32,7 +33,7 @@ view RemittanceScreen(id: Text) at "/remittances/{id}" in Shell {
     <hgroup>
       <h1>"Remittance {@line.number}"</h1>
       <p>"Sent on {locale.date(@transfer.sent_on)}, at {@rate} to the dollar"</p>
-      if not @transfer.note.is_blank() { <p>{@transfer.note}</p> }
+      if not @transfer.note.is_blank() { <p>{shown(@transfer.note)}</p> }
     </hgroup>
     if @report.statement is some(number) {
       <ClosedIn number={number}/>
@@ -113,7 +114,7 @@ view Cell(row: Row, field: Text) {
 
   match field {
     "payment.purchase.description" => <a class="row-link" href="/expenses/{expense_id}">
-      {purchase.description}
+      {shown(purchase.description)}
     </a>
     "payment.purchase.paid_on" => <PaidOn day={purchase.paid_on} is_late={is_late}/>
     "payment.amounts.naira" => <span class="pair">

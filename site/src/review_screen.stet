@@ -9,6 +9,7 @@ import ./expense_parts { Byline, Cautions, cost_of, sources_of }
 import ./layout { Shell }
 import ./receipt { ReceiptBadge }
 
+import ./typed { shown }
 view ReviewScreen(edit page: Size = 1) at "/review" in Shell {
   live queue = await Server.review.queue(@page)
 
@@ -44,7 +45,7 @@ view PendingCard(report: ExpenseReport) {
   <article class="card expense-card">
     <header>
       <div>
-        <h3><a href="/expenses/{report.version.id}">{report.purchase.description}</a></h3>
+        <h3><a href="/expenses/{report.version.id}">{shown(report.purchase.description)}</a></h3>
         <Byline report={report}/>
       </div>
       <div class="pair figure">

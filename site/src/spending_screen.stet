@@ -11,6 +11,7 @@ import ../../src/ledger { ExpenseLine }
 import ./expense_parts { cost_of, PaidOn, sources_of }
 import ./layout { Shell }
 
+import ./typed { shown }
 data Row {
   id: Text,
   description: Text,
@@ -92,8 +93,8 @@ view SpendingScreen() at "/expenses" in Shell {
 view Cell(row: Row, field: Text) {
   match field {
     "description" => <span class="pair">
-      <a class="row-link" href="/expenses/{row.id}">{row.description}</a> " "
-      <small>{row.payee}</small>
+      <a class="row-link" href="/expenses/{row.id}">{shown(row.description)}</a> " "
+      <small>{shown(row.payee)}</small>
     </span>
     "paid_on" => <PaidOn day={row.paid_on} is_late={row.is_late}/>
     "category" => "{row.category.title}"

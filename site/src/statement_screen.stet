@@ -8,6 +8,7 @@ import ./layout { Shell }
 import ./reason_dialog { ReasonDialog }
 import ./statement_sheet { period_text, StatementSheet }
 
+import ./typed { shown }
 view StatementScreen(number: Int) at "/statements/{number}" in Shell {
   live statement = await Server.statements.get(number)
   live may_reopen = await Server.statements.may_reopen(number)
@@ -22,7 +23,7 @@ view StatementScreen(number: Int) at "/statements/{number}" in Shell {
   <header class="statement">
     <hgroup>
       <h1>{@title}</h1>
-      <p>"{@heading.project_name} · {@heading.union_name}"</p>
+      <p>"{shown(@heading.project_name)} · {shown(@heading.union_name)}"</p>
       <p>{period_text(@statement.figures.period)}</p>
       <p>"Closed {signed_text(@statement.closed)}"</p>
     </hgroup>
@@ -36,7 +37,7 @@ view StatementScreen(number: Int) at "/statements/{number}" in Shell {
       <div>
         <strong>"Reopened {signed_text(reopening.signed)}."</strong>
         " This statement no longer stands. It's shown as it was."
-        <q>{reopening.reason}</q>
+        <q>{shown(reopening.reason)}</q>
       </div>
     </div>
   }
@@ -44,7 +45,7 @@ view StatementScreen(number: Int) at "/statements/{number}" in Shell {
 }
 
 fn signed_text(signature: Signature) -> Text {
-  "by {signature.name} on {locale.date_time(signature.at)}"
+  "by {shown(signature.name)} on {locale.date_time(signature.at)}"
 }
 
 view Reopen(number: Int) {

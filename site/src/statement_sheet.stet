@@ -9,6 +9,7 @@ import ../../src/statement_figures {
 import ./expense_parts { PaidOn }
 import ./figures { Both, CategoryList, Stat }
 
+import ./typed { shown }
 pub fn period_text(period: Period) -> Text {
   through = locale.date(period.through)
   if period.from is some(from) {
@@ -162,7 +163,7 @@ view SpentCell(row: SpentRow, field: Text) {
   match field {
     "spent.purchase.paid_on" => <PaidOn day={purchase.paid_on} is_late={is_late}/>
     "spent.purchase.description" => <span class="pair">
-      {purchase.description} " " <small>{purchase.payee}</small>
+      {shown(purchase.description)} " " <small>{shown(purchase.payee)}</small>
     </span>
     else => <Both amounts={cost}/>
   }

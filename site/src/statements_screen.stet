@@ -7,6 +7,7 @@ import ./figures { Both }
 import ./layout { Shell }
 import ./statement_sheet { period_text }
 
+import ./typed { shown }
 data Row { line: StatementLine }
 
 Row is fields.Fields
@@ -51,7 +52,7 @@ view Cell(row: Row, field: Text) {
       if line.is_reopened { " " <span class="badge danger">"Reopened"</span> }
     }
     "line.period.through" => "{period_text(line.period)}"
-    "line.closed_by" => "{line.closed_by}"
+    "line.closed_by" => "{shown(line.closed_by)}"
     else => <Both amounts={line.carried_forward}/>
   }
 }

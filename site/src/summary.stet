@@ -6,6 +6,7 @@ import ../../share/money
 import ../../share/money { Amounts }
 import ../../src/overview { Overview }
 
+import ./typed { shown }
 pub view CopySummary(project: Str, books: Overview) {
   fn copy_it() {
     if await Clipboard.write(summary(project, books, locale.moment_date(Clock.now()))) {
@@ -20,7 +21,7 @@ pub view CopySummary(project: Str, books: Overview) {
 
 fn summary(project: Str, books: Overview, today: Str) -> Text {
   var lines: List<Text> = [
-    "{project}, as of {today}",
+    "{shown(project)}, as of {today}",
     "Sent home: {both(books.sent)}",
     "Explained: {both(books.explained)}",
     "Unexplained: {both(books.unexplained)}",
