@@ -1,6 +1,6 @@
 // What someone types mustn't change the direction that the app's own words and figures read in.
 import calls { Edit, Seen }
-import test_tabs { BrowserTab, css }
+import test_tabs { BrowserTab, css, wait }
 import server/scenarios { TestClient }
 import ../share/entries { Note, Transfer, Words }
 import ../share/roles { Role }
@@ -8,7 +8,7 @@ import ./account { signed_in }
 import ./books
 import ./closing
 import ./closing { close_through }
-import ./helpers { accept, hand_in, open_books, purchase, seen_by, transfer }
+import ./helpers { accept, ada_the_treasurer, hand_in, open_books, purchase, seen_by, transfer }
 import ./main { play }
 import ./people
 import ./people { Named }
@@ -134,5 +134,20 @@ test "no typed words can steer the text beside them, wherever they're shown"
       expect theirs.has_text(css("dialog[open]"), "Words")
       expect_no_steering(theirs)
     }
+  })
+}
+
+// Stet's forms quote the words as they were saved, so site/catalogs/en.json has them come last.
+test "another officer's words can't steer a form's question about them" with scenarios, test_tabs {
+  play(() => {
+    ada = ada_the_treasurer()
+    tab = ada.open_tab("/")
+    tab.click("Rename")
+    tab.type("The project", "Clinic")
+    name_project(signed_in("admin"), "Town hall\u{202e}", "Our town union")
+    wait(3s)
+    tab.click("Save")
+    expect tab.is_visible("While you were editing, this changed to: Town hall\u{202e}")
+    expect tab.bounding_box("Keep mine").x < tab.bounding_box("Use theirs").x
   })
 }
