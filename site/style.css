@@ -26,6 +26,9 @@ hgroup p { overflow-wrap: anywhere }
 form.entry { max-width: 40rem; --column-width: 12rem }
 form.entry .columns { gap: 1rem }
 
+/* It may end in someone's words (see catalogs/en.json), and a block keeps those from steering the buttons. */
+.field-error:has(button) > :first-child { display: block }
+
 /* Figures */
 .stats { padding-block-end: 0.75rem }
 .stats dd { font-family: var(--font-sans) }
