@@ -11,7 +11,7 @@ import ./helpers { hand_in, purchase, tell_story }
 import ./history
 import ./main { play }
 import ./people
-import ./people { Named, id_of, invited, name_is_taken }
+import ./people { Named, id_of, invited, name_is_taken, name_limits }
 import ./state { UserName }
 import ./statements
 
@@ -80,9 +80,8 @@ test "a name that's blank, too long or another's is refused with its reason"
     union = found_union()
     union.admin.send(Server.people.invite("Chi", "chi@example.com", :member))
     union.admin.send(Server.people.set_disabled(id_of(union.admin, "uche"), true))
-    limits = "Enter a name of up to 100 characters."
     refusals: [(Text, Text)] = [
-      ("", limits), ("   ", limits), ("n".repeat(101), limits),
+      ("", name_limits), ("   ", name_limits), ("n".repeat(101), name_limits),
       (" ADMIN ", name_is_taken), ("chi", name_is_taken), ("Uche", name_is_taken),
     ]
 
@@ -113,6 +112,37 @@ test "saving the same name makes no line, but changing its capitals does"
 
     save(union.open_form("ngozi"), "NGOZI")
     expect news(union.uche) == ["Admin changed a name from Ngozi to NGOZI"]
+  })
+}
+
+test "a new name is cleaned before it's checked or saved" with scenarios, test_tabs {
+  set_time_limit(2m)
+  play(() => {
+    (union, _) = (found_union(), invited("Obi"))
+    refusals: [(Text, Text)] = [
+      ("Obi\u{2800}", name_is_taken),
+      ("\u{3164}", name_limits),
+      ("\u{2800}", name_limits),
+    ]
+    for (name, reason) in refusals {
+      office = union.open_form("ngozi")
+      save(office, name)
+      expect office.texts(css(".field-error")) == [reason]
+      office.close()
+    }
+
+    for name in ["Ngozi ", "Ngozi\u{200b}"] { union.correct("ngozi", name) }
+    expect union.names()[1] == "Ngozi" and news(union.uche) == []
+
+    union.correct("ngozi", "\u{202e}ibO")
+    expect union.names()[1] == "ibO"
+    save(union.open_form("ngozi"), "  Ngọzị   Okafor ")
+    expect union.names()[1] == "Ngọzị Okafor"
+    expect news(union.uche)
+      == ["Admin changed a name from Ngozi to ibO", "Admin changed a name from ibO to Ngọzị Okafor"]
+
+    save(union.open_form("ngozi"), " {"n".repeat(100)}\u{200b} ")
+    expect union.names()[1] == "n".repeat(100)
   })
 }
 

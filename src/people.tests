@@ -107,6 +107,26 @@ test "a treasurer who sends an invitation again doesn't take away its role" with
 pub const name_is_taken =
   "Another account has that name. Add a surname, so that members can tell them apart."
 
+pub const name_limits = "Enter a name of up to 100 characters."
+
+test "an invitee's name is cleaned before it's checked or saved" with scenarios, test_tabs {
+  play(() => {
+    ((ada, _), _, since) = (invited("Ada", :treasurer), invited("Obi"), checkpoint())
+    refusals: [(Text, Text)] = [("Obi\u{2800}", name_is_taken), ("\u{3164}", name_limits)]
+    for (name, reason) in refusals {
+      expect ada.send(Server.people.invite(name, "chi@example.com", :member)) fails e
+        and e.message == reason
+    }
+
+    wait(1m)
+    expect since.outgoing_calls("MAIL").is_empty()
+
+    ada.send(Server.people.invite(" Chi  Eze ", "chi@example.com", :member))
+    expect ada.send(Server.people.list()).map(it => it.name) == ["Admin", "Ada", "Obi", "Chi Eze"]
+    expect ada.open_tab("/people").is_visible("Chi Eze chi@example.com")
+  })
+}
+
 test "a second Obi can't be invited, even once the first is disabled" with scenarios, test_tabs {
   play(() => {
     ((_, obi_id), admin) = (invited("Obi", :committee), signed_in("admin"))
@@ -181,11 +201,14 @@ test "ADMIN_NAME names the first admin, and doesn't rename them later" with scen
   })
 }
 
-test "ADMIN_NAME may be blank, or too long to take a number" with scenarios {
+test "ADMIN_NAME is cleaned, and may be blank, or too long to take a number" with scenarios {
   (setting, first, second): (Text, Text, Text) = each(
     ("", "Admin", "Admin 2"),
     ("  ", "Admin", "Admin 2"),
+    ("\u{3164}\u{2800}", "Admin", "Admin 2"),
+    ("\u{202e}Uche  Okoro\u{2800}", "Uche Okoro", "Uche Okoro 2"),
     ("ọ".repeat(100), "ọ".repeat(100), "ọ".repeat(98) + " 2"),
+    ("ọ".repeat(97) + " Jr\u{200b}", "ọ".repeat(97) + " Jr", "ọ".repeat(97) + " 2"),
   )
   play_with(["ADMIN_NAME={setting}"], () => {
     start(["ADMIN_EMAIL=second@example.com"])
