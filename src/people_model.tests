@@ -37,6 +37,26 @@ fn Account.may_let_in(self, other: Account) -> Bool {
   @may_change(other) and (@role is :admin or not other.needs_admin)
 }
 
+// The model only knows a name as it reads. This is one of the many ways to type that.
+data Name { plain: Text, typed: Text }
+
+fn typed_somehow(edit rng: Rng, plain: Str) -> Name {
+  spaces: [Text] = [" ", "  ", "\t", "\n", "\u{a0}", "\u{3000}", "\u{2800}", " \u{200b} "]
+  unseen: [Text] = [
+    "\u{200b}", "\u{202e}", "\u{2067}", "\u{3164}", "\u{ad}", "\u{fe0f}", "\u{feff}", "\u{e0041}",
+    "\u{1}", "\u{fff9}", "\u{fffc}",
+  ]
+
+  // A name that's only spaces doesn't get as far as the server.
+  var typed: Text = if plain == "" { one_of(edit rng, ["\u{2800}", "\u{3164}"]) } else { "" }
+  for letter in " {plain} ".chars {
+    typed.add(if letter == ' ' { one_of(edit rng, spaces) } else { "{letter}" })
+    if rng.chance(0.2) { typed.add(one_of(edit rng, unseen)) }
+  }
+
+  Name { plain, typed: if plain != "" and rng.chance(0.3) { plain } else { typed } }
+}
+
 data Model { accounts: List<Account> = [], lines: List<(Text, Event)> = [] }
 
 fn Model.log(edit self, by: Account, at: Size, change: AccountChange) {
@@ -44,7 +64,8 @@ fn Model.log(edit self, by: Account, at: Size, change: AccountChange) {
   @lines.push((by.name, :account(@accounts[at].name, change)))
 }
 
-fn Model.invite(edit self, by: Account, client: TestClient, name: Str, login: Str, role: Role) {
+fn Model.invite(edit self, by: Account, client: TestClient, given: Name, login: Str, role: Role) {
+  name = given.plain
   earlier = @accounts.find_where(it => it.login == login)
   is_taken = @accounts.any(it => it.login != login and it.name.lower_ascii() == name.lower_ascii())
   may_invite = match earlier {
@@ -54,9 +75,12 @@ fn Model.invite(edit self, by: Account, client: TestClient, name: Str, login: St
     none => by.is_officer()
   }
 
-  is_fair = may_invite and not is_taken and (role is :member or by.role is :admin)
+  is_fair = may_invite and not is_taken and name != "" and (role is :member or by.role is :admin)
   email: Text = "{login}@example.com"
-  if not attempt(is_fair, () => client.send(Server.people.invite(name, email, role))) { return }
+  if not attempt(is_fair, () => client.send(Server.people.invite(given.typed, email, role))) {
+    return
+  }
+
   at = earlier else {
     id = client.send(Server.people.list()).first_where(it => it.email == email)?.id
     @accounts.push(Account { id: id else panic("it's listed"), login, name, role })
@@ -102,11 +126,22 @@ fn Model.cancel(edit self, by: Account, client: TestClient, at: Size) {
 }
 
 // `seen` is the name that their form opened with.
-fn Model.correct_name(edit self, by: Account, client: TestClient, at: Size, seen: Str, name: Str) {
-  was = copy @accounts[at]
+fn Model.correct_name(
+  edit self,
+  by: Account,
+  client: TestClient,
+  at: Size,
+  seen: Str,
+  given: Name,
+) {
+  (was, name) = (copy @accounts[at], given.plain)
   is_taken = @accounts.any(it => it.id != was.id and it.name.lower_ascii() == name.lower_ascii())
-  is_fair = by.role is :admin and was.client is not none and seen == was.name and not is_taken
-  call = Server.people.correct_name(Seen.of(Named { id: was.id, name: seen }), name)
+  is_fair = by.role is :admin
+    and was.client is not none
+    and seen == was.name
+    and not is_taken
+    and name != ""
+  call = Server.people.correct_name(Seen.of(Named { id: was.id, name: seen }), given.typed)
   if not attempt(is_fair, () => client.send(call)) or name == was.name { return }
   @accounts[at].name = name
   @log(by, at, :name_corrected(was.name))
@@ -127,15 +162,19 @@ fn Model.make_a_move(edit self, edit rng: Rng) {
   match rng.below(11) {
     0..=2 => {
       (names, logins): ([Text], [Text]) =
-        (["Chi", "CHI", "Chike", "Uju", "obi"], ["chi", "chi", "uju", "obi"])
-      @invite(by, client, one_of(edit rng, names), one_of(edit rng, logins), role)
+        (["Chi", "CHI", "Chike", "Chi Eze", "Uju", "obi", ""], ["chi", "chi", "uju", "obi"])
+      name = one_of(edit rng, names)
+      @invite(by, client, typed_somehow(edit rng, name), one_of(edit rng, logins), role)
     }
     3 => @set_role(by, client, at, one_of(edit rng, Role.all))
     4 => @cancel(by, client, at)
     5..=7 => {
-      names: [Text] = ["Admin", "Ada", "ADA", "Obi", "Chi", "Emeka", "Amaka", "amaka"]
+      names: [Text] = [
+        "Admin", "Ada", "ADA", "Obi", "Chi", "Emeka", "Amaka", "amaka", "Chi Eze", "",
+      ]
       seen = if rng.chance(0.8) { copy @accounts[at].name } else { one_of(edit rng, names) }
-      @correct_name(by, client, at, seen, one_of(edit rng, names))
+      name = if rng.chance(0.2) { copy seen } else { one_of(edit rng, names) }
+      @correct_name(by, client, at, seen, typed_somehow(edit rng, name))
     }
     else => @set_disabled(by, client, at, is_disabled: rng.chance(0.5))
   }
