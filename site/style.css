@@ -82,7 +82,7 @@ td .figure { text-align: inherit }
 .expense-card h3 a { color: inherit; text-decoration: none }
 .expense-card h3 a:hover { text-decoration: underline }
 .expense-card .amount { font-size: 1.25rem; font-weight: 600 }
-.byline { overflow-wrap: anywhere }
+.byline, .accepted-by { overflow-wrap: anywhere }
 .alert > .late { align-self: start; flex: none }
 button.accept:enabled { background: var(--primary); color: var(--primary-foreground) }
 .receipt { min-height: 6rem; border: 1px solid var(--border); border-radius: var(--radius); background: var(--muted) }

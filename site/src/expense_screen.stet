@@ -42,7 +42,7 @@ view ExpenseScreen(id: Text) at "/expenses/{id}" in Shell {
         :returned(_) => <dd class="warning">"Returned"</dd>
         :accepted(by) => {
           <dd class="success">"Accepted"</dd>
-          <dd class="muted byline">"by {shown(by)}"</dd>
+          <dd class="muted accepted-by">"by {shown(by)}"</dd>
         }
       }
     </div>
