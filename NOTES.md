@@ -1,7 +1,7 @@
 # Notes
 
 ## Open questions
-- Should the history's older lines show a corrected name? The app is to go by the new name wherever it says who entered or accepted an expense, but no name on the history is ever rewritten. That rule is kept. So an expense's page says "Entered by Obi Eze", while the history at its foot still says "Obi handed in".
+None.
 
 ## Rules that always hold
 ### Who may see and do what
@@ -20,6 +20,7 @@ Each role may also do all that the ones above it may.
 - An expense that spans remittances is split between them, and its parts add up to it exactly.
 - A fully spent remittance accounts for exactly its dollars, to the cent.
 - Accepted spending never exceeds the naira received, even when a remittance is corrected or removed.
+- Books that an earlier release saved still open, with every figure as it was.
 
 ### The statements
 A statement *stands* until it's reopened. A day is *closed* if a standing statement runs through it or a later day.
@@ -35,7 +36,9 @@ A statement *stands* until it's reopened. A day is *closed* if a standing statem
 
 ### The people
 - No account accepts an expense that it entered. The app can't know that two accounts are one person.
-- No account is given a name that another has, ignoring capitals, extra spaces and invisible characters. Invited and disabled accounts count. Names that already repeat stay.
+- Wherever a person's name is given, it's *cleaned* before it's checked or saved. Invisible characters go, and U+2800, the blank braille cell, counts as a space. Spaces at the ends go, and a run of them becomes one.
+- No account is given a name that's blank, or is another's apart from capitals, once both are cleaned. Invited and disabled accounts count. Names that are already saved stay, even if they repeat or aren't clean.
+- A new name that's the same as the present one, once both are cleaned, changes nothing and has no line.
 - Correcting a name changes nothing else. It's the same account, with the same address, password, role, sessions and expenses, and a disabled one stays disabled.
 - Each correction of a name has one line in the history, which members read. It says who did it, when, and the old and new names, and has no email address. A refused correction saves nothing, and has no line.
 - If a name isn't the one that the admin's form opened with, their correction isn't saved.
@@ -79,11 +82,12 @@ A statement *stands* until it's reopened. A day is *closed* if a standing statem
 - There's no quota on uploads, since an officer can disable whoever abuses them.
 - Members' browsers may get an accepted expense's revision, which counts its changes. No screen shows it.
 - The treasurer is warned, but not stopped, if an expense has the same date and amount as another that's waiting or accepted, or if a rate is more than a quarter away from the latest other remittance's.
-- A corrected name has the same limits as in an invitation, and may differ from the old one only in its capitals. The old name is then free. People, the account screen and an expense's "Entered by" and "Accepted by" go by the new one.
+- The invisible characters are those that Unicode calls ignorable, format or control characters, and U+FFFC and U+1D159. A tab or a line break is a space. A name's limit of 100 characters is on its cleaned form.
+- A corrected name has the same limits as in an invitation, and may differ from the old one only in its capitals. The old name is then free. People, the account screen and an expense's "Entered by" and "Accepted by" go by the new one, while the history's older lines keep the old one.
 - When admins correct their own names, that line is under the old name.
 - A form for a name that has been changed, and then changed back, can still be saved.
 - Inviting someone again, before they've joined, sends a new link and corrects their name. It only changes their role if an admin does it. If it changes both, the rename's line comes first.
 - Inviting a plain member makes no line, nor does a request that's refused or changes nothing, nor an admin whom the settings add. Roles that were given before these lines were kept have none.
 - If an admin asks to disable someone whom a treasurer already has, that makes no line, but it then takes an admin to enable them.
-- An invitee whose name already repeats can only be invited again under a name that's free. Anyone else's can be saved as it is, or corrected to one that's free, but not just to other capitals.
-- An admin whom the server's settings add is named by ADMIN_NAME, or else "Admin". If that's taken, the first free number from 2 goes after it, and the name is cut to keep within 100 characters. The server doesn't start with a longer ADMIN_NAME. It never renames an admin who is already there.
+- An invitee whose name already repeats can only be invited again under a name that's free. Anyone else's can be saved as it is, unless it's blank once cleaned, or corrected to one that's free, but not just to other capitals.
+- An admin whom the server's settings add is named by ADMIN_NAME, cleaned, or "Admin" if that's blank. If that's taken, the first free number from 2 goes after it, and the name is cut to keep within 100 characters. The server doesn't start with a longer ADMIN_NAME. It never renames an admin who is already there.

@@ -27,14 +27,14 @@ An *officer* is a treasurer or an admin. A statement *stands* until it's reopene
 - A new statement has the next number and the project's name. Its last day is before today, and after that of every standing statement. Working out today's date in Nigeria is only tested.
 - A statement brings forward what the latest standing one carried forward, or else nothing. Looking that figure up is only tested. That, plus its total sent, less its total spent, is what it carries forward, to the cent and the kobo.
 - While a statement stands, no remittance dated through its last day is added, changed or removed, none is moved there, and no expense that it lists is changed. That their dollar costs then stay put is only tested.
-- A line about an account says who made it and when, and has the name that the account then had. Once a line is about someone, renaming or removing them adds another. Only an admin adds a line that corrects a name, and it has the old name and the new.
+- A line about an account says who made it and when, and has the name that the account then had. Once a line is about someone, renaming or removing them adds another. Only an admin adds a line that corrects a name, and it has the old name and the new. No new line tells of a change between two names that are the same once cleaned.
 - A treasurer can only enable an account that was shut out by a treasurer. It's only tested that they can't once an admin has disabled it too, and that they can't overrule an admin by canceling an invitation and sending another.
 
 **Proved of accounts** (src/people.stet, src/main.stet): changing someone's role, disabling them or enabling them adds exactly one line about them, with any old and new role. Asking for what's already so adds none. That an invitation is told apart from a change of role, and that lines have no email address, are only tested.
 
 **Proved of correcting a name** (src/people.stet, src/history.stet):
 - Only an admin can, only for someone who has joined, and only if the old name that's sent is still the saved one.
-- It saves the new name and adds exactly one line. If the name is the same, nothing changes.
+- It saves the new name, cleaned, and adds exactly one line. If that's the same as the old name once both are cleaned, nothing changes. Cleaning itself, which takes out invisible characters and extra spaces, is only tested.
 - Nothing else changes: no other name, nothing in the books, and no account's address, password or role, or whether it's disabled.
 - That older lines still show their author's old name is only partly proved. The step that picks a name from a list of corrections is. Gathering that list, and using the answer, are only tested.
 
@@ -63,7 +63,7 @@ An expense that was accepted and then taken back doesn't become secret. Members 
 
 **Checked each time that a change is saved,** but not proved (the `guard_rule` lines in src/rules.stet):
 - Once someone has joined, their name only changes along with one new line that corrects it. Before that, only an officer changes it.
-- No account is given a name that another has. Which names count as the same is only tested.
+- No account is given a name that isn't clean, is blank, or is another's once both are cleaned. Which names count as the same is only tested.
 - Only an admin sets a role. A new line about an account agrees with the role that it's left with, or with whether it's disabled or has joined.
 - A new statement lists just the remittances and accepted expenses that were open through its day, each once and as it's saved. So each closed one is counted in exactly one standing statement, and no waiting expense gets into one.
 - Its remittances, expenses, categories and remainders add up to its totals, and each expense is paid in full.
@@ -75,7 +75,7 @@ A new release also checks that the saved totals are the sums of the remittances 
 
 **Not guarded against:**
 - The rules are about accounts, so an admin could invite a second address of their own, and accept its expenses. Members would read that it was given a role.
-- A name can look just like another's, by a letter from another alphabet or by certain invisible characters (see REVIEWS.md). A name that a correction has freed can also go to someone else, though members would read of that correction.
+- A name can look just like another's by a letter from another alphabet, as "Оbi" does with a Cyrillic О. A name that a correction has freed can also go to someone else, though members would read of that correction.
 - Uploads have no quota, so one committee account can fill the disk. An officer can disable it, but that doesn't free the space.
 
 ## The code

@@ -7,9 +7,18 @@ import ../share/roles { Role }
 import ./access
 import ./access { Duty }
 import ./account_mail
+import ./names { cleaned }
 import ./state { database, State }
 
 pub type UserName = state.UserName
+
+// A name as a caller gives it. The limits are on its cleaned form, so `checked_name` applies them.
+pub type TypedName = Text where not it.is_blank(), "Enter a name of up to 100 characters."
+
+pub fn checked_name(typed: TypedName) -> UserName {
+  UserName.of(cleaned(typed))
+    else fail calls.invalid("Enter a name of up to 100 characters.", field: "name")
+}
 
 pub fn name_of(db: State, user_id: Str) -> Text { db.names.get(user_id) else "" }
 
@@ -31,7 +40,7 @@ export query may(user: User, duty: Duty) -> Bool {
 // save rows.
 export mutation join(
   edit session: Session,
-  name: UserName,
+  name: TypedName,
   email: Text,
   password: Password,
   code: Text?,
@@ -39,9 +48,10 @@ export mutation join(
   safe to repeat
 
   if not anyone_may_join { fail calls.forbidden("You need an invitation to join.") }
+  new_name = checked_name(name)
   account_mail.check_can_send()
   backend.sign_up_with_code(edit session, email, password, code, database, (draft, user) => {
-    draft.state.names.insert(user.id, name)
+    draft.state.names.insert(user.id, new_name)
   })
 }
 

@@ -42,7 +42,8 @@ pub fn is_what_happened(event: Event, before: State, after: State, subject: Str)
 fn has_right_names(name: Str, change: AccountChange, was: UserName?, now: UserName?) -> Bool {
   match change {
     :invited(_) => was is none and now == name
-    :renamed(earlier, _) | :name_corrected(earlier) => was == earlier and now == name and was != now
+    :renamed(earlier, _) | :name_corrected(earlier) =>
+      was == earlier and now == name and not read_alike(earlier, name)
     :invitation_canceled => was == name and now is none
     :role_changed(_, _) | :disabled | :enabled => was is not none and now == name
   }

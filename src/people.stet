@@ -13,10 +13,10 @@ import ../share/roles
 import ../share/roles { Role }
 import ./access
 import ./account
-import ./account { UserName }
+import ./account { TypedName, UserName }
 import ./account_mail
 import ./history
-import ./names { name_key }
+import ./names { cleaned, name_key, read_alike }
 import ./state { AccountChange, database, State }
 
 // If the role went to whoever joined first, a stranger could take over a new server. If no admin
@@ -34,9 +34,9 @@ pub fn add_first_admin(name: UserName) {
 }
 
 pub fn admin_name_from_settings() -> UserName {
-  name = settings.text("ADMIN_NAME") else ""
-  if name.is_blank() { return "Admin" }
-  UserName.of(name.trim()) else fail settings.invalid("ADMIN_NAME", "can have up to 100 characters")
+  name = cleaned(settings.text("ADMIN_NAME") else "")
+  if name.is_empty() { return "Admin" }
+  UserName.of(name) else fail settings.invalid("ADMIN_NAME", "can have up to 100 characters")
 }
 
 // The name itself, or else the name and the first free number from 2. A long name is cut to fit.
@@ -44,7 +44,7 @@ fn free_name(db: State, wanted: UserName) -> UserName {
   var name = copy wanted, number = 2
   while not accounts_named(db, name).is_empty() {
     ending: Text = " {number}"
-    name = UserName("{wanted.first_chars(100 - ending.size)}{ending}")
+    name = UserName(cleaned("{wanted.first_chars(100 - ending.size)}{ending}"))
     number += 1
   }
 
@@ -93,9 +93,15 @@ export query list(staff: Staff) -> List<Person> {
 // Adds a member, and mails them a link. Until they've used it, inviting them again sends a new one.
 // Checking the mail settings needs a port, which a transaction can't use. So this returns `After`,
 // and Invitation's `save` is the transaction.
-export mutation invite(_: Staff, name: UserName, email: Text, role: Role) -> After<Invitation, ()> {
+export mutation invite(
+  _: Staff,
+  name: TypedName,
+  email: Text,
+  role: Role,
+) -> After<Invitation, ()> {
+  invitation = Invitation { name: account.checked_name(name), email, role }
   account_mail.check_can_send()
-  After(Invitation { name, email, role })
+  After(invitation)
 }
 
 data Invitation { name: UserName, email: Text, role: Role }
@@ -107,9 +113,14 @@ Invitation is backend.Change {
     member = password_reset.invite(edit tx, @email, members.as_staff(staff), database)
     check_name_is_free(db, @name, member.id)
     earlier_name = db.names.get(member.id)
-    db.names.put(member.id, @name)
-    if earlier_name is some(was) and was != @name and is_on_history(db, member.id) {
-      log(edit db, edit tx, member.id, :renamed(was, roles.with_rank(member.role)))
+    match earlier_name {
+      none => db.names.put(member.id, @name)
+      some(was) => if not read_alike(was, @name) {
+        db.names.put(member.id, @name)
+        if is_on_history(db, member.id) {
+          log(edit db, edit tx, member.id, :renamed(was, roles.with_rank(member.role)))
+        }
+      }
     }
 
     // A new invitee is a member already, and an earlier one keeps the role that an admin gave.
@@ -137,20 +148,20 @@ export mutation correct_name(
   edit db: State,
   edit tx: Tx,
   seen: Seen<Named>,
-  name: UserName,
+  name: TypedName,
 ) {
   claim if succeeds {
     staff.role >= Role.admin.rank()
       and (old tx).members.get(seen.value.id)?.invited == false
       and (old db).names.row(seen.value.id) == seen.value.name
-      and db.names.row(seen.value.id) == name
   }
 
   claim if succeeds {
-    if name == seen.value.name {
+    if read_alike(seen.value.name, cleaned(name)) {
       history.log never called and identical(db, old db)
     } else {
-      is_told(seen.value.id, :name_corrected(seen.value.name))
+      db.names.row(seen.value.id) == cleaned(name)
+        and is_told(seen.value.id, :name_corrected(seen.value.name))
     }
   }
 
@@ -160,7 +171,7 @@ export mutation correct_name(
   claim identical(tx.members, (old tx).members)
 
   access.permit(User.of_staff(staff), :correct_names)
-  id = seen.value.id
+  (id, new_name) = (seen.value.id, account.checked_name(name))
   if account_of(tx, id).invited {
     fail calls.forbidden("They haven't joined yet. To correct their name, invite them again.")
   }
@@ -171,9 +182,9 @@ export mutation correct_name(
     message: "This name has changed since you opened the form, so nothing was saved. Cancel, and open it again.",
   )
 
-  if name == was { return }
-  check_name_is_free(db, name, id)
-  db.names.put(id, name)
+  if read_alike(was, new_name) { return }
+  check_name_is_free(db, new_name, id)
+  db.names.put(id, new_name)
   log(edit db, edit tx, id, :name_corrected(was))
 }
 

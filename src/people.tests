@@ -123,7 +123,7 @@ test "an invitee's name is cleaned before it's checked or saved" with scenarios,
 
     ada.send(Server.people.invite(" Chi  Eze ", "chi@example.com", :member))
     expect ada.send(Server.people.list()).map(it => it.name) == ["Admin", "Ada", "Obi", "Chi Eze"]
-    expect ada.open_tab("/people").is_visible("Chi Eze chi@example.com")
+    expect ada.open_tab("/people").texts(css(".pair"))[2] == "Chi Eze chi@example.com"
   })
 }
 

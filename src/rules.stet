@@ -42,6 +42,13 @@ pub State is saved_state.Stored {
 
     tx.guard_rule("no account is given a name that another has", has_own_names)
 
+    // A UserName isn't empty, so one that's clean isn't blank.
+    has_clean_names = names.all_changes(before.names, (_, _, now) => {
+      if now is some(name) { name == cleaned(name) } else { true }
+    })
+
+    tx.guard_rule("a name is cleaned before it's given", has_clean_names)
+
     // The other guards about people rest on the library's accounts, which a proof can't see.
     is_fairly_renamed = names.all_changes(before.names, (id, was, _) => {
       was is none or is_invitee_of_officer(tx, id) or has_new_correction(before, after, id)

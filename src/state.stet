@@ -14,7 +14,7 @@ import ../share/entries { Purchase, Transfer, Words }
 import ../share/money { Amounts, Naira }
 import ../share/roles { Role }
 import ./calendar
-import ./names { name_key }
+import ./names { cleaned, name_key, read_alike }
 import ./statement_figures { Figures }
 import ./statement_rows { Heading, Signature, Statement, Statements }
 

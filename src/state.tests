@@ -110,6 +110,22 @@ test "no account is given a name that another has" {
   expect broken_by("ada", :admin, db => db.names.put(each("new", "eze"), " OBI ")) == rule
 }
 
+test "a name is cleaned before it's given" {
+  name: UserName = each("Uju ", "Uju  Eze", "U\u{200b}ju", "\u{3164}", "\u{2800}")
+  expect broken_by("ada", :admin, db => db.names.put(each("new", "eze"), name))
+    == "a name is cleaned before it's given"
+}
+
+test "a saved name that isn't clean can stay, and counts as its cleaned form" {
+  var tx = saved_state.fake_tx("ada", now_in_tests, Role.admin.rank()), before = State {}
+  before.names.insert("first", "Uche\u{2800}")
+  (name, rule): (UserName, Text?) =
+    each(("Uju", none), ("Uche", "no account is given a name that another has"))
+  var after = copy before
+  after.names.insert("second", name)
+  expect rule_broken(before, after, edit tx) == rule
+}
+
 test "names that already repeat can stay" {
   var tx = saved_state.fake_tx("ada", now_in_tests, Role.admin.rank()), before = State {}
   for id in ["first", "second"] { before.names.insert(id, "Obi") }
@@ -454,6 +470,7 @@ test "a line about an account has the names that it had" {
   expect broken_by_line("Ujo", "Uje", renamed) == truth_rule
   expect broken_by_line("Uju", "Uju", :account("Uju", :renamed("Uju", :member))) == truth_rule
   expect broken_by_line("Uju", "Uju", :account("Uju", :name_corrected("Uju"))) == truth_rule
+  expect broken_by_line("Uju ", "Uju", :account("Uju", :renamed("Uju ", :member))) == truth_rule
   expect broken_by_line("Uju", "Uju", :account("Obi", :enabled)) == truth_rule
   expect broken_by_line("Uju", "Uju", :account("Uju", :invited(:member))) == truth_rule
   expect broken_by_line("Uju", "Uju", :account("Uju", :invitation_canceled)) == truth_rule
