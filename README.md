@@ -71,7 +71,7 @@ An expense that was accepted and then taken back doesn't become secret. Members 
 
 A new release also checks that the saved totals are the sums of the remittances and the accepted expenses, and won't start if they differ.
 
-**Also only tested:** keeping a receipt's file, dates, signing in, that closing changes no cost, that it's refused for a shortfall or a stale preview, that reopening undoes it, lost replies, restarts, and people acting at once. src/state.tests breaks each rule on purpose. src/model.tests sends random requests, fair and unfair, and compares each answer and the books with a plain model. src/people_model.tests does the same for the accounts. test/years_of_books.py checks 1,500 expenses on the built server against exact fractions, as they're closed and reopened, and times each read with 8,000 more waiting and 1,000 corrected names.
+**Also only tested:** keeping a receipt's file, dates, signing in, that closing changes no cost, that it's refused for a shortfall or a stale preview, that reopening undoes it, lost replies, restarts, and people acting at once. src/state.tests breaks each rule on purpose. src/model.tests sends random requests, fair and unfair, and compares each answer and the books with a plain model. src/people_model.tests does the same for the accounts. test/years_of_books.py checks 1,500 expenses on the built server against exact fractions, as they're closed and reopened, and times each read with 8,000 more waiting and 1,000 corrected names. test/old_books.py opens books that an earlier release saved. Other tests check that the figures are in view from 360 to 1,440 pixels (src/widths.tests), that an expense is found by what its row shows (src/search.tests), and that typed words can't steer the text beside them (src/direction.tests).
 
 **Not guarded against:**
 - The rules are about accounts, so an admin could invite a second address of their own, and accept its expenses. Members would read that it was given a role.
@@ -80,7 +80,7 @@ A new release also checks that the saved totals are the sums of the remittances 
 
 ## The code
 - src/ is the server. Start with state.stet and rules.stet, then access.stet, costing.stet and ledger.stet. For statements, read statement_rows.stet, statement_figures.stet and closing.stet. The .tests files are beside what they test.
-- site/ is the page, with a file for each screen, and share/ has what both sides use.
+- site/ is the page, with a file for each screen, and share/ has what both sides use. site/catalogs/en.json rewords one of Stet's messages, so that the typed words in it come last.
 - The page uses Stet's look, data tables, dialogs, menus, toasts, tooltips, uploads and zoomable. It leaves out tabs, since waiting and returned expenses are best seen together, and the combobox, since the longest list to choose from has six entries. The drawing on the overview is its own, as there's no part for charts.
 
 ## Putting it online
