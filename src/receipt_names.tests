@@ -1,6 +1,7 @@
 // A computer opens a file by the ending of its name, which whoever hands in a receipt chooses.
 import calls
 import test_tabs
+import unicode
 import server/scenarios { Reply, TestClient }
 import ./expenses
 import ./helpers { accept, open_books, purchase, seen_by }
@@ -19,10 +20,11 @@ fn hand_in_file(person: TestClient, name: Str, bytes: [u8]) -> Text {
   person.send(Server.expenses.hand_in(purchase("2026-02-01", 1_000, "Nails"), receipt))
 }
 
-// The name that a browser saves it under.
-pub fn name_of(download: Reply) -> Text {
+// The name that a browser saves it under, which drops any dots and spaces at its ends.
+fn name_of(download: Reply) -> Text {
   header = download.header("content-disposition")
-  header.cut_text("filename*=UTF-8''").1?.percent_decode() else panic("it has no name")
+  sent = header.cut_text("filename*=UTF-8''").1?.percent_decode() else panic("it has no name")
+  unicode.trim_where(sent, letter => letter == '.' or letter.is_space())
 }
 
 test "a PDF comes with its own bytes, under a name that ends in .pdf" with scenarios {
@@ -34,7 +36,8 @@ test "a PDF comes with its own bytes, under a name that ends in .pdf" with scena
       ("scan", "scan.pdf"),
       ("Cement.pdf", "Cement.pdf"),
       ("Cement March.PDF", "Cement March.PDF"),
-      ("a".repeat(251) + ".bat", "a".repeat(251) + ".pdf"),
+      ("a".repeat(251) + ".bat", "a".repeat(236) + ".pdf"),
+      ("a".repeat(251) + ".pdf", "a".repeat(251) + ".pdf"),
     ]
 
     for (given, expected) in names {
@@ -47,6 +50,16 @@ test "a PDF comes with its own bytes, under a name that ends in .pdf" with scena
     picture = hand_in_file(obi, "r.html", png_start)
     accept(ada, picture)
     expect name_of(ngozi.get("/receipts/{picture}")) == "r.html.png"
+  })
+}
+
+test "a receipt whose name is only an ending keeps that as one" with scenarios {
+  play(() => {
+    (_, obi, _) = open_books()
+    (ending, bytes) = each((".pdf", pdf("").bytes), (".png", png_start))
+    for name in [copy ending, " .{ending}", "..", "{".".repeat(250)}x.bat"] {
+      expect name_of(obi.get("/receipts/{hand_in_file(obi, name, bytes)}")).ends_with(ending)
+    }
   })
 }
 
