@@ -78,7 +78,7 @@ A statement *stands* until it's reopened. A day is *closed* if a standing statem
 - Members can read the reason for correcting or removing a remittance, for taking back an acceptance, and for reopening a statement.
 - An expense has at most one receipt, a picture or a PDF of up to 10 MB. It can be accepted without one. Files that are dropped together are all refused. One that was never accepted is deleted when it's replaced or withdrawn.
 - Members get a receipt unaltered, with its file's name and any location that's in it. Wherever one is chosen, the screen says so.
-- A PDF's name gets ".pdf" after it as it's downloaded, unless it already ends so, in any capitals. What's before that ending is cut to keep the name within 255 bytes.
+- A PDF's name gets ".pdf" after it as it's downloaded, unless it already ends so, in any capitals. To make room, what's before that ending is cut to 236 bytes. A name that has the ending is only cut if it's over 255. If a receipt's name has only dots and spaces before its ending, "receipt" goes in front, since a browser would drop them.
 - There's no quota on uploads, since an officer can disable whoever abuses them.
 - Members' browsers may get an accepted expense's revision, which counts its changes. No screen shows it.
 - The treasurer is warned, but not stopped, if an expense has the same date and amount as another that's waiting or accepted, or if a rate is more than a quarter away from the latest other remittance's.

@@ -8,6 +8,7 @@ import ./access
 import ./expense_report { Version, version_of }
 import ./expense_rows
 import ./history
+import ./names { cleaned }
 import ./state { database, Expense, State }
 
 pub type ReceiptUpload = calls.Upload<10_000_000>
@@ -76,21 +77,33 @@ fn as_download(receipt: SavedFile) -> SavedFile {
   claim identical(result, SavedFile { ..receipt, name: result.name })
   claim receipt.is_picture() or has_pdf_ending(result.name)
 
-  if receipt.is_picture() { receipt } else { SavedFile { ..receipt, name: pdf_name(receipt.name) } }
+  name = with_stem(receipt.name)
+  SavedFile { ..receipt, name: if receipt.is_picture() { name } else { pdf_name(name) } }
 }
 
 // A longer name may be cut on its way, or as it's saved, and so lose its ending.
 const max_name_bytes = 255
 
+// This also leaves room for what a browser adds while it saves, such as " (1)" and ".crdownload".
+const max_stem_bytes = 236
+
+// A browser drops the dots and spaces that begin a name, so it would save ".pdf" as "pdf".
+fn with_stem(given: Str) -> Text {
+  stem = cleaned(given.cut_last('.').0.first_bytes(max_stem_bytes))
+  if stem.replace(".", "").is_blank() { "receipt{given}" } else { given }
+}
+
 fn pdf_name(given: Str) -> Text {
   claim has_pdf_ending(result) and result.size <= max_name_bytes
 
-  (stem, ending) = match given.cut_last('.') {
-    (before, some(after)) if after.equals_no_case_ascii("pdf") => (before, after)
-    else => (given, "pdf")
+  match given.cut_last('.') {
+    (stem, some(ending)) if ending.equals_no_case_ascii("pdf") => if given.size <= max_name_bytes {
+      given
+    } else {
+      "{stem.first_bytes(max_stem_bytes)}.{ending}"
+    }
+    else => "{given.first_bytes(max_stem_bytes)}.pdf"
   }
-
-  "{stem.first_bytes(max_name_bytes - ".pdf".size)}.{ending}"
 }
 
 spec fn has_pdf_ending(name: [u8]) -> Bool {
@@ -99,5 +112,5 @@ spec fn has_pdf_ending(name: [u8]) -> Bool {
     and name[name.size - 3..].equals_no_case_ascii("pdf")
 }
 
-expect pdf_name("ọ".repeat(251) + each(".PDF", "a.PDF")) == "ọ".repeat(83) + ".PDF"
+expect pdf_name("ọ".repeat(251) + each(".PDF", "a.PDF")) == "ọ".repeat(78) + ".PDF"
 expect pdf_name(each("a.pdf ", "a.pdf.", "pdf", "a.pdfx")).ends_with(".pdf")
