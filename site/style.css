@@ -55,12 +55,12 @@ td .figure { text-align: inherit }
   .in-pane td::before { font-size: 0.93em }
 }
 
-/* Or a long description would make the short columns wrap, even where there's room. */
+/* Without this, a long description makes the short columns wrap, even where there's room. */
 @media (width > 70rem) {
   .in-pane td.wrap { max-width: 18rem }
 }
 
-/* The table's own `wide-only` would leave it off a tablet's cards too. */
+/* A phone's cards have no category. The table's own `wide-only` would take it off a tablet's too. */
 @media screen and (width <= 48rem) {
   .data-table td.category { display: none }
 }

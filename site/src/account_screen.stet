@@ -1,8 +1,8 @@
 // A user's own account.
 import ../../src/account
 import ./layout { Field, Shell }
-
 import ./typed { shown }
+
 view AccountScreen() at "/account" in Shell {
   live me = await Server.account.me()
   var is_changed = false

@@ -9,8 +9,8 @@ import ../../src/account
 import ../../src/closing { Preview, Waiting }
 import ./layout { Field, Shell }
 import ./statement_sheet { period_text, StatementSheet }
-
 import ./typed { shown }
+
 view CloseBooks() at "/statements/new" in Shell {
   live _may = await Server.account.may(:close_books)
 

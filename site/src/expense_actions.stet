@@ -9,8 +9,8 @@ import ../../src/expense_report { ExpenseReport }
 import ../../src/expenses
 import ../../src/review
 import ./reason_dialog { ReasonDialog }
-
 import ./typed { shown }
+
 // If the expense has changed since it was drawn, a press only says so, and they can press again.
 pub view ExpenseActions(report: ExpenseReport) {
   live decision = calls.deciding_on(report.version)

@@ -4,8 +4,8 @@ import time
 import ../../share/money
 import ../../src/expense_report { ExpenseReport, Outlook }
 import ../../src/ledger { Part }
-
 import ./typed { shown }
+
 pub view Byline(report: ExpenseReport) {
   purchase = report.purchase
 

@@ -13,8 +13,8 @@ import ./history_list { HistoryList }
 import ./layout { Shell }
 import ./receipt { ReceiptSection }
 import ./statement_link { ClosedIn }
-
 import ./typed { shown }
+
 view ExpenseScreen(id: Text) at "/expenses/{id}" in Shell {
   live report = await Server.books.expense(id)
   live story = await Server.history.of_one(id)

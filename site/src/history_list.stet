@@ -6,8 +6,8 @@ import ../../share/entries { Purchase, Transfer }
 import ../../share/money
 import ../../share/roles { Role }
 import ../../src/history { AccountChange, Event, Line }
-
 import ./typed { shown }
+
 pub view HistoryList(lines: [Line], has_links: Bool = false) {
   <ul class="list history">
     for line in lines { <HistoryLine line={line} has_link={has_links}/> }
@@ -117,8 +117,7 @@ fn transfer_text(transfer: Transfer) -> Text {
 }
 
 fn of_purchase(verb: Str, purchase: Purchase, reason: Text? = none) -> Told {
-  what =
-    "{shown(purchase.description)}, {money.naira(purchase.naira)} paid on {locale.date(purchase.paid_on)}"
+  what = "{shown(purchase.description)}, {money.naira(purchase.naira)} paid on {locale.date(purchase.paid_on)}"
   detail = "Paid to {shown(purchase.payee)} · {purchase.category.title}"
   Told { verb, what, detail, section: "expenses", reason }
 }

@@ -7,8 +7,8 @@ import widgets/toasts
 import widgets/tooltips
 import ../../src/account
 import ./sign_in { SignInAgain }
-
 import ./typed { shown }
+
 // Goes around every screen.
 pub view Layout(children: view()) {
   <title>"Dollars Sent, Naira Spent"</title>

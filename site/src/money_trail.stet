@@ -4,8 +4,8 @@ import locale
 import ../../share/money
 import ../../share/money { Naira }
 import ../../src/overview { Overview }
-
 import ./typed { shown }
+
 // The lists on these screens say the same in words, so a keyboard or a screen reader skips its
 // parts.
 pub view MoneyTrail(books: Overview) {

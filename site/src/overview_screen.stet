@@ -12,8 +12,8 @@ import ./money_trail { MoneyTrail }
 import ./project_dialog { ProjectDialog }
 import ./statement_link { StatementLink }
 import ./summary { CopySummary }
-
 import ./typed { shown }
+
 view OverviewScreen() at "/" in Shell {
   live me = await Server.account.me()
   live books = await Server.overview.get()

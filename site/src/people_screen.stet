@@ -11,8 +11,8 @@ import ../../share/roles { Role }
 import ../../src/account
 import ../../src/people { Named, Person }
 import ./layout { Field, Shell }
-
 import ./typed { shown }
+
 data Row { person: Person }
 
 Row is fields.Fields

@@ -18,8 +18,8 @@ import ./history_list { HistoryList }
 import ./layout { Shell }
 import ./reason_dialog { ReasonDialog }
 import ./statement_link { ClosedIn }
-
 import ./typed { shown }
+
 view RemittanceScreen(id: Text) at "/remittances/{id}" in Shell {
   live me = await Server.account.me()
   live report = await Server.books.remittance(id)

@@ -8,8 +8,8 @@ import ./expense_actions { ExpenseActions }
 import ./expense_parts { Byline, Cautions, cost_of, sources_of }
 import ./layout { Shell }
 import ./receipt { ReceiptBadge }
-
 import ./typed { shown }
+
 view ReviewScreen(edit page: Size = 1) at "/review" in Shell {
   live queue = await Server.review.queue(@page)
 

@@ -10,8 +10,8 @@ import ../../src/books
 import ../../src/ledger { ExpenseLine }
 import ./expense_parts { cost_of, PaidOn, sources_of }
 import ./layout { Shell }
-
 import ./typed { shown }
+
 data Row {
   id: Text,
   description: Text,
@@ -59,7 +59,9 @@ fn columns() -> List<data_table.Column> {
       searchable: false,
     ),
     data_table.column("cost.naira", "Naira", also_shows: ["naira_text"]),
-    data_table.column("cost.dollars", "True cost", cell_class: "card-top", also_shows: ["dollars_text"]),
+    data_table.column("cost.dollars", "True cost", cell_class: "card-top", also_shows: [
+      "dollars_text",
+    ]),
   ]
 }
 

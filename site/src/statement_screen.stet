@@ -7,8 +7,8 @@ import ../../src/statements
 import ./layout { Shell }
 import ./reason_dialog { ReasonDialog }
 import ./statement_sheet { period_text, StatementSheet }
-
 import ./typed { shown }
+
 view StatementScreen(number: Int) at "/statements/{number}" in Shell {
   live statement = await Server.statements.get(number)
   live may_reopen = await Server.statements.may_reopen(number)

@@ -8,8 +8,8 @@ import ../../src/statement_figures {
 }
 import ./expense_parts { PaidOn }
 import ./figures { Both, CategoryList, Stat }
-
 import ./typed { shown }
+
 pub fn period_text(period: Period) -> Text {
   through = locale.date(period.through)
   if period.from is some(from) {

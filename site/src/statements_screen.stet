@@ -6,8 +6,8 @@ import ../../src/statements { StatementLine }
 import ./figures { Both }
 import ./layout { Shell }
 import ./statement_sheet { period_text }
-
 import ./typed { shown }
+
 data Row { line: StatementLine }
 
 Row is fields.Fields

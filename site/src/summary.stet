@@ -5,8 +5,8 @@ import widgets/toasts
 import ../../share/money
 import ../../share/money { Amounts }
 import ../../src/overview { Overview }
-
 import ./typed { shown }
+
 pub view CopySummary(project: Str, books: Overview) {
   fn copy_it() {
     if await Clipboard.write(summary(project, books, locale.moment_date(Clock.now()))) {
