@@ -1,7 +1,8 @@
-// These read back what members are shown of the story in helpers.tests.
+// These read back what members are shown, mostly of the story in helpers.tests.
 import test_tabs { css, wait }
 import server/scenarios
-import ./helpers { ngozi_the_member, tell_story }
+import ./helpers { accept, hand_in, ngozi_the_member, open_books, purchase, tell_story, transfer }
+import ./remittances
 import ./main { play }
 
 test "each remittance shows how much of it is unexplained" with scenarios, test_tabs {
@@ -75,5 +76,44 @@ test "to a member, an expense that isn't accepted doesn't exist" with scenarios 
       expect ngozi.send(Server.books.expense(id)) fails e
         and (e.kind, e.message) == (:not_found, "That expense isn't in the books.")
     }
+  })
+}
+
+test "an older remittance that's recorded later becomes No. 1, and pays first"
+    with scenarios, test_tabs {
+  play(() => {
+    (ada, obi, ngozi) = open_books()
+    cement = hand_in(obi, purchase("2026-02-01", 900_000, "Cement"))
+    accept(ada, cement)
+    tab = ngozi.open_tab("/expenses/{cement}")
+    expect tab.texts(css(".stats dd"))[1] == "$600.00"
+
+    _ = ada.send(Server.remittances.record(transfer("2026-01-02", 500, 700_000)))
+    tab.reload()
+    expect tab.texts(css(".stats dd"))[1] == "$633.33"
+    expect tab.texts(css("tbody td:last-child")) == ["$500.00", "$133.33"]
+    tab.visit("/remittances")
+    expect tab.texts(css("tbody td")) == [
+      "No. 1 · Jan 2, 2026", "$500.00", "₦700,000", "₦1,400.00", "", "All explained",
+      "No. 2 · Jan 4, 2026", "$1,000.00", "₦1,500,000", "₦1,500.00", "", "$866.67 ₦1,300,000",
+    ]
+  })
+}
+
+test "a remittance isn't all explained until its last kobo is" with scenarios, test_tabs {
+  play(() => {
+    (ada, obi, ngozi) = open_books()
+    accept(ada, hand_in(obi, purchase("2026-02-01", 1_499_999.99, "Cement")))
+    tab = ngozi.open_tab("/remittances")
+    expect tab.texts(css("tbody td:last-child")) == ["$0.00 ₦0.01"]
+    expect tab.attribute(css(".bar"), "aria-label") == "99% explained"
+
+    accept(ada, hand_in(obi, purchase("2026-02-01", 0.01, "A nail")))
+    expect ngozi.send(Server.books.spending()).map(it => it.cost().dollars) == [1_000, 0]
+    tab.reload()
+    expect tab.texts(css("tbody td:last-child")) == ["All explained"]
+    tab.visit("/")
+    tab.click("Copy a summary")
+    expect tab.copied()?.lines() is some([_, _, _, "Unexplained: $0.00 (₦0)"])
   })
 }

@@ -1,6 +1,6 @@
 import tasks
 import test_tabs { css, open_tab }
-import server/scenarios { TestClient, anonymous, checkpoint, start, wait }
+import server/scenarios { TestClient, anonymous, checkpoint, kill, start, wait }
 import ../share/roles { Role }
 import ./account
 import ./account { mailed_code, signed_in }
@@ -213,6 +213,18 @@ test "ADMIN_NAME is cleaned, and may be blank, or too long to take a number" wit
   play_with(["ADMIN_NAME={setting}"], () => {
     start(["ADMIN_EMAIL=second@example.com"])
     expect signed_in("second").send(Server.people.list()).map(it => it.name) == [first, second]
+  })
+}
+
+test "the server starts with an ADMIN_NAME of 100 letters, but not of 101" with scenarios {
+  longest = "n".repeat(100)
+  play_with(["ADMIN_NAME={longest}"], () => {
+    expect signed_in("admin").send(Server.account.me()).name == longest
+    kill()
+    since = checkpoint()
+    start(["ADMIN_NAME={longest}n"])
+    expect since.exit_codes() == [2]
+    expect since.was_logged("ADMIN_NAME: can have up to 100 characters")
   })
 }
 

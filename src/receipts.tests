@@ -2,7 +2,9 @@ import calls
 import test_tabs { css, wait }
 import server/scenarios { anonymous, kill, start }
 import ./expenses { fill_in_cement }
-import ./helpers { accept, attach, ngozi_the_member, obi_of_the_committee, seen_by, tell_story }
+import ./helpers {
+  accept, attach, ngozi_the_member, obi_of_the_committee, open_books, purchase, seen_by, tell_story,
+}
 import ./main { play }
 import ./books
 import ./review
@@ -100,6 +102,21 @@ test "a web page can't be attached as a receipt, whatever it's called" with scen
     expect attach(story.obi, story.roof, page) fails e
       and e.message.starts_with("A receipt has to be")
     expect story.obi.get("/receipts/{story.roof}").status() == 404
+  })
+}
+
+test "a receipt can have 10,000,000 bytes, but not one more" with scenarios {
+  set_time_limit(2m)
+  play(() => {
+    (ada, obi, _) = open_books()
+    (largest, too_large) = (pdf("x".repeat(9_999_991)), pdf("x".repeat(9_999_992)))
+    expect largest.bytes.size == 10_000_000
+    id = obi.send(Server.expenses.hand_in(purchase("2026-02-01", 5_000, "Sand"), largest))
+    expect ada.get("/receipts/{id}").bytes() == largest.bytes
+
+    handing_in = Server.expenses.hand_in(purchase("2026-02-01", 6_000, "Rods"), too_large)
+    expect obi.send(handing_in) fails e and e.message == "That file is too large."
+    expect ada.send(Server.review.queue(1)).waiting.map(it => it.version.id) == [id]
   })
 }
 

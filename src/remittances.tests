@@ -3,7 +3,8 @@ import tasks
 import test_tabs { BrowserTab, css, wait }
 import server/scenarios { anonymous, kill, start }
 import ./helpers {
-  accept, ada_the_treasurer, ngozi_the_member, obi_of_the_committee, seen_by, tell_story, transfer,
+  accept, ada_the_treasurer, ngozi_the_member, obi_of_the_committee, open_books, seen_by,
+  tell_story, transfer,
 }
 import ./ledger { Sent }
 import ./main { play }
@@ -184,6 +185,25 @@ test "the form warns of a rate that's far from the latest" with scenarios, test_
     expect tab.has_text(css(".alert"), "Check both amounts.")
     tab.type("Naira received", "1,500,000")
     expect tab.is_visible("That's ₦1,500.00 to the dollar.")
+  })
+}
+
+test "the warning begins just past a quarter from the latest rate" with scenarios, test_tabs {
+  play(() => {
+    tab = open_books().0.open_tab("/remittances/new")
+    tab.type("Dollars sent", "1,000")
+    warning = "but the latest remittance got ₦1,500.00. Check both amounts."
+    answers: [(Text, Text)] = [
+      ("1,875,000", "That's ₦1,875.00 to the dollar."),
+      ("1,125,000", "That's ₦1,125.00 to the dollar."),
+      ("1,875,010", "That's ₦1,875.01 to the dollar, {warning}"),
+      ("1,124,990", "That's ₦1,124.99 to the dollar, {warning}"),
+    ]
+
+    for (naira, answer) in answers {
+      tab.type("Naira received", naira)
+      expect tab.texts(css(".alert")) == [answer]
+    }
   })
 }
 

@@ -5,8 +5,8 @@ import server/scenarios { TestClient }
 import ./account { signed_in }
 import ./expenses
 import ./helpers {
-  accept, ada_the_treasurer, hand_in, ngozi_the_member, obi_of_the_committee, purchase, seen_by,
-  tell_story, transfer,
+  accept, ada_the_treasurer, hand_in, ngozi_the_member, obi_of_the_committee, open_books, purchase,
+  seen_by, tell_story, transfer,
 }
 import ./main { play }
 import ./remittances
@@ -58,6 +58,16 @@ test "nobody accepts an expense that they entered, but another officer can"
       and e.message == "You entered this, so someone else has to accept it."
     accept(other, id)
     expect naira_left(other) == 1_450_000
+  })
+}
+
+test "nobody returns an expense that they entered" with scenarios {
+  play(() => {
+    (ada, _, _) = open_books()
+    id = hand_in(ada, purchase("2026-02-01", 50_000, "Permit"))
+    expect ada.send(Server.review.send_back(seen_by(ada, id), "Too dear")) fails e
+      and e.message == "You entered this, so you can correct it yourself."
+    expect ada.send(Server.history.of_one(id)).size == 1
   })
 }
 
