@@ -119,7 +119,6 @@ button.accept:enabled { background: var(--primary); color: var(--primary-foregro
 .sign-in-again[open] { display: grid; gap: 1rem }
 .sign-in-again > .row { order: -1 }
 .sign-in-again::backdrop { background: var(--background) }
-fieldset[name=code] { display: contents }
 
 @media (width < 50rem) {
   .front-door { grid-template-columns: 1fr; align-content: start; gap: 1.5rem }

@@ -5,7 +5,7 @@ import server/scenarios { Reply, TestClient, anonymous }
 import server/two_worlds
 import ../share/entries { Purchase, Reason, Words }
 import ../share/roles { Role }
-import ./account { joined, signed_in }
+import ./account { signed_in }
 import ./closing { close_through }
 import ./expense_report { Version }
 import ./helpers {
@@ -114,7 +114,7 @@ const closed_to_treasurers =
 
 // This is called for each of two groups of people, on one server.
 fn set_up_users(name: Str) -> Customer {
-  (admin, member, signed_out) = (signed_in("admin"), joined(name), joined("old-{name}"))
+  (admin, member, signed_out) = (signed_in("admin"), invited(name).0, invited("old-{name}").0)
   expect signed_out.post("/_calls/sign_out", "").status() == 204
   (committee, _) = invited("committee-{name}", :committee)
   (treasurer, _) = invited("treasurer-{name}", :treasurer)

@@ -1,12 +1,10 @@
-// Joining, signing in, and a user's own account.
+// Signing in, and a user's own account.
 import calls
 import server/backend { Password, Session, User }
-import ../share/joining { anyone_may_join }
 import ../share/roles
 import ../share/roles { Role }
 import ./access
 import ./access { Duty }
-import ./account_mail
 import ./names { cleaned }
 import ./state { database, State }
 
@@ -34,25 +32,17 @@ export query may(user: User, duty: Duty) -> Bool {
   true
 }
 
-// The page calls this twice: the first call mails a code, and the second brings it. Without that, a
-// stranger could take someone's address, and be given their records by staff who go by it. The
-// function that's passed last runs in the transaction that adds the user. It can refuse them or
-// save rows.
+// Nobody makes their own account: an officer invites them, in people.stet. The page never sends
+// this, and anyone who does is told so.
 export mutation join(
-  edit session: Session,
+  edit _session: Session,
   name: TypedName,
   email: Text,
   password: Password,
   code: Text?,
 ) by anyone {
-  safe to repeat
-
-  if not anyone_may_join { fail calls.forbidden("You need an invitation to join.") }
-  new_name = checked_name(name)
-  account_mail.check_can_send()
-  backend.sign_up_with_code(edit session, email, password, code, database, (draft, user) => {
-    draft.state.names.insert(user.id, new_name)
-  })
+  _ = (name, email, password, code)  // An underscore before each would rename it in the request.
+  fail calls.forbidden("You need an invitation to join.")
 }
 
 export mutation sign_in(edit session: Session, email: Text, password: Password) by anyone {

@@ -50,7 +50,6 @@ pub fn add(edit router: backend.Router) {
   router.stream("GET /receipts/:id", receipts.send)
   router.stream("GET /receipts/:id/:line_id", receipts.send_kept)
   backend.add_sign_out(edit router, database)
-  router.background(() => account_mail.send_codes(database))
   router.background(() => account_mail.send_links(database))
 }
 
