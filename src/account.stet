@@ -5,18 +5,8 @@ import ../share/roles
 import ../share/roles { Role }
 import ./access
 import ./access { Duty }
-import ./names { cleaned }
+import ./names { TypedName }
 import ./state { database, State }
-
-pub type UserName = state.UserName
-
-// A name as a caller gives it. The limits are on its cleaned form, so `checked_name` applies them.
-pub type TypedName = Text where not it.is_blank(), "Enter a name of up to 100 characters."
-
-pub fn checked_name(typed: TypedName) -> UserName {
-  UserName.of(cleaned(typed))
-    else fail calls.invalid("Enter a name of up to 100 characters.", field: "name")
-}
 
 pub fn name_of(db: State, user_id: Str) -> Text { db.names.get(user_id) else "" }
 

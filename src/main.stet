@@ -15,6 +15,7 @@ import server/members
 import server/private_rows
 import server/saved_state
 import ./access
+import ./names
 import ./people
 import ./privacy  // so that it's proved
 import ./receipts
@@ -45,7 +46,7 @@ fn main() {
   system.private_file_modes()  // so that this machine's other users can't read what it saves
   host = settings.host("HOST") else "127.0.0.1"
   port = settings.port("PORT") else 8080
-  admin_name = people.admin_name_from_settings()
+  admin_name = names.of_first_admin()
   routes.config().validate(host)  // so that a bad setting stops it before it upgrades the data
   var page = built_page.load()
   with saved_state.Store = database.open(state.store_options) {

@@ -5,7 +5,6 @@
 // Nothing here sets a password or an address, since whoever can do that can sign in as anyone, and
 // read what's private to them. People choose their own passwords, by a link that's mailed to them.
 import calls { Seen }
-import settings
 import server/backend { After, Staff, Tx, User }
 import server/members
 import server/password_reset
@@ -13,11 +12,10 @@ import ../share/roles
 import ../share/roles { Role }
 import ./access
 import ./account
-import ./account { TypedName, UserName }
 import ./account_mail
 import ./history
-import ./names { cleaned, name_key, read_alike }
-import ./state { AccountChange, database, State }
+import ./names { cleaned, read_alike, TypedName }
+import ./state { AccountChange, database, State, UserName }
 
 // If the role went to whoever joined first, a stranger could take over a new server. If no admin
 // can sign in, a new ADMIN_EMAIL adds another, who can then disable the old ones.
@@ -28,41 +26,9 @@ pub fn add_first_admin(name: UserName) {
     database,
     Role.admin.rank(),
     (draft, admin) => {
-      draft.state.names.insert(admin.id, free_name(draft.state, name))
+      draft.state.names.insert(admin.id, names.first_free(draft.state, name))
     },
   )
-}
-
-pub fn admin_name_from_settings() -> UserName {
-  name = cleaned(settings.text("ADMIN_NAME") else "")
-  if name.is_empty() { return "Admin" }
-  UserName.of(name) else fail settings.invalid("ADMIN_NAME", "can have up to 100 characters")
-}
-
-// The name itself, or else the name and the first free number from 2. A long name is cut to fit.
-fn free_name(db: State, wanted: UserName) -> UserName {
-  var name = copy wanted, number = 2
-  while not accounts_named(db, name).is_empty() {
-    ending: Text = " {number}"
-    name = UserName(cleaned("{wanted.first_chars(100 - ending.size)}{ending}"))
-    number += 1
-  }
-
-  name
-}
-
-fn accounts_named(db: State, name: Str) -> List<Text> {
-  db.names.all_with_key(it => it.name_key, name_key(name)).keys()
-}
-
-// An account's own name is free for it, so its capitals can be changed.
-fn check_name_is_free(db: State, name: Str, for_account: Str) {
-  if accounts_named(db, name).any(id => id != for_account) {
-    fail calls.invalid(
-      "Another account has that name. Add a surname, so that members can tell them apart.",
-      field: "name",
-    )
-  }
 }
 
 pub data Person {
@@ -99,7 +65,7 @@ export mutation invite(
   email: Text,
   role: Role,
 ) -> After<Invitation, ()> {
-  invitation = Invitation { name: account.checked_name(name), email, role }
+  invitation = Invitation { name: names.checked(name), email, role }
   account_mail.check_can_send()
   After(invitation)
 }
@@ -111,7 +77,7 @@ Invitation is backend.Change {
     officer = User.of_staff(staff)
     if @role is not :member { access.permit(officer, :give_roles) }
     member = password_reset.invite(edit tx, @email, members.as_staff(staff), database)
-    check_name_is_free(db, @name, member.id)
+    names.check_is_free(db, @name, member.id)
     earlier_name = db.names.get(member.id)
     match earlier_name {
       none => db.names.put(member.id, @name)
@@ -171,7 +137,7 @@ export mutation correct_name(
   claim identical(tx.members, (old tx).members)
 
   access.permit(User.of_staff(staff), :correct_names)
-  (id, new_name) = (seen.value.id, account.checked_name(name))
+  (id, new_name) = (seen.value.id, names.checked(name))
   if account_of(tx, id).invited {
     fail calls.forbidden("They haven't joined yet. To correct their name, invite them again.")
   }
@@ -183,7 +149,7 @@ export mutation correct_name(
   )
 
   if read_alike(was, new_name) { return }
-  check_name_is_free(db, new_name, id)
+  names.check_is_free(db, new_name, id)
   db.names.put(id, new_name)
   log(edit db, edit tx, id, :name_corrected(was))
 }

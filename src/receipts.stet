@@ -87,10 +87,12 @@ const max_name_bytes = 255
 // This also leaves room for what a browser adds while it saves, such as " (1)" and ".crdownload".
 const max_stem_bytes = 236
 
-// A browser drops the dots and spaces that begin a name, so it would save ".pdf" as "pdf".
+// A browser drops the dots and spaces that begin a name, so it would save ".pdf" as "pdf". A stem
+// that's invisible is no better, and `cleaned` already knows every such character, from people's
+// names. It's only used to look: the file keeps the name that it was given.
 fn with_stem(given: Str) -> Text {
-  stem = cleaned(given.cut_last('.').0.first_bytes(max_stem_bytes))
-  if stem.replace(".", "").is_blank() { "receipt{given}" } else { given }
+  visible_stem = cleaned(given.cut_last('.').0.first_bytes(max_stem_bytes))
+  if visible_stem.replace(".", "").is_blank() { "receipt{given}" } else { given }
 }
 
 fn pdf_name(given: Str) -> Text {

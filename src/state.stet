@@ -18,6 +18,7 @@ import ./names { cleaned, name_key, read_alike }
 import ./statement_figures { Figures }
 import ./statement_rows { Heading, Signature, Statement, Statements }
 
+// names.stet has the way from a typed name to this. Moving or rewording it changes the saved types.
 pub type UserName = Text
   where not it.is_blank() and it.char_count() <= 100, "Enter a name of up to 100 characters."
 
