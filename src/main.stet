@@ -31,9 +31,9 @@ claim never uses private_rows.read_as except [
   state.State.invariants,
 ]
 
-// Only these functions change a role, shut an account out or let it back in. `give_role` and
-// `set_disabled` claim that the history tells of it, and `withdraw` can only remove an invitee.
-claim never uses members.set_role except [people.give_role]
+// Only these functions change a role, shut an account out or let it back in. Each claims that the
+// history tells of it, apart from `withdraw`, which can only remove an invitee.
+claim never uses members.set_role except [people.give_first_role, people.change_role]
 claim never uses members.disable except [people.set_disabled]
 claim never uses members.enable except [people.set_disabled]
 claim never uses members.withdraw_invitation except [people.withdraw]

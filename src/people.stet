@@ -78,21 +78,27 @@ Invitation is backend.Change {
     if @role is not :member { access.permit(officer, :give_roles) }
     member = password_reset.invite(edit tx, @email, members.as_staff(staff), database)
     names.check_is_free(db, @name, member.id)
-    earlier_name = db.names.get(member.id)
-    match earlier_name {
-      none => db.names.put(member.id, @name)
-      some(was) => if not read_alike(was, @name) {
-        db.names.put(member.id, @name)
-        if is_on_history(db, member.id) {
-          log(edit db, edit tx, member.id, :renamed(was, roles.with_rank(member.role)))
-        }
-      }
-    }
 
-    // A new invitee is a member already, and an earlier one keeps the role that an admin gave.
-    if access.may(officer, :give_roles) {
-      give_role(edit db, edit tx, staff, member.id, @role, is_new: earlier_name is none)
+    // A new invitee starts as a member. Only an admin's invitation sets a role, so an earlier
+    // invitee keeps theirs when a treasurer invites them again.
+    sets_role = access.may(officer, :give_roles)
+    if db.names.has(member.id) {
+      rename_invitee(edit db, edit tx, member, @name)
+      if sets_role { change_role(edit db, edit tx, staff, member.id, @role) }
+    } else {
+      db.names.put(member.id, @name)
+      if sets_role { give_first_role(edit db, edit tx, staff, member.id, @role) }
     }
+  }
+}
+
+// Members only hear of this if the history has already named the invitee.
+fn rename_invitee(edit db: State, edit tx: Tx, invitee: members.Member, name: UserName) {
+  was = saved_name(db, invitee.id)
+  if read_alike(was, name) { return }
+  db.names.put(invitee.id, name)
+  if is_on_history(db, invitee.id) {
+    log(edit db, edit tx, invitee.id, :renamed(was, roles.with_rank(invitee.role)))
   }
 }
 
@@ -156,30 +162,42 @@ export mutation correct_name(
 
 export mutation set_role(staff: Staff, edit db: State, edit tx: Tx, id: Text, role: Role) {
   access.permit(User.of_staff(staff), :give_roles)
-  give_role(edit db, edit tx, staff, id, role)
+  change_role(edit db, edit tx, staff, id, role)
 }
 
-pub fn give_role(
-  edit db: State,
-  edit tx: Tx,
-  staff: Staff,
-  id: Str,
-  role: Role,
-  is_new: Bool = false,
-) {
+pub fn change_role(edit db: State, edit tx: Tx, staff: Staff, id: Str, role: Role) {
   claim if succeeds and (old tx).members.get(id) is some(account) {
     was_role = roles.with_rank(account.role)
     if was_role == role {
       history.log never called
     } else {
-      is_told(id, if is_new { :invited(role) } else { :role_changed(was_role, role) })
+      is_told(id, :role_changed(was_role, role))
     }
   }
 
+  was = replace_role(edit tx, staff, id, role)
+  if was != role { log(edit db, edit tx, id, :role_changed(was, role)) }
+}
+
+// A new invitee is a member already, so being invited as one makes no line.
+pub fn give_first_role(edit db: State, edit tx: Tx, staff: Staff, id: Str, role: Role) {
+  claim if succeeds and (old tx).members.get(id) is some(account) {
+    if roles.with_rank(account.role) == role {
+      history.log never called
+    } else {
+      is_told(id, :invited(role))
+    }
+  }
+
+  was = replace_role(edit tx, staff, id, role)
+  if was != role { log(edit db, edit tx, id, :invited(role)) }
+}
+
+// Returns the role that they had.
+fn replace_role(edit tx: Tx, staff: Staff, id: Str, role: Role) -> Role {
   was = roles.with_rank(account_of(tx, id).role)
   members.set_role(edit tx, id, role.rank(), members.as_staff(staff), database)
-  if role == was { return }
-  log(edit db, edit tx, id, if is_new { :invited(role) } else { :role_changed(was, role) })
+  was
 }
 
 // For someone who has left. They're signed out and can't sign in, and their rows stay.
