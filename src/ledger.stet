@@ -96,7 +96,7 @@ pub fn Ledger.new(take sent: List<Sent>, take spent: List<Spent>) -> Ledger {
 
   sent.sort_by(it => (it.transfer.sent_on, it.id[..]))
   spent.sort_by(it => (it.filing.statement else Int.max_value(), it.purchase.paid_on, it.id[..]))
-  funds = sent.map(it => Fund { dollars: it.transfer.dollars, naira: it.transfer.naira })
+  funds = sent.map(it => fund_of(it.transfer))
   draws = costing.draw_oldest_first(funds, spent.map(it => it.purchase.naira))
   (remittances, expenses) = post_all(sent, spent, draws)
   prove identical(remittances.map(sent_in), sent) and identical(expenses.map(spent_in), spent)
@@ -105,6 +105,8 @@ pub fn Ledger.new(take sent: List<Sent>, take spent: List<Spent>) -> Ledger {
   prove kobo_spent(expenses) == spent.map(it => it.purchase.naira).sum(it => it.units)
   Ledger { remittances, expenses }
 }
+
+fn fund_of(transfer: Transfer) -> Fund { Fund { dollars: transfer.dollars, naira: transfer.naira } }
 
 fn post_all(
   sent: [Sent],
@@ -128,8 +130,7 @@ fn post_all(
 
 fn unspent(sent: Sent, number: Int) -> RemittanceLine {
   Sent { id, transfer } = sent
-  unexplained = Amounts { naira: transfer.naira, dollars: transfer.dollars }
-  RemittanceLine { id, number, transfer, explained: Amounts {}, unexplained }
+  RemittanceLine { id, number, transfer, explained: Amounts {}, unexplained: transfer.amounts() }
 }
 
 // Enters a draw on both sides, so that the remittances and the expenses always agree.
@@ -141,7 +142,7 @@ fn post(edit source: RemittanceLine, edit expense: ExpenseLine, draw: Draw) {
     remittance_id: source.id,
     remittance_number: source.number,
     sent_on: source.transfer.sent_on,
-    rate: money.rate(source.transfer.dollars, source.transfer.naira),
+    rate: source.transfer.rate(),
     amounts,
   })
 }
@@ -239,8 +240,7 @@ pub fn Ledger.cost_of_next(self, naira: Naira) -> Amounts {
   for line in @remittances {
     drawn = min(naira - paid.naira, line.unexplained.naira)
     if drawn <= 0 { continue }
-    fund = Fund { dollars: line.transfer.dollars, naira: line.transfer.naira }
-    dollars = costing.cost(fund, line.explained.naira, drawn)
+    dollars = costing.cost(fund_of(line.transfer), line.explained.naira, drawn)
     paid = paid.plus(Amounts { naira: drawn, dollars })
   }
 

@@ -62,11 +62,7 @@ pub fn draw_up(books: Ledger, previous: Figures?, through: time.Date, held: Nair
   expenses = lines.map(closed_expense)
 
   brought_forward = previous?.carried_forward else Amounts {}
-  sent = money.total(remittances.map(it => Amounts {
-    naira: it.transfer.naira,
-    dollars: it.transfer.dollars,
-  }))
-
+  sent = money.total(remittances.map(it => it.transfer.amounts()))
   spent = money.total(expenses.map(it => it.cost))
   carried_forward = brought_forward.plus(sent).minus(spent)
 
@@ -90,7 +86,7 @@ pub fn draw_up(books: Ledger, previous: Figures?, through: time.Date, held: Nair
 
 fn closed_remittance(line: RemittanceLine) -> ClosedRemittance {
   RemittanceLine { id, number, transfer, .. } = line
-  ClosedRemittance { id, number, transfer, rate: money.rate(transfer.dollars, transfer.naira) }
+  ClosedRemittance { id, number, transfer, rate: transfer.rate() }
 }
 
 fn closed_expense(line: ExpenseLine) -> ClosedExpense {

@@ -58,6 +58,7 @@ fn has_just_what_was_open(before: State, after: State, figures: Figures) -> Bool
       == spent.map(((id, expense)) => (id, expense.purchase))
 }
 
+// This doesn't use `Transfer.amounts`, or a slip there would change the rule too.
 fn adds_up(figures: Figures) -> Bool {
   sent = figures.remittances.map(it => Amounts {
     naira: it.transfer.naira,

@@ -1,6 +1,5 @@
 // One expense, with the working for its dollar cost.
 import fields
-import locale
 import extra/data_table
 import ../../share/money
 import ../../src/books
@@ -9,6 +8,7 @@ import ../../src/history
 import ../../src/ledger { Part }
 import ./expense_actions { ExpenseActions }
 import ./expense_parts { Byline, Cautions, cost_of }
+import ./figures { remittance_label }
 import ./history_list { HistoryList }
 import ./layout { Shell }
 import ./receipt { ReceiptSection }
@@ -100,7 +100,7 @@ view Cell(row: Row, field: Text) {
     "part.rate" => "{money.rate_text(part.rate)}"
     "part.amounts.dollars" => "{money.dollars(part.amounts.dollars)}"
     else => <a class="row-link" href="/remittances/{part.remittance_id}">
-      "No. {part.remittance_number} · {locale.date(part.sent_on)}"
+      {remittance_label(part.remittance_number, part.sent_on)}
     </a>
   }
 }

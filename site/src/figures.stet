@@ -1,4 +1,6 @@
-// The ways that money is drawn on several screens.
+// The ways that money and remittances are drawn on several screens.
+import locale
+import time
 import ../../share/money
 import ../../share/money { Amounts }
 import ../../src/ledger { CategoryTotal, RemittanceLine }
@@ -29,6 +31,11 @@ pub view CategoryList(totals: [CategoryTotal]) {
       </li>
     }
   </ul>
+}
+
+// As in "No. 1 · Jan 4, 2026".
+pub fn remittance_label(number: Int, sent_on: time.Date) -> Text {
+  "No. {number} · {locale.date(sent_on)}"
 }
 
 // How much of a remittance has been explained.

@@ -6,7 +6,7 @@ import ../../src/account
 import ../../src/ledger { RemittanceLine }
 import ../../src/overview { Chores, Overview }
 import ../../src/project
-import ./figures { CategoryList, ExplainedBar, Stat }
+import ./figures { CategoryList, ExplainedBar, remittance_label, Stat }
 import ./layout { Shell }
 import ./money_trail { MoneyTrail }
 import ./project_dialog { ProjectDialog }
@@ -103,7 +103,7 @@ view Unexplained(lines: [RemittanceLine]) {
         <li>
           <div>
             <a href="/remittances/{line.id}">
-              "No. {line.number} · {locale.date(line.transfer.sent_on)}"
+              {remittance_label(line.number, line.transfer.sent_on)}
             </a>
             <ExplainedBar line={line}/>
           </div>

@@ -86,7 +86,7 @@ view TransferFields(edit transfer: Draft<Transfer>, correcting: Text? = none) {
 view RateCheck(rate: Naira, correcting: Text?) {
   live recorded = Server.books.remittances()
   live others = @recorded?.filter(line => line.id != correcting)
-  live latest = @others?.last().map(line => money.rate(line.transfer.dollars, line.transfer.naira))
+  live latest = @others?.last().map(line => line.transfer.rate())
 
   if @latest is some(usual) and (rate - usual).abs() * 4 > usual {
     <p class="alert warning">

@@ -6,7 +6,6 @@ import locale
 import router
 import extra/data_table
 import ../../share/money
-import ../../share/money { Amounts }
 import ../../src/account
 import ../../src/books
 import ../../src/history
@@ -26,7 +25,7 @@ view RemittanceScreen(id: Text) at "/remittances/{id}" in Shell {
   live story = await Server.history.of_one(id)
   live line = @report.line
   live transfer = @line.transfer
-  live rate = money.rate_text(money.rate(@transfer.dollars, @transfer.naira))
+  live rate = money.rate_text(@transfer.rate())
 
   <title>"Remittance {@line.number}"</title>
   <header>
@@ -42,7 +41,7 @@ view RemittanceScreen(id: Text) at "/remittances/{id}" in Shell {
     }
   </header>
   <dl class="stats">
-    <Stat label="Sent" amounts={Amounts { naira: @transfer.naira, dollars: @transfer.dollars }}/>
+    <Stat label="Sent" amounts={@transfer.amounts()}/>
     <Stat label="Explained" amounts={@line.explained}/>
     <Stat label="Unexplained" amounts={@line.unexplained}/>
   </dl>

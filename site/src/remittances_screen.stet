@@ -1,13 +1,12 @@
 // Every remittance, with the rate that it got and how much of it is unexplained.
 import fields
-import locale
 import extra/data_table
 import ../../share/money
 import ../../share/money { Naira }
 import ../../src/account
 import ../../src/books
 import ../../src/ledger { RemittanceLine }
-import ./figures { ExplainedBar }
+import ./figures { ExplainedBar, remittance_label }
 import ./layout { Shell }
 
 data Row { line: RemittanceLine, rate: Naira }
@@ -17,8 +16,7 @@ Row is fields.Fields
 view RemittancesScreen() at "/remittances" in Shell {
   live me = await Server.account.me()
   live lines = await Server.books.remittances()
-  live rows =
-    @lines.map(line => Row { line, rate: money.rate(line.transfer.dollars, line.transfer.naira) })
+  live rows = @lines.map(line => Row { line, rate: line.transfer.rate() })
   live columns = [
     data_table.column("line.transfer.sent_on", "Remittance", cell_class: "wrap"),
     data_table.column("line.transfer.dollars", "Dollars sent"),
@@ -53,7 +51,7 @@ view Cell(row: Row, field: Text) {
 
   match field {
     "line.transfer.sent_on" => <a class="row-link" href="/remittances/{line.id}">
-      "No. {line.number} · {locale.date(line.transfer.sent_on)}"
+      {remittance_label(line.number, line.transfer.sent_on)}
     </a>
     "line.transfer.dollars" => "{money.dollars(line.transfer.dollars)}"
     "line.transfer.naira" => "{money.naira(line.transfer.naira)}"

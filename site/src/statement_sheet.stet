@@ -2,12 +2,12 @@
 import fields
 import locale
 import extra/data_table
-import ../../share/money { Amounts }
+import ../../share/money
 import ../../src/statement_figures {
   ClosedExpense, ClosedRemittance, Count, Figures, Period, Remainder,
 }
 import ./expense_parts { PaidOn }
-import ./figures { Both, CategoryList, Stat }
+import ./figures { Both, CategoryList, remittance_label, Stat }
 import ./typed { shown }
 
 pub fn period_text(period: Period) -> Text {
@@ -81,7 +81,7 @@ view Remainders(remainders: [Remainder]) {
   <ul class="list">
     for remainder in remainders {
       <li>
-        <div>"No. {remainder.number} · {locale.date(remainder.sent_on)}"</div>
+        <div>{remittance_label(remainder.number, remainder.sent_on)}</div>
         <Both amounts={remainder.left}/>
       </li>
     }
@@ -131,9 +131,9 @@ view SentCell(row: SentRow, field: Text) {
   ClosedRemittance { number, transfer, rate, .. } = row.sent
 
   match field {
-    "sent.transfer.sent_on" => "No. {number} · {locale.date(transfer.sent_on)}"
+    "sent.transfer.sent_on" => "{remittance_label(number, transfer.sent_on)}"
     "sent.rate" => "{money.rate_text(rate)}"
-    else => <Both amounts={Amounts { naira: transfer.naira, dollars: transfer.dollars }}/>
+    else => <Both amounts={transfer.amounts()}/>
   }
 }
 
