@@ -117,3 +117,11 @@ test "a remittance isn't all explained until its last kobo is" with scenarios, t
     expect tab.copied()?.lines() is some([_, _, _, "Unexplained: $0.00 (₦0)"])
   })
 }
+
+test "a reply calls an expense's status by the name that open pages expect" with scenarios {
+  play(() => {
+    story = tell_story()
+    reply = story.obi.post_call(Server.books.expense(story.masons))
+    expect reply.json_at("standing") == `{"accepted":"Ada"}`
+  })
+}

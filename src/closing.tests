@@ -126,7 +126,7 @@ test "a late expense draws after the closed ones, and leaves their statement as 
     Meeting { ada, ngozi, sand, .. } = before_the_meeting()
     first = close_through(ada, "2026-01-31", 350_000)
     forecast = ada.send(Server.books.expense(sand))
-    expect forecast.standing is :waiting(outlook) and outlook.costs_changed == 1
+    expect forecast.status is :waiting(outlook) and outlook.costs_changed == 1
     expect forecast.parts.map(it => (it.remittance_number, both(it.amounts)))
       == [(1, "$333.33 ₦500,000"), (2, "$62.50 ₦100,000")]
 

@@ -1,4 +1,5 @@
-// An expense as the screens show it: where it stands, and what it cost or would cost.
+// An expense as the screens show it: its status, and what it cost or would cost.
+import json { Json }
 import server/backend { User }
 import ../share/entries { Purchase }
 import ../share/money { Naira }
@@ -23,7 +24,8 @@ pub data Outlook {
   lookalike: Text?,    // The id of another expense, of the same amount on the same day.
 }
 
-pub type Standing = waiting(Outlook) | returned(reason: Text) | accepted(by: Text)
+// The saved `Status` as it's shown: with an outlook, or with the name of whoever accepted it.
+pub type ShownStatus = waiting(Outlook) | returned(reason: Text) | accepted(by: Text)
 
 pub type ReceiptKind = picture | pdf
 
@@ -33,12 +35,15 @@ pub data ExpenseReport {
   purchase: Purchase,
   receipt: ReceiptKind?,
   entered_by: Text,
-  standing: Standing,
+  status: ShownStatus,
   filing: Filing,
   parts: List<Part>,
   actions: List<Action>,
   needs_another_officer: Bool,
 }
+
+// Replies keep the name that this field first had, which open pages expect.
+pub ExpenseReport is Json { status as "standing" }
 
 // `others` are the expenses that this user may see.
 pub fn report(
@@ -57,7 +62,7 @@ pub fn report(
 
   closed = statement_rows.standing(db.statements)
   filing = statement_rows.filing(db.statements, closed, found.id, found.expense.purchase.paid_on)
-  (standing, parts): (Standing, List<Part>) = match found.expense.status {
+  (status, parts): (ShownStatus, List<Part>) = match found.expense.status {
     :waiting => look_ahead(db, books, others, found, filing)
     :returned(reason) => (:returned(reason), [])
     :accepted(by) => (:accepted(account.name_of(db, by)), books.parts_of(found.id))
@@ -72,7 +77,7 @@ pub fn report(
       :pdf
     }),
     entered_by: account.name_of(db, found.entered_by),
-    standing,
+    status,
     filing,
     parts,
     actions: access.actions(db, user, found),
@@ -86,7 +91,7 @@ fn look_ahead(
   others: [Found],
   found: Found,
   filing: Filing,
-) -> (Standing, List<Part>) {
+) -> (ShownStatus, List<Part>) {
   purchase = found.expense.purchase
   lookalike = others.first_where(other => looks_like(found, other))?.id
   shortfall = max(purchase.naira - db.naira_left(), 0)

@@ -1,5 +1,6 @@
-// The books, worked out from the remittances and the accepted expenses. No cost is ever saved, so a
-// correction or a late receipt can't leave a stale one behind.
+// The books, worked out from the remittances and the accepted expenses each time that they're read,
+// so a correction or a late receipt can't leave a stale cost behind. A statement saves the costs
+// that it closed with, but the ledger never reads those, and has to come to the same ones.
 part ledger_claims
 
 import time

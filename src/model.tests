@@ -418,9 +418,9 @@ fn Model.check_queue(self, committee: TestClient) {
     it => (Version { id: it.id, revision: it.revision }, it.purchase, Text(it.owner.title))
   )
   for i, bill in bills {
-    expect (pending[i].standing is :waiting(_)) == (bill.stage is :waiting)
+    expect (pending[i].status is :waiting(_)) == (bill.stage is :waiting)
     expect pending[i].filing == @filing(bill)
-    :waiting(outlook) = pending[i].standing else continue
+    :waiting(outlook) = pending[i].status else continue
     expect outlook.shortfall.units == max(bill.purchase.naira.units - @kobo_left(), 0)
     if outlook.shortfall > 0 { continue }
     afterward = Map.of(@costs(extra: bill.id), it => it)

@@ -130,7 +130,7 @@ test "a slow receipt doesn't undo a return that was made while it was on its way
     tab.drop_files(css("#receipt .drop-zone"), ["roof.pdf"])
     story.ada.send(Server.review.send_back(seen_by(story.ada, story.roof), "We paid for this."))
     wait(10s)
-    expect story.ada.send(Server.books.expense(story.roof)).standing
+    expect story.ada.send(Server.books.expense(story.roof)).status
       == :returned("We paid for this.")
     expect tab.has_text(css("#receipt"), "changed since you saw it")
   })

@@ -145,7 +145,7 @@ test "of an acceptance and a correction at once, only one is saved" with scenari
       statuses = tasks.map_index(2, i => racing[i].send().status())
       expect statuses.count(status => status < 300) == 1
       saved = ada.send(Server.books.expense(cement))
-      expect (saved.standing is :accepted(_), saved.purchase.naira, naira_left(ada))
+      expect (saved.status is :accepted(_), saved.purchase.naira, naira_left(ada))
         == if statuses[0] < 300 { (true, 900_000, 600_000) } else { (false, 1_400_000, 1_500_000) }
     })
   })

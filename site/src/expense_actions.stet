@@ -15,7 +15,7 @@ import ./typed { shown }
 pub view ExpenseActions(report: ExpenseReport) {
   live decision = calls.deciding_on(report.version)
   live name = shown(report.purchase.description)
-  live is_short = report.standing is :waiting(outlook) and outlook.shortfall > 0
+  live is_short = report.status is :waiting(outlook) and outlook.shortfall > 0
   var explaining: Action? = none
 
   fn accept() {

@@ -54,7 +54,7 @@ view CorrectExpense(id: Text) at "/review/{id}" in Shell {
 
   <title>"Correct an expense"</title>
   <hgroup><h1>"Correct an expense"</h1><p>"It then goes back to the treasurer."</p></hgroup>
-  if @report.standing is :returned(_) { <Cautions report={@report}/> }
+  if @report.status is :returned(_) { <Cautions report={@report}/> }
   <form
     class="card entry"
     edits={edit @draft}

@@ -35,7 +35,7 @@ pub view Cautions(report: ExpenseReport) {
   if report.needs_another_officer {
     <p class="alert">"You entered this, so another treasurer or an admin has to accept it."</p>
   }
-  match report.standing {
+  match report.status {
     :waiting(outlook) => <OutlookCautions outlook={outlook}/>
     :returned(reason) => <p class="alert warning">"Returned: {shown(reason)}"</p>
     :accepted(_) => {}

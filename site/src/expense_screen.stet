@@ -19,7 +19,7 @@ view ExpenseScreen(id: Text) at "/expenses/{id}" in Shell {
   live report = await Server.books.expense(id)
   live story = await Server.history.of_one(id)
   live purchase = @report.purchase
-  live cost_label = if @report.standing is :accepted(_) { "True cost" } else { "Would cost" }
+  live cost_label = if @report.status is :accepted(_) { "True cost" } else { "Would cost" }
 
   <title>{shown(@purchase.description)}</title>
   <header>
@@ -37,7 +37,7 @@ view ExpenseScreen(id: Text) at "/expenses/{id}" in Shell {
     }
     <div>
       <dt>"Status"</dt>
-      match @report.standing {
+      match @report.status {
         :waiting(_) => <dd>"Waiting"</dd>
         :returned(_) => <dd class="warning">"Returned"</dd>
         :accepted(by) => {

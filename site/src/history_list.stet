@@ -71,7 +71,7 @@ fn of_account(name: Str, change: AccountChange) -> Told {
   (verb, what): (Text, Text) = match change {
     :invited(role) => ("invited", "{name} {invited_as(role)}")
     :role_changed(was, now) => ("changed the role of", "{name} from {was.title()} to {now.title()}")
-    :renamed(was, role) => ("renamed", "{shown(was)} to {name}, who is still {standing(role)}")
+    :renamed(was, role) => ("renamed", "{shown(was)} to {name}, who is still {role_phrase(role)}")
     :name_corrected(was) => ("changed a name", "from {shown(was)} to {name}")
     :invitation_canceled => ("canceled the invitation of", name)
     :disabled => ("disabled", name)
@@ -88,7 +88,7 @@ table invited_as(role: Role) -> Str {
   :admin     => "as admin"
 }
 
-table standing(role: Role) -> Str {
+table role_phrase(role: Role) -> Str {
   :member    => "a member"
   :committee => "on the committee"
   :treasurer => "a treasurer"

@@ -90,8 +90,8 @@ view Reminders(chores: Chores) {
 }
 
 view Unexplained(lines: [RemittanceLine]) {
-  live open = lines.filter(line => line.unexplained.naira > 0)
-  live closed_count = lines.size - @open.size
+  live unexplained = lines.filter(line => line.unexplained.naira > 0)
+  live explained_count = lines.size - @unexplained.size
 
   <section id="unexplained">
     <hgroup>
@@ -99,7 +99,7 @@ view Unexplained(lines: [RemittanceLine]) {
       <p>"This money may be unspent, or its receipts may be on their way."</p>
     </hgroup>
     <ul class="list">
-      for line in @open {
+      for line in @unexplained {
         <li>
           <div>
             <a href="/remittances/{line.id}">
@@ -113,10 +113,10 @@ view Unexplained(lines: [RemittanceLine]) {
           </span>
         </li>
       }
-      if @closed_count > 0 {
+      if @explained_count > 0 {
         <li>
           <a href="/remittances">
-            "{@closed_count.with_noun("remittance is", "remittances are")} explained to the cent."
+            "{@explained_count.with_noun("remittance is", "remittances are")} explained to the cent."
           </a>
         </li>
       }

@@ -49,7 +49,7 @@ view PeopleScreen() at "/people" in Shell {
         "person.name" => <span class="pair">
           {shown(row.person.name)} " " <small>{row.person.email}</small>
         </span>
-        "person.role" => <Standing person={row.person}/>
+        "person.role" => <RoleAndBadges person={row.person}/>
         else => if row.person.may_change or row.person.may_correct_name {
           <PersonMenu
             person={row.person}
@@ -70,7 +70,7 @@ view PeopleScreen() at "/people" in Shell {
 }
 
 // A badge that's a cell's first element is pulled to the left, so the role has to be one too.
-view Standing(person: Person) {
+view RoleAndBadges(person: Person) {
   <span class="role">{person.role.title()}</span>
   if person.is_invited { " " <span class="badge">"Invited"</span> }
   if person.is_disabled { " " <span class="badge danger">"Disabled"</span> }
