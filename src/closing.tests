@@ -1,12 +1,11 @@
 import calls { Edit, Seen }
-import tasks
 import server/scenarios { TestClient, anonymous, kill, start, wait }
 import ../share/entries { Transfer, Words }
 import ./account { signed_in }
 import ./closing
 import ./expenses
 import ./helpers {
-  accept, ada_the_treasurer, day, hand_in, ngozi_the_member, obi_of_the_committee, purchase,
+  accept, ada_the_treasurer, day, hand_in, ngozi_the_member, obi_of_the_committee, purchase, race,
   seen_by, transfer,
 }
 import ./history { Event }
@@ -249,12 +248,9 @@ test "of two officers who close at once, one succeeds, whatever has been handed 
     racing =
       [copy ada, admin].map(it => it.new_call(Server.closing.close(previewed(it, "2026-02-28"))))
     _ = hand_in(obi, purchase("2026-02-03", 5_000, "Nails"))
-    simulate(only: [], () => {
-      statuses = tasks.map_index(2, i => racing[i].send().status())
-      expect statuses.count(status => status < 300) == 1 and statuses.all(status => status < 500)
-      expect ada.send(Server.statements.list()).size == 1
-      expect news(ada).count(it => it.1 is :closed(_, _)) == 1
-    })
+    _ = race(racing)
+    expect ada.send(Server.statements.list()).size == 1
+    expect news(ada).count(it => it.1 is :closed(_, _)) == 1
   })
 }
 
@@ -330,11 +326,8 @@ test "of a closing and a change to what it would close, only one is saved" with 
       },
     ]
 
-    simulate(only: [], () => {
-      statuses = tasks.map_index(2, i => racing[i].send().status())
-      expect statuses.count(status => status < 300) == 1 and statuses.all(status => status < 500)
-      expect costs(ada).has("Cement $666.67") == (statuses[0] < 300)
-    })
+    winner = race(racing)
+    expect costs(ada).has("Cement $666.67") == (winner == 0)
   })
 }
 
@@ -401,11 +394,8 @@ test "of a closing and the reopening of the statement before it, only one is sav
       admin.new_call(Server.closing.reopen(1, "Why")),
     ]
 
-    simulate(only: [], () => {
-      statuses = tasks.map_index(2, i => racing[i].send().status())
-      expect statuses.count(status => status < 300) == 1 and statuses.all(status => status < 500)
-      standing = ada.send(Server.statements.list()).count(it => not it.is_reopened)
-      expect standing == if statuses[0] < 300 { 2 } else { 0 }
-    })
+    winner = race(racing)
+    standing = ada.send(Server.statements.list()).count(it => not it.is_reopened)
+    expect standing == if winner == 0 { 2 } else { 0 }
   })
 }

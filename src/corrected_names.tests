@@ -1,13 +1,12 @@
 // An admin corrects the name of someone who has joined.
 import calls { Seen }
-import tasks
 import test_tabs { BrowserTab, css }
 import server/scenarios { TestClient, anonymous, kill, start, wait }
 import ./account
 import ./account { signed_in }
 import ./closing
 import ./closing { close_through }
-import ./helpers { hand_in, purchase, tell_story }
+import ./helpers { hand_in, purchase, race, tell_story }
 import ./history
 import ./main { play }
 import ./people
@@ -238,13 +237,9 @@ test "of two people who are given one name at once, only one gets it" with scena
       union.admin.new_call(Server.people.correct_name(union.seen("uche"), "amaka")),
     ]
 
-    simulate(only: [], () => {
-      statuses = tasks.map_index(2, i => racing[i].send().status())
-      expect statuses.count(status => status < 300) == 1 and statuses.all(status => status < 500)
-      expect union.names()[1..]
-        == if statuses[0] < 300 { ["Amaka", "Uche"] } else { ["Ngozi", "amaka"] }
-      expect union.uche.send(Server.history.recent(1)).lines.size == 1
-    })
+    winner = race(racing)
+    expect union.names()[1..] == if winner == 0 { ["Amaka", "Uche"] } else { ["Ngozi", "amaka"] }
+    expect union.uche.send(Server.history.recent(1)).lines.size == 1
   })
 }
 
@@ -254,12 +249,9 @@ test "of two corrections of one name at once, only one is saved" with scenarios 
     names: [UserName] = ["Ngozi Okafor", "Ngozi Eze"]
     racing =
       names.map(it => union.admin.new_call(Server.people.correct_name(union.seen("ngozi"), it)))
-    simulate(only: [], () => {
-      statuses = tasks.map_index(2, i => racing[i].send().status())
-      expect statuses.count(status => status < 300) == 1 and statuses.all(status => status < 500)
-      expect union.names()[1] == names[if statuses[0] < 300 { 0 } else { 1 }]
-      expect union.uche.send(Server.history.recent(1)).lines.size == 1
-    })
+    winner = race(racing)
+    expect union.names()[1] == names[winner]
+    expect union.uche.send(Server.history.recent(1)).lines.size == 1
   })
 }
 

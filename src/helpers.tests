@@ -1,7 +1,8 @@
 // What the tests share. A scene starts on 2027-03-01, so its entries are dated before that.
 import calls { Seen }
+import tasks
 import time
-import server/scenarios { TestClient }
+import server/scenarios { Call, TestClient }
 import ../share/entries { Category, Day, Purchase, Transfer, Words }
 import ../share/money { DollarAmount, NairaAmount }
 import ./people { invited }
@@ -57,6 +58,16 @@ pub fn accept(treasurer: TestClient, id: Str) {
 
 pub fn attach(person: TestClient, id: Str, receipt: ReceiptUpload) {
   _ = person.send(Server.receipts.attach(seen_by(person, id), receipt))
+}
+
+// Sends the requests at once, and the test is run again with their steps in other orders. Just one
+// has to succeed, and none may get a server error. Returns the winner's position.
+pub fn race(requests: [Call]) -> Size {
+  simulate(only: [], () => {
+    statuses = tasks.map_index(requests.size, i => requests[i].send().status())
+    expect statuses.count(status => status < 300) == 1 and statuses.all(status => status < 500)
+    statuses.find_where(status => status < 300) else panic("one succeeded")
+  })
 }
 
 pub data Story {

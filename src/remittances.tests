@@ -1,9 +1,8 @@
 import calls { Edit, Seen }
-import tasks
 import test_tabs { BrowserTab, css, wait }
 import server/scenarios { anonymous, kill, start }
 import ./helpers {
-  accept, ada_the_treasurer, ngozi_the_member, obi_of_the_committee, open_books, seen_by,
+  accept, ada_the_treasurer, ngozi_the_member, obi_of_the_committee, open_books, race, seen_by,
   tell_story, transfer,
 }
 import ./ledger { Sent }
@@ -164,12 +163,9 @@ test "an acceptance and a removal at once can't both use the same money" with sc
       admin.new_call(Server.remittances.remove(seen, "Twice")),
     ]
 
-    simulate(only: [], () => {
-      statuses = tasks.map_index(2, i => racing[i].send().status())
-      expect statuses.count(status => status < 300) == 1
-      left = admin.send(Server.overview.get()).unexplained.naira
-      expect left == if statuses[0] < 300 { 260_000 } else { 1_760_000 }
-    })
+    winner = race(racing)
+    left = admin.send(Server.overview.get()).unexplained.naira
+    expect left == if winner == 0 { 260_000 } else { 1_760_000 }
   })
 }
 

@@ -1,12 +1,11 @@
 import calls { Edit }
-import tasks
 import test_tabs { css, wait }
 import server/scenarios { TestClient }
 import ./account { signed_in }
 import ./expenses
 import ./helpers {
   accept, ada_the_treasurer, hand_in, ngozi_the_member, obi_of_the_committee, open_books, purchase,
-  seen_by, tell_story, transfer,
+  race, seen_by, tell_story, transfer,
 }
 import ./main { play }
 import ./remittances
@@ -119,13 +118,11 @@ test "two officers who accept at once can't spend the same money" with scenarios
   play(() => {
     (ada, obi, cement) = cement_is_waiting()
     rods = hand_in(obi, purchase("2027-01-11", 900_000, "Rods"))
-    (officers, seen) = ([copy ada, signed_in("admin")], [seen_by(ada, cement), seen_by(ada, rods)])
-    simulate(only: [], () => {
-      statuses =
-        tasks.map_index(2, i => officers[i].post_call(Server.review.accept(seen[i])).status())
-      expect statuses.count(status => status < 300) == 1
-      expect naira_left(ada) == 600_000
-    })
+    _ = race([
+      ada.new_call(Server.review.accept(seen_by(ada, cement))),
+      signed_in("admin").new_call(Server.review.accept(seen_by(ada, rods))),
+    ])
+    expect naira_left(ada) == 600_000
   })
 }
 
@@ -141,13 +138,10 @@ test "of an acceptance and a correction at once, only one is saved" with scenari
       obi.new_call(Server.expenses.revise(seen_by(obi, cement), dearer)),
     ]
 
-    simulate(only: [], () => {
-      statuses = tasks.map_index(2, i => racing[i].send().status())
-      expect statuses.count(status => status < 300) == 1
-      saved = ada.send(Server.books.expense(cement))
-      expect (saved.status is :accepted(_), saved.purchase.naira, naira_left(ada))
-        == if statuses[0] < 300 { (true, 900_000, 600_000) } else { (false, 1_400_000, 1_500_000) }
-    })
+    winner = race(racing)
+    saved = ada.send(Server.books.expense(cement))
+    expect (saved.status is :accepted(_), saved.purchase.naira, naira_left(ada))
+      == if winner == 0 { (true, 900_000, 600_000) } else { (false, 1_400_000, 1_500_000) }
   })
 }
 
