@@ -8,9 +8,7 @@ import ../share/roles { Role }
 import ./account { signed_in }
 import ./closing { close_through }
 import ./expense_report { Version }
-import ./helpers {
-  Story, accept, attach, hand_in, ngozi_the_member, purchase, seen_by, tell_story, transfer,
-}
+import ./helpers { accept, attach, hand_in, ngozi_the_member, purchase, seen_by, Story, take_back, tell_story, transfer }
 import ./ledger { Sent }
 import ./main { play }
 import ./people { Named, invited }
@@ -149,7 +147,7 @@ fn keep_some_books(name: Str, treasurer: TestClient, committee: TestClient) {
   )
   attach(committee, ids[0], pdf(name))
   accept(treasurer, ids[0])
-  treasurer.send(Server.review.take_back(seen_by(treasurer, ids[0]), "By mistake"))
+  take_back(treasurer, ids[0], reason: "By mistake")
   sand = committee.send(Server.books.expense(ids[0])).purchase
   _ = committee.send(Server.expenses.revise(seen_by(committee, ids[0]), Edit.of(sand, sand)))
   accept(treasurer, ids[0])

@@ -1,19 +1,17 @@
 import calls { Edit, Seen }
 import server/scenarios { TestClient, anonymous, kill, start, wait }
-import ../share/entries { Transfer, Words }
+import ../share/entries { Transfer }
 import ./account { signed_in }
 import ./closing
 import ./expenses
 import ./helpers {
-  accept, ada_the_treasurer, day, hand_in, ngozi_the_member, obi_of_the_committee, purchase, race,
-  seen_by, transfer,
+  accept, ada_the_treasurer, day, hand_in, name_project, ngozi_the_member, obi_of_the_committee,
+  purchase, race, seen_by, take_back, transfer,
 }
 import ./history { Event }
 import ./ledger { Sent }
 import ./main { play }
 import ./overview
-import ./project
-import ./project { Project }
 import ./remittances
 import ./review
 import ./statement_figures { both, totals_of }
@@ -78,11 +76,6 @@ fn costs_in(statement: Statement) -> List<Text> {
   statement.figures.expenses.map(it => cost_text(it.purchase.description, it.cost, it.is_late))
 }
 
-fn rename_project(officer: TestClient, name: Words) {
-  named = officer.send(Server.project.get())
-  _ = officer.send(Server.project.rename(Edit.of(named, Project { ..named, name })))
-}
-
 test "closing January makes statement 1 and one line, and changes no cost" with scenarios {
   play(() => {
     Meeting { ada, ngozi, .. } = before_the_meeting()
@@ -139,7 +132,7 @@ test "a late expense draws after the closed ones, and leaves their statement as 
       "2,2026-02-01,2026-02-05,Masons,Eze's crew,Labor,900000.00,562.50",
     ]
 
-    rename_project(ada, "Town hall")
+    name_project(ada, "Town hall")
     kill()
     start([])
     expect ngozi.send(Server.statements.get(1)) == first
@@ -227,10 +220,10 @@ test "a statement that has changed since its preview isn't saved" with scenarios
     seen = previewed(ada, "2026-02-28")
     match each(Meddling.accepts_sand, :renames, :closes_january, :swaps_cement) {
       :accepts_sand => accept(admin, sand)
-      :renames => rename_project(admin, "Town hall")
+      :renames => name_project(admin, "Town hall")
       :closes_january => _ = close_through(admin, "2026-01-31")
       :swaps_cement => {
-        admin.send(Server.review.take_back(seen_by(admin, cement), "The wrong payee"))
+        take_back(admin, cement, reason: "The wrong payee")
         accept(admin, hand_in(obi, purchase("2026-01-10", 1_000_000, "Cement", "Musa")))
       }
     }
@@ -273,7 +266,7 @@ test "what's closed can't be changed, and each refusal gives its reason and adds
 
     removing = Server.remittances.remove(Seen.of(Sent { id: no_1, transfer: first }), "Why")
     expect ada.send(removing) fails e and e.message == is_closed
-    expect ada.send(Server.review.take_back(seen_by(ada, cement), "Why")) fails e
+    expect take_back(ada, cement) fails e
       and e.message == "This expense is in a statement, so it can't be taken back."
 
     (second, moved) =
@@ -291,7 +284,7 @@ test "what's open can still be changed, even an expense that's dated on a closed
   play(() => {
     Meeting { ada, obi, no_2, masons, sand, .. } = before_the_meeting()
     _ = close_through(ada, "2026-01-31", 350_000)
-    ada.send(Server.review.take_back(seen_by(ada, masons), "Why"))
+    take_back(ada, masons)
     second = transfer("2026-02-01", 2_000, 3_200_000)
     _ = ada.send(
       Server.remittances.correct(
@@ -303,7 +296,7 @@ test "what's open can still be changed, even an expense that's dated on a closed
     accept(ada, sand)
     expect costs(ada) == ["Cement $666.67", "Sand $383.33 late", "Haulage $120.00"]
 
-    ada.send(Server.review.take_back(seen_by(ada, sand), "Why"))
+    take_back(ada, sand)
     cheaper =
       Edit.of(purchase("2026-01-08", 600_000, "Sand"), purchase("2026-01-31", 150_000, "Sand"))
     _ = obi.send(Server.expenses.revise(seen_by(obi, sand), cheaper))

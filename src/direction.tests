@@ -8,20 +8,15 @@ import ./account { signed_in }
 import ./books
 import ./closing
 import ./closing { close_through }
-import ./helpers { accept, ada_the_treasurer, hand_in, open_books, purchase, seen_by, transfer }
+import ./helpers {
+  accept, ada_the_treasurer, hand_in, name_project, open_books, purchase, seen_by, transfer,
+}
 import ./main { play }
 import ./people
 import ./people { Named }
-import ./project
-import ./project { Project }
 import ./remittances
 import ./review
 import ./state { UserName }
-
-fn name_project(treasurer: TestClient, name: Words, union: Words) {
-  was = treasurer.send(Server.project.get())
-  _ = treasurer.send(Server.project.rename(Edit.of(was, Project { name, union })))
-}
 
 test "a right-to-left override is saved, but turns nothing backward" with scenarios, test_tabs {
   play(() => {
@@ -37,7 +32,7 @@ test "a right-to-left override is saved, but turns nothing backward" with scenar
     expect tab.texts(css("header .byline"))
       == ["Paid to Eze on Feb 1, 2026 · Materials · Entered by Obi"]
 
-    name_project(ada, "Town hall\u{202e}", "Our town union")
+    name_project(ada, "Town hall\u{202e}")
     tab.visit("/")
     tab.click("Copy a summary")
     expect tab.copied()?.lines()[0] == "Town hall, as of Mar 1, 2027"
@@ -86,7 +81,7 @@ fn type_everywhere(ending: Str, ada: TestClient, obi: TestClient) -> List<Text> 
     admin.send(Server.people.invite(UserName("{name}{ending}"), "chi@example.com", role))
   }
 
-  name_project(ada, words, words)
+  name_project(ada, words, union: words)
   was = Transfer { ..transfer("2026-01-05", 10, 15_000), note: words }
   sent = ada.send(Server.remittances.record(was))
   now = Transfer { ..was, note: Note("Other {words}") }
@@ -144,7 +139,7 @@ test "another officer's words can't steer a form's question about them" with sce
     tab = ada.open_tab("/")
     tab.click("Rename")
     tab.type("The project", "Clinic")
-    name_project(signed_in("admin"), "Town hall\u{202e}", "Our town union")
+    name_project(signed_in("admin"), "Town hall\u{202e}")
     wait(3s)
     tab.click("Save")
     expect tab.is_visible("While you were editing, this changed to: Town hall\u{202e}")

@@ -3,7 +3,7 @@ import test_tabs { css, wait }
 import server/scenarios
 import ./account { signed_in }
 import ./books
-import ./helpers { Story, accept, attach, seen_by, tell_story }
+import ./helpers { accept, attach, seen_by, Story, take_back, tell_story }
 import ./history
 import ./main { play }
 import ./receipts { pdf }
@@ -48,7 +48,7 @@ fn overtake(story: Story, meanwhile: Meanwhile) {
     :returned => admin.send(Server.review.send_back(seen_by(admin, roof), "We paid for this."))
     :taken_back => {
       accept(admin, roof)
-      admin.send(Server.review.take_back(seen_by(admin, roof), "We paid for this."))
+      take_back(admin, roof, reason: "We paid for this.")
     }
     :given_a_receipt => attach(story.obi, roof, pdf("100 sheets"))
   }

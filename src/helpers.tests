@@ -1,17 +1,18 @@
 // What the tests share. A scene starts on 2027-03-01, so its entries are dated before that.
-import calls { Seen }
+import calls { Edit, Seen }
 import tasks
 import time
 import server/scenarios { Call, TestClient }
-import ../share/entries { Category, Day, Purchase, Transfer, Words }
+import ../share/entries { Category, Day, Purchase, Reason, Transfer, Words }
 import ../share/money { DollarAmount, NairaAmount }
-import ./people { invited }
 import ./books
 import ./expense_report { Version }
-import ./review
 import ./expenses
+import ./people { invited }
+import ./project { Project }
 import ./receipts { ReceiptUpload }
 import ./remittances
+import ./review
 
 pub fn day(text: Str) -> Day {
   Day.of(time.Date.parse(text) else panic("not a date")) else panic("too early")
@@ -56,8 +57,17 @@ pub fn accept(treasurer: TestClient, id: Str) {
   treasurer.send(Server.review.accept(seen_by(treasurer, id)))
 }
 
+pub fn take_back(treasurer: TestClient, id: Str, reason: Reason = "It looks altered.") {
+  treasurer.send(Server.review.take_back(seen_by(treasurer, id), reason))
+}
+
 pub fn attach(person: TestClient, id: Str, receipt: ReceiptUpload) {
   _ = person.send(Server.receipts.attach(seen_by(person, id), receipt))
+}
+
+pub fn name_project(officer: TestClient, name: Words, union: Words = "Our town union") {
+  was = officer.send(Server.project.get())
+  _ = officer.send(Server.project.rename(Edit.of(was, Project { name, union })))
 }
 
 // Sends the requests at once, and the test is run again with their steps in other orders. Just one

@@ -3,7 +3,7 @@ import test_tabs { css }
 import server/scenarios { TestClient }
 import ./helpers {
   accept, ada_the_treasurer, attach, hand_in, ngozi_the_member, obi_of_the_committee, purchase,
-  seen_by, tell_story, transfer,
+  seen_by, take_back, tell_story, transfer,
 }
 import ./expenses
 import ./ledger { Sent }
@@ -92,7 +92,7 @@ test "a note that's changed along with the figures can still be read" with scena
 test "members can see whom an expense was first accepted as paying" with scenarios, test_tabs {
   play(() => {
     story = tell_story()
-    story.ada.send(Server.review.take_back(seen_by(story.ada, story.cement), "A typo"))
+    take_back(story.ada, story.cement, reason: "A typo")
     was = purchase("2027-01-10", 1_000_000, "Cement")
     change = Edit.of(was, Purchase { ..was, payee: "Obi's brother" })
     _ = story.obi.send(Server.expenses.revise(seen_by(story.obi, story.cement), change))
@@ -150,7 +150,7 @@ test "each line about an expense shows all of it, as it then stood" with scenari
     _ = obi.send(Server.expenses.revise(seen_by(obi, id), Edit.of(was, now)))
     attach(obi, id, pdf(""))
     accept(ada, id)
-    ada.send(Server.review.take_back(seen_by(ada, id), "Why?"))
+    take_back(ada, id)
     obi.send(Server.expenses.withdraw(seen_by(obi, id)))
     stood = [was, was, now, now, now, now, now].map(words_in_purchase)
     invitations: List<List<Text>> = [["Ada", "treasurer"], ["Obi", "committee"]]

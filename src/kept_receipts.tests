@@ -3,14 +3,9 @@ import test_tabs { BrowserTab, css }
 import server/scenarios { TestClient, anonymous, count_files_containing, kill, start, wait }
 import ./books
 import ./expenses
-import ./helpers { accept, attach, hand_in, open_books, purchase, seen_by }
+import ./helpers { accept, attach, hand_in, open_books, purchase, seen_by, take_back }
 import ./main { play }
 import ./receipts { pdf }
-import ./review
-
-pub fn take_back(treasurer: TestClient, id: Str) {
-  treasurer.send(Server.review.take_back(seen_by(treasurer, id), "It looks altered."))
-}
 
 // The address of each receipt that the screen's history offers, from the top.
 pub fn offered(reader: TestClient, screen: Str = "/history") -> List<Text> {

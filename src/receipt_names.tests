@@ -4,9 +4,9 @@ import test_tabs
 import unicode
 import server/scenarios { Reply, TestClient }
 import ./expenses
-import ./helpers { accept, open_books, purchase, seen_by }
+import ./helpers { accept, open_books, purchase, seen_by, take_back }
 import ./history
-import ./kept_receipts { offered, take_back }
+import ./kept_receipts { offered }
 import ./main { play }
 import ./receipts { ReceiptUpload, pdf, png_start }
 
