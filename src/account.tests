@@ -43,7 +43,7 @@ test "signing in takes the right password, which its owner can change" with scen
 
 test "a request to join is refused, with a code or without, and mails nothing" with scenarios {
   play(() => {
-    ((ada, _, _), since) = (open_books(), checkpoint())
+    (ada, since) = (open_books().ada, checkpoint())
 
     // These are written out, since no page sends them.
     for code in ["null", `"123456"`] {

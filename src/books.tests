@@ -1,7 +1,9 @@
 // These read back what members are shown, mostly of the story in helpers.tests.
 import test_tabs { css, wait }
 import server/scenarios
-import ./helpers { accept, hand_in, ngozi_the_member, open_books, purchase, tell_story, transfer }
+import ./helpers {
+  accept, hand_in, ngozi_the_member, open_books, purchase, tell_story, transfer, Union,
+}
 import ./remittances
 import ./main { play }
 
@@ -82,7 +84,7 @@ test "to a member, an expense that isn't accepted doesn't exist" with scenarios 
 test "an older remittance that's recorded later becomes No. 1, and pays first"
     with scenarios, test_tabs {
   play(() => {
-    (ada, obi, ngozi) = open_books()
+    Union { ada, obi, ngozi, .. } = open_books()
     cement = hand_in(obi, purchase("2026-02-01", 900_000, "Cement"))
     accept(ada, cement)
     tab = ngozi.open_tab("/expenses/{cement}")
@@ -102,7 +104,7 @@ test "an older remittance that's recorded later becomes No. 1, and pays first"
 
 test "a remittance isn't all explained until its last kobo is" with scenarios, test_tabs {
   play(() => {
-    (ada, obi, ngozi) = open_books()
+    Union { ada, obi, ngozi, .. } = open_books()
     accept(ada, hand_in(obi, purchase("2026-02-01", 1_499_999.99, "Cement")))
     tab = ngozi.open_tab("/remittances")
     expect tab.texts(css("tbody td:last-child")) == ["$0.00 ₦0.01"]

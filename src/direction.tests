@@ -9,7 +9,7 @@ import ./books
 import ./closing
 import ./closing { close_through }
 import ./helpers {
-  accept, ada_the_treasurer, hand_in, name_project, open_books, purchase, seen_by, transfer,
+  accept, ada_the_treasurer, hand_in, name_project, open_books, purchase, seen_by, transfer, Union,
 }
 import ./main { play }
 import ./people
@@ -20,7 +20,7 @@ import ./state { UserName }
 
 test "a right-to-left override is saved, but turns nothing backward" with scenarios, test_tabs {
   play(() => {
-    (ada, obi, ngozi) = open_books()
+    Union { ada, obi, ngozi, .. } = open_books()
     bought = purchase("2026-02-01", 900_001, "Cement\u{202e}", "Eze\u{202e}")
     id = hand_in(obi, bought)
     accept(ada, id)
@@ -101,7 +101,7 @@ test "no typed words can steer the text beside them, wherever they're shown"
     with scenarios, test_tabs {
   set_time_limit(2m)
   play(() => {
-    (ada, obi, _) = open_books()
+    Union { ada, obi, .. } = open_books()
     screens = type_everywhere(each(openers_and_closers, pullers), ada, obi)
     tab = ada.open_tab("/")
     for screen in screens {

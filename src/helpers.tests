@@ -5,6 +5,7 @@ import time
 import server/scenarios { Call, TestClient }
 import ../share/entries { Category, Day, Purchase, Reason, Transfer, Words }
 import ../share/money { DollarAmount, NairaAmount }
+import ./account { signed_in }
 import ./books
 import ./expense_report { Version }
 import ./expenses
@@ -37,15 +38,22 @@ pub fn ada_the_treasurer() -> TestClient { invited("Ada", :treasurer).0 }
 pub fn obi_of_the_committee() -> TestClient { invited("Obi", :committee).0 }
 pub fn ngozi_the_member() -> TestClient { invited("Ngozi").0 }
 
-// Ada, Obi and Ngozi, once $1,000 has been recorded.
-pub fn open_books() -> (TestClient, TestClient, TestClient) {
-  ada = ada_the_treasurer()
+pub data Union { admin: TestClient, ada: TestClient, obi: TestClient, ngozi: TestClient }
+
+// The admin, Ada, Obi and Ngozi, once $1,000 has been recorded.
+pub fn open_books() -> Union {
+  (ada, obi, ngozi) = (ada_the_treasurer(), obi_of_the_committee(), ngozi_the_member())
   _ = ada.send(Server.remittances.record(transfer("2026-01-04", 1_000, 1_500_000)))
-  (ada, obi_of_the_committee(), ngozi_the_member())
+  Union { admin: signed_in("admin"), ada, obi, ngozi }
 }
 
 pub fn hand_in(person: TestClient, bought: Purchase) -> Text {
   person.send(Server.expenses.hand_in(bought, none))
+}
+
+// This takes ₦900,000 of the ₦1,500,000 that the books open with.
+pub fn hand_in_cement(person: TestClient) -> Text {
+  hand_in(person, purchase("2027-01-10", 900_000, "Cement"))
 }
 
 // The expense as this person would be shown it now.

@@ -3,7 +3,7 @@ import test_tabs { BrowserTab, css }
 import server/scenarios { TestClient, anonymous, count_files_containing, kill, start, wait }
 import ./books
 import ./expenses
-import ./helpers { accept, attach, hand_in, open_books, purchase, seen_by, take_back }
+import ./helpers { accept, attach, hand_in_cement, open_books, purchase, seen_by, take_back, Union }
 import ./main { play }
 import ./receipts { pdf }
 
@@ -27,7 +27,7 @@ test "a take-back's line opens the receipt that had been accepted, for good"
     with scenarios, test_tabs {
   set_time_limit(2m)
   play(() => {
-    (ada, obi, ngozi) = open_books()
+    Union { ada, obi, ngozi, .. } = open_books()
     id = obi.send(
       Server.expenses.hand_in(purchase("2027-01-10", 900_000, "Cement"), pdf("Receipt A"))
     )
@@ -59,8 +59,8 @@ test "a take-back's line opens the receipt that had been accepted, for good"
 
 test "a take-back's line offers no receipt if none had been accepted" with scenarios, test_tabs {
   play(() => {
-    (ada, obi, ngozi) = open_books()
-    id = hand_in(obi, purchase("2027-01-10", 900_000, "Cement"))
+    Union { ada, obi, ngozi, .. } = open_books()
+    id = hand_in_cement(obi)
     accept(ada, id)
     take_back(ada, id)
     attach(obi, id, pdf("Receipt A"))

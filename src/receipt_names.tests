@@ -4,7 +4,7 @@ import test_tabs
 import unicode
 import server/scenarios { Reply, TestClient }
 import ./expenses
-import ./helpers { accept, open_books, purchase, seen_by, take_back }
+import ./helpers { accept, open_books, purchase, seen_by, take_back, Union }
 import ./history
 import ./kept_receipts { offered }
 import ./main { play }
@@ -29,7 +29,7 @@ fn name_of(download: Reply) -> Text {
 
 test "a PDF comes with its own bytes, under a name that ends in .pdf" with scenarios {
   play(() => {
-    (ada, obi, ngozi) = open_books()
+    Union { ada, obi, ngozi, .. } = open_books()
     names: [(Text, Text)] = [
       ("receipt.html", "receipt.html.pdf"),
       ("receipt.pdf.bat", "receipt.pdf.bat.pdf"),
@@ -55,7 +55,7 @@ test "a PDF comes with its own bytes, under a name that ends in .pdf" with scena
 
 test "a receipt whose name is only an ending keeps that as one" with scenarios {
   play(() => {
-    (_, obi, _) = open_books()
+    obi = open_books().obi
     (ending, bytes) = each((".pdf", pdf("").bytes), (".png", png_start))
     for name in [copy ending, " .{ending}", "..", "{".".repeat(250)}x.bat"] {
       expect name_of(obi.get("/receipts/{hand_in_file(obi, name, bytes)}")).ends_with(ending)
@@ -65,7 +65,7 @@ test "a receipt whose name is only an ending keeps that as one" with scenarios {
 
 test "a PDF has that ending while it waits, and in the history" with scenarios, test_tabs {
   play(() => {
-    (ada, obi, ngozi) = open_books()
+    Union { ada, obi, ngozi, .. } = open_books()
     id = hand_in_file(obi, "receipt.html", pdf("<script>alert(1)</script>").bytes)
     expect name_of(ada.get("/receipts/{id}")) == "receipt.html.pdf"
 
@@ -110,7 +110,7 @@ test "whatever a receipt is called, it comes as it was, under the ending of its 
 ) with scenarios {
   set_time_limit(2m)
   play(() => {
-    (ada, obi, ngozi) = open_books()
+    Union { ada, obi, ngozi, .. } = open_books()
     name = ([first] + rest[..min(rest.size, 5)]).map(it => it.text.repeat(it.times)).join("")
     for (endings, bytes) in kinds() {
       id = hand_in_file(obi, name, bytes)

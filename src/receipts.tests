@@ -4,6 +4,7 @@ import server/scenarios { anonymous, kill, start }
 import ./expenses { fill_in_cement }
 import ./helpers {
   accept, attach, ngozi_the_member, obi_of_the_committee, open_books, purchase, seen_by, tell_story,
+  Union,
 }
 import ./main { play }
 import ./books
@@ -108,7 +109,7 @@ test "a web page can't be attached as a receipt, whatever it's called" with scen
 test "a receipt can have 10,000,000 bytes, but not one more" with scenarios {
   set_time_limit(2m)
   play(() => {
-    (ada, obi, _) = open_books()
+    Union { ada, obi, .. } = open_books()
     (largest, too_large) = (pdf("x".repeat(9_999_991)), pdf("x".repeat(9_999_992)))
     expect largest.bytes.size == 10_000_000
     id = obi.send(Server.expenses.hand_in(purchase("2026-02-01", 5_000, "Sand"), largest))
@@ -130,8 +131,7 @@ test "a slow receipt doesn't undo a return that was made while it was on its way
     tab.drop_files(css("#receipt .drop-zone"), ["roof.pdf"])
     story.ada.send(Server.review.send_back(seen_by(story.ada, story.roof), "We paid for this."))
     wait(10s)
-    expect story.ada.send(Server.books.expense(story.roof)).status
-      == :returned("We paid for this.")
+    expect story.ada.send(Server.books.expense(story.roof)).status == :returned("We paid for this.")
     expect tab.has_text(css("#receipt"), "changed since you saw it")
   })
 }

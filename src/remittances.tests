@@ -186,7 +186,7 @@ test "the form warns of a rate that's far from the latest" with scenarios, test_
 
 test "the warning begins just past a quarter from the latest rate" with scenarios, test_tabs {
   play(() => {
-    tab = open_books().0.open_tab("/remittances/new")
+    tab = open_books().ada.open_tab("/remittances/new")
     tab.type("Dollars sent", "1,000")
     warning = "but the latest remittance got ₦1,500.00. Check both amounts."
     answers: [(Text, Text)] = [

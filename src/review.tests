@@ -1,29 +1,21 @@
 import calls { Edit }
 import test_tabs { css, wait }
 import server/scenarios { TestClient }
-import ./account { signed_in }
 import ./expenses
 import ./helpers {
-  accept, ada_the_treasurer, hand_in, ngozi_the_member, obi_of_the_committee, open_books, purchase,
-  race, seen_by, tell_story, transfer,
+  accept, hand_in, hand_in_cement, ngozi_the_member, open_books, purchase, race, seen_by,
+  tell_story, transfer, Union,
 }
 import ./main { play }
 import ./remittances
-
-// Ada has sent ₦1,500,000, and Obi has handed in ₦900,000 of cement, whose id comes last.
-fn cement_is_waiting() -> (TestClient, TestClient, Text) {
-  (ada, obi) = (ada_the_treasurer(), obi_of_the_committee())
-  _ = ada.send(Server.remittances.record(transfer("2027-01-04", 1_000, 1_500_000)))
-  cement = hand_in(obi, purchase("2027-01-10", 900_000, "Cement"))
-  (ada, obi, cement)
-}
 
 fn naira_left(person: TestClient) -> Naira { person.send(Server.review.queue(1)).naira_left }
 
 test "the treasurer accepts one expense, and returns another with a reason"
     with scenarios, test_tabs {
   play(() => {
-    (ada, obi, _) = cement_is_waiting()
+    Union { ada, obi, .. } = open_books()
+    _ = hand_in_cement(obi)
     _ = hand_in(obi, purchase("2027-01-08", 250_000, "Sand"))
     (desk, tab) = (ada.open_tab("/review"), obi.open_tab("/review"))
     expect desk.texts(css("#waiting h3")) == ["Sand", "Cement"]
@@ -46,8 +38,9 @@ test "the treasurer accepts one expense, and returns another with a reason"
 test "nobody accepts an expense that they entered, but another officer can"
     with scenarios, test_tabs {
   play(() => {
-    (ada, _, _) = cement_is_waiting()
-    (officer, other) = each((ada, signed_in("admin")), (signed_in("admin"), ada))
+    Union { admin, ada, obi, .. } = open_books()
+    _ = hand_in_cement(obi)
+    (officer, other) = each((ada, admin), (admin, ada))
     id = hand_in(officer, purchase("2027-01-11", 50_000, "Permit"))
     tab = officer.open_tab("/review")
     expect not tab.is_visible("Accept Permit")
@@ -62,7 +55,7 @@ test "nobody accepts an expense that they entered, but another officer can"
 
 test "nobody returns an expense that they entered" with scenarios {
   play(() => {
-    (ada, _, _) = open_books()
+    ada = open_books().ada
     id = hand_in(ada, purchase("2026-02-01", 50_000, "Permit"))
     expect ada.send(Server.review.send_back(seen_by(ada, id), "Too dear")) fails e
       and e.message == "You entered this, so you can correct it yourself."
@@ -72,10 +65,10 @@ test "nobody returns an expense that they entered" with scenarios {
 
 test "neither the committee nor a member can accept or return" with scenarios {
   play(() => {
-    (ada, obi, _) = cement_is_waiting()
+    Union { ada, obi, ngozi, .. } = open_books()
     seen = seen_by(ada, hand_in(ada, purchase("2027-01-11", 5, "Permit")))
     refusal = "Only the treasurer can accept or return an expense."
-    for person in [obi, ngozi_the_member()] {
+    for person in [obi, ngozi] {
       expect person.send(Server.review.accept(seen)) fails e and e.message == refusal
       expect person.send(Server.review.send_back(seen, "No")) fails e and e.message == refusal
     }
@@ -84,7 +77,8 @@ test "neither the committee nor a member can accept or return" with scenarios {
 
 test "the last kobo can be spent, but not one more" with scenarios {
   play(() => {
-    (ada, obi, cement) = cement_is_waiting()
+    Union { ada, obi, .. } = open_books()
+    cement = hand_in_cement(obi)
     accept(ada, cement)
     too_much = hand_in(obi, purchase("2027-01-11", 600_000.01, "Rods"))
     expect accept(ada, too_much) fails e and e.message.starts_with("Only ₦600,000 is left")
@@ -99,8 +93,8 @@ test "the last kobo can be spent, but not one more" with scenarios {
 
 test "a second decision is told of the first" with scenarios {
   play(() => {
-    (ada, _, cement) = cement_is_waiting()
-    (admin, seen) = (signed_in("admin"), seen_by(ada, cement))
+    Union { admin, ada, obi, .. } = open_books()
+    seen = seen_by(ada, hand_in_cement(obi))
     if each(true, false) {
       ada.send(Server.review.accept(seen))
       refusal = "This expense has already been accepted."
@@ -116,11 +110,12 @@ test "a second decision is told of the first" with scenarios {
 
 test "two officers who accept at once can't spend the same money" with scenarios {
   play(() => {
-    (ada, obi, cement) = cement_is_waiting()
+    Union { admin, ada, obi, .. } = open_books()
+    cement = hand_in_cement(obi)
     rods = hand_in(obi, purchase("2027-01-11", 900_000, "Rods"))
     _ = race([
       ada.new_call(Server.review.accept(seen_by(ada, cement))),
-      signed_in("admin").new_call(Server.review.accept(seen_by(ada, rods))),
+      admin.new_call(Server.review.accept(seen_by(ada, rods))),
     ])
     expect naira_left(ada) == 600_000
   })
@@ -128,7 +123,8 @@ test "two officers who accept at once can't spend the same money" with scenarios
 
 test "of an acceptance and a correction at once, only one is saved" with scenarios {
   play(() => {
-    (ada, obi, cement) = cement_is_waiting()
+    Union { ada, obi, .. } = open_books()
+    cement = hand_in_cement(obi)
     dearer = Edit.of(
       purchase("2027-01-10", 900_000, "Cement"),
       purchase("2027-01-10", 1_400_000, "Cement"),
@@ -207,8 +203,9 @@ test "taking back an acceptance frees its money, and members are told why"
 test "there's no warning for a returned twin, or for paying on the day the money was sent"
     with scenarios, test_tabs {
   play(() => {
-    (ada, obi, _) = cement_is_waiting()
-    nails = purchase("2027-01-04", 3_000, "Nails")
+    Union { ada, obi, .. } = open_books()
+    _ = hand_in_cement(obi)
+    nails = purchase("2026-01-04", 3_000, "Nails")
     ada.send(Server.review.send_back(seen_by(ada, hand_in(obi, nails)), "No receipt"))
     tab = ada.open_tab("/expenses/{hand_in(obi, nails)}")
     expect tab.texts(css(".stats > div > *"))
@@ -222,7 +219,8 @@ test "there's no warning for a returned twin, or for paying on the day the money
 test "a long queue is shown a page at a time, with the total of all of it"
     with scenarios, test_tabs {
   play(() => {
-    (ada, obi, _) = cement_is_waiting()
+    Union { ada, obi, .. } = open_books()
+    _ = hand_in_cement(obi)
     for _ in 0..40 { _ = hand_in(obi, purchase("2027-01-05", 100, "Nails")) }
     desk = ada.open_tab("/review")
     expect desk.count(css("#waiting h3")) == 40 and desk.texts(css(".stats dd"))[0] == "₦904,000"

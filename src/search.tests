@@ -2,7 +2,7 @@
 import test_tabs { BrowserTab, css, wait }
 import server/scenarios
 import ../share/money { NairaAmount }
-import ./helpers { accept, hand_in, open_books, purchase, transfer }
+import ./helpers { accept, hand_in, open_books, purchase, transfer, Union }
 import ./main { play }
 import ./remittances
 
@@ -15,7 +15,7 @@ fn search(tab: BrowserTab, words: Str) -> List<Text> {
 
 test "an amount finds its expense, with its sign or without" with scenarios, test_tabs {
   play(() => {
-    (ada, obi, ngozi) = open_books()
+    Union { ada, obi, ngozi, .. } = open_books()
     accept(ada, hand_in(obi, purchase("2026-02-01", 250_000, "Cement")))
     accept(ada, hand_in(obi, purchase("2026-02-02", 90_000.50, "Sand")))
     accept(ada, hand_in(obi, purchase("2026-02-03", 12_000, "Wire fee of $7")))
@@ -37,7 +37,7 @@ test "an expense is found by what its row shows, alone or all together" (naira: 
     with scenarios, test_tabs {
   set_time_limit(2m)
   play(() => {
-    (ada, obi, ngozi) = open_books()
+    Union { ada, obi, ngozi, .. } = open_books()
     _ = ada.send(Server.remittances.record(transfer("2026-01-05", 10_000_000, 100_000_000_000)))
     accept(ada, hand_in(obi, purchase("2026-02-01", naira, "Cement")))
     tab = ngozi.open_tab("/expenses")

@@ -6,7 +6,7 @@ import ../share/entries { Transfer, Words }
 import ./account { signed_in }
 import ./closing
 import ./closing { close_through }
-import ./helpers { accept, hand_in, open_books, purchase, tell_story, transfer }
+import ./helpers { accept, hand_in, open_books, purchase, tell_story, transfer, Union }
 import ./main { play }
 import ./people
 import ./people { Named, id_of }
@@ -24,7 +24,7 @@ fn is_in_view(tab: BrowserTab, target: Str) -> Bool {
 test "the main figures are in view on a phone, a tablet and a laptop" with scenarios, test_tabs {
   set_time_limit(2m)
   play(() => {
-    (ada, obi, ngozi) = open_books()
+    Union { ada, obi, ngozi, .. } = open_books()
     _ = ada.send(Server.remittances.record(transfer("2026-01-05", 100_000, 150_000_000)))
     accept(ada, hand_in(obi, purchase("2026-02-01", 120_000_000, hundred_characters)))
     _ = close_through(ada, "2026-02-28")
@@ -50,8 +50,7 @@ test "the main figures are in view on a phone, a tablet and a laptop" with scena
 // The widest that each cell gets: amounts with kobo, badges, a dozen remittances behind one
 // expense, and these words wherever words are typed. Returns the screens that show them.
 fn fill_the_books(words: Words) -> List<Text> {
-  (ada, obi, _) = open_books()
-  admin = signed_in("admin")
+  Union { admin, ada, obi, .. } = open_books()
   admin.send(
     Server.people.correct_name(Seen.of(Named { id: id_of(admin, "ada"), name: "Ada" }), words)
   )
