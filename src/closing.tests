@@ -5,10 +5,9 @@ import ./account { signed_in }
 import ./closing
 import ./expenses
 import ./helpers {
-  accept, ada_the_treasurer, day, hand_in, name_project, ngozi_the_member, obi_of_the_committee,
-  purchase, race, seen_by, take_back, transfer,
+  accept, ada_the_treasurer, day, events, hand_in, name_project, ngozi_the_member,
+  obi_of_the_committee, purchase, race, seen_by, take_back, transfer,
 }
-import ./history { Event }
 import ./ledger { Sent }
 import ./main { play }
 import ./overview
@@ -58,11 +57,6 @@ pub fn unpreviewed(through: Str) -> Seen<Proposal> {
   Seen.of(Proposal { through: day(through), held: none, fingerprint: "" })
 }
 
-// Newest first.
-fn news(reader: TestClient) -> List<(Text, Event)> {
-  reader.send(Server.history.recent(1)).lines.map(it => (it.by, it.event))
-}
-
 fn cost_text(description: Str, cost: money.Amounts, is_late: Bool) -> Text {
   "{description} {money.dollars(cost.dollars)}{if is_late { " late" } else { "" }}"
 }
@@ -79,7 +73,7 @@ fn costs_in(statement: Statement) -> List<Text> {
 test "closing January makes statement 1 and one line, and changes no cost" with scenarios {
   play(() => {
     Meeting { ada, ngozi, .. } = before_the_meeting()
-    (old_news, old_costs) = (news(ngozi), costs(ngozi))
+    (old_events, old_costs) = (events(ngozi), costs(ngozi))
     shown = ada.send(Server.closing.preview(day("2026-01-31"), 350_000))
     expect shown.waiting == Waiting { count: 1, naira: 600_000 }
     expect ada.send(Server.closing.close(Seen.of(shown.proposal))) == 1
@@ -92,7 +86,7 @@ test "closing January makes statement 1 and one line, and changes no cost" with 
     expect first.figures.count?.finding is some(:not_accounted_for(it))
       and both(it) == "$100.00 ₦150,000"
     expect costs_in(first) == ["Cement $666.67"]
-    expect news(ngozi)[0] == ("Ada", :closed(1, day("2026-01-31"))) and news(ngozi)[1..] == old_news
+    expect events(ngozi) == old_events + [("Ada", :closed(1, day("2026-01-31")))]
     expect costs(ngozi) == old_costs and old_costs.has("Masons $583.33")
     expect ngozi.send(Server.overview.get()).unexplained.dollars == 2_100
     expect anonymous().send(Server.statements.get(1)) fails e and e.kind is :signed_out
@@ -183,7 +177,7 @@ test "a closing that isn't allowed is refused with its reason, and adds no line"
   play(() => {
     Meeting { ada, obi, ngozi, .. } = before_the_meeting()
     _ = close_through(ada, "2026-01-31", 350_000)
-    old_news = news(ada)
+    old_events = events(ada)
     attempts: List<(TestClient, Text, Text)> = [
       (ada, "2026-01-31", "That day is closed, in statement 1."),
       (ada, "2026-01-30", "That day is closed, in statement 1."),
@@ -198,7 +192,7 @@ test "a closing that isn't allowed is refused with its reason, and adds no line"
       expect person.send(Server.closing.close(unpreviewed(through))) fails e and e.message == reason
     }
 
-    expect news(ada) == old_news
+    expect events(ada) == old_events
   })
 }
 
@@ -228,9 +222,9 @@ test "a statement that has changed since its preview isn't saved" with scenarios
       }
     }
 
-    (old_news, old_list) = (news(ada), ada.send(Server.statements.list()))
+    (old_events, old_list) = (events(ada), ada.send(Server.statements.list()))
     expect ada.send(Server.closing.close(seen)) fails e and e.message.contains("has changed since")
-    expect (news(ada), ada.send(Server.statements.list())) == (old_news, old_list)
+    expect (events(ada), ada.send(Server.statements.list())) == (old_events, old_list)
   })
 }
 
@@ -243,7 +237,7 @@ test "of two officers who close at once, one succeeds, whatever has been handed 
     _ = hand_in(obi, purchase("2026-02-03", 5_000, "Nails"))
     _ = race(racing)
     expect ada.send(Server.statements.list()).size == 1
-    expect news(ada).count(it => it.1 is :closed(_, _)) == 1
+    expect events(ada).count(it => it.1 is :closed(_, _)) == 1
   })
 }
 
@@ -252,7 +246,7 @@ test "what's closed can't be changed, and each refusal gives its reason and adds
   play(() => {
     Meeting { ada, no_1, no_2, cement, .. } = before_the_meeting()
     _ = close_through(ada, "2026-01-31", 350_000)
-    old_news = news(ada)
+    old_events = events(ada)
 
     first = transfer("2026-01-04", 1_000, 1_500_000)
     is_closed = "This remittance is in a statement, so it can't be corrected or removed."
@@ -275,7 +269,7 @@ test "what's closed can't be changed, and each refusal gives its reason and adds
     expect ada.send(Server.remittances.record(moved)) fails e and e.message == day_is_closed
     expect ada.send(Server.remittances.correct(no_2, Edit.of(second, moved), "Why")) fails e
       and e.message == day_is_closed
-    expect news(ada) == old_news
+    expect events(ada) == old_events
   })
 }
 
@@ -330,6 +324,7 @@ test "reopened books behave as if never closed, and their statements stay as the
     Meeting { ada, ngozi, admin, no_1, sand, .. } = before_the_meeting()
     first = close_through(ada, "2026-01-31", 350_000)
     accept(ada, sand)
+    old_events = events(ngozi)
     _ = close_through(ada, "2026-02-28")
     expect admin.send(Server.closing.reopen(1, "Why")) fails e
       and e.message == "A later statement still stands, so that has to be reopened first."
@@ -338,11 +333,12 @@ test "reopened books behave as if never closed, and their statements stay as the
     expect costs(ngozi)[..2] == ["Cement $666.67", "Sand $395.83 late"]
     admin.send(Server.closing.reopen(1, "No. 1 was mistyped"))
     expect costs(ngozi)[..2] == ["Sand $400.00", "Cement $662.50"]
-    expect news(ngozi)[..3] == [
-      ("Admin", :reopened(1, "No. 1 was mistyped")),
-      ("Admin", :reopened(2, "To get at January")),
-      ("Ada", :closed(2, day("2026-02-28"))),
-    ]
+    expect events(ngozi)
+      == old_events + [
+        ("Ada", :closed(2, day("2026-02-28"))),
+        ("Admin", :reopened(2, "To get at January")),
+        ("Admin", :reopened(1, "No. 1 was mistyped")),
+      ]
 
     was = transfer("2026-01-04", 1_000, 1_500_000)
     _ = ada.send(
@@ -368,13 +364,13 @@ test "a reopening that isn't allowed is refused with its reason, and adds no lin
     _ = close_through(ada, "2026-01-31")
     admin.send(Server.closing.reopen(1, "Why"))
     _ = close_through(ada, "2026-01-31")
-    old_news = news(ada)
+    old_events = events(ada)
     expect ada.send(Server.closing.reopen(2, "Why")) fails e
       and e.message == "Only an admin can reopen a statement."
     expect admin.send(Server.closing.reopen(1, "Why")) fails e
       and e.message == "This statement has already been reopened."
     expect admin.send(Server.closing.reopen(3, "Why")) fails e and e.kind is :not_found
-    expect news(ada) == old_news
+    expect events(ada) == old_events
   })
 }
 

@@ -1,42 +1,19 @@
 // What members read of the changes to people's accounts.
 import tasks
 import test_tabs { css }
-import server/scenarios { TestClient, kill, start }
+import server/scenarios { kill, start }
 import ../share/roles { Role }
 import ./account
 import ./account { signed_in }
-import ./helpers { transfer }
+import ./helpers { open_books }
 import ./history
 import ./main { play }
 import ./people
-import ./people { id_of, invited }
-import ./remittances
-
-data Union { admin: TestClient, ada: TestClient, ngozi: TestClient, obi_id: Text, ngozi_id: Text }
-
-fn found_union() -> Union {
-  (ada, _) = invited("Ada", :treasurer)
-  (_, obi_id) = invited("Obi", :committee)
-  (ngozi, ngozi_id) = invited("Ngozi")
-  _ = ada.send(Server.remittances.record(transfer("2027-01-04", 1_000, 1_500_000)))
-  Union { admin: signed_in("admin"), ada, ngozi, obi_id, ngozi_id }
-}
-
-// The lines that Ngozi reads after the three that the union began with, oldest first.
-fn Union.news(self) -> List<Text> {
-  lines = @ngozi.open_tab("/history").texts(css(".history p")).reversed()
-  expect lines.size >= 3
-    and lines[..3] == [
-      "Admin invited Ada as treasurer",
-      "Admin invited Obi to the committee",
-      "Ada recorded $1,000.00 sent on Jan 4, 2027 as ₦1,500,000",
-    ]
-  lines[3..].list()
-}
+import ./people { id_of }
 
 test "members read who was invited to a role, but not their address" with scenarios, test_tabs {
   play(() => {
-    union = found_union()
+    union = open_books()
     expect union.admin.send(Server.people.invite(" OBI ", "second@example.com", :committee)) fails _
     expect union.news() == []
 
@@ -50,7 +27,7 @@ test "members read who was invited to a role, but not their address" with scenar
 
 test "a line keeps the name that an invitee had then" with scenarios, test_tabs {
   play(() => {
-    union = found_union()
+    union = open_books()
     for _ in 0..2 {
       union.admin.send(Server.people.invite("Chi", "chi@example.com", :committee))
     }
@@ -69,7 +46,7 @@ test "a line keeps the name that an invitee had then" with scenarios, test_tabs 
 
 test "a plain member's invitation has no line, until it's given a role" with scenarios, test_tabs {
   play(() => {
-    union = found_union()
+    union = open_books()
     for name in ["Ujo", "Uju"] {
       union.ada.send(Server.people.invite(name, "uju@example.com", :member))
     }
@@ -90,12 +67,13 @@ test "a plain member's invitation has no line, until it's given a role" with sce
 
 test "each change of role has a line, with the old role and the new" with scenarios, test_tabs {
   play(() => {
-    union = found_union()
+    union = open_books()
+    ngozi_id = id_of(union.admin, "ngozi")
     for role in [Role.treasurer, :member, :member] {
-      union.admin.send(Server.people.set_role(union.ngozi_id, role))
+      union.admin.send(Server.people.set_role(ngozi_id, role))
     }
 
-    expect union.ada.send(Server.people.set_role(union.ngozi_id, :treasurer)) fails e
+    expect union.ada.send(Server.people.set_role(ngozi_id, :treasurer)) fails e
       and e.kind is :forbidden
     expect union.news() == [
       "Admin changed the role of Ngozi from Member to Treasurer",
@@ -106,11 +84,12 @@ test "each change of role has a line, with the old role and the new" with scenar
 
 test "two officers who disable someone at once make one line" with scenarios {
   play(() => {
-    union = found_union()
+    union = open_books()
+    obi_id = id_of(union.admin, "obi")
     officers = [copy union.ada, copy union.admin]
     simulate(only: [], () => {
-      _ = tasks.map_index(2, i => officers[i].send(Server.people.set_disabled(union.obi_id, true)))
-      expect union.ngozi.send(Server.history.of_one(union.obi_id)).map(it => it.event)
+      _ = tasks.map_index(2, i => officers[i].send(Server.people.set_disabled(obi_id, true)))
+      expect union.ngozi.send(Server.history.of_one(obi_id)).map(it => it.event)
         == [:account("Obi", :invited(:committee)), :account("Obi", :disabled)]
     })
   })
@@ -118,20 +97,21 @@ test "two officers who disable someone at once make one line" with scenarios {
 
 test "a treasurer can't enable someone whom an admin disabled" with scenarios, test_tabs {
   play(() => {
-    union = found_union()
+    union = open_books()
+    obi_id = id_of(union.admin, "obi")
     for is_disabled in [true, false] {
-      union.ada.send(Server.people.set_disabled(union.obi_id, is_disabled))
+      union.ada.send(Server.people.set_disabled(obi_id, is_disabled))
     }
 
-    union.admin.send(Server.people.set_disabled(union.obi_id, true))
+    union.admin.send(Server.people.set_disabled(obi_id, true))
     reason = "Only an admin can do that, since an admin disabled this account, or there's no record of who did."
     desk = union.ada.open_tab("/people")
     desk.click("Change obi@example.com")
     desk.click("Enable")
     expect desk.has_text(css("body"), reason)
 
-    enabling = Server.people.set_disabled(union.obi_id, false)
-    union.ada.send(Server.people.set_disabled(union.obi_id, true))
+    enabling = Server.people.set_disabled(obi_id, false)
+    union.ada.send(Server.people.set_disabled(obi_id, true))
     expect union.ada.send(enabling) fails e and e.message == reason
     kill()
     start([])
