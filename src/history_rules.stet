@@ -6,18 +6,6 @@ fn has_one_new_entry(before: State, after: State, subject: Str) -> Bool {
   after.history.count_under(subject) == before.history.count_under(subject) + 1
 }
 
-// Whether the change adds one line about the account, which is its last, and corrects its name.
-fn has_new_correction(before: State, after: State, id: Str) -> Bool {
-  key = after.history.all().under(id).reversed().limit(1).keys().first() else return false
-  has_one_new_entry(before, after, id)
-    and not before.history.has(key)
-    and is_correction(after.history.get(key))
-}
-
-fn is_correction(line: Private<Entry>?) -> Bool {
-  line.map(opened)?.event is some(:account(_, :name_corrected(_)))
-}
-
 // Whether the event is all that happened to its subject, with the right figures and reason.
 pub fn is_what_happened(event: Event, before: State, after: State, subject: Str) -> Bool {
   (sent_before, sent_after) = (before.remittances.get(subject), after.remittances.get(subject))

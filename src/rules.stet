@@ -14,8 +14,8 @@ pub State is saved_state.Stored {
     State {
       project_name,
       union_name,
-      names,
-      disabled_by_treasurer,
+      names: _,
+      disabled_by_treasurer: _,
       remittances,
       expenses,
       statements,
@@ -30,76 +30,10 @@ pub State is saved_state.Stored {
       tx.keeps_rule("only a treasurer names the project", is_named_alike or is_treasurer)
     proved require kept_project
 
-    only_own_name = names.all_changes(before.names, (id, _, _) => id == tx.user_id)
-    kept_others =
-      tx.keeps_rule("only an officer sets someone else's name", only_own_name or is_treasurer)
-    proved require kept_others
-
-    // The names that were repeated before this rule are left alone.
-    has_own_names = names.all_changes(before.names, (_, _, now) => {
-      if now is some(name) { names.count_by(it => it.name_key, name_key(name)) == 1 } else { true }
-    })
-
-    tx.guard_rule("no account is given a name that another has", has_own_names)
-
-    // A UserName isn't empty, so one that's clean isn't blank.
-    has_clean_names = names.all_changes(before.names, (_, _, now) => {
-      if now is some(name) { name == cleaned(name) } else { true }
-    })
-
-    tx.guard_rule("a name is cleaned before it's given", has_clean_names)
-
-    // The other guards about people rest on the library's accounts, which a proof can't see.
-    is_fairly_renamed = names.all_changes(before.names, (id, was, _) => {
-      was is none or is_invitee_of_officer(tx, id) or has_new_correction(before, after, id)
-    })
-
-    tx.guard_rule(
-      "a name is only changed by a correction, or by an officer before its owner has joined",
-      is_fairly_renamed,
-    )
-
-    // The history looks its authors' names up as it's read, and gets an old one from the line that
-    // corrected it.
-    keeps_authors = names.all_changes(before.names, (id, _, _) => {
-      before.history.count_by(it => it.author, id) == 0 or has_new_correction(before, after, id)
-    })
-
-    tx.guard_rule("the name of a line's author only changes by a correction", keeps_authors)
-
-    kept_subjects = tx.keeps_rule(
-      "someone whom a line names is only renamed or removed with another line",
-      names.all_changes(before.names, (id, was, _) => {
-        earlier = before.history.count_under(id)
-        was is none or earlier == 0 or history.count_under(id) > earlier
-      }),
-    )
-    proved require kept_subjects
+    name_rules(before, after, edit tx)
+    account_rules(before, after, edit tx)
 
     is_admin = tx.role >= Role.admin.rank()
-    tx.guard_rule("only an admin sets a role", is_admin or tx.members.new_roles().is_empty())
-
-    kept_corrections = tx.keeps_rule(
-      "only an admin corrects a name",
-      history.all_changes(before.history, (_, _, now) => is_admin or not is_correction(now)),
-    )
-    proved require kept_corrections
-
-    // The rules can't see whether an account was disabled, but each such change has a line.
-    kept_shut_out = tx.keeps_rule(
-      "a treasurer only enables someone whom a treasurer disabled",
-      history.all_changes(before.history, ((id, _), _, now) => match now.map(opened)?.event {
-        some(:account(_, :disabled)) => disabled_by_treasurer.has(id) != is_admin
-        some(:account(_, :enabled)) =>
-          not disabled_by_treasurer.has(id) and (is_admin or before.disabled_by_treasurer.has(id))
-        else => true
-      })
-        and disabled_by_treasurer.all_changes(before.disabled_by_treasurer, (id, _, now) => {
-          now is none or (not is_admin and has_one_new_entry(before, after, id))
-        }),
-    )
-    proved require kept_shut_out
-
     kept_remittances = tx.keeps_rule(
       "only a treasurer changes the remittances",
       remittances.all_changes(before.remittances, (_, _, _) => is_treasurer),
@@ -331,11 +265,6 @@ fn has_right_totals(books: State) -> Bool {
 pub proof fn new_books_are_valid() { claim State {}.is_valid() }
 
 fn is_covered(books: State) -> Bool { books.naira_accepted <= books.naira_received }
-
-// There's no account if the change has canceled the invitation.
-fn is_invitee_of_officer(tx: saved_state.Tx, id: Str) -> Bool {
-  tx.role >= Role.treasurer.rank() and id != tx.user_id and tx.members.get(id)?.invited != false
-}
 
 // An expense's row is none before it's added, and after it's removed.
 fn keeps_its_name(tx: saved_state.Tx, was: Private<Expense>?, now: Private<Expense>?) -> Bool {
