@@ -3,6 +3,7 @@
 part rules
 part name_rules
 part account_rules
+part expense_rules
 part history_rules
 part statement_rules
 
