@@ -1,6 +1,52 @@
-// What a line of the history has to say. This works from the rows before and after a change, and
-// shares nothing with the mutations that write the lines.
+// Which changes need a line in the history, and what that has to say. This works from the rows
+// before and after a change, and shares nothing with the mutations that write the lines.
 part of state
+
+fn history_rules(before: State, after: State, edit tx: saved_state.Tx) {
+  State { remittances, expenses, statements, history, .. } = after
+
+  kept_log = tx.keeps_rule(
+    "every change to the books goes in the history, once",
+    remittances.all_changes(before.remittances, (id, _, _) => has_one_new_entry(before, after, id))
+      and expenses.all_changes(before.expenses, (id, _, _) => has_one_new_entry(before, after, id))
+      and statements.all_changes(
+        before.statements,
+        (number, _, _) => has_one_new_entry(before, after, statement_rows.subject(number)),
+      ),
+  )
+  proved require kept_log
+
+  kept_history = tx.keeps_rule(
+    "the history is only added to, in one's own name",
+    history.all_changes(before.history, (_, was, now) => was is none and now?.owner == tx.user_id),
+  )
+  proved require kept_history
+
+  kept_truth = tx.keeps_rule(
+    "a new line of the history says what happened, and when",
+    history.all_changes(before.history, ((subject, _), _, now) => {
+      entry = now.map(opened) else return true
+      entry.at == tx.now and is_what_happened(entry.event, before, after, subject)
+    }),
+  )
+  proved require kept_truth
+
+  kept_receipts = tx.keeps_rule(
+    "the history keeps each receipt that stops being accepted, and no other",
+    history.all_changes(before.history, ((subject, _), _, now) => {
+      entry = now.map(opened) else return true
+      entry.receipt == receipt_to_keep(before.expenses.get(subject), expenses.get(subject))
+    }),
+  )
+  proved require kept_receipts
+
+  fits_accounts = history.all_changes(before.history, ((subject, _), _, now) => {
+    some(:account(_, change)) = now.map(opened)?.event else return true
+    is_how_it_stands(change, tx.members.get(subject))
+  })
+
+  tx.guard_rule("a new line about an account says how it now stands", fits_accounts)
+}
 
 fn has_one_new_entry(before: State, after: State, subject: Str) -> Bool {
   after.history.count_under(subject) == before.history.count_under(subject) + 1

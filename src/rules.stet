@@ -1,5 +1,8 @@
 // The rules that run after every change, whichever mutation made it. If one is broken, nothing is
 // saved. Each `proved require` has `stet prove` show that no mutation can break that rule.
+//
+// This file has the rules about the project's name, the remittances and the totals. Each other
+// subject has a file of its own, such as name_rules.stet, with its tests beside it.
 part of state
 
 pub State is saved_state.Stored {
@@ -8,91 +11,29 @@ pub State is saved_state.Stored {
   keeps_files = true
   staff_role = Role.treasurer.rank()  // The lowest rank for an export that takes `Staff`.
 
-  // Who may change what.
+  // If a change breaks several, the log names the first.
   fn rules(before: State, after: State, edit tx: saved_state.Tx) {
-    // A new table won't compile until it's listed here.
+    // A new table won't compile until it's listed here, so give it rules too.
     State {
-      project_name,
-      union_name,
+      project_name: _,
+      union_name: _,
       names: _,
       disabled_by_treasurer: _,
-      remittances,
-      expenses,
-      statements,
-      history,
+      remittances: _,
+      expenses: _,
+      statements: _,
+      history: _,
       naira_received: _,
       naira_accepted: _,
     } = after
 
-    is_treasurer = tx.role >= Role.treasurer.rank()
-    is_named_alike = project_name == before.project_name and union_name == before.union_name
-    kept_project =
-      tx.keeps_rule("only a treasurer names the project", is_named_alike or is_treasurer)
-    proved require kept_project
-
+    project_rules(before, after, edit tx)
     name_rules(before, after, edit tx)
     account_rules(before, after, edit tx)
-
-    kept_remittances = tx.keeps_rule(
-      "only a treasurer changes the remittances",
-      remittances.all_changes(before.remittances, (_, _, _) => is_treasurer),
-    )
-    proved require kept_remittances
-
+    remittance_rules(before, after, edit tx)
     expense_rules(before, after, edit tx)
-
     statement_rules(before, after, edit tx)
-
-    kept_log = tx.keeps_rule(
-      "every change to the books goes in the history, once",
-      remittances.all_changes(
-        before.remittances,
-        (id, _, _) => has_one_new_entry(before, after, id),
-      )
-        and expenses.all_changes(
-          before.expenses,
-          (id, _, _) => has_one_new_entry(before, after, id),
-        )
-        and statements.all_changes(
-          before.statements,
-          (number, _, _) => has_one_new_entry(before, after, statement_rows.subject(number)),
-        ),
-    )
-    proved require kept_log
-
-    kept_history = tx.keeps_rule(
-      "the history is only added to, in one's own name",
-      history.all_changes(
-        before.history,
-        (_, was, now) => was is none and now?.owner == tx.user_id,
-      ),
-    )
-    proved require kept_history
-
-    kept_truth = tx.keeps_rule(
-      "a new line of the history says what happened, and when",
-      history.all_changes(before.history, ((subject, _), _, now) => {
-        entry = now.map(opened) else return true
-        entry.at == tx.now and is_what_happened(entry.event, before, after, subject)
-      }),
-    )
-    proved require kept_truth
-
-    kept_receipts = tx.keeps_rule(
-      "the history keeps each receipt that stops being accepted, and no other",
-      history.all_changes(before.history, ((subject, _), _, now) => {
-        entry = now.map(opened) else return true
-        entry.receipt == receipt_to_keep(before.expenses.get(subject), expenses.get(subject))
-      }),
-    )
-    proved require kept_receipts
-
-    fits_accounts = history.all_changes(before.history, ((subject, _), _, now) => {
-      some(:account(_, change)) = now.map(opened)?.event else return true
-      is_how_it_stands(change, tx.members.get(subject))
-    })
-
-    tx.guard_rule("a new line about an account says how it now stands", fits_accounts)
+    history_rules(before, after, edit tx)
   }
 
   // How the amounts agree. A new release also tests these on the rows that it starts with.
@@ -129,6 +70,28 @@ pub State is saved_state.Stored {
   }
 }
 
+// ## The project and the remittances
+
+fn project_rules(before: State, after: State, edit tx: saved_state.Tx) {
+  State { project_name, union_name, .. } = after
+  is_treasurer = tx.role >= Role.treasurer.rank()
+  is_named_alike = project_name == before.project_name and union_name == before.union_name
+  kept_project = tx.keeps_rule("only a treasurer names the project", is_named_alike or is_treasurer)
+  proved require kept_project
+}
+
+fn remittance_rules(before: State, after: State, edit tx: saved_state.Tx) {
+  remittances = after.remittances
+  is_treasurer = tx.role >= Role.treasurer.rank()
+  kept_remittances = tx.keeps_rule(
+    "only a treasurer changes the remittances",
+    remittances.all_changes(before.remittances, (_, _, _) => is_treasurer),
+  )
+  proved require kept_remittances
+}
+
+// ## The totals
+
 // The totals are the sums of the rows, and there's money behind all the accepted spending.
 pub spec fn State.is_valid(self) -> Bool {
   @naira_received.units == @remittances.entries().sum(row => received_kobo(row.1))
@@ -156,6 +119,8 @@ pub fn accepted_kobo(row: Private<Expense>) -> Int {
   expense = opened(row)
   if expense.is_accepted() { expense.purchase.naira.units } else { 0 }
 }
+
+// ## Private rows
 
 // The rules see every row, but can't show it to anyone.
 fn opened<T: Copy + Owned>(row: Private<T>) -> T {

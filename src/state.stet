@@ -1,11 +1,11 @@
 // What the server saves. Rows are held in memory, and each change is synced to a log on disk before
-// the reply is sent. rules.stet has what every change has to obey.
+// the reply is sent. rules.stet leads to all that every change has to obey.
 part rules
 part name_rules
 part account_rules
 part expense_rules
-part history_rules
 part statement_rules
+part history_rules
 
 import time
 import server/backend_uploads { SavedFile }
