@@ -8,7 +8,10 @@ import ../share/roles { Role }
 import ./account { signed_in }
 import ./closing { close_through }
 import ./expense_report { Version }
-import ./helpers { accept, attach, hand_in, ngozi_the_member, purchase, seen_by, Story, take_back, tell_story, transfer }
+import ./helpers {
+  accept, attach, hand_in, ngozi_the_member, purchase, seen_by, Story, take_back, tell_story,
+  transfer,
+}
 import ./ledger { Sent }
 import ./main { play }
 import ./people { Named, invited }

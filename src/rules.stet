@@ -15,8 +15,8 @@ pub State is saved_state.Stored {
   fn rules(before: State, after: State, edit tx: saved_state.Tx) {
     // A new table won't compile until it's listed here, so give it rules too.
     State {
-      project_name: _,
-      union_name: _,
+      project_name,
+      union_name,
       names: _,
       disabled_by_treasurer: _,
       remittances: _,
@@ -27,7 +27,14 @@ pub State is saved_state.Stored {
       naira_accepted: _,
     } = after
 
-    project_rules(before, after, edit tx)
+    // This rule has to stay here. A function only hands its helpers' `proved require` lines on to
+    // the mutations if it has one of its own.
+    is_treasurer = tx.role >= Role.treasurer.rank()
+    is_named_alike = project_name == before.project_name and union_name == before.union_name
+    kept_project =
+      tx.keeps_rule("only a treasurer names the project", is_named_alike or is_treasurer)
+    proved require kept_project
+
     name_rules(before, after, edit tx)
     account_rules(before, after, edit tx)
     remittance_rules(before, after, edit tx)
@@ -70,15 +77,7 @@ pub State is saved_state.Stored {
   }
 }
 
-// ## The project and the remittances
-
-fn project_rules(before: State, after: State, edit tx: saved_state.Tx) {
-  State { project_name, union_name, .. } = after
-  is_treasurer = tx.role >= Role.treasurer.rank()
-  is_named_alike = project_name == before.project_name and union_name == before.union_name
-  kept_project = tx.keeps_rule("only a treasurer names the project", is_named_alike or is_treasurer)
-  proved require kept_project
-}
+// ## The remittances
 
 fn remittance_rules(before: State, after: State, edit tx: saved_state.Tx) {
   remittances = after.remittances
