@@ -74,21 +74,36 @@ data Invitation { name: UserName, email: Text, role: Role }
 
 Invitation is backend.Change {
   fn save(self, staff: Staff, edit db: State, edit tx: Tx) {
-    officer = User.of_staff(staff)
-    if @role is not :member { access.permit(officer, :give_roles) }
+    if @role is not :member { access.permit(User.of_staff(staff), :give_roles) }
     member = password_reset.invite(edit tx, @email, members.as_staff(staff), database)
     names.check_is_free(db, @name, member.id)
-
-    // A new invitee starts as a member. Only an admin's invitation sets a role, so an earlier
-    // invitee keeps theirs when a treasurer invites them again.
-    sets_role = access.may(officer, :give_roles)
     if db.names.has(member.id) {
-      rename_invitee(edit db, edit tx, member, @name)
-      if sets_role { change_role(edit db, edit tx, staff, member.id, @role) }
+      @save_repeat(staff, edit db, edit tx, member)
     } else {
-      db.names.put(member.id, @name)
-      if sets_role { give_first_role(edit db, edit tx, staff, member.id, @role) }
+      @save_first(staff, edit db, edit tx, member.id)
     }
+  }
+}
+
+// A new invitee starts as a member, which is all that a treasurer can invite them as.
+fn Invitation.save_first(self, staff: Staff, edit db: State, edit tx: Tx, id: Str) {
+  db.names.put(id, @name)
+  if access.may(User.of_staff(staff), :give_roles) {
+    give_first_role(edit db, edit tx, staff, id, @role)
+  }
+}
+
+// If a treasurer sends it, the invitee keeps the role that an admin gave.
+fn Invitation.save_repeat(
+  self,
+  staff: Staff,
+  edit db: State,
+  edit tx: Tx,
+  invitee: members.Member,
+) {
+  rename_invitee(edit db, edit tx, invitee, @name)
+  if access.may(User.of_staff(staff), :give_roles) {
+    change_role(edit db, edit tx, staff, invitee.id, @role)
   }
 }
 
@@ -195,6 +210,9 @@ pub fn give_first_role(edit db: State, edit tx: Tx, staff: Staff, id: Str, role:
 
 // Returns the role that they had.
 fn replace_role(edit tx: Tx, staff: Staff, id: Str, role: Role) -> Role {
+  // The proof of the history's rules needs this, for an invitation that makes two lines.
+  claim tx.now == (old tx).now and tx.user_id == (old tx).user_id
+
   was = roles.with_rank(account_of(tx, id).role)
   members.set_role(edit tx, id, role.rank(), members.as_staff(staff), database)
   was
