@@ -22,7 +22,7 @@ Each role may also do all that the ones above it may.
 - Books that an earlier release saved still open, with every figure as it was.
 
 ### Expenses and their receipts
-- No account accepts or returns an expense that it entered.
+- No account accepts an expense that it entered.
 - Only the person who entered an expense can change what it says, and nobody can while it's accepted. A returned one can't be accepted until they've handed it in again.
 - Whoever accepts, returns, corrects or withdraws an expense, or attaches its receipt, does so to the version that they saw. If it has changed since, nothing is saved.
 - Members can always open a receipt that was accepted, and never one that wasn't. After a take-back, that line of the history opens it, unless the take-back is from before receipts were kept. A receipt only ever downloads with the bytes that were handed in, under the ending of a picture or a PDF, whichever it is.
@@ -65,6 +65,7 @@ A day is *closed* if a standing statement runs through it or a later day.
 
 ### Expenses and their receipts
 - An expense that's more than the money left can be handed in, but waits until more has arrived.
+- An officer who entered an expense corrects it, and can't return it while it's waiting.
 - Any correction, or a new receipt, hands a returned expense in again. If whoever entered it has left, it stays returned, and someone else can enter it afresh.
 - An expense has at most one receipt, a picture or a PDF of up to 10,000,000 bytes, and can be accepted without one. Files that are dropped together are all refused. One that was never accepted is deleted when it's replaced or withdrawn. Members get the file's name and any location that's in it, and the screen says so wherever one is chosen.
 - As a PDF is downloaded, its name gets ".pdf" after it, unless it already ends so, in any capitals. To make room, what's before that ending is cut to 236 bytes, though a name that has the ending is only cut if it's over 255. If a receipt's name has only dots, spaces and invisible characters before its ending, "receipt" goes in front.

@@ -47,11 +47,11 @@ To check it all, run `stet prove --thorough` and `stet test --scripts`. The test
 The proofs are about the server, and stop at what it sends. They take Stet's word for its store, for its accounts and for who is signed in, and they say nothing of a call that panics.
 
 ### What else is proved
-**The figures** (src/costing.stet, ledger.stet, books.stet and overview.stet). The books are the same for every user. Remittances go by date. Expenses go statement by statement, with the open ones last, and by date within each. A remittance's explained dollars are within half a cent of their exact cost, however many parts there are. An expense's page and a remittance's page get the ledger's own parts, and the overview's totals are the sums of the rows.
+**The figures** (src/costing.stet, ledger.stet, books.stet and overview.stet). The books are the same for every user. Remittances go by date. Expenses go statement by statement, with the open ones last, and by date within each. A remittance's explained dollars are within half a cent of their exact cost, however many parts there are. An expense's page gets the ledger's own parts, and the payments on a remittance's page add up to what it has explained. The overview's totals are the sums of the remittances and of the accepted expenses.
 
-**Changes to the books** (src/rules.stet, expense_rules.stet and review.stet). Only an officer changes a remittance, accepts or returns an expense, or names the project. Only whoever entered an expense corrects it, withdraws it or hands it in again, while they're on the committee or above and it isn't accepted. Each change gives an expense a higher revision number. Accepting succeeds just when an officer accepts the current revision of someone else's waiting expense, and there's the money for it. It then accepts the figures that the expense's page was sent with that revision. Only a take-back undoes that, and it leaves the expense returned.
+**Changes to the books** (src/rules.stet, expense_rules.stet and review.stet). Only an officer changes a remittance, accepts or returns an expense, or names the project. Only whoever entered an expense corrects it, withdraws it or hands it in again, while they're on the committee or above and it isn't accepted. Each change gives an expense a higher revision number. Accepting succeeds just when an officer accepts the current revision of someone else's waiting expense, and there's the money for it. It then accepts that expense unaltered, and no other. An expense's own page is sent the figures that go with its revision. Only a take-back undoes an acceptance, and it leaves the expense returned.
 
-**Statements** (src/statement_rules.stet and statement_figures.stet). Only an officer closes the books, through a day that's before today and after every standing statement. A new statement has the next number, the project's name, and who closed it and when. What it brings forward, plus what was sent, less what was spent, is what it carries forward, to the cent and the kobo. It's drawn up with the dollar costs that the books have. It's never altered or removed, apart from being marked reopened, once, by an admin, while it's the latest that stands. While it stands, no remittance on its days or expense that it lists is changed, and no remittance is added or moved to those days.
+**Statements** (src/statement_rules.stet and statement_figures.stet). Only an officer closes the books, through a day that's before today and after every standing statement. A new statement has the next number, the project's name, and who closed it and when. It brings forward what the last one carried forward. That, plus what was sent, less what was spent, is what it carries forward, to the cent and the kobo. It's drawn up with the dollar costs that the books have. It's never altered or removed, apart from being marked reopened, once, by an admin, while it's the latest that stands. While it stands, no remittance on its days or expense that it lists is changed, and no remittance is added or moved to those days.
 
 **The history** (src/history_rules.stet). Each change to a remittance, an expense or a statement adds exactly one line, and no line about them is added otherwise. The line says who did what and when, with the right figures and any saved reason. A take-back's line holds the receipt that had been accepted, and no other line holds one. No line is altered or removed.
 
